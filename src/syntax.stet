@@ -1,0 +1,187 @@
+// Reads a formula file into a tree, without asking what its names mean.
+import scan { Scanner }
+import ./problem { Problem }
+
+// `at` is the byte offset of a word, which also tells one use of a name from another.
+pub data Name { text: Text, at: Size }
+pub data Reference { name: Name, indices: List<Name> }
+pub type Factor = number(Size) | reference(Reference) | group(List<Term>)
+pub data Term { at: Size, is_negative: Bool, factors: List<Factor> }
+pub data Formula { target: Reference, terms: List<Term> }
+
+pub type Direction = input | output
+
+// `spellings` holds the words of `symmetric(ijkl = jikl = klij)`.
+pub type Symmetry = plain | full | spellings(List<Name>)
+pub data Declaration { direction: Direction, name: Name, sizes: List<Size>, symmetry: Symmetry }
+pub type Statement = declaration(Declaration) | formula(Formula)
+
+const digits = ascii_set("0123456789")
+const word_bytes = ascii_set_where(c => c is 'a'..='z' | 'A'..='Z' | '0'..='9' | '_')
+const keywords = ["input", "output", "symmetric"]
+
+pub fn is_name(word: Str) -> Bool {
+  word.get(0) is some(first) and first.is_letter() and word.bytes.all(byte => word_bytes.has(byte))
+}
+
+fn next_offset(edit input: Scanner) -> Size {
+  _ = input.skip_to_token()
+  input.offset()
+}
+
+// Like `eat_token`, but stays on this line if the token isn't next.
+fn accept(edit input: Scanner, token: Str) -> Bool {
+  var ahead = input
+  is_next = if is_name(token) {
+    ahead.eat_keyword(token, word_bytes)
+  } else {
+    ahead.eat_token(token)
+  }
+
+  if is_next { input = ahead }
+  is_next
+}
+
+fn demand(edit input: Scanner, token: Str) {
+  if not accept(edit input, token) {
+    fail Problem { at: input.offset(), message: "expected `{token}`" }
+  }
+}
+
+fn parse_name(edit input: Scanner, expected: Str) -> Name {
+  at = next_offset(edit input)
+  text = input.eat_word(word_bytes)
+  if not is_name(text) or keywords.has(text) { fail Problem { at, message: "expected {expected}" } }
+  Name { text, at }
+}
+
+fn parse_number(edit input: Scanner) -> Size {
+  at = next_offset(edit input)
+  word = input.eat_word(digits)
+  if word.is_empty() or input.peek_byte() == '.' {
+    fail Problem { at, message: "expected a whole number" }
+  }
+
+  if word.to_int() is some(number) and Size.of(number) is some(size) { return size }
+  fail Problem { at, message: "this number is too large" }
+}
+
+fn parse_reference(edit input: Scanner, expected: Str) -> Reference {
+  name = parse_name(edit input, expected)
+  var indices = List<Name>()
+  if accept(edit input, "[") {
+    loop {
+      indices.push(parse_name(edit input, "an index, such as i"))
+      if not accept(edit input, ",") { break }
+    }
+
+    demand(edit input, "]")
+  }
+
+  Reference { name, indices }
+}
+
+fn parse_factor(edit input: Scanner) -> Factor {
+  if accept(edit input, "(") {
+    terms = parse_sum(edit input)
+    demand(edit input, ")")
+    return :group(terms)
+  }
+
+  if input.skip_to_token() is some(byte) and byte.is_digit() {
+    return :number(parse_number(edit input))
+  }
+
+  :reference(parse_reference(edit input, "a tensor, a number or `(`"))
+}
+
+fn parse_sum(edit input: Scanner) -> List<Term> {
+  max_depth 200  // This keeps every later walk of the tree within the stack.
+
+  var terms = List<Term>(), is_negative = accept(edit input, "-")
+  loop {
+    at = next_offset(edit input)
+    var factors: List<Factor> = [parse_factor(edit input)]
+    while accept(edit input, "*") { factors.push(parse_factor(edit input)) }
+    terms.push(Term { at, is_negative, factors })
+
+    is_negative = accept(edit input, "-")
+    if not is_negative and not accept(edit input, "+") { return terms }
+  }
+}
+
+fn parse_symmetry(edit input: Scanner) -> Symmetry {
+  if not accept(edit input, "symmetric") { return :plain }
+  if not accept(edit input, "(") { return :full }
+
+  expected = "an order of indices, such as ijkl"
+  var spellings: List<Name> = [parse_name(edit input, expected)]
+  demand(edit input, "=")
+  loop {
+    spellings.push(parse_name(edit input, expected))
+    if not accept(edit input, "=") { break }
+  }
+
+  demand(edit input, ")")
+  :spellings(spellings)
+}
+
+fn parse_declaration(edit input: Scanner, direction: Direction) -> Declaration {
+  name = parse_name(edit input, "a tensor's name")
+  var sizes = List<Size>()
+  if accept(edit input, "[") {
+    loop {
+      sizes.push(parse_number(edit input))
+      if not accept(edit input, ",") { break }
+    }
+
+    demand(edit input, "]")
+  }
+
+  Declaration { direction, name, sizes, symmetry: parse_symmetry(edit input) }
+}
+
+fn parse_formula(edit input: Scanner) -> Formula {
+  target = parse_reference(edit input, "a declaration or a formula")
+  demand(edit input, "=")
+  terms = parse_sum(edit input) catch TooDeep(_) {
+    fail Problem { at: target.name.at, message: "this formula's parentheses nest too deeply" }
+  }
+
+  Formula { target, terms }
+}
+
+// A statement may take several lines, but the next one has to start on a new line. Otherwise a
+// missing `*` could be read as the start of another formula.
+fn end_statement(edit input: Scanner) {
+  end = input.offset()
+  next = input.skip_to_token() else return
+  if input.text_since(end).has('\n') { return }
+
+  message = if next == '/' {
+    "there's no division: pass the fraction in as a scalar input"
+  } else {
+    "expected an operator or the end of the line"
+  }
+
+  fail Problem { at: input.offset(), message }
+}
+
+pub fn parse(source: Str) -> List<Statement> fails Problem {
+  var input = scan.new(source, scan.Comments { line: "#" }), statements = List<Statement>()
+  _ = input.eat("\u{feff}")
+  while input.skip_to_token() is not none {
+    if Direction.all.first_where(each => accept(edit input, each.name)) is some(direction) {
+      loop {
+        statements.push(:declaration(parse_declaration(edit input, direction)))
+        if not accept(edit input, ",") { break }
+      }
+    } else {
+      statements.push(:formula(parse_formula(edit input)))
+    }
+
+    end_statement(edit input)
+  }
+
+  statements
+}

@@ -1,0 +1,41 @@
+fn complaint(source: Str) -> Text {
+  _ = parse(source) catch problem { return "{problem.at}: {problem.message}" }
+  "accepted"
+}
+
+test "declarations keep their sizes and symmetry" {
+  source = "input a, C[3,2] symmetric(ij = ji)\noutput s[3,3] symmetric # note\n"
+  [:declaration(a), :declaration(c), :declaration(s)] = parse(source) else panic("expected three")
+  expect a.direction == :input and a.sizes.is_empty() and a.symmetry == :plain
+  expect c.sizes == [3, 2]
+  expect c.symmetry is :spellings(words) and words.map(word => word.text) == ["ij", "ji"]
+  expect s.direction == :output and s.symmetry == :full
+}
+
+test "a formula may take several lines" {
+  source = "x[i] = -2 * a[i]  # first\r\n  + (b[i] - c[i]) *\n  d\ninputs = 1"
+  [:formula(x), :formula(second)] = parse(source) else panic("expected two")
+  expect x.terms.map(term => (term.is_negative, term.factors.size)) == [(true, 2), (false, 2)]
+  expect x.terms[0].factors[0] == :number(2)
+  expect x.terms[1].factors[0] is :group(inner) and inner[1].is_negative
+  expect second.target.name.text == "inputs"
+}
+
+test "a mistake is reported where it is" {
+  expect complaint("x = a b") == "6: expected an operator or the end of the line"
+  expect complaint("x = a / 3") == "6: there's no division: pass the fraction in as a scalar input"
+  expect complaint("x = 0.5 * a") == "4: expected a whole number"
+  expect complaint("x = a[1]") == "6: expected an index, such as i"
+  expect complaint("x = a[i\ny = 1") == "7: expected `]`"
+  expect complaint("x = a +\ninput b") == "8: expected a tensor, a number or `(`"
+  expect complaint("x = 99999999999999999999") == "4: this number is too large"
+  expect complaint("input A[3,3] symmetric(ij)") == "25: expected `=`"
+  expect complaint("x = " + "(".repeat(5000)) == "0: this formula's parentheses nest too deeply"
+}
+
+test "any text is read or refused at a place inside it" (source: Text) {
+  _ = parse(source) catch problem {
+    expect problem.at <= source.size
+    expect problem.describe("f", source).starts_with("f:")
+  }
+}
