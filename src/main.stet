@@ -1,7 +1,7 @@
 // tensorloops [FILE]
 import cli
 import io
-import ./syntax
+import ./check
 
 // Checks a file of tensor formulas.
 data Options { file: cli.File? }
@@ -16,7 +16,7 @@ fn read_source(file: cli.File?) -> Text {
 fn main() -> u8 {
   options = cli.read<Options>("tensorloops") catch e { return cli.report(e) }
   source = read_source(options.file) catch e { return io.report(2, "tensorloops: {e}") }
-  _ = syntax.parse(source) catch problem {
+  _ = check.check(source) catch problem {
     io.print_error(problem.describe(options.file?.text() else "<stdin>", source))
     return 1
   }

@@ -1,0 +1,81 @@
+const declarations = "input a, u[3], w[2], A[3,3], R[3,2]\noutput done\ndone = a\n"
+
+fn verdict(lines: Str) -> Text {
+  _ = check(declarations + lines) catch problem { return problem.message }
+  "accepted"
+}
+
+test "a repeated index is summed, and the left side orders the free ones" {
+  formula = check(declarations + "x[j,i] = A[i,k] * R[k,j]").formulas[1]
+  expect formula.value.free == [Index { name: "j", size: 2 }, Index { name: "i", size: 3 }]
+  expect formula.value.terms[0].summed == [Index { name: "k", size: 3 }]
+}
+
+test "terms with different free indices are rejected" {
+  differ = "free indices differ: this term has"
+  expect verdict("x[i] = u[i] + u[j]") == "{differ} j, but the first term has i"
+  expect verdict("x[i,j] = A[i,j] + A[i,i]") == "{differ} none, but the first term has i, j"
+  expect verdict("x[i] = u[i] + A[i,j]") == "{differ} i, j, but the first term has i"
+  expect verdict("x[i] = a * (u[i] + 1)") == "{differ} none, but the first term has i"
+  expect verdict("x[i] = A[i,j]") == "{differ} i, j, but the left side has i"
+  expect verdict("x[i,j] = u[i]") == "{differ} i, but the left side has i, j"
+  expect verdict("x[i,j] = A[i,j] - A[j,i]") == "accepted"
+}
+
+test "an index appears at most twice in a term, counting its parentheses" {
+  thrice = "index k appears more than twice in one term"
+  expect verdict("x[k] = A[k,k] * u[k]") == thrice
+  expect verdict("x[k] = u[k] * (A[k,k] + a)") == thrice
+  expect verdict("x = (a + (A[k,k])) * (a + u[k] * u[k])") == thrice
+  expect verdict("x = a * (A[k,k] + u[k] * u[k])") == "accepted"
+  expect verdict("x[i,i] = A[i,i]") == "index i is repeated on the left side"
+}
+
+test "mismatched dimensions are rejected" {
+  differ = "dimensions differ: index i gets size 3 from"
+  expect verdict("x = u[i] * w[i]") == "{differ} u, but size 2 from w"
+  expect verdict("x[i] = u[i] + w[i]") == "{differ} u, but size 2 from w"
+  expect verdict("x = R[i,i]") == "{differ} R, but size 2 from R"
+  expect verdict("x = u[i] * (a * w[i] + w[i])") == "{differ} u, but size 2 from w"
+  expect verdict("output x[3]\nx[i] = w[i]") == "{differ} x, but size 2 from w"
+  expect verdict("x[i] = u[i]\ny = x[i] * w[i]") == "{differ} x, but size 2 from w"
+  expect verdict("x = u[j] * delta[j,k] * delta[k,i] * w[i]")
+    == "dimensions differ: index k gets size 3 from u, but size 2 from w"
+  expect verdict("x[i,j] = R[i,j] + delta[i,j]").starts_with("dimensions differ")
+}
+
+test "a summed index's size belongs to its own term" {
+  expect verdict("x = u[k] * u[k] + w[k] * w[k]") == "accepted"
+  expect verdict("x = a * (u[k] * u[k] + w[k] * w[k])") == "accepted"
+}
+
+test "delta takes its size from its surroundings" {
+  expect verdict("x[i,j] = (delta[i,k] + a * delta[k,i]) * R[k,j]") == "accepted"
+  expect verdict("output x[2,2]\nx[i,j] = delta[i,j]") == "accepted"
+  expect verdict("x = delta[k,k]") == "nothing gives index k a size"
+  expect verdict("x[i] = delta[i]") == "delta takes 2 indices, not 1"
+}
+
+test "every name is defined once, before it's used" {
+  expect verdict("x = b") == "b isn't declared or defined above"
+  expect verdict("x = x") == "x isn't declared or defined above"
+  expect verdict("output x\nx = x") == "x is used before it has a value"
+  expect verdict("a = 1") == "a is already defined"
+  expect verdict("done = 1") == "done is already defined"
+  expect verdict("input delta") == "delta is the built-in Kronecker delta"
+  expect verdict("output x, y") == "output x has no formula"
+  expect verdict("x = u") == "u takes 1 index, not 0"
+  expect check("input a") fails Problem { message: "nothing is declared as an output", .. }
+}
+
+test "a declaration's sizes and symmetry have to fit" {
+  expect verdict("input T[3,0]") == "T has a dimension of size 0"
+  expect verdict("input T[65536,32768]") == "T has more entries than a C int can count"
+  expect verdict("input T[3] symmetric") == "T needs two indices to be symmetric"
+  expect verdict("input T[3,3] symmetric(ii = ii)") == "expected 2 letters, all different"
+  expect verdict("input T[3,3] symmetric(ij = jik)") == "expected 2 letters, all different"
+  expect verdict("input T[3,3] symmetric(ij = jk)") == "jk doesn't have the same letters as ij"
+  expect verdict("input T[3,2,3] symmetric(ijk = kji)") == "accepted"
+  expect verdict("input T[3,2] symmetric")
+    == "dimensions differ: T's symmetry exchanges indices of different sizes"
+}

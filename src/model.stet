@@ -1,0 +1,52 @@
+// A formula file that has passed its checks.
+
+// The emitted C counts a tensor's entries in an int.
+pub const max_entries = 2_147_483_647
+
+// A rearrangement of a tensor's indices: position n takes the index at position `it[n]`.
+pub type Permutation = List<Int>
+
+pub type Role = input | output | intermediate
+
+// `symmetries` are the rearrangements that were declared to leave the tensor as it is.
+pub data Tensor { name: Text, role: Role, sizes: List<Int>, symmetries: List<Permutation> = [] }
+
+// Within a term, including its parentheses, a name stands for just one index.
+pub data Index { name: Text, size: Int }
+
+pub type Factor =
+  | number(Int)
+  | tensor(id: Int, indices: List<Index>)
+  | delta(Index, Index)
+  | group(Sum)
+
+pub data Term { is_negative: Bool, factors: List<Factor>, summed: List<Index> }
+pub data Sum { free: List<Index>, terms: List<Term> }
+
+// `value.free` is in the order of the left side. `at` is where the formula starts in the file.
+pub data Formula { target: Int, value: Sum, at: Size }
+
+// A tensor's id is its position in `tensors`. A formula only reads inputs and earlier results.
+pub data Model { tensors: List<Tensor> = [], formulas: List<Formula> = [] }
+
+pub fn Factor.indices(self) -> List<Index> {
+  match self {
+    :number(_) => []
+    :tensor(_, indices) => indices
+    :delta(first, second) => [first, second]
+    :group(sum) => sum.free
+  }
+}
+
+pub fn sizes_of(indices: [Index]) -> List<Int> { indices.map(index => index.size) }
+
+// Returns none if a tensor of these sizes would have more than `max_entries` entries.
+pub fn checked_entry_count(sizes: [Int]) -> Int? {
+  var count = 1
+  for size in sizes {
+    count = try count.checked_mul(size)
+    if count > max_entries { return none }
+  }
+
+  count
+}
