@@ -220,7 +220,7 @@ fn Checker.define(edit self, formula: syntax.Formula) {
   usage = @check_sum(formula.terms)
   indices.demand_same_free(left, usage.free, "the left side", formula.terms[0].at)
   @link_namesakes(left, usage.free)
-  @extents = indices.spread_sizes(@extents, @links)
+  @extents = indices.spread_sizes(replace(edit @extents, Map()), @links)
 
   value = Sum { ..@build_sum(formula.terms), free: left.map(index => @index(index)) }
   sizes = model.sizes_of(value.free)

@@ -1,0 +1,95 @@
+// Evaluates formulas just as they're written, in exact integers and with every tensor stored in
+// full. This is the reference for the loops, so it must use nothing of the planner's.
+import big { Integer }
+import random
+import ./model { Index, Model, Sum, Tensor, Term, sizes_of }
+import ./shape
+
+// Every entry of a tensor, by its offset.
+pub type Dense = List<Integer>
+
+// A wrong formula of degree d agrees with the right one on at most d in two billion draws.
+const largest_test_value = 1_000_000_000
+
+// Returns random entries that have the tensor's declared symmetry.
+fn test_array(tensor: Tensor, edit rng: random.Rng) -> Dense {
+  var values: List<Int?> = List.filled(shape.entry_count(tensor.sizes), none)
+  for start in 0..values.size {
+    if values[start] is not none { continue }
+    value = rng.between(-largest_test_value, largest_test_value)
+    var equals: List<Int> = [start]
+    while equals.pop() is some(offset) {
+      if values[offset] is not none { continue }
+      values[offset] = value
+      entry = shape.entry_at(offset, tensor.sizes)
+      for order in tensor.symmetries {
+        equals.push(shape.offset_of(order.map(from => entry[from]), tensor.sizes))
+      }
+    }
+  }
+
+  values.map(value => Integer.from_int(value else panic("every entry was filled")))
+}
+
+// Returns an array for each tensor. Only the inputs' have entries.
+pub fn test_inputs(model: Model, edit rng: random.Rng) -> List<Dense> {
+  model.tensors.map(tensor => if tensor.role == :input { test_array(tensor, edit rng) } else { [] })
+}
+
+// A factor's entries, and where its indices are among the term's.
+type Operand { values: Dense, positions: List<Int>, sizes: List<Int> }
+
+fn identity_matrix(size: Int) -> Dense {
+  List.filled_by(
+    size * size,
+    offset => Integer.from_int(if offset / size == offset % size { 1 } else { 0 }),
+  )
+}
+
+fn operands_of(term: Term, indices: [Index], tensors: [Dense]) -> List<Operand> {
+  term.factors.map(factor => {
+    values: Dense = match factor {
+      :number(number) => [Integer.from_int(number)]
+      :tensor(id, _) => tensors[id]
+      :delta(index, _) => identity_matrix(index.size)
+      :group(sum) => evaluate_sum(sum, tensors)
+    }
+
+    positions = factor.indices().map(index => indices.find(index) else panic("a stray index"))
+    Operand { values, positions, sizes: sizes_of(factor.indices()) }
+  })
+}
+
+fn evaluate_sum(sum: Sum, tensors: [Dense]) -> Dense {
+  free_sizes = sizes_of(sum.free)
+  var totals = List.filled(shape.entry_count(free_sizes), Integer.from_int(0))
+  for term in sum.terms {
+    indices = sum.free + term.summed
+    sizes = sizes_of(indices)
+    operands = operands_of(term, indices, tensors)
+    var point = List.filled(indices.size, 0)
+    loop {
+      var product = Integer.from_int(if term.is_negative { -1 } else { 1 })
+      for operand in operands {
+        entry = operand.positions.map(position => point[position])
+        product = product.mul(operand.values[shape.offset_of(entry, operand.sizes)])
+      }
+
+      edit total = totals[shape.offset_of(point[..sum.free.size], free_sizes)]
+      total = total.add(product)
+      if not shape.advance(edit point, sizes) { break }
+    }
+  }
+
+  totals
+}
+
+// Takes what `test_inputs` returns, and fills in the other tensors.
+pub fn evaluate(model: Model, inputs: [Dense]) -> List<Dense> {
+  var tensors = copy inputs
+  for formula in model.formulas {
+    tensors[formula.target] = evaluate_sum(formula.value, tensors)
+  }
+
+  tensors
+}

@@ -1,0 +1,37 @@
+import ./check
+
+// Evaluates the lines with A = [1 2; 3 4] and u = [5 6], and returns the entries of x.
+fn x_after(lines: Str) -> Text {
+  model = check.check("input A[2,2], u[2]\noutput done\ndone = 1\n{lines}")
+  var inputs: List<Dense> = model.tensors.map(_ => [])
+  inputs[0] = [1, 2, 3, 4].map(n => Integer.from_int(n))
+  inputs[1] = [5, 6].map(n => Integer.from_int(n))
+  id = model.tensors.find_where(tensor => tensor.name == "x") else panic("no x")
+  evaluate(model, inputs)[id].map(value => value.decimal()).join(" ")
+}
+
+test "formulas give what was worked out by hand" {
+  expect x_after("x[i] = A[i,j] * u[j]") == "17 39"
+  expect x_after("x[j] = A[i,j] * u[i]") == "23 34"
+  expect x_after("x[j,i] = A[i,j]") == "1 3 2 4"
+  expect x_after("x[i,j] = A[i,k] * A[k,j]") == "7 10 15 22"
+  expect x_after("x = -A[k,k] + 2 * u[k] * u[k]") == "117"
+  expect x_after("x[i,j] = 3 * (A[j,i] - A[k,k] * delta[i,j])") == "-12 9 6 -3"
+  expect x_after("t[i] = u[i] + A[i,j] * u[j]\nx = t[i] * u[i]") == "380"
+}
+
+test "integers don't overflow" {
+  expect x_after("t = 10000000000\nx = t * t * t * A[k,k]") == "5" + "0".repeat(30)
+}
+
+test "a test array has its declared symmetry, and no more" {
+  model = check.check("input C[3,3,3,3] symmetric(ijkl = jikl = klij)\noutput x\nx = 1")
+  var rng = random.new(1)
+  values = test_inputs(model, edit rng)[0]
+  expect Set.of(values.map(value => value.decimal())).size == 21
+
+  // The declaration implies ijkl = ijlk.
+  sizes = [3, 3, 3, 3]
+  expect values[shape.offset_of([0, 1, 1, 2], sizes)]
+    == values[shape.offset_of([0, 1, 2, 1], sizes)]
+}
