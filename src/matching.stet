@@ -1,0 +1,131 @@
+// Decides whether two products are the same apart from the order of their operands, the names of
+// their summed indices, and the known symmetries of each operand. Those are the only facts that it
+// uses, so a match holds for all inputs.
+import ./algebra { Operand, Source }
+import ./group { Group, rearranged }
+import ./model { Index, Permutation }
+
+type Port = free(position: Int) | summed(number: Int)
+type Node { source: Source, ports: List<Port> }
+
+// A product as a graph. A component holds nodes that are joined by summed indices, and each node
+// after its first shares one with an earlier node, so that a wrong guess fails early.
+pub type Network { components: List<List<Node>>, summed_count: Int }
+
+pub fn Network.new(operands: [Operand], free: [Index]) -> Network {
+  var waiting = copy operands, summed = List<Index>(), components = List<List<Node>>()
+  while not waiting.is_empty() {
+    joined = waiting.find_where(operand => operand.indices.any(index => summed.has(index)))
+    if joined is none { components.push([]) }
+    operand = waiting.remove(joined else 0)
+    ports: List<Port> = operand.indices.map(index => {
+      if free.find(index) is some(position) { return Port.free(position) }
+      summed.push_unique(index)
+      Port.summed(summed.find(index) else panic("it was just added"))
+    })
+
+    components[components.size - 1].push(Node { source: operand.source, ports })
+  }
+
+  Network { components, summed_count: summed.size }
+}
+
+// A free index can only stand for one on the other side that has the same label. Once the labels
+// on each side all differ, a match is exact. Until then, it only says that there may be one.
+pub type Label = pinned(Int) | open(size: Int)
+pub data Labels { left: List<Label>, right: List<Label> }
+
+const delta_symmetry = Group(2, [[1, 0]])
+const number_symmetry = Group(0, [])
+
+fn symmetry_of(source: Source, arrays: [Group]) -> read Group {
+  match source {
+    :array(id) => arrays[id]
+    :delta(_) => delta_symmetry
+    :number(_) => number_symmetry
+  }
+}
+
+// The state of a backtracking search that pairs the nodes of two components.
+type Search {
+  left: [Node],
+  right: [Node],
+  labels: read Labels,
+  arrays: [Group],
+  is_taken: List<Bool>,
+  // The summed index on the right that each one on the left has been paired with.
+  partners: List<Int?>,
+}
+
+fn Search.pair_nodes_from(edit self, node: Int) -> Bool {
+  if node == @left.size { return true }
+  for other in 0..@right.size {
+    if @is_taken[other] or @right[other].source != @left[node].source { continue }
+    @is_taken[other] = true
+    if @pair_ports_from(0, node, other, group.identity(@left[node].ports.size)) { return true }
+    @is_taken[other] = false
+  }
+
+  false
+}
+
+// Tries each symmetry of the right node that agrees with `order` before `position`.
+fn Search.pair_ports_from(
+  edit self,
+  position: Int,
+  node: Int,
+  other: Int,
+  order: Permutation,
+) -> Bool {
+  if position == order.size { return @pair_nodes_from(node + 1) }
+
+  arrays = @arrays
+  for step in symmetry_of(@left[node].source, arrays).levels[position] {
+    var newly_paired: Int? = none
+    match (@left[node].ports[position], @right[other].ports[order[step[position]]]) {
+      (:free(mine), :free(theirs)) if @labels.left[mine] == @labels.right[theirs] => {}
+      (:summed(mine), :summed(theirs)) if @partners[mine] == theirs => {}
+      (:summed(mine), :summed(theirs)) if @partners[mine] is none and not @partners.has(theirs) => {
+        @partners[mine] = theirs
+        newly_paired = mine
+      }
+      else => continue
+    }
+
+    if @pair_ports_from(position + 1, node, other, rearranged(order, step)) { return true }
+    if newly_paired is some(mine) { @partners[mine] = none }
+  }
+
+  false
+}
+
+// Gives each left item a right one of its own. Taking the first that fits loses nothing, as long
+// as `fits` is an equivalence.
+pub fn pairs_off<T>(left: [T], right: [T], fits: fn(T, T) -> Bool) -> Bool {
+  if left.size != right.size { return false }
+  var unpaired = group.identity(right.size)
+  for item in left {
+    at = unpaired.find_where(other => fits(item, right[other])) else return false
+    _ = unpaired.remove(at)
+  }
+
+  true
+}
+
+// `arrays` has the symmetry of each array, by its id.
+pub fn Network.matches(self, other: Network, labels: Labels, arrays: [Group]) -> Bool {
+  pairs_off(@components, other.components, (left, right) => {
+    if left.size != right.size { return false }
+    is_taken = List.filled(right.size, false)
+    var search = Search {
+      left,
+      right,
+      labels,
+      arrays,
+      is_taken,
+      partners: List.filled(@summed_count, none),
+    }
+
+    search.pair_nodes_from(0)
+  })
+}

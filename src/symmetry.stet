@@ -1,0 +1,92 @@
+// Works out what follows from the operands' symmetries: which terms are alike, and which
+// rearrangements of its free indices leave an expression as it is.
+import ./algebra { Coefficient, Expression, Product }
+import ./group { Group }
+import ./matching { Label, Labels, Network }
+import ./model { Index, Permutation }
+
+type Term { coefficient: Coefficient, network: Network }
+
+fn terms_of(products: [Product], free: [Index]) -> List<Term> {
+  products.map(product => {
+    Term { coefficient: product.coefficient, network: Network(product.operands, free) }
+  })
+}
+
+fn open_labels(indices: [Index]) -> List<Label> { indices.map(index => Label.open(index.size)) }
+
+// Pins the open labels one at a time, until the sides match exactly. Returns the position on the
+// right that each free index on the left stands for.
+fn complete(left: [Term], right: [Term], labels: Labels, arrays: [Group]) -> Permutation? {
+  may_match = matching.pairs_off(left, right, (mine, theirs) => {
+    mine.coefficient == theirs.coefficient and mine.network.matches(theirs.network, labels, arrays)
+  })
+
+  if not may_match { return none }
+  position = labels.left.find_where(label => label is :open(_)) else return labels.left.map(
+    label => labels.right.find(label) else panic("labels are pinned in pairs")
+  )
+
+  for other in 0..labels.right.size {
+    if pinned(labels, position, other) is some(next)
+        and complete(left, right, next, arrays) is some(order) {
+      return order
+    }
+  }
+
+  none
+}
+
+fn pinned(take labels: Labels, position: Int, other: Int) -> Labels? {
+  if labels.left[position] != labels.right[other] { return none }
+  labels.left[position] = :pinned(position)
+  labels.right[other] = :pinned(position)
+  labels
+}
+
+// Adds up the products that are alike, and drops those that cancel.
+pub fn collect(free: [Index], products: [Product], arrays: [Group]) -> Expression {
+  same = List.filled_by(free.size, position => Label.pinned(position))
+  labels = Labels { left: same, right: same }
+  var kept = List<Product>(), networks = List<Network>()
+  for written in products {
+    product = algebra.contract_deltas(written, free)
+    network = Network(product.operands, free)
+    if networks.find_where(other => other.matches(network, labels, arrays)) is some(at) {
+      kept[at].coefficient =
+        algebra.coefficient_of(kept[at].coefficient.checked_add(product.coefficient))
+    } else {
+      kept.push(product)
+      networks.push(network)
+    }
+  }
+
+  Expression { free, products: kept.filter(product => product.coefficient != 0) }
+}
+
+// The rearrangements of the free indices that leave the expression as it is. The indices in `held`
+// are neither summed nor moved.
+pub fn infer(expression: Expression, arrays: [Group], held: [Index] = []) -> Group {
+  rank = expression.free.size
+  var symmetry = Group(rank, [])
+  if rank < 2 { return symmetry }
+
+  // For each position and each index that could move there, one symmetry that keeps the earlier
+  // positions is enough to generate them all.
+  terms = terms_of(expression.products, expression.free + held)
+  for position in reverse 0..rank {
+    var start = open_labels(expression.free + held)
+    for at in 0..start.size {
+      if at < position or at >= rank { start[at] = :pinned(at) }
+    }
+
+    for other in position + 1..rank {
+      if symmetry.levels[position].any(member => member[position] == other) { continue }
+      labels = pinned(Labels { left: start, right: start }, position, other) else continue
+      order = complete(terms, terms, labels, arrays) else continue
+      symmetry = Group(rank, symmetry.generators + [order[..rank]])
+    }
+  }
+
+  symmetry
+}
