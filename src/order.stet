@@ -1,0 +1,118 @@
+// Chooses the order in which a product's operands are multiplied, two at a time.
+import ./algebra { Operand, TooLarge, open_indices }
+import ./group { Group }
+import ./layout
+import ./model { Index, sizes_of }
+import ./shape
+import ./symmetry
+
+// Every order is weighed for a product of up to this many operands, which takes 3^n steps.
+const short_product = 10
+
+pub type Tree = operand(Operand) | pair(Tree, Tree)
+
+pub fn Tree.operands(self) -> List<Operand> {
+  match self {
+    :operand(operand) => [operand]
+    :pair(left, right) => left.operands() + right.operands()
+  }
+}
+
+pub fn shared_indices(left: [Operand], right: [Operand]) -> List<Index> {
+  theirs = open_indices(right)
+  open_indices(left).filter(index => theirs.has(index))
+}
+
+// How many values the product of these operands stores, or none if it's too large to store.
+pub fn stored_size(operands: [Operand], arrays: [Group]) -> Int? {
+  product = algebra.expression_of(operands)
+  sizes = sizes_of(product.free)
+  _ = try model.checked_entry_count(sizes)
+  layout.slot_count(sizes, symmetry.infer(product, arrays))
+}
+
+fn multiplications_per_entry(left: [Operand], right: [Operand]) -> Int {
+  shape.entry_count(sizes_of(shared_indices(left, right)))
+}
+
+pub data Choice { tree: Tree, multiplications: i128 }
+
+// A subset of the operands is a bit mask.
+fn members(operands: [Operand], subset: Int) -> List<Operand> {
+  group.identity(operands.size).filter(at => ((subset >> at) & 1) == 1).map(at => operands[at])
+}
+
+// Finds the cheapest order for each subset from those of its parts. The last step works out
+// `result_size` entries.
+pub fn cheapest(operands: [Operand], result_size: Int, arrays: [Group]) -> Choice {
+  whole = (1 << operands.size) - 1
+  subsets = List.filled_by(whole + 1, subset => members(operands, subset))
+  var best: List<Choice?> = List.filled(whole + 1, none)
+  for subset in 1..=whole {
+    size = if subset == whole {
+      result_size
+    } else {
+      stored_size(subsets[subset], arrays) else continue
+    }
+
+    if subsets[subset] is [only] {
+      best[subset] = Choice { tree: :operand(only), multiplications: 0 }
+      continue
+    }
+
+    // The left part is the smaller mask, so that each split is tried once.
+    for part in 1..subset {
+      rest = subset - part
+      if (part & subset) != part or part > rest { continue }
+      (some(left), some(right)) = (best[part], best[rest]) else continue
+      last_step = i128(size) * multiplications_per_entry(subsets[part], subsets[rest])
+      multiplications = left.multiplications + right.multiplications + last_step
+      if best[subset] is some(known) and known.multiplications <= multiplications { continue }
+      best[subset] = Choice { tree: :pair(left.tree, right.tree), multiplications }
+    }
+  }
+
+  best[whole] else fail TooLarge.intermediate
+}
+
+fn rough_size(indices: [Index]) -> F64 {
+  var size = 1.0
+  for index in indices { size *= F64(index.size) }
+  size
+}
+
+type Part { tree: Tree, open: List<Index> }
+
+fn left_open(left: Part, right: Part) -> List<Index> {
+  left.open.filter(index => not right.open.has(index))
+    + right.open.filter(index => not left.open.has(index))
+}
+
+// Keeps joining the two parts whose result frees the most room, or in a tie is smallest. It ignores
+// symmetry.
+fn greedy(operands: [Operand]) -> Tree {
+  var parts =
+    operands.map(operand => Part { tree: :operand(operand), open: open_indices([operand]) })
+  while parts.size > 1 {
+    pairs = group.identity(parts.size)
+      .flat_map(second => List.filled_by(second, first => (first, second)))
+    (first, second) = pairs.min_by(((a, b)) => {
+      size = rough_size(left_open(parts[a], parts[b]))
+      (size - rough_size(parts[a].open) - rough_size(parts[b].open), size)
+    }) else panic("two parts make a pair")
+
+    right = parts.remove(second)
+    open = left_open(parts[first], right)
+    if model.checked_entry_count(sizes_of(open)) is none { fail TooLarge.intermediate }
+    parts[first] = Part { tree: :pair(parts[first].tree, right.tree), open }
+  }
+
+  parts[0].tree
+}
+
+pub fn choose(operands: [Operand], result_size: Int, arrays: [Group]) -> Tree {
+  require not operands.is_empty()
+
+  if operands.size > short_product { return greedy(operands) }
+  cheapest(operands, result_size, arrays).tree
+}

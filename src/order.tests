@@ -1,0 +1,58 @@
+import random
+import ./samples { arrays, operands }
+
+fn cheapest_for(product: [Operand]) -> i128 {
+  cheapest(product, stored_size(product, arrays) else panic("it's small"), arrays).multiplications
+}
+
+test "costs are what was worked out by hand" {
+  expect cheapest_for(operands("Aij Qjk uk")) == 9 + 9
+  expect cheapest_for(operands("Aki Akj")) == 6 * 3
+  expect cheapest_for(operands("Qia Aab Qjb")) == 27 + 27
+  expect cheapest_for(operands("Qia Sab Qjb")) == 27 + 18
+  expect cheapest_for(operands("Akk ui")) == 3
+
+  // One index at a time, the results store 54, 36, 54 and 21 values.
+  expect cheapest_for(operands("Qia Qjb Qkc Qld Cabcd")) == 3 * (54 + 36 + 54 + 21)
+}
+
+// Tries every sequence of steps that joins two parts.
+fn fewest_by_trial(parts: [List<Operand>]) -> i128 {
+  var costs = List<i128>()
+  for second in 0..parts.size {
+    for first in 0..second {
+      var rest = copy parts
+      rest[first] = parts[first] + rest.remove(second)
+      size = stored_size(rest[first], arrays) else panic("it's small")
+      step = size * multiplications_per_entry(parts[first], parts[second])
+      costs.push(fewest_by_trial(rest) + step)
+    }
+  }
+
+  costs.min() else 0
+}
+
+test "no order takes fewer multiplications than the chosen one" (seed: Int) {
+  var rng = random.new(seed)
+  kinds = [("A", 2), ("S", 2), ("S", 2), ("u", 1), ("Y", 3), ("C", 4)]
+  chosen = List.filled_by(rng.between(1, 5), _ => kinds[rng.below(kinds.size)])
+  uses = chosen.sum(kind => kind.1)
+  summed = max(uses / 2 - rng.below(3), 0)
+  var letters = List.filled_by(uses, at => Char(u8(Int('a') + at % (uses - summed))))
+  rng.shuffle(edit letters)
+  words = chosen.map(((name, rank)) => {
+    name + letters.split_off(letters.size - rank).map(letter => "{letter}").join("")
+  })
+
+  product = operands(words.join(" "))
+  expect cheapest_for(product) == fewest_by_trial(product.map(operand => [operand]))
+}
+
+test "a long chain that ends in a vector never makes a matrix" {
+  var tree = choose(operands("Aab Abc Acd Ade Aef Afg Agh Ahi Aij Ajk Akl ul"), 3, arrays)
+  expect tree.operands().size == 12
+  while tree is :pair(left, right) {
+    expect left is :operand(_) and open_indices(right.operands()).size == 1
+    tree = copy right
+  }
+}
