@@ -1,0 +1,80 @@
+// Runs the loops in exact integers, and counts what they do.
+import big { Integer }
+import ./loops { Count, Counters, Place, Program, Statement, Value, value_of }
+import ./model { Index, sizes_of }
+import ./shape
+
+// `slots` has the stored values of each array. A slot is none until it's written.
+pub type Machine {
+  program: read Program,
+  pub slots: List<List<Integer?>>,
+  pub readonly performed: Count = Count {},
+  registers: List<Integer?>,
+  counters: Counters = Map(),
+}
+
+pub fn Machine.new(program: Program) -> Machine {
+  Machine {
+    program,
+    slots: program.arrays.map(array => List<Integer?>.filled(array.layout.slot_count(), none)),
+    registers: List.filled(loops.Register.all.size, none),
+  }
+}
+
+fn Machine.slot_of(self, array: Int, indices: [Index]) -> Int {
+  entry = indices.map(index => value_of(index, @counters))
+  @program.arrays[array].layout.slot_at(shape.offset_of(entry, sizes_of(indices)))
+}
+
+fn Machine.load(self, value: Value) -> Integer {
+  found: Integer? = match value {
+    :number(number) => Integer.from_int(number)
+    :stored(:register(register)) => @registers[Int(register)]
+    :stored(:entry(array, indices)) => @slots[array][@slot_of(array, indices)]
+  }
+
+  found else panic("the loops read a value before they wrote it")
+}
+
+fn Machine.assign(edit self, place: Place, operator: loops.Operator, factors: [Value]) {
+  var value = @load(factors[0])
+  for factor in factors[1..] {
+    value = value.mul(@load(factor))
+    @performed.multiplications += 1
+  }
+
+  if operator != :set {
+    before = @load(:stored(place))
+    value = if operator == :add { before.add(value) } else { before.sub(value) }
+    @performed.additions += 1
+  }
+
+  match place {
+    :register(register) => @registers[Int(register)] = value
+    :entry(array, indices) => @slots[array][@slot_of(array, indices)] = value
+  }
+}
+
+fn Machine.execute(edit self, body: [Statement]) {
+  for statement in body {
+    match statement {
+      :count(index, inner) => for value in 0..index.size {
+        @counters[index.name] = value
+        @execute(inner)
+      }
+      :list(indices, rows, inner) => for row in rows {
+        for at, index in indices { @counters[index.name] = row[at] }
+        @execute(inner)
+      }
+      :if_equal(first, second, inner) => {
+        if value_of(first, @counters) == value_of(second, @counters) { @execute(inner) }
+      }
+      :assign(place, operator, factors) => @assign(place, operator, factors)
+    }
+  }
+}
+
+pub fn Machine.run(edit self) {
+  program = @program
+  for step in program.steps { @execute(step.body) }
+}
