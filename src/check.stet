@@ -197,7 +197,10 @@ fn Checker.build_sum(self, terms: [syntax.Term]) -> Sum {
   for term in terms {
     factors = term.factors.map(factor => @build_factor(factor))
     uses = factors.flat_map(factor => factor.indices())
-    sum.free = uses.filter(use => uses.count(other => other == use) == 1)
+    if sum.terms.is_empty() {
+      sum.free = uses.filter(use => uses.count(other => other == use) == 1)
+    }
+
     summed = Set.of(uses.filter(use => not sum.free.has(use))).keys()
     sum.terms.push(Term { is_negative: term.is_negative, factors, summed })
   }

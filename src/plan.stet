@@ -1,0 +1,200 @@
+// Turns a model's formulas into steps that each multiply at most two operands at a time.
+import ./algebra { Expression, Operand, Product, TooLarge }
+import ./group { Group }
+import ./layout { Layout }
+import ./loops { Array, Parameter, Program, Step }
+import ./model { Formula, Index, Model, Role, Tensor, sizes_of }
+import ./order { Tree }
+import ./problem { Problem }
+import ./steps { Part }
+import ./symmetry
+
+type Planner {
+  tensors: [Tensor],
+  // The array that each tensor is read from, by the tensor's id.
+  homes: Map<Int, Int> = Map(),
+  arrays: List<Array> = [],
+  symmetries: List<Group> = [],
+  steps: List<Step> = [],
+  temporaries: Int = 0,
+}
+
+fn Planner.add_array(
+  edit self,
+  name: Str,
+  role: Role,
+  sizes: [Int],
+  take symmetric_under: Group,
+) -> Int {
+  @arrays.push(Array { name, role, layout: Layout(sizes, symmetric_under) })
+  @symmetries.push(symmetric_under)
+  @arrays.size - 1
+}
+
+fn Planner.temporary_name(edit self) -> Text {
+  loop {
+    @temporaries += 1
+    name = "t{@temporaries}"
+    if not @tensors.any(tensor => tensor.name == name) { return name }
+  }
+}
+
+fn Planner.home_of(self, tensor: Int) -> Int {
+  @homes.get(tensor) else panic("a formula only reads inputs and earlier results")
+}
+
+// Adds the step that fills a new temporary, which has the symmetry that `value` is found to have.
+fn Planner.store(edit self, value: Expression, parts: [Part]) -> Operand {
+  name = @temporary_name()
+  array = @add_array(name, :intermediate, sizes_of(value.free), symmetry.infer(value, @symmetries))
+  @steps.push(steps.build(array, value.free, parts, @arrays))
+  Operand { source: :array(array), indices: value.free }
+}
+
+// Returns an operand that holds the tree's value.
+fn Planner.evaluate(edit self, tree: Tree) -> Operand {
+  value = algebra.expression_of(tree.operands())
+  if tree is :operand(operand) and operand.indices == value.free { return operand }
+  @store(value, [@last_part(tree)])
+}
+
+// Works out the tree's branches, and returns the part that joins them.
+fn Planner.last_part(edit self, tree: Tree) -> Part {
+  match tree {
+    :operand(operand) => {
+      open = algebra.open_indices([operand])
+      traced = Set.of(operand.indices.filter(index => not open.has(index)))
+      Part { operands: [operand], summed: traced.keys() }
+    }
+    :pair(left, right) => Part {
+      operands: [@evaluate(left), @evaluate(right)],
+      summed: order.shared_indices(left.operands(), right.operands()),
+    }
+  }
+}
+
+// Plans one term of a sum that stores `target_size` values.
+fn Planner.part_for(edit self, product: Product, target_size: Int) -> Part {
+  deltas = product.operands.filter(operand => operand.source is :delta(_))
+  var operands = product.operands.filter(operand => operand.source is not :delta(_))
+  if product.coefficient.abs() != 1 or operands.is_empty() {
+    operands.insert(0, Operand { source: :number(product.coefficient.abs()) })
+  }
+
+  // A term with fewer values than its sum is cheaper to work out first, and then read.
+  own_size = order.stored_size(operands, @symmetries) else fail TooLarge.intermediate
+  tree = order.choose(operands, min(own_size, target_size), @symmetries)
+  part = if own_size < target_size {
+    Part { operands: [@evaluate(tree)] }
+  } else {
+    @last_part(tree)
+  }
+
+  Part { ..part, deltas, is_negative: product.coefficient < 0 }
+}
+
+fn Planner.parts_for(edit self, value: Expression, symmetric_under: Group) -> List<Part> {
+  size = layout.slot_count(sizes_of(value.free), symmetric_under)
+  value.products.map(product => @part_for(product, size))
+}
+
+fn Planner.evaluate_sum(edit self, value: Expression) -> Operand {
+  if model.checked_entry_count(sizes_of(value.free)) is none { fail TooLarge.intermediate }
+  @store(value, @parts_for(value, symmetry.infer(value, @symmetries)))
+}
+
+// Returns none if the term is zero. Parentheses around a sum are worked out first, and those around
+// a single term are dropped, so that they don't limit the order.
+fn Planner.product_for(edit self, term: model.Term) -> Product? {
+  var product = Product { coefficient: if term.is_negative { -1 } else { 1 }, operands: [] }
+  for factor in term.factors {
+    match factor {
+      :number(number) => {
+        product =
+          product.times(Product { coefficient: algebra.coefficient_of(number), operands: [] })
+      }
+      :tensor(id, indices) =>
+        product.operands.push(Operand { source: :array(@home_of(id)), indices })
+      :delta(first, second) => {
+        product.operands.push(Operand { source: :delta(first.size), indices: [first, second] })
+      }
+      :group(sum) => {
+        inner = @expression_for(sum)
+        match inner.products {
+          [] => return none
+          [only] => product = product.times(only)
+          else => product.operands.push(@evaluate_sum(inner))
+        }
+      }
+    }
+  }
+
+  product
+}
+
+fn Planner.expression_for(edit self, sum: model.Sum) -> Expression {
+  products = sum.terms.filter_map(term => @product_for(term))
+  symmetry.collect(sum.free, products, @symmetries)
+}
+
+fn unshown_symmetry(name: Str, formula: Formula, order: [Int]) -> Problem {
+  names = formula.value.free.map(index => index.name)
+  equation = "{name}[{names.join(",")}] = {name}[{group.rearranged(names, order).join(",")}]"
+  message = "{name} is declared symmetric, but {equation} can't be shown from the declarations"
+  Problem { at: formula.at, message }
+}
+
+fn Planner.fill(edit self, array: Int, value: Expression) {
+  parts = @parts_for(value, @symmetries[array])
+  @steps.push(steps.build(array, value.free, parts, @arrays))
+}
+
+fn Planner.define(edit self, formula: Formula) {
+  tensor = @tensors[formula.target]
+  value = @expression_for(formula.value)
+  found = symmetry.infer(value, @symmetries)
+  if tensor.role == :intermediate {
+    array = @add_array(tensor.name, :intermediate, tensor.sizes, found)
+    @homes[formula.target] = array
+    return @fill(array, value)
+  }
+
+  if tensor.symmetries.first_where(declared => not found.has(declared)) is some(unshown) {
+    fail unshown_symmetry(tensor.name, formula, unshown)
+  }
+
+  output = @home_of(formula.target)
+  if found.generators.all(generator => @symmetries[output].has(generator)) {
+    return @fill(output, value)
+  }
+
+  // The caller expects the declared layout, so an output with more symmetry is copied into that.
+  packed = @evaluate_sum(value)
+  @homes[formula.target] = @arrays.size - 1
+  @steps.push(steps.build(output, value.free, [Part { operands: [packed] }], @arrays))
+}
+
+pub fn plan(source: Model) -> Program fails Problem {
+  var planner = Planner { tensors: source.tensors }, parameters = List<Parameter>()
+  for id, tensor in source.tensors {
+    if tensor.role == :intermediate { continue }
+    declared = Group(tensor.sizes.size, tensor.symmetries)
+    array = planner.add_array(tensor.name, tensor.role, tensor.sizes, declared)
+    planner.homes[id] = array
+    parameters.push(Parameter { tensor: id, array })
+  }
+
+  for formula in source.formulas {
+    planner.define(formula) catch TooLarge(what) {
+      message = match what {
+        :coefficient => "a coefficient in this formula doesn't fit in 64 bits"
+        :intermediate =>
+          "this formula needs an intermediate with more entries than a C int can count"
+      }
+
+      fail Problem { at: formula.at, message }
+    }
+  }
+
+  Program { arrays: planner.arrays, parameters, steps: planner.steps }
+}

@@ -1,0 +1,55 @@
+import ./check
+
+const declarations = "input a, b, u[3], A[3,3], Q[3,3], S[3,3] symmetric, T[3,3] symmetric\n"
+
+// Each step, with how many values it stores.
+fn steps_for(lines: Str) -> List<Text> {
+  program = plan(check.check(declarations + lines))
+  program.steps.map(step => "{step.formula} ({program.arrays[step.target].layout.slot_count()})")
+}
+
+test "a product is split in its cheapest order" {
+  expect steps_for("output x[3]\nx[i] = (A[i,j] * Q[j,k]) * u[k]")
+    == ["t1[j] = Q[j,k] * u[k] (3)", "x[i] = A[i,j] * t1[j] (3)"]
+  expect steps_for("output x[3]\nx[i] = a * u[i] * 2") == ["t1 = 2 * a (1)", "x[i] = t1 * u[i] (3)"]
+}
+
+test "an intermediate is packed only if it's symmetric" {
+  expect steps_for("output x[3]\nC[i,j] = A[k,i] * A[k,j]\nx[i] = C[i,j] * u[j]")[0]
+    == "C[i,j] = A[k,i] * A[k,j] (6)"
+  expect steps_for("output x[3]\nC[i,j] = S[k,i] * T[k,j]\nx[i] = C[i,j] * u[j]")[0]
+    == "C[i,j] = S[k,i] * T[k,j] (9)"
+  expect steps_for("output x[3]\nx[i] = (A[i,j] + A[j,i]) * u[j]")[0]
+    == "t1[i,j] = A[i,j] + A[j,i] (6)"
+}
+
+test "a delta becomes a condition, and its multiple is worked out once" {
+  expect steps_for("output x[3,3] symmetric\nx[i,j] = S[i,j] - a * S[k,k] * delta[i,j]")
+    == ["t1 = S[k,k] (1)", "t2 = a * t1 (1)", "x[i,j] = S[i,j] - t2 * delta[i,j] (6)"]
+}
+
+test "an output is stored as it's declared" {
+  expect steps_for("output x[3,3]\nx[i,j] = u[i] * u[j]")
+    == ["t1[i,j] = u[i] * u[j] (6)", "x[i,j] = t1[i,j] (9)"]
+}
+
+test "an output's symmetry has to follow from the declarations" {
+  expect steps_for("output x[3,3] symmetric\nx[i,j] = S[i,k] * T[k,j]") fails Problem {
+    message: "x is declared symmetric, but x[i,j] = x[j,i] can't be shown from the declarations",
+    ..,
+  }
+}
+
+test "what C can't hold is refused" {
+  expect steps_for("output x\nx = 4000000000 * 4000000000 * a") fails Problem {
+    message: "a coefficient in this formula doesn't fit in 64 bits",
+    ..,
+  }
+
+  expect steps_for(
+    "input v[50000]\noutput x\nx = (v[i] * v[j] + a * v[i] * v[j]) * v[i] * v[j]"
+  ) fails Problem {
+    message: "this formula needs an intermediate with more entries than a C int can count",
+    ..,
+  }
+}
