@@ -22,8 +22,8 @@ pub type Statement =
   | if_equal(Index, Index, body: List<Statement>)
   | assign(Place, Operator, factors: List<Value>)
 
-// Fills every slot of one array. `formula` says what with, in index notation.
-pub data Step { target: Int, formula: Text, body: List<Statement> }
+// Fills every slot of one array, from the arrays in `reads`. `formula` says how, in index notation.
+pub data Step { target: Int, reads: List<Int>, formula: Text, body: List<Statement> }
 
 // `parameters` has the model's id and the array's id of each input and output, as they're declared.
 pub data Program { arrays: List<Array>, parameters: List<Parameter>, steps: List<Step> }

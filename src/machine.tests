@@ -26,7 +26,7 @@ test "loops read a packed array, and do what they're counted to do" {
       Array { name: "x", role: :output, layout: Layout([], Group(0, [])) },
     ],
     parameters: [],
-    steps: [Step { target: 1, formula: "", body }],
+    steps: [Step { target: 1, reads: [0], formula: "", body }],
   }
 
   var machine = Machine(program)

@@ -174,6 +174,18 @@ fn Planner.define(edit self, formula: Formula) {
   @steps.push(steps.build(output, value.free, [Part { operands: [packed] }], @arrays))
 }
 
+// Leaves out the steps that no output depends on.
+fn Planner.needed_steps(self) -> List<Step> {
+  var is_needed = @arrays.map(array => array.role == :output)
+  for step in reverse @steps {
+    if is_needed[step.target] {
+      for id in step.reads { is_needed[id] = true }
+    }
+  }
+
+  @steps.filter(step => is_needed[step.target])
+}
+
 pub fn plan(source: Model) -> Program fails Problem {
   var planner = Planner { tensors: source.tensors }, parameters = List<Parameter>()
   for id, tensor in source.tensors {
@@ -196,5 +208,5 @@ pub fn plan(source: Model) -> Program fails Problem {
     }
   }
 
-  Program { arrays: planner.arrays, parameters, steps: planner.steps }
+  Program { arrays: planner.arrays, parameters, steps: planner.needed_steps() }
 }

@@ -84,5 +84,9 @@ pub fn build(target: Int, free: [Index], parts: [Part], arrays: [Array]) -> Step
   }
 
   formula = formula_text(Operand { source: :array(target), indices: free }, parts, arrays)
-  Step { target, formula, body }
+  reads = parts.flat_map(part => part.operands).filter_map(operand => {
+    if operand.source is :array(id) { some(id) } else { none }
+  })
+
+  Step { target, reads, formula, body }
 }
