@@ -18,11 +18,9 @@ pub fn coefficient_of(number: Int?) -> Coefficient {
   fail TooLarge.coefficient
 }
 
-pub fn Product.times(self, other: Product) -> Product {
-  Product {
-    coefficient: coefficient_of(@coefficient.checked_mul(other.coefficient)),
-    operands: @operands + other.operands,
-  }
+pub fn Product.multiply_by(edit self, other: Product) {
+  @coefficient = coefficient_of(@coefficient.checked_mul(other.coefficient))
+  @operands.extend(other.operands)
 }
 
 // Carries out each sum over an index of a delta, by renaming that index. The deltas that are left

@@ -64,7 +64,7 @@ fn evaluate_sum(sum: Sum, tensors: [Dense]) -> Dense {
   free_sizes = sizes_of(sum.free)
   var totals = List.filled(shape.entry_count(free_sizes), Integer.from_int(0))
   for term in sum.terms {
-    indices = sum.free + term.summed
+    indices = copy sum.free + term.summed
     sizes = sizes_of(indices)
     operands = operands_of(term, indices, tensors)
     var point = List.filled(indices.size, 0)

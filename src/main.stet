@@ -1,24 +1,77 @@
 // tensorloops [FILE]
+//
+// Exits with 1 if the formulas are rejected, 2 for a bad command line or an unreadable file, 3 if
+// the output can't be written, and 4 if the loops disagree with direct evaluation.
 import cli
 import io
-import ./check
+import ./c_code
+import ./compare { Disagreement }
+import ./compiler { Request }
+import ./problem { Problem }
 
-// Checks a file of tensor formulas.
-data Options { file: cli.File? }
+type FunctionName = Text
+  where c_code.can_name_function(it), "isn't a name that a C function can have"
 
-Options is cli.Cli { file as "FILE" }
+type Trials = Int where it >= 0, "can't be negative"
+
+// Compiles tensor formulas in index notation to scalar loops in C.
+data Options {
+  file: cli.File?,               // the formulas, or else standard input
+  out: cli.File?,                // write to this file, and not to standard output
+  name: FunctionName = "model",  // the C function's name
+  report: Bool,                  // print the steps and their costs, and no code
+  trials: Trials = 3,            // how many sets of test arrays to compare on
+  seed: Int = 1,                 // chooses the test arrays
+}
+
+Options is cli.Cli { file as "FILE", out as "-o --out" }
+
+fn Options.request(self) -> Request {
+  form: compiler.Form = if @report { :report } else { :code }
+  Request { form, function_name: @name, trials: @trials, seed: @seed }
+}
 
 fn read_source(file: cli.File?) -> Text {
   if file is some(named) { return io.read_text(named.path()) }
   io.read_stdin().into_text() else fail io.error("standard input", :not_utf8)
 }
 
+fn would_overwrite_source(options: Options) -> Bool {
+  options.file is some(file)
+    and options.out is some(out)
+    and io.is_same_file(file.path(), out.path())
+}
+
+fn report_disagreement(disagreement: Disagreement) -> u8 {
+  what = match disagreement {
+    :values(tensor) => "the loops and direct evaluation give different values for {tensor}"
+    :operation_count => "the loops don't do the operations that were counted"
+  }
+
+  io.print_error("tensorloops: {what}. This is a bug in tensorloops, and nothing was written.")
+  4
+}
+
 fn main() -> u8 {
   options = cli.read<Options>("tensorloops") catch e { return cli.report(e) }
   source = read_source(options.file) catch e { return io.report(2, "tensorloops: {e}") }
-  _ = check.check(source) catch problem {
-    io.print_error(problem.describe(options.file?.text() else "<stdin>", source))
-    return 1
+  overwrites = would_overwrite_source(options) catch e { return io.report(3, "tensorloops: {e}") }
+  if overwrites {
+    return cli.report(cli.invalid("tensorloops", "--out is the formula file"))
+  }
+
+  text = compiler.compile(source, options.request()) catch e {
+    match e {
+      Problem(problem) => {
+        io.print_error(problem.describe(options.file?.text() else "<stdin>", source))
+        return 1
+      }
+      Disagreement(disagreement) => return report_disagreement(disagreement)
+    }
+  }
+
+  io.save_or_print(options.out?.path(), add => add(text)) catch e {
+    return io.report(3, "tensorloops: {e}")
   }
 
   0

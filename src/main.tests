@@ -1,14 +1,59 @@
 // These tests run the real main on a simulated machine.
-import server/scenarios { CommandResult, run_command }
+import server/scenarios { CommandResult, read_file, run_command }
+
+const square = """
+  input s, F[2,2]
+  output C[2,2] symmetric
+  C[i,j] = s * F[k,i] * F[k,j]
+  """
 
 fn with_tool(scene: fn()) {
-  scenarios.run(main, autostart: false, files: [("bad.tensor", "input a\nx = a a\n")], scene)
+  files = [("square.tensor", square[..]), ("bad.tensor", "input a\nx = a a\n")]
+  scenarios.run(
+    main,
+    autostart: false,
+    files: files.map(((name, text)) => (name, text.bytes)),
+    scene,
+  )
 }
 
-test "a mistake is shown in its line, and exits with 1" with scenarios {
+test "the report has the counts, the comparison, the layout and the steps" with scenarios {
+  stdout = """
+    Multiplications: 9 (direct evaluation takes 16)
+    Additions:       6
+    Intermediates:   3 values
+    Comparison:      equal to direct evaluation on 3 sets of whole-number arrays (seed 1)
+
+    input  s
+    input  F[2,2]: 4 values, last index fastest
+    output C[2,2]: 3 values, in this order
+             (0,0) (0,1) (1,1)
+
+      stored multiply      add  step
+           3        6        6  t1[i,j] = F[k,i] * F[k,j]
+           3        3        0  C[i,j] = s * t1[i,j]
+
+    """
+  with_tool(() => {
+    expect run_command("--report", input: square) == CommandResult { stdout }
+  })
+}
+
+test "the code goes to standard output or to a file, and says how it was compared" with scenarios {
+  with_tool(() => {
+    code = run_command("square.tensor --name metric").stdout
+    expect code.contains("// Multiplications: 9 ") and code.contains("void metric(")
+    expect run_command("square.tensor --name metric -o out.c") == CommandResult {}
+    expect read_file("out.c") == code
+    expect run_command("square.tensor --trials 0").stdout.contains("Comparison:      skipped")
+  })
+}
+
+test "a mistake is shown in its line, exits with 1 and writes nothing" with scenarios {
   with_tool(() => {
     stderr = "bad.tensor:2:7: expected an operator or the end of the line\n  x = a a\n        ^\n"
-    expect run_command("bad.tensor") == CommandResult { exit_code: 1, stderr }
+    expect run_command("bad.tensor -o out.c") == CommandResult { exit_code: 1, stderr }
+    expect read_file("out.c") is none
   })
 }
 
@@ -16,5 +61,19 @@ test "a file that can't be read exits with 2" with scenarios {
   with_tool(() => {
     expect run_command("x")
       == CommandResult { exit_code: 2, stderr: "tensorloops: \"x\": no such file or folder\n" }
+  })
+}
+
+test "a bad option exits with 2, and the formulas are never overwritten" with scenarios {
+  with_tool(() => {
+    option = each("--name for", "--trials -1", "-o ./square.tensor")
+    expect run_command("square.tensor {option}").exit_code == 2
+    expect read_file("square.tensor") == square
+  })
+}
+
+test "output that can't be written exits with 3" with scenarios {
+  with_tool(() => {
+    expect run_command("square.tensor -o missing/out.c").exit_code == 3
   })
 }

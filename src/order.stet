@@ -1,9 +1,9 @@
 // Chooses the order in which a product's operands are multiplied, two at a time.
 import ./algebra { Operand, TooLarge, open_indices }
+import ./folding
 import ./group { Group }
 import ./layout
 import ./model { Index, sizes_of }
-import ./shape
 import ./symmetry
 
 // Every order is weighed for a product of up to this many operands, which takes 3^n steps.
@@ -18,21 +18,12 @@ pub fn Tree.operands(self) -> List<Operand> {
   }
 }
 
-pub fn shared_indices(left: [Operand], right: [Operand]) -> List<Index> {
-  theirs = open_indices(right)
-  open_indices(left).filter(index => theirs.has(index))
-}
-
 // How many values the product of these operands stores, or none if it's too large to store.
 pub fn stored_size(operands: [Operand], arrays: [Group]) -> Int? {
   product = algebra.expression_of(operands)
   sizes = sizes_of(product.free)
   _ = try model.checked_entry_count(sizes)
   layout.slot_count(sizes, symmetry.infer(product, arrays))
-}
-
-fn multiplications_per_entry(left: [Operand], right: [Operand]) -> Int {
-  shape.entry_count(sizes_of(shared_indices(left, right)))
 }
 
 pub data Choice { tree: Tree, multiplications: i128 }
@@ -65,8 +56,11 @@ pub fn cheapest(operands: [Operand], result_size: Int, arrays: [Group]) -> Choic
       rest = subset - part
       if (part & subset) != part or part > rest { continue }
       (some(left), some(right)) = (best[part], best[rest]) else continue
-      last_step = i128(size) * multiplications_per_entry(subsets[part], subsets[rest])
-      multiplications = left.multiplications + right.multiplications + last_step
+      branches = left.multiplications + right.multiplications
+      if best[subset] is some(known) and known.multiplications <= branches + size { continue }
+
+      per_entry = folding.summation(subsets[part], subsets[rest], arrays).multiplications()
+      multiplications = branches + i128(size) * per_entry
       if best[subset] is some(known) and known.multiplications <= multiplications { continue }
       best[subset] = Choice { tree: :pair(left.tree, right.tree), multiplications }
     }
@@ -104,7 +98,7 @@ fn greedy(operands: [Operand]) -> Tree {
     right = parts.remove(second)
     open = left_open(parts[first], right)
     if model.checked_entry_count(sizes_of(open)) is none { fail TooLarge.intermediate }
-    parts[first] = Part { tree: :pair(parts[first].tree, right.tree), open }
+    parts[first] = Part { tree: :pair(copy parts[first].tree, right.tree), open }
   }
 
   parts[0].tree

@@ -11,6 +11,7 @@ test "costs are what was worked out by hand" {
   expect cheapest_for(operands("Qia Aab Qjb")) == 27 + 27
   expect cheapest_for(operands("Qia Sab Qjb")) == 27 + 18
   expect cheapest_for(operands("Akk ui")) == 3
+  expect cheapest_for(operands("Cijkl Skl")) == 6 * 7
 
   // One index at a time, the results store 54, 36, 54 and 21 values.
   expect cheapest_for(operands("Qia Qjb Qkc Qld Cabcd")) == 3 * (54 + 36 + 54 + 21)
@@ -24,7 +25,7 @@ fn fewest_by_trial(parts: [List<Operand>]) -> i128 {
       var rest = copy parts
       rest[first] = parts[first] + rest.remove(second)
       size = stored_size(rest[first], arrays) else panic("it's small")
-      step = size * multiplications_per_entry(parts[first], parts[second])
+      step = size * folding.summation(parts[first], parts[second], arrays).multiplications()
       costs.push(fewest_by_trial(rest) + step)
     }
   }

@@ -1,5 +1,6 @@
 // Turns a model's formulas into steps that each multiply at most two operands at a time.
 import ./algebra { Expression, Operand, Product, TooLarge }
+import ./folding { Summation }
 import ./group { Group }
 import ./layout { Layout }
 import ./loops { Array, Parameter, Program, Step }
@@ -64,11 +65,11 @@ fn Planner.last_part(edit self, tree: Tree) -> Part {
     :operand(operand) => {
       open = algebra.open_indices([operand])
       traced = Set.of(operand.indices.filter(index => not open.has(index)))
-      Part { operands: [operand], summed: traced.keys() }
+      Part { operands: [operand], summed: Summation { indices: traced.keys() } }
     }
     :pair(left, right) => Part {
       operands: [@evaluate(left), @evaluate(right)],
-      summed: order.shared_indices(left.operands(), right.operands()),
+      summed: folding.summation(left.operands(), right.operands(), @symmetries),
     }
   }
 }
@@ -110,8 +111,7 @@ fn Planner.product_for(edit self, term: model.Term) -> Product? {
   for factor in term.factors {
     match factor {
       :number(number) => {
-        product =
-          product.times(Product { coefficient: algebra.coefficient_of(number), operands: [] })
+        product.multiply_by(Product { coefficient: algebra.coefficient_of(number), operands: [] })
       }
       :tensor(id, indices) =>
         product.operands.push(Operand { source: :array(@home_of(id)), indices })
@@ -122,7 +122,7 @@ fn Planner.product_for(edit self, term: model.Term) -> Product? {
         inner = @expression_for(sum)
         match inner.products {
           [] => return none
-          [only] => product = product.times(only)
+          [only] => product.multiply_by(only)
           else => product.operands.push(@evaluate_sum(inner))
         }
       }

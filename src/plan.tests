@@ -53,3 +53,9 @@ test "what C can't hold is refused" {
     ..,
   }
 }
+
+test "Hooke's law takes a 6 by 6 product and a doubling for each row" {
+  hooke = "input C[3,3,3,3] symmetric(ijkl = jikl = klij)\noutput x[3,3] symmetric\n"
+    + "x[i,j] = C[i,j,k,l] * S[k,l]"
+  expect plan(check.check(declarations + hooke)).operations().multiplications == 36 + 6
+}

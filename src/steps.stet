@@ -1,5 +1,6 @@
 // Writes the loops for one step, which adds up some parts for each stored entry of its target.
 import ./algebra { Operand }
+import ./folding { Batch, Summation }
 import ./loops { Array, Operator, Place, Statement, Step, Value }
 import ./model { Index }
 
@@ -7,12 +8,13 @@ import ./model { Index }
 // where both indices of each delta are equal.
 pub data Part {
   operands: List<Operand>,
-  summed: List<Index> = [],
+  summed: Summation = Summation {},
   deltas: List<Operand> = [],
   is_negative: Bool = false,
 }
 
 const total: Place = :register(:total)
+const subtotal: Place = :register(:subtotal)
 
 fn Part.factors(self) -> List<Value> {
   @operands.map(operand => match operand.source {
@@ -24,7 +26,7 @@ fn Part.factors(self) -> List<Value> {
 
 // Whether the part can be a total's first value, which saves adding it to zero.
 fn Part.can_start(self) -> Bool {
-  @summed.is_empty() and @deltas.is_empty() and not @is_negative
+  @summed.indices.is_empty() and @deltas.is_empty() and not @is_negative
 }
 
 fn over_all(indices: [Index], take body: List<Statement>) -> List<Statement> {
@@ -32,9 +34,26 @@ fn over_all(indices: [Index], take body: List<Statement>) -> List<Statement> {
   body
 }
 
+fn Part.add_batch(self, batch: Batch, operator: Operator) -> List<Statement> {
+  indices = @summed.indices
+  if batch.weight == 1 {
+    return [:list(indices, batch.rows, [:assign(total, operator, @factors())])]
+  }
+
+  [
+    :assign(subtotal, :set, [:number(0)]),
+    :list(indices, batch.rows, [:assign(subtotal, :add, @factors())]),
+    :assign(total, operator, [:number(batch.weight), :stored(subtotal)]),
+  ]
+}
+
 fn Part.add_to_total(self) -> List<Statement> {
   operator: Operator = if @is_negative { :subtract } else { :add }
-  var body = over_all(@summed, [:assign(total, operator, @factors())])
+  var body = match @summed.batches {
+    some(batches) => batches.flat_map(batch => @add_batch(batch, operator))
+    none => over_all(@summed.indices, [:assign(total, operator, @factors())])
+  }
+
   for delta in @deltas { body = [:if_equal(delta.indices[0], delta.indices[1], body)] }
   body
 }

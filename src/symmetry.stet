@@ -28,7 +28,7 @@ fn complete(left: [Term], right: [Term], labels: Labels, arrays: [Group]) -> Per
   )
 
   for other in 0..labels.right.size {
-    if pinned(labels, position, other) is some(next)
+    if pinned(copy labels, position, other) is some(next)
         and complete(left, right, next, arrays) is some(order) {
       return order
     }
@@ -73,16 +73,17 @@ pub fn infer(expression: Expression, arrays: [Group], held: [Index] = []) -> Gro
 
   // For each position and each index that could move there, one symmetry that keeps the earlier
   // positions is enough to generate them all.
-  terms = terms_of(expression.products, expression.free + held)
+  free = expression.free + held
+  terms = terms_of(expression.products, free)
   for position in reverse 0..rank {
-    var start = open_labels(expression.free + held)
+    var start = open_labels(free)
     for at in 0..start.size {
       if at < position or at >= rank { start[at] = :pinned(at) }
     }
 
     for other in position + 1..rank {
       if symmetry.levels[position].any(member => member[position] == other) { continue }
-      labels = pinned(Labels { left: start, right: start }, position, other) else continue
+      labels = pinned(Labels { left: copy start, right: copy start }, position, other) else continue
       order = complete(terms, terms, labels, arrays) else continue
       symmetry = Group(rank, symmetry.generators + [order[..rank]])
     }

@@ -1,0 +1,74 @@
+// Says what the loops cost, how they were compared, and how to lay out their arrays.
+import big { Integer }
+import ./c_code
+import ./loops { Array, Program }
+import ./model { Model, Sum }
+
+// What it takes to work out every entry with each term multiplied from left to right.
+fn direct_multiplications(sum: Sum) -> Integer {
+  var total = Integer.from_int(0)
+  for term in sum.terms {
+    var count = Integer.from_int(term.factors.size - 1)
+    for index in copy sum.free + term.summed { count = count.mul_int(index.size) }
+    total = total.add(count)
+    for factor in term.factors {
+      if factor is :group(inner) { total = total.add(direct_multiplications(inner)) }
+    }
+  }
+
+  total
+}
+
+fn operations(source: Model, program: Program) -> Text {
+  var direct = Integer.from_int(0)
+  for formula in source.formulas { direct = direct.add(direct_multiplications(formula.value)) }
+  count = program.operations()
+  "Multiplications: {count.multiplications} (direct evaluation takes {direct})\n"
+    + "Additions:       {count.additions}\n"
+}
+
+fn comparison(trials: Int, seed: Int) -> Text {
+  if trials == 0 { return "Comparison:      skipped\n" }
+  sets = trials.with_noun("set", "sets")
+  "Comparison:      equal to direct evaluation on {sets} of whole-number arrays (seed {seed})\n"
+}
+
+fn joined(numbers: [Int]) -> Text { numbers.map(number => "{number}").join(",") }
+
+fn storage(array: Array) -> Text {
+  sizes = array.layout.sizes
+  heading = "{array.role.name.pad_end(6)} {array.name}"
+  if sizes.is_empty() { return "{heading}\n" }
+
+  values = array.layout.slot_count().with_noun("value", "values")
+  packing =
+    array.layout.packing else return "{heading}[{joined(sizes)}]: {values}, last index fastest\n"
+  entries = packing.slots.map(slot => "({joined(slot.first)})")
+  "{heading}[{joined(sizes)}]: {values}, in this order\n{c_code.wrapped(entries, " ".repeat(9))}"
+}
+
+pub fn summary(source: Model, program: Program, trials: Int, seed: Int) -> Text {
+  stored = program.steps.map(step => program.arrays[step.target])
+  on_stack =
+    stored.filter(array => array.role == :intermediate).sum(array => array.layout.slot_count())
+  operations(source, program)
+    + "Intermediates:   {on_stack.with_noun("value", "values")}\n"
+    + comparison(trials, seed)
+    + "\n"
+    + program.parameters.map(parameter => storage(program.arrays[parameter.array])).join("")
+}
+
+pub fn step_table(program: Program) -> Text {
+  var text = "  stored multiply      add  step\n"
+  for step in program.steps {
+    count = step.operations()
+    numbers = [
+      program.arrays[step.target].layout.slot_count(),
+      count.multiplications,
+      count.additions,
+    ]
+    text += "{numbers.map(number => "{number}".pad_start(8)).join(" ")}  {step.formula}\n"
+  }
+
+  text
+}
