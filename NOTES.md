@@ -15,4 +15,5 @@
 4. A formula with mismatched dimensions is rejected.
 5. Entries that I declared equal are stored once, and no others share a place.
 6. The operation count is what the loops really do.
-7. A short product is multiplied in the order that takes the fewest multiplications.
+7. A short product is multiplied in the order that takes the fewest multiplications. Reuse is
+   only weighed where one step's two halves are equal; any other reuse comes on top.

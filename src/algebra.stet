@@ -54,3 +54,12 @@ pub fn open_indices(operands: [Operand]) -> List<Index> {
 pub fn expression_of(operands: [Operand]) -> Expression {
   Expression { free: open_indices(operands), products: [Product { coefficient: 1, operands }] }
 }
+
+// The arrays that it reads, in order, with repeats. Expressions can only match if these do.
+pub fn Expression.arrays_read(self) -> List<Int> {
+  arrays_in(@products.flat_map(product => product.operands)).sorted()
+}
+
+pub fn arrays_in(operands: [Operand]) -> List<Int> {
+  operands.filter_map(operand => if operand.source is :array(id) { some(id) } else { none })
+}

@@ -26,6 +26,13 @@ pub fn stored_size(operands: [Operand], arrays: [Group]) -> Int? {
   layout.slot_count(sizes, symmetry.infer(product, arrays))
 }
 
+// Whether two products are the same array, which then only has to be worked out once.
+fn are_twins(left: [Operand], right: [Operand], arrays: [Group]) -> Bool {
+  (first, second) = (algebra.expression_of(left), algebra.expression_of(right))
+  first.arrays_read() == second.arrays_read()
+    and symmetry.find_renaming(first, second, arrays) is not none
+}
+
 pub data Choice { tree: Tree, multiplications: i128 }
 
 // A subset of the operands is a bit mask.
@@ -56,7 +63,11 @@ pub fn cheapest(operands: [Operand], result_size: Int, arrays: [Group]) -> Choic
       rest = subset - part
       if (part & subset) != part or part > rest { continue }
       (some(left), some(right)) = (best[part], best[rest]) else continue
-      branches = left.multiplications + right.multiplications
+      var branches = left.multiplications
+      if right.multiplications != branches or not are_twins(subsets[part], subsets[rest], arrays) {
+        branches += right.multiplications
+      }
+
       if best[subset] is some(known) and known.multiplications <= branches + size { continue }
 
       per_entry = folding.summation(subsets[part], subsets[rest], arrays).multiplications()

@@ -12,25 +12,31 @@ test "costs are what was worked out by hand" {
   expect cheapest_for(operands("Qia Sab Qjb")) == 27 + 18
   expect cheapest_for(operands("Akk ui")) == 3
   expect cheapest_for(operands("Cijkl Skl")) == 6 * 7
+  expect cheapest_for(operands("Aia Aab Abc Acj")) == 27 + 27
 
   // One index at a time, the results store 54, 36, 54 and 21 values.
   expect cheapest_for(operands("Qia Qjb Qkc Qld Cabcd")) == 3 * (54 + 36 + 54 + 21)
 }
 
+type Joined { operands: List<Operand>, cost: Int }
+
 // Tries every sequence of steps that joins two parts.
-fn fewest_by_trial(parts: [List<Operand>]) -> i128 {
-  var costs = List<i128>()
-  for second in 0..parts.size {
-    for first in 0..second {
+fn fewest_by_trial(parts: [Joined]) -> Int {
+  var costs = List<Int>()
+  for second, right in parts {
+    for first, left in parts[..second] {
+      both = left.operands + right.operands
+      size = stored_size(both, arrays) else panic("it's small")
+      step = size * folding.summation(left.operands, right.operands, arrays).multiplications()
+      saved = if are_twins(left.operands, right.operands, arrays) { right.cost } else { 0 }
       var rest = copy parts
-      rest[first] = parts[first] + rest.remove(second)
-      size = stored_size(rest[first], arrays) else panic("it's small")
-      step = size * folding.summation(parts[first], parts[second], arrays).multiplications()
-      costs.push(fewest_by_trial(rest) + step)
+      _ = rest.remove(second)
+      rest[first] = Joined { operands: both, cost: left.cost + right.cost - saved + step }
+      costs.push(fewest_by_trial(rest))
     }
   }
 
-  costs.min() else 0
+  costs.min() else parts[0].cost
 }
 
 test "no order takes fewer multiplications than the chosen one" (seed: Int) {
@@ -46,7 +52,8 @@ test "no order takes fewer multiplications than the chosen one" (seed: Int) {
   })
 
   product = operands(words.join(" "))
-  expect cheapest_for(product) == fewest_by_trial(product.map(operand => [operand]))
+  expect cheapest_for(product)
+    == fewest_by_trial(product.map(operand => Joined { operands: [operand], cost: 0 }))
 }
 
 test "a long chain that ends in a vector never makes a matrix" {

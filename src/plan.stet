@@ -10,6 +10,8 @@ import ./problem { Problem }
 import ./steps { Part }
 import ./symmetry
 
+type Known { array: Int, value: Expression }
+
 type Planner {
   tensors: [Tensor],
   // The array that each tensor is read from, by the tensor's id.
@@ -17,6 +19,8 @@ type Planner {
   arrays: List<Array> = [],
   symmetries: List<Group> = [],
   steps: List<Step> = [],
+  // What has been worked out so far, by the arrays that it reads.
+  known: Map<List<Int>, List<Known>> = Map(),
   temporaries: Int = 0,
 }
 
@@ -44,11 +48,26 @@ fn Planner.home_of(self, tensor: Int) -> Int {
   @homes.get(tensor) else panic("a formula only reads inputs and earlier results")
 }
 
+// Returns an operand that already holds this value, if an earlier step worked it out.
+fn Planner.recall(self, value: Expression) -> Operand? {
+  for known in try @known.get(value.arrays_read()) {
+    indices = symmetry.find_renaming(known.value, value, @symmetries) else continue
+    return Operand { source: :array(known.array), indices }
+  }
+
+  none
+}
+
+fn Planner.add_step(edit self, array: Int, value: Expression, parts: [Part]) {
+  @steps.push(steps.build(array, value.free, parts, @arrays))
+  @known.get_or_insert(value.arrays_read(), []).push(Known { array, value })
+}
+
 // Adds the step that fills a new temporary, which has the symmetry that `value` is found to have.
 fn Planner.store(edit self, value: Expression, parts: [Part]) -> Operand {
   name = @temporary_name()
   array = @add_array(name, :intermediate, sizes_of(value.free), symmetry.infer(value, @symmetries))
-  @steps.push(steps.build(array, value.free, parts, @arrays))
+  @add_step(array, value, parts)
   Operand { source: :array(array), indices: value.free }
 }
 
@@ -56,7 +75,7 @@ fn Planner.store(edit self, value: Expression, parts: [Part]) -> Operand {
 fn Planner.evaluate(edit self, tree: Tree) -> Operand {
   value = algebra.expression_of(tree.operands())
   if tree is :operand(operand) and operand.indices == value.free { return operand }
-  @store(value, [@last_part(tree)])
+  @recall(value) else @store(value, [@last_part(tree)])
 }
 
 // Works out the tree's branches, and returns the part that joins them.
@@ -80,6 +99,10 @@ fn Planner.part_for(edit self, product: Product, target_size: Int) -> Part {
   var operands = product.operands.filter(operand => operand.source is not :delta(_))
   if product.coefficient.abs() != 1 or operands.is_empty() {
     operands.insert(0, Operand { source: :number(product.coefficient.abs()) })
+  }
+
+  if operands.size > 1 and @recall(algebra.expression_of(operands)) is some(known) {
+    operands = [known]
   }
 
   // A term with fewer values than its sum is cheaper to work out first, and then read.
@@ -123,7 +146,7 @@ fn Planner.product_for(edit self, term: model.Term) -> Product? {
         match inner.products {
           [] => return none
           [only] => product.multiply_by(only)
-          else => product.operands.push(@evaluate_sum(inner))
+          else => product.operands.push(@recall(inner) else @evaluate_sum(inner))
         }
       }
     }
@@ -145,8 +168,7 @@ fn unshown_symmetry(name: Str, formula: Formula, order: [Int]) -> Problem {
 }
 
 fn Planner.fill(edit self, array: Int, value: Expression) {
-  parts = @parts_for(value, @symmetries[array])
-  @steps.push(steps.build(array, value.free, parts, @arrays))
+  @add_step(array, value, @parts_for(value, @symmetries[array]))
 }
 
 fn Planner.define(edit self, formula: Formula) {

@@ -59,3 +59,15 @@ test "Hooke's law takes a 6 by 6 product and a doubling for each row" {
     + "x[i,j] = C[i,j,k,l] * S[k,l]"
   expect plan(check.check(declarations + hooke)).operations().multiplications == 36 + 6
 }
+
+test "what was worked out once is read again" {
+  expect steps_for("output x[3,3] symmetric\nx[i,j] = A[i,k] * Q[k,l] * Q[m,l] * A[j,m]")
+    == ["t1[i,l] = A[i,k] * Q[k,l] (9)", "x[i,j] = t1[i,l] * t1[j,l] (6)"]
+  expect steps_for("output x[3,3]\nP[j,i] = A[i,k] * Q[k,j]\nx[i,j] = Q[m,j] * A[i,m] + P[i,j]")[1]
+    == "x[i,j] = P[j,i] + P[i,j] (9)"
+}
+
+test "two equal sums in parentheses are one array, so their product can be symmetric" {
+  expect steps_for("output x[3,3] symmetric\nx[i,j] = (A[k,i] + Q[k,i]) * (Q[k,j] + A[k,j])")
+    == ["t1[k,i] = A[k,i] + Q[k,i] (9)", "x[i,j] = t1[k,i] * t1[k,j] (6)"]
+}

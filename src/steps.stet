@@ -103,9 +103,6 @@ pub fn build(target: Int, free: [Index], parts: [Part], arrays: [Array]) -> Step
   }
 
   formula = formula_text(Operand { source: :array(target), indices: free }, parts, arrays)
-  reads = parts.flat_map(part => part.operands).filter_map(operand => {
-    if operand.source is :array(id) { some(id) } else { none }
-  })
-
+  reads = algebra.arrays_in(parts.flat_map(part => part.operands))
   Step { target, reads, formula, body }
 }

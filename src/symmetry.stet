@@ -91,3 +91,12 @@ pub fn infer(expression: Expression, arrays: [Group], held: [Index] = []) -> Gro
 
   symmetry
 }
+
+// If `wanted` is `known` with its free indices renamed, returns the indices to read `known` at.
+pub fn find_renaming(known: Expression, wanted: Expression, arrays: [Group]) -> List<Index>? {
+  if known.free.size != wanted.free.size { return none }
+  labels = Labels { left: open_labels(known.free), right: open_labels(wanted.free) }
+  left = terms_of(known.products, known.free)
+  order = try complete(left, terms_of(wanted.products, wanted.free), labels, arrays)
+  group.rearranged(wanted.free, order)
+}
