@@ -5,7 +5,7 @@ input  stress[3,3] symmetric
 output updated[3,3] symmetric
 
 D[i,j] = half * (L[i,j] + L[j,i])
-W[i,j] = L[i,j] - D[i,j]
+W[i,j] = half * (L[i,j] - L[j,i])
 rate[i,j] = lambda * D[k,k] * delta[i,j] + 2 * mu * D[i,j]
-          + W[i,k] * stress[k,j] + W[j,k] * stress[k,i]
+          + W[i,k] * stress[k,j] - stress[i,k] * W[k,j]
 updated[i,j] = stress[i,j] + dt * rate[i,j]

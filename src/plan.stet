@@ -1,5 +1,6 @@
 // Turns a model's formulas into steps that each multiply at most two operands at a time.
 import ./algebra { Expression, Operand, Product, TooLarge }
+import ./expansion
 import ./folding { Summation }
 import ./group { Group }
 import ./layout { Layout }
@@ -12,6 +13,9 @@ import ./symmetry
 
 type Known { array: Int, value: Expression }
 
+// A sum, all the symmetry that it was found to have, and its form in terms of the inputs.
+type Analysis { value: Expression, symmetry: Group, expanded: Expression? }
+
 type Planner {
   tensors: [Tensor],
   // The array that each tensor is read from, by the tensor's id.
@@ -21,6 +25,7 @@ type Planner {
   steps: List<Step> = [],
   // What has been worked out so far, by the arrays that it reads.
   known: Map<List<Int>, List<Known>> = Map(),
+  expansions: Map<Int, Expression> = Map(),
   temporaries: Int = 0,
 }
 
@@ -63,19 +68,17 @@ fn Planner.add_step(edit self, array: Int, value: Expression, parts: [Part]) {
   @known.get_or_insert(value.arrays_read(), []).push(Known { array, value })
 }
 
-// Adds the step that fills a new temporary, which has the symmetry that `value` is found to have.
-fn Planner.store(edit self, value: Expression, parts: [Part]) -> Operand {
-  name = @temporary_name()
-  array = @add_array(name, :intermediate, sizes_of(value.free), symmetry.infer(value, @symmetries))
-  @add_step(array, value, parts)
-  Operand { source: :array(array), indices: value.free }
-}
-
 // Returns an operand that holds the tree's value.
 fn Planner.evaluate(edit self, tree: Tree) -> Operand {
   value = algebra.expression_of(tree.operands())
   if tree is :operand(operand) and operand.indices == value.free { return operand }
-  @recall(value) else @store(value, [@last_part(tree)])
+  if @recall(value) is some(known) { return known }
+
+  part = @last_part(tree)
+  found = symmetry.infer(value, @symmetries)
+  array = @add_array(@temporary_name(), :intermediate, sizes_of(value.free), found)
+  @add_step(array, value, [part])
+  Operand { source: :array(array), indices: value.free }
 }
 
 // Works out the tree's branches, and returns the part that joins them.
@@ -117,14 +120,33 @@ fn Planner.part_for(edit self, product: Product, target_size: Int) -> Part {
   Part { ..part, deltas, is_negative: product.coefficient < 0 }
 }
 
-fn Planner.parts_for(edit self, value: Expression, symmetric_under: Group) -> List<Part> {
-  size = layout.slot_count(sizes_of(value.free), symmetric_under)
-  value.products.map(product => @part_for(product, size))
+fn Planner.analyze(self, value: Expression) -> Analysis {
+  as_written = symmetry.infer(value, @symmetries)
+  expanded = expansion.expand(value, @expansions, @symmetries)
+    else return Analysis { value, symmetry: as_written, expanded: none }
+  generators = as_written.generators + symmetry.infer(expanded, @symmetries).generators
+  Analysis { value, symmetry: Group(value.free.size, generators), expanded }
+}
+
+fn Planner.fill(edit self, array: Int, sum: Analysis) {
+  size = @arrays[array].layout.slot_count()
+  parts = sum.value.products.map(product => @part_for(product, size))
+  @add_step(array, sum.value, parts)
+  if sum.expanded is some(expanded) { @expansions[array] = expanded }
+}
+
+// Works a sum out into a new array, and returns its id.
+fn Planner.store(edit self, name: Str, sum: Analysis) -> Int {
+  sizes = sizes_of(sum.value.free)
+  if model.checked_entry_count(sizes) is none { fail TooLarge.intermediate }
+  array = @add_array(name, :intermediate, sizes, sum.symmetry)
+  @fill(array, sum)
+  array
 }
 
 fn Planner.evaluate_sum(edit self, value: Expression) -> Operand {
-  if model.checked_entry_count(sizes_of(value.free)) is none { fail TooLarge.intermediate }
-  @store(value, @parts_for(value, symmetry.infer(value, @symmetries)))
+  if @recall(value) is some(known) { return known }
+  Operand { source: :array(@store(@temporary_name(), @analyze(value))), indices: value.free }
 }
 
 // Returns none if the term is zero. Parentheses around a sum are worked out first, and those around
@@ -146,7 +168,7 @@ fn Planner.product_for(edit self, term: model.Term) -> Product? {
         match inner.products {
           [] => return none
           [only] => product.multiply_by(only)
-          else => product.operands.push(@recall(inner) else @evaluate_sum(inner))
+          else => product.operands.push(@evaluate_sum(inner))
         }
       }
     }
@@ -167,33 +189,28 @@ fn unshown_symmetry(name: Str, formula: Formula, order: [Int]) -> Problem {
   Problem { at: formula.at, message }
 }
 
-fn Planner.fill(edit self, array: Int, value: Expression) {
-  @add_step(array, value, @parts_for(value, @symmetries[array]))
-}
-
 fn Planner.define(edit self, formula: Formula) {
   tensor = @tensors[formula.target]
-  value = @expression_for(formula.value)
-  found = symmetry.infer(value, @symmetries)
+  sum = @analyze(@expression_for(formula.value))
   if tensor.role == :intermediate {
-    array = @add_array(tensor.name, :intermediate, tensor.sizes, found)
-    @homes[formula.target] = array
-    return @fill(array, value)
+    @homes[formula.target] = @store(tensor.name, sum)
+    return
   }
 
-  if tensor.symmetries.first_where(declared => not found.has(declared)) is some(unshown) {
+  if tensor.symmetries.first_where(declared => not sum.symmetry.has(declared)) is some(unshown) {
     fail unshown_symmetry(tensor.name, formula, unshown)
   }
 
   output = @home_of(formula.target)
-  if found.generators.all(generator => @symmetries[output].has(generator)) {
-    return @fill(output, value)
+  if sum.symmetry.generators.all(generator => @symmetries[output].has(generator)) {
+    return @fill(output, sum)
   }
 
   // The caller expects the declared layout, so an output with more symmetry is copied into that.
-  packed = @evaluate_sum(value)
-  @homes[formula.target] = @arrays.size - 1
-  @steps.push(steps.build(output, value.free, [Part { operands: [packed] }], @arrays))
+  packed = @store(@temporary_name(), sum)
+  @homes[formula.target] = packed
+  part = Part { operands: [Operand { source: :array(packed), indices: sum.value.free }] }
+  @steps.push(steps.build(output, sum.value.free, [part], @arrays))
 }
 
 // Leaves out the steps that no output depends on.

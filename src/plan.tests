@@ -64,10 +64,29 @@ test "what was worked out once is read again" {
   expect steps_for("output x[3,3] symmetric\nx[i,j] = A[i,k] * Q[k,l] * Q[m,l] * A[j,m]")
     == ["t1[i,l] = A[i,k] * Q[k,l] (9)", "x[i,j] = t1[i,l] * t1[j,l] (6)"]
   expect steps_for("output x[3,3]\nP[j,i] = A[i,k] * Q[k,j]\nx[i,j] = Q[m,j] * A[i,m] + P[i,j]")[1]
-    == "x[i,j] = P[j,i] + P[i,j] (9)"
+    == "t1[i,j] = P[j,i] + P[i,j] (6)"
 }
 
 test "two equal sums in parentheses are one array, so their product can be symmetric" {
   expect steps_for("output x[3,3] symmetric\nx[i,j] = (A[k,i] + Q[k,i]) * (Q[k,j] + A[k,j])")
     == ["t1[k,i] = A[k,i] + Q[k,i] (9)", "x[i,j] = t1[k,i] * t1[k,j] (6)"]
+}
+
+test "a symmetry is seen through earlier results and parentheses" {
+  output = "output x[3,3] symmetric\n"
+  expect steps_for("{output}P[i,k] = Q[i,j] * S[j,k]\nx[i,j] = P[i,k] * Q[j,k]").size == 2
+  expect steps_for("{output}P[i,k] = Q[i,j] * A[j,k]\nx[i,j] = P[i,k] * Q[j,k]") fails Problem {
+    ..,
+  }
+
+  _ = steps_for("{output}x[i,j] = S[i,k] * (S[k,j] + a * delta[k,j])")
+
+  // The Jaumann rate is symmetric because the spin W is antisymmetric.
+  _ = steps_for("{output}W[i,j] = A[i,j] - A[j,i]\nx[i,j] = W[i,k] * S[k,j] - S[i,k] * W[k,j]")
+}
+
+test "a model that's too large to multiply out keeps the symmetry of each formula as written" {
+  var lines = "output x[3,3] symmetric\nP0[i,j] = A[i,j] + Q[i,j]\n"
+  for n in 0..40 { lines += "P{n + 1}[i,j] = P{n}[i,k] * P{n}[k,j] + A[i,j]\n" }
+  expect steps_for("{lines}x[i,j] = P40[k,i] * P40[k,j]").size == 42
 }
