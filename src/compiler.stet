@@ -2,6 +2,7 @@
 import ./c_code
 import ./check
 import ./compare
+import ./effort
 import ./plan
 import ./report
 
@@ -21,6 +22,10 @@ pub fn compile(source: Str, request: Request) -> Text {
 
   model = check.check(source)
   program = plan.plan(model)
+  if effort.is_slow_to_compare(model, request.trials) {
+    Log.line("tensorloops: comparing with direct evaluation will be slow. --trials 0 skips it.")
+  }
+
   compare.compare(model, program, request.trials, request.seed)
 
   summary = report.summary(model, program, request.trials, request.seed)

@@ -1,27 +1,11 @@
 // Says what the loops cost, how they were compared, and how to lay out their arrays.
-import big { Integer }
 import ./c_code
+import ./effort
 import ./loops { Array, Program }
-import ./model { Model, Sum }
-
-// What it takes to work out every entry with each term multiplied from left to right.
-fn direct_multiplications(sum: Sum) -> Integer {
-  var total = Integer.from_int(0)
-  for term in sum.terms {
-    var count = Integer.from_int(term.factors.size - 1)
-    for index in copy sum.free + term.summed { count = count.mul_int(index.size) }
-    total = total.add(count)
-    for factor in term.factors {
-      if factor is :group(inner) { total = total.add(direct_multiplications(inner)) }
-    }
-  }
-
-  total
-}
+import ./model { Model }
 
 fn operations(source: Model, program: Program) -> Text {
-  var direct = Integer.from_int(0)
-  for formula in source.formulas { direct = direct.add(direct_multiplications(formula.value)) }
+  direct = effort.direct_multiplications(source)
   count = program.operations()
   "Multiplications: {count.multiplications} (direct evaluation takes {direct})\n"
     + "Additions:       {count.additions}\n"
