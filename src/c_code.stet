@@ -9,7 +9,7 @@ const reserved: Set<Text> = Set.of(
     alignas alignof asm auto bool break case char const constexpr continue default do double else
     enum extern false float for goto if inline int long nullptr register restrict return short signed
     sizeof static static_assert struct switch thread_local true typedef typeof typeof_unqual union
-    unsigned void volatile while i386 linux unix main printf SCALAR
+    unsigned void volatile while i386 linux unix main SCALAR
     """.words()
     .map(word => Text(word))
 )

@@ -1,3 +1,5 @@
+import ./random_models
+
 const declarations = "input a, u[3], w[2], A[3,3], R[3,2]\noutput done\ndone = a\n"
 
 fn verdict(lines: Str) -> Text {
@@ -78,4 +80,27 @@ test "a declaration's sizes and symmetry have to fit" {
   expect verdict("input T[3,2,3] symmetric(ijk = kji)") == "accepted"
   expect verdict("input T[3,2] symmetric")
     == "dimensions differ: T's symmetry exchanges indices of different sizes"
+}
+
+test "a valid model is rejected if any one use of an index is renamed" {
+  source = random_models.source(each(0..100))
+  for at, byte in source.bytes {
+    if byte != '_' { continue }  // Every index's name ends with this, and nothing else has it.
+    expect check("{source[..at]}z{source[at + 1..]}") fails Problem { .. }
+  }
+}
+
+test "a valid model is rejected if any one size of an output is changed" {
+  source = random_models.source(each(0..300))
+  for line in source.lines().filter(line => line.starts_with("output") and line.has('[')) {
+    for at in (line.find('[') else panic("it has one")) + 1..line.size by 2 {
+      changed = source.replace(line, "{line[..at]}4{line[at + 1..]}")
+      _ = check(changed) catch problem {
+        expect problem.message.starts_with("dimensions differ")
+        continue
+      }
+
+      panic("a wrong size was accepted")
+    }
+  }
 }

@@ -12,8 +12,9 @@ pub type Disagreement = values(tensor: Text) | operation_count
 
 // Every entry counts, so two that share a slot have to be equal.
 fn holds(slots: [Integer?], storage: Layout, entries: [Integer]) -> Bool {
-  claim result
-    == every offset in 0..entries.size { slots[storage.slot_at(offset)] == entries[offset] }
+  claim result == every offset in 0..entries.size {
+    slots.get(storage.slot_at(offset)) is some(some(value)) and value == entries[offset]
+  }
 
   for offset, value in entries {
     if slots[storage.slot_at(offset)] != value { return false }
@@ -49,6 +50,8 @@ fn compare_with(model: Model, program: Program, expected: [Dense]) {
 }
 
 pub fn compare(model: Model, program: Program, trials: Int, seed: Int) {
+  claim if succeeds and trials >= 0 { compare_with.calls.size == trials }
+
   var rng = random.new(seed)
   for _ in 0..trials {
     compare_with(model, program, direct.evaluate(model, direct.test_inputs(model, edit rng)))

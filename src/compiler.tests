@@ -12,6 +12,7 @@ test "a file with any one character changed is rejected, or compiles to loops th
   for other in ["", "i", "k", "0", "1", "3", "-", "*", "(", ",", "\n", "E", "é"] {
     source = "{sample[..at]}{other}{sample[at + 1..]}"
     request = Request { form: :code, function_name: "f", trials: 1, seed: at }
-    _ = compile(source, request) catch Problem(problem) { problem.describe("f", source) }
+    printed = compile(source, request) catch Problem(problem) { problem.describe("f", source) }
+    expect printed.starts_with("f:") or printed.contains("equal to direct evaluation on 1 set")
   }
 }
