@@ -17,3 +17,21 @@
 6. The operation count is what the loops really do.
 7. A short product is multiplied in the order that takes the fewest multiplications. Reuse is
    only weighed where one step's two halves are equal; any other reuse comes on top.
+
+## Other rules
+- A product is short if it has up to 10 factors, counting its coefficient and not its deltas. A
+  longer one is ordered greedily.
+- A trace within one factor is taken first. A sum in parentheses is worked out as written, and
+  common factors aren't pulled out of separate terms.
+- An index that's summed inside parentheses can't appear elsewhere in the term around them.
+- Symmetry is shown by reordering factors and terms, renaming summed indices, applying declared
+  symmetries, and multiplying out earlier results up to 200 terms of 24 factors. One that holds for
+  another reason, such as an identity of 2 by 2 matrices, isn't found.
+- An output is stored as it's declared, even if it has more symmetry than that.
+- Each name is defined once, before it's used. A value that no output needs isn't worked out.
+- A delta takes its size from the tensors that share its indices, and is rejected if none does.
+- Every `+=` and `-=` counts as an addition, including the first into a zero total. Arithmetic on
+  indices isn't counted. The count for direct evaluation multiplies by each delta too.
+- A name that would clash in C gets an underscore added.
+- A tensor or an intermediate has at most 2^31 - 1 entries, since the C counts them in an int. A
+  number is at most 2^56, a coefficient has to fit in 64 bits, and parentheses nest under 200 deep.
