@@ -3,18 +3,46 @@ import big { Integer }
 import random
 import ./direct { Dense }
 import ./layout { Layout }
-import ./loops { Program }
+import ./loops { Count, Parameter, Program }
 import ./machine { Machine }
 import ./model { Model }
 
 // Each of these means that the compiler has a bug.
 pub type Disagreement = values(tensor: Text) | operation_count
 
+// What the loops left in each array's slots, and the operations that they did.
+data Outcome { slots: List<List<Integer?>>, performed: Count }
+
 // Every entry counts, so two that share a slot have to be equal.
-fn holds(slots: [Integer?], storage: Layout, entries: [Integer]) -> Bool {
-  claim result == every offset in 0..entries.size {
-    slots.get(storage.slot_at(offset)) is some(some(value)) and value == entries[offset]
+spec fn has_entries(slots: [Integer?], storage: Layout, entries: [Integer]) -> Bool {
+  every offset, entry in entries {
+    slot = if storage.packing is some(packing) {
+      packing.slot_at.get(offset) else -1
+    } else {
+      offset
+    }
+
+    slots.get(slot) is some(some(value)) and value == entry
   }
+}
+
+// Each of the model's inputs and outputs is a parameter, and holds all its expected entries.
+spec fn agrees(model: Model, program: Program, outcome: Outcome, expected: [Dense]) -> Bool {
+  (every id, tensor in model.tensors {
+    tensor.role == :intermediate or any parameter in program.parameters { parameter.tensor == id }
+  })
+    and every parameter in program.parameters {
+      model.tensors.get(parameter.tensor) is some(tensor)
+        and expected.get(parameter.tensor) is some(entries)
+        and program.arrays.get(parameter.array) is some(array)
+        and outcome.slots.get(parameter.array) is some(slots)
+        and array.layout.sizes == tensor.sizes
+        and has_entries(slots, array.layout, entries)
+    }
+}
+
+fn holds(slots: [Integer?], storage: Layout, entries: [Integer]) -> Bool {
+  claim result == has_entries(slots, storage, entries)
 
   for offset, value in entries {
     if slots[storage.slot_at(offset)] != value { return false }
@@ -29,31 +57,61 @@ fn packed(entries: Dense, storage: Layout) -> List<Integer?> {
   slots
 }
 
-// `expected` has every tensor's entries, by direct evaluation.
-fn compare_with(model: Model, program: Program, expected: [Dense]) {
+// This isn't given the expected results, so an output can only get its values from the loops.
+fn run_loops(program: Program, inputs: [Dense]) -> Outcome {
   var machine = Machine(program)
   for parameter in program.parameters {
-    if model.tensors[parameter.tensor].role != :input { continue }
     storage = program.arrays[parameter.array].layout
-    machine.slots[parameter.array] = packed(expected[parameter.tensor], storage)
+    machine.slots[parameter.array] = packed(inputs[parameter.tensor], storage)
   }
 
   machine.run()
-  for parameter in program.parameters {
-    storage = program.arrays[parameter.array].layout
-    if not holds(machine.slots[parameter.array], storage, expected[parameter.tensor]) {
-      fail Disagreement.values(model.tensors[parameter.tensor].name)
+  Outcome { slots: machine.slots, performed: machine.performed }
+}
+
+// `inputs` has an array for each tensor, and only the inputs' have entries.
+fn compare_with(model: Model, program: Program, inputs: [Dense]) {
+  // A trial passes exactly when the loops give every entry that direct evaluation does, from the
+  // same inputs, and do the operations that were counted.
+  claim succeeds
+    == (agrees(model, program, run_loops(program, inputs), direct.evaluate(model, inputs))
+      and run_loops(program, inputs).performed == program.operations())
+
+  expected = direct.evaluate(model, inputs)
+  outcome = run_loops(program, inputs)
+  for id, tensor in model.tensors {
+    if tensor.role != :intermediate and not program.parameters.any(each => each.tensor == id) {
+      fail Disagreement.values(tensor.name)
     }
   }
 
-  if machine.performed != program.operations() { fail Disagreement.operation_count }
+  for parameter in program.parameters {
+    tensor = model.tensors[parameter.tensor]
+    storage = program.arrays[parameter.array].layout
+    if storage.sizes != tensor.sizes
+        or not holds(outcome.slots[parameter.array], storage, expected[parameter.tensor]) {
+      fail Disagreement.values(tensor.name)
+    }
+  }
+
+  if outcome.performed != program.operations() { fail Disagreement.operation_count }
 }
 
 pub fn compare(model: Model, program: Program, trials: Int, seed: Int) {
   claim if succeeds and trials >= 0 { compare_with.calls.size == trials }
+  claim if succeeds { compare_with never failed }
+
+  // Each trial is of this model and these loops, on arrays that were drawn for it.
+  claim before compare_with(formulas, loops, inputs) {
+    identical(formulas, model)
+      and identical(loops, program)
+      and direct.test_inputs.calls.size == compare_with.calls.size + 1
+      and last direct.test_inputs returned drawn
+      and drawn == inputs
+  }
 
   var rng = random.new(seed)
   for _ in 0..trials {
-    compare_with(model, program, direct.evaluate(model, direct.test_inputs(model, edit rng)))
+    compare_with(model, program, direct.test_inputs(model, edit rng))
   }
 }

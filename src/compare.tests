@@ -38,3 +38,32 @@ test "an output that's never written is caught" {
   program = Program { ..plan.plan(model), steps: List<Step>() }
   expect compare(model, program, 1, 1) fails :values("x")
 }
+
+test "an output that the loops leave out of their parameters is caught" {
+  model = model_with("\noutput x, y\nx = 1\ny = 2")
+  var program = plan.plan(model)
+  _ = program.parameters.pop()
+  expect compare(model, program, 1, 1) fails :values("y")
+}
+
+test "an output of another shape is caught, even if its entries are right" {
+  program = plan.plan(model_with("\noutput x[3,3]\nx[i,j] = 0 * delta[i,j]"))
+  model = model_with("\noutput x[2,2]\nx[i,j] = 0 * delta[i,j]")
+  expect compare(model, program, 1, 1) fails :values("x")
+}
+
+test "any one wrong entry of any output is caught" {
+  model = model_with("\noutput x[2,2], y[2,2]\nx[i,j] = A[i,j]\ny[i,j] = A[j,i]")
+  formula = model.formulas[each(0, 1)]
+  free = formula.value.free
+  var program = plan.plan(model)
+  program.steps[1].body.push(
+    :list(
+      free,
+      [[each(0, 1), each(0, 1)]],
+      [:assign(:entry(formula.target, free), :set, [:number(0)])],
+    )
+  )
+  expect compare(model, program, 1, 1) fails :values(name)
+    and name == model.tensors[formula.target].name
+}
