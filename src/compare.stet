@@ -69,16 +69,9 @@ fn run_loops(program: Program, inputs: [Dense]) -> Outcome {
   Outcome { slots: machine.slots, performed: machine.performed }
 }
 
-// `inputs` has an array for each tensor, and only the inputs' have entries.
-fn compare_with(model: Model, program: Program, inputs: [Dense]) {
-  // A trial passes exactly when the loops give every entry that direct evaluation does, from the
-  // same inputs, and do the operations that were counted.
-  claim succeeds
-    == (agrees(model, program, run_loops(program, inputs), direct.evaluate(model, inputs))
-      and run_loops(program, inputs).performed == program.operations())
+fn judge(model: Model, program: Program, outcome: Outcome, expected: [Dense], counted: Count) {
+  claim succeeds == (agrees(model, program, outcome, expected) and outcome.performed == counted)
 
-  expected = direct.evaluate(model, inputs)
-  outcome = run_loops(program, inputs)
   for id, tensor in model.tensors {
     if tensor.role != :intermediate and not program.parameters.any(each => each.tensor == id) {
       fail Disagreement.values(tensor.name)
@@ -94,7 +87,29 @@ fn compare_with(model: Model, program: Program, inputs: [Dense]) {
     }
   }
 
-  if outcome.performed != program.operations() { fail Disagreement.operation_count }
+  if outcome.performed != counted { fail Disagreement.operation_count }
+}
+
+// `inputs` has an array for each tensor, and only the inputs' have entries.
+fn compare_with(model: Model, program: Program, inputs: [Dense]) {
+  // A trial passes exactly when the loops give every entry that direct evaluation does, from the
+  // same inputs, and do the operations that were counted.
+  claim any direct.evaluate(formulas, given) returned expected {
+    any run_loops(loops, loaded) returned outcome {
+      any Program.operations(whole) returned counted {
+        formulas == model
+          and loops == program
+          and whole == program
+          and given == inputs
+          and loaded == inputs
+          and succeeds
+            == (agrees(model, program, outcome, expected) and outcome.performed == counted)
+      }
+    }
+  }
+
+  expected = direct.evaluate(model, inputs)
+  judge(model, program, run_loops(program, inputs), expected, program.operations())
 }
 
 pub fn compare(model: Model, program: Program, trials: Int, seed: Int) {
