@@ -1,6 +1,11 @@
 // Where each entry of a tensor is stored. Entries that a symmetry makes equal share a slot.
+part proofs/layout
+
 import ./group { Group, rearranged }
-import ./shape
+import ./model { Permutation, volume }
+import ./orbits { are_equated, fit, image, never_rises }
+import ./permutation { moved }
+import ./shape { is_entry, nth_entry, position_of }
 
 // `first` is the earliest of the entries that share a slot, and `copies` is how many do.
 pub data Slot { first: List<Int>, copies: Int }
@@ -11,30 +16,172 @@ pub data Packing { slots: List<Slot>, slot_at: List<Int> }
 // A tensor with no symmetry needs no tables, since an entry's offset is its slot.
 pub data Layout { sizes: List<Int>, packing: Packing? }
 
-// Numbers the slots in the order of their first entries.
-pub fn pack(sizes: [Int], symmetry: Group) -> Packing {
-  unplaced = -1
-  var slots = List<Slot>(), slot_at = List.filled(shape.entry_count(sizes), unplaced)
-  for start in 0..slot_at.size {
-    if slot_at[start] != unplaced { continue }
-    var slot = Slot { first: shape.entry_at(start, sizes), copies: 0 }
-    var waiting: List<List<Int>> = [slot.first]
-    while waiting.pop() is some(entry) {
-      offset = shape.offset_of(entry, sizes)
-      if slot_at[offset] != unplaced { continue }
-      slot_at[offset] = slots.size
-      slot.copies += 1
-      for order in symmetry.generators { waiting.push(rearranged(entry, order)) }
+// Two entries share a slot exactly when the symmetries make them equal.
+pub spec fn stores_once(layout: Layout, orders: [Permutation]) -> Bool {
+  opaque
+  every a in 0..volume(layout.sizes) {
+    every b in 0..volume(layout.sizes) {
+      (slot_number(layout, a) == slot_number(layout, b))
+        == are_equated(nth_entry(a, layout.sizes), nth_entry(b, layout.sizes), orders)
+    }
+  }
+}
+
+pub spec fn slot_number(layout: Layout, offset: Int) -> Int {
+  if layout.packing is some(packing) { packing.slot_at.get(offset) else -1 } else { offset }
+}
+
+// Each slot names an entry that's stored in it, and counts all that are.
+spec fn describe(slots: [Slot], slot_at: [Int], sizes: [Int]) -> Bool {
+  every number, slot in slots {
+    is_entry(slot.first, sizes)
+      and slot_at.get(position_of(slot.first, sizes)) == number
+      and slot.copies == slot_at.count_of(number)
+  }
+}
+
+const unplaced = -1
+
+// Where each symmetry moves this entry has been placed, and in no later slot.
+spec fn is_settled(offset: Int, order: [Int], slot_at: [Int], sizes: [Int]) -> Bool {
+  slot_at.get(offset) is some(own)
+    and slot_at.get(image(offset, order, sizes)) is some(other)
+    and 0 <= other <= own
+}
+
+// Puts `first` in slot `number`, with each entry that's equal to it, and returns how many that is.
+fn fill_slot(
+  edit slot_at: [Int],
+  number: Int,
+  first: [Int],
+  sizes: [Int],
+  orders: [Permutation],
+) -> Int {
+  proved require fit(orders, sizes) and is_entry(first, sizes) and slot_at.size == volume(sizes)
+  proved require number >= 0 and every slot in slot_at { unplaced <= slot < number }
+  proved require slot_at.get(position_of(first, sizes)) == unplaced
+  claim result == slot_at.count_of(number) and slot_at.get(position_of(first, sizes)) == number
+  claim every earlier in 0..number { slot_at.count_of(earlier) == (old slot_at).count_of(earlier) }
+  claim every offset, slot in slot_at {
+    slot == (old slot_at)[offset] or (slot == number and (old slot_at)[offset] == unplaced)
+  }
+
+  claim every offset, slot in slot_at {
+    if slot == number {
+      are_equated(first, nth_entry(offset, sizes), orders)
+        and every order in orders { is_settled(offset, order, slot_at, sizes) }
+    }
+  }
+
+  proof orbits.equated_with_itself(first, orders)
+  proof permutation.given_orders_follow(orders, sizes.size)
+  var waiting: List<List<Int>> = [first], copies = 0
+  while waiting.pop() is some(entry) {
+    invariant copies == slot_at.count_of(number)
+    invariant slot_at.get(position_of(first, sizes)) == number or waiting.has(first)
+    invariant every earlier in 0..number {
+      slot_at.count_of(earlier) == (old slot_at).count_of(earlier)
     }
 
-    slots.push(slot)
+    invariant every offset, slot in slot_at {
+      slot == (old slot_at)[offset] or (slot == number and (old slot_at)[offset] == unplaced)
+    }
+
+    invariant every each in waiting { is_entry(each, sizes) and are_equated(first, each, orders) }
+    invariant every offset, slot in slot_at {
+      if slot == number { are_equated(first, nth_entry(offset, sizes), orders) }
+    }
+
+    invariant every offset, slot in slot_at {
+      every order in orders {
+        slot != number
+          or is_settled(offset, order, slot_at, sizes)
+          or waiting.has(moved(nth_entry(offset, sizes), order))
+      }
+    }
+
+    proof shape.each_entry_has_an_offset(entry, sizes)
+    offset = shape.offset_of(entry, sizes)
+    if slot_at[offset] != unplaced { continue }
+    slot_at[offset] = number
+    copies += 1
+    waiting += neighbors(entry, orders)
+    prove every order in orders {
+      is_entry(moved(entry, order), sizes) and are_equated(first, moved(entry, order), orders)
+    } by {
+      orbits.entries_move_to_entries(entry, order, sizes)
+      orbits.equated_after_move(first, entry, order, orders)
+    }
+  }
+
+  copies
+}
+
+fn neighbors(entry: [Int], orders: [Permutation]) -> List<List<Int>> {
+  proved require permutation.are_orders(orders, entry.size)
+  claim result.size == orders.size
+    and every at, order in orders { result[at] == moved(entry, order) }
+
+  orders.map(order => rearranged(entry, order))
+}
+
+pub fn can_pack(sizes: [Int], symmetry: Group) -> Bool {
+  claim if result { fit(symmetry.generators, sizes) }
+
+  sizes.size == symmetry.levels.size
+    and sizes.all(size => size > 0)
+    and symmetry.generators.all(order => rearranged(sizes, order) == sizes)
+}
+
+// Numbers the slots in the order of their first entries.
+pub fn pack(sizes: [Int], symmetry: Group) -> Packing {
+  require can_pack(sizes, symmetry)
+  claim result.slot_at.size == volume(sizes) and describe(result.slots, result.slot_at, sizes)
+  claim never_rises(result.slot_at, symmetry.generators, sizes)
+  claim every offset, number in result.slot_at {
+    result.slots.get(number) is some(slot)
+      and are_equated(slot.first, nth_entry(offset, sizes), symmetry.generators)
+  }
+
+  var slots = List<Slot>(), slot_at = List.filled(shape.entry_count(sizes), unplaced)
+  for start in 0..slot_at.size {
+    invariant slot_at.size == volume(sizes) and describe(slots, slot_at, sizes)
+    invariant every offset, number in slot_at {
+      if number == unplaced {
+        offset >= start
+      } else {
+        slots.get(number) is some(slot)
+          and are_equated(slot.first, nth_entry(offset, sizes), symmetry.generators)
+          and every order in symmetry.generators { is_settled(offset, order, slot_at, sizes) }
+      }
+    }
+
+    if slot_at[start] != unplaced { continue }
+    proof shape.each_offset_has_an_entry(start, sizes)
+    first = shape.entry_at(start, sizes)
+    copies = fill_slot(edit slot_at, slots.size, first, sizes, symmetry.generators)
+    slots.push(Slot { first, copies })
   }
 
   Packing { slots, slot_at }
 }
 
 pub fn Layout.new(sizes: [Int], symmetry: Group) -> Layout {
-  Layout { sizes, packing: if symmetry.is_trivial() { none } else { pack(sizes, symmetry) } }
+  require can_pack(sizes, symmetry)
+  claim result.sizes == sizes and stores_once(result, symmetry.generators)
+
+  if symmetry.is_trivial() {
+    plain = Layout { sizes, packing: none }
+    proof nothing_is_shared(plain, symmetry.generators)
+    return plain
+  }
+
+  packing = pack(sizes, symmetry)
+  spec firsts = packing.slots.map(slot => slot.first)
+  spec slot_at = packing.slot_at
+  packed = Layout { sizes, packing }
+  proof slots_are_exact(packed, slot_at, number => firsts.get(number) else [], symmetry.generators)
+  packed
 }
 
 pub fn Layout.slot_count(self) -> Int { @packing?.slots.size else shape.entry_count(@sizes) }

@@ -40,10 +40,19 @@ pub fn Factor.indices(self) -> List<Index> {
 
 pub fn sizes_of(indices: [Index]) -> List<Int> { indices.map(index => index.size) }
 
+pub spec fn volume(sizes: [Int]) -> Int {
+  last = sizes.last() else return 1
+  volume(sizes[..sizes.size - 1]) * last
+}
+
 // Returns none if a tensor of these sizes would have more than `max_entries` entries.
 pub fn checked_entry_count(sizes: [Int]) -> Int? {
+  claim if result is some(count) { count == volume(sizes) }
+
   var count = 1
-  for size in sizes {
+  for at, size in sizes {
+    invariant count == volume(sizes[..at])
+
     count = try count.checked_mul(size)
     if count > max_entries { return none }
   }

@@ -122,3 +122,124 @@ pub proof fn inverse_is_order(order: [Int], rank: Int) {
 
   pigeonhole_in_range(order, from => from, 0, rank)
 }
+
+pub proof fn moving_loses_nothing(items: [Int], order: [Int]) {
+  require is_order(order, items.size)
+  claim is_permutation(moved(items, order), items)
+
+  positions = range_list(0, items.size)
+  inverse_is_order(order, items.size)
+  prove every from in positions {
+    order[undone(order)[from]] == from and order.count_of(from) == 1
+  }
+
+  prove is_permutation(order, positions)
+  permutation_map(order, positions, from => items.get(from) else 0)
+  prove moved(items, positions) == items
+}
+
+pub proof fn moves_combine(items: [Int], first: [Int], second: [Int]) {
+  require is_order(first, items.size), is_order(second, items.size)
+  claim moved(moved(items, first), second) == moved(items, moved(first, second))
+}
+
+pub proof fn moves_undo(items: [Int], order: [Int]) {
+  require is_order(order, items.size)
+  claim moved(moved(items, order), undone(order)) == items
+  claim moved(moved(items, undone(order)), order) == items
+
+  inverse_is_order(order, items.size)
+}
+
+pub spec fn are_orders(orders: [Permutation], rank: Int) -> Bool {
+  every order in orders { is_order(order, rank) }
+}
+
+proof fn derived_is_order(derivation: Derivation, given: [Permutation], rank: Int) {
+  require rank >= 0, are_orders(given, rank)
+  claim is_order(derived(derivation, given, rank), rank)
+
+  match derivation {
+    :nothing | :given(_) => {}
+    :both(first, second) => {
+      derived_is_order(first, given, rank)
+      derived_is_order(second, given, rank)
+      product_is_order(derived(first, given, rank), derived(second, given, rank), rank)
+    }
+    :backward(inner) => {
+      derived_is_order(inner, given, rank)
+      inverse_is_order(derived(inner, given, rank), rank)
+    }
+  }
+}
+
+// This lets a claim range over lists of any integers.
+pub spec data Entry { values: List<Int> }
+
+// None of these orders changes the tensor, which gives a value for each entry.
+pub spec fn is_symmetric(tensor: fn([Int]) -> Int, orders: [Permutation], rank: Int) -> Bool {
+  every entry: Entry {
+    entry.values.size != rank
+      or every order in orders { tensor(moved(entry.values, order)) == tensor(entry.values) }
+  }
+}
+
+proof fn derived_holds(
+  tensor: fn([Int]) -> Int,
+  derivation: Derivation,
+  given: [Permutation],
+  entry: Entry,
+) {
+  require are_orders(given, entry.values.size), is_symmetric(tensor, given, entry.values.size)
+  claim tensor(moved(entry.values, derived(derivation, given, entry.values.size)))
+    == tensor(entry.values)
+
+  rank = entry.values.size
+  match derivation {
+    :nothing | :given(_) => {
+      prove moved(entry.values, range_list(0, rank)) == entry.values
+    }
+    :both(first, second) => {
+      derived_is_order(first, given, rank)
+      derived_is_order(second, given, rank)
+      moves_combine(entry.values, derived(first, given, rank), derived(second, given, rank))
+      derived_holds(tensor, first, given, entry)
+      derived_holds(tensor, second, given, Entry {
+        values: moved(entry.values, derived(first, given, rank)),
+      })
+    }
+    :backward(inner) => {
+      order = derived(inner, given, rank)
+      derived_is_order(inner, given, rank)
+      moves_undo(entry.values, order)
+      derived_holds(tensor, inner, given, Entry { values: moved(entry.values, undone(order)) })
+    }
+  }
+}
+
+pub proof fn what_follows_is_order(order: [Int], given: [Permutation], rank: Int) {
+  require rank >= 0, are_orders(given, rank), follows(order, given, rank)
+  claim is_order(order, rank)
+
+  prove every derivation: Derivation { is_order(derived(derivation, given, rank), rank) } by {
+    derived_is_order(derivation, given, rank)
+  }
+}
+
+// A tensor that has some symmetries has all those that follow from them.
+pub proof fn what_follows_holds(
+  tensor: fn([Int]) -> Int,
+  order: [Int],
+  given: [Permutation],
+  entry: [Int],
+) {
+  require are_orders(given, entry.size), is_symmetric(tensor, given, entry.size)
+  require follows(order, given, entry.size)
+  claim tensor(moved(entry, order)) == tensor(entry)
+
+  prove every derivation: Derivation {
+    tensor(moved(entry, derived(derivation, given, entry.size))) == tensor(entry)
+  } by {
+    derived_holds(tensor, derivation, given, Entry { values: entry })
+  }
+}

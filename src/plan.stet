@@ -28,6 +28,7 @@ type Planner {
   expansions: Map<Int, Expression> = Map(),
   temporaries: Int = 0,
 }
+  claim every method { (old @arrays).is_prefix_of(@arrays) }
 
 fn Planner.add_array(
   edit self,
@@ -225,12 +226,42 @@ fn Planner.needed_steps(self) -> List<Step> {
   @steps.filter(step => is_needed[step.target])
 }
 
+// Two entries share a slot exactly when the tensor's declaration makes them equal.
+spec fn is_stored_as_declared(parameter: Parameter, tensors: [Tensor], arrays: [Array]) -> Bool {
+  tensors.get(parameter.tensor) is some(tensor)
+    and arrays.get(parameter.array) is some(array)
+    and array.layout.sizes == tensor.sizes
+    and layout.stores_once(array.layout, tensor.symmetries)
+}
+
+fn Planner.add_parameter(edit self, tensor: Tensor) -> Int {
+  claim @arrays.get(result) is some(array)
+    and array.layout.sizes == tensor.sizes
+    and layout.stores_once(array.layout, tensor.symmetries)
+
+  declared = Group(tensor.sizes.size, tensor.symmetries)
+  spec kept = declared.generators
+  array = @add_array(tensor.name, tensor.role, tensor.sizes, declared)
+  proof layout.spare_symmetries_change_nothing(@arrays[array].layout, kept, tensor.symmetries)
+  array
+}
+
 pub fn plan(source: Model) -> Program fails Problem {
+  claim if succeeds {
+    result.parameters.map(parameter => parameter.tensor)
+      == range_list(0, source.tensors.size).filter(id => source.tensors[id].role != :intermediate)
+  }
+
+  claim if succeeds {
+    every parameter in result.parameters {
+      is_stored_as_declared(parameter, source.tensors, result.arrays)
+    }
+  }
+
   var planner = Planner { tensors: source.tensors }, parameters = List<Parameter>()
   for id, tensor in source.tensors {
     if tensor.role == :intermediate { continue }
-    declared = Group(tensor.sizes.size, tensor.symmetries)
-    array = planner.add_array(tensor.name, tensor.role, tensor.sizes, declared)
+    array = planner.add_parameter(tensor)
     planner.homes[id] = array
     parameters.push(Parameter { tensor: id, array })
   }

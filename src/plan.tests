@@ -1,4 +1,5 @@
 import ./check
+import ./shape
 
 const declarations = "input a, b, u[3], A[3,3], Q[3,3], S[3,3] symmetric, T[3,3] symmetric\n"
 
@@ -89,4 +90,20 @@ test "a model that's too large to multiply out keeps the symmetry of each formul
   var lines = "output x[3,3] symmetric\nP0[i,j] = A[i,j] + Q[i,j]\n"
   for n in 0..40 { lines += "P{n + 1}[i,j] = P{n}[i,k] * P{n}[k,j] + A[i,j]\n" }
   expect steps_for("{lines}x[i,j] = P40[k,i] * P40[k,j]").size == 42
+}
+
+// The slot of each entry, for an input with this declaration.
+fn slots_for(declaration: Str) -> List<Int> {
+  storage = plan(check.check("input T{declaration}\noutput x\nx = 1")).arrays[0].layout
+  List.filled_by(shape.entry_count(storage.sizes), offset => storage.slot_at(offset))
+}
+
+test "a declaration's words say which entries share a slot" {
+  expect slots_for("[2,2,2]") == [0, 1, 2, 3, 4, 5, 6, 7]
+  expect slots_for("[2,2,2] symmetric(ijk = ijk)") == [0, 1, 2, 3, 4, 5, 6, 7]
+  expect slots_for("[2,2,2] symmetric") == [0, 1, 1, 2, 1, 2, 2, 3]
+  expect slots_for("[2,2,2] symmetric(ijk = jik)") == [0, 1, 2, 3, 2, 3, 4, 5]
+  expect slots_for("[2,2,2] symmetric(cab = cba)") == [0, 1, 1, 2, 3, 4, 4, 5]
+  expect slots_for("[2,3,2] symmetric(ijk = kji)") == [0, 1, 2, 3, 4, 5, 1, 6, 3, 7, 5, 8]
+  expect slots_for("[3,3,3] symmetric(ijk = jki)").max() == 10
 }

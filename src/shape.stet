@@ -1,21 +1,79 @@
 // The entries of a tensor. An entry is one value for each index, and its offset is its position
 // when all entries are listed with the last index changing fastest.
-import ./model
+import ./model { volume }
+
+pub spec fn are_sizes(sizes: [Int]) -> Bool {
+  every size in sizes { size > 0 }
+}
+
+pub spec fn is_entry(entry: [Int], sizes: [Int]) -> Bool {
+  entry.size == sizes.size and every at, size in sizes { 0 <= entry[at] < size }
+}
+
+pub spec fn position_of(entry: [Int], sizes: [Int]) -> Int {
+  if sizes.is_empty() or entry.size != sizes.size { return 0 }
+  last = sizes.size - 1
+  position_of(entry[..last], sizes[..last]) * sizes[last] + entry[last]
+}
+
+pub spec fn nth_entry(offset: Int, sizes: [Int]) -> [Int] {
+  claim result.size == sizes.size
+
+  last = sizes.last() else return []
+  size = max(last, 1)
+  nth_entry(offset / size, sizes[..sizes.size - 1]) + [offset % size]
+}
+
+pub proof fn each_entry_has_an_offset(entry: [Int], sizes: [Int]) {
+  require is_entry(entry, sizes)
+  claim 0 <= position_of(entry, sizes) < volume(sizes)
+  claim nth_entry(position_of(entry, sizes), sizes) == entry
+
+  if not sizes.is_empty() {
+    each_entry_has_an_offset(entry[..sizes.size - 1], sizes[..sizes.size - 1])
+  }
+}
+
+pub proof fn each_offset_has_an_entry(offset: Int, sizes: [Int]) {
+  require are_sizes(sizes), 0 <= offset < volume(sizes)
+  claim is_entry(nth_entry(offset, sizes), sizes)
+  claim position_of(nth_entry(offset, sizes), sizes) == offset
+
+  if sizes.last() is some(size) {
+    each_offset_has_an_entry(offset / size, sizes[..sizes.size - 1])
+  }
+}
 
 // The checker and the planner refuse any tensor that's too large for this.
 pub fn entry_count(sizes: [Int]) -> Int {
+  claim result == volume(sizes)
+
   model.checked_entry_count(sizes) else panic("a tensor has too many entries")
 }
 
 pub fn offset_of(entry: [Int], sizes: [Int]) -> Int {
+  claim if entry.size == sizes.size { result == position_of(entry, sizes) }
+
   var offset = 0
-  for at, size in sizes { offset = offset * size + entry[at] }
+  for at, size in sizes {
+    invariant if entry.size == sizes.size { offset == position_of(entry[..at], sizes[..at]) }
+
+    offset = offset * size + entry[at]
+  }
+
   offset
 }
 
 pub fn entry_at(offset: Int, sizes: [Int]) -> List<Int> {
+  claim if are_sizes(sizes) { result == nth_entry(offset, sizes) }
+
   var entry = List.filled(sizes.size, 0), rest = offset
   for at, size in reverse sizes {
+    invariant entry.size == sizes.size
+    invariant if are_sizes(sizes) {
+      nth_entry(rest, sizes[..at]) + entry[at..] == nth_entry(offset, sizes)
+    }
+
     entry[at] = rest % size
     rest /= size
   }
