@@ -1,4 +1,11 @@
+import big { Integer }
+import random
+import ./c_runner
+import ./direct
+import ./model { Model, Tensor }
 import ./problem { Problem }
+import ./random_models
+import ./shape
 
 const sample = """
   input a, F[2,2], C[2,2,2,2] symmetric(ijkl = jikl = klij)  # note
@@ -15,4 +22,87 @@ test "a file with any one character changed is rejected, or compiles to loops th
     printed = compile(source, request) catch Problem(problem) { problem.describe("f", source) }
     expect printed.starts_with("f:") or printed.contains("equal to direct evaluation on 1 set")
   }
+}
+
+fn number_after(text: Str, label: Str) -> Int? {
+  rest = try text.cut_text(label).1
+  (try rest.words().first()).to_int()
+}
+
+// The offset of the entry in each slot, going by a tensor's part of the heading.
+fn listed_offsets(description: Str, sizes: [Int]) -> List<Int> {
+  if not description.has('(') {
+    return List.filled_by(shape.entry_count(sizes), offset => offset)
+  }
+
+  description.words().filter(word => word.starts_with("(")).map(word => {
+    entry =
+      word[1..word.size - 1].split(',').map(digits => digits.to_int() else panic("not a number"))
+    shape.offset_of(entry, sizes)
+  })
+}
+
+// Uses what's printed as its reader would: lays the arrays out by the heading, and runs the C.
+fn expect_c_to_agree(source: Str, seed: Int) {
+  text = compile(source, Request { form: :code, function_name: "f", trials: 0, seed })
+  descriptions = text.replace("\n//          (", " (")
+    .lines()
+    .filter(line => line.starts_with("// input ") or line.starts_with("// output "))
+
+  formulas = check.check(source)
+  var rng = random.new(seed)
+  entries = direct.evaluate(formulas, direct.test_inputs(formulas, edit rng))
+  all_inputs = Model { tensors: formulas.tensors.map(tensor => Tensor { ..tensor, role: :input }) }
+  samples = direct.test_inputs(all_inputs, edit rng)
+
+  var arguments = List<List<Integer?>>(), expected = List<List<Integer?>>()
+  for id, tensor in formulas.tensors {
+    if tensor.role == :intermediate { continue }
+    offsets = listed_offsets(descriptions[arguments.size], tensor.sizes)
+
+    // Each different value of an array that has just the declared symmetry is stored once.
+    different = Set.of(samples[id].map(value => value.decimal())).keys()
+    expect offsets.map(offset => samples[id][offset].decimal()).sorted() == different.sorted()
+
+    values = offsets.map(offset => some(entries[id][offset]))
+    arguments.push(if tensor.role == :input { values } else { List.filled(values.size, none) })
+    expected.push(values)
+  }
+
+  run = c_runner.call(text, edit arguments)
+  expect arguments == expected
+  expect number_after(text, "// Multiplications:") == run.multiplications
+  expect number_after(text, "// Additions:") == run.additions
+}
+
+test "a random model's C gives the formula's integers and the printed counts" (seed: Int) {
+  set_time_limit(120s)
+  expect_c_to_agree(random_models.source(seed, largest_size: 5), seed)
+}
+
+test "so does the C of an output that's declared symmetric, unless that's refused" {
+  seed = each(0..400)
+  source = random_models.source(seed, guesses_symmetry: true, largest_size: 4)
+  expect_c_to_agree(source, seed) catch Problem(problem) {
+    expect problem.message.ends_with("can't be shown from the declarations")
+  }
+}
+
+const examples = embed "../examples/"
+
+test "so does the C of each example" {
+  (_, source) = examples[each(0..examples.size)]
+  expect_c_to_agree(source.utf8_lossy(), each(0..3))
+}
+
+test "so does C with long tables, large numbers and names that clash" {
+  source = """
+    input int, total, subtotal[12,12] symmetric, slot1[12,7], n1[7,1,11], entries2[11], spare[2]
+    output for[12,12] symmetric, total_, f[12,1]
+    t1[n1,n2] = slot1[n1,int] * slot1[n2,int]
+    for[i,t1] = 72057594037927936 * int * t1[i,t1] - total * delta[i,t1]
+    total_ = subtotal[total,n1] * for[total,n1]
+    f[f,n2] = -total_ * slot1[f,j] * n1[j,n2,k] * entries2[k] * total_
+    """
+  expect_c_to_agree(source, each(0..3))
 }

@@ -10,11 +10,15 @@ type Writer {
   results: List<(Text, List<Int>)> = [],
   index_count: Int = 0,
   is_mixed: Bool,
+  largest_size: Int,
 }
 
 fn Writer.new_index(edit self) -> Index {
   @index_count += 1
-  Index { name: "i{@index_count}_", size: if @is_mixed { @rng.between(1, 3) } else { 2 } }
+  Index {
+    name: "i{@index_count}_",
+    size: if @is_mixed { @rng.between(1, @largest_size) } else { 2 },
+  }
 }
 
 fn bracketed(items: [Text]) -> Text {
@@ -100,8 +104,9 @@ fn Writer.sum(edit self, free: [Index], depth: Int) -> Text {
 
 // Each formula fills an output, so that all its entries can be compared. With `guesses_symmetry`,
 // the outputs are declared with symmetries that they may not have.
-pub fn source(seed: Int, guesses_symmetry: Bool = false) -> Text {
-  var writer = Writer { rng: random.new(seed), is_mixed: seed % 2 == 0 }, formulas = ""
+pub fn source(seed: Int, guesses_symmetry: Bool = false, largest_size: Int = 3) -> Text {
+  var writer = Writer { rng: random.new(seed), is_mixed: seed % 2 == 0, largest_size }
+  var formulas = ""
   for number in 0..writer.rng.between(1, 3) {
     free = List.filled_by([0, 1, 2, 2, 2, 3, 4][writer.rng.below(7)], _ => writer.new_index())
     sizes = model.sizes_of(free)
