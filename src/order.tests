@@ -1,4 +1,6 @@
 import random
+import ./compiler
+import ./products
 import ./samples { arrays, operands }
 
 fn cheapest_for(product: [Operand]) -> i128 {
@@ -63,4 +65,26 @@ test "a long chain that ends in a vector never makes a matrix" {
     expect left is :operand(_) and open_indices(right.operands()).size == 1
     tree = copy right
   }
+}
+
+fn printed_multiplications(source: Str) -> Int? {
+  request = compiler.Request { form: :code, function_name: "f", trials: 0, seed: 1 }
+  rest =
+    try compiler.compile(source, request).cut_text("// Multiplications: ").1.map(text => Text(text))
+  rest.cut(' ').0.to_int()
+}
+
+test "the printed count is the fewest that any order takes, for up to 10 factors" {
+  set_time_limit(120s)
+  product = products.network(factors: each(1..=10), seed: each(0..30))
+  expect printed_multiplications(product.source()) == product.fewest_multiplications()
+}
+
+test "a power of a matrix takes as many products as its shortest addition chain" {
+  exponent = each(1..=10)
+  steps = [0, 1, 2, 2, 3, 3, 4, 3, 4, 4][exponent - 1]
+  (declared, values) = each(("", 9), (" symmetric", 6))
+  chain = List.filled_by(exponent, at => "A[i{at},i{at + 1}]").join(" * ")
+  source = "input A[3,3]{declared}\noutput x[3,3]{declared}\nx[i0,i{exponent}] = {chain}"
+  expect printed_multiplications(source) == steps * values * 3
 }
