@@ -1,4 +1,9 @@
 // Sums of products with no parentheses, which is the form that the planner works on.
+part proofs/algebra
+
+import ./meaning {
+  Point, Quantity, Values, are_distinct, are_equal, depends_on, summed_over, value,
+}
 import ./model { Index }
 
 pub type Source = array(Int) | delta(size: Int) | number(Int)
@@ -10,6 +15,47 @@ pub data Product { coefficient: Coefficient, operands: List<Operand> }
 
 // Each free index appears once in each product, and any other appears twice and is summed.
 pub data Expression { free: List<Index>, products: List<Product> }
+
+pub spec fn Operand.meaning(self) -> Quantity { :lookup(@source, @indices) }
+
+pub spec fn multiplied(operands: [Operand]) -> Quantity {
+  last = operands.last() else return :number(1)
+  :times(multiplied(operands[..operands.size - 1]), last.meaning())
+}
+
+pub spec fn uses_of(operands: [Operand]) -> [Index] {
+  operands.flat_map(operand => operand.indices)
+}
+
+// Each of these indices that isn't free, once.
+pub spec fn summed_in(uses: [Index], free: [Index]) -> [Index] {
+  opaque
+
+  claim are_distinct(result)
+  claim every index: Index {
+    result.has(index) == (uses.has(index) and not free.has(index))
+  }
+
+  last = uses.last() else return []
+  earlier = summed_in(uses[..uses.size - 1], free)
+  if free.has(last) or earlier.has(last) { earlier } else { earlier + [last] }
+}
+
+// The operands' product, summed over each of their indices that isn't free.
+pub spec fn contraction(operands: [Operand], free: [Index]) -> Quantity {
+  summed_over(summed_in(uses_of(operands), free), multiplied(operands))
+}
+
+pub spec fn Product.meaning(self, free: [Index]) -> Quantity {
+  :times(:number(@coefficient), contraction(@operands, free))
+}
+
+pub spec fn added(products: [Product], free: [Index]) -> Quantity {
+  last = products.last() else return :number(0)
+  :plus(added(products[..products.size - 1], free), last.meaning(free))
+}
+
+pub spec fn Expression.meaning(self) -> Quantity { added(@products, @free) }
 
 pub type TooLarge = coefficient | intermediate
 
@@ -23,23 +69,64 @@ pub fn Product.multiply_by(edit self, other: Product) {
   @operands.extend(other.operands)
 }
 
-// Carries out each sum over an index of a delta, by renaming that index. The deltas that are left
-// join two free indices.
+fn uses_index(operands: [Operand], index: Index) -> Bool {
+  claim result == uses_of(operands).has(index)
+
+  operands.any(operand => operand.indices.has(index))
+}
+
+fn rename(edit operands: [Operand], from: Index, to: Index) {
+  claim is_renamed(old operands, operands, from, to)
+
+  for edit operand in operands {
+    operand.indices = operand.indices.map(index => if index == from { to } else { index })
+  }
+}
+
+// Carries out the sum over an index of one delta, by renaming that index.
+fn Product.contract_delta(edit self, at: Int, free: [Index]) {
+  require @operands.get(at) is some(delta) and delta.is_summed_delta(free)
+  claim every values: Values {
+    if succeeds { are_equal((old self).meaning(free), @meaning(free), values) }
+  }
+
+  [first, second] = @operands.remove(at).indices else panic("delta has two indices")
+  (kept, summed) = if free.has(second) { (second, first) } else { (first, second) }
+  if kept == summed {
+    @coefficient = coefficient_of(@coefficient.checked_mul(summed.size))
+  }
+
+  rename(edit @operands, summed, kept)
+
+  if kept.size != summed.size or kept.size < 1 { panic("delta is square") }
+  if uses_index(@operands, summed)
+      or not (kept == summed or free.has(kept) or uses_index(@operands, kept)) {
+    panic("a summed index appears twice")
+  }
+
+  prove every values: Values { are_equal((old self).meaning(free), @meaning(free), values) } by {
+    a_delta_contracts(old self, at, self, kept, summed, free, values)
+  }
+}
+
+fn Operand.is_summed_delta(self, free: [Index]) -> Bool {
+  @source is :delta(_) and not @indices.all(index => free.has(index))
+}
+
+// The deltas that are left join two free indices.
 pub fn contract_deltas(take product: Product, free: [Index]) -> Product {
-  while product.operands.find_where(operand => {
-    operand.source is :delta(_) and not operand.indices.all(index => free.has(index))
-  }) is some(at) {
-    [first, second] = product.operands.remove(at).indices else panic("delta has two indices")
-    (kept, summed) = if free.has(second) { (second, first) } else { (first, second) }
-    if kept == summed {
-      product.coefficient = coefficient_of(product.coefficient.checked_mul(summed.size))
+  claim every values: Values {
+    if succeeds {
+      are_equal(product.meaning(free), result.meaning(free), values)
+    }
+  }
+
+  while product.operands.find_where(operand => operand.is_summed_delta(free)) is some(at) {
+    invariant every values: Values {
+      are_equal((old product).meaning(free), product.meaning(free), values)
     }
 
-    for edit operand in product.operands {
-      for edit index in operand.indices {
-        if index == summed { index = kept }
-      }
-    }
+    product.contract_delta(at, free)
   }
 
   product

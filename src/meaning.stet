@@ -1,0 +1,90 @@
+// What index notation means, in integers of any size. Claims about values are written in these
+// terms. None of this is compiled.
+part proofs/meaning
+
+import ./algebra { Source }
+import ./model { Index }
+
+// The contents of any number of arrays. An entry that isn't listed is 0.
+pub spec data Values { cells: List<Cell> }
+pub spec data Cell { array: Int, entry: List<Int>, value: Int }
+
+pub spec fn Values.at(self, array: Int, entry: [Int]) -> Int {
+  opaque
+  @cells.sum(cell => if cell.array == array and cell.entry == entry { cell.value } else { 0 })
+}
+
+// A value for every index, which is always within the index's size.
+pub spec type Point = origin | setting(Index, Int, Point)
+
+pub spec fn Point.at(self, index: Index) -> Int {
+  claim result == 0 or 0 <= result < index.size
+
+  match self {
+    :origin => 0
+    :setting(which, number, rest) => if which == index and 0 <= number < index.size {
+      number
+    } else {
+      rest.at(index)
+    }
+  }
+}
+
+pub spec fn Point.entry(self, indices: [Index]) -> [Int] { indices.map(index => @at(index)) }
+
+pub spec fn Point.set(self, index: Index, number: Int) -> Point { :setting(index, number, self) }
+
+pub spec fn Point.set_all(self, indices: [Index], entry: [Int]) -> Point {
+  if indices.is_empty() or entry.is_empty() { return self }
+  @set_all(indices[1..], entry[1..]).set(indices[0], entry[0])
+}
+
+pub spec type Quantity =
+  | number(Int)
+  | lookup(Source, List<Index>)
+  | plus(Quantity, Quantity)
+  | times(Quantity, Quantity)
+  | sum(Index, Quantity)
+
+pub spec fn value(quantity: Quantity, point: Point, values: Values) -> Int {
+  match quantity {
+    :number(number) => number
+    :lookup(source, indices) => looked_up(source, point.entry(indices), values)
+    :plus(left, right) => value(left, point, values) + value(right, point, values)
+    :times(left, right) => value(left, point, values) * value(right, point, values)
+    :sum(index, body) =>
+      range_list(0, index.size).sum(number => value(body, point.set(index, number), values))
+  }
+}
+
+pub spec fn looked_up(source: Source, entry: [Int], values: Values) -> Int {
+  match source {
+    :array(id) => values.at(id, entry)
+    :delta(_) => Int(entry.size == 2 and entry[0] == entry[1])
+    :number(number) => number
+  }
+}
+
+pub spec fn summed_over(indices: [Index], body: Quantity) -> Quantity {
+  if indices.is_empty() { body } else { :sum(indices[0], summed_over(indices[1..], body)) }
+}
+
+// The first quantity, on `mine`, always has the value that the second has on `theirs`.
+pub spec fn agree(first: Quantity, mine: Values, second: Quantity, theirs: Values) -> Bool {
+  every point: Point { value(first, point, mine) == value(second, point, theirs) }
+}
+
+pub spec fn are_equal(first: Quantity, second: Quantity, values: Values) -> Bool {
+  agree(first, values, second, values)
+}
+
+pub spec fn depends_on(quantity: Quantity, index: Index) -> Bool {
+  match quantity {
+    :number(_) => false
+    :lookup(_, indices) => indices.has(index)
+    :plus(left, right) | :times(left, right) => depends_on(left, index) or depends_on(right, index)
+    :sum(own, body) => own != index and depends_on(body, index)
+  }
+}
+
+pub spec fn are_distinct(indices: [Index]) -> Bool { indices.all_distinct(index => index) }

@@ -1,0 +1,220 @@
+// Why products can be reordered, joined and rid of their deltas without changing their values.
+part of algebra
+
+pub proof fn product_depends_on_its_uses(operands: [Operand]) {
+  claim every index: Index {
+    depends_on(multiplied(operands), index) == uses_of(operands).has(index)
+  }
+
+  if not operands.is_empty() { product_depends_on_its_uses(operands[..operands.size - 1]) }
+}
+
+pub proof fn products_join(left: [Operand], right: [Operand], point: Point, values: Values) {
+  claim value(multiplied(left + right), point, values)
+    == value(multiplied(left), point, values) * value(multiplied(right), point, values)
+
+  if not right.is_empty() { products_join(left, right[..right.size - 1], point, values) }
+}
+
+proof fn any_operand_can_be_last(operands: [Operand], at: Int, point: Point, values: Values) {
+  require 0 <= at < operands.size
+  claim value(multiplied(operands), point, values)
+    == value(multiplied(operands.without(at)), point, values)
+      * value(operands[at].meaning(), point, values)
+
+  prove operands == operands[..at + 1] + operands[at + 1..]
+
+  products_join(operands[..at + 1], operands[at + 1..], point, values)
+  products_join(operands[..at], operands[at + 1..], point, values)
+}
+
+pub proof fn operands_commute(first: [Operand], second: [Operand], point: Point, values: Values) {
+  require is_permutation(first, second)
+  claim value(multiplied(first), point, values) == value(multiplied(second), point, values)
+
+  if first.last() is some(last) {
+    prove second.has(last)
+    at = second.find(last) else 0
+    any_operand_can_be_last(second, at, point, values)
+    operands_commute(first[..first.size - 1], second.without(at), point, values)
+  }
+}
+
+pub proof fn equal_operands_multiply_alike(
+  left: [Operand],
+  a: Point,
+  right: [Operand],
+  b: Point,
+  values: Values,
+) {
+  require left.size == right.size
+  require every at in 0..left.size {
+    value(left[at].meaning(), a, values) == value(right[at].meaning(), b, values)
+  }
+
+  claim value(multiplied(left), a, values) == value(multiplied(right), b, values)
+
+  if not left.is_empty() {
+    equal_operands_multiply_alike(left[..left.size - 1], a, right[..left.size - 1], b, values)
+  }
+}
+
+spec fn is_renamed(before: [Operand], after: [Operand], from: Index, to: Index) -> Bool {
+  before.size == after.size and every at, operand in before {
+    after[at].source == operand.source
+      and after[at].indices == operand.indices.map(index => if index == from { to } else { index })
+  }
+}
+
+proof fn uses_are_renamed(before: [Operand], after: [Operand], from: Index, to: Index) {
+  require is_renamed(before, after, from, to)
+  claim uses_of(after) == uses_of(before).map(index => if index == from { to } else { index })
+
+  if not before.is_empty() {
+    uses_are_renamed(before[..before.size - 1], after[..before.size - 1], from, to)
+  }
+}
+
+spec fn is_delta_of(operand: Operand, kept: Index, summed: Index) -> Bool {
+  operand.source is :delta(_)
+    and (operand.indices == [kept, summed] or operand.indices == [summed, kept])
+    and kept.size == summed.size
+    and kept.size > 0
+}
+
+proof fn a_delta_picks_a_term(
+  before: [Operand],
+  at: Int,
+  after: [Operand],
+  kept: Index,
+  summed: Index,
+  n: Int,
+  point: Point,
+  values: Values,
+) {
+  require 0 <= at < before.size, is_delta_of(before[at], kept, summed), 0 <= n < summed.size
+  require is_renamed(before.without(at), after, summed, kept), not uses_of(after).has(summed)
+  claim value(multiplied(before), point.set(summed, n), values)
+    == if kept == summed or n == point.at(kept) {
+      value(multiplied(after), point, values)
+    } else {
+      0
+    }
+
+  (inside, rest) = (point.set(summed, n), before.without(at))
+  any_operand_can_be_last(before, at, inside, values)
+  prove value(before[at].meaning(), inside, values) == Int(inside.at(kept) == n)
+  if inside.at(kept) == n {
+    prove every each in 0..after.size {
+      inside.entry(rest[each].indices) == inside.entry(after[each].indices)
+    }
+
+    equal_operands_multiply_alike(rest, inside, after, inside, values)
+    product_depends_on_its_uses(after)
+    meaning.other_indices_are_ignored(multiplied(after), inside, point, values)
+  }
+}
+
+proof fn a_delta_is_summed_away(
+  before: [Operand],
+  at: Int,
+  after: [Operand],
+  kept: Index,
+  summed: Index,
+  point: Point,
+  values: Values,
+) {
+  require 0 <= at < before.size, is_delta_of(before[at], kept, summed)
+  require is_renamed(before.without(at), after, summed, kept), not uses_of(after).has(summed)
+  claim value(:sum(summed, multiplied(before)), point, values)
+    == (if kept == summed { summed.size } else { 1 }) * value(multiplied(after), point, values)
+
+  prove every n in 0..summed.size {
+    value(multiplied(before), point.set(summed, n), values)
+      == if kept == summed or n == point.at(kept) {
+        value(multiplied(after), point, values)
+      } else {
+        0
+      }
+  } by {
+    a_delta_picks_a_term(before, at, after, kept, summed, n, point, values)
+  }
+
+  if kept != summed {
+    sum_differs_at(
+      range_list(0, summed.size),
+      point.at(kept),
+      n => value(multiplied(before), point.set(summed, n), values),
+      _ => 0,
+    )
+  }
+}
+
+proof fn a_delta_contracts(
+  before: Product,
+  at: Int,
+  after: Product,
+  kept: Index,
+  summed: Index,
+  free: [Index],
+  values: Values,
+) {
+  spec terms = if kept == summed { summed.size } else { 1 }
+
+  require 0 <= at < before.operands.size, is_delta_of(before.operands[at], kept, summed)
+  require is_renamed(before.operands.without(at), after.operands, summed, kept)
+  require not free.has(summed), not uses_of(after.operands).has(summed)
+  require kept == summed or free.has(kept) or uses_of(after.operands).has(kept)
+  require after.coefficient == before.coefficient * terms
+
+  claim are_equal(before.meaning(free), after.meaning(free), values)
+
+  (all, rest) = (before.operands, after.operands)
+  others = summed_in(uses_of(rest), free)
+  scaled: Quantity = :times(:number(terms), multiplied(rest))
+  one_sum_is_gone(all, at, rest, kept, summed, free)
+  meaning.sums_go_in_any_order(
+    summed_in(uses_of(all), free),
+    others + [summed],
+    multiplied(all),
+    values,
+  )
+  meaning.sums_nest(others, [summed], multiplied(all))
+  prove summed_over([summed], multiplied(all)) == :sum(summed, multiplied(all))
+  prove every point: Point {
+    value(:sum(summed, multiplied(all)), point, values) == value(scaled, point, values)
+  } by {
+    a_delta_is_summed_away(all, at, rest, kept, summed, point, values)
+  }
+
+  meaning.sums_agree(others, :sum(summed, multiplied(all)), values, scaled, values)
+  prove every point: Point {
+    value(contraction(all, free), point, values)
+      == terms * value(contraction(rest, free), point, values)
+  } by {
+    meaning.a_factor_leaves_the_sum(others, :number(terms), multiplied(rest), point, values)
+  }
+}
+
+proof fn one_sum_is_gone(
+  before: [Operand],
+  at: Int,
+  after: [Operand],
+  kept: Index,
+  summed: Index,
+  free: [Index],
+) {
+  require 0 <= at < before.size, is_delta_of(before[at], kept, summed)
+  require is_renamed(before.without(at), after, summed, kept)
+  require kept == summed or free.has(kept) or uses_of(after).has(kept)
+  claim every index: Index {
+    free.has(index) or uses_of(before).has(index) == (index == summed or uses_of(after).has(index))
+  }
+
+  uses_are_renamed(before.without(at), after, summed, kept)
+  prove before == before[..at] + [before[at]] + before[at + 1..]
+  prove every index: Index {
+    uses_of(before).has(index)
+      == (index == kept or index == summed or uses_of(before.without(at)).has(index))
+  }
+}
