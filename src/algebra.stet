@@ -132,6 +132,20 @@ pub fn contract_deltas(take product: Product, free: [Index]) -> Product {
   product
 }
 
+pub fn summed_indices(operands: [Operand], free: [Index]) -> List<Index> {
+  claim result == summed_in(uses_of(operands), free)
+
+  uses = operands.flat_map(operand => operand.indices)
+  var summed = List<Index>()
+  for at, use in uses {
+    invariant summed == summed_in(uses[..at], free)
+
+    if not free.has(use) { summed.push_unique(use) }
+  }
+
+  summed
+}
+
 // The indices that appear just once among these operands, in order.
 pub fn open_indices(operands: [Operand]) -> List<Index> {
   uses = operands.flat_map(operand => operand.indices)

@@ -2,29 +2,33 @@
 // their summed indices, and the known symmetries of each operand. Those are the only facts that it
 // uses, so a match holds for all inputs.
 import ./algebra { Operand, Source }
+import ./evidence { Pairing }
 import ./group { Group, rearranged }
 import ./model { Index, Permutation }
 
 type Port = free(position: Int) | summed(number: Int)
-type Node { source: Source, ports: List<Port> }
+type Node { operand: Int, source: Source, ports: List<Port> }
 
 // A product as a graph. A component holds nodes that are joined by summed indices, and each node
 // after its first shares one with an earlier node, so that a wrong guess fails early.
 pub type Network { components: List<List<Node>>, summed_count: Int }
 
 pub fn Network.new(operands: [Operand], free: [Index]) -> Network {
-  var waiting = copy operands, summed = List<Index>(), components = List<List<Node>>()
+  var waiting = group.identity(operands.size)
+  var summed = List<Index>()
+  var components = List<List<Node>>()
   while not waiting.is_empty() {
-    joined = waiting.find_where(operand => operand.indices.any(index => summed.has(index)))
+    joined = waiting.find_where(at => operands[at].indices.any(index => summed.has(index)))
     if joined is none { components.push([]) }
-    operand = waiting.remove(joined else 0)
+    number = waiting.remove(joined else 0)
+    operand = operands[number]
     ports: List<Port> = operand.indices.map(index => {
       if free.find(index) is some(position) { return Port.free(position) }
       summed.push_unique(index)
       Port.summed(summed.find(index) else panic("it was just added"))
     })
 
-    components[components.size - 1].push(Node { source: operand.source, ports })
+    components[components.size - 1].push(Node { operand: number, source: operand.source, ports })
   }
 
   Network { components, summed_count: summed.size }
@@ -55,6 +59,8 @@ type Search {
   is_taken: List<Bool>,
   // The summed index on the right that each one on the left has been paired with.
   partners: List<Int?>,
+  // Once the search has succeeded, this has each operand on the left and what it's paired with.
+  found: List<(Int, Pairing)> = [],
 }
 
 fn Search.pair_nodes_from(edit self, node: Int) -> Bool {
@@ -77,7 +83,11 @@ fn Search.pair_ports_from(
   other: Int,
   order: Permutation,
 ) -> Bool {
-  if position == order.size { return @pair_nodes_from(node + 1) }
+  if position == order.size {
+    if not @pair_nodes_from(node + 1) { return false }
+    @found.push((@left[node].operand, Pairing { other: @right[other].operand, order }))
+    return true
+  }
 
   arrays = @arrays
   for step in symmetry_of(@left[node].source, arrays).levels[position] {
@@ -112,9 +122,10 @@ pub fn pairs_off<T>(left: [T], right: [T], fits: fn(T, T) -> Bool) -> Bool {
   true
 }
 
-// `arrays` has the symmetry of each array, by its id.
-pub fn Network.matches(self, other: Network, labels: Labels, arrays: [Group]) -> Bool {
-  pairs_off(@components, other.components, (left, right) => {
+// `arrays` has the symmetry of each array, by its id. Returns a pairing for each operand.
+pub fn Network.find_match(self, other: Network, labels: Labels, arrays: [Group]) -> List<Pairing>? {
+  var found = List<(Int, Pairing)>()
+  is_match = pairs_off(@components, other.components, (left, right) => {
     if left.size != right.size { return false }
     is_taken = List.filled(right.size, false)
     var search = Search {
@@ -126,6 +137,12 @@ pub fn Network.matches(self, other: Network, labels: Labels, arrays: [Group]) ->
       partners: List.filled(@summed_count, none),
     }
 
-    search.pair_nodes_from(0)
+    if not search.pair_nodes_from(0) { return false }
+    found.append(take search.found)
+    true
   })
+
+  if not is_match { return none }
+  found.sort_by(each => each.0)
+  found.map(each => each.1)
 }

@@ -78,6 +78,21 @@ pub spec fn are_equal(first: Quantity, second: Quantity, values: Values) -> Bool
   agree(first, values, second, values)
 }
 
+// The two are equal whenever each index in `free` has the value of its partner in `aligned`.
+pub spec fn are_alike(
+  left: Quantity,
+  free: [Index],
+  right: Quantity,
+  aligned: [Index],
+  values: Values,
+) -> Bool {
+  every a: Point {
+    every b: Point {
+      if a.entry(free) == b.entry(aligned) { value(left, a, values) == value(right, b, values) }
+    }
+  }
+}
+
 pub spec fn depends_on(quantity: Quantity, index: Index) -> Bool {
   match quantity {
     :number(_) => false

@@ -131,7 +131,7 @@ proof fn none_goes_down(numbers: [Int], order: [Int], at: Int) {
   claim numbers[order[at]] == numbers[at]
 
   shuffled = moved(numbers, order)
-  permutation.moving_loses_nothing(numbers, order)
+  permutation.rearranging_loses_nothing(numbers, order, shuffled)
   prove shuffled.sum() == numbers.sum()
   prove shuffled.without(at).sum() <= numbers.without(at).sum()
 }

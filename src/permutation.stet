@@ -123,9 +123,10 @@ pub proof fn inverse_is_order(order: [Int], rank: Int) {
   pigeonhole_in_range(order, from => from, 0, rank)
 }
 
-pub proof fn moving_loses_nothing(items: [Int], order: [Int]) {
-  require is_order(order, items.size)
-  claim is_permutation(moved(items, order), items)
+pub proof fn rearranging_loses_nothing<T: Exact>(items: [T], order: [Int], rearranged: [T]) {
+  require is_order(order, items.size), rearranged.size == items.size
+  require every at, from in order { identical(rearranged[at], items[from]) }
+  claim is_permutation(rearranged, items)
 
   positions = range_list(0, items.size)
   inverse_is_order(order, items.size)
@@ -134,8 +135,11 @@ pub proof fn moving_loses_nothing(items: [Int], order: [Int]) {
   }
 
   prove is_permutation(order, positions)
-  permutation_map(order, positions, from => items.get(from) else 0)
-  prove moved(items, positions) == items
+  if not items.is_empty() {
+    permutation_map(order, positions, from => items.get(from) else items[0])
+    prove identical(positions.map(from => items.get(from) else items[0]), items)
+    prove identical(order.map(from => items.get(from) else items[0]), rearranged)
+  }
 }
 
 pub proof fn moves_combine(items: [Int], first: [Int], second: [Int]) {

@@ -218,3 +218,165 @@ proof fn one_sum_is_gone(
       == (index == kept or index == summed or uses_of(before.without(at)).has(index))
   }
 }
+
+// Of the indices that are used, `held` has those in `free` and those in `summed`.
+pub spec fn is_held_apart(uses: [Index], held: [Index], summed: [Index], free: [Index]) -> Bool {
+  are_distinct(summed)
+    and (every index in summed { uses.has(index) and not free.has(index) })
+    and every index in uses { held.has(index) == (free.has(index) or summed.has(index)) }
+}
+
+pub proof fn contraction_takes_in_sums(
+  operands: [Operand],
+  held: [Index],
+  summed: [Index],
+  free: [Index],
+  values: Values,
+) {
+  require is_held_apart(uses_of(operands), held, summed, free)
+  claim are_equal(
+    summed_over(summed, contraction(operands, held)),
+    contraction(operands, free),
+    values,
+  )
+
+  inner = summed_in(uses_of(operands), held)
+  meaning.sums_nest(summed, inner, multiplied(operands))
+  meaning.sums_go_in_any_order(
+    summed + inner,
+    summed_in(uses_of(operands), free),
+    multiplied(operands),
+    values,
+  )
+}
+
+proof fn product_takes_in_sums(
+  product: Product,
+  held: [Index],
+  summed: [Index],
+  free: [Index],
+  values: Values,
+) {
+  require is_held_apart(uses_of(product.operands), held, summed, free)
+  claim are_equal(summed_over(summed, product.meaning(held)), product.meaning(free), values)
+
+  contraction_takes_in_sums(product.operands, held, summed, free, values)
+  prove every point: Point {
+    value(summed_over(summed, product.meaning(held)), point, values)
+      == value(product.meaning(free), point, values)
+  } by {
+    meaning.a_factor_leaves_the_sum(
+      summed,
+      :number(product.coefficient),
+      contraction(product.operands, held),
+      point,
+      values,
+    )
+  }
+}
+
+pub proof fn sum_takes_in_sums(
+  products: [Product],
+  held: [Index],
+  summed: [Index],
+  free: [Index],
+  values: Values,
+) {
+  require every product in products { is_held_apart(uses_of(product.operands), held, summed, free) }
+  claim are_equal(summed_over(summed, added(products, held)), added(products, free), values)
+
+  if products.last() is some(last) {
+    earlier = products[..products.size - 1]
+    sum_takes_in_sums(earlier, held, summed, free, values)
+    product_takes_in_sums(last, held, summed, free, values)
+    meaning.terms_are_summed_apart(summed, added(earlier, held), last.meaning(held), values)
+  } else {
+    meaning.zeros_add_up_to_zero(summed, values)
+  }
+}
+
+pub proof fn equal_products_contract_alike(
+  left: [Operand],
+  mine: [Index],
+  right: [Operand],
+  theirs: [Index],
+  values: Values,
+) {
+  require are_equal(multiplied(left), multiplied(right), values)
+  require every index: Index {
+    summed_in(uses_of(left), mine).has(index) == summed_in(uses_of(right), theirs).has(index)
+  }
+
+  claim are_equal(contraction(left, mine), contraction(right, theirs), values)
+
+  summed = summed_in(uses_of(left), mine)
+  meaning.sums_agree(summed, multiplied(left), values, multiplied(right), values)
+  meaning.sums_go_in_any_order(summed, summed_in(uses_of(right), theirs), multiplied(right), values)
+}
+
+pub proof fn order_does_not_matter(first: [Operand], second: [Operand], free: [Index]) {
+  require is_permutation(first, second)
+  claim every values: Values {
+    are_equal(contraction(first, free), contraction(second, free), values)
+  } by {
+    prove every point: Point {
+      value(multiplied(first), point, values) == value(multiplied(second), point, values)
+    } by {
+      operands_commute(first, second, point, values)
+    }
+
+    permutation_has_same_items(first, second)
+    equal_products_contract_alike(first, free, second, free, values)
+  }
+}
+
+pub proof fn terms_add_up(products: [Product], free: [Index], point: Point, values: Values) {
+  claim value(added(products, free), point, values)
+    == products.sum(product => value(product.meaning(free), point, values))
+
+  if not products.is_empty() {
+    terms_add_up(products[..products.size - 1], free, point, values)
+  }
+}
+
+pub proof fn terms_commute(first: [Product], second: [Product], free: [Index], values: Values) {
+  require is_permutation(first, second)
+  claim every point: Point {
+    value(added(first, free), point, values) == value(added(second, free), point, values)
+  } by {
+    terms_add_up(first, free, point, values)
+    terms_add_up(second, free, point, values)
+  }
+}
+
+pub proof fn alike_products_add_up_alike(
+  left: [Product],
+  free: [Index],
+  right: [Product],
+  aligned: [Index],
+  values: Values,
+) {
+  require left.size == right.size
+  require every at, product in left {
+    product.coefficient == right[at].coefficient
+      and meaning.are_alike(
+        contraction(product.operands, free),
+        free,
+        contraction(right[at].operands, aligned),
+        aligned,
+        values,
+      )
+  }
+
+  claim meaning.are_alike(added(left, free), free, added(right, aligned), aligned, values)
+
+  if not left.is_empty() {
+    alike_products_add_up_alike(
+      left[..left.size - 1],
+      free,
+      right[..left.size - 1],
+      aligned,
+      values,
+    )
+  }
+}

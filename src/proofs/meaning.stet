@@ -237,3 +237,9 @@ pub proof fn sums_multiply(
     a_factor_leaves_the_sum(mine, second, left, point, values)
   }
 }
+
+pub proof fn zeros_add_up_to_zero(indices: [Index], values: Values) {
+  claim are_equal(summed_over(indices, :number(0)), :number(0), values)
+
+  if not indices.is_empty() { zeros_add_up_to_zero(indices[1..], values) }
+}
