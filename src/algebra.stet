@@ -132,6 +132,12 @@ pub fn contract_deltas(take product: Product, free: [Index]) -> Product {
   product
 }
 
+pub fn has_no_repeats(indices: [Index]) -> Bool {
+  claim result == are_distinct(indices)
+
+  every at, index in indices { not indices[..at].has(index) }
+}
+
 pub fn summed_indices(operands: [Operand], free: [Index]) -> List<Index> {
   claim result == summed_in(uses_of(operands), free)
 

@@ -3,7 +3,9 @@
 part proofs/meaning
 
 import ./algebra { Source }
-import ./model { Index }
+import ./model { Index, Permutation }
+import ./permutation { Entry, moved }
+import ./shape { is_entry }
 
 // The contents of any number of arrays. An entry that isn't listed is 0.
 pub spec data Values { cells: List<Cell> }
@@ -103,3 +105,45 @@ pub spec fn depends_on(quantity: Quantity, index: Index) -> Bool {
 }
 
 pub spec fn are_distinct(indices: [Index]) -> Bool { indices.all_distinct(index => index) }
+
+pub spec fn sizes_in(indices: [Index]) -> [Int] { indices.map(index => index.size) }
+
+// A quantity, seen as a tensor in these indices, and 0 outside their sizes. `base` sets any others.
+pub spec fn entry_of(
+  quantity: Quantity,
+  indices: [Index],
+  entry: [Int],
+  base: Point,
+  values: Values,
+) -> Int {
+  if is_entry(entry, sizes_in(indices)) {
+    value(quantity, base.set_all(indices, entry), values)
+  } else {
+    0
+  }
+}
+
+pub spec fn is_unchanged(
+  quantity: Quantity,
+  indices: [Index],
+  order: [Int],
+  values: Values,
+) -> Bool {
+  opaque
+  every base: Point {
+    every entry: Entry {
+      entry.values.size != indices.size
+        or entry_of(quantity, indices, moved(entry.values, order), base, values)
+          == entry_of(quantity, indices, entry.values, base, values)
+    }
+  }
+}
+
+pub spec fn is_symmetric(
+  quantity: Quantity,
+  indices: [Index],
+  orders: [Permutation],
+  values: Values,
+) -> Bool {
+  every order in orders { is_unchanged(quantity, indices, order, values) }
+}

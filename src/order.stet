@@ -23,7 +23,7 @@ pub fn stored_size(operands: [Operand], arrays: [Group]) -> Int? {
   product = algebra.expression_of(operands)
   sizes = sizes_of(product.free)
   _ = try model.checked_entry_count(sizes)
-  layout.slot_count(sizes, symmetry.infer(product, arrays))
+  layout.slot_count(sizes, symmetry.search(product, arrays))
 }
 
 // Whether two products are the same array, which then only has to be worked out once.

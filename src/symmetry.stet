@@ -1,11 +1,18 @@
 // Works out what follows from the operands' symmetries: which terms are alike, and which
 // rearrangements of its free indices leave an expression as it is.
-import ./algebra { Coefficient, Expression, Product }
+part proofs/symmetry
+
+import ./algebra { Coefficient, Expression, Product, added, contraction }
 import ./evidence { Match, have_symmetries }
 import ./group { Group }
 import ./matching { Label, Labels, Network }
-import ./meaning { Values, are_alike }
+import ./meaning {
+  Point, Quantity, Values, are_alike, are_equal, entry_of, is_unchanged, sizes_in, value,
+}
 import ./model { Index, Permutation }
+import ./orbits
+import ./permutation { Entry, moved }
+import ./shape
 
 type Term { position: Int, coefficient: Coefficient, network: Network }
 
@@ -86,29 +93,120 @@ fn matches_between(left: [Term], right: [Term], labels: Labels, arrays: [Group])
   matches
 }
 
+// Adds `product` to `like`. The pairings show that they only differ in their coefficients.
+fn merge(
+  edit like: Product,
+  product: Product,
+  pairings: [evidence.Pairing],
+  free: [Index],
+  arrays: [Group],
+) {
+  claim every values: Values {
+    if succeeds and have_symmetries(values, arrays) {
+      are_equal(like.meaning(free), :plus((old like).meaning(free), product.meaning(free)), values)
+    }
+  }
+
+  if not evidence.shows_products_alike(
+    like.operands, free, product.operands, free, pairings, arrays,
+  ) {
+    panic("a match failed its check")
+  }
+
+  like.coefficient = algebra.coefficient_of(like.coefficient.checked_add(product.coefficient))
+}
+
+fn find_like(network: Network, others: [Network], labels: Labels, arrays: [Group]) -> Match? {
+  for other, candidate in others {
+    pairings = candidate.find_match(network, labels, arrays) else continue
+    return Match { other, pairings }
+  }
+
+  none
+}
+
 // Adds up the products that are alike, and drops those that cancel.
 pub fn collect(free: [Index], products: [Product], arrays: [Group]) -> Expression {
+  claim if succeeds { result.free == free }
+  claim every values: Values {
+    if succeeds and have_symmetries(values, arrays) {
+      are_equal(result.meaning(), added(products, free), values)
+    }
+  }
+
   labels = exact_labels(free.size)
   var kept = List<Product>(), networks = List<Network>()
-  for written in products {
+  for done, written in products {
+    invariant every values: Values {
+      if have_symmetries(values, arrays) {
+        are_equal(added(kept, free), added(products[..done], free), values)
+      }
+    }
+
+    spec before = kept
     product = algebra.contract_deltas(written, free)
+    spec term = product.meaning(free)
     network = Network(product.operands, free)
-    if networks.find_where(other => other.find_match(network, labels, arrays) is not none)
-        is some(at) {
-      kept[at].coefficient =
-        algebra.coefficient_of(kept[at].coefficient.checked_add(product.coefficient))
+    if find_like(network, networks, labels, arrays) is some(like) {
+      merge(edit kept[like.other], product, like.pairings, free, arrays)
+      proof a_sum_grows_with_its_term(before, kept, like.other, term, free)
     } else {
       kept.push(product)
       networks.push(network)
     }
   }
 
+  proof zeros_add_nothing(kept, free)
   Expression { free, products: kept.filter(product => product.coefficient != 0) }
+}
+
+fn confirm_symmetry(expression: Expression, held: [Index], order: [Int], arrays: [Group]) {
+  require algebra.has_no_repeats(expression.free + held)
+  proved require permutation.is_order(order, expression.free.size)
+  spec quantity = added(expression.products, expression.free + held)
+  claim every values: Values {
+    if have_symmetries(values, arrays) { is_unchanged(quantity, expression.free, order, values) }
+  }
+
+  whole = Expression { free: expression.free + held, products: expression.products }
+  aligned = group.rearranged(expression.free, order) + held
+  confirm(whole, whole, aligned, arrays)
+  prove every values: Values {
+    if have_symmetries(values, arrays) { is_unchanged(quantity, expression.free, order, values) }
+  } by {
+    a_match_with_itself_is_a_symmetry(quantity, expression.free, held, order, aligned, values)
+  }
 }
 
 // The rearrangements of the free indices that leave the expression as it is. The indices in `held`
 // are neither summed nor moved.
 pub fn infer(expression: Expression, arrays: [Group], held: [Index] = []) -> Group {
+  spec quantity = added(expression.products, expression.free + held)
+  claim result.levels.size == expression.free.size
+  claim every values: Values {
+    if have_symmetries(values, arrays) {
+      meaning.is_symmetric(quantity, expression.free, result.generators, values)
+    }
+  }
+
+  found = search(expression, arrays, held)
+  for done, order in found.generators {
+    invariant every values: Values {
+      if have_symmetries(values, arrays) {
+        meaning.is_symmetric(quantity, expression.free, found.generators[..done], values)
+      }
+    }
+
+    confirm_symmetry(expression, held, order, arrays)
+  }
+
+  found
+}
+
+// Like `infer`, but unchecked, so it's only for weighing costs.
+pub fn search(expression: Expression, arrays: [Group], held: [Index] = []) -> Group {
+  claim result.levels.size == expression.free.size
+
   rank = expression.free.size
   var symmetry = Group(rank, [])
   if rank < 2 { return symmetry }

@@ -243,3 +243,13 @@ pub proof fn zeros_add_up_to_zero(indices: [Index], values: Values) {
 
   if not indices.is_empty() { zeros_add_up_to_zero(indices[1..], values) }
 }
+
+pub proof fn setting_sets_just_those(base: Point, indices: [Index], entry: [Int]) {
+  require are_distinct(indices), is_entry(entry, sizes_in(indices))
+  claim base.set_all(indices, entry).entry(indices) == entry
+  claim every index: Index {
+    indices.has(index) or base.set_all(indices, entry).at(index) == base.at(index)
+  }
+
+  if not indices.is_empty() { setting_sets_just_those(base, indices[1..], entry[1..]) }
+}
