@@ -64,9 +64,61 @@ pub fn coefficient_of(number: Int?) -> Coefficient {
   fail TooLarge.coefficient
 }
 
-pub fn Product.multiply_by(edit self, other: Product) {
+pub fn Product.multiply_by(edit self, other: Product, free: [Index]) {
+  claim every values: Values {
+    if succeeds {
+      are_equal(@meaning(free), :times((old self).meaning(free), other.meaning(free)), values)
+    }
+  }
+
+  for operand in other.operands {
+    if operand.indices.any(index => not free.has(index) and uses_index(@operands, index)) {
+      panic("two factors sum over indices of their own")
+    }
+  }
+
+  prove every values: Values {
+    are_equal(
+      contraction(@operands + other.operands, free),
+      :times(contraction(@operands, free), contraction(other.operands, free)),
+      values,
+    )
+  } by {
+    contractions_multiply(@operands, other.operands, free, values)
+  }
+
   @coefficient = coefficient_of(@coefficient.checked_mul(other.coefficient))
   @operands.extend(other.operands)
+}
+
+// A product doesn't list the indices that it sums over. These were made with those in `held` free,
+// and this checks that they sum over just `summed` as well, once only those in `free` are.
+pub fn confirm_sums(products: [Product], held: [Index], summed: [Index], free: [Index]) {
+  claim every values: Values {
+    are_equal(summed_over(summed, added(products, held)), added(products, free), values)
+  }
+
+  if not products.all(product => sums_over(product.operands, held, summed, free)) {
+    panic("a product sums over the indices that it was meant to")
+  }
+
+  prove every values: Values {
+    are_equal(summed_over(summed, added(products, held)), added(products, free), values)
+  } by {
+    sum_takes_in_sums(products, held, summed, free, values)
+  }
+}
+
+fn sums_over(operands: [Operand], held: [Index], summed: [Index], free: [Index]) -> Bool {
+  claim result == is_held_apart(uses_of(operands), held, summed, free)
+
+  has_no_repeats(summed)
+    and summed.all(index => uses_index(operands, index) and not free.has(index))
+    and operands.all(
+      operand => operand.indices.all(
+        index => held.has(index) == (free.has(index) or summed.has(index))
+      )
+    )
 }
 
 fn uses_index(operands: [Operand], index: Index) -> Bool {

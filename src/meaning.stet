@@ -147,3 +147,11 @@ pub spec fn is_symmetric(
 ) -> Bool {
   every order in orders { is_unchanged(quantity, indices, order, values) }
 }
+
+// The array has the quantity's value at each entry of these indices.
+pub spec fn holds(values: Values, array: Int, quantity: Quantity, free: [Index]) -> Bool {
+  opaque
+  are_distinct(free) and shape.are_sizes(sizes_in(free)) and every entry: Entry {
+    values.at(array, entry.values) == entry_of(quantity, free, entry.values, :origin, values)
+  }
+}

@@ -152,12 +152,16 @@ fn Planner.evaluate_sum(edit self, value: Expression) -> Operand {
 
 // Returns none if the term is zero. Parentheses around a sum are worked out first, and those around
 // a single term are dropped, so that they don't limit the order.
-fn Planner.product_for(edit self, term: model.Term) -> Product? {
+fn Planner.product_for(edit self, term: model.Term, free: [Index]) -> Product? {
+  held = free + term.summed
   var product = Product { coefficient: if term.is_negative { -1 } else { 1 }, operands: [] }
   for factor in term.factors {
     match factor {
       :number(number) => {
-        product.multiply_by(Product { coefficient: algebra.coefficient_of(number), operands: [] })
+        product.multiply_by(
+          Product { coefficient: algebra.coefficient_of(number), operands: [] },
+          held,
+        )
       }
       :tensor(id, indices) =>
         product.operands.push(Operand { source: :array(@home_of(id)), indices })
@@ -168,7 +172,7 @@ fn Planner.product_for(edit self, term: model.Term) -> Product? {
         inner = @expression_for(sum)
         match inner.products {
           [] => return none
-          [only] => product.multiply_by(only)
+          [only] => product.multiply_by(only, held)
           else => product.operands.push(@evaluate_sum(inner))
         }
       }
@@ -179,7 +183,7 @@ fn Planner.product_for(edit self, term: model.Term) -> Product? {
 }
 
 fn Planner.expression_for(edit self, sum: model.Sum) -> Expression {
-  products = sum.terms.filter_map(term => @product_for(term))
+  products = sum.terms.filter_map(term => @product_for(term, sum.free))
   symmetry.collect(sum.free, products, @symmetries)
 }
 

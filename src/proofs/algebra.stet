@@ -380,3 +380,106 @@ pub proof fn alike_products_add_up_alike(
     )
   }
 }
+
+proof fn contractions_multiply(left: [Operand], right: [Operand], free: [Index], values: Values) {
+  require every index in uses_of(right) { free.has(index) or not uses_of(left).has(index) }
+  claim are_equal(
+    contraction(left + right, free),
+    :times(contraction(left, free), contraction(right, free)),
+    values,
+  )
+
+  (mine, theirs) = (summed_in(uses_of(left), free), summed_in(uses_of(right), free))
+  both: Quantity = :times(multiplied(left), multiplied(right))
+  prove uses_of(left + right) == uses_of(left) + uses_of(right)
+  meaning.sums_go_in_any_order(
+    summed_in(uses_of(left + right), free),
+    mine + theirs,
+    multiplied(left + right),
+    values,
+  )
+  prove every point: Point {
+    value(multiplied(left + right), point, values) == value(both, point, values)
+  } by {
+    products_join(left, right, point, values)
+  }
+
+  meaning.sums_agree(mine + theirs, multiplied(left + right), values, both, values)
+  product_depends_on_its_uses(left)
+  product_depends_on_its_uses(right)
+  meaning.sums_multiply(mine, multiplied(left), theirs, multiplied(right), values)
+}
+
+pub proof fn nothing_to_sum(operands: [Operand], free: [Index]) {
+  require every operand in operands {
+    every index in operand.indices { free.has(index) }
+  }
+
+  claim contraction(operands, free) == multiplied(operands)
+
+  summed = summed_in(uses_of(operands), free)
+  prove if not summed.is_empty() { summed.has(summed[0]) }
+}
+
+pub proof fn sums_join(first: [Product], second: [Product], free: [Index]) {
+  claim every values: Values {
+    are_equal(added(first + second, free), :plus(added(first, free), added(second, free)), values)
+  }
+
+  if not second.is_empty() { sums_join(first, second[..second.size - 1], free) }
+}
+
+pub proof fn a_coefficient_leaves_the_sums(product: Product, free: [Index], body: Quantity) {
+  spec summed = summed_in(uses_of(product.operands), free)
+  spec scaled = Quantity.times(:number(product.coefficient), multiplied(product.operands))
+  claim every values: Values {
+    if are_equal(body, scaled, values) {
+      are_equal(summed_over(summed, body), product.meaning(free), values)
+    }
+  } by {
+    meaning.sums_agree(summed, body, values, scaled, values)
+    prove every point: Point {
+      value(summed_over(summed, scaled), point, values)
+        == value(product.meaning(free), point, values)
+    } by {
+      meaning.a_factor_leaves_the_sum(
+        summed,
+        :number(product.coefficient),
+        multiplied(product.operands),
+        point,
+        values,
+      )
+    }
+  }
+}
+
+pub spec fn is_product_of(whole: Product, left: Product, right: Product, free: [Index]) -> Bool {
+  opaque
+  every values: Values {
+    are_equal(whole.meaning(free), :times(left.meaning(free), right.meaning(free)), values)
+  }
+}
+
+pub proof fn products_distribute(
+  products: [Product],
+  start: Product,
+  choices: [Product],
+  free: [Index],
+) {
+  require products.size == choices.size
+  require every at, choice in choices { is_product_of(products[at], start, choice, free) }
+  claim every values: Values {
+    are_equal(added(products, free), :times(start.meaning(free), added(choices, free)), values)
+  }
+
+  if not choices.is_empty() {
+    last = choices.size - 1
+    products_distribute(products[..last], start, choices[..last], free)
+    unfold is_product_of(products[last], start, choices[last], free)
+    meaning.a_factor_distributes(
+      start.meaning(free),
+      added(choices[..last], free),
+      choices[last].meaning(free),
+    )
+  }
+}

@@ -253,3 +253,33 @@ pub proof fn setting_sets_just_those(base: Point, indices: [Index], entry: [Int]
 
   if not indices.is_empty() { setting_sets_just_those(base, indices[1..], entry[1..]) }
 }
+
+pub proof fn an_array_stands_in(
+  array: Int,
+  quantity: Quantity,
+  free: [Index],
+  wanted: Quantity,
+  aligned: [Index],
+  values: Values,
+) {
+  require holds(values, array, quantity, free), sizes_in(free) == sizes_in(aligned)
+  require are_alike(quantity, free, wanted, aligned, values)
+  claim every point: Point {
+    value(:lookup(:array(array), aligned), point, values) == value(wanted, point, values)
+  } by {
+    entry = Entry { values: point.entry(aligned) }
+    prove are_distinct(free) and is_entry(entry.values, sizes_in(aligned))
+    setting_sets_just_those(:origin, free, entry.values)
+    prove values.at(array, entry.values) == entry_of(quantity, free, entry.values, :origin, values)
+  }
+}
+
+pub proof fn a_factor_distributes(factor: Quantity, left: Quantity, right: Quantity) {
+  claim every values: Values {
+    are_equal(
+      :times(factor, :plus(left, right)),
+      :plus(:times(factor, left), :times(factor, right)),
+      values,
+    )
+  }
+}
