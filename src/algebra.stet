@@ -57,6 +57,26 @@ pub spec fn added(products: [Product], free: [Index]) -> Quantity {
 
 pub spec fn Expression.meaning(self) -> Quantity { added(@products, @free) }
 
+pub spec fn open_in(operands: [Operand]) -> [Index] {
+  opaque
+
+  claim are_distinct(result)
+  claim every index: Index {
+    result.has(index) == (uses_of(operands).count_of(index) == 1)
+  }
+
+  uses = uses_of(operands)
+  proof singles_are_distinct(uses, use => uses.count_of(use) == 1)
+  uses.filter(use => uses.count_of(use) == 1)
+}
+
+// The operands' product, summed over each index that's repeated.
+pub spec fn product_of(operands: [Operand]) -> Quantity { contraction(operands, open_in(operands)) }
+
+pub spec fn pair_up(operands: [Operand]) -> Bool {
+  every index: Index { uses_of(operands).count_of(index) <= 2 }
+}
+
 pub type TooLarge = coefficient | intermediate
 
 pub fn coefficient_of(number: Int?) -> Coefficient {
@@ -206,6 +226,8 @@ pub fn summed_indices(operands: [Operand], free: [Index]) -> List<Index> {
 
 // The indices that appear just once among these operands, in order.
 pub fn open_indices(operands: [Operand]) -> List<Index> {
+  claim result == open_in(operands)
+
   uses = operands.flat_map(operand => operand.indices)
   uses.filter(use => uses.count(other => other == use) == 1)
 }

@@ -1,10 +1,15 @@
 // Shortens a sum whose terms are equal by symmetry. In C[i,j,k,l] * e[k,l], the terms for k,l and
 // for l,k are equal, so one of them is worked out and counted twice.
-import ./algebra { Expression, Operand, Product, open_indices }
+part proofs/folding
+
+import ./algebra { Expression, Operand, Product, added, open_in, open_indices, product_of }
+import ./evidence { have_symmetries }
 import ./group { Group }
-import ./layout
-import ./model { Index, sizes_of }
-import ./shape
+import ./layout { Packing, Slot }
+import ./meaning { Point, Quantity, Values, sizes_in, summed_over, value }
+import ./model { Index, Permutation, sizes_of, volume }
+import ./orbits
+import ./shape { nth_entry }
 import ./symmetry
 
 // Values of the summed indices, each of which stands for `weight` equal terms.
@@ -19,26 +24,95 @@ pub fn Summation.multiplications(self) -> Int {
   batches.sum(batch => batch.rows.size + if batch.weight == 1 { 0 } else { 1 })
 }
 
-// The sum that joins the product of `left` to the product of `right`.
-pub fn summation(left: [Operand], right: [Operand], arrays: [Group]) -> Summation {
-  theirs = open_indices(right)
-  plain = Summation { indices: open_indices(left).filter(index => theirs.has(index)) }
-  if plain.indices.size < 2 { return plain }
+pub spec fn Batch.total(
+  self,
+  indices: [Index],
+  body: Quantity,
+  point: Point,
+  values: Values,
+) -> Int {
+  @weight * @rows.sum(row => value(body, point.set_all(indices, row), values))
+}
 
-  operands = left + right
-  term = Expression { free: plain.indices, products: [Product { coefficient: 1, operands }] }
-  equal_under = symmetry.infer(term, arrays, held: open_indices(operands))
-  if equal_under.is_trivial() { return plain }
+pub spec fn Summation.total(self, body: Quantity, point: Point, values: Values) -> Int {
+  batches = @batches else return value(summed_over(@indices, body), point, values)
+  batches.sum(batch => batch.total(@indices, body, point, values))
+}
 
-  var rows_by_weight = Map<Int, List<List<Int>>>()
-  for slot in layout.pack(sizes_of(plain.indices), equal_under).slots {
-    rows_by_weight.get_or_insert(slot.copies, []).push(slot.first)
+// It comes to the same as adding up every term.
+pub spec fn Summation.adds_up(self, body: Quantity, values: Values) -> Bool {
+  every point: Point {
+    @total(body, point, values) == value(summed_over(@indices, body), point, values)
+  }
+}
+
+// Applied to the product of the two sides' values, it gives the value of the whole.
+pub spec fn Summation.joins(self, left: [Operand], right: [Operand], values: Values) -> Bool {
+  opaque
+  every point: Point {
+    @total(:times(product_of(left), product_of(right)), point, values)
+      == value(product_of(left + right), point, values)
+  }
+}
+
+fn batches_of(slots: [Slot]) -> List<Batch> {
+  claim are_batches_of(result, slots)
+
+  Set.of(slots.map(slot => slot.copies)).keys().map(weight => {
+    Batch { weight, rows: slots.filter(slot => slot.copies == weight).map(slot => slot.first) }
+  })
+}
+
+// The sum of a term over its free indices, folded if that saves anything.
+fn sum_of(term: Expression, held: [Index], arrays: [Group]) -> Summation {
+  require algebra.has_no_repeats(term.free)
+  spec body = added(term.products, term.free + held)
+  claim result.indices == term.free
+  claim every values: Values {
+    if have_symmetries(values, arrays) { result.adds_up(body, values) }
   }
 
-  folded = Summation {
-    ..plain,
-    batches: rows_by_weight.map((weight, rows) => Batch { weight, rows }),
+  plain = Summation { indices: term.free }
+  equal_under = symmetry.infer(term, arrays, held)
+  if equal_under.is_trivial() { return plain }
+
+  packing = layout.pack(sizes_of(plain.indices), equal_under)
+  folded = Summation { indices: term.free, batches: batches_of(packing.slots) }
+  prove every values: Values {
+    if have_symmetries(values, arrays) { folded.adds_up(body, values) }
+  } by {
+    a_fold_adds_up(folded, packing, equal_under.generators, body, values)
   }
 
   if folded.multiplications() < plain.multiplications() { folded } else { plain }
+}
+
+// The sum that joins the product of `left` to the product of `right`.
+pub fn summation(left: [Operand], right: [Operand], arrays: [Group]) -> Summation {
+  claim every values: Values {
+    if algebra.pair_up(left + right) and have_symmetries(values, arrays) {
+      result.joins(left, right, values)
+    }
+  }
+
+  theirs = open_indices(right)
+  shared = open_indices(left).filter(index => theirs.has(index))
+  if shared.size < 2 {
+    plain = Summation { indices: shared }
+    proof a_sum_joins(
+      plain,
+      left,
+      right,
+      algebra.contraction(left + right, plain.indices + open_in(left + right)),
+    )
+    return plain
+  }
+
+  operands = left + right
+  held = open_indices(operands)
+  term = Expression { free: shared, products: [Product { coefficient: 1, operands }] }
+  sum = sum_of(term, held, arrays)
+  proof a_sum_joins(sum, left, right, added(term.products, term.free + held))
+  proof algebra.one_plain_product(term.products, term.free + held)
+  sum
 }

@@ -40,6 +40,16 @@ spec fn describe(slots: [Slot], slot_at: [Int], sizes: [Int]) -> Bool {
   }
 }
 
+// Every entry is equal to the one that its slot names.
+pub spec fn stands_for_all(packing: Packing, orders: [Permutation], sizes: [Int]) -> Bool {
+  packing.slot_at.size == volume(sizes)
+    and describe(packing.slots, packing.slot_at, sizes)
+    and every offset, number in packing.slot_at {
+      packing.slots.get(number) is some(slot)
+        and are_equated(slot.first, nth_entry(offset, sizes), orders)
+    }
+}
+
 const unplaced = -1
 
 // Where each symmetry moves this entry has been placed, and in no later slot.
@@ -136,12 +146,8 @@ pub fn can_pack(sizes: [Int], symmetry: Group) -> Bool {
 // Numbers the slots in the order of their first entries.
 pub fn pack(sizes: [Int], symmetry: Group) -> Packing {
   require can_pack(sizes, symmetry)
-  claim result.slot_at.size == volume(sizes) and describe(result.slots, result.slot_at, sizes)
+  claim stands_for_all(result, symmetry.generators, sizes)
   claim never_rises(result.slot_at, symmetry.generators, sizes)
-  claim every offset, number in result.slot_at {
-    result.slots.get(number) is some(slot)
-      and are_equated(slot.first, nth_entry(offset, sizes), symmetry.generators)
-  }
 
   var slots = List<Slot>(), slot_at = List.filled(shape.entry_count(sizes), unplaced)
   for start in 0..slot_at.size {

@@ -4,6 +4,7 @@ part proofs/meaning
 
 import ./algebra { Source }
 import ./model { Index, Permutation }
+import ./orbits
 import ./permutation { Entry, moved }
 import ./shape { is_entry }
 
@@ -38,7 +39,7 @@ pub spec fn Point.set(self, index: Index, number: Int) -> Point { :setting(index
 
 pub spec fn Point.set_all(self, indices: [Index], entry: [Int]) -> Point {
   if indices.is_empty() or entry.is_empty() { return self }
-  @set_all(indices[1..], entry[1..]).set(indices[0], entry[0])
+  @set(indices[0], entry[0]).set_all(indices[1..], entry[1..])
 }
 
 pub spec type Quantity =

@@ -483,3 +483,69 @@ pub proof fn products_distribute(
     )
   }
 }
+
+pub proof fn one_plain_product(products: [Product], free: [Index]) {
+  require products.size == 1, products[0].coefficient == 1
+  claim every values: Values {
+    are_equal(added(products, free), contraction(products[0].operands, free), values)
+  }
+
+  prove added(products, free) == :plus(:number(0), products[0].meaning(free))
+}
+
+pub spec fn shared_by(left: [Operand], right: [Operand]) -> [Index] {
+  open_in(left).filter(index => open_in(right).has(index))
+}
+
+// Each side can do its own sums first, which leaves those over the indices that they share.
+pub proof fn a_product_splits(left: [Operand], right: [Operand], values: Values) {
+  spec shared = shared_by(left, right)
+  spec held = shared + open_in(left + right)
+
+  require pair_up(left + right)
+
+  claim are_equal(
+    contraction(left + right, held),
+    :times(product_of(left), product_of(right)),
+    values,
+  )
+  claim are_equal(
+    summed_over(shared, contraction(left + right, held)),
+    product_of(left + right),
+    values,
+  )
+
+  the_sides_keep_apart(left, right)
+  contractions_multiply(left, right, held, values)
+  contraction_takes_in_sums(left, held, [], open_in(left), values)
+  contraction_takes_in_sums(right, held, [], open_in(right), values)
+  contraction_takes_in_sums(left + right, held, shared, open_in(left + right), values)
+}
+
+proof fn the_sides_keep_apart(left: [Operand], right: [Operand]) {
+  spec shared = shared_by(left, right)
+  spec held = shared + open_in(left + right)
+
+  require pair_up(left + right)
+
+  claim every index in uses_of(right) { held.has(index) or not uses_of(left).has(index) }
+  claim is_held_apart(uses_of(left), held, [], open_in(left))
+  claim is_held_apart(uses_of(right), held, [], open_in(right))
+  claim is_held_apart(uses_of(left + right), held, shared, open_in(left + right))
+
+  prove uses_of(left + right) == uses_of(left) + uses_of(right)
+  prove every index: Index {
+    uses_of(left + right).count_of(index)
+      == uses_of(left).count_of(index) + uses_of(right).count_of(index)
+  }
+}
+
+proof fn singles_are_distinct(uses: [Index], is_kept: fn(Index) -> Bool) {
+  require every use in uses {
+    if is_kept(use) { uses.count_of(use) <= 1 }
+  }
+
+  claim are_distinct(uses.filter(is_kept))
+
+  if not uses.is_empty() { singles_are_distinct(uses[..uses.size - 1], is_kept) }
+}

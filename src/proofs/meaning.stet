@@ -251,7 +251,9 @@ pub proof fn setting_sets_just_those(base: Point, indices: [Index], entry: [Int]
     indices.has(index) or base.set_all(indices, entry).at(index) == base.at(index)
   }
 
-  if not indices.is_empty() { setting_sets_just_those(base, indices[1..], entry[1..]) }
+  if not indices.is_empty() {
+    setting_sets_just_those(base.set(indices[0], entry[0]), indices[1..], entry[1..])
+  }
 }
 
 pub proof fn an_array_stands_in(
@@ -280,6 +282,36 @@ pub proof fn a_factor_distributes(factor: Quantity, left: Quantity, right: Quant
       :times(factor, :plus(left, right)),
       :plus(:times(factor, left), :times(factor, right)),
       values,
+    )
+  }
+}
+
+pub proof fn equated_entries_are_equal(
+  quantity: Quantity,
+  indices: [Index],
+  orders: [Permutation],
+  first: [Int],
+  second: [Int],
+  base: Point,
+  values: Values,
+) {
+  require permutation.are_orders(orders, indices.size),
+    is_symmetric(quantity, indices, orders, values)
+  require first.size == indices.size, orbits.are_equated(first, second, orders)
+  claim entry_of(quantity, indices, first, base, values)
+    == entry_of(quantity, indices, second, base, values)
+
+  prove every order: Entry {
+    if permutation.follows(order.values, orders, first.size) {
+      entry_of(quantity, indices, moved(first, order.values), base, values)
+        == entry_of(quantity, indices, first, base, values)
+    }
+  } by {
+    permutation.what_follows_holds(
+      each => entry_of(quantity, indices, each, base, values),
+      order.values,
+      orders,
+      first,
     )
   }
 }
