@@ -31,6 +31,12 @@ pub spec fn slot_number(layout: Layout, offset: Int) -> Int {
   if layout.packing is some(packing) { packing.slot_at.get(offset) else -1 } else { offset }
 }
 
+// Whether this is the entry that the loops work out for its slot.
+pub spec fn is_stored(layout: Layout, entry: permutation.Entry) -> Bool {
+  packing = layout.packing else return is_entry(entry.values, layout.sizes)
+  any slot in packing.slots { slot.first == entry.values }
+}
+
 // Each slot names an entry that's stored in it, and counts all that are.
 spec fn describe(slots: [Slot], slot_at: [Int], sizes: [Int]) -> Bool {
   every number, slot in slots {

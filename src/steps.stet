@@ -1,8 +1,15 @@
 // Writes the loops for one step, which adds up some parts for each stored entry of its target.
-import ./algebra { Operand }
+part proofs/steps
+
+import ./algebra { Operand, multiplied }
+import ./execution { State, after_all, after_one, after_turns, is_result_of }
 import ./folding { Batch, Summation }
-import ./loops { Array, Operator, Place, Statement, Step, Value }
+import ./layout { Layout }
+import ./loops { Array, Operator, Place, Register, Statement, Step, Value }
+import ./meaning { Point, Quantity, Values, sizes_in, summed_over, value }
 import ./model { Index }
+import ./permutation { Entry }
+import ./shape { is_entry }
 
 // The product of one or two operands, added up over `summed`. It only counts toward the entries
 // where both indices of each delta are equal.
@@ -13,10 +20,52 @@ pub data Part {
   is_negative: Bool = false,
 }
 
+spec fn Part.signed_sum(self, point: Point, values: Values) -> Int {
+  sum = @summed.total(multiplied(@operands), point, values)
+  if @is_negative { -sum } else { sum }
+}
+
+pub spec fn Part.total(self, point: Point, values: Values) -> Int {
+  value(multiplied(@deltas), point, values) * @signed_sum(point, values)
+}
+
+pub spec fn total_of(parts: [Part], point: Point, values: Values) -> Int {
+  parts.sum(part => part.total(point, values))
+}
+
+spec fn is_right_at(
+  point: Point,
+  target: Int,
+  free: [Index],
+  parts: [Part],
+  values: Values,
+) -> Bool {
+  values.at(target, point.entry(free)) == total_of(parts, point, values)
+}
+
+// Each stored entry of the target is the total of the parts there.
+pub spec fn has_totals(
+  values: Values,
+  target: Int,
+  storage: Layout,
+  free: [Index],
+  parts: [Part],
+) -> Bool {
+  every entry: Entry {
+    if layout.is_stored(storage, entry) {
+      is_right_at(Point.origin.set_all(free, entry.values), target, free, parts, values)
+    }
+  }
+}
+
 const total: Place = :register(:total)
 const subtotal: Place = :register(:subtotal)
 
 fn Part.factors(self) -> List<Value> {
+  claim multiply_to(result, multiplied(@operands)) by {
+    factors_stand_for_operands(result, @operands)
+  }
+
   @operands.map(operand => match operand.source {
     :array(id) => Value.stored(:entry(id, operand.indices))
     :number(number) => Value.number(number)
@@ -26,15 +75,26 @@ fn Part.factors(self) -> List<Value> {
 
 // Whether the part can be a total's first value, which saves adding it to zero.
 fn Part.can_start(self) -> Bool {
-  @summed.indices.is_empty() and @deltas.is_empty() and not @is_negative
+  @summed == Summation {} and @deltas.is_empty() and not @is_negative
 }
 
 fn over_all(indices: [Index], take body: List<Statement>) -> List<Statement> {
-  for index in reverse indices { body = [:count(index, body)] }
+  claim is_nest(result, indices, body)
+
+  for at, index in reverse indices {
+    invariant is_nest(body, indices[at..], old body)
+
+    body = [:count(index, body)]
+  }
+
   body
 }
 
 fn Part.add_batch(self, batch: Batch, operator: Operator) -> List<Statement> {
+  claim if operator != :set {
+    is_batch(result, @summed.indices, batch, operator, multiplied(@operands))
+  }
+
   indices = @summed.indices
   if batch.weight == 1 {
     return [:list(indices, batch.rows, [:assign(total, operator, @factors())])]
@@ -47,31 +107,121 @@ fn Part.add_batch(self, batch: Batch, operator: Operator) -> List<Statement> {
   ]
 }
 
-fn Part.add_to_total(self) -> List<Statement> {
+fn Part.add_sum(self) -> List<Statement> {
+  claim adds_part(result, self, [])
+
   operator: Operator = if @is_negative { :subtract } else { :add }
-  var body = match @summed.batches {
-    some(batches) => batches.flat_map(batch => @add_batch(batch, operator))
-    none => over_all(@summed.indices, [:assign(total, operator, @factors())])
+  batches = @summed.batches else {
+    update: List<Statement> = [:assign(total, operator, @factors())]
+    spec inner = update
+    nest = over_all(@summed.indices, update)
+    proof a_nest_adds_its_part(nest, inner, self, operator)
+    return nest
   }
 
-  for delta in @deltas { body = [:if_equal(delta.indices[0], delta.indices[1], body)] }
+  spec term = multiplied(@operands)
+  var body = List<Statement>()
+  for at, batch in batches {
+    invariant adds_batches(body, batches[..at], @summed.indices, operator, term)
+
+    more = @add_batch(batch, operator)
+    proof one_more_batch(body, more, batches[..at], batch, @summed.indices, operator, term)
+    body += more
+  }
+
   body
 }
 
-fn entry_statements(target: Place, parts: [Part]) -> List<Statement> {
-  starter = parts.find_where(part => part.can_start())
-  start: List<Value> = if starter is some(at) { parts[at].factors() } else { [:number(0)] }
-  var additions = List<Statement>()
-  for at, part in parts {
-    if starter != at { additions += part.add_to_total() }
+fn Part.add_to_total(self) -> List<Statement> {
+  claim adds_part(result, self, @deltas)
+
+  var body = @add_sum()
+  for at, delta in @deltas {
+    invariant adds_part(body, self, @deltas[..at])
+
+    Operand { source: :delta(_), indices: [first, second] } =
+      delta else panic("only a delta is a condition")
+    spec inner = body
+    body = [:if_equal(first, second, body)]
+    proof a_condition_is_a_delta(body, inner, self, @deltas[..at], delta)
   }
 
-  if additions.is_empty() { return [:assign(target, :set, start)] }
-
-  var body: List<Statement> = [:assign(total, :set, start)]
-  body += additions
-  body.push(:assign(target, :set, [:stored(total)]))
   body
+}
+
+// Stores the product of `first`, plus the other parts.
+fn store_total(target: Int, free: [Index], first: Part, others: [Part]) -> List<Statement> {
+  claim every values: Values {
+    every point: Point {
+      sum = value(multiplied(first.operands), point, values) + total_of(others, point, values)
+      stores(result, values.at(target, point.entry(free)) == sum, point, values)
+    }
+  }
+
+  var additions = List<Statement>()
+  for at, part in others {
+    invariant adds_parts(additions, others[..at])
+
+    more = part.add_to_total()
+    proof one_more_part(additions, more, others[..at], part)
+    additions += more
+  }
+
+  place: Place = :entry(target, free)
+  start = first.factors()
+  spec (factors, middle, term) = (start, additions, multiplied(first.operands))
+  var body = List<Statement>()
+  if additions.is_empty() {
+    body.push(:assign(place, :set, start))
+  } else {
+    body.push(:assign(total, :set, start))
+    body += additions
+    body.push(:assign(place, :set, [:stored(total)]))
+  }
+
+  prove every values: Values {
+    every point: Point {
+      sum = value(term, point, values) + total_of(others, point, values)
+      stores(body, values.at(target, point.entry(free)) == sum, point, values)
+    }
+  } by {
+    a_total_is_stored(
+      body,
+      :entry(target, free),
+      factors,
+      middle,
+      term,
+      total_of(others, point, values),
+      point,
+      values,
+    )
+  }
+
+  body
+}
+
+fn entry_statements(target: Int, free: [Index], parts: [Part]) -> List<Statement> {
+  claim every values: Values {
+    every point: Point {
+      stores(result, is_right_at(point, target, free, parts, values), point, values)
+    }
+  }
+
+  var others = copy parts
+  first = if others.find_where(part => part.can_start()) is some(at) {
+    others.remove(at)
+  } else {
+    Part { operands: [Operand { source: :number(0) }] }
+  }
+
+  prove every values: Values {
+    every point: Point {
+      total_of(parts, point, values)
+        == value(multiplied(first.operands), point, values) + total_of(others, point, values)
+    }
+  }
+
+  store_total(target, free, first, others)
 }
 
 fn spelled(operand: Operand, arrays: [Array]) -> Text {
@@ -96,7 +246,16 @@ fn formula_text(target: Operand, parts: [Part], arrays: [Array]) -> Text {
 }
 
 pub fn build(target: Int, free: [Index], parts: [Part], arrays: [Array]) -> Step {
-  each_entry = entry_statements(:entry(target, free), parts)
+  require arrays.get(target)?.layout.sizes == model.sizes_of(free)
+  claim result.target == target
+
+  // The loops store the parts' total in each slot of the target, and store nothing else.
+  claim every values: Values {
+    is_result_of(values, result) == has_totals(values, target, arrays[target].layout, free, parts)
+  }
+
+  each_entry = entry_statements(target, free, parts)
+  spec inner = each_entry
   body: List<Statement> = match arrays[target].layout.packing {
     some(packing) => [:list(free, packing.slots.map(slot => slot.first), each_entry)]
     none => over_all(free, each_entry)
@@ -104,5 +263,12 @@ pub fn build(target: Int, free: [Index], parts: [Part], arrays: [Array]) -> Step
 
   formula = formula_text(Operand { source: :array(target), indices: free }, parts, arrays)
   reads = algebra.arrays_in(parts.flat_map(part => part.operands))
-  Step { target, reads, formula, body }
+  step = Step { target, reads, formula, body }
+  prove every values: Values {
+    is_result_of(values, step) == has_totals(values, target, arrays[target].layout, free, parts)
+  } by {
+    a_step_stores_its_parts(step, inner, arrays[target].layout, free, parts, values)
+  }
+
+  step
 }
