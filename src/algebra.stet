@@ -232,7 +232,49 @@ pub fn open_indices(operands: [Operand]) -> List<Index> {
   uses.filter(use => uses.count(other => other == use) == 1)
 }
 
+pub fn are_paired_up(operands: [Operand]) -> Bool {
+  claim result == pair_up(operands)
+
+  uses = operands.flat_map(operand => operand.indices)
+  uses.all(use => uses.count(other => other == use) <= 2)
+}
+
+// Returns the product's deltas, and all else that has to be multiplied, apart from its sign.
+pub fn Product.split(self, free: [Index]) -> (List<Operand>, List<Operand>) {
+  spec sign = Quantity.number(if @coefficient < 0 { -1 } else { 1 })
+  claim every values: Values {
+    are_equal(
+      @meaning(free),
+      :times(sign, :times(multiplied(result.0), product_of(result.1))),
+      values,
+    )
+  } by {
+    a_product_is_split(self, free, result.0, result.1, values)
+  }
+
+  deltas = @operands.filter(operand => operand.source is :delta(_))
+  var operands = @operands.filter(operand => operand.source is not :delta(_))
+  if @coefficient.abs() != 1 or operands.is_empty() {
+    operands.insert(0, Operand { source: :number(@coefficient.abs()) })
+  }
+
+  if not deltas.all(delta => delta.indices.all(index => free.has(index))) {
+    panic("deltas are contracted first")
+  }
+
+  if not sums_over(operands, free, [], open_indices(operands)) {
+    panic("just the free indices appear once")
+  }
+
+  (deltas, operands)
+}
+
 pub fn expression_of(operands: [Operand]) -> Expression {
+  claim result.free == open_in(operands)
+  claim every values: Values { are_equal(result.meaning(), product_of(operands), values) } by {
+    one_plain_product(result.products, result.free)
+  }
+
   Expression { free: open_indices(operands), products: [Product { coefficient: 1, operands }] }
 }
 

@@ -2,11 +2,36 @@
 //
 // Each slot is written once, before it's read, so a run can be described by what the arrays hold at
 // its end: every read sees those values, and every store writes them.
-import ./loops { Operator, Place, Statement, Step, Value }
+import ./layout { Layout, slot_number }
+import ./loops { Array, Operator, Place, Statement, Step, Value }
 import ./meaning { Point, Values }
+import ./model { volume }
+import ./permutation { Entry }
+import ./shape { is_entry, nth_entry }
 
 // `stores_match` says that each value stored so far is the one that its array is said to hold.
 pub spec data State { total: Int, subtotal: Int, stores_match: Bool }
+
+// The arrays' slots can hold these values, and the steps store them.
+pub spec fn are_left_by(values: Values, arrays: [Array], steps: [Step]) -> Bool {
+  (every id, array in arrays { fit_slots(values, id, array.layout) })
+    and every step in steps { is_result_of(values, step) }
+}
+
+// The array has no entries outside its sizes, and those that share a slot are equal.
+pub spec fn fit_slots(values: Values, array: Int, storage: Layout) -> Bool {
+  opaque
+  sizes = storage.sizes
+  (every entry: Entry {
+    is_entry(entry.values, sizes) or values.at(array, entry.values) == 0
+  })
+    and every a in 0..volume(sizes) {
+      every b in 0..volume(sizes) {
+        slot_number(storage, a) != slot_number(storage, b)
+          or values.at(array, nth_entry(a, sizes)) == values.at(array, nth_entry(b, sizes))
+      }
+    }
+}
 
 // The step stores just what `values` has, for some first contents of the registers.
 pub spec fn is_result_of(values: Values, step: Step) -> Bool {

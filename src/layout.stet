@@ -178,9 +178,22 @@ pub fn pack(sizes: [Int], symmetry: Group) -> Packing {
   Packing { slots, slot_at }
 }
 
+// All that the planner relies on in a layout.
+pub spec fn is_made_for(layout: Layout, orders: [Permutation]) -> Bool {
+  opaque
+  fit(orders, layout.sizes)
+    and stores_once(layout, orders)
+    and if layout.packing is some(packing) {
+      stands_for_all(packing, orders, layout.sizes)
+    } else {
+      true
+    }
+}
+
 pub fn Layout.new(sizes: [Int], symmetry: Group) -> Layout {
   require can_pack(sizes, symmetry)
   claim result.sizes == sizes and stores_once(result, symmetry.generators)
+  claim is_made_for(result, symmetry.generators)
 
   if symmetry.is_trivial() {
     plain = Layout { sizes, packing: none }

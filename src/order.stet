@@ -11,7 +11,16 @@ const short_product = 10
 
 pub type Tree = operand(Operand) | pair(Tree, Tree)
 
+pub spec fn Tree.leaves(self) -> [Operand] {
+  match self {
+    :operand(operand) => [operand]
+    :pair(left, right) => left.leaves() + right.leaves()
+  }
+}
+
 pub fn Tree.operands(self) -> List<Operand> {
+  claim result == @leaves()
+
   match self {
     :operand(operand) => [operand]
     :pair(left, right) => left.operands() + right.operands()
@@ -115,9 +124,24 @@ fn greedy(operands: [Operand]) -> Tree {
   parts[0].tree
 }
 
+fn is_reordering(first: [Operand], second: [Operand]) -> Bool {
+  claim result == is_permutation(first, second)
+
+  (first + second).all(
+    operand => first.count(each => each == operand) == second.count(each => each == operand)
+  )
+}
+
 pub fn choose(operands: [Operand], result_size: Int, arrays: [Group]) -> Tree {
   require not operands.is_empty()
+  claim if succeeds { is_permutation(result.leaves(), operands) }
 
-  if operands.size > short_product { return greedy(operands) }
-  cheapest(operands, result_size, arrays).tree
+  tree = if operands.size > short_product {
+    greedy(operands)
+  } else {
+    cheapest(operands, result_size, arrays).tree
+  }
+
+  if not is_reordering(tree.operands(), operands) { panic("an order uses each operand once") }
+  tree
 }

@@ -1,13 +1,22 @@
 // Turns a model's formulas into steps that each multiply at most two operands at a time.
-import ./algebra { Expression, Operand, Product, TooLarge }
+part proofs/plan
+
+import ./algebra { Expression, Operand, Product, TooLarge, added, multiplied, pair_up, product_of }
+import ./evidence
+import ./exactness { Run, factor_meaning, factors_meaning, term_meaning, terms_meaning }
+import ./execution { are_left_by, fit_slots }
 import ./expansion
 import ./folding { Summation }
 import ./group { Group }
 import ./layout { Layout }
 import ./loops { Array, Parameter, Program, Step }
-import ./model { Formula, Index, Model, Role, Tensor, sizes_of }
+import ./meaning { Point, Quantity, Values, agree, are_equal, holds, is_symmetric, value }
+import ./model { Factor, Formula, Index, Model, Role, Tensor, Term, Permutation, sizes_of }
+import ./orbits
 import ./order { Tree }
+import ./permutation { Entry, moved }
 import ./problem { Problem }
+import ./shape
 import ./steps { Part }
 import ./symmetry
 
@@ -18,7 +27,7 @@ type Analysis { value: Expression, symmetry: Group, expanded: Expression? }
 
 type Planner {
   tensors: [Tensor],
-  // The array that each tensor is read from, by the tensor's id.
+  // The array that each input and each result so far is read from, by the tensor's id.
   homes: Map<Int, Int> = Map(),
   arrays: List<Array> = [],
   symmetries: List<Group> = [],
@@ -28,7 +37,54 @@ type Planner {
   expansions: Map<Int, Expression> = Map(),
   temporaries: Int = 0,
 }
-  claim every method { (old @arrays).is_prefix_of(@arrays) }
+  claim @arrays.size == @symmetries.size
+  claim every id, array in @arrays { layout.is_made_for(array.layout, @symmetries[id].generators) }
+  // All that the planner believes about its arrays is true.
+  claim every values: Values {
+    if are_left_by(values, @arrays, @steps) {
+      evidence.have_symmetries(values, @symmetries)
+        and all_known(values, @known)
+        and expansion.all_hold(values, @expansions)
+    }
+  }
+  claim every method { @extends(old self) }
+  claim every method except [define] { identical(@homes, old @homes) }
+
+// Whether the steps so far could leave these values in the arrays, for some inputs.
+spec fn Planner.allows(self, values: Values) -> Bool { are_left_by(values, @arrays, @steps) }
+
+spec fn Planner.extends(self, before: Planner) -> Bool {
+  before.arrays.is_prefix_of(@arrays)
+    and before.symmetries.is_prefix_of(@symmetries)
+    and every values: Values {
+      if @allows(values) { before.allows(values) }
+    }
+}
+
+// The steps so far make these two equal, whatever the inputs are.
+spec fn Planner.equates(self, first: Quantity, second: Quantity) -> Bool {
+  every values: Values {
+    if @allows(values) { are_equal(first, second, values) }
+  }
+}
+
+spec fn Planner.shows_symmetry(self, sum: Expression, symmetric_under: Group) -> Bool {
+  every values: Values {
+    if @allows(values) {
+      is_symmetric(sum.meaning(), sum.free, symmetric_under.generators, values)
+    }
+  }
+}
+
+spec fn Planner.may_store(self, array: Int, sum: Expression) -> Bool {
+  @symmetries.get(array) is some(symmetric_under) and @shows_symmetry(sum, symmetric_under)
+}
+
+spec fn Planner.has_stored(self, array: Int, sum: Expression) -> Bool {
+  every values: Values {
+    if @allows(values) { holds(values, array, sum.meaning(), sum.free) }
+  }
+}
 
 fn Planner.add_array(
   edit self,
@@ -37,7 +93,14 @@ fn Planner.add_array(
   sizes: [Int],
   take symmetric_under: Group,
 ) -> Int {
-  @arrays.push(Array { name, role, layout: Layout(sizes, symmetric_under) })
+  claim @symmetries.get(result) == symmetric_under
+  claim @arrays.get(result) is some(array)
+    and array.layout.sizes == sizes
+    and layout.stores_once(array.layout, symmetric_under.generators)
+
+  storage = Layout(sizes, symmetric_under)
+  proof slots_give_symmetry(@arrays.size, storage, symmetric_under)
+  @arrays.push(Array { name, role, layout: storage })
   @symmetries.push(symmetric_under)
   @arrays.size - 1
 }
@@ -55,89 +118,193 @@ fn Planner.home_of(self, tensor: Int) -> Int {
 }
 
 // Returns an operand that already holds this value, if an earlier step worked it out.
-fn Planner.recall(self, value: Expression) -> Operand? {
-  for known in try @known.get(value.arrays_read()) {
-    indices = symmetry.find_renaming(known.value, value, @symmetries) else continue
+fn Planner.recall(self, wanted: Expression) -> Operand? {
+  claim if result is some(operand) { @equates(operand.meaning(), wanted.meaning()) }
+
+  for known in try @known.get(wanted.arrays_read()) {
+    indices = symmetry.find_renaming(known.value, wanted, @symmetries) else continue
+    prove every values: Values {
+      if @allows(values) {
+        are_equal(:lookup(:array(known.array), indices), wanted.meaning(), values)
+      }
+    } by {
+      meaning.an_array_stands_in(
+        known.array,
+        known.value.meaning(),
+        known.value.free,
+        wanted.meaning(),
+        indices,
+        values,
+      )
+    }
+
     return Operand { source: :array(known.array), indices }
   }
 
   none
 }
 
-fn Planner.add_step(edit self, array: Int, value: Expression, parts: [Part]) {
-  @steps.push(steps.build(array, value.free, parts, @arrays))
-  @known.get_or_insert(value.arrays_read(), []).push(Known { array, value })
+// Every step is added here. So an array is only ever filled with a value that has all the array's
+// symmetry, whatever the inputs are.
+fn Planner.add_step(edit self, array: Int, sum: Expression, parts: [Part]) {
+  require algebra.has_no_repeats(sum.free)
+  proved require @may_store(array, sum) and @gets_from_all(parts, sum.meaning())
+  claim @has_stored(array, sum)
+
+  @steps.push(steps.build(array, sum.free, parts, @arrays))
+  prove every values: Values {
+    if are_left_by(values, @arrays, @steps) { holds(values, array, sum.meaning(), sum.free) }
+  } by {
+    stored_entries_give_the_rest(
+      values,
+      array,
+      @arrays[array].layout,
+      @symmetries[array].generators,
+      sum.meaning(),
+      sum.free,
+      parts,
+    )
+  }
+}
+
+fn Planner.remember(edit self, array: Int, sum: Expression) {
+  proved require @has_stored(array, sum)
+
+  @known.get_or_insert(sum.arrays_read(), []).push(Known { array, value: sum })
+}
+
+fn Planner.read_back(self, array: Int, sum: Expression) -> Operand {
+  proved require @has_stored(array, sum)
+  claim @equates(result.meaning(), sum.meaning()) by { an_array_reads_back(array, sum) }
+
+  Operand { source: :array(array), indices: sum.free }
 }
 
 // Returns an operand that holds the tree's value.
 fn Planner.evaluate(edit self, tree: Tree) -> Operand {
-  value = algebra.expression_of(tree.operands())
-  if tree is :operand(operand) and operand.indices == value.free { return operand }
-  if @recall(value) is some(known) { return known }
+  claim @equates(result.meaning(), product_of(tree.leaves()))
+
+  product = algebra.expression_of(tree.operands())
+  if tree is :operand(operand) and operand.indices == product.free {
+    proof algebra.an_operand_without_a_trace(operand)
+    return operand
+  }
+
+  if @recall(product) is some(known) { return known }
 
   part = @last_part(tree)
-  found = symmetry.infer(value, @symmetries)
-  array = @add_array(@temporary_name(), :intermediate, sizes_of(value.free), found)
-  @add_step(array, value, [part])
-  Operand { source: :array(array), indices: value.free }
+  found = symmetry.infer(product, @symmetries)
+  array = @add_array(@temporary_name(), :intermediate, sizes_of(product.free), found)
+  @add_step(array, product, [part])
+  @remember(array, product)
+  @read_back(array, product)
+}
+
+fn trace_of(operand: Operand) -> Part {
+  claim is_bare(result) and every values: Values { comes_to(result, product_of([operand]), values) }
+
+  traced = algebra.summed_indices([operand], algebra.open_indices([operand]))
+  Part { operands: [operand], summed: Summation { indices: traced } }
+}
+
+fn part_of(operand: Operand) -> Part {
+  claim is_bare(result) and every values: Values { comes_to(result, operand.meaning(), values) }
+
+  Part { operands: [operand] }
 }
 
 // Works out the tree's branches, and returns the part that joins them.
 fn Planner.last_part(edit self, tree: Tree) -> Part {
+  require algebra.are_paired_up(tree.operands())
+  claim is_bare(result) and @gets_from(result, product_of(tree.leaves()))
+
   match tree {
-    :operand(operand) => {
-      open = algebra.open_indices([operand])
-      traced = Set.of(operand.indices.filter(index => not open.has(index)))
-      Part { operands: [operand], summed: Summation { indices: traced.keys() } }
-    }
-    :pair(left, right) => Part {
-      operands: [@evaluate(left), @evaluate(right)],
-      summed: folding.summation(left.operands(), right.operands(), @symmetries),
+    :operand(operand) => trace_of(operand)
+    :pair(left, right) => {
+      part = Part {
+        operands: [@evaluate(left), @evaluate(right)],
+        summed: folding.summation(left.operands(), right.operands(), @symmetries),
+      }
+
+      proof a_pair_is_joined(part, left.leaves(), right.leaves())
+      part
     }
   }
 }
 
-// Plans one term of a sum that stores `target_size` values.
-fn Planner.part_for(edit self, product: Product, target_size: Int) -> Part {
-  deltas = product.operands.filter(operand => operand.source is :delta(_))
-  var operands = product.operands.filter(operand => operand.source is not :delta(_))
-  if product.coefficient.abs() != 1 or operands.is_empty() {
-    operands.insert(0, Operand { source: :number(product.coefficient.abs()) })
-  }
+// Returns one operand in place of several, if an earlier step worked out their product.
+fn Planner.shortened(self, operands: [Operand]) -> List<Operand> {
+  claim @equates(product_of(result), product_of(operands))
 
   if operands.size > 1 and @recall(algebra.expression_of(operands)) is some(known) {
-    operands = [known]
+    if not algebra.has_no_repeats(known.indices) { panic("a product's free indices all differ") }
+    proof algebra.an_operand_without_a_trace(known)
+    return [known]
   }
+
+  operands
+}
+
+// Plans a product for a sum that stores `target_size` values.
+fn Planner.multiply(edit self, operands: [Operand], target_size: Int) -> Part {
+  claim if succeeds { is_bare(result) and @gets_from(result, product_of(operands)) }
 
   // A term with fewer values than its sum is cheaper to work out first, and then read.
   own_size = order.stored_size(operands, @symmetries) else fail TooLarge.intermediate
   tree = order.choose(operands, min(own_size, target_size), @symmetries)
-  part = if own_size < target_size {
-    Part { operands: [@evaluate(tree)] }
-  } else {
-    @last_part(tree)
-  }
-
-  Part { ..part, deltas, is_negative: product.coefficient < 0 }
+  proof algebra.any_order_has_the_same_value(tree.leaves(), operands)
+  if own_size < target_size { part_of(@evaluate(tree)) } else { @last_part(tree) }
 }
 
-fn Planner.analyze(self, value: Expression) -> Analysis {
-  as_written = symmetry.infer(value, @symmetries)
-  expanded = expansion.expand(value, @expansions, @symmetries)
-    else return Analysis { value, symmetry: as_written, expanded: none }
-  generators = as_written.generators + symmetry.infer(expanded, @symmetries).generators
-  Analysis { value, symmetry: Group(value.free.size, generators), expanded }
+fn Planner.part_for(edit self, product: Product, free: [Index], target_size: Int) -> Part {
+  claim if succeeds { @gets_from(result, product.meaning(free)) }
+
+  (deltas, operands) = product.split(free)
+  bare = @multiply(@shortened(operands), target_size)
+  spec before = bare
+  part = Part { ..bare, deltas, is_negative: product.coefficient < 0 }
+  proof a_part_takes_its_deltas(before, part, product_of(operands))
+  part
+}
+
+fn Planner.analyze(self, sum: Expression) -> Analysis {
+  claim result.value == sum and @bears_out(result)
+
+  as_written = symmetry.infer(sum, @symmetries)
+  expanded = expansion.expand(sum, @expansions, @symmetries)
+    else return Analysis { value: sum, symmetry: as_written, expanded: none }
+  hidden = symmetry.infer(expanded, @symmetries).generators
+  proof meaning.equals_have_the_same_symmetry(expanded.meaning(), sum.meaning(), sum.free, hidden)
+  Analysis { value: sum, symmetry: Group(sum.free.size, as_written.generators + hidden), expanded }
 }
 
 fn Planner.fill(edit self, array: Int, sum: Analysis) {
+  proved require @bears_out(sum) and @may_store(array, sum.value)
+  claim if succeeds { @has_stored(array, sum.value) }
+
   size = @arrays[array].layout.slot_count()
-  parts = sum.value.products.map(product => @part_for(product, size))
+  Expression { free, products } = sum.value
+  var parts = List<Part>()
+  for at, product in products {
+    invariant @extends(old self) and identical(@homes, old @homes)
+    invariant @gets_from_all(parts, added(products[..at], free))
+
+    parts.push(@part_for(product, free, size))
+  }
+
   @add_step(array, sum.value, parts)
-  if sum.expanded is some(expanded) { @expansions[array] = expanded }
+  @remember(array, sum.value)
+  if sum.expanded is some(expanded) {
+    proof meaning.equals_fill_the_same_array(expanded.meaning(), sum.value.meaning(), free, array)
+    @expansions[array] = expanded
+  }
 }
 
 // Works a sum out into a new array, and returns its id.
 fn Planner.store(edit self, name: Str, sum: Analysis) -> Int {
+  proved require @bears_out(sum)
+  claim if succeeds { @has_stored(result, sum.value) }
+
   sizes = sizes_of(sum.value.free)
   if model.checked_entry_count(sizes) is none { fail TooLarge.intermediate }
   array = @add_array(name, :intermediate, sizes, sum.symmetry)
@@ -145,45 +312,104 @@ fn Planner.store(edit self, name: Str, sum: Analysis) -> Int {
   array
 }
 
-fn Planner.evaluate_sum(edit self, value: Expression) -> Operand {
-  if @recall(value) is some(known) { return known }
-  Operand { source: :array(@store(@temporary_name(), @analyze(value))), indices: value.free }
+fn Planner.evaluate_sum(edit self, sum: Expression) -> Operand {
+  claim if succeeds { @equates(result.meaning(), sum.meaning()) }
+
+  if @recall(sum) is some(known) { return known }
+  name = @temporary_name()
+  array = @store(name, @analyze(sum))
+  @read_back(array, sum)
 }
 
-// Returns none if the term is zero. Parentheses around a sum are worked out first, and those around
+fn alone(operand: Operand, held: [Index]) -> Product {
+  require operand.indices.all(index => held.has(index))
+  claim every values: Values { are_equal(operand.meaning(), result.meaning(held), values) }
+
+  proof algebra.nothing_to_sum([operand], held)
+  Product { coefficient: 1, operands: [operand] }
+}
+
+// Returns none if the sum is zero. Parentheses around a sum are worked out first, and those around
 // a single term are dropped, so that they don't limit the order.
-fn Planner.product_for(edit self, term: model.Term, free: [Index]) -> Product? {
-  held = free + term.summed
-  var product = Product { coefficient: if term.is_negative { -1 } else { 1 }, operands: [] }
-  for factor in term.factors {
-    match factor {
-      :number(number) => {
-        product.multiply_by(
-          Product { coefficient: algebra.coefficient_of(number), operands: [] },
-          held,
-        )
-      }
-      :tensor(id, indices) =>
-        product.operands.push(Operand { source: :array(@home_of(id)), indices })
-      :delta(first, second) => {
-        product.operands.push(Operand { source: :delta(first.size), indices: [first, second] })
-      }
-      :group(sum) => {
-        inner = @expression_for(sum)
-        match inner.products {
-          [] => return none
-          [only] => product.multiply_by(only, held)
-          else => product.operands.push(@evaluate_sum(inner))
-        }
-      }
+fn Planner.in_parentheses(edit self, inner: Expression, held: [Index]) -> Product? {
+  claim if succeeds { @equates(inner.meaning(), or_zero(result, held)) }
+
+  match inner.products {
+    [] => none
+    [only] => {
+      algebra.confirm_sums(inner.products, inner.free, [], held)
+      proof algebra.one_product(inner.products, held)
+      only
+    }
+    else => alone(@evaluate_sum(inner), held)
+  }
+}
+
+// Returns none if the factor is a sum that's zero. `held` has all the indices of its term.
+fn Planner.product_for_factor(edit self, factor: Factor, held: [Index]) -> Product? {
+  claim if succeeds { @translates(factor_meaning(factor), or_zero(result, held)) }
+
+  match factor {
+    :number(number) => {
+      proof algebra.nothing_to_sum([], held)
+      Product { coefficient: algebra.coefficient_of(number), operands: [] }
+    }
+    :tensor(id, indices) => {
+      home = @home_of(id)
+      proof a_tensor_is_read_at_home(id, home, indices)
+      alone(Operand { source: :array(home), indices }, held)
+    }
+    :delta(first, second) =>
+      alone(Operand { source: :delta(first.size), indices: [first, second] }, held)
+    :group(sum) => {
+      inner = @expression_for(sum)
+      @in_parentheses(inner, held)
     }
   }
+}
 
+// Returns none if the term is zero.
+fn Planner.product_for(edit self, term: Term, free: [Index]) -> Product? {
+  claim if succeeds { @translates(term_meaning(term), or_zero(result, free)) }
+
+  held = free + term.summed
+  var product = Product { coefficient: if term.is_negative { -1 } else { 1 }, operands: [] }
+  proof algebra.nothing_to_sum([], held)
+  for at, factor in term.factors {
+    invariant @extends(old self) and identical(@homes, old @homes)
+    invariant @translates(
+      factors_meaning(term.factors[..at], term.is_negative),
+      product.meaning(held),
+    )
+
+    other = @product_for_factor(factor, held) else {
+      proof a_term_vanishes(term, at)
+      return none
+    }
+
+    product.multiply_by(other, held)
+  }
+
+  algebra.confirm_sums([product], held, term.summed, free)
+  proof algebra.one_product([product], held)
+  proof algebra.one_product([product], free)
+  proof a_term_is_summed(term, added([product], held))
   product
 }
 
 fn Planner.expression_for(edit self, sum: model.Sum) -> Expression {
-  products = sum.terms.filter_map(term => @product_for(term, sum.free))
+  claim if succeeds {
+    result.free == sum.free and @translates(terms_meaning(sum.terms), result.meaning())
+  }
+
+  var products = List<Product>()
+  for at, term in sum.terms {
+    invariant @extends(old self) and identical(@homes, old @homes)
+    invariant @translates(terms_meaning(sum.terms[..at]), added(products, sum.free))
+
+    if @product_for(term, sum.free) is some(product) { products.push(product) }
+  }
+
   symmetry.collect(sum.free, products, @symmetries)
 }
 
@@ -194,40 +420,88 @@ fn unshown_symmetry(name: Str, formula: Formula, order: [Int]) -> Problem {
   Problem { at: formula.at, message }
 }
 
-fn Planner.define(edit self, formula: Formula) {
-  tensor = @tensors[formula.target]
-  sum = @analyze(@expression_for(formula.value))
-  if tensor.role == :intermediate {
-    @homes[formula.target] = @store(tensor.name, sum)
-    return
+// Works a sum out into an output, and returns the array that later formulas should read it from.
+fn Planner.fill_output(edit self, output: Int, sum: Analysis) -> Int {
+  proved require @bears_out(sum) and @may_store(output, sum.value)
+  claim if succeeds {
+    @has_stored(output, sum.value) and @has_stored(result, sum.value)
   }
 
-  if tensor.symmetries.first_where(declared => not sum.symmetry.has(declared)) is some(unshown) {
-    fail unshown_symmetry(tensor.name, formula, unshown)
-  }
-
-  output = @home_of(formula.target)
   if sum.symmetry.generators.all(generator => @symmetries[output].has(generator)) {
-    return @fill(output, sum)
+    @fill(output, sum)
+    return output
   }
 
   // The caller expects the declared layout, so an output with more symmetry is copied into that.
-  packed = @store(@temporary_name(), sum)
-  @homes[formula.target] = packed
-  part = Part { operands: [Operand { source: :array(packed), indices: sum.value.free }] }
-  @steps.push(steps.build(output, sum.value.free, [part], @arrays))
+  name = @temporary_name()
+  packed = @store(name, sum)
+  operand = @read_back(packed, sum.value)
+  @add_step(output, sum.value, [part_of(operand)])
+  packed
+}
+
+// Refuses an output whose declared symmetry isn't among those that its formula was found to have.
+fn Planner.demand_symmetry(self, formula: Formula, output: Int, sum: Analysis) {
+  proved require @bears_out(sum)
+  claim if succeeds { @may_store(output, sum.value) }
+
+  declared = @symmetries[output].generators
+  if declared.first_where(order => not sum.symmetry.has(order)) is some(unshown) {
+    fail unshown_symmetry(@arrays[output].name, formula, unshown)
+  }
+
+  proof meaning.what_follows_changes_nothing(
+    sum.value.meaning(),
+    sum.value.free,
+    sum.symmetry.generators,
+    declared,
+  )
+}
+
+// `output` is the array that the caller passes for the result, unless that's an intermediate.
+fn Planner.define(edit self, formula: Formula, output: Int?) {
+  claim if succeeds {
+    every id: Int {
+      @homes.has(id) == (id == formula.target or (old @homes).has(id))
+    }
+  }
+
+  claim every run: Run {
+    if succeeds
+        and @allows(run.arrays)
+        and are_at_home(run, old @homes)
+        and exactness.obey_formula(run.tensors, formula) {
+      are_at_home(run, @homes)
+        and if output is some(array) { run.agrees_on(formula.target, array) } else { true }
+    }
+  }
+
+  right = @expression_for(formula.value)
+  sum = @analyze(right)
+  home = if output is some(array) {
+    @demand_symmetry(formula, array, sum)
+    @fill_output(array, sum)
+  } else {
+    @store(@tensors[formula.target].name, sum)
+  }
+
+  proof a_result_agrees(formula, right.meaning(), home)
+  proof a_result_agrees(formula, right.meaning(), output else home)
+  @homes[formula.target] = home
 }
 
 // Leaves out the steps that no output depends on.
-fn Planner.needed_steps(self) -> List<Step> {
-  var is_needed = @arrays.map(array => array.role == :output)
-  for step in reverse @steps {
+fn needed_steps(whole: Program) -> List<Step> {
+  claim every step in result { whole.steps.has(step) }
+
+  var is_needed = whole.arrays.map(array => array.role == :output)
+  for step in reverse whole.steps {
     if is_needed[step.target] {
       for id in step.reads { is_needed[id] = true }
     }
   }
 
-  @steps.filter(step => is_needed[step.target])
+  whole.steps.filter(step => is_needed[step.target])
 }
 
 // Two entries share a slot exactly when the tensor's declaration makes them equal.
@@ -250,37 +524,108 @@ fn Planner.add_parameter(edit self, tensor: Tensor) -> Int {
   array
 }
 
-pub fn plan(source: Model) -> Program fails Problem {
-  claim if succeeds {
-    result.parameters.map(parameter => parameter.tensor)
-      == range_list(0, source.tensors.size).filter(id => source.tensors[id].role != :intermediate)
-  }
+// Each input and output is a parameter, in order, and is stored as it's declared.
+spec fn are_as_declared(parameters: [Parameter], tensors: [Tensor], arrays: [Array]) -> Bool {
+  parameters.map(parameter => parameter.tensor)
+      == range_list(0, tensors.size).filter(id => tensors[id].role != :intermediate)
+    and every parameter in parameters { is_stored_as_declared(parameter, tensors, arrays) }
+}
 
-  claim if succeeds {
-    every parameter in result.parameters {
-      is_stored_as_declared(parameter, source.tensors, result.arrays)
+fn Planner.add_parameters(edit self, tensors: [Tensor]) -> List<Parameter> {
+  claim are_as_declared(result, tensors, @arrays)
+    and result.all_distinct(parameter => parameter.tensor)
+
+  var parameters = List<Parameter>()
+  for id, tensor in tensors {
+    invariant @extends(old self) and identical(@homes, old @homes)
+    invariant parameters.map(parameter => parameter.tensor)
+      == range_list(0, id).filter(each => tensors[each].role != :intermediate)
+    invariant every parameter in parameters {
+      parameter.tensor < id and is_stored_as_declared(parameter, tensors, @arrays)
     }
-  }
 
-  var planner = Planner { tensors: source.tensors }, parameters = List<Parameter>()
-  for id, tensor in source.tensors {
+    invariant parameters.all_distinct(parameter => parameter.tensor)
+
     if tensor.role == :intermediate { continue }
-    array = planner.add_parameter(tensor)
-    planner.homes[id] = array
+    array = @add_parameter(tensor)
     parameters.push(Parameter { tensor: id, array })
   }
 
-  for formula in source.formulas {
-    planner.define(formula) catch TooLarge(what) {
-      message = match what {
-        :coefficient => "a coefficient in this formula doesn't fit in 64 bits"
-        :intermediate =>
-          "this formula needs an intermediate with more entries than a C int can count"
-      }
+  parameters
+}
 
-      fail Problem { at: formula.at, message }
+fn too_large(what: TooLarge, formula: Formula) -> Problem {
+  message = match what {
+    :coefficient => "a coefficient in this formula doesn't fit in 64 bits"
+    :intermediate => "this formula needs an intermediate with more entries than a C int can count"
+  }
+
+  Problem { at: formula.at, message }
+}
+
+fn plan_every_formula(source: Model) -> Program fails Problem {
+  claim if succeeds {
+    are_as_declared(result.parameters, source.tensors, result.arrays)
+  }
+
+  // The loops give the formulas' integers, for all inputs that have their declared symmetries.
+  claim if succeeds { exactness.is_exact(result, source) }
+
+  var planner = Planner { tensors: source.tensors }
+  var array_of = Map<Int, Int>()
+  var homes = Map<Int, Int>()
+  parameters = planner.add_parameters(source.tensors)
+  for at, parameter in parameters {
+    invariant every done in parameters[..at] { array_of.get(done.tensor) == done.array }
+    invariant every tensor, array in homes {
+      parameters.has(Parameter { tensor, array }) and source.tensors.get(tensor)?.role == Role.input
+    }
+
+    array_of[parameter.tensor] = parameter.array
+    if source.tensors[parameter.tensor].role == :input { homes[parameter.tensor] = parameter.array }
+  }
+
+  planner.homes = homes
+  for formula in source.formulas {
+    invariant are_as_declared(parameters, source.tensors, planner.arrays)
+    invariant every run: Run {
+      if planner.allows(run.arrays)
+          and exactness.obey(run.tensors, source.formulas)
+          and run.has_same_inputs(parameters, source) {
+        are_at_home(run, planner.homes) and every each in parameters {
+          not planner.homes.has(each.tensor) or run.agrees_on(each.tensor, each.array)
+        }
+      }
+    }
+
+    planner.define(formula, array_of.get(formula.target)) catch TooLarge(what) {
+      fail too_large(what, formula)
     }
   }
 
-  Program { arrays: planner.arrays, parameters, steps: planner.needed_steps() }
+  if not parameters.all(parameter => planner.homes.has(parameter.tensor)) {
+    panic("each output has a formula")
+  }
+
+  Program { arrays: planner.arrays, parameters, steps: planner.steps }
+}
+
+pub fn plan(source: Model) -> Program fails Problem {
+  claim if succeeds {
+    are_as_declared(result.parameters, source.tensors, result.arrays)
+  }
+
+  // This is an exact program, less some of its steps.
+  claim if succeeds {
+    any plan_every_formula returned whole {
+      exactness.is_exact(whole, source)
+        and result.arrays == whole.arrays
+        and result.parameters == whole.parameters
+        and every step in result.steps { whole.steps.has(step) }
+    }
+  }
+
+  var program = plan_every_formula(source)
+  program.steps = needed_steps(program)
+  program
 }

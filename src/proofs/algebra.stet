@@ -549,3 +549,122 @@ proof fn singles_are_distinct(uses: [Index], is_kept: fn(Index) -> Bool) {
 
   if not uses.is_empty() { singles_are_distinct(uses[..uses.size - 1], is_kept) }
 }
+
+proof fn free_operands_stand_apart(
+  front: [Operand],
+  rest: [Operand],
+  free: [Index],
+  values: Values,
+) {
+  require every operand in front {
+    every index in operand.indices { free.has(index) }
+  }
+
+  claim are_equal(
+    contraction(front + rest, free),
+    :times(multiplied(front), contraction(rest, free)),
+    values,
+  )
+
+  nothing_to_sum(front, free)
+  contractions_multiply(front, rest, free, values)
+}
+
+proof fn a_product_is_split(
+  product: Product,
+  free: [Index],
+  deltas: [Operand],
+  operands: [Operand],
+  values: Values,
+) {
+  spec rest = product.operands.filter(operand => operand.source is not :delta(_))
+  spec number = Operand { source: :number(product.coefficient.abs()) }
+  spec sign = Quantity.number(if product.coefficient < 0 { -1 } else { 1 })
+  spec whole = Quantity.times(sign, :times(multiplied(deltas), product_of(operands)))
+
+  require deltas == product.operands.filter(operand => operand.source is :delta(_))
+  require operands == [number] + rest or (operands == rest and product.coefficient.abs() == 1)
+  require every delta in deltas {
+    every index in delta.indices { free.has(index) }
+  }
+
+  require is_held_apart(uses_of(operands), free, [], open_in(operands))
+
+  claim are_equal(product.meaning(free), whole, values)
+
+  permutation_partition(
+    product.operands,
+    operand => operand.source is :delta(_),
+    operand => operand.source is not :delta(_),
+  )
+  order_does_not_matter(deltas + rest, product.operands, free)
+  free_operands_stand_apart(deltas, rest, free, values)
+  free_operands_stand_apart([number], rest, free, values)
+  contraction_takes_in_sums(operands, free, [], open_in(operands), values)
+  prove every point: Point {
+    value(product.meaning(free), point, values) == value(whole, point, values)
+  } by {
+    others = value(contraction(rest, free), point, values)
+    prove value(multiplied([number]), point, values) == product.coefficient.abs()
+    prove value(product_of(operands), point, values) == product.coefficient.abs() * others
+    prove value(contraction(product.operands, free), point, values)
+      == value(multiplied(deltas), point, values) * others
+  }
+}
+
+proof fn uses_are_counted_by_operand(operands: [Operand], index: Index) {
+  claim uses_of(operands).count_of(index)
+    == operands.sum(operand => operand.indices.count_of(index))
+
+  if not operands.is_empty() {
+    uses_are_counted_by_operand(operands[..operands.size - 1], index)
+  }
+}
+
+pub proof fn any_order_has_the_same_value(first: [Operand], second: [Operand]) {
+  require is_permutation(first, second)
+  claim every values: Values { are_equal(product_of(first), product_of(second), values) } by {
+    prove every index: Index {
+      uses_of(first).count_of(index) == uses_of(second).count_of(index)
+    } by {
+      uses_are_counted_by_operand(first, index)
+      uses_are_counted_by_operand(second, index)
+    }
+
+    order_does_not_matter(first, second, open_in(first))
+    contraction_takes_in_sums(second, open_in(first), [], open_in(second), values)
+  }
+}
+
+pub proof fn an_operand_without_a_trace(operand: Operand) {
+  require are_distinct(operand.indices)
+  claim every values: Values { are_equal(operand.meaning(), product_of([operand]), values) }
+
+  prove uses_of([operand]) == operand.indices
+
+  nothing_to_sum([operand], open_in([operand]))
+}
+
+pub proof fn only_free_indices_matter(products: [Product], free: [Index]) {
+  claim every index: Index {
+    if depends_on(added(products, free), index) { free.has(index) }
+  }
+
+  if products.last() is some(last) {
+    only_free_indices_matter(products[..products.size - 1], free)
+    product_depends_on_its_uses(last.operands)
+    meaning.sums_hide_their_indices(
+      summed_in(uses_of(last.operands), free),
+      multiplied(last.operands),
+    )
+  }
+}
+
+pub proof fn one_product(products: [Product], free: [Index]) {
+  require products.size == 1
+  claim every values: Values {
+    are_equal(added(products, free), products[0].meaning(free), values)
+  }
+
+  prove added(products, free) == :plus(:number(0), products[0].meaning(free))
+}

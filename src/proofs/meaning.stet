@@ -315,3 +315,83 @@ pub proof fn equated_entries_are_equal(
     )
   }
 }
+
+pub proof fn equals_fill_the_same_array(
+  first: Quantity,
+  second: Quantity,
+  free: [Index],
+  array: Int,
+) {
+  claim every values: Values {
+    if are_equal(first, second, values) and holds(values, array, second, free) {
+      holds(values, array, first, free)
+    }
+  }
+}
+
+pub proof fn equals_have_the_same_symmetry(
+  first: Quantity,
+  second: Quantity,
+  free: [Index],
+  orders: [Permutation],
+) {
+  claim every values: Values {
+    if are_equal(first, second, values) and is_symmetric(first, free, orders, values) {
+      is_symmetric(second, free, orders, values)
+    }
+  } by {
+    prove every order in orders { is_unchanged(second, free, order, values) } by {
+      prove is_unchanged(first, free, order, values)
+      unfold is_unchanged(first, free, order, values)
+      unfold is_unchanged(second, free, order, values)
+    }
+  }
+}
+
+pub proof fn what_follows_changes_nothing(
+  quantity: Quantity,
+  indices: [Index],
+  given: [Permutation],
+  orders: [Permutation],
+) {
+  require permutation.are_orders(given, indices.size)
+  require every order in orders { permutation.follows(order, given, indices.size) }
+  claim every values: Values {
+    if is_symmetric(quantity, indices, given, values) {
+      is_symmetric(quantity, indices, orders, values)
+    }
+  } by {
+    prove every order in orders { is_unchanged(quantity, indices, order, values) } by {
+      one_that_follows_changes_nothing(quantity, indices, given, order, values)
+    }
+  }
+}
+
+proof fn one_that_follows_changes_nothing(
+  quantity: Quantity,
+  indices: [Index],
+  given: [Permutation],
+  order: [Int],
+  values: Values,
+) {
+  require permutation.are_orders(given, indices.size),
+    is_symmetric(quantity, indices, given, values)
+  require permutation.follows(order, given, indices.size)
+  claim is_unchanged(quantity, indices, order, values)
+
+  prove every base: Point {
+    every entry: Entry {
+      if entry.values.size == indices.size {
+        entry_of(quantity, indices, moved(entry.values, order), base, values)
+          == entry_of(quantity, indices, entry.values, base, values)
+      }
+    }
+  } by {
+    permutation.what_follows_holds(
+      each => entry_of(quantity, indices, each, base, values),
+      order,
+      given,
+      entry.values,
+    )
+  }
+}

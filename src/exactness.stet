@@ -1,0 +1,71 @@
+// What it means for loops to give a model's integers. This is only for claims, and isn't compiled.
+import ./execution { are_left_by }
+import ./loops { Parameter, Program }
+import ./meaning { Quantity, Values, entry_of, summed_over }
+import ./model { Factor, Formula, Model, Term }
+import ./permutation { Entry }
+
+// The entries of the model's tensors and those of the program's arrays, each by their own ids.
+pub spec data Run { tensors: Values, arrays: Values }
+
+// Whenever the formulas and the loops start from the same inputs, they end with the same outputs.
+pub spec fn is_exact(program: Program, source: Model) -> Bool {
+  every run: Run {
+    if obey(run.tensors, source.formulas)
+        and are_left_by(run.arrays, program.arrays, program.steps)
+        and run.has_same_inputs(program.parameters, source) {
+      every parameter in program.parameters { run.agrees_on(parameter.tensor, parameter.array) }
+    }
+  }
+}
+
+pub spec fn Run.has_same_inputs(self, parameters: [Parameter], source: Model) -> Bool {
+  every parameter in parameters {
+    if source.tensors.get(parameter.tensor) is some(tensor) and tensor.role == :input {
+      @agrees_on(parameter.tensor, parameter.array)
+    }
+  }
+}
+
+pub spec fn Run.agrees_on(self, tensor: Int, array: Int) -> Bool {
+  opaque
+  every entry: Entry {
+    @tensors.at(tensor, entry.values) == @arrays.at(array, entry.values)
+  }
+}
+
+pub spec fn obey(tensors: Values, formulas: [Formula]) -> Bool {
+  every formula in formulas { obey_formula(tensors, formula) }
+}
+
+pub spec fn obey_formula(tensors: Values, formula: Formula) -> Bool {
+  opaque
+  right = terms_meaning(formula.value.terms)
+  every entry: Entry {
+    tensors.at(formula.target, entry.values)
+      == entry_of(right, formula.value.free, entry.values, :origin, tensors)
+  }
+}
+
+pub spec fn terms_meaning(terms: [Term]) -> Quantity {
+  last = terms.last() else return :number(0)
+  :plus(terms_meaning(terms[..terms.size - 1]), term_meaning(last))
+}
+
+pub spec fn term_meaning(term: Term) -> Quantity {
+  summed_over(term.summed, factors_meaning(term.factors, term.is_negative))
+}
+
+pub spec fn factors_meaning(factors: [Factor], is_negative: Bool) -> Quantity {
+  last = factors.last() else return :number(if is_negative { -1 } else { 1 })
+  :times(factors_meaning(factors[..factors.size - 1], is_negative), factor_meaning(last))
+}
+
+pub spec fn factor_meaning(factor: Factor) -> Quantity {
+  match factor {
+    :number(number) => :number(number)
+    :tensor(id, indices) => :lookup(:array(id), indices)
+    :delta(first, second) => :lookup(:delta(first.size), [first, second])
+    :group(sum) => terms_meaning(sum.terms)
+  }
+}

@@ -1,0 +1,331 @@
+// Why each array that the planner fills holds the value that it stands for.
+part of plan
+
+proof fn slots_give_symmetry(array: Int, storage: Layout, symmetric_under: Group) {
+  spec orders = symmetric_under.generators
+
+  require layout.is_made_for(storage, orders), symmetric_under.levels.size == storage.sizes.size
+
+  claim every values: Values {
+    if fit_slots(values, array, storage) { evidence.has_symmetry(values, array, symmetric_under) }
+  } by {
+    prove every entry: Entry {
+      every order in orders {
+        if entry.values.size == storage.sizes.size {
+          values.at(array, moved(entry.values, order)) == values.at(array, entry.values)
+        }
+      }
+    } by {
+      a_move_keeps_the_value(values, array, storage, orders, order, entry, Entry {
+        values: moved(entry.values, order),
+      })
+    }
+
+    unfold evidence.has_symmetry(values, array, symmetric_under)
+  }
+}
+
+proof fn a_move_keeps_the_value(
+  values: Values,
+  array: Int,
+  storage: Layout,
+  orders: [Permutation],
+  order: Permutation,
+  entry: Entry,
+  other: Entry,
+) {
+  require layout.is_made_for(storage, orders), fit_slots(values, array, storage), orders.has(order)
+  require entry.values.size == storage.sizes.size, other.values == moved(entry.values, order)
+  claim values.at(array, other.values) == values.at(array, entry.values)
+
+  prove orbits.fit(orders, storage.sizes)
+
+  orbits.entries_move_to_entries(entry.values, order, storage.sizes)
+  if shape.is_entry(entry.values, storage.sizes) {
+    permutation.given_orders_follow(orders, storage.sizes.size)
+    orbits.equated_by(Entry { values: order }, entry.values, other.values, orders)
+    equated_entries_hold_the_same(values, array, storage, orders, entry.values, other.values)
+  }
+}
+
+proof fn equated_entries_hold_the_same(
+  values: Values,
+  array: Int,
+  storage: Layout,
+  orders: [Permutation],
+  first: [Int],
+  second: [Int],
+) {
+  require layout.is_made_for(storage, orders), fit_slots(values, array, storage)
+  require shape.is_entry(first, storage.sizes), shape.is_entry(second, storage.sizes)
+  require orbits.are_equated(first, second, orders)
+  claim values.at(array, first) == values.at(array, second)
+
+  shape.each_entry_has_an_offset(first, storage.sizes)
+  shape.each_entry_has_an_offset(second, storage.sizes)
+  prove layout.stores_once(storage, orders)
+  prove layout.slot_number(storage, shape.position_of(first, storage.sizes))
+    == layout.slot_number(storage, shape.position_of(second, storage.sizes))
+}
+
+// Working out one entry for each slot is enough, if the value has the slots' symmetry.
+proof fn stored_entries_give_the_rest(
+  values: Values,
+  array: Int,
+  storage: Layout,
+  orders: [Permutation],
+  quantity: Quantity,
+  free: [Index],
+  parts: [Part],
+) {
+  require layout.is_made_for(storage, orders), fit_slots(values, array, storage)
+  require storage.sizes == meaning.sizes_in(free), meaning.are_distinct(free)
+  require is_symmetric(quantity, free, orders, values), add_up_to(parts, quantity, values)
+  require steps.has_totals(values, array, storage, free, parts)
+  claim holds(values, array, quantity, free)
+
+  prove orbits.fit(orders, storage.sizes)
+  prove every entry: Entry {
+    values.at(array, entry.values)
+      == meaning.entry_of(quantity, free, entry.values, :origin, values)
+  } by {
+    if shape.is_entry(entry.values, storage.sizes) and storage.packing is some(packing) {
+      prove layout.stands_for_all(packing, orders, storage.sizes)
+      shape.each_entry_has_an_offset(entry.values, storage.sizes)
+      first = Entry {
+        values: packing.slots[
+          packing.slot_at[shape.position_of(entry.values, storage.sizes)]
+        ].first,
+      }
+
+      prove layout.is_stored(storage, first)
+      prove values.at(array, first.values)
+          == meaning.entry_of(quantity, free, first.values, :origin, values) by {
+        meaning.setting_sets_just_those(:origin, free, first.values)
+      }
+
+      equated_entries_hold_the_same(values, array, storage, orders, first.values, entry.values)
+      meaning.equated_entries_are_equal(
+        quantity, free, orders, first.values, entry.values, :origin, values,
+      )
+    } else if shape.is_entry(entry.values, storage.sizes) {
+      meaning.setting_sets_just_those(:origin, free, entry.values)
+    }
+  }
+}
+
+spec fn add_up_to(parts: [Part], quantity: Quantity, values: Values) -> Bool {
+  every point: Point {
+    steps.total_of(parts, point, values) == value(quantity, point, values)
+  }
+}
+
+spec fn comes_to(part: Part, quantity: Quantity, values: Values) -> Bool {
+  every point: Point { part.total(point, values) == value(quantity, point, values) }
+}
+
+spec fn is_bare(part: Part) -> Bool { part.deltas.is_empty() and not part.is_negative }
+
+spec fn Planner.gets_from(self, part: Part, quantity: Quantity) -> Bool {
+  every values: Values {
+    if @allows(values) { comes_to(part, quantity, values) }
+  }
+}
+
+spec fn Planner.gets_from_all(self, parts: [Part], quantity: Quantity) -> Bool {
+  every values: Values {
+    if @allows(values) { add_up_to(parts, quantity, values) }
+  }
+}
+
+spec fn Planner.bears_out(self, sum: Analysis) -> Bool {
+  sum.symmetry.levels.size == sum.value.free.size
+    and @shows_symmetry(sum.value, sum.symmetry)
+    and if sum.expanded is some(expanded) {
+      expanded.free == sum.value.free and @equates(expanded.meaning(), sum.value.meaning())
+    } else {
+      true
+    }
+}
+
+spec fn all_known(values: Values, known: Map<List<Int>, List<Known>>) -> Bool {
+  every _, list in known {
+    every each in list {
+      holds(values, each.array, each.value.meaning(), each.value.free)
+    }
+  }
+}
+
+proof fn an_array_reads_back(array: Int, sum: Expression) {
+  claim every values: Values {
+    if holds(values, array, sum.meaning(), sum.free) {
+      are_equal(:lookup(:array(array), sum.free), sum.meaning(), values)
+    }
+  } by {
+    algebra.only_free_indices_matter(sum.products, sum.free)
+    prove every a: Point {
+      every b: Point {
+        if a.entry(sum.free) == b.entry(sum.free) {
+          value(sum.meaning(), a, values) == value(sum.meaning(), b, values)
+        }
+      }
+    } by {
+      prove every at in 0..sum.free.size {
+        a.entry(sum.free)[at] == b.entry(sum.free)[at] and a.at(sum.free[at]) == b.at(sum.free[at])
+      }
+
+      meaning.other_indices_are_ignored(sum.meaning(), a, b, values)
+    }
+
+    meaning.an_array_stands_in(array, sum.meaning(), sum.free, sum.meaning(), sum.free, values)
+  }
+}
+
+proof fn two_operands_multiply(
+  operands: [Operand],
+  left: Quantity,
+  right: Quantity,
+  values: Values,
+) {
+  require operands.size == 2,
+    are_equal(operands[0].meaning(), left, values),
+    are_equal(operands[1].meaning(), right, values)
+  claim every point: Point {
+    value(multiplied(operands), point, values) == value(:times(left, right), point, values)
+  } by {
+    prove value(multiplied(operands[..1]), point, values) == value(left, point, values)
+    prove value(operands[1].meaning(), point, values) == value(right, point, values)
+  }
+}
+
+proof fn a_pair_is_joined(part: Part, left: [Operand], right: [Operand]) {
+  require is_bare(part), part.operands.size == 2
+  claim every values: Values {
+    if part.summed.joins(left, right, values)
+        and are_equal(part.operands[0].meaning(), product_of(left), values)
+        and are_equal(part.operands[1].meaning(), product_of(right), values) {
+      comes_to(part, product_of(left + right), values)
+    }
+  } by {
+    two_operands_multiply(part.operands, product_of(left), product_of(right), values)
+    folding.equal_terms_have_equal_totals(
+      part.summed,
+      multiplied(part.operands),
+      :times(product_of(left), product_of(right)),
+      values,
+    )
+    unfold part.summed.joins(left, right, values)
+  }
+}
+
+proof fn a_part_takes_its_deltas(bare: Part, whole: Part, quantity: Quantity) {
+  spec sign = Quantity.number(if whole.is_negative { -1 } else { 1 })
+
+  require is_bare(bare), whole.operands == bare.operands, whole.summed == bare.summed
+
+  claim every values: Values {
+    if comes_to(bare, quantity, values) {
+      comes_to(whole, :times(sign, :times(multiplied(whole.deltas), quantity)), values)
+    }
+  }
+}
+
+// Each tensor that has a home has the same entries as that array.
+spec fn are_at_home(run: Run, homes: Map<Int, Int>) -> Bool {
+  every tensor, array in homes { run.agrees_on(tensor, array) }
+}
+
+// `planned`, on the arrays, has the value that `written` has on the tensors.
+spec fn Planner.translates(self, written: Quantity, planned: Quantity) -> Bool {
+  every run: Run {
+    if @allows(run.arrays) and are_at_home(run, @homes) {
+      agree(written, run.tensors, planned, run.arrays)
+    }
+  }
+}
+
+spec fn or_zero(product: Product?, free: [Index]) -> Quantity {
+  if product is some(own) { own.meaning(free) } else { :number(0) }
+}
+
+proof fn a_tensor_is_read_at_home(tensor: Int, array: Int, indices: [Index]) {
+  claim every run: Run {
+    if run.agrees_on(tensor, array) {
+      agree(
+        :lookup(:array(tensor), indices),
+        run.tensors,
+        :lookup(:array(array), indices),
+        run.arrays,
+      )
+    }
+  } by {
+    prove every point: Point {
+      run.tensors.at(tensor, point.entry(indices)) == run.arrays.at(array, point.entry(indices))
+    } by {
+      an_entry_agrees(run, tensor, array, Entry { values: point.entry(indices) })
+    }
+  }
+}
+
+proof fn an_entry_agrees(run: Run, tensor: Int, array: Int, entry: Entry) {
+  require run.agrees_on(tensor, array)
+  claim run.tensors.at(tensor, entry.values) == run.arrays.at(array, entry.values)
+}
+
+proof fn a_zero_factor_makes_zero(
+  factors: [Factor],
+  is_negative: Bool,
+  at: Int,
+  point: Point,
+  values: Values,
+) {
+  require 0 <= at < factors.size, value(factor_meaning(factors[at]), point, values) == 0
+  claim value(factors_meaning(factors, is_negative), point, values) == 0
+
+  if at < factors.size - 1 {
+    a_zero_factor_makes_zero(factors[..factors.size - 1], is_negative, at, point, values)
+  }
+}
+
+proof fn a_term_vanishes(term: Term, at: Int) {
+  require 0 <= at < term.factors.size
+  claim every run: Run {
+    if agree(factor_meaning(term.factors[at]), run.tensors, :number(0), run.arrays) {
+      agree(term_meaning(term), run.tensors, :number(0), run.arrays)
+    }
+  } by {
+    body = factors_meaning(term.factors, term.is_negative)
+    prove every point: Point { value(body, point, run.tensors) == 0 } by {
+      a_zero_factor_makes_zero(term.factors, term.is_negative, at, point, run.tensors)
+    }
+
+    meaning.sums_agree(term.summed, body, run.tensors, :number(0), run.arrays)
+    meaning.zeros_add_up_to_zero(term.summed, run.arrays)
+  }
+}
+
+proof fn a_term_is_summed(term: Term, planned: Quantity) {
+  spec body = factors_meaning(term.factors, term.is_negative)
+  claim every run: Run {
+    if agree(body, run.tensors, planned, run.arrays) {
+      agree(term_meaning(term), run.tensors, meaning.summed_over(term.summed, planned), run.arrays)
+    }
+  } by {
+    meaning.sums_agree(term.summed, body, run.tensors, planned, run.arrays)
+  }
+}
+
+proof fn a_result_agrees(formula: Formula, planned: Quantity, array: Int) {
+  spec written = terms_meaning(formula.value.terms)
+  claim every run: Run {
+    if exactness.obey_formula(run.tensors, formula)
+        and agree(written, run.tensors, planned, run.arrays)
+        and holds(run.arrays, array, planned, formula.value.free) {
+      run.agrees_on(formula.target, array)
+    }
+  } by {
+    unfold exactness.obey_formula(run.tensors, formula)
+    unfold holds(run.arrays, array, planned, formula.value.free)
+    unfold run.agrees_on(formula.target, array)
+  }
+}
