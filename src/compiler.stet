@@ -3,6 +3,7 @@ import ./c_code
 import ./check
 import ./compare
 import ./effort
+import ./loops { Program }
 import ./plan
 import ./report
 
@@ -14,10 +15,20 @@ fn as_comment(text: Str) -> Text {
   text.lines().map(line => if line.is_empty() { "//\n" } else { "// {line}\n" }).join("")
 }
 
+spec fn is_vouched_for(program: Program, source: Str, request: Request) -> Bool {
+  any check.check(text) returned model {
+    text == source
+      and (any plan.plan(planned) returned loops { planned == model and loops == program })
+      and compare.compare(model, program, request.trials, request.seed) returned _
+  }
+}
+
 pub fn compile(source: Str, request: Request) -> Text {
-  // No loops are printed unless those same loops have passed the comparison that was asked for.
-  claim before c_code.function(printed, _) {
-    compare.compare(_, printed, request.trials, request.seed) returned _
+  // The only loops that are printed or counted are those that were planned for this source, once
+  // they've passed the comparison that was asked for.
+  claim before c_code.function(printed, _) { is_vouched_for(printed, source, request) }
+  claim before report.summary(_, counted, trials, seed) {
+    is_vouched_for(counted, source, request) and trials == request.trials and seed == request.seed
   }
 
   model = check.check(source)

@@ -2,6 +2,7 @@
 part proofs/plan
 
 import ./algebra { Expression, Operand, Product, TooLarge, added, multiplied, pair_up, product_of }
+import ./audit
 import ./evidence
 import ./exactness { Run, factor_meaning, factors_meaning, term_meaning, terms_meaning }
 import ./execution { are_left_by, fit_slots }
@@ -615,10 +616,12 @@ pub fn plan(source: Model) -> Program fails Problem {
     are_as_declared(result.parameters, source.tensors, result.arrays)
   }
 
-  // This is an exact program, less some of its steps.
+  // This is an exact program, less some steps whose results the others never read.
   claim if succeeds {
     any plan_every_formula returned whole {
       exactness.is_exact(whole, source)
+        and audit.passes(whole)
+        and audit.passes(result)
         and result.arrays == whole.arrays
         and result.parameters == whole.parameters
         and every step in result.steps { whole.steps.has(step) }
@@ -626,6 +629,8 @@ pub fn plan(source: Model) -> Program fails Problem {
   }
 
   var program = plan_every_formula(source)
+  if not audit.passes(program) { panic("the loops failed their audit") }
   program.steps = needed_steps(program)
+  if not audit.passes(program) { panic("a step that's needed was left out") }
   program
 }

@@ -1,0 +1,42 @@
+import ./check
+import ./plan
+
+// Its arrays are u, x and t, and its steps fill t and then x.
+fn sample() -> Program {
+  plan.plan(check.check("input u[2]\noutput x[2]\nt = u[k] * u[k]\nx[i] = t * u[i]"))
+}
+
+test "a step that's missing, repeated or too early is caught" {
+  whole = sample()
+  expect passes(whole)
+  for kept in ["0", "1", "10", "001", "011"] {
+    expect not passes(Program { ..whole, steps: kept.bytes.map(digit => whole.steps[digit - '0']) })
+  }
+}
+
+fn passes_as_last_step(statement: Statement) -> Bool {
+  var program = sample()
+  program.steps[1].body = [statement]
+  passes(program)
+}
+
+test "an index that's out of scope or out of range is caught, and so is a stray write" {
+  (i, j, wide) =
+    (Index { name: "i", size: 2 }, Index { name: "j", size: 2 }, Index { name: "i", size: 3 })
+  copy_u: Statement = :assign(:entry(1, [i]), :set, [:stored(:entry(0, [i]))])
+  expect passes_as_last_step(:count(i, [copy_u]))
+    and passes_as_last_step(:list([i], [[1]], [copy_u]))
+
+  faults: List<Statement> = [
+    copy_u,
+    :count(wide, [copy_u]),
+    :count(i, [:count(wide, [copy_u])]),
+    :count(wide, [:assign(:entry(1, [wide]), :set, [:number(0)])]),
+    :list([i], [[2]], [copy_u]),
+    :count(i, [:if_equal(i, j, [copy_u])]),
+    :count(i, [:assign(:entry(0, [i]), :set, [:number(0)])]),
+    :count(i, [:assign(:entry(1, [i]), :add, [:number(0)])]),
+    :count(i, [:assign(:entry(1, [i]), :set, [:stored(:entry(1, [i]))])]),
+  ]
+  for fault in faults { expect not passes_as_last_step(fault) }
+}
