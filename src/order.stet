@@ -39,7 +39,7 @@ pub fn stored_size(operands: [Operand], arrays: [Group]) -> Int? {
 fn are_twins(left: [Operand], right: [Operand], arrays: [Group]) -> Bool {
   (first, second) = (algebra.expression_of(left), algebra.expression_of(right))
   first.arrays_read() == second.arrays_read()
-    and symmetry.find_renaming(first, second, arrays) is not none
+    and symmetry.search_renaming(first, second, arrays) is not none
 }
 
 pub data Choice { tree: Tree, multiplications: i128 }

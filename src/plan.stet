@@ -183,6 +183,7 @@ fn Planner.read_back(self, array: Int, sum: Expression) -> Operand {
 
 // Returns an operand that holds the tree's value.
 fn Planner.evaluate(edit self, tree: Tree) -> Operand {
+  proved require pair_up(tree.leaves())
   claim @equates(result.meaning(), product_of(tree.leaves()))
 
   product = algebra.expression_of(tree.operands())
@@ -216,7 +217,7 @@ fn part_of(operand: Operand) -> Part {
 
 // Works out the tree's branches, and returns the part that joins them.
 fn Planner.last_part(edit self, tree: Tree) -> Part {
-  require algebra.are_paired_up(tree.operands())
+  proved require pair_up(tree.leaves())
   claim is_bare(result) and @gets_from(result, product_of(tree.leaves()))
 
   match tree {
@@ -253,6 +254,7 @@ fn Planner.multiply(edit self, operands: [Operand], target_size: Int) -> Part {
   // A term with fewer values than its sum is cheaper to work out first, and then read.
   own_size = order.stored_size(operands, @symmetries) else fail TooLarge.intermediate
   tree = order.choose(operands, min(own_size, target_size), @symmetries)
+  if not algebra.are_paired_up(tree.operands()) { panic("no index appears more than twice") }
   proof algebra.any_order_has_the_same_value(tree.leaves(), operands)
   if own_size < target_size { part_of(@evaluate(tree)) } else { @last_part(tree) }
 }

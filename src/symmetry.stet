@@ -244,11 +244,15 @@ pub fn find_renaming(known: Expression, wanted: Expression, arrays: [Group]) -> 
     }
   }
 
+  aligned = group.rearranged(wanted.free, try search_renaming(known, wanted, arrays))
+  confirm(known, wanted, aligned, arrays)
+  aligned
+}
+
+// This is unchecked, so by itself it's only for weighing costs.
+pub fn search_renaming(known: Expression, wanted: Expression, arrays: [Group]) -> Permutation? {
   if known.free.size != wanted.free.size { return none }
   labels = Labels { left: open_labels(known.free), right: open_labels(wanted.free) }
   left = terms_of(known.products, known.free)
-  order = try complete(left, terms_of(wanted.products, wanted.free), labels, arrays)
-  aligned = group.rearranged(wanted.free, order)
-  confirm(known, wanted, aligned, arrays)
-  aligned
+  complete(left, terms_of(wanted.products, wanted.free), labels, arrays)
 }
