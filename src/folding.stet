@@ -64,6 +64,7 @@ fn batches_of(slots: [Slot]) -> List<Batch> {
 }
 
 // The sum of a term over its free indices, folded if that saves anything.
+// allow(slow-guard): the proof relies on this check, which only reads a few short lists.
 fn sum_of(term: Expression, held: [Index], arrays: [Group]) -> Summation {
   require algebra.has_no_repeats(term.free)
   spec body = added(term.products, term.free + held)

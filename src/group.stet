@@ -1,4 +1,6 @@
 // All the rearrangements of a tensor's indices that leave it as it is.
+part proofs/group
+
 import ./model { Permutation }
 import ./permutation { follows, is_order, moved, undone }
 
@@ -149,18 +151,6 @@ fn Builder.add_member(edit self, position: Int, order: Permutation) {
   }
 }
 
-proof fn chain_survives(levels: [List<Permutation>], given: [Permutation], more: [Permutation]) {
-  require is_chain(levels, given), given.is_prefix_of(more)
-  claim is_chain(levels, more)
-
-  permutation.given_orders_follow(more, levels.size)
-  prove every level in levels {
-    every order in level { follows(order, more, levels.size) }
-  } by {
-    permutation.follows_in_turn(order, given, more, levels.size)
-  }
-}
-
 fn Builder.give(edit self, order: Permutation) {
   proved require is_order(order, @levels.size)
   claim @levels.size == old @levels.size and follows(order, @given, @levels.size)
@@ -175,6 +165,7 @@ fn Builder.give(edit self, order: Permutation) {
   @add_generator(0, order)
 }
 
+// allow(slow-guard): the proof relies on this check, which only reads a few short lists.
 pub fn Group.new(rank: Int, generators: [Permutation]) -> Group {
   require generators.all(order => is_rearrangement(order, rank))
 
@@ -205,6 +196,7 @@ pub fn Group.new(rank: Int, generators: [Permutation]) -> Group {
   Group { generators: builder.given, levels: builder.levels }
 }
 
+// allow(slow-guard): the proof relies on this check, which only reads a few short lists.
 pub fn Group.has(self, order: [Int]) -> Bool {
   require is_rearrangement(order, @levels.size)
   claim if result { follows(order, @generators, @levels.size) }

@@ -150,6 +150,7 @@ pub fn can_pack(sizes: [Int], symmetry: Group) -> Bool {
 }
 
 // Numbers the slots in the order of their first entries.
+// allow(slow-guard): the proof relies on this check, which only reads a few short lists.
 pub fn pack(sizes: [Int], symmetry: Group) -> Packing {
   require can_pack(sizes, symmetry)
   claim stands_for_all(result, symmetry.generators, sizes)
@@ -190,6 +191,7 @@ pub spec fn is_made_for(layout: Layout, orders: [Permutation]) -> Bool {
     }
 }
 
+// allow(slow-guard): the proof relies on this check, which only reads a few short lists.
 pub fn Layout.new(sizes: [Int], symmetry: Group) -> Layout {
   require can_pack(sizes, symmetry)
   claim result.sizes == sizes and stores_once(result, symmetry.generators)

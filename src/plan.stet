@@ -147,6 +147,7 @@ fn Planner.recall(self, wanted: Expression) -> Operand? {
 
 // Every step is added here. So an array is only ever filled with a value that has all the array's
 // symmetry, whatever the inputs are.
+// allow(slow-guard): the proof relies on this check, which only reads a few short lists.
 fn Planner.add_step(edit self, array: Int, sum: Expression, parts: [Part]) {
   require algebra.has_no_repeats(sum.free)
   proved require @may_store(array, sum) and @gets_from_all(parts, sum.meaning())
@@ -324,6 +325,7 @@ fn Planner.evaluate_sum(edit self, sum: Expression) -> Operand {
   @read_back(array, sum)
 }
 
+// allow(slow-guard): the proof relies on this check, which only reads a few short lists.
 fn alone(operand: Operand, held: [Index]) -> Product {
   require operand.indices.all(index => held.has(index))
   claim every values: Values { are_equal(operand.meaning(), result.meaning(held), values) }

@@ -1,5 +1,7 @@
 // The entries of a tensor. An entry is one value for each index, and its offset is its position
 // when all entries are listed with the last index changing fastest.
+part proofs/shape
+
 import ./model { volume }
 
 pub spec fn are_sizes(sizes: [Int]) -> Bool {
@@ -22,26 +24,6 @@ pub spec fn nth_entry(offset: Int, sizes: [Int]) -> [Int] {
   last = sizes.last() else return []
   size = max(last, 1)
   nth_entry(offset / size, sizes[..sizes.size - 1]) + [offset % size]
-}
-
-pub proof fn each_entry_has_an_offset(entry: [Int], sizes: [Int]) {
-  require is_entry(entry, sizes)
-  claim 0 <= position_of(entry, sizes) < volume(sizes)
-  claim nth_entry(position_of(entry, sizes), sizes) == entry
-
-  if not sizes.is_empty() {
-    each_entry_has_an_offset(entry[..sizes.size - 1], sizes[..sizes.size - 1])
-  }
-}
-
-pub proof fn each_offset_has_an_entry(offset: Int, sizes: [Int]) {
-  require are_sizes(sizes), 0 <= offset < volume(sizes)
-  claim is_entry(nth_entry(offset, sizes), sizes)
-  claim position_of(nth_entry(offset, sizes), sizes) == offset
-
-  if sizes.last() is some(size) {
-    each_offset_has_an_entry(offset / size, sizes[..sizes.size - 1])
-  }
 }
 
 // The checker and the planner refuse any tensor that's too large for this.

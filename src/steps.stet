@@ -245,6 +245,7 @@ fn formula_text(target: Operand, parts: [Part], arrays: [Array]) -> Text {
   if parts.is_empty() { text + " 0" } else { text }
 }
 
+// allow(slow-guard): the proof relies on this check, which only reads a few short lists.
 pub fn build(target: Int, free: [Index], parts: [Part], arrays: [Array]) -> Step {
   require arrays.get(target)?.layout.sizes == model.sizes_of(free)
   claim result.target == target

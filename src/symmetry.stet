@@ -160,6 +160,7 @@ pub fn collect(free: [Index], products: [Product], arrays: [Group]) -> Expressio
   Expression { free, products: kept.filter(product => product.coefficient != 0) }
 }
 
+// allow(slow-guard): the proof relies on this check, which only reads a few short lists.
 fn confirm_symmetry(expression: Expression, held: [Index], order: [Int], arrays: [Group]) {
   require algebra.has_no_repeats(expression.free + held)
   proved require permutation.is_order(order, expression.free.size)
