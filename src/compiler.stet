@@ -5,6 +5,7 @@ import ./compare
 import ./effort
 import ./loops { Program }
 import ./plan
+import ./problem { Problem }
 import ./report
 
 pub type Form = code | report
@@ -33,6 +34,13 @@ pub fn compile(source: Str, request: Request) -> Text {
 
   model = check.check(source)
   program = plan.plan(model)
+  for formula in model.formulas {
+    if request.trials > 0 and effort.is_too_large_to_compare(formula.value) {
+      message = "this formula is too large to evaluate directly. --trials 0 skips the comparison"
+      fail Problem { at: formula.at, message }
+    }
+  }
+
   if effort.is_slow_to_compare(model, request.trials) {
     Log.line("tensorloops: comparing with direct evaluation will be slow. --trials 0 skips it.")
   }

@@ -3,7 +3,6 @@ import random
 import ./c_runner
 import ./direct
 import ./model { Model, Tensor }
-import ./problem { Problem }
 import ./random_models
 import ./shape
 
@@ -22,6 +21,17 @@ test "a file with any one character changed is rejected, or compiles to loops th
     printed = compile(source, request) catch Problem(problem) { problem.describe("f", source) }
     expect printed.starts_with("f:") or printed.contains("equal to direct evaluation on 1 set")
   }
+}
+
+test "a formula that's too large to evaluate directly is refused, unless that's skipped" {
+  source = "input v[50000]\noutput x\nx = {each("(v[i] * v[j])", "delta[i,j]")} * v[i] * v[j]"
+  request = Request { form: :report, function_name: "f", trials: 1, seed: 1 }
+  expect compile(source, request) fails Problem {
+    message: "this formula is too large to evaluate directly. --trials 0 skips the comparison",
+    ..,
+  }
+
+  expect compile(source, Request { ..request, trials: 0 }).contains("Comparison:      skipped")
 }
 
 fn number_after(text: Str, label: Str) -> Int? {

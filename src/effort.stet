@@ -53,3 +53,12 @@ pub fn is_slow_to_compare(source: Model, trials: Int) -> Bool {
   work.compare(Integer.from_int(many_multiplications)) > 0
     or (trials > 0 and degrees.any(each => each > high_degree))
 }
+
+// Direct evaluation stores each factor in full, even a delta or parentheses that the loops never
+// do.
+pub fn is_too_large_to_compare(sum: Sum) -> Bool {
+  sum.terms.any(term => term.factors.any(factor => {
+    model.checked_entry_count(model.sizes_of(factor.indices())) is none
+      or (factor is :group(inner) and is_too_large_to_compare(inner))
+  }))
+}
