@@ -620,6 +620,8 @@ pub fn plan(source: Model) -> Program fails Problem {
     are_as_declared(result.parameters, source.tensors, result.arrays)
   }
 
+  claim never uses steps.build except [Planner.add_step]
+
   // This is an exact program, less some steps whose results the others never read.
   claim if succeeds {
     any plan_every_formula returned whole {
