@@ -157,7 +157,6 @@ fn Checker.size_indices(edit self, reference: syntax.Reference) -> Int {
   declared = @model.tensors[id].sizes
   demand_rank(reference, declared.size)
   for at, index in reference.indices {
-    invariant keeps_sizes(@extents, old @extents)
     invariant every done in 0..at {
       @extents.get(reference.indices[done].at)?.size == declared[done]
     }
@@ -175,14 +174,7 @@ fn Checker.link_namesakes(edit self, firsts: [Name], seconds: [Name]) {
     if @allows(sizes) { namesakes_agree(firsts, seconds, sizes) }
   }
 
-  for row, first in firsts {
-    invariant @narrows(old self)
-    invariant every sizes: Extents {
-      if @allows(sizes) { namesakes_agree(firsts[..row], seconds, sizes) }
-    }
-
-    @link_to_namesakes(first, seconds)
-  }
+  for first in firsts { @link_to_namesakes(first, seconds) }
 }
 
 fn Checker.link_to_namesakes(edit self, first: Name, others: [Name]) {
@@ -191,11 +183,8 @@ fn Checker.link_to_namesakes(edit self, first: Name, others: [Name]) {
     if @allows(sizes) { namesakes_agree([first], others, sizes) }
   }
 
-  for at, second in others {
+  for second in others {
     invariant (old @links).is_prefix_of(@links)
-    invariant every sizes: Extents {
-      if links_agree(@links, sizes) { namesakes_agree([first], others[..at], sizes) }
-    }
 
     if first.text == second.text { @links.push(Link { first, second }) }
   }
@@ -208,7 +197,6 @@ fn Checker.link_repeats(edit self, uses: [Name]) {
   }
 
   for at, use in uses {
-    invariant @narrows(old self)
     invariant every sizes: Extents {
       if @allows(sizes) { namesakes_agree(uses[..at], uses, sizes) }
     }
@@ -226,11 +214,6 @@ fn Checker.equate(edit self, expected: [Name], found: [Name], owner: Str, at: Si
 
   indices.demand_same_free(expected, found, owner, at)
   @link_namesakes(expected, found)
-  prove every sizes: Extents {
-    if @allows(sizes) { are_the_same(expected, found, sizes) }
-  } by {
-    same_names_are_the_same(expected, found, sizes)
-  }
 }
 
 fn Checker.check_reference(edit self, reference: syntax.Reference) {
@@ -306,14 +289,6 @@ fn Checker.check_sum(edit self, terms: [syntax.Term]) -> Usage {
   var usage = Usage { free: [] }
   for at, term in terms {
     invariant @narrows(old self) and usage.free == if at == 0 { [] } else { free_in(terms) }
-    invariant every sizes: Extents {
-      if @allows(sizes) {
-        every done in terms[..at] {
-          term_fits(done, sizes, @ids, @model.tensors)
-            and are_the_same(free_in(terms), once_in(shown_in(done)), sizes)
-        }
-      }
-    }
 
     own = @check_term(term)
     if at == 0 { usage.free = own.free }
@@ -397,7 +372,6 @@ fn Checker.build_sum(self, terms: [syntax.Term]) -> Sum {
   var sum = Sum { free: [], terms: [] }
   for at, written in terms {
     invariant sum.terms.size == at and sum.free == all_sized(free_in(terms[..at]), @extents)
-    invariant every done in sum.terms { term_obeys_rules(done, sum.free, @model.tensors) }
 
     (term, free) = @build_term(written)
     if at == 0 { sum.free = copy free }
@@ -423,8 +397,6 @@ fn Checker.check_formula(edit self, formula: syntax.Formula) -> Int? {
 
   left = formula.target.indices
   for at, index in left {
-    invariant left[..at].all_distinct(each => each.text)
-
     if indices.is_among(index, left[..at]) {
       fail refusal(index, "index {index.text} is repeated on the left side")
     }
@@ -476,7 +448,6 @@ pub fn check(source: Str) -> Model fails Problem {
   var checker = Checker {}
   parsed = syntax.parse(source)
   for at, statement in parsed {
-    invariant model_obeys_rules(checker.model)
     invariant checker.model.formulas.size == parsed[..at].count(each => each is :formula(_))
 
     match statement {

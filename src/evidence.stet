@@ -97,7 +97,6 @@ pub fn shows_products_alike(
   var lined_up = List<Operand>()
   for at, pairing in pairings {
     invariant lined_up.size == at
-    invariant every done in 0..at { is_turn_of(lined_up[done], right[others[done]], arrays) }
 
     operand = turned(right[pairing.other], pairing.order, arrays) else return false
     lined_up.push(operand)
@@ -133,10 +132,6 @@ pub fn shows_alike(
   }
 
   for at, mine in left.products {
-    invariant every done in 0..at {
-      are_twins(left.products[done], left.free, right.products[others[done]], aligned, arrays)
-    }
-
     theirs = right.products[others[at]]
     if mine.coefficient != theirs.coefficient { return false }
     pairings = matches[at].pairings

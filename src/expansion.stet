@@ -105,7 +105,6 @@ fn expand_operand(
     return products
   }
 
-  proof algebra.nothing_to_sum([operand], held)
   [Product { coefficient: 1, operands: [operand] }]
 }
 
@@ -117,12 +116,7 @@ fn multiply_each(start: Product, choices: [Product], held: [Index]) -> List<Prod
   }
 
   var longer = List<Product>()
-  for at, choice in choices {
-    invariant longer.size == at
-    invariant every done in 0..at {
-      algebra.is_product_of(longer[done], start, choices[done], held)
-    }
-
+  for choice in choices {
     var next = copy start
     next.multiply_by(choice, held)
     if next.operands.size > max_operands { return none }
@@ -174,7 +168,6 @@ fn expand_product(
   summed = algebra.summed_indices(product.operands, free)
   held = free + summed
   var products: List<Product> = [Product { coefficient: product.coefficient, operands: [] }]
-  proof algebra.nothing_to_sum([], held)
   for position, operand in product.operands {
     invariant every values: Values {
       if all_hold(values, expansions) {

@@ -47,11 +47,7 @@ fn inverse(order: [Int]) -> Permutation {
 
   proof permutation.inverse_is_order(order, order.size)
   var back = List.filled(order.size, 0)
-  for at, from in order {
-    invariant back.size == order.size and every done in 0..at { back[order[done]] == done }
-
-    back[from] = at
-  }
+  for at, from in order { back[from] = at }
 
   back
 }
@@ -66,7 +62,6 @@ fn product(first: [Int], second: [Int], given: ProofOnly<List<Permutation>>) -> 
   }
 
   both = rearranged(first, second)
-  prove both == moved(first, second)
   proof if follows(first, given, rank) and follows(second, given, rank) {
     permutation.product_follows(first, second, given, rank)
   }
@@ -105,13 +100,14 @@ fn is_member(
   var rest = copy order
   for position, level in levels {
     invariant fits_level(rest, position, levels.size)
+
+    // Dividing by a member never leads into the group, or out of it.
     invariant follows(rest, given, levels.size) == follows(order, given, levels.size)
 
     step = level.first_where(member => member[position] == rest[position]) else return false
     rest = quotient(rest, step, given)
   }
 
-  prove rest == range_list(0, levels.size)
   proof permutation.given_orders_follow(given, levels.size)
   true
 }
@@ -160,7 +156,6 @@ fn Builder.give(edit self, order: Permutation) {
   spec before = @given
   @given.push(order)
   proof chain_survives(@levels, before, @given)
-  proof chain_survives(@generators, before, @given)
   proof permutation.given_orders_follow(@given, @levels.size)
   @add_generator(0, order)
 }
@@ -181,10 +176,6 @@ pub fn Group.new(rank: Int, generators: [Permutation]) -> Group {
   }
 
   for at, order in generators {
-    invariant builder.levels.size == rank
-    invariant every kept in builder.given { generators.has(kept) }
-    invariant every done in 0..at { follows(generators[done], builder.given, rank) }
-
     spec before = builder.given
     builder.give(order)
     proof permutation.given_orders_follow(builder.given, rank)

@@ -89,6 +89,7 @@ pub fn spread_sizes(take declared: Extents, links: [Link]) -> Extents {
 
   var extents = declared
   loop {
+    // Each size so far was forced, so a mismatch means that there's no choice that works.
     invariant every choice: Extents {
       if links_agree(links, choice) and keeps_sizes(choice, old declared) {
         keeps_sizes(choice, extents)
@@ -97,12 +98,6 @@ pub fn spread_sizes(take declared: Extents, links: [Link]) -> Extents {
 
     known = extents.size
     for link in links {
-      invariant every choice: Extents {
-        if links_agree(links, choice) and keeps_sizes(choice, old declared) {
-          keeps_sizes(choice, extents)
-        }
-      }
-
       match (extents.get(link.first.at), extents.get(link.second.at)) {
         (some(first), some(second)) => if first.size != second.size {
           fail mismatch(link.second, first, second)

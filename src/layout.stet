@@ -89,15 +89,10 @@ fn fill_slot(
     }
   }
 
-  proof orbits.equated_with_itself(first, orders)
   proof permutation.given_orders_follow(orders, sizes.size)
   var waiting: List<List<Int>> = [first], copies = 0
   while waiting.pop() is some(entry) {
-    invariant copies == slot_at.count_of(number)
     invariant slot_at.get(position_of(first, sizes)) == number or waiting.has(first)
-    invariant every earlier in 0..number {
-      slot_at.count_of(earlier) == (old slot_at).count_of(earlier)
-    }
 
     invariant every offset, slot in slot_at {
       slot == (old slot_at)[offset] or (slot == number and (old slot_at)[offset] == unplaced)
@@ -158,7 +153,6 @@ pub fn pack(sizes: [Int], symmetry: Group) -> Packing {
 
   var slots = List<Slot>(), slot_at = List.filled(shape.entry_count(sizes), unplaced)
   for start in 0..slot_at.size {
-    invariant slot_at.size == volume(sizes) and describe(slots, slot_at, sizes)
     invariant every offset, number in slot_at {
       if number == unplaced {
         offset >= start

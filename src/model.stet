@@ -50,9 +50,7 @@ pub fn checked_entry_count(sizes: [Int]) -> Int? {
   claim if result is some(count) { count == volume(sizes) }
 
   var count = 1
-  for at, size in sizes {
-    invariant count == volume(sizes[..at])
-
+  for size in sizes {
     count = try count.checked_mul(size)
     if count > max_entries { return none }
   }

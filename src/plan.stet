@@ -290,7 +290,6 @@ fn Planner.fill(edit self, array: Int, sum: Analysis) {
   Expression { free, products } = sum.value
   var parts = List<Part>()
   for at, product in products {
-    invariant @extends(old self) and identical(@homes, old @homes)
     invariant @gets_from_all(parts, added(products[..at], free))
 
     parts.push(@part_for(product, free, size))
@@ -330,7 +329,6 @@ fn alone(operand: Operand, held: [Index]) -> Product {
   require operand.indices.all(index => held.has(index))
   claim every values: Values { are_equal(operand.meaning(), result.meaning(held), values) }
 
-  proof algebra.nothing_to_sum([operand], held)
   Product { coefficient: 1, operands: [operand] }
 }
 
@@ -361,7 +359,6 @@ fn Planner.product_for_factor(edit self, factor: Factor, held: [Index]) -> Produ
     }
     :tensor(id, indices) => {
       home = @home_of(id)
-      proof a_tensor_is_read_at_home(id, home, indices)
       alone(Operand { source: :array(home), indices }, held)
     }
     :delta(first, second) =>
@@ -381,7 +378,6 @@ fn Planner.product_for(edit self, term: Term, free: [Index]) -> Product? {
   var product = Product { coefficient: if term.is_negative { -1 } else { 1 }, operands: [] }
   proof algebra.nothing_to_sum([], held)
   for at, factor in term.factors {
-    invariant @extends(old self) and identical(@homes, old @homes)
     invariant @translates(
       factors_meaning(term.factors[..at], term.is_negative),
       product.meaning(held),
@@ -409,7 +405,6 @@ fn Planner.expression_for(edit self, sum: model.Sum) -> Expression {
 
   var products = List<Product>()
   for at, term in sum.terms {
-    invariant @extends(old self) and identical(@homes, old @homes)
     invariant @translates(terms_meaning(sum.terms[..at]), added(products, sum.free))
 
     if @product_for(term, sum.free) is some(product) { products.push(product) }
@@ -542,14 +537,11 @@ fn Planner.add_parameters(edit self, tensors: [Tensor]) -> List<Parameter> {
 
   var parameters = List<Parameter>()
   for id, tensor in tensors {
-    invariant @extends(old self) and identical(@homes, old @homes)
     invariant parameters.map(parameter => parameter.tensor)
       == range_list(0, id).filter(each => tensors[each].role != :intermediate)
     invariant every parameter in parameters {
       parameter.tensor < id and is_stored_as_declared(parameter, tensors, @arrays)
     }
-
-    invariant parameters.all_distinct(parameter => parameter.tensor)
 
     if tensor.role == :intermediate { continue }
     array = @add_parameter(tensor)
@@ -592,7 +584,6 @@ fn plan_every_formula(source: Model) -> Program fails Problem {
 
   planner.homes = homes
   for formula in source.formulas {
-    invariant are_as_declared(parameters, source.tensors, planner.arrays)
     invariant every run: Run {
       if planner.allows(run.arrays)
           and exactness.obey(run.tensors, source.formulas)

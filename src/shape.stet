@@ -37,11 +37,7 @@ pub fn offset_of(entry: [Int], sizes: [Int]) -> Int {
   claim if entry.size == sizes.size { result == position_of(entry, sizes) }
 
   var offset = 0
-  for at, size in sizes {
-    invariant if entry.size == sizes.size { offset == position_of(entry[..at], sizes[..at]) }
-
-    offset = offset * size + entry[at]
-  }
+  for at, size in sizes { offset = offset * size + entry[at] }
 
   offset
 }
@@ -51,7 +47,6 @@ pub fn entry_at(offset: Int, sizes: [Int]) -> List<Int> {
 
   var entry = List.filled(sizes.size, 0), rest = offset
   for at, size in reverse sizes {
-    invariant entry.size == sizes.size
     invariant if are_sizes(sizes) {
       nth_entry(rest, sizes[..at]) + entry[at..] == nth_entry(offset, sizes)
     }

@@ -81,11 +81,7 @@ fn Part.can_start(self) -> Bool {
 fn over_all(indices: [Index], take body: List<Statement>) -> List<Statement> {
   claim is_nest(result, indices, body)
 
-  for at, index in reverse indices {
-    invariant is_nest(body, indices[at..], old body)
-
-    body = [:count(index, body)]
-  }
+  for index in reverse indices { body = [:count(index, body)] }
 
   body
 }
@@ -122,8 +118,6 @@ fn Part.add_sum(self) -> List<Statement> {
   spec term = multiplied(@operands)
   var body = List<Statement>()
   for at, batch in batches {
-    invariant adds_batches(body, batches[..at], @summed.indices, operator, term)
-
     more = @add_batch(batch, operator)
     proof one_more_batch(body, more, batches[..at], batch, @summed.indices, operator, term)
     body += more
@@ -141,9 +135,7 @@ fn Part.add_to_total(self) -> List<Statement> {
 
     Operand { source: :delta(_), indices: [first, second] } =
       delta else panic("only a delta is a condition")
-    spec inner = body
     body = [:if_equal(first, second, body)]
-    proof a_condition_is_a_delta(body, inner, self, @deltas[..at], delta)
   }
 
   body
@@ -160,8 +152,6 @@ fn store_total(target: Int, free: [Index], first: Part, others: [Part]) -> List<
 
   var additions = List<Statement>()
   for at, part in others {
-    invariant adds_parts(additions, others[..at])
-
     more = part.add_to_total()
     proof one_more_part(additions, more, others[..at], part)
     additions += more

@@ -191,15 +191,7 @@ pub fn infer(expression: Expression, arrays: [Group], held: [Index] = []) -> Gro
   }
 
   found = search(expression, arrays, held)
-  for done, order in found.generators {
-    invariant every values: Values {
-      if have_symmetries(values, arrays) {
-        meaning.is_symmetric(quantity, expression.free, found.generators[..done], values)
-      }
-    }
-
-    confirm_symmetry(expression, held, order, arrays)
-  }
+  for order in found.generators { confirm_symmetry(expression, held, order, arrays) }
 
   found
 }

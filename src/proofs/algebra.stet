@@ -22,8 +22,6 @@ proof fn any_operand_can_be_last(operands: [Operand], at: Int, point: Point, val
     == value(multiplied(operands.without(at)), point, values)
       * value(operands[at].meaning(), point, values)
 
-  prove operands == operands[..at + 1] + operands[at + 1..]
-
   products_join(operands[..at + 1], operands[at + 1..], point, values)
   products_join(operands[..at], operands[at + 1..], point, values)
 }
@@ -33,7 +31,6 @@ pub proof fn operands_commute(first: [Operand], second: [Operand], point: Point,
   claim value(multiplied(first), point, values) == value(multiplied(second), point, values)
 
   if first.last() is some(last) {
-    prove second.has(last)
     at = second.find(last) else 0
     any_operand_can_be_last(second, at, point, values)
     operands_commute(first[..first.size - 1], second.without(at), point, values)
@@ -103,7 +100,6 @@ proof fn a_delta_picks_a_term(
 
   (inside, rest) = (point.set(summed, n), before.without(at))
   any_operand_can_be_last(before, at, inside, values)
-  prove value(before[at].meaning(), inside, values) == Int(inside.at(kept) == n)
   if inside.at(kept) == n {
     prove every each in 0..after.size {
       inside.entry(rest[each].indices) == inside.entry(after[each].indices)
@@ -213,10 +209,6 @@ proof fn one_sum_is_gone(
 
   uses_are_renamed(before.without(at), after, summed, kept)
   prove before == before[..at] + [before[at]] + before[at + 1..]
-  prove every index: Index {
-    uses_of(before).has(index)
-      == (index == kept or index == summed or uses_of(before.without(at)).has(index))
-  }
 }
 
 // Of the indices that are used, `held` has those in `free` and those in `summed`.
@@ -345,7 +337,6 @@ pub proof fn terms_commute(first: [Product], second: [Product], free: [Index], v
     value(added(first, free), point, values) == value(added(second, free), point, values)
   } by {
     terms_add_up(first, free, point, values)
-    terms_add_up(second, free, point, values)
   }
 }
 
@@ -416,9 +407,6 @@ pub proof fn nothing_to_sum(operands: [Operand], free: [Index]) {
   }
 
   claim contraction(operands, free) == multiplied(operands)
-
-  summed = summed_in(uses_of(operands), free)
-  prove if not summed.is_empty() { summed.has(summed[0]) }
 }
 
 pub proof fn sums_join(first: [Product], second: [Product], free: [Index]) {
@@ -489,8 +477,6 @@ pub proof fn one_plain_product(products: [Product], free: [Index]) {
   claim every values: Values {
     are_equal(added(products, free), contraction(products[0].operands, free), values)
   }
-
-  prove added(products, free) == :plus(:number(0), products[0].meaning(free))
 }
 
 pub spec fn shared_by(left: [Operand], right: [Operand]) -> [Index] {
@@ -533,7 +519,6 @@ proof fn the_sides_keep_apart(left: [Operand], right: [Operand]) {
   claim is_held_apart(uses_of(right), held, [], open_in(right))
   claim is_held_apart(uses_of(left + right), held, shared, open_in(left + right))
 
-  prove uses_of(left + right) == uses_of(left) + uses_of(right)
   prove every index: Index {
     uses_of(left + right).count_of(index)
       == uses_of(left).count_of(index) + uses_of(right).count_of(index)
@@ -592,11 +577,6 @@ proof fn a_product_is_split(
 
   claim are_equal(product.meaning(free), whole, values)
 
-  permutation_partition(
-    product.operands,
-    operand => operand.source is :delta(_),
-    operand => operand.source is not :delta(_),
-  )
   order_does_not_matter(deltas + rest, product.operands, free)
   free_operands_stand_apart(deltas, rest, free, values)
   free_operands_stand_apart([number], rest, free, values)
@@ -605,7 +585,6 @@ proof fn a_product_is_split(
     value(product.meaning(free), point, values) == value(whole, point, values)
   } by {
     others = value(contraction(rest, free), point, values)
-    prove value(multiplied([number]), point, values) == product.coefficient.abs()
     prove value(product_of(operands), point, values) == product.coefficient.abs() * others
     prove value(contraction(product.operands, free), point, values)
       == value(multiplied(deltas), point, values) * others
@@ -628,7 +607,6 @@ pub proof fn any_order_has_the_same_value(first: [Operand], second: [Operand]) {
       uses_of(first).count_of(index) == uses_of(second).count_of(index)
     } by {
       uses_are_counted_by_operand(first, index)
-      uses_are_counted_by_operand(second, index)
     }
 
     order_does_not_matter(first, second, open_in(first))
@@ -639,8 +617,6 @@ pub proof fn any_order_has_the_same_value(first: [Operand], second: [Operand]) {
 pub proof fn an_operand_without_a_trace(operand: Operand) {
   require are_distinct(operand.indices)
   claim every values: Values { are_equal(operand.meaning(), product_of([operand]), values) }
-
-  prove uses_of([operand]) == operand.indices
 
   nothing_to_sum([operand], open_in([operand]))
 }
@@ -665,6 +641,4 @@ pub proof fn one_product(products: [Product], free: [Index]) {
   claim every values: Values {
     are_equal(added(products, free), products[0].meaning(free), values)
   }
-
-  prove added(products, free) == :plus(:number(0), products[0].meaning(free))
 }

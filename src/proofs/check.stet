@@ -88,11 +88,6 @@ spec fn sum_fits(
   }
 }
 
-proof fn same_names_are_the_same(firsts: [Name], seconds: [Name], sizes: Extents) {
-  require indices.have_same_names(firsts, seconds), namesakes_agree(firsts, seconds, sizes)
-  claim are_the_same(firsts, seconds, sizes)
-}
-
 // Where a name has one size, counting names is the same as counting indices.
 proof fn names_count_as_indices(names: [Name], sizes: Extents) {
   spec uses = all_sized(names, sizes)

@@ -36,7 +36,6 @@ proof fn a_symmetry_makes_a_turn(operand: Operand, order: [Int], other: Operand,
     entry = point.entry(operand.indices)
     prove point.entry(other.indices) == moved(entry, order)
     if operand.source is :array(id) {
-      prove has_symmetry(values, id, arrays[id])
       permutation.what_follows_holds(
         each => values.at(id, each),
         order,
@@ -139,8 +138,6 @@ proof fn sums_stay_alike(
   claim are_alike(summed_over(mine, left), free, summed_over(theirs, right), aligned, values)
 
   if not mine.is_empty() {
-    prove free + [mine[0]] + mine[1..] == free + mine
-      and aligned + [theirs[0]] + theirs[1..] == aligned + theirs
     sums_stay_alike(
       left,
       free + [mine[0]],
@@ -228,8 +225,6 @@ proof fn renamed_operands_are_equal(
   require is_renaming(left, mine, right, theirs), a.entry(mine) == b.entry(theirs)
   claim value(multiplied(left), a, values) == value(multiplied(right), b, values)
 
-  prove every at in 0..left.size { a.entry(left[at].indices) == b.entry(right[at].indices) }
-
   algebra.equal_operands_multiply_alike(left, a, right, b, values)
 }
 
@@ -277,6 +272,5 @@ proof fn twins_add_up_alike(
     algebra.alike_products_add_up_alike(left.products, left.free, reordered, aligned, values)
     algebra.terms_commute(reordered, right.products, aligned, values)
     algebra.sum_takes_in_sums(right.products, aligned, [], right.free, values)
-    prove meaning.are_equal(added(reordered, aligned), right.meaning(), values)
   }
 }

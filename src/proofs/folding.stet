@@ -49,7 +49,6 @@ proof fn the_last_index_is_fastest(
 
   entry = nth_entry(block, sizes_in(front))
   prove sizes_in(front + [last]) == sizes_in(front) + [last.size]
-  prove nth_entry(block * last.size + n, sizes_in(front) + [last.size]) == entry + [n]
   the_last_is_set_too(point, front, entry, last, n)
 }
 
@@ -80,8 +79,6 @@ proof fn a_sum_has_a_term_for_each_offset(
   if indices.last() is some(last) {
     front = indices[..indices.size - 1]
     inner = Quantity.sum(last, body)
-    prove indices == front + [last] and summed_over([last], body) == inner
-    prove sizes_in(indices)[..front.size] == sizes_in(front)
     meaning.sums_nest(front, [last], body)
     a_sum_has_a_term_for_each_offset(inner, front, point, values)
     prove every block in 0..volume(sizes_in(front)) {
@@ -97,8 +94,6 @@ proof fn a_sum_has_a_term_for_each_offset(
       offset => nth_term(offset, body, indices, point, values),
       block => nth_term(block, inner, front, point, values),
     )
-  } else {
-    unfold nth_term(0, body, indices, point, values)
   }
 }
 
@@ -115,7 +110,6 @@ proof fn an_inner_sum_is_a_block(
     .sum(n => nth_term(block * last.size + n, body, front + [last], point, values))
 
   outer = point.set_all(front, nth_entry(block, sizes_in(front)))
-  unfold nth_term(block, :sum(last, body), front, point, values)
   prove every n in 0..last.size {
     nth_term(block * last.size + n, body, front + [last], point, values)
       == value(body, outer.set(last, n), values)
@@ -260,10 +254,6 @@ pub proof fn equal_terms_have_equal_totals(
     sum.total(first, point, values) == sum.total(second, point, values)
   } by {
     meaning.sums_agree(sum.indices, first, values, second, values)
-    prove every batch in (sum.batches else []) {
-      batch.total(sum.indices, first, point, values)
-        == batch.total(sum.indices, second, point, values)
-    }
   }
 }
 
@@ -282,6 +272,5 @@ proof fn a_sum_joins(sum: Summation, left: [Operand], right: [Operand], body: Qu
     algebra.a_product_splits(left, right, values)
     meaning.sums_agree(sum.indices, body, values, term, values)
     equal_terms_have_equal_totals(sum, body, :times(product_of(left), product_of(right)), values)
-    unfold sum.joins(left, right, values)
   }
 }

@@ -71,6 +71,5 @@ pub proof fn spare_symmetries_change_nothing(
     }
   } by {
     orbits.equated_by_others(nth_entry(a, sizes), nth_entry(b, sizes), kept, all)
-    orbits.equated_by_others(nth_entry(a, sizes), nth_entry(b, sizes), all, kept)
   }
 }

@@ -9,8 +9,7 @@ pub proof fn other_indices_are_ignored(quantity: Quantity, a: Point, b: Point, v
   claim value(quantity, a, values) == value(quantity, b, values)
 
   match quantity {
-    :number(_) => {}
-    :lookup(_, indices) => { prove a.entry(indices) == b.entry(indices) }
+    :number(_) | :lookup(_, _) => {}
     :plus(left, right) | :times(left, right) => {
       other_indices_are_ignored(left, a, b, values)
       other_indices_are_ignored(right, a, b, values)
@@ -58,7 +57,6 @@ pub proof fn sums_agree(
   if not indices.is_empty() {
     rest = indices[1..]
     sums_agree(rest, first, mine, second, theirs)
-    one_sum_agrees(indices[0], summed_over(rest, first), mine, summed_over(rest, second), theirs)
   }
 }
 
@@ -103,7 +101,6 @@ proof fn any_sum_can_be_outermost(indices: [Index], at: Int, body: Quantity, val
     inner = summed_over(rest.without(at - 1), body)
     any_sum_can_be_outermost(rest, at - 1, body, values)
     one_sum_agrees(first, summed_over(rest, body), values, :sum(chosen, inner), values)
-    prove indices.without(at)[1..] == rest.without(at - 1)
     prove summed_over(indices.without(at), body) == :sum(first, inner)
     prove every point: Point {
       value(:sum(first, :sum(chosen, inner)), point, values)
@@ -119,20 +116,11 @@ pub proof fn sums_go_in_any_order(first: [Index], second: [Index], body: Quantit
   require every index: Index { first.has(index) == second.has(index) }
   claim are_equal(summed_over(first, body), summed_over(second, body), values)
 
-  if first.is_empty() {
-    prove if not second.is_empty() { first.has(second[0]) }
-  } else {
+  if not first.is_empty() {
     prove second.has(first[0])
     at = second.find(first[0]) else 0
     any_sum_can_be_outermost(second, at, body, values)
     sums_go_in_any_order(first[1..], second.without(at), body, values)
-    one_sum_agrees(
-      first[0],
-      summed_over(first[1..], body),
-      values,
-      summed_over(second.without(at), body),
-      values,
-    )
   }
 }
 
@@ -270,9 +258,7 @@ pub proof fn an_array_stands_in(
     value(:lookup(:array(array), aligned), point, values) == value(wanted, point, values)
   } by {
     entry = Entry { values: point.entry(aligned) }
-    prove are_distinct(free) and is_entry(entry.values, sizes_in(aligned))
     setting_sets_just_those(:origin, free, entry.values)
-    prove values.at(array, entry.values) == entry_of(quantity, free, entry.values, :origin, values)
   }
 }
 
@@ -338,12 +324,6 @@ pub proof fn equals_have_the_same_symmetry(
   claim every values: Values {
     if are_equal(first, second, values) and is_symmetric(first, free, orders, values) {
       is_symmetric(second, free, orders, values)
-    }
-  } by {
-    prove every order in orders { is_unchanged(second, free, order, values) } by {
-      prove is_unchanged(first, free, order, values)
-      unfold is_unchanged(first, free, order, values)
-      unfold is_unchanged(second, free, order, values)
     }
   }
 }

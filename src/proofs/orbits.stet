@@ -10,7 +10,6 @@ pub proof fn equated_with_itself(entry: [Int], orders: [Permutation]) {
   claim are_equated(entry, entry, orders)
 
   permutation.given_orders_follow(orders, entry.size)
-  equated_by(Entry { values: range_list(0, entry.size) }, entry, entry, orders)
 }
 
 pub proof fn equated_after_move(first: [Int], second: [Int], next: [Int], orders: [Permutation]) {
@@ -24,10 +23,8 @@ pub proof fn equated_after_move(first: [Int], second: [Int], next: [Int], orders
     }
   } by {
     permutation.what_follows_is_order(order.values, orders, first.size)
-    permutation.what_follows_is_order(next, orders, first.size)
     permutation.moves_combine(first, order.values, next)
     permutation.product_follows(order.values, next, orders, first.size)
-    equated_by(Entry { values: moved(order.values, next) }, first, moved(second, next), orders)
   }
 }
 
@@ -45,10 +42,8 @@ pub proof fn equated_through(middle: [Int], first: [Int], second: [Int], orders:
     permutation.what_follows_is_order(order.values, orders, rank)
     permutation.moves_undo(middle, order.values)
     permutation.inverse_follows(order.values, orders, rank)
-    equated_by(Entry { values: undone(order.values) }, first, middle, orders)
   }
 
-  prove first.size == rank and are_equated(first, middle, orders)
   prove every order: Entry {
     if follows(order.values, orders, rank) and moved(middle, order.values) == second {
       are_equated(first, second, orders)
@@ -73,7 +68,6 @@ pub proof fn equated_by_others(
     }
   } by {
     permutation.follows_in_turn(order.values, orders, others, first.size)
-    equated_by(order, first, second, others)
   }
 }
 
@@ -82,10 +76,6 @@ pub proof fn entries_move_to_entries(entry: [Int], order: [Int], sizes: [Int]) {
   claim is_entry(moved(entry, order), sizes) == is_entry(entry, sizes)
 
   permutation.inverse_is_order(order, sizes.size)
-  prove every at in 0..sizes.size { sizes[order[at]] == sizes[at] }
-  prove every at in 0..sizes.size {
-    moved(entry, order)[undone(order)[at]] == entry[at] and sizes[undone(order)[at]] == sizes[at]
-  }
 }
 
 pub proof fn image_leads_back(offset: Int, order: [Int], sizes: [Int]) {
@@ -96,7 +86,6 @@ pub proof fn image_leads_back(offset: Int, order: [Int], sizes: [Int]) {
 
   entry = nth_entry(offset, sizes)
   shape.each_offset_has_an_entry(offset, sizes)
-  entries_move_to_entries(entry, order, sizes)
   shape.each_entry_has_an_offset(moved(entry, order), sizes)
   permutation.moves_undo(entry, order)
 }
@@ -110,7 +99,6 @@ proof fn none_goes_down(numbers: [Int], order: [Int], at: Int) {
   shuffled = moved(numbers, order)
   permutation.rearranging_loses_nothing(numbers, order, shuffled)
   prove shuffled.sum() == numbers.sum()
-  prove shuffled.without(at).sum() <= numbers.without(at).sum()
 }
 
 proof fn a_move_keeps_the_slot(

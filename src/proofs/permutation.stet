@@ -104,7 +104,6 @@ pub proof fn rearranging_loses_nothing<T: Exact>(items: [T], order: [Int], rearr
 
   prove is_permutation(order, positions)
   if not items.is_empty() {
-    permutation_map(order, positions, from => items.get(from) else items[0])
     prove identical(positions.map(from => items.get(from) else items[0]), items)
     prove identical(order.map(from => items.get(from) else items[0]), rearranged)
   }
@@ -132,7 +131,6 @@ proof fn derived_is_order(derivation: Derivation, given: [Permutation], rank: In
     :both(first, second) => {
       derived_is_order(first, given, rank)
       derived_is_order(second, given, rank)
-      product_is_order(derived(first, given, rank), derived(second, given, rank), rank)
     }
     :backward(inner) => {
       derived_is_order(inner, given, rank)
@@ -153,12 +151,9 @@ proof fn derived_holds(
 
   rank = entry.values.size
   match derivation {
-    :nothing | :given(_) => {
-      prove moved(entry.values, range_list(0, rank)) == entry.values
-    }
+    :nothing | :given(_) => {}
     :both(first, second) => {
       derived_is_order(first, given, rank)
-      derived_is_order(second, given, rank)
       moves_combine(entry.values, derived(first, given, rank), derived(second, given, rank))
       derived_holds(tensor, first, given, entry)
       derived_holds(tensor, second, given, Entry {
@@ -167,7 +162,6 @@ proof fn derived_holds(
     }
     :backward(inner) => {
       order = derived(inner, given, rank)
-      derived_is_order(inner, given, rank)
       moves_undo(entry.values, order)
       derived_holds(tensor, inner, given, Entry { values: moved(entry.values, undone(order)) })
     }

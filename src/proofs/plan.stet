@@ -20,8 +20,6 @@ proof fn slots_give_symmetry(array: Int, storage: Layout, symmetric_under: Group
         values: moved(entry.values, order),
       })
     }
-
-    unfold evidence.has_symmetry(values, array, symmetric_under)
   }
 }
 
@@ -38,12 +36,9 @@ proof fn a_move_keeps_the_value(
   require entry.values.size == storage.sizes.size, other.values == moved(entry.values, order)
   claim values.at(array, other.values) == values.at(array, entry.values)
 
-  prove orbits.fit(orders, storage.sizes)
-
   orbits.entries_move_to_entries(entry.values, order, storage.sizes)
   if shape.is_entry(entry.values, storage.sizes) {
     permutation.given_orders_follow(orders, storage.sizes.size)
-    orbits.equated_by(Entry { values: order }, entry.values, other.values, orders)
     equated_entries_hold_the_same(values, array, storage, orders, entry.values, other.values)
   }
 }
@@ -63,9 +58,6 @@ proof fn equated_entries_hold_the_same(
 
   shape.each_entry_has_an_offset(first, storage.sizes)
   shape.each_entry_has_an_offset(second, storage.sizes)
-  prove layout.stores_once(storage, orders)
-  prove layout.slot_number(storage, shape.position_of(first, storage.sizes))
-    == layout.slot_number(storage, shape.position_of(second, storage.sizes))
 }
 
 // Working out one entry for each slot is enough, if the value has the slots' symmetry.
@@ -84,13 +76,11 @@ proof fn stored_entries_give_the_rest(
   require steps.has_totals(values, array, storage, free, parts)
   claim holds(values, array, quantity, free)
 
-  prove orbits.fit(orders, storage.sizes)
   prove every entry: Entry {
     values.at(array, entry.values)
       == meaning.entry_of(quantity, free, entry.values, :origin, values)
   } by {
     if shape.is_entry(entry.values, storage.sizes) and storage.packing is some(packing) {
-      prove layout.stands_for_all(packing, orders, storage.sizes)
       shape.each_entry_has_an_offset(entry.values, storage.sizes)
       first = Entry {
         values: packing.slots[
@@ -98,7 +88,6 @@ proof fn stored_entries_give_the_rest(
         ].first,
       }
 
-      prove layout.is_stored(storage, first)
       prove values.at(array, first.values)
           == meaning.entry_of(quantity, free, first.values, :origin, values) by {
         meaning.setting_sets_just_those(:origin, free, first.values)
@@ -170,10 +159,6 @@ proof fn an_array_reads_back(array: Int, sum: Expression) {
         }
       }
     } by {
-      prove every at in 0..sum.free.size {
-        a.entry(sum.free)[at] == b.entry(sum.free)[at] and a.at(sum.free[at]) == b.at(sum.free[at])
-      }
-
       meaning.other_indices_are_ignored(sum.meaning(), a, b, values)
     }
 
@@ -194,7 +179,6 @@ proof fn two_operands_multiply(
     value(multiplied(operands), point, values) == value(:times(left, right), point, values)
   } by {
     prove value(multiplied(operands[..1]), point, values) == value(left, point, values)
-    prove value(operands[1].meaning(), point, values) == value(right, point, values)
   }
 }
 
@@ -214,7 +198,6 @@ proof fn a_pair_is_joined(part: Part, left: [Operand], right: [Operand]) {
       :times(product_of(left), product_of(right)),
       values,
     )
-    unfold part.summed.joins(left, right, values)
   }
 }
 
@@ -246,30 +229,6 @@ spec fn Planner.translates(self, written: Quantity, planned: Quantity) -> Bool {
 
 spec fn or_zero(product: Product?, free: [Index]) -> Quantity {
   if product is some(own) { own.meaning(free) } else { :number(0) }
-}
-
-proof fn a_tensor_is_read_at_home(tensor: Int, array: Int, indices: [Index]) {
-  claim every run: Run {
-    if run.agrees_on(tensor, array) {
-      agree(
-        :lookup(:array(tensor), indices),
-        run.tensors,
-        :lookup(:array(array), indices),
-        run.arrays,
-      )
-    }
-  } by {
-    prove every point: Point {
-      run.tensors.at(tensor, point.entry(indices)) == run.arrays.at(array, point.entry(indices))
-    } by {
-      an_entry_agrees(run, tensor, array, Entry { values: point.entry(indices) })
-    }
-  }
-}
-
-proof fn an_entry_agrees(run: Run, tensor: Int, array: Int, entry: Entry) {
-  require run.agrees_on(tensor, array)
-  claim run.tensors.at(tensor, entry.values) == run.arrays.at(array, entry.values)
 }
 
 proof fn a_zero_factor_makes_zero(
@@ -323,9 +282,5 @@ proof fn a_result_agrees(formula: Formula, planned: Quantity, array: Int) {
         and holds(run.arrays, array, planned, formula.value.free) {
       run.agrees_on(formula.target, array)
     }
-  } by {
-    unfold exactness.obey_formula(run.tensors, formula)
-    unfold holds(run.arrays, array, planned, formula.value.free)
-    unfold run.agrees_on(formula.target, array)
   }
 }

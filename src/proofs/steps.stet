@@ -59,13 +59,6 @@ proof fn factors_stand_for_operands(factors: [Value], operands: [Operand]) {
   }
 }
 
-proof fn one_statement(body: [Statement], point: Point, values: Values) {
-  require body.size == 1
-  claim every state: State {
-    after_all(body, point, values, state) == after_one(body[0], point, values, state)
-  }
-}
-
 proof fn bodies_join(first: [Statement], second: [Statement], point: Point, values: Values) {
   claim every state: State {
     after_all(first + second, point, values, state)
@@ -89,37 +82,6 @@ spec fn is_update(
     and multiply_to(factors, term)
 }
 
-proof fn an_update_adds(
-  body: [Statement],
-  register: Register,
-  operator: Operator,
-  term: Quantity,
-  point: Point,
-  values: Values,
-) {
-  require is_update(body, register, operator, term)
-  claim adds(body, register, sign_of(operator) * value(term, point, values), point, values)
-
-  one_statement(body, point, values)
-}
-
-proof fn turns_add_up(
-  body: [Statement],
-  register: Register,
-  turns: [Point],
-  amount: fn(Point) -> Int,
-  values: Values,
-) {
-  require every turn in turns { adds(body, register, amount(turn), turn, values) }
-  claim every state: State {
-    is_added(state, after_turns(body, turns, values, state), register, turns.sum(amount))
-  }
-
-  if not turns.is_empty() {
-    turns_add_up(body, register, turns[..turns.size - 1], amount, values)
-  }
-}
-
 proof fn terms_add_up(
   body: [Statement],
   register: Register,
@@ -137,14 +99,6 @@ proof fn terms_add_up(
   claim every state: State {
     is_added(state, after_turns(body, turns, values, state), register, amount)
   }
-
-  turns_add_up(body, register, turns, turn => sign_of(operator) * value(term, turn, values), values)
-  sum_scaled(
-    turns,
-    sign_of(operator),
-    turn => value(term, turn, values),
-    turn => sign_of(operator) * value(term, turn, values),
-  )
 }
 
 spec fn is_nest(loops: [Statement], indices: [Index], body: [Statement]) -> Bool {
@@ -171,9 +125,7 @@ proof fn a_nest_adds(
     values,
   )
 
-  if indices.is_empty() {
-    an_update_adds(body, :total, operator, term, point, values)
-  } else if nest is [:count(index, inner)] {
+  if indices.is_empty() {} else if nest is [:count(index, inner)] {
     rest = summed_over(indices[1..], term)
     turns = range_list(0, index.size).map(n => point.set(index, n))
     prove every turn in turns {
@@ -183,9 +135,6 @@ proof fn a_nest_adds(
     }
 
     terms_add_up(inner, :total, operator, rest, turns, values)
-    prove turns.sum(turn => value(rest, turn, values))
-      == value(summed_over(indices, term), point, values)
-    one_statement(nest, point, values)
   }
 }
 
@@ -228,14 +177,8 @@ proof fn a_list_adds(
 
   if statement is :list(_, rows, body) {
     turns = rows.map(row => point.set_all(indices, row))
-    prove every turn in turns {
-      adds(body, register, sign_of(operator) * value(term, turn, values), turn, values)
-    } by {
-      an_update_adds(body, register, operator, term, turn, values)
-    }
 
     terms_add_up(body, register, operator, term, turns, values)
-    prove turns.sum(turn => value(term, turn, values)) == amount
   }
 }
 
@@ -277,16 +220,11 @@ proof fn a_batch_adds(
     } by {
       cleared = after_one(clear, point, values, state)
       summed = after_one(list, point, values, cleared)
-      prove cleared == State { ..state, subtotal: 0 }
       prove execution.product([:number(batch.weight), :stored(subtotal)], point, values, summed)
         == batch.weight * summed.subtotal
-      prove after_all(body, point, values, state) == after_one(scale, point, values, summed) by {
-        unfold after_all(body, point, values, state) 4
-      }
     }
   } else {
     a_list_adds(body[0], indices, batch, :total, operator, term, point, values)
-    one_statement(body, point, values)
   }
 }
 
@@ -399,38 +337,6 @@ proof fn a_nest_adds_its_part(
   }
 }
 
-proof fn a_condition_is_a_delta(
-  guarded: [Statement],
-  body: [Statement],
-  part: Part,
-  done: [Operand],
-  delta: Operand,
-) {
-  require adds_part(body, part, done), delta.source is :delta(_)
-  require guarded is [:if_equal(first, second, inner)]
-    and delta.indices == [first, second]
-    and inner == body
-  claim adds_part(guarded, part, done + [delta])
-
-  prove every values: Values {
-    every point: Point {
-      adds(
-        guarded,
-        :total,
-        value(multiplied(done + [delta]), point, values) * part.signed_sum(point, values),
-        point,
-        values,
-      )
-    }
-  } by {
-    is_on = point.at(delta.indices[0]) == point.at(delta.indices[1])
-    prove value(multiplied(done + [delta]), point, values)
-      == if is_on { value(multiplied(done), point, values) } else { 0 }
-    one_statement(guarded, point, values)
-    cases is_on
-  }
-}
-
 spec fn adds_parts(body: [Statement], parts: [Part]) -> Bool {
   every values: Values {
     every point: Point {
@@ -486,28 +392,9 @@ proof fn a_total_is_stored(
 
   claim stores(body, is_right, point, values)
 
-  if additions.is_empty() {
-    prove is_added(
-      State { total: 0, subtotal: 0, stores_match: true },
-      after_all(additions, point, values, State { total: 0, subtotal: 0, stores_match: true }),
-      :total,
-      rest,
-    )
-    one_statement(body, point, values)
-  } else {
+  if additions.is_empty() {} else {
     opening = [Statement.assign(total, :set, start)]
-    one_statement(opening, point, values)
     bodies_join(opening, additions, point, values)
-    prove every state: State {
-      after_all(body, point, values, state).stores_match == (state.stores_match and is_right)
-    } by {
-      summed = after_all(opening + additions, point, values, state)
-      prove summed.total == value(first, point, values) + rest
-        and summed.stores_match == state.stores_match
-      prove after_all(body, point, values, state)
-        == after_one(:assign(target, :set, [:stored(total)]), point, values, summed)
-      prove execution.product([:stored(total)], point, values, summed) == summed.total
-    }
   }
 }
 
@@ -556,8 +443,6 @@ proof fn a_nest_stores(
     }
 
     turns_store(inner, turns, turn => is_right_throughout(turn, rest, is_right), values)
-    prove every n in 0..index.size { turns[n] == point.set(index, n) }
-    one_statement(nest, point, values)
   }
 }
 
@@ -584,9 +469,7 @@ proof fn a_nest_reaches_only_entries(point: Point, indices: [Index], is_right: f
   decreases indices.size
   claim is_right_throughout(point, indices, is_right)
 
-  if indices.is_empty() {
-    prove is_right(point.set_all(indices, Entry { values: [] }.values))
-  } else {
+  if indices.is_empty() {} else {
     prove every n in 0..indices[0].size {
       is_right_throughout(point.set(indices[0], n), indices[1..], is_right)
     } by {
@@ -597,7 +480,6 @@ proof fn a_nest_reaches_only_entries(point: Point, indices: [Index], is_right: f
       } by {
         whole = Entry { values: [n] + rest.values }
         prove is_entry(whole.values, sizes_in(indices)) and whole.values[1..] == rest.values
-        prove is_right(point.set_all(indices, whole.values))
       }
 
       a_nest_reaches_only_entries(point.set(indices[0], n), indices[1..], is_right)
@@ -632,11 +514,6 @@ proof fn a_step_stores_its_parts(
   if storage.packing is some(packing) {
     turns = packing.slots.map(slot => slot.first).map(row => origin.set_all(free, row))
     turns_store(each_entry, turns, point => is_right_at(point, target, free, parts, values), values)
-    one_statement(step.body, origin, values)
-    prove every at, slot in packing.slots {
-      layout.is_stored(storage, Entry { values: slot.first })
-        and turns[at] == origin.set_all(free, slot.first)
-    }
   } else {
     a_nest_stores(
       step.body,
@@ -670,7 +547,6 @@ proof fn a_step_stores_its_parts(
     }
   }
 
-  prove stores(step.body, has_totals(values, target, storage, free, parts), origin, values)
   prove after_all(step.body, origin, values, State {
     total: 0,
     subtotal: 0,

@@ -19,9 +19,6 @@ proof fn a_sum_grows_with_its_term(
     prove every point: Point {
       value(added(after, free), point, values)
         == value(added(before, free), point, values) + value(extra, point, values)
-    } by {
-      algebra.terms_add_up(before, free, point, values)
-      algebra.terms_add_up(after, free, point, values)
     }
   }
 }
@@ -52,7 +49,6 @@ proof fn a_match_with_itself_is_a_symmetry(
   require are_alike(quantity, free + held, quantity, aligned, values)
   claim is_unchanged(quantity, free, order, values)
 
-  prove every at in 0..free.size { (free + held)[at].size == aligned[at].size }
   prove every base: Point {
     every entry: Entry {
       if entry.values.size == free.size {
@@ -61,12 +57,9 @@ proof fn a_match_with_itself_is_a_symmetry(
       }
     }
   } by {
-    other = moved(entry.values, order)
     orbits.entries_move_to_entries(entry.values, order, sizes_in(free))
     if shape.is_entry(entry.values, sizes_in(free)) {
       moved_entries_line_up(base, entry.values, free, held, order)
-      prove base.set_all(free, other).entry(free + held)
-        == base.set_all(free, entry.values).entry(aligned)
     }
   }
 }
@@ -89,5 +82,4 @@ proof fn moved_entries_line_up(
   meaning.setting_sets_just_those(base, free, entry)
   meaning.setting_sets_just_those(base, free, moved(entry, order))
   prove a.entry(held) == b.entry(held)
-  prove a.entry(free) == b.entry(order.map(from => free[from]))
 }
