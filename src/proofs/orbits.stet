@@ -1,11 +1,6 @@
 // Why entries that the symmetries make equal end up in one slot.
 part of orbits
 
-pub proof fn equated_by(order: Entry, first: [Int], second: [Int], orders: [Permutation]) {
-  require follows(order.values, orders, first.size), moved(first, order.values) == second
-  claim are_equated(first, second, orders)
-}
-
 pub proof fn equated_with_itself(entry: [Int], orders: [Permutation]) {
   claim are_equated(entry, entry, orders)
 

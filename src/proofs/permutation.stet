@@ -76,11 +76,6 @@ pub proof fn follows_in_turn(order: [Int], given: [Permutation], others: [Permut
   }
 }
 
-pub proof fn product_is_order(first: [Int], second: [Int], rank: Int) {
-  require is_order(first, rank), is_order(second, rank)
-  claim is_order(moved(first, second), rank)
-}
-
 pub proof fn inverse_is_order(order: [Int], rank: Int) {
   require is_order(order, rank)
   claim is_order(undone(order), rank)

@@ -125,7 +125,7 @@ proof fn a_nest_adds(
     values,
   )
 
-  if indices.is_empty() {} else if nest is [:count(index, inner)] {
+  if not indices.is_empty() and nest is [:count(index, inner)] {
     rest = summed_over(indices[1..], term)
     turns = range_list(0, index.size).map(n => point.set(index, n))
     prove every turn in turns {
@@ -392,7 +392,7 @@ proof fn a_total_is_stored(
 
   claim stores(body, is_right, point, values)
 
-  if additions.is_empty() {} else {
+  if not additions.is_empty() {
     opening = [Statement.assign(total, :set, start)]
     bodies_join(opening, additions, point, values)
   }
@@ -469,7 +469,7 @@ proof fn a_nest_reaches_only_entries(point: Point, indices: [Index], is_right: f
   decreases indices.size
   claim is_right_throughout(point, indices, is_right)
 
-  if indices.is_empty() {} else {
+  if not indices.is_empty() {
     prove every n in 0..indices[0].size {
       is_right_throughout(point.set(indices[0], n), indices[1..], is_right)
     } by {
