@@ -32,6 +32,8 @@
 - A delta takes its size from the tensors that share its indices, and is rejected if none does.
 - Every `+=` and `-=` counts as an addition, including the first into a zero total. Arithmetic on
   indices isn't counted. The count for direct evaluation multiplies by each delta too.
+- A formula whose direct evaluation needs a delta or parentheses of more than 2^31 - 1 entries is
+  rejected, unless `--trials 0` is given.
 - A name that would clash in C gets an underscore added.
 - A tensor or an intermediate has at most 2^31 - 1 entries, since the C counts them in an int. A
   number is at most 2^56, a coefficient has to fit in 64 bits, and parentheses nest under 200 deep.

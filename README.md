@@ -30,8 +30,8 @@ Its report begins and ends like this:
           21       63       63  rotated[i,j,k,l] = Q[i,a] * t3[j,k,l,a]
 
 `--trials N` and `--seed N` choose the test arrays. Direct evaluation is slow for a very long product
-or large dimensions, and `--trials 0` skips it, which the output then says. With no file, the
-formulas come from standard input.
+or large dimensions, and `--trials 0` skips it, which the output then says. The proofs and the other
+checks below still apply. With no file, the formulas come from standard input.
 
 The exit code is 1 if the formulas are rejected, 2 for a bad option or an unreadable file, 3 if the
 output can't be written, and 4 if the comparison fails, which would be a bug in the compiler.
@@ -61,25 +61,50 @@ Numbers are `double` unless you compile with, say, `-DSCALAR=long`. Results are 
 every value fits that type. With fractions, a different order can round differently.
 
 ## What's proved, checked and tested
+The proofs start at the parsed formulas and end at the loops, before those are printed as C. They
+say what's true if the compiler gives an answer, and not that it always gives one.
+
 **Proved**
-- Given the uses of indices in a term, the free ones are exactly those used once, and the term is
-  refused exactly when one is used more than twice.
-- Two lists of free indices are accepted exactly when they have the same names.
-- If the sizes are accepted, every two uses of indices that were linked have the same size, and no
-  declared size was changed.
-- C is only printed for loops that have passed the comparison, with as many trials as were asked for.
+- In an accepted file, every term has just the free indices of its sum, inside parentheses too, and
+  the whole sum has the left side's. Any other index appears twice. An index has one size in a term,
+  which is the one that its tensors were declared with. No formula or term is skipped
+  (src/well_formed.stet).
+- Given which uses of indices have to agree, their sizes are refused only if no choice would do.
+- Two entries of an input or an output share a slot exactly when its symmetries, alone or combined,
+  turn one into the other. The same goes for an intermediate and the symmetry that was found for it.
+- A trial of the comparison passes exactly when the loops' run has every entry of every output that
+  direct evaluation gave, and did the operations that were counted. Loops are only printed or counted
+  after as many trials as were asked for.
 
-Collecting and linking those uses from a formula is only tested, and so is the comparison itself,
-apart from its last check that an array holds every expected entry.
+**Checked on every run, even with `--trials 0`, by checks that are proved to be enough.** For all
+whole-number inputs that have their declared symmetries:
+- The loops give exactly the formulas' integers, in every entry of every output (src/exactness.stet).
+- A result is only stored as symmetric, and a sum is only shortened, if that symmetry holds.
 
-**Checked on every run,** unless `--trials 0` is given: on random arrays, in integers of unlimited
+The searches for equal terms and for an order aren't proved. What they find is checked, as is that no
+two indices clash, and the algebra from there to the loops is proved. A failed check would be a bug in
+the compiler, which would stop with code 101 and print no loops.
+
+That proof describes a run by what the arrays hold at its end (src/execution.stet), and it's about
+the loops before unused steps are dropped. So each run also checks that one step fills each array
+before it's read, and that each index is in scope and in range (src/audit.stet). That this last check
+is enough is only tested.
+
+**Checked on every run, unless `--trials 0` is given:** on random arrays, in integers of unlimited
 size, the loops give every output entry that direct evaluation does, and do as many operations as
 were counted. This runs the loops inside the compiler, and not the printed C.
 
 **Only tested**
-- That the loops equal the formula, and that a symmetry is only used if it holds: on 2,000 random
-  models, and on products that only look symmetric.
-- That the printed C does too, with the stated layout and counts: it's compiled and compared with a
-  separate evaluator in Python.
-- That entries share a slot exactly when a symmetry makes them equal, and that the chosen order is
-  the cheapest: against exhaustive searches.
+- Reading a file: its syntax, its names and numbers, what the words after `symmetric` mean, and that
+  an index summed inside parentheses isn't used around them.
+- That a valid file is accepted: on 2,000 random models, and on some 40,000 small formulas that a
+  separate judge sorts into valid and invalid.
+- The comparison's own parts, which draw the arrays, evaluate directly and run the loops.
+- That the printed C gives the formulas' integers, with the layout and counts in its heading. An
+  interpreter in the tests runs it for random models with sizes 1 to 5, and for one with sizes up to
+  12. Where gcc and g++ are installed, a script also compiles it, at sizes up to 11, and compares it
+  with a separate evaluator in Python on three sets of inputs.
+- That the chosen order is the cheapest. For up to 10 factors, the printed count is compared with an
+  exhaustive search that has its own costs, on products of different tensors, plain or symmetric, and
+  with the known counts for powers of a matrix. Other products that repeat a tensor or have a trace or
+  a partial symmetry are searched up to 5 factors, with the compiler's own costs.
