@@ -27,3 +27,8 @@ expect_text err 'no such file or folder'
 
 expect_exit 0 "$PROGRAM" --help
 expect_text out usage
+
+printf 'input a\noutput x\nx = a\n' > formulas.tensor
+expect_exit 2 "$PROGRAM" -o formulas.tensor < formulas.tensor
+expect_text err '--out is the formula file'
+expect_text formulas.tensor 'x = a'
