@@ -31,15 +31,25 @@ fn Options.request(self) -> Request {
   Request { form, function_name: @name, trials: @trials, seed: @seed }
 }
 
-fn read_source(file: cli.File?) -> Text {
-  if file is some(named) { return io.read_text(named.path()) }
-  io.read_stdin().into_text() else fail io.error("standard input", :not_utf8)
+// `file` identifies the file that the formulas came from, if there is one.
+data Source { text: Text, file: io.Stat? }
+
+fn read_source(file: cli.File?) -> Source {
+  if file is some(named) {
+    return Source { text: io.read_text(named.path()), file: io.stat(named.path()) }
+  }
+
+  redirected = io.open_stdin()
+  bytes = if redirected is some(opened) { opened.read_all() } else { io.read_stdin() }
+  text = bytes.into_text() else fail io.error("standard input", :not_utf8)
+  Source { text, file: redirected?.stat() }
 }
 
-fn would_overwrite_source(options: Options) -> Bool {
-  options.file is some(file)
-    and options.out is some(out)
-    and io.is_same_file(file.path(), out.path())
+fn would_overwrite(source: Source, out: cli.File?) -> Bool {
+  source.file is some(file)
+    and out is some(named)
+    and io.stat(named.path()) is some(existing)
+    and existing.is_same_file(file)
 }
 
 fn report_disagreement(disagreement: Disagreement) -> u8 {
@@ -55,15 +65,18 @@ fn report_disagreement(disagreement: Disagreement) -> u8 {
 fn main() -> u8 {
   options = cli.read<Options>("tensorloops") catch e { return cli.report(e) }
   source = read_source(options.file) catch e { return io.report(2, "tensorloops: {e}") }
-  overwrites = would_overwrite_source(options) catch e { return io.report(3, "tensorloops: {e}") }
+  overwrites = would_overwrite(source, options.out) catch e {
+    return io.report(3, "tensorloops: {e}")
+  }
+
   if overwrites {
     return cli.report(cli.invalid("tensorloops", "--out is the formula file"))
   }
 
-  text = compiler.compile(source, options.request()) catch e {
+  text = compiler.compile(source.text, options.request()) catch e {
     match e {
       Problem(problem) => {
-        io.print_error(problem.describe(options.file?.text() else "<stdin>", source))
+        io.print_error(problem.describe(options.file?.text() else "<stdin>", source.text))
         return 1
       }
       Disagreement(disagreement) => return report_disagreement(disagreement)
