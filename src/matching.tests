@@ -1,3 +1,4 @@
+import random
 import ./check
 import ./plan
 
@@ -19,4 +20,44 @@ test "two results that took twelve steps each are told apart in time" {
   }
 
   expect multiplications("{source}x[i,j,k] = e12[i,j,k] + f12[i,j,k]") == 24 * 10 * 12
+}
+
+// Tensors with an even rank and a symmetry that leaves several ways to pair their first half.
+const links: List<(Int, Text)> = [
+  (4, "symmetric"),
+  (4, "symmetric(ijkl = jikl = klij)"),
+  (4, "symmetric(ijkl = jilk)"),
+  (6, "symmetric"),
+  (6, "symmetric(ijklmn = jkilmn = lmnijk)"),
+  (6, "symmetric(ijklmn = jiklmn = ikjlmn = lmnijk)"),
+]
+
+// A chain of L's from a to z, with a G at one place. Its factors are written in any order.
+fn chain(rank: Int, length: Int, place: Int, edit rng: random.Rng) -> Text {
+  joints = List.filled_by(length + 1, at => {
+    List.filled_by(rank / 2, strand => "i{at}_{strand}").join(",")
+  })
+
+  var factors = List.filled_by(length, at => {
+    "{if at == place { "G" } else { "L" }}[{joints[at]},{joints[at + 1]}]"
+  })
+
+  factors += ["a[{joints[0]}]", "z[{joints[length]}]"]
+  rng.shuffle(edit factors)
+  factors.join(" * ")
+}
+
+test "two long chains cancel exactly when they're the same, and that's decided in time" {
+  (rank, symmetry) = links[each(0..links.size)]
+  var rng = random.new(each(0..8))
+  length = rng.between(30, 40)
+  first = rng.below(length)
+  second = each(first, (first + 1) % length)
+  (whole, half) = (List.filled(rank, "2").join(","), List.filled(rank / 2, "2").join(","))
+  source = """
+    input L[{whole}] {symmetry}, G[{whole}] {symmetry}, a[{half}] symmetric, z[{half}] symmetric
+    output x
+    x = {chain(rank, length, first, edit rng)} - {chain(rank, length, second, edit rng)}
+    """
+  expect (multiplications(source) == 0) == (first == second)
 }
