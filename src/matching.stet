@@ -14,7 +14,10 @@ type Node { operand: Int, source: Source, ports: List<Port> }
 pub type Network { components: List<List<Node>>, summed_count: Int }
 
 pub fn Network.new(operands: [Operand], free: [Index]) -> Network {
-  var waiting = group.identity(operands.size)
+  // Rare operands with few indices come first, since a search has the fewest guesses for those.
+  namesakes = operands.map(operand => operands.count(other => other.source == operand.source))
+  var waiting =
+    group.identity(operands.size).sorted_by(at => (namesakes[at], operands[at].indices.size))
   var summed = List<Index>()
   var components = List<List<Node>>()
   while not waiting.is_empty() {
@@ -50,6 +53,10 @@ fn symmetry_of(source: Source, arrays: [Group]) -> read Group {
   }
 }
 
+// All that decides whether a search can be finished: the nodes on the right that are taken, and the
+// partners of the summed indices in the nodes on the left that are still to be paired.
+data Remainder { is_taken: List<Bool>, partners: List<Int?> }
+
 // The state of a backtracking search that pairs the nodes of two components.
 type Search {
   left: [Node],
@@ -59,12 +66,30 @@ type Search {
   is_taken: List<Bool>,
   // The summed index on the right that each one on the left has been paired with.
   partners: List<Int?>,
+  // Symmetric nodes can be paired in many ways that leave the same remainder. Trying it again after
+  // each would take time that's exponential in the length of a chain.
+  dead_ends: Set<Remainder> = Set(),
+  attempts: Int = 0,
   // Once the search has succeeded, this has each operand on the left and what it's paired with.
   found: List<(Int, Pairing)> = [],
 }
 
+fn Search.remainder(self, node: Int) -> Remainder {
+  var partners = List<Int?>()
+  for later in @left[node..] {
+    for port in later.ports {
+      if port is :summed(number) { partners.push(@partners[number]) }
+    }
+  }
+
+  Remainder { is_taken: @is_taken, partners }
+}
+
 fn Search.pair_nodes_from(edit self, node: Int) -> Bool {
   if node == @left.size { return true }
+  if not @dead_ends.is_empty() and @dead_ends.has(@remainder(node)) { return false }
+  @attempts += 1
+  attempts = @attempts
   for other in 0..@right.size {
     if @is_taken[other] or @right[other].source != @left[node].source { continue }
     @is_taken[other] = true
@@ -72,6 +97,8 @@ fn Search.pair_nodes_from(edit self, node: Int) -> Bool {
     @is_taken[other] = false
   }
 
+  // A remainder that failed at its first node is as quick to try again, and there can be millions.
+  if @attempts > attempts { @dead_ends.add(@remainder(node)) }
   false
 }
 

@@ -1,6 +1,7 @@
 import random
 import ./check
 import ./plan
+import ./samples
 
 fn multiplications(source: Str) -> Int {
   plan.plan(check.check(source)).operations().multiplications
@@ -60,4 +61,25 @@ test "two long chains cancel exactly when they're the same, and that's decided i
     x = {chain(rank, length, first, edit rng)} - {chain(rank, length, second, edit rng)}
     """
   expect (multiplications(source) == 0) == (first == second)
+}
+
+// One symmetric tensor many times over leaves the most wrong guesses to back out of.
+test "a product matches itself with its factors reordered and their symmetries applied" {
+  (name, array) = each(("Y", 7), ("C", 5), ("M", 6))
+  members = samples.arrays[array].members()
+  rank = members[0].size
+  var rng = random.new(each(0..200))
+  count = 2 * rng.between(2, 4)
+  var letters = List.filled_by(count * rank, at => "{Char(u8(Int('a') + at / 2))}")
+  rng.shuffle(edit letters)
+  words = List.filled_by(count, at => name + letters[at * rank..(at + 1) * rank].join(""))
+  product = samples.operands(words.join(" "))
+  var rewritten = product.map(operand => {
+    indices = rearranged(operand.indices, members[rng.below(members.size)])
+    Operand { source: operand.source, indices }
+  })
+
+  rng.shuffle(edit rewritten)
+  labels = Labels { left: [], right: [] }
+  expect Network(product, []).find_match(Network(rewritten, []), labels, samples.arrays) is not none
 }
