@@ -88,3 +88,13 @@ test "a power of a matrix takes as many products as its shortest addition chain"
   source = "input A[3,3]{declared}\noutput x[3,3]{declared}\nx[i0,i{exponent}] = {chain}"
   expect printed_multiplications(source) == steps * values * 3
 }
+
+test "the tenth power of a fully symmetric rank-4 tensor is ordered in time" {
+  chain = List.filled_by(10, at => "C[a{at},b{at},a{at + 1},b{at + 1}]").join(" * ")
+  source = """
+    input C[3,3,3,3] symmetric
+    output x[3,3,3,3] symmetric(ijkl = jikl = klij)
+    x[a0,b0,a10,b10] = {chain}
+    """
+  expect printed_multiplications(source) == 4 * 21 * 7
+}
