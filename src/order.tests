@@ -80,13 +80,15 @@ test "the printed count is the fewest that any order takes, for up to 10 factors
   expect printed_multiplications(product.source()) == product.fewest_multiplications()
 }
 
+// The length of the shortest addition chain for each exponent from 1.
+const chain_steps = [0, 1, 2, 2, 3, 3, 4, 3, 4, 4]
+
 test "a power of a matrix takes as many products as its shortest addition chain" {
   exponent = each(1..=10)
-  steps = [0, 1, 2, 2, 3, 3, 4, 3, 4, 4][exponent - 1]
   (declared, values) = each(("", 9), (" symmetric", 6))
   chain = List.filled_by(exponent, at => "A[i{at},i{at + 1}]").join(" * ")
   source = "input A[3,3]{declared}\noutput x[3,3]{declared}\nx[i0,i{exponent}] = {chain}"
-  expect printed_multiplications(source) == steps * values * 3
+  expect printed_multiplications(source) == chain_steps[exponent - 1] * values * 3
 }
 
 test "the tenth power of a fully symmetric rank-4 tensor is ordered in time" {
@@ -97,4 +99,55 @@ test "the tenth power of a fully symmetric rank-4 tensor is ordered in time" {
     x[a0,b0,a10,b10] = {chain}
     """
   expect printed_multiplications(source) == 4 * 21 * 7
+}
+
+// A symmetry of a rank-4 tensor, what's left of it in a power, and for sizes 2 and 3, the values
+// that a power stores and the multiplications that each of them takes.
+const rank_4_powers: List<(Text, Text, List<(Int, Int)>)> = [
+  ("", "", [(16, 4), (81, 9)]),
+  ("symmetric(ijkl = klij)", "symmetric(ijkl = klij)", [(10, 4), (45, 9)]),
+  ("symmetric(ijkl = jikl = ijlk)", "symmetric(ijkl = jikl = ijlk)", [(9, 4), (36, 7)]),
+  ("symmetric(ijkl = jikl = klij)", "symmetric(ijkl = jikl = klij)", [(6, 4), (21, 7)]),
+  ("symmetric", "symmetric(ijkl = jikl = klij)", [(6, 4), (21, 7)]),
+]
+
+test "a power of a rank-4 tensor of any symmetry takes its shortest addition chain, in time" {
+  (declared, kept, costs) = rank_4_powers[each(0..rank_4_powers.size)]
+  size = each(2, 3)
+  exponent = each(1..=10)
+  (values, per_value) = costs[size - 2]
+  sizes = List.filled(4, "{size}").join(",")
+  chain = List.filled_by(exponent, at => "C[a{at},b{at},a{at + 1},b{at + 1}]").join(" * ")
+  source = """
+    input C[{sizes}] {declared}
+    output x[{sizes}] {kept}
+    x[a0,b0,a{exponent},b{exponent}] = {chain}
+    """
+  expect printed_multiplications(source) == chain_steps[exponent - 1] * values * per_value
+}
+
+// Some of these are the same array, written in another way.
+const sample_pieces: List<Text> = [
+  "ua", "Aaa", "Sab", "Aab", "dxy", "Yabc", "Cabcc", "ua ua", "Aab ub", "Aba ub", "Sab ub",
+  "Sba ub", "Aca Acb", "Aac Acb", "Sac Scb", "Sac Tcb", "Tac Scb", "Cabcd Scd",
+]
+
+test "the size that's weighed for a product is the size that it's stored in" (seed: Int) {
+  var rng = random.new(seed)
+  few = List.filled_by(3, _ => sample_pieces[rng.below(sample_pieces.size)])
+  var product = List<Operand>()
+  for copy_number in 0..rng.between(1, 4) {
+    piece = operands(few[rng.below(few.size)]).map(operand => {
+      indices =
+        operand.indices.map(index => Index { name: "{index.name}{copy_number}", size: index.size })
+      Operand { source: operand.source, indices }
+    })
+
+    if open_indices(product + piece).size <= 7 { product += piece }
+  }
+
+  rng.shuffle(edit product)
+  whole = algebra.expression_of(product)
+  expect stored_size(product, arrays)
+    == layout.pack(sizes_of(whole.free), symmetry.infer(whole, arrays)).slots.size
 }
