@@ -37,6 +37,11 @@ pub fn Network.new(operands: [Operand], free: [Index]) -> Network {
   Network { components, summed_count: summed.size }
 }
 
+// Splits a product into the pieces that no index joins.
+pub fn pieces(operands: [Operand]) -> List<List<Operand>> {
+  Network(operands, []).components.map(nodes => nodes.map(node => operands[node.operand]))
+}
+
 // A free index can only stand for one on the other side that has the same label. Once the labels
 // on each side all differ, a match is exact. Until then, it only says that there may be one.
 pub type Label = pinned(Int) | open(size: Int)

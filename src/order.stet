@@ -3,6 +3,7 @@ import ./algebra { Operand, TooLarge, open_indices }
 import ./folding
 import ./group { Group }
 import ./layout
+import ./matching
 import ./model { Index, sizes_of }
 import ./symmetry
 
@@ -29,10 +30,20 @@ pub fn Tree.operands(self) -> List<Operand> {
 
 // How many values the product of these operands stores, or none if it's too large to store.
 pub fn stored_size(operands: [Operand], arrays: [Group]) -> Int? {
-  product = algebra.expression_of(operands)
-  sizes = sizes_of(product.free)
-  _ = try model.checked_entry_count(sizes)
-  layout.slot_count(sizes, symmetry.search(product, arrays))
+  _ = try model.checked_entry_count(sizes_of(open_indices(operands)))
+
+  // Unconnected pieces can have millions of symmetries together, so each is counted alone. Twins
+  // can trade places, so k of them with n values each store (n + k - 1) choose k.
+  pieces = matching.pieces(operands)
+  var count = 1
+  for at, piece in pieces {
+    product = algebra.expression_of(piece)
+    values = layout.slot_count(sizes_of(product.free), symmetry.search(product, arrays))
+    twins = pieces[..at].count(earlier => are_twins(earlier, piece, arrays))
+    count = count * (values + twins) / (twins + 1)
+  }
+
+  count
 }
 
 // Whether two products are the same array, which then only has to be worked out once.
