@@ -7,6 +7,17 @@
   plain one and stored in full.
 - **May a formula divide?** No, since its loops have to give exact integers. A fraction such as 1/3
   is passed in as a scalar input.
+- **Must a long model's symmetry always be found?** Today the search stops at 200 terms, so a true
+  symmetry can be refused. A stress update with `W[i,k]*s[k,j] - s[i,k]*W[k,j]`, where W is
+  `L[i,j] - L[j,i]`, is accepted for three substeps and refused for four. Writing the spin term as
+  `P[i,j] + P[j,i]` gets round it. The alternative is a second try that doesn't multiply out the
+  results already known to be symmetric.
+- **How large may a model be?** It's taken to have small sizes and ranks, and nothing is refused for
+  its time or memory. Comparing a 5000 by 5000 input takes 4.6 GB with no warning. Eight fully
+  symmetric rank-6 tensors that are densely joined can take over ten seconds, and two terms with one
+  of rank 12 over thirty. The alternative is a limit, with a clear refusal.
+- **May the function be named after one in C's library?** `--name exp` is accepted, and would clash
+  with libm's. The alternative is to refuse a list of such names.
 
 ## Rules that must always hold
 1. The loops give exactly the same integers as my formula, evaluated directly.
@@ -34,6 +45,7 @@
   indices isn't counted. The count for direct evaluation multiplies by each delta too.
 - A formula whose direct evaluation needs a delta or parentheses of more than 2^31 - 1 entries is
   rejected, unless `--trials 0` is given.
+- Formulas that come through a pipe have no file to protect, so `cat f | tensorloops -o f` replaces f.
 - A name that would clash in C gets an underscore added.
 - A tensor or an intermediate has at most 2^31 - 1 entries, since the C counts them in an int. A
   number is at most 2^56, a coefficient has to fit in 64 bits, and parentheses nest under 200 deep.

@@ -34,7 +34,8 @@ or large dimensions, and `--trials 0` skips it, which the output then says. The 
 checks below still apply. With no file, the formulas come from standard input.
 
 The exit code is 1 if the formulas are rejected, 2 for a bad option or an unreadable file, 3 if the
-output can't be written, and 4 if the comparison fails, which would be a bug in the compiler.
+output can't be written, 4 if the comparison fails, which would be a bug in the compiler, and 102 if
+memory runs out. `-o` is a bad option if it names the formula file, even one that's given with `<`.
 
 ## Formulas
 | Write | For |
@@ -61,14 +62,14 @@ Numbers are `double` unless you compile with, say, `-DSCALAR=long`. Results are 
 every value fits that type. With fractions, a different order can round differently.
 
 ## What's proved, checked and tested
-The proofs start at the parsed formulas and end at the loops, before those are printed as C. They
-say what's true if the compiler gives an answer, and not that it always gives one.
+The proofs start at the parsed formulas and end at the loops, before those are printed as C, with one
+gap: that checking a formula's indices keeps its meaning is only tested. They say what's true if the
+compiler gives an answer, and not that it always gives one.
 
 **Proved**
 - In an accepted file, every term has just the free indices of its sum, inside parentheses too, and
   the whole sum has the left side's. Any other index appears twice. An index has one size in a term,
-  which is the one that its tensors were declared with. No formula or term is skipped
-  (src/well_formed.stet).
+  which is the one that its tensors were declared with. No formula is skipped (src/well_formed.stet).
 - Given which uses of indices have to agree, their sizes are refused only if no choice would do.
 - Two entries of an input or an output share a slot exactly when its symmetries, alone or combined,
   turn one into the other. The same goes for an intermediate and the symmetry that was found for it.
@@ -97,6 +98,9 @@ were counted. This runs the loops inside the compiler, and not the printed C.
 **Only tested**
 - Reading a file: its syntax, its names and numbers, what the words after `symmetric` mean, and that
   an index summed inside parentheses isn't used around them.
+- That a formula still has the terms, signs, numbers and tensors that were written, once its indices
+  are checked. The exactness proof and the comparison both start from that checked form, so neither
+  would notice a slip there.
 - That a valid file is accepted: on 2,000 random models, and on some 40,000 small formulas that a
   separate judge sorts into valid and invalid.
 - The comparison's own parts, which draw the arrays, evaluate directly and run the loops.
@@ -106,5 +110,8 @@ were counted. This runs the loops inside the compiler, and not the printed C.
   with a separate evaluator in Python on three sets of inputs.
 - That the chosen order is the cheapest. For up to 10 factors, the printed count is compared with an
   exhaustive search that has its own costs, on products of different tensors, plain or symmetric, and
-  with the known counts for powers of a matrix. Other products that repeat a tensor or have a trace or
-  a partial symmetry are searched up to 5 factors, with the compiler's own costs.
+  with the known counts for powers of a matrix or of a rank-4 tensor. Other products that repeat a
+  tensor or have a trace or a partial symmetry are searched up to 5 factors, with the compiler's own
+  costs.
+- That compiling is quick, for those powers and for chains of up to 40 symmetric tensors.
+- That `-o` doesn't overwrite the formula file.
