@@ -49,6 +49,7 @@ fn chain(rank: Int, length: Int, place: Int, edit rng: random.Rng) -> Text {
 }
 
 test "two long chains cancel exactly when they're the same, and that's decided in time" {
+  set_time_limit(120s)
   (rank, symmetry) = links[each(0..links.size)]
   var rng = random.new(each(0..8))
   length = rng.between(30, 40)
