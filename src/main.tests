@@ -72,6 +72,39 @@ test "a bad option exits with 2, and the formulas are never overwritten" with sc
   })
 }
 
+const exp_law = "input exp, u[3]\noutput w[3]\nw[i] = exp * u[i]\n"
+
+test "the function can't take the name of one in C's library" with scenarios {
+  with_tool(() => {
+    name = each("exp", "expf", "expl", "sin", "abs", "exit", "printf")
+    refusal = run_command("--name {name} {each("", "-o out.c")}", input: exp_law)
+    expect refusal.exit_code == 2 and refusal.stdout == "" and refusal.stderr.contains("--name")
+    expect read_file("out.c") is none
+  })
+}
+
+test "a longer name is accepted, and a tensor or an index keeps such a name" with scenarios {
+  stdout = """
+    Multiplications: 3 (direct evaluation takes 3)
+    Additions:       0
+    Intermediates:   0 values
+    Comparison:      equal to direct evaluation on 3 sets of whole-number arrays (seed 1)
+
+    input  exp
+    input  u[3]: 3 values, last index fastest
+    output w[3]: 3 values, last index fastest
+
+      stored multiply      add  step
+           3        3        0  w[i] = exp * u[i]
+
+    """
+  with_tool(() => {
+    expect run_command("--name exp_law --report", input: exp_law) == CommandResult { stdout }
+    code = run_command("--name exp_law", input: exp_law.replace("[i]", "[sin]")).stdout
+    expect code.contains("void exp_law(") and code.contains("w[sin] = exp * u[sin];")
+  })
+}
+
 test "output that can't be written exits with 3" with scenarios {
   with_tool(() => {
     expect run_command("square.tensor -o missing/out.c").exit_code == 3
