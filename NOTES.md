@@ -16,8 +16,6 @@
   its time or memory. Comparing a 5000 by 5000 input takes 4.6 GB with no warning. Eight fully
   symmetric rank-6 tensors that are densely joined can take over ten seconds, and two terms with one
   of rank 12 over thirty. The alternative is a limit, with a clear refusal.
-- **May the function be named after one in C's library?** `--name exp` is accepted, and would clash
-  with libm's. The alternative is to refuse a list of such names.
 
 ## Rules that must always hold
 1. The loops give exactly the same integers as my formula, evaluated directly.
@@ -46,6 +44,9 @@
 - A formula whose direct evaluation needs a delta or parentheses of more than 2^31 - 1 entries is
   rejected, unless `--trials 0` is given.
 - Formulas that come through a pipe have no file to protect, so `cat f | tensorloops -o f` replaces f.
-- A name that would clash in C gets an underscore added.
+- A tensor or an index whose name would clash in C gets an underscore added. One that's named after a
+  library function, such as `exp`, doesn't clash.
+- For `--name`, a standard macro that's called like a function, such as `isnan` or `assert`, counts as
+  a function of C's library.
 - A tensor or an intermediate has at most 2^31 - 1 entries, since the C counts them in an int. A
   number is at most 2^56, a coefficient has to fit in 64 bits, and parentheses nest under 200 deep.

@@ -58,6 +58,10 @@ heading lists how each array is laid out, with indices from 0. A symmetric 3 by 
 `(0,0) (0,1) (0,2) (1,1) (1,2) (2,2)`, which is **not Voigt order**, and shear entries aren't
 doubled. Intermediates are on the stack, and an output must not overlap another argument.
 
+The function is C99, and `--name` names it. The name of a function in C99's standard library, such as
+`exp`, `expf` or `printf`, is a bad option, since yours would take its place. Clashes with other
+libraries, such as POSIX, BLAS or your solver's own, aren't checked.
+
 Numbers are `double` unless you compile with, say, `-DSCALAR=long`. Results are exact as long as
 every value fits that type. With fractions, a different order can round differently.
 
@@ -114,4 +118,5 @@ were counted. This runs the loops inside the compiler, and not the printed C.
   tensor or have a trace or a partial symmetry are searched up to 5 factors, with the compiler's own
   costs.
 - That compiling is quick, for those powers and for chains of up to 40 symmetric tensors.
+- That `--name` refuses just the library's functions, against C99's headers where gcc is installed.
 - That `-o` doesn't overwrite the formula file.

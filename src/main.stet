@@ -5,12 +5,14 @@
 import cli
 import io
 import ./c_code
+import ./c_library
 import ./compare { Disagreement }
 import ./compiler { Request }
 import ./problem { Problem }
 
 type FunctionName = Text
-  where c_code.can_name_function(it), "isn't a name that a C function can have"
+  where c_code.can_name_function(it), "isn't a name that a C function can have",
+    not c_library.has_function(it), "is the name of a function in C's standard library"
 
 type Trials = Int where it >= 0, "can't be negative"
 
