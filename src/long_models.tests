@@ -1,0 +1,103 @@
+// The work that comes before a formula mustn't hide its symmetry.
+import ./compiler { Request }
+import ./problem { Problem }
+
+fn report(source: Str) -> Text {
+  compiler.compile(source, Request { form: :report, function_name: "f", trials: 3, seed: 1 })
+}
+
+fn multiplications(source: Str) -> Int {
+  report(source).words().get(1)?.to_int() else panic("a report starts with its count")
+}
+
+fn unshown(name: Str) -> Text {
+  "{name} is declared symmetric, but {name}[i,j] = {name}[j,i] can't be shown from the declarations"
+}
+
+// The report for a model that takes s0 to this stress, and has these other inputs and steps.
+fn stress_report(counts: Str, inputs: Str, stress: Str, steps: Str) -> Text {
+  """
+    {counts}
+    Comparison:      equal to direct evaluation on 3 sets of whole-number arrays (seed 1)
+
+    {inputs}[3,3]: 9 values, last index fastest
+    input  s0[3,3]: 6 values, in this order
+             (0,0) (0,1) (0,2) (1,1) (1,2) (2,2)
+    output {stress}[3,3]: 6 values, in this order
+             (0,0) (0,1) (0,2) (1,1) (1,2) (2,2)
+
+      stored multiply      add  step
+    {steps}
+    """
+}
+
+fn substep(n: Int) -> Text {
+  "s{n}[i,j] = s{n - 1}[i,j] + W[i,k] * s{n - 1}[k,j] - s{n - 1}[i,k] * W[k,j]\n"
+}
+
+fn jaumann(substeps: Int) -> Text {
+  "input half, L[3,3]\ninput s0[3,3] symmetric\noutput s{substeps}[3,3] symmetric\n"
+    + "W[i,j] = half * (L[i,j] - L[j,i])\n"
+    + List.filled_by(substeps, n => substep(n + 1)).join("")
+}
+
+test "four Jaumann substeps are each stored packed" {
+  counts = """
+    Multiplications: 153 (direct evaluation takes 225)
+    Additions:       153
+    Intermediates:   36 values
+    """
+  var steps = "       9        0        9  t1[i,j] = L[i,j] - L[j,i]\n"
+    + "       9        9        0  W[i,j] = half * t1[i,j]\n"
+  for n in 1..=4 { steps += "       6       36       36  {substep(n)}" }
+  expect report(jaumann(4)) == stress_report(counts, "input  half\ninput  L", "s4", steps)
+}
+
+test "a slip in any substep is refused" {
+  n = each(1..=4)
+  slipped = jaumann(4).replace(substep(n), substep(n).replace(" - ", " + "))
+  expect report(slipped) fails Problem { message: unshown("s4"), .. }
+}
+
+test "twelve rotations in two lines each are stored packed" {
+  var source = "input Q[3,3]\ninput s0[3,3] symmetric\noutput s12[3,3] symmetric\n", steps = ""
+  for n in 1..=12 {
+    first = "T{n}[i,j] = Q[i,k] * s{n - 1}[k,j]\n"
+    second = "s{n}[i,j] = T{n}[i,k] * Q[j,k]\n"
+    source += first + second
+    steps += "       9       27       27  {first}       6       18       18  {second}"
+  }
+
+  counts = """
+    Multiplications: 540 (direct evaluation takes 648)
+    Additions:       540
+    Intermediates:   174 values
+    """
+  expect report(source) == stress_report(counts, "input  Q", "s12", steps)
+}
+
+const element = """
+  input lambda, mu, half, dt
+  input v[8,3], dN[8,3], Jinv[3,3]
+  input s0[3,3] symmetric
+  output s2[3,3] symmetric
+  G[a,j] = dN[a,k] * Jinv[k,j]
+  L[i,j] = v[a,i] * G[a,j]
+  D[i,j] = half * (L[i,j] + L[j,i])
+  W[i,j] = half * (L[i,j] - L[j,i])
+  R[i,j] = delta[i,j] + dt * W[i,j] + half * dt * dt * W[i,k] * W[k,j]
+  s1[i,j] = s0[i,j] + dt * (lambda * D[k,k] * delta[i,j] + 2 * mu * D[i,j])
+  T[i,j] = R[i,k] * s1[k,j]
+  s2[i,j] = T[i,k] * R[j,k]
+  """
+
+test "an element update may work out its rotation and its stress" {
+  expect multiplications(element) <= 265
+
+  third_order = "\n + sixth * dt * dt * dt * W[i,k] * W[k,l] * W[l,j]\ns1[i,j] ="
+  _ = report(element.replace("half, dt", "half, sixth, dt").replace("\ns1[i,j] =", third_order))
+}
+
+test "an element update that doesn't transpose its rotation is refused" {
+  expect report(element.replace("R[j,k]", "R[k,j]")) fails Problem { message: unshown("s2"), .. }
+}
