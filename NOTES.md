@@ -1,21 +1,7 @@
 # Notes
 
 ## Open questions about the spec
-- **Which language are the loops in?** The spec doesn't say. They're C99, which solvers in Fortran
-  and C++ can call too.
-- **Is antisymmetry a "declared symmetry"?** It's taken not to be. A spin tensor is declared as a
-  plain one and stored in full.
-- **May a formula divide?** No, since its loops have to give exact integers. A fraction such as 1/3
-  is passed in as a scalar input.
-- **Must a long model's symmetry always be found?** Today the search stops at 200 terms, so a true
-  symmetry can be refused. A stress update with `W[i,k]*s[k,j] - s[i,k]*W[k,j]`, where W is
-  `L[i,j] - L[j,i]`, is accepted for three substeps and refused for four. Writing the spin term as
-  `P[i,j] + P[j,i]` gets round it. The alternative is a second try that doesn't multiply out the
-  results already known to be symmetric.
-- **How large may a model be?** It's taken to have small sizes and ranks, and nothing is refused for
-  its time or memory. Comparing a 5000 by 5000 input takes 4.6 GB with no warning. Eight fully
-  symmetric rank-6 tensors that are densely joined can take over ten seconds, and two terms with one
-  of rank 12 over thirty. The alternative is a limit, with a clear refusal.
+None.
 
 ## Rules that must always hold
 1. The loops give exactly the same integers as my formula, evaluated directly.
@@ -26,6 +12,8 @@
 6. The operation count is what the loops really do.
 7. A short product is multiplied in the order that takes the fewest multiplications. Reuse is
    only weighed where one step's two halves are equal; any other reuse comes on top.
+8. A symmetry that's found when the results above a formula are inputs is still found when I work
+   those results out in the same file.
 
 ## Other rules
 - A product is short if it has up to 10 factors, counting its coefficient and not its deltas. A
@@ -33,9 +21,13 @@
 - A trace within one factor is taken first. A sum in parentheses is worked out as written, and
   common factors aren't pulled out of separate terms.
 - An index that's summed inside parentheses can't appear elsewhere in the term around them.
-- Symmetry is shown by reordering factors and terms, renaming summed indices, applying declared
-  symmetries, and multiplying out earlier results up to 200 terms of 24 factors. One that holds for
-  another reason, such as an identity of 2 by 2 matrices, isn't found.
+- Symmetry is shown by reordering factors and terms, renaming summed indices, applying known
+  symmetries, and multiplying out earlier results. A result that would take more than 200 terms, or
+  24 factors in a term, is kept whole.
+- That's tried on the whole file, and on the file cut just above each formula, with the results above
+  the cut as inputs. Each is tried again with every symmetric result as an input. A result, whether
+  an output or an intermediate, gets all the symmetry that any of these shows.
+- Parentheses are multiplied out in every try, even if they repeat a named result above the cut.
 - An output is stored as it's declared, even if it has more symmetry than that.
 - Each name is defined once, before it's used. A value that no output needs isn't worked out.
 - A delta takes its size from the tensors that share its indices, and is rejected if none does.

@@ -33,6 +33,9 @@ Its report begins and ends like this:
 or large dimensions, and `--trials 0` skips it, which the output then says. The proofs and the other
 checks below still apply. With no file, the formulas come from standard input.
 
+The program is meant for the small sizes and ranks of material models. Nothing is refused for its
+time or memory, and far larger ones can take minutes or gigabytes.
+
 The exit code is 1 if the formulas are rejected, 2 for a bad option or an unreadable file, 3 if the
 output can't be written, 4 if the comparison fails, which would be a bug in the compiler, and 102 if
 memory runs out. `-o` is a bad option if it names the formula file, even one that's given with `<`.
@@ -51,6 +54,26 @@ A formula has `+`, `-`, `*`, parentheses, whole numbers and the Kronecker `delta
 several lines. An index that appears twice in a term is summed, and one that appears once is free.
 Every term needs the same free indices as the left side, and an index needs the same size wherever
 it's used in a term. Pass a fraction in as a scalar, as examples/kirchhoff.tensor does with `half`.
+Formulas don't divide, and antisymmetry can't be declared, so a spin tensor is stored in full.
+
+## When a true symmetry is missed
+The compiler shows a symmetry by index algebra, and multiplies out earlier results where it has to.
+The work above a formula doesn't get in the way: it also tries the file as if the symmetric results
+were inputs, as if all the results above any one line were, and both. So each substep of a long update
+is stored packed, and passes its symmetry on. A symmetry can still be missed in two ways. Then an
+output is refused with "can't be shown", and an intermediate is stored in full.
+
+- **It depends on something that the declarations don't say.** That could be that Q is orthogonal,
+  that an input W is antisymmetric, that two tensors commute or that `half` is 1/2. Or it holds only
+  at one size, as the product of two 2 by 2 spins is symmetric. Work a spin out in the file, as
+  `L[i,j] - L[j,i]`, and write a whole number in place of a scalar whose value matters.
+- **Showing it takes more than 200 terms, or 24 factors in a term,** wherever the file is cut. That
+  happens when one formula needs both to look inside a result and to leave a later, large one alone,
+  as `R (W s - s W) R^T` does if a long R is worked out below the spin W. Give the symmetric part a
+  line of its own, as in `rate = W s - s W`, or move R above W. Name a long sum in parentheses too.
+
+If you're sure of a symmetry, you can always call the result X and end with
+`s[i,j] = half * (X[i,j] + X[j,i])`. That's always accepted, so it would also hide a real slip.
 
 ## The C function
 It takes the inputs and outputs in the order they were declared, and a scalar output by pointer. Its
@@ -117,6 +140,8 @@ were counted. This runs the loops inside the compiler, and not the printed C.
   with the known counts for powers of a matrix or of a rank-4 tensor. Other products that repeat a
   tensor or have a trace or a partial symmetry are searched up to 5 factors, with the compiler's own
   costs.
+- That a true symmetry is found. Thirty random long models are cut at every formula, and also given
+  their symmetric results as inputs, and none may show more symmetry than it does whole.
 - That compiling is quick, for those powers and for chains of up to 40 symmetric tensors.
 - That `--name` refuses just the library's functions, against C99's headers where gcc is installed.
 - That `-o` doesn't overwrite the formula file.

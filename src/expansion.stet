@@ -1,5 +1,5 @@
-// Multiplies an expression out in terms of the inputs. That can show a symmetry which an earlier
-// result hides, as T = Q S does in T[i,k] * Q[j,k]. The loops never use this form.
+// Multiplies out the earlier results in an expression. That can show a symmetry which one of them
+// hides, as T = Q S does in T[i,k] * Q[j,k]. The loops never use this form.
 import ./algebra { Expression, Operand, Product, TooLarge, added, multiplied }
 import ./evidence
 import ./group { Group }

@@ -35,6 +35,21 @@ pub fn identity(rank: Int) -> Permutation {
 
 pub fn rearranged<T: Copy>(items: [T], order: [Int]) -> List<T> { order.map(from => items[from]) }
 
+// Each exchange of two indices that have the same size.
+pub fn swaps(sizes: [Int]) -> List<Permutation> {
+  var orders = List<Permutation>()
+  for second, size in sizes {
+    for first in 0..second {
+      if sizes[first] != size { continue }
+      var order = identity(sizes.size)
+      order.swap(first, second)
+      orders.push(order)
+    }
+  }
+
+  orders
+}
+
 pub fn is_rearrangement(order: [Int], rank: Int) -> Bool {
   claim result == is_order(order, rank)
 

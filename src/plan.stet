@@ -6,9 +6,9 @@ import ./audit
 import ./evidence
 import ./exactness { Run, factor_meaning, factors_meaning, term_meaning, terms_meaning }
 import ./execution { are_left_by, fit_slots }
-import ./expansion
 import ./folding { Summation }
 import ./group { Group }
+import ./history { History }
 import ./layout { Layout }
 import ./loops { Array, Parameter, Program, Step }
 import ./meaning { Point, Quantity, Values, agree, are_equal, holds, is_symmetric, value }
@@ -23,8 +23,8 @@ import ./symmetry
 
 type Known { array: Int, value: Expression }
 
-// A sum, all the symmetry that it was found to have, and its form in terms of the inputs.
-type Analysis { value: Expression, symmetry: Group, expanded: Expression? }
+// A sum, and all the symmetry that it was found to have.
+type Analysis { value: Expression, symmetry: Group }
 
 type Planner {
   tensors: [Tensor],
@@ -35,7 +35,9 @@ type Planner {
   steps: List<Step> = [],
   // What has been worked out so far, by the arrays that it reads.
   known: Map<List<Int>, List<Known>> = Map(),
-  expansions: Map<Int, Expression> = Map(),
+  history: History = History(),
+  // The arrays that stand for the parentheses of the formula that's being planned.
+  parentheses: List<Int> = [],
   temporaries: Int = 0,
 }
   claim @arrays.size == @symmetries.size
@@ -45,7 +47,7 @@ type Planner {
     if are_left_by(values, @arrays, @steps) {
       evidence.have_symmetries(values, @symmetries)
         and all_known(values, @known)
-        and expansion.all_hold(values, @expansions)
+        and @history.is_true_of(values)
     }
   }
   claim every method { @extends(old self) }
@@ -271,15 +273,10 @@ fn Planner.part_for(edit self, product: Product, free: [Index], target_size: Int
   part
 }
 
-fn Planner.analyze(self, sum: Expression) -> Analysis {
+fn Planner.analyze(edit self, sum: Expression) -> Analysis {
   claim result.value == sum and @bears_out(result)
 
-  as_written = symmetry.infer(sum, @symmetries)
-  expanded = expansion.expand(sum, @expansions, @symmetries)
-    else return Analysis { value: sum, symmetry: as_written, expanded: none }
-  hidden = symmetry.infer(expanded, @symmetries).generators
-  proof meaning.equals_have_the_same_symmetry(expanded.meaning(), sum.meaning(), sum.free, hidden)
-  Analysis { value: sum, symmetry: Group(sum.free.size, as_written.generators + hidden), expanded }
+  Analysis { value: sum, symmetry: @history.symmetry_of(sum, @parentheses, @symmetries) }
 }
 
 fn Planner.fill(edit self, array: Int, sum: Analysis) {
@@ -297,10 +294,7 @@ fn Planner.fill(edit self, array: Int, sum: Analysis) {
 
   @add_step(array, sum.value, parts)
   @remember(array, sum.value)
-  if sum.expanded is some(expanded) {
-    proof meaning.equals_fill_the_same_array(expanded.meaning(), sum.value.meaning(), free, array)
-    @expansions[array] = expanded
-  }
+  @history.add(array, sum.value, @parentheses)
 }
 
 // Works a sum out into a new array, and returns its id.
@@ -320,7 +314,8 @@ fn Planner.evaluate_sum(edit self, sum: Expression) -> Operand {
 
   if @recall(sum) is some(known) { return known }
   name = @temporary_name()
-  array = @store(name, @analyze(sum))
+  analysis = @analyze(sum)
+  array = @store(name, analysis)
   @read_back(array, sum)
 }
 
@@ -344,7 +339,11 @@ fn Planner.in_parentheses(edit self, inner: Expression, held: [Index]) -> Produc
       proof algebra.one_product(inner.products, held)
       only
     }
-    else => alone(@evaluate_sum(inner), held)
+    else => {
+      operand = @evaluate_sum(inner)
+      @parentheses += algebra.arrays_in([operand])
+      alone(operand, held)
+    }
   }
 }
 
@@ -476,6 +475,7 @@ fn Planner.define(edit self, formula: Formula, output: Int?) {
     }
   }
 
+  @parentheses.clear()
   right = @expression_for(formula.value)
   sum = @analyze(right)
   home = if output is some(array) {

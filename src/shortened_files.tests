@@ -58,15 +58,12 @@ fn long_model(seed: Int) -> Text {
 
 // The rearrangements that leave every entry in its slot.
 fn symmetries_of(storage: Layout) -> List<Permutation> {
-  rank = storage.sizes.size
-  swaps = List.filled_by(rank, at => group.identity(rank).map(each => {
-    if each == 0 { at } else if each == at { 0 } else { each }
-  }))
-
-  Group(rank, swaps).members().filter(order => every offset in 0..shape.entry_count(storage.sizes) {
-    entry = group.rearranged(shape.entry_at(offset, storage.sizes), order)
-    storage.slot_at(shape.offset_of(entry, storage.sizes)) == storage.slot_at(offset)
-  })
+  Group(storage.sizes.size, group.swaps(storage.sizes))
+    .members()
+    .filter(order => every offset in 0..shape.entry_count(storage.sizes) {
+      entry = group.rearranged(shape.entry_at(offset, storage.sizes), order)
+      storage.slot_at(shape.offset_of(entry, storage.sizes)) == storage.slot_at(offset)
+    })
 }
 
 // The symmetries that each named intermediate is stored with, by its id.

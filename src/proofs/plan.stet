@@ -128,13 +128,7 @@ spec fn Planner.gets_from_all(self, parts: [Part], quantity: Quantity) -> Bool {
 }
 
 spec fn Planner.bears_out(self, sum: Analysis) -> Bool {
-  sum.symmetry.levels.size == sum.value.free.size
-    and @shows_symmetry(sum.value, sum.symmetry)
-    and if sum.expanded is some(expanded) {
-      expanded.free == sum.value.free and @equates(expanded.meaning(), sum.value.meaning())
-    } else {
-      true
-    }
+  sum.symmetry.levels.size == sum.value.free.size and @shows_symmetry(sum.value, sum.symmetry)
 }
 
 spec fn all_known(values: Values, known: Map<List<Int>, List<Known>>) -> Bool {

@@ -1,0 +1,190 @@
+// Finds the symmetry of a sum that earlier results hide. Multiplying all of those out soon takes
+// too many terms, so it's also tried as if the file were shorter, with some of them as inputs.
+import ./algebra { Expression }
+import ./evidence { have_symmetries }
+import ./expansion
+import ./group { Group }
+import ./meaning { Values, are_equal, holds, is_symmetric }
+import ./model
+import ./symmetry
+
+// A way to shorten the file. The results before position `cut` are kept whole, like inputs, and
+// with `keeps_symmetric` so is any other that has a symmetry. The rest are multiplied out.
+data View { cut: Int, keeps_symmetric: Bool }
+
+// A sum, and the earlier results that it reads. Those in `parentheses` are never kept whole, since
+// the formula spells them out, even if the planner reads them from a result above the cut.
+type Definition { position: Int, value: Expression, results: List<Int>, parentheses: List<Int> }
+
+// An array's definition, with some earlier results multiplied out.
+type Form { array: Int, value: Expression }
+
+// Forms are made when they're first needed, and are referred to by their positions in `forms`. An
+// array has none in a view where it's too large to multiply out, and is then kept whole.
+pub type History {
+  definitions: Map<Int, Definition> = Map(),
+  forms: List<Form> = [],
+  by_view: Map<(Int, View), Int?> = Map(),
+  // Most views give a definition the same forms to put in, so they can share its form too.
+  by_parts: Map<(Int, List<Int>), Int?> = Map(),
+}
+
+pub fn History.new() -> History {
+  claim every values: Values { result.is_true_of(values) }
+
+  History {}
+}
+
+// Each array holds the value of its definition, and of each of its forms.
+pub spec fn History.is_true_of(self, values: Values) -> Bool {
+  (every array, each in @definitions {
+    holds(values, array, each.value.meaning(), each.value.free)
+  })
+    and every form in @forms {
+      holds(values, form.array, form.value.meaning(), form.value.free)
+    }
+}
+
+spec fn History.follows_from(self, before: History, arrays: [Group]) -> Bool {
+  every values: Values {
+    if before.is_true_of(values) and have_symmetries(values, arrays) { @is_true_of(values) }
+  }
+}
+
+fn History.next_definition(self, value: Expression, parentheses: [Int]) -> Definition {
+  claim result.value == value
+
+  results = Set.of(value.arrays_read()).keys().filter(array => @definitions.has(array))
+  Definition { position: @definitions.size, value, results, parentheses }
+}
+
+// `parentheses` has the arrays that stand for the parentheses of the sum's formula.
+pub fn History.add(edit self, array: Int, sum: Expression, parentheses: [Int]) {
+  claim every values: Values {
+    if (old self).is_true_of(values) and holds(values, array, sum.meaning(), sum.free) {
+      @is_true_of(values)
+    }
+  }
+
+  @definitions[array] = @next_definition(sum, parentheses)
+}
+
+// The whole file comes first, and then the views that tend to multiply out the least.
+fn History.views(self) -> List<View> {
+  var views: List<View> = [View { cut: 0, keeps_symmetric: false }]
+  for keeps_symmetric in [true, false] {
+    for cut in reverse 0..=@definitions.size { views.push(View { cut, keeps_symmetric }) }
+  }
+
+  views
+}
+
+// The results that a view multiplies out in this definition.
+fn History.opened(self, definition: Definition, view: View, arrays: [Group]) -> List<Int> {
+  definition.results.filter(array => {
+    is_kept = @definitions[array].position < view.cut
+      or (view.keeps_symmetric and not arrays[array].is_trivial())
+    not is_kept or definition.parentheses.has(array)
+  })
+}
+
+// Puts these forms in place of their arrays. Returns none if that's too large.
+fn History.multiply_out(self, sum: Expression, parts: [Int], arrays: [Group]) -> Expression? {
+  claim if result is some(expanded) { expanded.free == sum.free }
+  claim every values: Values {
+    if result is some(expanded) and @is_true_of(values) and have_symmetries(values, arrays) {
+      are_equal(expanded.meaning(), sum.meaning(), values)
+    }
+  }
+
+  var expansions = Map<Int, Expression>()
+  for part in parts {
+    invariant every values: Values {
+      if @is_true_of(values) { expansion.all_hold(values, expansions) }
+    }
+
+    expansions[@forms[part].array] = @forms[part].value
+  }
+
+  expansion.expand(sum, expansions, arrays)
+}
+
+fn History.form_from(edit self, array: Int, parts: List<Int>, arrays: [Group]) -> Int? {
+  claim @follows_from(old self, arrays)
+
+  if @by_parts.get((array, parts)) is some(made) { return made }
+  var form: Int? = none
+  sum = @definitions[array].value
+  if @multiply_out(sum, parts, arrays) is some(value) {
+    proof meaning.equals_fill_the_same_array(value.meaning(), sum.meaning(), sum.free, array)
+    form = @forms.size
+    @forms.push(Form { array, value })
+  }
+
+  @by_parts[(array, parts)] = form
+  form
+}
+
+// The forms that a view puts into this definition. A chain of results can be too long to recurse
+// on.
+fn History.parts_for(edit self, definition: Definition, view: View, arrays: [Group]) -> List<Int> {
+  claim @follows_from(old self, arrays)
+
+  wanted = @opened(definition, view, arrays)
+  var pending = copy wanted
+  while pending.pop() is some(array) {
+    invariant @follows_from(old self, arrays)
+
+    if @by_view.has((array, view)) { continue }
+    needed = @opened(@definitions[array], view, arrays)
+    if needed.first_where(each => not @by_view.has((each, view))) is some(missing) {
+      pending += [array, missing]
+    } else {
+      parts = needed.filter_map(each => @by_view[(each, view)])
+      @by_view[(array, view)] = @form_from(array, parts, arrays)
+    }
+  }
+
+  wanted.filter_map(each => @by_view[(each, view)])
+}
+
+// All the symmetry that the sum has as it's written, or in any view.
+pub fn History.symmetry_of(
+  edit self,
+  sum: Expression,
+  parentheses: [Int],
+  arrays: [Group],
+) -> Group {
+  claim result.levels.size == sum.free.size
+  claim every values: Values {
+    if (old self).is_true_of(values) and have_symmetries(values, arrays) {
+      @is_true_of(values) and is_symmetric(sum.meaning(), sum.free, result.generators, values)
+    }
+  }
+
+  var found = symmetry.infer(sum, arrays)
+  possible = group.swaps(model.sizes_of(sum.free))
+  definition = @next_definition(sum, parentheses)
+  var tried = Set<List<Int>>()
+  for view in @views() {
+    invariant found.levels.size == sum.free.size
+    invariant every values: Values {
+      if (old self).is_true_of(values) and have_symmetries(values, arrays) {
+        @is_true_of(values) and is_symmetric(sum.meaning(), sum.free, found.generators, values)
+      }
+    }
+
+    if possible.all(order => found.has(order)) { break }
+    parts = @parts_for(definition, view, arrays)
+    if not tried.add(parts) { continue }
+    expanded = @multiply_out(sum, parts, arrays) else continue
+    hidden = symmetry.infer(expanded, arrays).generators
+    proof meaning.equals_have_the_same_symmetry(expanded.meaning(), sum.meaning(), sum.free, hidden)
+    found = Group(sum.free.size, found.generators + hidden)
+
+    // In terms of the inputs alone, a sum shows all that any view could.
+    if not expanded.arrays_read().any(array => @definitions.has(array)) { break }
+  }
+
+  found
+}
