@@ -142,6 +142,7 @@ were counted. This runs the loops inside the compiler, and not the printed C.
   costs.
 - That a true symmetry is found. Thirty random long models are cut at every formula, and also given
   their symmetric results as inputs, and none may show more symmetry than it does whole.
-- That compiling is quick, for those powers and for chains of up to 40 symmetric tensors.
+- That compiling is quick, for those powers, for chains of up to 40 symmetric tensors, and for stress
+  updates of 200 substeps.
 - That `--name` refuses just the library's functions, against C99's headers where gcc is installed.
 - That `-o` doesn't overwrite the formula file.

@@ -5,7 +5,8 @@ import ./evidence { have_symmetries }
 import ./expansion
 import ./group { Group }
 import ./meaning { Values, are_equal, holds, is_symmetric }
-import ./model
+import ./model { Formula }
+import ./probe { Probe }
 import ./symmetry
 
 // A way to shorten the file. The results before position `cut` are kept whole, like inputs, and
@@ -22,6 +23,7 @@ type Form { array: Int, value: Expression }
 // Forms are made when they're first needed, and are referred to by their positions in `forms`. An
 // array has none in a view where it's too large to multiply out, and is then kept whole.
 pub type History {
+  probe: Probe,
   definitions: Map<Int, Definition> = Map(),
   forms: List<Form> = [],
   by_view: Map<(Int, View), Int?> = Map(),
@@ -29,10 +31,10 @@ pub type History {
   by_parts: Map<(Int, List<Int>), Int?> = Map(),
 }
 
-pub fn History.new() -> History {
+pub fn History.new(formulas: [Formula]) -> History {
   claim every values: Values { result.is_true_of(values) }
 
-  History {}
+  History { probe: Probe(formulas) }
 }
 
 // Each array holds the value of its definition, and of each of its forms.
@@ -59,7 +61,7 @@ fn History.next_definition(self, value: Expression, parentheses: [Int]) -> Defin
 }
 
 // `parentheses` has the arrays that stand for the parentheses of the sum's formula.
-pub fn History.add(edit self, array: Int, sum: Expression, parentheses: [Int]) {
+pub fn History.add(edit self, array: Int, sum: Expression, parentheses: [Int], arrays: [Group]) {
   claim every values: Values {
     if (old self).is_true_of(values) and holds(values, array, sum.meaning(), sum.free) {
       @is_true_of(values)
@@ -67,6 +69,7 @@ pub fn History.add(edit self, array: Int, sum: Expression, parentheses: [Int]) {
   }
 
   @definitions[array] = @next_definition(sum, parentheses)
+  @probe.add(array, sum, arrays)
 }
 
 // The whole file comes first, and then the views that tend to multiply out the least.
@@ -163,7 +166,11 @@ pub fn History.symmetry_of(
   }
 
   var found = symmetry.infer(sum, arrays)
-  possible = group.swaps(model.sizes_of(sum.free))
+
+  // Most results have no more, and it would take every view to find that out.
+  possible = @probe.possible_symmetries(sum, arrays).filter(order => not found.has(order))
+  if possible.is_empty() { return found }
+
   definition = @next_definition(sum, parentheses)
   var tried = Set<List<Int>>()
   for view in @views() {
@@ -174,13 +181,13 @@ pub fn History.symmetry_of(
       }
     }
 
-    if possible.all(order => found.has(order)) { break }
     parts = @parts_for(definition, view, arrays)
     if not tried.add(parts) { continue }
     expanded = @multiply_out(sum, parts, arrays) else continue
     hidden = symmetry.infer(expanded, arrays).generators
     proof meaning.equals_have_the_same_symmetry(expanded.meaning(), sum.meaning(), sum.free, hidden)
     found = Group(sum.free.size, found.generators + hidden)
+    if possible.all(order => found.has(order)) { break }
 
     // In terms of the inputs alone, a sum shows all that any view could.
     if not expanded.arrays_read().any(array => @definitions.has(array)) { break }

@@ -101,3 +101,17 @@ test "an element update may work out its rotation and its stress" {
 test "an element update that doesn't transpose its rotation is refused" {
   expect report(element.replace("R[j,k]", "R[k,j]")) fails Problem { message: unshown("s2"), .. }
 }
+
+test "a symmetry that depends on a delta's trace is found at every size" {
+  size = each(1, 2, 3, 4, 400)
+  source = """
+    input A[2,2], u[{size}]
+    output x[2,2] symmetric
+    P[i,j] = delta[i,j] + u[i] * u[j]
+    x[i,j] = P[k,k] * A[i,j] - u[k] * u[k] * A[i,j] + {size} * A[j,i]
+    """
+  request = Request { form: :report, function_name: "f", trials: 0, seed: 1 }
+  _ = compiler.compile(source, request)
+  off_by_one = source.replace("+ {size} *", "+ {size + 1} *")
+  expect compiler.compile(off_by_one, request) fails Problem { message: unshown("x"), .. }
+}

@@ -28,6 +28,7 @@ type Analysis { value: Expression, symmetry: Group }
 
 type Planner {
   tensors: [Tensor],
+  history: History,
   // The array that each input and each result so far is read from, by the tensor's id.
   homes: Map<Int, Int> = Map(),
   arrays: List<Array> = [],
@@ -35,7 +36,6 @@ type Planner {
   steps: List<Step> = [],
   // What has been worked out so far, by the arrays that it reads.
   known: Map<List<Int>, List<Known>> = Map(),
-  history: History = History(),
   // The arrays that stand for the parentheses of the formula that's being planned.
   parentheses: List<Int> = [],
   temporaries: Int = 0,
@@ -294,7 +294,7 @@ fn Planner.fill(edit self, array: Int, sum: Analysis) {
 
   @add_step(array, sum.value, parts)
   @remember(array, sum.value)
-  @history.add(array, sum.value, @parentheses)
+  @history.add(array, sum.value, @parentheses, @symmetries)
 }
 
 // Works a sum out into a new array, and returns its id.
@@ -568,7 +568,7 @@ fn plan_every_formula(source: Model) -> Program fails Problem {
   // The loops give the formulas' integers, for all inputs that have their declared symmetries.
   claim if succeeds { exactness.is_exact(result, source) }
 
-  var planner = Planner { tensors: source.tensors }
+  var planner = Planner { tensors: source.tensors, history: History(source.formulas) }
   var array_of = Map<Int, Int>()
   var homes = Map<Int, Int>()
   parameters = planner.add_parameters(source.tensors)
