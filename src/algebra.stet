@@ -7,7 +7,9 @@ import ./meaning {
 import ./model { Index }
 
 pub type Source = array(Int) | delta(size: Int) | number(Int)
-pub data Operand { source: Source, indices: List<Index> = [] }
+
+// `is_spelled_out` says that the formula has a sum in parentheses here, which the array holds.
+pub data Operand { source: Source, indices: List<Index> = [], is_spelled_out: Bool = false }
 
 // A coefficient can always be negated, and written as a C long long.
 pub type Coefficient = Int where it != Int.min_value()

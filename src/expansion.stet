@@ -12,6 +12,14 @@ import ./symmetry
 const max_products = 200
 const max_operands = 24
 
+// A formula can use an array by its name, or by spelling out its sum in parentheses.
+pub data Use { array: Int, is_spelled_out: Bool }
+
+pub fn use_of(operand: Operand) -> Use? {
+  :array(array) = operand.source else return none
+  Use { array, is_spelled_out: operand.is_spelled_out }
+}
+
 // The products of `definition`, read at these indices. `tag` keeps their summed indices apart from
 // any others.
 fn instance(definition: Expression, indices: [Index], tag: Int) -> List<Product> {
@@ -32,8 +40,8 @@ fn instance(definition: Expression, indices: [Index], tag: Int) -> List<Product>
 }
 
 // Each of these arrays holds its expression's values.
-pub spec fn all_hold(values: Values, expansions: Map<Int, Expression>) -> Bool {
-  every id, sum in expansions { meaning.holds(values, id, sum.meaning(), sum.free) }
+pub spec fn all_hold(values: Values, expansions: Map<Use, Expression>) -> Bool {
+  every use, sum in expansions { meaning.holds(values, use.array, sum.meaning(), sum.free) }
 }
 
 // Returns `instance`, once it's checked to be the definition with its indices renamed.
@@ -78,14 +86,14 @@ fn expand_operand(
   operand: Operand,
   tag: Int,
   held: [Index],
-  expansions: Map<Int, Expression>,
+  expansions: Map<Use, Expression>,
 ) -> List<Product> {
   proved require every index in operand.indices { held.has(index) }
   claim every values: Values {
     if all_hold(values, expansions) { are_equal(operand.meaning(), added(result, held), values) }
   }
 
-  if operand.source is :array(id) and expansions.get(id) is some(definition) {
+  if use_of(operand) is some(use) and expansions.get(use) is some(definition) {
     products = checked_instance(definition, operand.indices, tag)
     algebra.confirm_sums(products, operand.indices, [], held)
     spec sum = added(products, operand.indices)
@@ -93,7 +101,7 @@ fn expand_operand(
       if all_hold(values, expansions) { are_equal(operand.meaning(), sum, values) }
     } by {
       meaning.an_array_stands_in(
-        id,
+        use.array,
         definition.meaning(),
         definition.free,
         sum,
@@ -157,7 +165,7 @@ fn multiply_out(starts: [Product], choices: [Product], held: [Index]) -> List<Pr
 fn expand_product(
   product: Product,
   free: [Index],
-  expansions: Map<Int, Expression>,
+  expansions: Map<Use, Expression>,
 ) -> List<Product>? {
   claim every values: Values {
     if succeeds and result is some(terms) and all_hold(values, expansions) {
@@ -188,9 +196,8 @@ fn expand_product(
   products
 }
 
-// `expansions` has what this returned for earlier arrays, by their ids. Returns none if it gives
-// up.
-pub fn expand(value: Expression, expansions: Map<Int, Expression>, arrays: [Group]) -> Expression? {
+// `expansions` has what this returned for the arrays to multiply out. Returns none if it gives up.
+pub fn expand(value: Expression, expansions: Map<Use, Expression>, arrays: [Group]) -> Expression? {
   claim if result is some(expanded) { expanded.free == value.free }
   claim every values: Values {
     if result is some(expanded)

@@ -2,7 +2,7 @@
 // too many terms, so it's also tried as if the file were shorter, with some of them as inputs.
 import ./algebra { Expression }
 import ./evidence { have_symmetries }
-import ./expansion
+import ./expansion { Use }
 import ./group { Group }
 import ./meaning { Values, are_equal, holds, is_symmetric }
 import ./model { Formula }
@@ -13,12 +13,14 @@ import ./symmetry
 // with `keeps_symmetric` so is any other that has a symmetry. The rest are multiplied out.
 data View { cut: Int, keeps_symmetric: Bool }
 
-// A sum, and the earlier results that it reads. Those in `parentheses` are never kept whole, since
-// the formula spells them out, even if the planner reads them from a result above the cut.
-type Definition { position: Int, value: Expression, results: List<Int>, parentheses: List<Int> }
+// A sum, and its uses of earlier results.
+type Definition { position: Int, value: Expression, results: List<Use> }
 
 // An array's definition, with some earlier results multiplied out.
 type Form { array: Int, value: Expression }
+
+// A form to put in place of one kind of use of its array.
+data Part { form: Int, is_spelled_out: Bool }
 
 // Forms are made when they're first needed, and are referred to by their positions in `forms`. An
 // array has none in a view where it's too large to multiply out, and is then kept whole.
@@ -28,7 +30,7 @@ pub type History {
   forms: List<Form> = [],
   by_view: Map<(Int, View), Int?> = Map(),
   // Most views give a definition the same forms to put in, so they can share its form too.
-  by_parts: Map<(Int, List<Int>), Int?> = Map(),
+  by_parts: Map<(Int, List<Part>), Int?> = Map(),
 }
 
 pub fn History.new(formulas: [Formula]) -> History {
@@ -53,22 +55,22 @@ spec fn History.follows_from(self, before: History, arrays: [Group]) -> Bool {
   }
 }
 
-fn History.next_definition(self, value: Expression, parentheses: [Int]) -> Definition {
+fn History.next_definition(self, value: Expression) -> Definition {
   claim result.value == value
 
-  results = Set.of(value.arrays_read()).keys().filter(array => @definitions.has(array))
-  Definition { position: @definitions.size, value, results, parentheses }
+  operands = value.products.flat_map(product => product.operands)
+  results = Set.of(operands.filter_map(expansion.use_of)).filter(use => @definitions.has(use.array))
+  Definition { position: @definitions.size, value, results: results.keys() }
 }
 
-// `parentheses` has the arrays that stand for the parentheses of the sum's formula.
-pub fn History.add(edit self, array: Int, sum: Expression, parentheses: [Int], arrays: [Group]) {
+pub fn History.add(edit self, array: Int, sum: Expression, arrays: [Group]) {
   claim every values: Values {
     if (old self).is_true_of(values) and holds(values, array, sum.meaning(), sum.free) {
       @is_true_of(values)
     }
   }
 
-  @definitions[array] = @next_definition(sum, parentheses)
+  @definitions[array] = @next_definition(sum)
   @probe.add(array, sum, arrays)
 }
 
@@ -82,17 +84,18 @@ fn History.views(self) -> List<View> {
   views
 }
 
-// The results that a view multiplies out in this definition.
-fn History.opened(self, definition: Definition, view: View, arrays: [Group]) -> List<Int> {
-  definition.results.filter(array => {
-    is_kept = @definitions[array].position < view.cut
-      or (view.keeps_symmetric and not arrays[array].is_trivial())
-    not is_kept or definition.parentheses.has(array)
+// The results that a view multiplies out in this definition. Parentheses are never an input, even
+// if the planner reads them from a result above the cut.
+fn History.opened(self, definition: Definition, view: View, arrays: [Group]) -> List<Use> {
+  definition.results.filter(use => {
+    is_input = @definitions[use.array].position < view.cut
+      or (view.keeps_symmetric and not arrays[use.array].is_trivial())
+    use.is_spelled_out or not is_input
   })
 }
 
 // Puts these forms in place of their arrays. Returns none if that's too large.
-fn History.multiply_out(self, sum: Expression, parts: [Int], arrays: [Group]) -> Expression? {
+fn History.multiply_out(self, sum: Expression, parts: [Part], arrays: [Group]) -> Expression? {
   claim if result is some(expanded) { expanded.free == sum.free }
   claim every values: Values {
     if result is some(expanded) and @is_true_of(values) and have_symmetries(values, arrays) {
@@ -100,19 +103,20 @@ fn History.multiply_out(self, sum: Expression, parts: [Int], arrays: [Group]) ->
     }
   }
 
-  var expansions = Map<Int, Expression>()
+  var expansions = Map<Use, Expression>()
   for part in parts {
     invariant every values: Values {
       if @is_true_of(values) { expansion.all_hold(values, expansions) }
     }
 
-    expansions[@forms[part].array] = @forms[part].value
+    form = @forms[part.form]
+    expansions[Use { array: form.array, is_spelled_out: part.is_spelled_out }] = form.value
   }
 
   expansion.expand(sum, expansions, arrays)
 }
 
-fn History.form_from(edit self, array: Int, parts: List<Int>, arrays: [Group]) -> Int? {
+fn History.form_from(edit self, array: Int, parts: List<Part>, arrays: [Group]) -> Int? {
   claim @follows_from(old self, arrays)
 
   if @by_parts.get((array, parts)) is some(made) { return made }
@@ -128,36 +132,36 @@ fn History.form_from(edit self, array: Int, parts: List<Int>, arrays: [Group]) -
   form
 }
 
+fn History.parts_made(self, uses: [Use], view: View) -> List<Part> {
+  uses.filter_map(use => {
+    @by_view[(use.array, view)].map(form => Part { form, is_spelled_out: use.is_spelled_out })
+  })
+}
+
 // The forms that a view puts into this definition. A chain of results can be too long to recurse
 // on.
-fn History.parts_for(edit self, definition: Definition, view: View, arrays: [Group]) -> List<Int> {
+fn History.parts_for(edit self, definition: Definition, view: View, arrays: [Group]) -> List<Part> {
   claim @follows_from(old self, arrays)
 
   wanted = @opened(definition, view, arrays)
-  var pending = copy wanted
+  var pending = wanted.map(use => use.array)
   while pending.pop() is some(array) {
     invariant @follows_from(old self, arrays)
 
     if @by_view.has((array, view)) { continue }
     needed = @opened(@definitions[array], view, arrays)
-    if needed.first_where(each => not @by_view.has((each, view))) is some(missing) {
-      pending += [array, missing]
+    if needed.first_where(use => not @by_view.has((use.array, view))) is some(missing) {
+      pending += [array, missing.array]
     } else {
-      parts = needed.filter_map(each => @by_view[(each, view)])
-      @by_view[(array, view)] = @form_from(array, parts, arrays)
+      @by_view[(array, view)] = @form_from(array, @parts_made(needed, view), arrays)
     }
   }
 
-  wanted.filter_map(each => @by_view[(each, view)])
+  @parts_made(wanted, view)
 }
 
 // All the symmetry that the sum has as it's written, or in any view.
-pub fn History.symmetry_of(
-  edit self,
-  sum: Expression,
-  parentheses: [Int],
-  arrays: [Group],
-) -> Group {
+pub fn History.symmetry_of(edit self, sum: Expression, arrays: [Group]) -> Group {
   claim result.levels.size == sum.free.size
   claim every values: Values {
     if (old self).is_true_of(values) and have_symmetries(values, arrays) {
@@ -171,8 +175,8 @@ pub fn History.symmetry_of(
   possible = @probe.possible_symmetries(sum, arrays).filter(order => not found.has(order))
   if possible.is_empty() { return found }
 
-  definition = @next_definition(sum, parentheses)
-  var tried = Set<List<Int>>()
+  definition = @next_definition(sum)
+  var tried = Set<List<Part>>()
   for view in @views() {
     invariant found.levels.size == sum.free.size
     invariant every values: Values {

@@ -115,3 +115,15 @@ test "a symmetry that depends on a delta's trace is found at every size" {
   off_by_one = source.replace("+ {size} *", "+ {size + 1} *")
   expect compiler.compile(off_by_one, request) fails Problem { message: unshown("x"), .. }
 }
+
+fn spin(i: Str, j: Str) -> Text { "A[{i},{j}] - A[{j},{i}] + B[{i},{j}] - B[{j},{i}]" }
+
+// The planner reads the parentheses from W. Multiplying out W's name too would take 256 terms.
+test "a formula may both name a result and spell it out in parentheses" {
+  _ = report("""
+    input A[3,3], B[3,3]
+    output x[3,3] symmetric
+    W[i,j] = {spin("i", "j")}
+    x[i,j] = W[i,k] * ({spin("k", "l")}) * ({spin("l", "m")}) * W[j,m]
+    """)
+}

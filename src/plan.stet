@@ -36,8 +36,6 @@ type Planner {
   steps: List<Step> = [],
   // What has been worked out so far, by the arrays that it reads.
   known: Map<List<Int>, List<Known>> = Map(),
-  // The arrays that stand for the parentheses of the formula that's being planned.
-  parentheses: List<Int> = [],
   temporaries: Int = 0,
 }
   claim @arrays.size == @symmetries.size
@@ -276,7 +274,7 @@ fn Planner.part_for(edit self, product: Product, free: [Index], target_size: Int
 fn Planner.analyze(edit self, sum: Expression) -> Analysis {
   claim result.value == sum and @bears_out(result)
 
-  Analysis { value: sum, symmetry: @history.symmetry_of(sum, @parentheses, @symmetries) }
+  Analysis { value: sum, symmetry: @history.symmetry_of(sum, @symmetries) }
 }
 
 fn Planner.fill(edit self, array: Int, sum: Analysis) {
@@ -294,7 +292,7 @@ fn Planner.fill(edit self, array: Int, sum: Analysis) {
 
   @add_step(array, sum.value, parts)
   @remember(array, sum.value)
-  @history.add(array, sum.value, @parentheses, @symmetries)
+  @history.add(array, sum.value, @symmetries)
 }
 
 // Works a sum out into a new array, and returns its id.
@@ -339,11 +337,7 @@ fn Planner.in_parentheses(edit self, inner: Expression, held: [Index]) -> Produc
       proof algebra.one_product(inner.products, held)
       only
     }
-    else => {
-      operand = @evaluate_sum(inner)
-      @parentheses += algebra.arrays_in([operand])
-      alone(operand, held)
-    }
+    else => alone(Operand { ..@evaluate_sum(inner), is_spelled_out: true }, held)
   }
 }
 
@@ -475,7 +469,6 @@ fn Planner.define(edit self, formula: Formula, output: Int?) {
     }
   }
 
-  @parentheses.clear()
   right = @expression_for(formula.value)
   sum = @analyze(right)
   home = if output is some(array) {
