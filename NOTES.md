@@ -27,7 +27,9 @@ None.
 - That's tried on the whole file, and on the file cut just above each formula, with the results above
   the cut as inputs. Each is tried again with every symmetric result as an input. A result, whether
   an output or an intermediate, gets all the symmetry that any of these shows.
-- Parentheses are multiplied out in every try, even if they repeat a named result above the cut.
+- It's also tried with just the results that the symmetry depends on multiplied out, if there are at
+  most 24. Small random values pick those, so it's no help where they'd be too much work, as with a
+  delta of size 50.
 - An output is stored as it's declared, even if it has more symmetry than that.
 - Each name is defined once, before it's used. A value that no output needs isn't worked out.
 - A delta takes its size from the tensors that share its indices, and is rejected if none does.

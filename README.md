@@ -67,10 +67,10 @@ output is refused with "can't be shown", and an intermediate is stored in full.
   that an input W is antisymmetric, that two tensors commute or that `half` is 1/2. Or it holds only
   at one size, as the product of two 2 by 2 spins is symmetric. Work a spin out in the file, as
   `L[i,j] - L[j,i]`, and write a whole number in place of a scalar whose value matters.
-- **Showing it takes more than 200 terms, or 24 factors in a term,** wherever the file is cut. That
-  happens when one formula needs both to look inside a result and to leave a later, large one alone,
-  as `R (W s - s W) R^T` does if a long R is worked out below the spin W. Give the symmetric part a
-  line of its own, as in `rate = W s - s W`, or move R above W. Name a long sum in parentheses too.
+- **Showing it takes more than 200 terms, or 24 factors in a term,** once the results that it depends
+  on are multiplied out. Eight spins in one product come to 256 terms. Give each symmetric part a line
+  of its own, as in `W2 = W W`, and name a long sum before you use it twice, as in `X = ...` and then
+  `W = X - X^T`.
 
 If you're sure of a symmetry, you can always call the result X and end with
 `s[i,j] = half * (X[i,j] + X[j,i])`. That's always accepted, so it would also hide a real slip.

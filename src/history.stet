@@ -5,13 +5,18 @@ import ./evidence { have_symmetries }
 import ./expansion { Use }
 import ./group { Group }
 import ./meaning { Values, are_equal, holds, is_symmetric }
-import ./model { Formula }
+import ./model { Formula, Permutation }
 import ./probe { Probe }
 import ./symmetry
 
-// A way to shorten the file. The results before position `cut` are kept whole, like inputs, and
-// with `keeps_symmetric` so is any other that has a symmetry. The rest are multiplied out.
-data View { cut: Int, keeps_symmetric: Bool }
+// Which results to multiply out. The rest are kept whole, like inputs.
+type View =
+  // Those from position `cut` on, but with `keeps_symmetric` none that has a symmetry.
+  | shortened(cut: Int, keeps_symmetric: Bool)
+  | only(arrays: List<Int>)
+
+// Picking the results that a symmetry needs takes time that's quadratic in their number.
+const max_needed = 24
 
 // A sum, and its uses of earlier results.
 type Definition { position: Int, value: Expression, results: List<Use> }
@@ -74,24 +79,49 @@ pub fn History.add(edit self, array: Int, sum: Expression, arrays: [Group]) {
   @probe.add(array, sum, arrays)
 }
 
-// The whole file comes first, and then the views that tend to multiply out the least.
-fn History.views(self) -> List<View> {
-  var views: List<View> = [View { cut: 0, keeps_symmetric: false }]
-  for keeps_symmetric in [true, false] {
-    for cut in reverse 0..=@definitions.size { views.push(View { cut, keeps_symmetric }) }
+// The results that these symmetries depend on. From the latest to the earliest, each is left out if
+// the probe still allows the symmetries with random values in its place.
+fn History.needed_for(
+  self,
+  definition: Definition,
+  orders: [Permutation],
+  arrays: [Group],
+) -> List<Int> {
+  var needed = List<Int>(), undecided = definition.results.map(use => use.array)
+  while needed.size < max_needed {
+    latest = copy undecided.max_by(id => @definitions[id].position) else break
+    undecided.retain(id => id != latest)
+    var trial = @probe.with_only(undecided)
+    for id in reverse needed { trial.add(id, @definitions[id].value, arrays) }
+    if trial.allowed(orders, definition.value, arrays) is some(left) and left.size < orders.size {
+      needed.push(latest)
+      undecided += @definitions[latest].results.map(use => use.array)
+    }
   }
 
-  views
+  needed
 }
 
-// The results that a view multiplies out in this definition. Parentheses are never an input, even
-// if the planner reads them from a result above the cut.
-fn History.opened(self, definition: Definition, view: View, arrays: [Group]) -> List<Use> {
-  definition.results.filter(use => {
-    is_input = @definitions[use.array].position < view.cut
-      or (view.keeps_symmetric and not arrays[use.array].is_trivial())
-    use.is_spelled_out or not is_input
-  })
+// The probe's pick is usually enough. It also makes up for a weakness of the other views: more is
+// known here than in a shortened file, so a result can just fit where that file would keep it
+// whole, and then make a later formula too large. After it come the whole file, and then each cut
+// from the nearest, first with the symmetric results kept whole and then without.
+fn view_for(attempt: Int, needed: [Int], cuts: Int) -> View {
+  match attempt {
+    0 => :only(needed)
+    1 => :shortened(0, false)
+    else => :shortened(cuts - 1 - (attempt - 2) % cuts, attempt - 2 < cuts)
+  }
+}
+
+fn History.opens(self, view: View, use: Use, arrays: [Group]) -> Bool {
+  match view {
+    :only(picked) => picked.has(use.array)
+    // Parentheses are never an input, even if the planner reads them from a result above the cut.
+    :shortened(_, _) if use.is_spelled_out => true
+    :shortened(cut, keeps_symmetric) => @definitions[use.array].position >= cut
+      and (not keeps_symmetric or arrays[use.array].is_trivial())
+  }
 }
 
 // Puts these forms in place of their arrays. Returns none if that's too large.
@@ -143,17 +173,17 @@ fn History.parts_made(self, uses: [Use], view: View) -> List<Part> {
 fn History.parts_for(edit self, definition: Definition, view: View, arrays: [Group]) -> List<Part> {
   claim @follows_from(old self, arrays)
 
-  wanted = @opened(definition, view, arrays)
+  wanted = definition.results.filter(use => @opens(view, use, arrays))
   var pending = wanted.map(use => use.array)
   while pending.pop() is some(array) {
     invariant @follows_from(old self, arrays)
 
     if @by_view.has((array, view)) { continue }
-    needed = @opened(@definitions[array], view, arrays)
-    if needed.first_where(use => not @by_view.has((use.array, view))) is some(missing) {
+    uses = @definitions[array].results.filter(use => @opens(view, use, arrays))
+    if uses.first_where(use => not @by_view.has((use.array, view))) is some(missing) {
       pending += [array, missing.array]
     } else {
-      @by_view[(array, view)] = @form_from(array, @parts_made(needed, view), arrays)
+      @by_view[(array, view)] = @form_from(array, @parts_made(uses, view), arrays)
     }
   }
 
@@ -172,12 +202,14 @@ pub fn History.symmetry_of(edit self, sum: Expression, arrays: [Group]) -> Group
   var found = symmetry.infer(sum, arrays)
 
   // Most results have no more, and it would take every view to find that out.
-  possible = @probe.possible_symmetries(sum, arrays).filter(order => not found.has(order))
+  possible = @probe.possible_symmetries(sum, found, arrays)
   if possible.is_empty() { return found }
 
   definition = @next_definition(sum)
+  needed = @needed_for(definition, possible, arrays)
+  cuts = @definitions.size + 1
   var tried = Set<List<Part>>()
-  for view in @views() {
+  for attempt in 0..2 + 2 * cuts {
     invariant found.levels.size == sum.free.size
     invariant every values: Values {
       if (old self).is_true_of(values) and have_symmetries(values, arrays) {
@@ -185,7 +217,7 @@ pub fn History.symmetry_of(edit self, sum: Expression, arrays: [Group]) -> Group
       }
     }
 
-    parts = @parts_for(definition, view, arrays)
+    parts = @parts_for(definition, view_for(attempt, needed, cuts), arrays)
     if not tried.add(parts) { continue }
     expanded = @multiply_out(sum, parts, arrays) else continue
     hidden = symmetry.infer(expanded, arrays).generators

@@ -127,3 +127,53 @@ test "a formula may both name a result and spell it out in parentheses" {
     x[i,j] = W[i,k] * ({spin("k", "l")}) * ({spin("l", "m")}) * W[j,m]
     """)
 }
+
+// Knowing that t is symmetric makes R just small enough to multiply out, and then x is too large.
+test "a symmetry isn't lost because more is known about an earlier result" {
+  _ = report("""
+    input a, G[3,3], K[3,3], E[3,3] symmetric
+    output x[3,3] symmetric
+    W[i,j] = a * G[i,j] - a * G[j,i]
+    e[i,j] = E[i,j] + K[i,j] + K[j,i]
+    s[i,j] = K[i,k] * W[k,l] * W[l,m] * K[j,m]
+    P[i,j] = K[i,k] * e[k,j] + e[j,i] + a * K[i,j]
+    Q[i,j] = P[i,k] * s[k,j] + P[i,k] * s[j,k] + s[i,j] + s[j,i] * a + s[i,j] * a + G[i,j]
+    T[i,j] = Q[i,k] * s[k,j]
+    u[i,j] = T[i,k] * Q[j,k]
+    t[i,j] = u[i,j] + G[i,j] + G[j,i]
+    R[i,j] = Q[i,k] * t[k,j] + Q[i,k] * t[j,k] + t[i,j] + t[j,i] * a + t[i,j] * a + Q[i,j]
+    x[i,j] = R[i,k] * W[k,l] * W[l,m] * R[j,m]
+    """)
+}
+
+test "a large result may come between a spin and the formula that looks into it" {
+  source = element.replace("R[i,k] * s1[k,j]", "R[i,k] * (W[k,l] * s1[l,j] - s1[k,l] * W[l,j])")
+  _ = report(source.replace("dt * W[i,j] +", "dt * W[i,j] + L[i,k] * W[k,l] * W[l,m] * D[m,j] +"))
+}
+
+// With a delta of this size the probe gives up, so only shortening the file can find these.
+test "each way of shortening a file works without the probe's help" {
+  lines = each(
+    // This needs the symmetric results kept whole.
+    "s[i,j] = R[i,k] * R[j,k]\nx[i,j] = V[i,k] * s[k,j] - s[i,k] * V[k,j]",
+    // This needs a cut, and the symmetric result below it multiplied out.
+    "s[i,j] = R[i,k] * R[j,k]\nU[i,j] = s[i,k] * R[k,j]\nx[i,j] = U[i,k] * R[j,k]",
+    // This needs both.
+    "P[i,j] = R[i,k] * R[k,j]\nW[i,j] = P[i,j] - P[j,i]\n"
+      + "U[i,j] = {spin("i", "j")}\n"
+      + "  + A[i,k] * B[k,j] + B[i,k] * A[k,j] + A[i,k] * A[k,j] + B[i,k] * B[k,j]\n"
+      + "s[i,j] = U[i,k] * U[j,k]\n"
+      + "x[i,j] = W[i,k] * s[k,j] - s[i,k] * W[k,j]",
+    // The planner reads these parentheses from a result above the cut.
+    "x[i,j] = V[i,k] * ({spin("k", "l")}) * ({spin("l", "m")}) * V[j,m]",
+  )
+
+  source = """
+    input A[50,50], B[50,50]
+    output x[50,50] symmetric
+    V[i,j] = {spin("i", "j")}
+    R[i,j] = delta[i,j] + V[i,j] + V[i,k] * A[k,j] + B[i,k] * V[k,j] + B[i,j]
+    {lines}
+    """
+  _ = compiler.compile(source, Request { form: :report, function_name: "f", trials: 0, seed: 1 })
+}

@@ -1,5 +1,5 @@
 // Works out each result for one small set of random inputs, to see which symmetries it can't have.
-// That only saves searching for those. Nothing is taken to be symmetric because of these numbers.
+// That only guides the search. Nothing is taken to be symmetric because of these numbers.
 import random
 import ./algebra { Expression, Operand, Product }
 import ./group { Group }
@@ -127,14 +127,37 @@ pub fn Probe.add(edit self, array: Int, sum: Expression, arrays: [Group]) {
   @results[array] = @values_of(sum, arrays)
 }
 
-// Any symmetry that index algebra could show for the sum follows from these rearrangements.
-pub fn Probe.possible_symmetries(self, sum: Expression, arrays: [Group]) -> List<Permutation> {
-  rank = sum.free.size
-  swaps = group.swaps(sizes_of(sum.free))
-  if swaps.is_empty() or rank > max_rank { return swaps }
-  (some(sizes), some(values)) = (@sizes(sum.free), @values_of(sum, arrays)) else return swaps
+// Returns a probe that takes every result but these for an input.
+pub fn Probe.with_only(self, results: [Int]) -> Probe {
+  Probe { delta_sizes: @delta_sizes, results: Map.of(results, id => (id, @results[id])) }
+}
+
+// The rearrangements that leave the sum's values as they are, or none if that's too much work.
+pub fn Probe.allowed(
+  self,
+  orders: [Permutation],
+  sum: Expression,
+  arrays: [Group],
+) -> List<Permutation>? {
+  sizes = try @sizes(sum.free)
+  values = try @values_of(sum, arrays)
   entries = List.filled_by(values.size, offset => shape.entry_at(offset, sizes))
-  Group(rank, swaps).members().filter(order => every offset, entry in entries {
+  orders.filter(order => every offset, entry in entries {
     values[offset_at(entry, sizes, order)] == values[offset]
   })
+}
+
+// Any symmetry that index algebra could show for the sum follows from `known` and these.
+pub fn Probe.possible_symmetries(
+  self,
+  sum: Expression,
+  known: Group,
+  arrays: [Group],
+) -> List<Permutation> {
+  rank = sum.free.size
+  swaps = group.swaps(sizes_of(sum.free))
+  if swaps.all(order => known.has(order)) { return [] }
+  if rank > max_rank { return swaps }
+  unknown = Group(rank, swaps).members().filter(order => not known.has(order))
+  @allowed(unknown, sum, arrays) else swaps
 }

@@ -7,7 +7,8 @@ fn sum_of(free: Str, sum: Str) -> Expression {
 
 // How many rearrangements aren't ruled out, counting the one that moves nothing.
 fn Probe.left_for(self, free: Str, sum: Str) -> Int? {
-  Group(free.size, @possible_symmetries(sum_of(free, sum), arrays)).size()
+  possible = @possible_symmetries(sum_of(free, sum), Group(free.size, []), arrays)
+  Group(free.size, possible).size()
 }
 
 test "the probe leaves just the symmetries that a sum has" {
