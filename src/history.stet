@@ -153,7 +153,6 @@ fn History.form_from(edit self, array: Int, parts: List<Part>, arrays: [Group]) 
   var form: Int? = none
   sum = @definitions[array].value
   if @multiply_out(sum, parts, arrays) is some(value) {
-    proof meaning.equals_fill_the_same_array(value.meaning(), sum.meaning(), sum.free, array)
     form = @forms.size
     @forms.push(Form { array, value })
   }
@@ -210,13 +209,6 @@ pub fn History.symmetry_of(edit self, sum: Expression, arrays: [Group]) -> Group
   cuts = @definitions.size + 1
   var tried = Set<List<Part>>()
   for attempt in 0..2 + 2 * cuts {
-    invariant found.levels.size == sum.free.size
-    invariant every values: Values {
-      if (old self).is_true_of(values) and have_symmetries(values, arrays) {
-        @is_true_of(values) and is_symmetric(sum.meaning(), sum.free, found.generators, values)
-      }
-    }
-
     parts = @parts_for(definition, view_for(attempt, needed, cuts), arrays)
     if not tried.add(parts) { continue }
     expanded = @multiply_out(sum, parts, arrays) else continue

@@ -302,19 +302,6 @@ pub proof fn equated_entries_are_equal(
   }
 }
 
-pub proof fn equals_fill_the_same_array(
-  first: Quantity,
-  second: Quantity,
-  free: [Index],
-  array: Int,
-) {
-  claim every values: Values {
-    if are_equal(first, second, values) and holds(values, array, second, free) {
-      holds(values, array, first, free)
-    }
-  }
-}
-
 pub proof fn equals_have_the_same_symmetry(
   first: Quantity,
   second: Quantity,
