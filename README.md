@@ -70,7 +70,9 @@ output is refused with "can't be shown", and an intermediate is stored in full.
 - **Showing it takes more than 200 terms, or 24 factors in a term,** once the results that it depends
   on are multiplied out. Eight spins in one product come to 256 terms. Give each symmetric part a line
   of its own, as in `W2 = W W`, and name a long sum before you use it twice, as in `X = ...` and then
-  `W = X - X^T`.
+  `W = X - X^T`. The results that it doesn't depend on are left out by a quick numerical trial. Where
+  that can't tell, as above rank 6 or with a delta of size 50, a symmetry that's close to the limit can
+  be missed though a shortened file would show it. The same advice helps there.
 
 If you're sure of a symmetry, you can always call the result X and end with
 `s[i,j] = half * (X[i,j] + X[j,i])`. That's always accepted, so it would also hide a real slip.
