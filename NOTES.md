@@ -4,23 +4,39 @@
 None.
 
 ## Rules that must always hold
-1. The loops give exactly the same integers as my formula, evaluated directly.
+1. Rounding aside, the loops give exactly what my formula gives, evaluated directly, wherever it has
+   a value. With whole numbers alone, they give the same integers.
 2. A result is treated as symmetric only when that follows from my declarations.
 3. A formula whose terms have different free indices is rejected.
 4. A formula with mismatched dimensions is rejected.
 5. Entries that I declared equal are stored once, and no others share a place.
-6. The operation count is what the loops really do.
+6. The counts of multiplications, additions, divisions and calls are what the loops really do.
 7. A short product is multiplied in the order that takes the fewest multiplications. Reuse is
    only weighed where one step's two halves are equal; any other reuse comes on top.
 8. A symmetry that's found when the results above a formula are inputs is still found when I work
    those results out in the same file.
+9. The loops divide only by values that my formula divides by, and call a function only on the values
+   that my formula gives it, so a guard that I write always protects me.
+10. Symmetry is found, and products are ordered, at least as well as if each different fraction,
+    reciprocal and call were a scalar input. A term's fraction is all its numbers combined.
+11. Each divisor and call is worked out once. A divisor costs one division, a determinant at most nine
+    multiplications, and dividing by a number costs no division.
+12. Code that has a fraction, a division or a call other than `det` doesn't compile with an integer
+    `SCALAR`.
 
 ## Other rules
 - A product is short if it has up to 10 factors, counting its coefficient and not its deltas. A
   longer one is ordered greedily.
 - A trace within one factor is taken first. A sum in parentheses is worked out as written, and
   common factors aren't pulled out of separate terms.
-- An index that's summed inside parentheses can't appear elsewhere in the term around them.
+- An index that's summed inside parentheses, a divisor or an argument can't appear elsewhere in the
+  term around them, except in another argument of the same call.
+- A term's numbers include those in parentheses around a single term, and parentheses that hold only
+  numbers. If they come to a whole number, as in `2.1e5` or `4/2`, that's no fraction.
+- A divisor that isn't just numbers is kept whole, so `x/(2*y)` divides by `2*y`.
+- Only a bare number is refused as a zero divisor. `x/(0)` and `x/(1-1)` are left to run time.
+- A number is outside a double's range if it would round to infinity, or to 0 without being 0. That
+  also goes for a term's numbers once they're combined.
 - Symmetry is shown by reordering factors and terms, renaming summed indices, applying known
   symmetries, and multiplying out earlier results. A result that would take more than 200 terms, or
   24 factors in a term, is kept whole.
@@ -34,13 +50,17 @@ None.
 - Each name is defined once, before it's used. A value that no output needs isn't worked out.
 - A delta takes its size from the tensors that share its indices, and is rejected if none does.
 - Every `+=` and `-=` counts as an addition, including the first into a zero total. Arithmetic on
-  indices isn't counted. The count for direct evaluation multiplies by each delta too.
+  indices isn't counted. The count for direct evaluation multiplies by each delta and by each
+  divisor's reciprocal too.
 - A formula whose direct evaluation needs a delta or parentheses of more than 2^31 - 1 entries is
   rejected, unless `--trials 0` is given.
 - Formulas that come through a pipe have no file to protect, so `cat f | tensorloops -o f` replaces f.
 - A tensor or an index whose name would clash in C gets an underscore added. One that's named after a
-  library function, such as `exp`, doesn't clash.
+  library function, such as `exp`, only clashes if the code calls that function. Code with calls
+  includes math.h, so that header's constants, such as `NAN`, clash too, and are refused as a `--name`.
 - For `--name`, a standard macro that's called like a function, such as `isnan` or `assert`, counts as
   a function of C's library.
 - A tensor or an intermediate has at most 2^31 - 1 entries, since the C counts them in an int. A
-  number is at most 2^56, a coefficient has to fit in 64 bits, and parentheses nest under 200 deep.
+  number with no point or exponent is at most 2^56, a whole coefficient has to fit in 64 bits, and
+  parentheses nest under 200 deep. In a formula with a point, an exponent, a division or a call, a
+  term's number that's above 2^56 counts as a fraction.
