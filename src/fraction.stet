@@ -1,0 +1,88 @@
+// Exact rational numbers of any size.
+import big { Integer, Nat }
+
+// It's in its lowest terms, so `==` compares values. A whole number has no denominator, which keeps
+// its arithmetic about as quick as an Integer's.
+pub type Fraction { pub readonly numerator: Integer, over: Nat? = none }
+
+pub fn Fraction.from_integer(take number: Integer) -> Fraction { Fraction { numerator: number } }
+
+pub fn Fraction.from_int(number: Int) -> Fraction {
+  Fraction.from_integer(Integer.from_int(number))
+}
+
+fn in_lowest_terms(numerator: Integer, denominator: Integer) -> Fraction {
+  common = numerator.magnitude.gcd(denominator.magnitude)
+  (some(above), some(below)) = (
+    numerator.magnitude.div_rem(common),
+    denominator.magnitude.div_rem(common),
+  ) else panic("a denominator isn't zero")
+
+  is_negative = numerator.negative != denominator.negative
+  Fraction {
+    numerator: Integer.from_sign_and_magnitude(is_negative, above.quotient),
+    over: if below.quotient.to_u64() == 1 { none } else { below.quotient },
+  }
+}
+
+// Reads a number such as 12, 0.5 or 2.1e5. Returns none if it's outside a double's range.
+pub fn Fraction.parse(text: Str) -> Fraction? {
+  nearest = try text.to_float()
+  lower = text.lower_ascii()
+  (mantissa, exponent) = lower.cut('e')
+  digits = try Nat.parse_decimal(mantissa.replace(".", ""), mantissa.size)
+  if digits.is_zero() { return Fraction.from_int(0) }
+  if nearest == 0.0 { return none }
+
+  power = (try (exponent else "0").to_int()) - (mantissa.cut('.').1?.size else 0)
+  scale = Integer.from_int(10).pow(power.abs())
+  if power < 0 { return in_lowest_terms(digits.to_integer(), scale) }
+  Fraction.from_integer(digits.to_integer().mul(scale))
+}
+
+pub fn Fraction.denominator(self) -> Integer { (copy @over else Nat.from_u64(1)).to_integer() }
+
+pub fn Fraction.is_zero(self) -> Bool { @numerator.is_zero() }
+
+pub fn Fraction.neg(self) -> Fraction { Fraction { numerator: @numerator.neg(), over: @over } }
+
+pub fn Fraction.abs(self) -> Fraction { Fraction { numerator: @numerator.abs(), over: @over } }
+
+pub fn Fraction.add(self, other: Fraction) -> Fraction {
+  if @over is none and other.over is none {
+    return Fraction.from_integer(@numerator.add(other.numerator))
+  }
+
+  (mine, theirs) = (@denominator(), other.denominator())
+  in_lowest_terms(@numerator.mul(theirs).add(other.numerator.mul(mine)), mine.mul(theirs))
+}
+
+pub fn Fraction.mul(self, other: Fraction) -> Fraction {
+  product = @numerator.mul(other.numerator)
+  if @over is none and other.over is none { return Fraction.from_integer(product) }
+  in_lowest_terms(product, @denominator().mul(other.denominator()))
+}
+
+pub fn Fraction.reciprocal(self) -> Fraction? {
+  if @is_zero() { none } else { in_lowest_terms(@denominator(), @numerator) }
+}
+
+// Returns none unless it's a whole number that fits.
+pub fn Fraction.to_int(self) -> Int? {
+  if @over is none { @numerator.to_int() } else { none }
+}
+
+// The nearest double, or none if it's outside a double's range.
+pub fn Fraction.to_float(self) -> F64? {
+  nearest = try @numerator.divide_to_float(@denominator())
+  if nearest == 0.0 and not @is_zero() { none } else { nearest }
+}
+
+// A short decimal if that's exact, such as 0.5 or 1e-30, and otherwise a ratio such as 1/3.
+pub fn Fraction.spelled(self) -> Text {
+  if @to_float() is some(nearest) and Fraction.parse("{nearest.abs()}") == @abs() {
+    return "{nearest}"
+  }
+
+  if @over is some(below) { "{@numerator}/{below}" } else { "{@numerator}" }
+}
