@@ -1,7 +1,7 @@
 // Runs the loops and the direct formulas on the same test arrays, and compares every output entry.
-import big { Integer }
 import random
 import ./direct { Dense }
+import ./fraction { Fraction }
 import ./layout { Layout }
 import ./loops { Count, Parameter, Program }
 import ./machine { Machine }
@@ -11,10 +11,10 @@ import ./model { Model }
 pub type Disagreement = values(tensor: Text) | operation_count
 
 // What the loops left in each array's slots, and the operations that they did.
-data Outcome { slots: List<List<Integer?>>, performed: Count }
+data Outcome { slots: List<List<Fraction?>>, performed: Count }
 
 // Every entry counts, so two that share a slot have to be equal.
-spec fn has_entries(slots: [Integer?], storage: Layout, entries: [Integer]) -> Bool {
+spec fn has_entries(slots: [Fraction?], storage: Layout, entries: [Fraction]) -> Bool {
   every offset, entry in entries {
     slot = if storage.packing is some(packing) {
       packing.slot_at.get(offset) else -1
@@ -41,7 +41,7 @@ spec fn agrees(model: Model, program: Program, outcome: Outcome, expected: [Dens
     }
 }
 
-fn holds(slots: [Integer?], storage: Layout, entries: [Integer]) -> Bool {
+fn holds(slots: [Fraction?], storage: Layout, entries: [Fraction]) -> Bool {
   claim result == has_entries(slots, storage, entries)
 
   for offset, value in entries {
@@ -51,8 +51,8 @@ fn holds(slots: [Integer?], storage: Layout, entries: [Integer]) -> Bool {
   true
 }
 
-fn packed(entries: Dense, storage: Layout) -> List<Integer?> {
-  var slots = List<Integer?>.filled(storage.slot_count(), none)
+fn packed(entries: Dense, storage: Layout) -> List<Fraction?> {
+  var slots = List<Fraction?>.filled(storage.slot_count(), none)
   for offset, value in entries { slots[storage.slot_at(offset)] = value }
   slots
 }

@@ -71,10 +71,10 @@ fn expect_c_to_agree(source: Str, seed: Int) {
     offsets = listed_offsets(descriptions[arguments.size], tensor.sizes)
 
     // Each different value of an array that has just the declared symmetry is stored once.
-    different = Set.of(samples[id].map(value => value.decimal())).keys()
-    expect offsets.map(offset => samples[id][offset].decimal()).sorted() == different.sorted()
+    different = Set.of(samples[id].map(value => value.spelled())).keys()
+    expect offsets.map(offset => samples[id][offset].spelled()).sorted() == different.sorted()
 
-    values = offsets.map(offset => some(entries[id][offset]))
+    values = offsets.map(offset => some(entries[id][offset].numerator))
     arguments.push(if tensor.role == :input { values } else { List.filled(values.size, none) })
     expected.push(values)
   }

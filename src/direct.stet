@@ -1,12 +1,12 @@
-// Evaluates formulas just as they're written, in exact integers and with every tensor stored in
+// Evaluates formulas just as they're written, in exact fractions and with every tensor stored in
 // full. This is the reference for the loops, so it must use nothing of the planner's.
-import big { Integer }
 import random
+import ./fraction { Fraction }
 import ./model { Index, Model, Sum, Tensor, Term, sizes_of }
 import ./shape
 
 // Every entry of a tensor, by its offset.
-pub type Dense = List<Integer>
+pub type Dense = List<Fraction>
 
 // A wrong formula of degree d agrees with the right one on at most d in two billion draws.
 const largest_test_value = 1_000_000_000
@@ -28,7 +28,7 @@ fn test_array(tensor: Tensor, edit rng: random.Rng) -> Dense {
     }
   }
 
-  values.map(value => Integer.from_int(value else panic("every entry was filled")))
+  values.map(value => Fraction.from_int(value else panic("every entry was filled")))
 }
 
 // Returns an array for each tensor. Only the inputs' have entries.
@@ -42,14 +42,14 @@ type Operand { values: Dense, positions: List<Int>, sizes: List<Int> }
 fn identity_matrix(size: Int) -> Dense {
   List.filled_by(
     size * size,
-    offset => Integer.from_int(if offset / size == offset % size { 1 } else { 0 }),
+    offset => Fraction.from_int(if offset / size == offset % size { 1 } else { 0 }),
   )
 }
 
 fn operands_of(term: Term, indices: [Index], tensors: [Dense]) -> List<Operand> {
   term.factors.map(factor => {
     values: Dense = match factor {
-      :number(number) => [Integer.from_int(number)]
+      :number(number) => [Fraction.from_int(number)]
       :tensor(id, _) => tensors[id]
       :delta(index, _) => identity_matrix(index.size)
       :group(sum) => evaluate_sum(sum, tensors)
@@ -62,14 +62,14 @@ fn operands_of(term: Term, indices: [Index], tensors: [Dense]) -> List<Operand> 
 
 fn evaluate_sum(sum: Sum, tensors: [Dense]) -> Dense {
   free_sizes = sizes_of(sum.free)
-  var totals = List.filled(shape.entry_count(free_sizes), Integer.from_int(0))
+  var totals = List.filled(shape.entry_count(free_sizes), Fraction.from_int(0))
   for term in sum.terms {
     indices = copy sum.free + term.summed
     sizes = sizes_of(indices)
     operands = operands_of(term, indices, tensors)
     var point = List.filled(indices.size, 0)
     loop {
-      var product = Integer.from_int(if term.is_negative { -1 } else { 1 })
+      var product = Fraction.from_int(if term.is_negative { -1 } else { 1 })
       for operand in operands {
         entry = operand.positions.map(position => point[position])
         product = product.mul(operand.values[shape.offset_of(entry, operand.sizes)])

@@ -4,10 +4,10 @@ import ./check
 fn x_after(lines: Str) -> Text {
   model = check.check("input A[2,2], u[2]\noutput done\ndone = 1\n{lines}")
   var inputs: List<Dense> = model.tensors.map(_ => [])
-  inputs[0] = [1, 2, 3, 4].map(n => Integer.from_int(n))
-  inputs[1] = [5, 6].map(n => Integer.from_int(n))
+  inputs[0] = [1, 2, 3, 4].map(n => Fraction.from_int(n))
+  inputs[1] = [5, 6].map(n => Fraction.from_int(n))
   id = model.tensors.find_where(tensor => tensor.name == "x") else panic("no x")
-  evaluate(model, inputs)[id].map(value => value.decimal()).join(" ")
+  evaluate(model, inputs)[id].map(value => value.spelled()).join(" ")
 }
 
 test "formulas give what was worked out by hand" {
@@ -21,14 +21,14 @@ test "formulas give what was worked out by hand" {
 }
 
 test "integers don't overflow" {
-  expect x_after("t = 10000000000\nx = t * t * t * A[k,k]") == "5" + "0".repeat(30)
+  expect x_after("t = 10000000000\nx = t * t * t * A[k,k]") == "5e+30"
 }
 
 test "a test array has its declared symmetry, and no more" {
   model = check.check("input C[3,3,3,3] symmetric(ijkl = jikl = klij)\noutput x\nx = 1")
   var rng = random.new(1)
   values = test_inputs(model, edit rng)[0]
-  expect Set.of(values.map(value => value.decimal())).size == 21
+  expect Set.of(values).size == 21
 
   // The declaration implies ijkl = ijlk.
   sizes = [3, 3, 3, 3]

@@ -44,7 +44,7 @@ pub fn Fraction.denominator(self) -> Integer { (copy @over else Nat.from_u64(1))
 
 pub fn Fraction.is_zero(self) -> Bool { @numerator.is_zero() }
 
-pub fn Fraction.neg(self) -> Fraction { Fraction { numerator: @numerator.neg(), over: @over } }
+pub fn Fraction.neg(self) -> Fraction { Fraction { numerator: @numerator.neg(), over: copy @over } }
 
 pub fn Fraction.abs(self) -> Fraction { Fraction { numerator: @numerator.abs(), over: @over } }
 

@@ -1,5 +1,5 @@
-// Runs the loops in exact integers, and counts what they do.
-import big { Integer }
+// Runs the loops in exact fractions, and counts what they do.
+import ./fraction { Fraction }
 import ./loops { Count, Counters, Place, Program, Statement, Value, value_of }
 import ./model { Index, sizes_of }
 import ./shape
@@ -7,16 +7,16 @@ import ./shape
 // `slots` has the stored values of each array. A slot is none until it's written.
 pub type Machine {
   program: read Program,
-  pub slots: List<List<Integer?>>,
+  pub slots: List<List<Fraction?>>,
   pub readonly performed: Count = Count {},
-  registers: List<Integer?>,
+  registers: List<Fraction?>,
   counters: Counters = Map(),
 }
 
 pub fn Machine.new(program: Program) -> Machine {
   Machine {
     program,
-    slots: program.arrays.map(array => List<Integer?>.filled(array.layout.slot_count(), none)),
+    slots: program.arrays.map(array => List<Fraction?>.filled(array.layout.slot_count(), none)),
     registers: List.filled(loops.Register.all.size, none),
   }
 }
@@ -26,9 +26,9 @@ fn Machine.slot_of(self, array: Int, indices: [Index]) -> Int {
   @program.arrays[array].layout.slot_at(shape.offset_of(entry, sizes_of(indices)))
 }
 
-fn Machine.load(self, value: Value) -> Integer {
-  found: Integer? = match value {
-    :number(number) => Integer.from_int(number)
+fn Machine.load(self, value: Value) -> Fraction {
+  found: Fraction? = match value {
+    :number(number) => Fraction.from_int(number)
     :stored(:register(register)) => @registers[Int(register)]
     :stored(:entry(array, indices)) => @slots[array][@slot_of(array, indices)]
   }
@@ -45,7 +45,7 @@ fn Machine.assign(edit self, place: Place, operator: loops.Operator, factors: [V
 
   if operator != :set {
     before = @load(:stored(place))
-    value = if operator == :add { before.add(value) } else { before.sub(value) }
+    value = if operator == :add { before.add(value) } else { before.add(value.neg()) }
     @performed.additions += 1
   }
 

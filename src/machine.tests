@@ -30,9 +30,9 @@ test "loops read a packed array, and do what they're counted to do" {
   }
 
   var machine = Machine(program)
-  machine.slots[0] = [1, 5, 7].map(n => some(Integer.from_int(n)))
+  machine.slots[0] = [1, 5, 7].map(n => some(Fraction.from_int(n)))
   machine.run()
-  expect machine.slots[1][0] == Integer.from_int(100 - 8 - 36)
+  expect machine.slots[1][0] == Fraction.from_int(100 - 8 - 36)
   expect machine.performed == Count { multiplications: 6, additions: 8 }
   expect program.operations() == machine.performed
 }
