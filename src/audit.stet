@@ -31,6 +31,7 @@ fn Audit.passes(self, body: [Statement], scope: [Index]) -> Bool {
       rows.all(row => is_entry(row, indices)) and @passes_loop(indices, inner, scope)
     :if_equal(first, second, inner) =>
       scope.has(first) and scope.has(second) and @passes(inner, scope)
+    :constant(array, _) => array == @target and @is_in_range(array, [], scope)
     :assign(place, operator, factors) => {
       may_write = match place {
         :register(_) => true

@@ -1,4 +1,5 @@
 // Prints the loops as a C99 function, one statement for each of theirs.
+import ./fraction { Fraction }
 import ./loops { Array, Place, Program, Statement, Step, Value }
 import ./model { Index }
 import ./syntax
@@ -108,6 +109,12 @@ fn Printer.value(edit self, value: Value) -> Text {
   }
 }
 
+// The nearest double, in digits that C doesn't read as an integer.
+fn floating_constant(number: Fraction) -> Text {
+  digits = "{number.to_float() else panic("a number outside a double's range is refused")}"
+  if digits.has('.') or digits.has('e') { digits } else { "{digits}.0" }
+}
+
 fn Printer.open_list(edit self, indices: [Index], rows: [List<Int>], depth: Int) {
   items = rows.map(row => "\{{row.map(value => "{value}").join(",")}}")
   entries = @table("entries", "[{rows.size}][{indices.size}]", items)
@@ -138,6 +145,10 @@ fn Printer.statements(edit self, body: [Statement], depth: Int) {
         @line(depth, "{@place(place)} {operator.symbol} {product};")
         continue
       }
+      :constant(array, number) => {
+        @line(depth, "{@place(:entry(array, []))} = {floating_constant(number)};")
+        continue
+      }
     }
 
     @statements(inner, depth + 1)
@@ -162,6 +173,18 @@ fn Printer.step(edit self, step: Step) {
   @statements(step.body, 1)
 }
 
+// C99 has no static assertion, and can't size an array by a floating value. But only for a floating
+// type do these two sums have the same size.
+const floating_point_check = """
+    (void)sizeof(char[sizeof((SCALAR)0 + 0LL) == sizeof((SCALAR)0 + 0.0f)
+      ? 1 : -1]);  // SCALAR has to be float or double, and not an integer type.
+
+  """
+
+fn needs_floating_point(program: Program) -> Bool {
+  program.steps.any(step => step.body.any(statement => statement is :constant(_, _)))
+}
+
 pub fn function(program: Program, name: Str) -> Text {
   var printer = Printer { arrays: program.arrays }
   parameters = program.parameters.map(parameter => printer.declaration(parameter.array))
@@ -173,6 +196,8 @@ pub fn function(program: Program, name: Str) -> Text {
   if not printer.registers.is_empty() {
     text += "  SCALAR {printer.registers.keys().join(", ")};\n"
   }
+
+  if needs_floating_point(program) { text += floating_point_check }
 
   // This quiets the C compiler's warning about an input that the result doesn't depend on.
   read = Set.of(program.steps.flat_map(step => step.reads))

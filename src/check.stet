@@ -240,7 +240,7 @@ fn Checker.check_factor(edit self, factor: syntax.Factor) -> Usage {
   }
 
   match factor {
-    :number(_) => Usage { free: [] }
+    :number(_) | :fraction(_) => Usage { free: [] }
     :group(terms) => @check_sum(terms)
     :reference(reference) => {
       @check_reference(reference)
@@ -317,6 +317,7 @@ fn Checker.build_factor(self, factor: syntax.Factor) -> Factor {
 
   match factor {
     :number(number) => :number(number)
+    :fraction(number) => :fraction(number)
     :group(terms) => :group(@build_sum(terms))
     :reference(reference) => {
       used = reference.indices.map(name => @index(name))

@@ -4,6 +4,7 @@ import ./check
 import ./compare
 import ./effort
 import ./loops { Program }
+import ./numbers
 import ./plan
 import ./problem { Problem }
 import ./report
@@ -19,7 +20,10 @@ fn as_comment(text: Str) -> Text {
 spec fn is_vouched_for(program: Program, source: Str, request: Request) -> Bool {
   any check.check(text) returned model {
     text == source
-      and (any plan.plan(planned) returned loops { planned == model and loops == program })
+      and (any numbers.combine(written) returned combined {
+        written == model
+          and any plan.plan(planned) returned loops { planned == combined and loops == program }
+      })
       and compare.compare(model, program, request.trials, request.seed) returned _
   }
 }
@@ -33,7 +37,7 @@ pub fn compile(source: Str, request: Request) -> Text {
   }
 
   model = check.check(source)
-  program = plan.plan(model)
+  program = plan.plan(numbers.combine(model))
   for formula in model.formulas {
     if request.trials > 0 and effort.is_too_large_to_compare(formula.value) {
       message = "this formula is too large to evaluate directly. --trials 0 skips the comparison"

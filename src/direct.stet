@@ -50,6 +50,7 @@ fn operands_of(term: Term, indices: [Index], tensors: [Dense]) -> List<Operand> 
   term.factors.map(factor => {
     values: Dense = match factor {
       :number(number) => [Fraction.from_int(number)]
+      :fraction(number) => [number]
       :tensor(id, _) => tensors[id]
       :delta(index, _) => identity_matrix(index.size)
       :group(sum) => evaluate_sum(sum, tensors)

@@ -23,7 +23,7 @@ pub fn direct_multiplications(source: Model) -> Integer {
   total
 }
 
-// The most inputs that are multiplied together, which sets how long the exact integers get.
+// The most inputs and fractions that are multiplied together, which sets how long exact values get.
 fn degree(sum: Sum, tensors: [F64]) -> F64 {
   var highest = 0.0
   for term in sum.terms {
@@ -32,6 +32,7 @@ fn degree(sum: Sum, tensors: [F64]) -> F64 {
       match factor {
         :tensor(id, _) => own += tensors[id]
         :group(inner) => own += degree(inner, tensors)
+        :fraction(_) => own += 1.0
         :number(_) | :delta(_, _) => {}
       }
     }

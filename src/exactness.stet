@@ -20,7 +20,7 @@ pub spec fn is_exact(program: Program, source: Model) -> Bool {
 }
 
 pub spec fn Run.has_same_inputs(self, parameters: [Parameter], source: Model) -> Bool {
-  every parameter in parameters {
+  @tensors.laws == @arrays.laws and every parameter in parameters {
     if source.tensors.get(parameter.tensor) is some(tensor) and tensor.role == :input {
       @agrees_on(parameter.tensor, parameter.array)
     }
@@ -64,6 +64,7 @@ pub spec fn factors_meaning(factors: [Factor], is_negative: Bool) -> Quantity {
 pub spec fn factor_meaning(factor: Factor) -> Quantity {
   match factor {
     :number(number) => :number(number)
+    :fraction(number) => :constant(number)
     :tensor(id, indices) => :lookup(:array(id), indices)
     :delta(first, second) => :lookup(:delta(first.size), [first, second])
     :group(sum) => terms_meaning(sum.terms)

@@ -57,7 +57,12 @@ pub spec fn after_one(statement: Statement, point: Point, values: Values, state:
     }
     :assign(place, operator, factors) =>
       after_assignment(place, operator, factors, point, values, state)
+    :constant(array, number) => after_store(array, values.laws.constant(number), values, state)
   }
+}
+
+pub spec fn after_store(scalar: Int, number: Int, values: Values, state: State) -> State {
+  State { ..state, stores_match: state.stores_match and number == values.at(scalar, []) }
 }
 
 pub spec fn after_turns(body: [Statement], turns: [Point], values: Values, state: State) -> State {

@@ -1,4 +1,5 @@
 // The compiler's result: scalar loops, which can be counted, run or printed as C line for line.
+import ./fraction { Fraction }
 import ./layout { Layout }
 import ./model { Index, Role }
 
@@ -21,6 +22,7 @@ pub type Statement =
   | list(List<Index>, rows: List<List<Int>>, body: List<Statement>)
   | if_equal(Index, Index, body: List<Statement>)
   | assign(Place, Operator, factors: List<Value>)
+  | constant(array: Int, Fraction)
 
 // Fills every slot of one array, from the arrays in `reads`. `formula` says how, in index notation.
 pub data Step { target: Int, reads: List<Int>, formula: Text, body: List<Statement> }
@@ -48,7 +50,7 @@ fn has_condition(body: [Statement]) -> Bool {
   body.any(statement => match statement {
     :count(_, inner) | :list(_, _, inner) => has_condition(inner)
     :if_equal(_, _, _) => true
-    :assign(_, _, _) => false
+    :assign(_, _, _) | :constant(_, _) => false
   })
 }
 
@@ -75,6 +77,7 @@ fn count_operations(body: [Statement], edit counters: Counters) -> Count {
       :assign(_, operator, factors) => {
         count.add(Count { multiplications: factors.size - 1, additions: operator.additions })
       }
+      :constant(_, _) => {}
     }
   }
 

@@ -70,6 +70,7 @@ fn Machine.execute(edit self, body: [Statement]) {
         if value_of(first, @counters) == value_of(second, @counters) { @execute(inner) }
       }
       :assign(place, operator, factors) => @assign(place, operator, factors)
+      :constant(array, number) => @slots[array][0] = number
     }
   }
 }

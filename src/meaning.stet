@@ -3,18 +3,29 @@
 part proofs/meaning
 
 import ./algebra { Source }
+import ./fraction { Fraction }
 import ./model { Index, Permutation }
 import ./orbits
 import ./permutation { Entry, moved }
 import ./shape { is_entry }
 
 // The contents of any number of arrays. An entry that isn't listed is 0.
-pub spec data Values { cells: List<Cell> }
+pub spec data Values { cells: List<Cell>, laws: Laws }
 pub spec data Cell { array: Int, entry: List<Int>, value: Int }
 
 pub spec fn Values.at(self, array: Int, entry: [Int]) -> Int {
   opaque
   @cells.sum(cell => if cell.array == array and cell.entry == entry { cell.value } else { 0 })
+}
+
+// An integer to stand for each fraction. A claim about all values covers every choice of these, so
+// nothing that's proved rests on a fraction's value.
+pub spec data Laws { constants: List<Constant> }
+pub spec data Constant { number: Fraction, value: Int }
+
+pub spec fn Laws.constant(self, number: Fraction) -> Int {
+  opaque
+  @constants.sum(each => if each.number == number { each.value } else { 0 })
 }
 
 // A value for every index, which is always within the index's size.
@@ -44,6 +55,7 @@ pub spec fn Point.set_all(self, indices: [Index], entry: [Int]) -> Point {
 
 pub spec type Quantity =
   | number(Int)
+  | constant(Fraction)
   | lookup(Source, List<Index>)
   | plus(Quantity, Quantity)
   | times(Quantity, Quantity)
@@ -52,6 +64,7 @@ pub spec type Quantity =
 pub spec fn value(quantity: Quantity, point: Point, values: Values) -> Int {
   match quantity {
     :number(number) => number
+    :constant(number) => values.laws.constant(number)
     :lookup(source, indices) => looked_up(source, point.entry(indices), values)
     :plus(left, right) => value(left, point, values) + value(right, point, values)
     :times(left, right) => value(left, point, values) * value(right, point, values)
@@ -98,7 +111,7 @@ pub spec fn are_alike(
 
 pub spec fn depends_on(quantity: Quantity, index: Index) -> Bool {
   match quantity {
-    :number(_) => false
+    :number(_) | :constant(_) => false
     :lookup(_, indices) => indices.has(index)
     :plus(left, right) | :times(left, right) => depends_on(left, index) or depends_on(right, index)
     :sum(own, body) => own != index and depends_on(body, index)

@@ -1,4 +1,5 @@
 // A formula file that has passed its checks.
+import ./fraction { Fraction }
 
 // The emitted C counts a tensor's entries in an int.
 pub const max_entries = 2_147_483_647
@@ -16,6 +17,7 @@ pub data Index { name: Text, size: Int }
 
 pub type Factor =
   | number(Int)
+  | fraction(Fraction)
   | tensor(id: Int, indices: List<Index>)
   | delta(Index, Index)
   | group(Sum)
@@ -31,7 +33,7 @@ pub data Model { tensors: List<Tensor> = [], formulas: List<Formula> = [] }
 
 pub fn Factor.indices(self) -> List<Index> {
   match self {
-    :number(_) => []
+    :number(_) | :fraction(_) => []
     :tensor(_, indices) => indices
     :delta(first, second) => [first, second]
     :group(sum) => sum.free

@@ -17,6 +17,7 @@ import ./orbits
 import ./order { Tree }
 import ./permutation { Entry, moved }
 import ./problem { Problem }
+import ./scalars { Scalar }
 import ./shape
 import ./steps { Part }
 import ./symmetry
@@ -36,6 +37,8 @@ type Planner {
   steps: List<Step> = [],
   // What has been worked out so far, by the arrays that it reads.
   known: Map<List<Int>, List<Known>> = Map(),
+  // The array that holds each of these, so that it's only worked out once.
+  worked_out: Map<Scalar, Int> = Map(),
   temporaries: Int = 0,
 }
   claim @arrays.size == @symmetries.size
@@ -45,6 +48,7 @@ type Planner {
     if are_left_by(values, @arrays, @steps) {
       evidence.have_symmetries(values, @symmetries)
         and all_known(values, @known)
+        and all_worked_out(values, @worked_out)
         and @history.is_true_of(values)
     }
   }
@@ -145,8 +149,8 @@ fn Planner.recall(self, wanted: Expression) -> Operand? {
   none
 }
 
-// Every step is added here. So an array is only ever filled with a value that has all the array's
-// symmetry, whatever the inputs are.
+// Every step for a sum is added here. So an array is only ever filled with a value that has all the
+// array's symmetry, whatever the inputs are.
 // allow(slow-guard): the proof relies on this check, which only reads a few short lists.
 fn Planner.add_step(edit self, array: Int, sum: Expression, parts: [Part]) {
   require algebra.has_no_repeats(sum.free)
@@ -341,6 +345,22 @@ fn Planner.in_parentheses(edit self, inner: Expression, held: [Index]) -> Produc
   }
 }
 
+// Returns an operand that holds the scalar. It has no definition in the history, so symmetry is
+// sought just as if it were an input.
+fn Planner.work_out(edit self, scalar: Scalar) -> Operand {
+  claim result.indices.is_empty() and every values: Values {
+    if @allows(values) {
+      meaning.looked_up(result.source, [], values) == scalar.value(values)
+    }
+  }
+
+  if @worked_out.get(scalar) is some(known) { return Operand { source: :array(known) } }
+  array = @add_array(@temporary_name(), :intermediate, [], Group(0, []))
+  @steps.push(scalars.build(array, scalar, @arrays))
+  @worked_out[scalar] = array
+  Operand { source: :array(array) }
+}
+
 // Returns none if the factor is a sum that's zero. `held` has all the indices of its term.
 fn Planner.product_for_factor(edit self, factor: Factor, held: [Index]) -> Product? {
   claim if succeeds { @translates(factor_meaning(factor), or_zero(result, held)) }
@@ -350,6 +370,7 @@ fn Planner.product_for_factor(edit self, factor: Factor, held: [Index]) -> Produ
       proof algebra.nothing_to_sum([], held)
       Product { coefficient: algebra.coefficient_of(number), operands: [] }
     }
+    :fraction(number) => alone(@work_out(:constant(number)), held)
     :tensor(id, indices) => {
       home = @home_of(id)
       alone(Operand { source: :array(home), indices }, held)

@@ -34,7 +34,7 @@ fn delta_sizes_in(sum: Sum) -> List<Int> {
   sum.terms.flat_map(term => term.factors).flat_map(factor => match factor {
     :delta(index, _) => [index.size]
     :group(inner) => delta_sizes_in(inner)
-    :number(_) | :tensor(_, _) => List<Int>()
+    :number(_) | :fraction(_) | :tensor(_, _) => List<Int>()
   })
 }
 

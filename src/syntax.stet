@@ -1,11 +1,14 @@
 // Reads a formula file into a tree, without asking what its names mean.
 import scan { Scanner }
+import ./fraction { Fraction }
 import ./problem { Problem }
 
 // `at` is the byte offset of a word, which also tells one use of a name from another.
 pub data Name { text: Text, at: Size }
 pub data Reference { name: Name, indices: List<Name> }
-pub type Factor = number(Size) | reference(Reference) | group(List<Term>)
+
+// A `fraction` is any number that's written with a point or an exponent.
+pub type Factor = number(Size) | fraction(Fraction) | reference(Reference) | group(List<Term>)
 pub data Term { at: Size, is_negative: Bool, factors: List<Factor> }
 pub data Formula { target: Reference, terms: List<Term> }
 
@@ -66,6 +69,26 @@ fn parse_number(edit input: Scanner) -> Size {
   fail Problem { at, message: "this number is too large" }
 }
 
+// Returns none, and stays where it is, unless a number with a point or an exponent is next.
+fn parse_decimal(edit input: Scanner) -> Fraction? {
+  at = next_offset(edit input)
+  var ahead = input
+  whole = ahead.eat_while(digits)
+  decimals = if ahead.eat(".") { ahead.eat_while(digits) } else { "" }
+  if whole.is_empty() and decimals.is_empty() { return none }
+
+  var exponent = ahead
+  if exponent.eat("e") or exponent.eat("E") {
+    _ = exponent.eat("-") or exponent.eat("+")
+    if not exponent.eat_while(digits).is_empty() { ahead = exponent }
+  }
+
+  text = ahead.text_since(at)
+  if text == whole { return none }
+  input = ahead
+  Fraction.parse(text) else fail Problem { at, message: "this number is outside a double's range" }
+}
+
 fn parse_reference(edit input: Scanner, expected: Str) -> Reference {
   name = parse_name(edit input, expected)
   var indices = List<Name>()
@@ -88,6 +111,7 @@ fn parse_factor(edit input: Scanner) -> Factor {
     return :group(terms)
   }
 
+  if parse_decimal(edit input) is some(number) { return :fraction(number) }
   if input.skip_to_token() is some(byte) and byte.is_digit() {
     return :number(parse_number(edit input))
   }

@@ -21,10 +21,22 @@ test "a formula may take several lines" {
   expect second.target.name.text == "inputs"
 }
 
+test "a number may have a point or an exponent, with no space inside it" {
+  text = each("0.5", "2.1e5", "1e-30", "1E+2", ".5", "5.")
+  [:formula(x), _] = parse("x = {text} - 2\ne5 = 1") else panic("expected two")
+  expect x.terms[0].factors is [:fraction(number)] and number.to_float() == text.to_float()
+  expect x.terms[1].factors == [:number(2)]
+}
+
 test "a mistake is reported where it is" {
   expect complaint("x = a b") == "6: expected an operator or the end of the line"
   expect complaint("x = a / 3") == "6: there's no division: pass the fraction in as a scalar input"
-  expect complaint("x = 0.5 * a") == "4: expected a whole number"
+  expect complaint("input A[0.5]") == "8: expected a whole number"
+  expect complaint("x = a * {each("1e309", "1e-400")}")
+    == "8: this number is outside a double's range"
+  expect complaint("x = {each("2.5e", "2.5e+", "2.5.1", "2e5e1")}")
+    == "7: expected an operator or the end of the line"
+  expect complaint("x = . * a") == "4: expected a tensor, a number or `(`"
   expect complaint("x = a[1]") == "6: expected an index, such as i"
   expect complaint("x = a[i\ny = 1") == "7: expected `]`"
   expect complaint("x = a +\ninput b") == "8: expected a tensor, a number or `(`"

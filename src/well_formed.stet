@@ -24,7 +24,7 @@ pub spec fn term_obeys_rules(term: Term, free: [Index], tensors: [Tensor]) -> Bo
 
 pub spec fn factor_obeys_rules(factor: Factor, tensors: [Tensor]) -> Bool {
   match factor {
-    :number(_) => true
+    :number(_) | :fraction(_) => true
     :tensor(id, indices) => has_declared_sizes(indices, id, tensors)
     :delta(first, second) => first.size == second.size
     :group(sum) => every term in sum.terms { term_obeys_rules(term, sum.free, tensors) }
@@ -56,7 +56,7 @@ pub spec fn uses_in(term: Term) -> [Index] { term.factors.flat_map(factor => ind
 
 pub spec fn indices_of(factor: Factor) -> [Index] {
   match factor {
-    :number(_) => []
+    :number(_) | :fraction(_) => []
     :tensor(_, indices) => indices
     :delta(first, second) => [first, second]
     :group(sum) => sum.free

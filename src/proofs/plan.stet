@@ -139,6 +139,10 @@ spec fn all_known(values: Values, known: Map<List<Int>, List<Known>>) -> Bool {
   }
 }
 
+spec fn all_worked_out(values: Values, scalars: Map<Scalar, Int>) -> Bool {
+  every scalar, array in scalars { values.at(array, []) == scalar.value(values) }
+}
+
 proof fn an_array_reads_back(array: Int, sum: Expression) {
   claim every values: Values {
     if holds(values, array, sum.meaning(), sum.free) {
@@ -207,9 +211,11 @@ proof fn a_part_takes_its_deltas(bare: Part, whole: Part, quantity: Quantity) {
   }
 }
 
-// Each tensor that has a home has the same entries as that array.
+// Each tensor that has a home has the same entries as that array, and both sides have the same
+// laws.
 spec fn are_at_home(run: Run, homes: Map<Int, Int>) -> Bool {
-  every tensor, array in homes { run.agrees_on(tensor, array) }
+  run.tensors.laws == run.arrays.laws
+    and every tensor, array in homes { run.agrees_on(tensor, array) }
 }
 
 // `planned`, on the arrays, has the value that `written` has on the tensors.

@@ -1,0 +1,68 @@
+// Whole material laws, with fractions, division and functions. Each one here is also compared with
+// direct evaluation.
+import ./compiler { Request }
+import ./problem { Problem }
+
+const declarations = "input a, b, c, u[3], A[3,3], Q[3,3], R[2,2], S[3,3] symmetric\n"
+
+fn compiled(source: Str, form: compiler.Form = :report) -> Text {
+  compiler.compile(source, Request { form, function_name: "f", trials: 3, seed: 1 })
+}
+
+fn steps_for(lines: Str) -> List<Text> {
+  table = compiled(declarations + lines).cut_text("add  step\n").1 else panic("a report has steps")
+  table.lines().map(line => Text(line[28..]))
+}
+
+fn scalar_steps(value: Str) -> List<Text> { steps_for("output x\nx = {value}") }
+
+fn is_shown_symmetric(lines: Str) -> Bool {
+  _ = steps_for("output x[3,3] symmetric\n{lines}") catch Problem(problem) {
+    expect problem.message.ends_with("can't be shown from the declarations")
+    return false
+  }
+
+  true
+}
+
+test "the numbers in a term are combined exactly" {
+  half = each(
+    "0.5 * a",
+    "5e-1 * a",
+    "0.1 * a * 5",
+    "2 * (0.25 * a)",
+    "(0.7 - 0.2) * a",
+    "-(0 - 0.5) * a",
+  )
+  expect scalar_steps(half) == ["t1 = 0.5", "x = t1 * a"]
+  expect scalar_steps("0.1 * a * 30") == ["x = 3 * a"]
+    and scalar_steps("-0.5 * 2 * a") == ["x = - a"]
+  expect scalar_steps("2.1e5 * a - 210000 * a") == ["x = 0"]
+  expect scalar_steps("1e200 * 1e200 * a * 1e-300") == ["t1 = 1e+100", "x = t1 * a"]
+  expect scalar_steps("4e9 * 4e9 * a") == ["t1 = 16000000000000000000", "x = t1 * a"]
+}
+
+test "numbers that combine to a value outside a double's range are refused" {
+  expect scalar_steps(each("1e200 * a * 1e200", "b + 1e-200 * (1e-200 * a)")) fails Problem {
+    message: "the numbers in one of this formula's terms come to a value outside a double's range",
+    ..,
+  }
+}
+
+test "a fraction shows the symmetry that a scalar input would" {
+  expect is_shown_symmetric("x[i,j] = 0.5 * A[i,j] + 0.25 * A[j,i] * 2")
+  expect is_shown_symmetric("W[i,j] = 0.5 * A[i,j] - 0.5 * A[j,i]\nx[i,j] = W[i,k] * W[k,j]")
+
+  // These two fractions round to the same double.
+  expect not is_shown_symmetric("x[i,j] = 0.1 * A[i,j] + 0.10000000000000000001 * A[j,i]")
+}
+
+fn code_for(value: Str) -> Text { compiled("{declarations}output x\nx = {value}", :code) }
+
+fn insists_on_floating_point(value: Str) -> Bool { code_for(value).contains("has to be float") }
+
+test "a fraction is printed as a floating constant, and rules out an integer SCALAR" {
+  expect code_for("0.1 * a").contains("  t1 = 0.1;\n")
+  expect code_for("1e20 * a").contains("  t1 = 100000000000000000000.0;\n")
+  expect insists_on_floating_point("0.5 * a") and not insists_on_floating_point("2.0 * a")
+}
