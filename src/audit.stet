@@ -1,7 +1,7 @@
 // Checks what the proofs take for granted about the loops: that each array is filled by one step
 // before it's read, and that each index is in scope and in range. It doesn't run them, so its time
 // doesn't depend on how long they take.
-import ./loops { Array, Place, Program, Statement }
+import ./loops { Array, Program, Statement, Value }
 import ./model { Index, sizes_of }
 
 type Audit { arrays: [Array], is_filled: [Bool], target: Int }
@@ -10,9 +10,15 @@ fn Audit.is_in_range(self, array: Int, indices: [Index], scope: [Index]) -> Bool
   sizes_of(indices) == @arrays[array].layout.sizes and indices.all(index => scope.has(index))
 }
 
-fn Audit.may_read(self, place: Place, scope: [Index]) -> Bool {
-  :entry(array, indices) = place else return true
-  @is_filled[array] and @is_in_range(array, indices, scope)
+fn Audit.may_read(self, values: [Value], scope: [Index]) -> Bool {
+  values.all(value => {
+    :stored(:entry(array, indices)) = value else return true
+    @is_filled[array] and @is_in_range(array, indices, scope)
+  })
+}
+
+fn Audit.may_write(self, array: Int, indices: [Index], scope: [Index]) -> Bool {
+  array == @target and @is_in_range(array, indices, scope)
 }
 
 fn Audit.passes_loop(self, indices: [Index], body: [Statement], scope: [Index]) -> Bool {
@@ -31,20 +37,11 @@ fn Audit.passes(self, body: [Statement], scope: [Index]) -> Bool {
       rows.all(row => is_entry(row, indices)) and @passes_loop(indices, inner, scope)
     :if_equal(first, second, inner) =>
       scope.has(first) and scope.has(second) and @passes(inner, scope)
-    :constant(array, _) => array == @target and @is_in_range(array, [], scope)
-    :assign(place, operator, factors) => {
-      may_write = match place {
-        :register(_) => true
-        :entry(array, indices) =>
-          array == @target and operator == :set and @is_in_range(array, indices, scope)
-      }
-
-      may_write and factors.all(factor => if factor is :stored(source) {
-        @may_read(source, scope)
-      } else {
-        true
-      })
-    }
+    :assign(:register(_), _, factors) => @may_read(factors, scope)
+    :assign(:entry(array, indices), operator, factors) =>
+      operator == :set and @may_write(array, indices, scope) and @may_read(factors, scope)
+    :constant(array, _) => @may_write(array, [], scope)
+    :call(array, _, arguments) => @may_write(array, [], scope) and @may_read(arguments, scope)
   })
 }
 

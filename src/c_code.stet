@@ -1,5 +1,6 @@
 // Prints the loops as a C99 function, one statement for each of theirs.
 import ./fraction { Fraction }
+import ./functions { Function }
 import ./loops { Array, Place, Program, Statement, Step, Value }
 import ./model { Index }
 import ./syntax
@@ -115,6 +116,13 @@ fn floating_constant(number: Fraction) -> Text {
   if digits.has('.') or digits.has('e') { digits } else { "{digits}.0" }
 }
 
+fn Printer.call(edit self, function: Function, arguments: [Value]) -> Text {
+  // A number has to be converted, or C would divide two integers.
+  function.spelled(arguments.map(argument => {
+    "{if argument is :number(_) { "(SCALAR)" } else { "" }}{@value(argument)}"
+  }))
+}
+
 fn Printer.open_list(edit self, indices: [Index], rows: [List<Int>], depth: Int) {
   items = rows.map(row => "\{{row.map(value => "{value}").join(",")}}")
   entries = @table("entries", "[{rows.size}][{indices.size}]", items)
@@ -147,6 +155,10 @@ fn Printer.statements(edit self, body: [Statement], depth: Int) {
       }
       :constant(array, number) => {
         @line(depth, "{@place(:entry(array, []))} = {floating_constant(number)};")
+        continue
+      }
+      :call(array, function, arguments) => {
+        @line(depth, "{@place(:entry(array, []))} = {@call(function, arguments)};")
         continue
       }
     }
@@ -182,7 +194,9 @@ const floating_point_check = """
   """
 
 fn needs_floating_point(program: Program) -> Bool {
-  program.steps.any(step => step.body.any(statement => statement is :constant(_, _)))
+  program.steps.any(
+    step => step.body.any(statement => statement is :constant(_, _) | :call(_, _, _))
+  )
 }
 
 pub fn function(program: Program, name: Str) -> Text {

@@ -1,6 +1,7 @@
 // Resolves a file's names, applies the index rules, and builds its Model.
 part proofs/check
 
+import ./functions { Function }
 import ./indices { Extent, Extents, Link, keeps_sizes, links_agree, once_in, times_used }
 import ./model { Factor, Formula, Index, Model, Permutation, Sum, Tensor, Term }
 import ./problem { Problem }
@@ -33,6 +34,12 @@ spec fn Checker.narrows(self, before: Checker) -> Bool {
 
 // The indices of a part of a formula. `summed` has one use of each index that's summed inside it.
 data Usage { free: List<Name>, summed: List<Name> = [] }
+
+fn Usage.add_summed(edit self, uses: [Name]) {
+  for index in uses {
+    if not indices.is_among(index, @summed) { @summed.push(index) }
+  }
+}
 
 fn refusal(name: Name, message: Str) -> Problem { Problem { at: name.at, message } }
 
@@ -242,11 +249,39 @@ fn Checker.check_factor(edit self, factor: syntax.Factor) -> Usage {
   match factor {
     :number(_) | :fraction(_) => Usage { free: [] }
     :group(terms) => @check_sum(terms)
+    :call(function, arguments) => @check_arguments(function, arguments)
     :reference(reference) => {
       @check_reference(reference)
       Usage { free: reference.indices }
     }
   }
+}
+
+// Like the terms of a sum, the arguments of a call may sum over the same indices.
+fn Checker.check_arguments(edit self, function: Function, arguments: [List<syntax.Term>]) -> Usage {
+  claim if succeeds { @narrows(old self) and result.free.is_empty() }
+  claim every sizes: Extents {
+    if succeeds and @allows(sizes) {
+      every terms in arguments {
+        sum_fits(terms, sizes, @ids, @model.tensors) and free_in(terms).is_empty()
+      }
+    }
+  }
+
+  var usage = Usage { free: [] }
+  for terms in arguments {
+    invariant @narrows(old self) and usage.free.is_empty()
+
+    own = @check_sum(terms)
+    if own.free.first() is some(index) {
+      place = if function == :reciprocal { "a divisor" } else { "an argument of {function.name}" }
+      fail refusal(index, "index {index.text} is free in {place}, which has to be a scalar")
+    }
+
+    usage.add_summed(own.summed)
+  }
+
+  usage
 }
 
 fn Checker.check_term(edit self, term: syntax.Term) -> Usage {
@@ -293,9 +328,7 @@ fn Checker.check_sum(edit self, terms: [syntax.Term]) -> Usage {
     own = @check_term(term)
     if at == 0 { usage.free = own.free }
     @equate(usage.free, own.free, "the first term", term.at)
-    for index in own.summed {
-      if not indices.is_among(index, usage.summed) { usage.summed.push(index) }
-    }
+    usage.add_summed(own.summed)
   }
 
   usage
@@ -319,6 +352,7 @@ fn Checker.build_factor(self, factor: syntax.Factor) -> Factor {
     :number(number) => :number(number)
     :fraction(number) => :fraction(number)
     :group(terms) => :group(@build_sum(terms))
+    :call(function, arguments) => :call(function, arguments.map(terms => @build_sum(terms)))
     :reference(reference) => {
       used = reference.indices.map(name => @index(name))
       if reference.name.text == delta { return :delta(used[0], used[1]) }

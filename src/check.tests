@@ -33,6 +33,16 @@ test "an index appears at most twice in a term, counting its parentheses" {
   expect verdict("x[i,i] = A[i,i]") == "index i is repeated on the left side"
 }
 
+test "a divisor has no free index, and keeps its summed ones to itself" {
+  free = "index i is free in a divisor, which has to be a scalar"
+  expect verdict("x = u[i] / u[i]") == free and verdict("x[i] = a / (u[i] + a * u[i])") == free
+  thrice = "index k appears more than twice in one term"
+  expect verdict("x[k] = u[k] / A[k,k]") == thrice
+    and verdict("x = A[k,k] / (1 + A[k,k])") == thrice
+  expect verdict("x[i] = u[i] / A[k,k] / (w[m] * w[m])") == "accepted"
+  expect verdict("x = 1 / (u[k] * w[k])").starts_with("dimensions differ")
+}
+
 test "mismatched dimensions are rejected" {
   differ = "dimensions differ: index i gets size 3 from"
   expect verdict("x = u[i] * w[i]") == "{differ} u, but size 2 from w"

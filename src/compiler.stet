@@ -32,12 +32,13 @@ pub fn compile(source: Str, request: Request) -> Text {
   // The only loops that are printed or counted are those that were planned for this source, once
   // they've passed the comparison that was asked for.
   claim before c_code.function(printed, _) { is_vouched_for(printed, source, request) }
-  claim before report.summary(_, counted, trials, seed) {
+  claim before report.summary(_, counted, trials, seed, _) {
     is_vouched_for(counted, source, request) and trials == request.trials and seed == request.seed
   }
 
   model = check.check(source)
-  program = plan.plan(numbers.combine(model))
+  combined = numbers.combine(model)
+  program = plan.plan(combined)
   for formula in model.formulas {
     if request.trials > 0 and effort.is_too_large_to_compare(formula.value) {
       message = "this formula is too large to evaluate directly. --trials 0 skips the comparison"
@@ -51,7 +52,9 @@ pub fn compile(source: Str, request: Request) -> Text {
 
   compare.compare(model, program, request.trials, request.seed)
 
-  summary = report.summary(model, program, request.trials, request.seed)
+  // Once the numbers are combined, dividing by one is no longer a call.
+  has_stand_ins = combined.formulas.any(formula => formula.value.has_call())
+  summary = report.summary(model, program, request.trials, request.seed, has_stand_ins)
   if request.form == :report { return "{summary}\n{report.step_table(program)}" }
 
   heading = "Generated by tensorloops. An output must not overlap another argument.\n\n{summary}"

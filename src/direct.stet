@@ -1,7 +1,9 @@
 // Evaluates formulas just as they're written, in exact fractions and with every tensor stored in
-// full. This is the reference for the loops, so it must use nothing of the planner's.
+// full. This is the reference for the loops, so it must use nothing of the planner's. A call, or a
+// division that's left to run time, gets its stand-in.
 import random
 import ./fraction { Fraction }
+import ./functions { Call, Function }
 import ./model { Index, Model, Sum, Tensor, Term, sizes_of }
 import ./shape
 
@@ -46,14 +48,31 @@ fn identity_matrix(size: Int) -> Dense {
   )
 }
 
-fn operands_of(term: Term, indices: [Index], tensors: [Dense]) -> List<Operand> {
+// `lookups` counts the factors so far that weren't just numbers.
+type Evaluator { tensors: List<Dense>, lookups: Int = 0 }
+
+fn Evaluator.looked_up(edit self, take values: Dense) -> Dense {
+  @lookups += 1
+  values
+}
+
+fn Evaluator.call(edit self, function: Function, arguments: [Sum]) -> Dense {
+  lookups = @lookups
+  call = Call { function, arguments: arguments.map(argument => copy @sum(argument)[0]) }
+  divides_by_number = function == :reciprocal and @lookups == lookups
+  if divides_by_number and call.arguments[0].reciprocal() is some(exact) { return [exact] }
+  @looked_up([call.stand_in()])
+}
+
+fn Evaluator.operands_of(edit self, term: Term, indices: [Index]) -> List<Operand> {
   term.factors.map(factor => {
     values: Dense = match factor {
       :number(number) => [Fraction.from_int(number)]
       :fraction(number) => [number]
-      :tensor(id, _) => tensors[id]
-      :delta(index, _) => identity_matrix(index.size)
-      :group(sum) => evaluate_sum(sum, tensors)
+      :tensor(id, _) => @looked_up(copy @tensors[id])
+      :delta(index, _) => @looked_up(identity_matrix(index.size))
+      :group(sum) => @sum(sum)
+      :call(function, arguments) => @call(function, arguments)
     }
 
     positions = factor.indices().map(index => indices.find(index) else panic("a stray index"))
@@ -61,13 +80,13 @@ fn operands_of(term: Term, indices: [Index], tensors: [Dense]) -> List<Operand> 
   })
 }
 
-fn evaluate_sum(sum: Sum, tensors: [Dense]) -> Dense {
+fn Evaluator.sum(edit self, sum: Sum) -> Dense {
   free_sizes = sizes_of(sum.free)
   var totals = List.filled(shape.entry_count(free_sizes), Fraction.from_int(0))
   for term in sum.terms {
     indices = copy sum.free + term.summed
     sizes = sizes_of(indices)
-    operands = operands_of(term, indices, tensors)
+    operands = @operands_of(term, indices)
     var point = List.filled(indices.size, 0)
     loop {
       var product = Fraction.from_int(if term.is_negative { -1 } else { 1 })
@@ -87,10 +106,10 @@ fn evaluate_sum(sum: Sum, tensors: [Dense]) -> Dense {
 
 // Takes what `test_inputs` returns, and fills in the other tensors.
 pub fn evaluate(model: Model, inputs: [Dense]) -> List<Dense> {
-  var tensors = copy inputs
+  var evaluator = Evaluator { tensors: inputs }
   for formula in model.formulas {
-    tensors[formula.target] = evaluate_sum(formula.value, tensors)
+    evaluator.tensors[formula.target] = evaluator.sum(formula.value)
   }
 
-  tensors
+  evaluator.tensors
 }

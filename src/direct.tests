@@ -20,6 +20,17 @@ test "formulas give what was worked out by hand" {
   expect x_after("t[i] = u[i] + A[i,j] * u[j]\nx = t[i] * u[i]") == "380"
 }
 
+test "dividing by a number is exact, and takes just the next factor" {
+  expect x_after("x[i] = u[i] / 3 * 2") == "10/3 4"
+  expect x_after("x = A[k,k] / (1 + 1/2) / 0.1") == "100/3"
+}
+
+test "any other division has a stand-in, which depends only on the divisor's value" {
+  expect x_after("x = 1 / A[k,k]") == x_after("x = 1 / (u[k] * u[k] - 56)")
+  expect x_after("x = 1 / A[k,k]") != x_after("x = 1 / ({each("-", "2 *", "0.5 *")} A[k,k])")
+  expect x_after("x = 1 / (1 - 1)") == x_after("x = 1 / (A[k,k] - 5)")
+}
+
 test "integers don't overflow" {
   expect x_after("t = 10000000000\nx = t * t * t * A[k,k]") == "5e+30"
 }

@@ -9,8 +9,8 @@ fn multiplications(sum: Sum) -> Integer {
     var count = Integer.from_int(term.factors.size - 1)
     for index in copy sum.free + term.summed { count = count.mul_int(index.size) }
     total = total.add(count)
-    for factor in term.factors {
-      if factor is :group(inner) { total = total.add(multiplications(inner)) }
+    for inner in term.factors.flat_map(factor => factor.sums()) {
+      total = total.add(multiplications(inner))
     }
   }
 
@@ -23,7 +23,8 @@ pub fn direct_multiplications(source: Model) -> Integer {
   total
 }
 
-// The most inputs and fractions that are multiplied together, which sets how long exact values get.
+// The most inputs, fractions and stand-ins that are multiplied together, which sets how long the
+// exact values get.
 fn degree(sum: Sum, tensors: [F64]) -> F64 {
   var highest = 0.0
   for term in sum.terms {
@@ -32,7 +33,7 @@ fn degree(sum: Sum, tensors: [F64]) -> F64 {
       match factor {
         :tensor(id, _) => own += tensors[id]
         :group(inner) => own += degree(inner, tensors)
-        :fraction(_) => own += 1.0
+        :fraction(_) | :call(_, _) => own += 1.0
         :number(_) | :delta(_, _) => {}
       }
     }
@@ -60,6 +61,6 @@ pub fn is_slow_to_compare(source: Model, trials: Int) -> Bool {
 pub fn is_too_large_to_compare(sum: Sum) -> Bool {
   sum.terms.any(term => term.factors.any(factor => {
     model.checked_entry_count(model.sizes_of(factor.indices())) is none
-      or (factor is :group(inner) and is_too_large_to_compare(inner))
+      or factor.sums().any(is_too_large_to_compare)
   }))
 }

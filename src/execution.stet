@@ -58,6 +58,10 @@ pub spec fn after_one(statement: Statement, point: Point, values: Values, state:
     :assign(place, operator, factors) =>
       after_assignment(place, operator, factors, point, values, state)
     :constant(array, number) => after_store(array, values.laws.constant(number), values, state)
+    :call(array, function, arguments) => {
+      given = arguments.map(argument => product([argument], point, values, state))
+      after_store(array, values.laws.result(function, given), values, state)
+    }
   }
 }
 

@@ -66,3 +66,38 @@ test "a fraction is printed as a floating constant, and rules out an integer SCA
   expect code_for("1e20 * a").contains("  t1 = 100000000000000000000.0;\n")
   expect insists_on_floating_point("0.5 * a") and not insists_on_floating_point("2.0 * a")
 }
+
+test "dividing by a number is multiplying by a fraction" {
+  half = each("a / 2", "a / 4 * 2", "a / (1 + 1)", "a / (1 / 0.5)", "-a / (-2)")
+  expect scalar_steps(half) == ["t1 = 0.5", "x = a * t1"]
+  expect scalar_steps(each("1 / 2 * a", "(a / 6) * 3")) == ["t1 = 0.5", "x = t1 * a"]
+  expect scalar_steps("a / 3 * 6") == ["x = 2 * a"] and scalar_steps("2 / 3 * a")[0] == "t1 = 2/3"
+  expect not code_for(half).contains("Divisions") and not code_for(half).contains("stand-in")
+}
+
+test "a divisor costs one division, however often it's used" {
+  lines = "output x[3,3], y\nx[i,j] = A[i,j] / (b + S[k,k]) + Q[i,j] / a\ny = c / (b + S[m,m]) / a"
+  expect steps_for(lines).filter(step => step.has('/')) == ["t2 = 1 / t1", "t3 = 1 / a"]
+  report = compiled(declarations + lines).lines()
+  expect report[1].starts_with("Additions:") and report[4].starts_with("Intermediates:")
+  expect report[2..4] == ["Divisions:       2", "Function calls:  0"]
+  expect report[5].ends_with("(seed 1), with exact stand-ins for divisions and functions")
+}
+
+test "each divisor is kept as it's written" {
+  expect scalar_steps("a / b / c").filter(step => step.has('/')) == ["t1 = 1 / b", "t2 = 1 / c"]
+  expect scalar_steps("1 / (2 * b)") == ["t1 = 2 * b", "t2 = 1 / t1", "x = t2"]
+  expect scalar_steps("1 / (a / b)") == ["t1 = 1 / b", "t2 = a * t1", "t3 = 1 / t2", "x = t3"]
+}
+
+test "a divisor that comes to zero is left to run time, and C never divides two integers" {
+  expect code_for("a / {each("(1 - 1)", "(b - b)", "(0 * b)", "(0)")}")
+    .contains(" = 1 / (SCALAR)0;")
+  expect code_for("a / (b - b + 2)").contains(" = 1 / (SCALAR)2;")
+  expect scalar_steps("a / (1 / (1 - 1))").count(step => step.has('/')) == 2
+  expect insists_on_floating_point("a / b")
+}
+
+test "a division that no output needs isn't done or counted" {
+  expect not compiled("{declarations}output x\ny = a / b\nx = a + 0 / c").contains("Divisions")
+}

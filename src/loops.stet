@@ -1,5 +1,6 @@
 // The compiler's result: scalar loops, which can be counted, run or printed as C line for line.
 import ./fraction { Fraction }
+import ./functions { Function }
 import ./layout { Layout }
 import ./model { Index, Role }
 
@@ -23,6 +24,7 @@ pub type Statement =
   | if_equal(Index, Index, body: List<Statement>)
   | assign(Place, Operator, factors: List<Value>)
   | constant(array: Int, Fraction)
+  | call(array: Int, Function, arguments: List<Value>)
 
 // Fills every slot of one array, from the arrays in `reads`. `formula` says how, in index notation.
 pub data Step { target: Int, reads: List<Int>, formula: Text, body: List<Statement> }
@@ -32,11 +34,12 @@ pub data Program { arrays: List<Array>, parameters: List<Parameter>, steps: List
 pub data Parameter { tensor: Int, array: Int }
 
 // A subtraction counts as an addition. The arithmetic on indices isn't counted.
-pub data Count { multiplications: Int = 0, additions: Int = 0 }
+pub data Count { multiplications: Int = 0, additions: Int = 0, divisions: Int = 0 }
 
 pub fn Count.add(edit self, other: Count, times: Int = 1) {
   @multiplications += other.multiplications * times
   @additions += other.additions * times
+  @divisions += other.divisions * times
 }
 
 // The value of each loop's index, by its name.
@@ -50,7 +53,7 @@ fn has_condition(body: [Statement]) -> Bool {
   body.any(statement => match statement {
     :count(_, inner) | :list(_, _, inner) => has_condition(inner)
     :if_equal(_, _, _) => true
-    :assign(_, _, _) | :constant(_, _) => false
+    :assign(_, _, _) | :constant(_, _) | :call(_, _, _) => false
   })
 }
 
@@ -78,6 +81,7 @@ fn count_operations(body: [Statement], edit counters: Counters) -> Count {
         count.add(Count { multiplications: factors.size - 1, additions: operator.additions })
       }
       :constant(_, _) => {}
+      :call(_, _, _) => count.divisions += 1
     }
   }
 

@@ -1,5 +1,6 @@
-// Runs the loops in exact fractions, and counts what they do.
+// Runs the loops in exact fractions, and counts what they do. A division gets its stand-in.
 import ./fraction { Fraction }
+import ./functions { Call, Function }
 import ./loops { Count, Counters, Place, Program, Statement, Value, value_of }
 import ./model { Index, sizes_of }
 import ./shape
@@ -55,6 +56,12 @@ fn Machine.assign(edit self, place: Place, operator: loops.Operator, factors: [V
   }
 }
 
+fn Machine.call(edit self, array: Int, function: Function, arguments: [Value]) {
+  call = Call { function, arguments: arguments.map(argument => @load(argument)) }
+  @slots[array][0] = call.stand_in()
+  @performed.divisions += 1
+}
+
 fn Machine.execute(edit self, body: [Statement]) {
   for statement in body {
     match statement {
@@ -71,6 +78,7 @@ fn Machine.execute(edit self, body: [Statement]) {
       }
       :assign(place, operator, factors) => @assign(place, operator, factors)
       :constant(array, number) => @slots[array][0] = number
+      :call(array, function, arguments) => @call(array, function, arguments)
     }
   }
 }

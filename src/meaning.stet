@@ -4,6 +4,7 @@ part proofs/meaning
 
 import ./algebra { Source }
 import ./fraction { Fraction }
+import ./functions { Function }
 import ./model { Index, Permutation }
 import ./orbits
 import ./permutation { Entry, moved }
@@ -18,14 +19,25 @@ pub spec fn Values.at(self, array: Int, entry: [Int]) -> Int {
   @cells.sum(cell => if cell.array == array and cell.entry == entry { cell.value } else { 0 })
 }
 
-// An integer to stand for each fraction. A claim about all values covers every choice of these, so
-// nothing that's proved rests on a fraction's value.
-pub spec data Laws { constants: List<Constant> }
+// An integer to stand for each fraction, and for each function's result on each list of arguments.
+// A claim about all values covers every choice of these, so nothing that's proved rests on a
+// fraction's value or a function's laws.
+pub spec data Laws { constants: List<Constant>, results: List<Result> }
 pub spec data Constant { number: Fraction, value: Int }
+pub spec data Result { function: Function, arguments: List<Int>, value: Int }
 
 pub spec fn Laws.constant(self, number: Fraction) -> Int {
   opaque
   @constants.sum(each => if each.number == number { each.value } else { 0 })
+}
+
+pub spec fn Laws.result(self, function: Function, arguments: [Int]) -> Int {
+  opaque
+  @results.sum(each => if each.function == function and each.arguments == arguments {
+    each.value
+  } else {
+    0
+  })
 }
 
 // A value for every index, which is always within the index's size.
@@ -56,6 +68,7 @@ pub spec fn Point.set_all(self, indices: [Index], entry: [Int]) -> Point {
 pub spec type Quantity =
   | number(Int)
   | constant(Fraction)
+  | call(Function, List<Quantity>)
   | lookup(Source, List<Index>)
   | plus(Quantity, Quantity)
   | times(Quantity, Quantity)
@@ -65,6 +78,9 @@ pub spec fn value(quantity: Quantity, point: Point, values: Values) -> Int {
   match quantity {
     :number(number) => number
     :constant(number) => values.laws.constant(number)
+    // An argument has no free index, so any point will do.
+    :call(function, arguments) =>
+      values.laws.result(function, arguments.map(argument => value(argument, :origin, values)))
     :lookup(source, indices) => looked_up(source, point.entry(indices), values)
     :plus(left, right) => value(left, point, values) + value(right, point, values)
     :times(left, right) => value(left, point, values) * value(right, point, values)
@@ -111,7 +127,7 @@ pub spec fn are_alike(
 
 pub spec fn depends_on(quantity: Quantity, index: Index) -> Bool {
   match quantity {
-    :number(_) | :constant(_) => false
+    :number(_) | :constant(_) | :call(_, _) => false
     :lookup(_, indices) => indices.has(index)
     :plus(left, right) | :times(left, right) => depends_on(left, index) or depends_on(right, index)
     :sum(own, body) => own != index and depends_on(body, index)

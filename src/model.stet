@@ -1,5 +1,6 @@
 // A formula file that has passed its checks.
 import ./fraction { Fraction }
+import ./functions { Function }
 
 // The emitted C counts a tensor's entries in an int.
 pub const max_entries = 2_147_483_647
@@ -21,6 +22,7 @@ pub type Factor =
   | tensor(id: Int, indices: List<Index>)
   | delta(Index, Index)
   | group(Sum)
+  | call(Function, arguments: List<Sum>)
 
 pub data Term { is_negative: Bool, factors: List<Factor>, summed: List<Index> }
 pub data Sum { free: List<Index>, terms: List<Term> }
@@ -33,11 +35,26 @@ pub data Model { tensors: List<Tensor> = [], formulas: List<Formula> = [] }
 
 pub fn Factor.indices(self) -> List<Index> {
   match self {
-    :number(_) | :fraction(_) => []
+    :number(_) | :fraction(_) | :call(_, _) => []
     :tensor(_, indices) => indices
     :delta(first, second) => [first, second]
     :group(sum) => sum.free
   }
+}
+
+// The sums directly inside a factor.
+pub fn Factor.sums(self) -> List<Sum> {
+  match self {
+    :number(_) | :fraction(_) | :tensor(_, _) | :delta(_, _) => []
+    :group(sum) => [sum]
+    :call(_, arguments) => arguments
+  }
+}
+
+pub fn Sum.has_call(self) -> Bool {
+  @terms.any(term => term.factors.any(factor => {
+    factor is :call(_, _) or factor.sums().any(inner => inner.has_call())
+  }))
 }
 
 pub fn sizes_of(indices: [Index]) -> List<Int> { indices.map(index => index.size) }

@@ -59,6 +59,12 @@ fn split_factor(factor: Factor) -> (Fraction, Factor?) {
       [only] = terms else return (one, :group(joined(sum, terms)))
       (only.number, :group(Sum { free: sum.free, terms: [only.rest] }))
     }
+    :call(:reciprocal, [divisor]) => {
+      terms = divisor.terms.map(split_term)
+      if total_of(terms)?.reciprocal() is some(number) { return (number, none) }
+      (one, :call(:reciprocal, [joined(divisor, terms)]))
+    }
+    :call(function, arguments) => (one, :call(function, arguments.map(combined)))
   }
 }
 
@@ -81,18 +87,18 @@ fn split_term(term: Term) -> Split {
 
 fn combined(sum: Sum) -> Sum { joined(sum, sum.terms.map(split_term)) }
 
-// The planner combines whole numbers itself.
-pub fn has_only_whole_numbers(sum: Sum) -> Bool {
+// Whether it has just whole numbers, and no division or call. The planner combines those itself.
+fn is_plain(sum: Sum) -> Bool {
   sum.terms.all(term => term.factors.all(factor => match factor {
     :number(_) | :tensor(_, _) | :delta(_, _) => true
-    :fraction(_) => false
-    :group(inner) => has_only_whole_numbers(inner)
+    :fraction(_) | :call(_, _) => false
+    :group(inner) => is_plain(inner)
   }))
 }
 
 pub fn combine(source: Model) -> Model fails Problem {
   formulas = source.formulas.map(formula => {
-    if has_only_whole_numbers(formula.value) { return formula }
+    if is_plain(formula.value) { return formula }
     value = combined(formula.value) catch OutOfRange(_) {
       message =
         "the numbers in one of this formula's terms come to a value outside a double's range"

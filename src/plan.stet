@@ -1,12 +1,15 @@
 // Turns a model's formulas into steps that each multiply at most two operands at a time.
 part proofs/plan
 
-import ./algebra { Expression, Operand, Product, TooLarge, added, multiplied, pair_up, product_of }
+import ./algebra {
+  Expression, Operand, Product, Source, TooLarge, added, multiplied, pair_up, product_of,
+}
 import ./audit
 import ./evidence
 import ./exactness { Run, factor_meaning, factors_meaning, term_meaning, terms_meaning }
 import ./execution { are_left_by, fit_slots }
 import ./folding { Summation }
+import ./functions { Function }
 import ./group { Group }
 import ./history { History }
 import ./layout { Layout }
@@ -361,6 +364,40 @@ fn Planner.work_out(edit self, scalar: Scalar) -> Operand {
   Operand { source: :array(array) }
 }
 
+// Returns a number or an array that has the value of a divisor or an argument. Equal sums get the
+// same one, so equal calls are the same scalar.
+fn Planner.argument(edit self, written: model.Sum) -> Source {
+  claim if succeeds { @gives(result, written) }
+
+  sum = @expression_for(written)
+  operand = match sum.products {
+    [] => Operand { source: :number(0) }
+    [Product { coefficient, operands: [] }] => Operand { source: :number(coefficient) }
+    [Product { coefficient: 1, operands: [only] }] if only.indices.is_empty() => only
+    else => @evaluate_sum(sum)
+  }
+
+  if not operand.indices.is_empty() { panic("an argument has no free index") }
+  operand.source
+}
+
+fn Planner.call(edit self, function: Function, written: [model.Sum]) -> Operand {
+  claim if succeeds {
+    result.indices.is_empty()
+      and @translates(factor_meaning(:call(function, written)), result.meaning())
+  }
+
+  var arguments = List<Source>()
+  for at, sum in written {
+    invariant arguments.size == at
+      and every done, source in arguments { @gives(source, written[done]) }
+
+    arguments.push(@argument(sum))
+  }
+
+  @work_out(:call(function, arguments))
+}
+
 // Returns none if the factor is a sum that's zero. `held` has all the indices of its term.
 fn Planner.product_for_factor(edit self, factor: Factor, held: [Index]) -> Product? {
   claim if succeeds { @translates(factor_meaning(factor), or_zero(result, held)) }
@@ -381,6 +418,7 @@ fn Planner.product_for_factor(edit self, factor: Factor, held: [Index]) -> Produ
       inner = @expression_for(sum)
       @in_parentheses(inner, held)
     }
+    :call(function, arguments) => alone(@call(function, arguments), held)
   }
 }
 

@@ -31,10 +31,8 @@ pub type Probe {
 }
 
 fn delta_sizes_in(sum: Sum) -> List<Int> {
-  sum.terms.flat_map(term => term.factors).flat_map(factor => match factor {
-    :delta(index, _) => [index.size]
-    :group(inner) => delta_sizes_in(inner)
-    :number(_) | :fraction(_) | :tensor(_, _) => List<Int>()
+  sum.terms.flat_map(term => term.factors).flat_map(factor => {
+    if factor is :delta(index, _) { [index.size] } else { factor.sums().flat_map(delta_sizes_in) }
   })
 }
 

@@ -9,12 +9,18 @@ fn operations(source: Model, program: Program) -> Text {
   count = program.operations()
   "Multiplications: {count.multiplications} (direct evaluation takes {direct})\n"
     + "Additions:       {count.additions}\n"
+    + if count.divisions == 0 {
+      ""
+    } else {
+      "Divisions:       {count.divisions}\nFunction calls:  0\n"
+    }
 }
 
-fn comparison(trials: Int, seed: Int) -> Text {
+fn comparison(trials: Int, seed: Int, has_stand_ins: Bool) -> Text {
   if trials == 0 { return "Comparison:      skipped\n" }
   sets = trials.with_noun("set", "sets")
-  "Comparison:      equal to direct evaluation on {sets} of whole-number arrays (seed {seed})\n"
+  "Comparison:      equal to direct evaluation on {sets} of whole-number arrays (seed {seed})"
+    + if has_stand_ins { ", with exact stand-ins for divisions and functions\n" } else { "\n" }
 }
 
 fn joined(numbers: [Int]) -> Text { numbers.map(number => "{number}").join(",") }
@@ -31,13 +37,19 @@ fn storage(array: Array) -> Text {
   "{heading}[{joined(sizes)}]: {values}, in this order\n{c_code.wrapped(entries, " ".repeat(9))}"
 }
 
-pub fn summary(source: Model, program: Program, trials: Int, seed: Int) -> Text {
+pub fn summary(
+  source: Model,
+  program: Program,
+  trials: Int,
+  seed: Int,
+  has_stand_ins: Bool,
+) -> Text {
   stored = program.steps.map(step => program.arrays[step.target])
   on_stack =
     stored.filter(array => array.role == :intermediate).sum(array => array.layout.slot_count())
   operations(source, program)
     + "Intermediates:   {on_stack.with_noun("value", "values")}\n"
-    + comparison(trials, seed)
+    + comparison(trials, seed, has_stand_ins)
     + "\n"
     + program.parameters.map(parameter => storage(program.arrays[parameter.array])).join("")
 }

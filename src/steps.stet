@@ -214,7 +214,7 @@ fn entry_statements(target: Int, free: [Index], parts: [Part]) -> List<Statement
   store_total(target, free, first, others)
 }
 
-fn spelled(operand: Operand, arrays: [Array]) -> Text {
+pub fn spelled(operand: Operand, arrays: [Array]) -> Text {
   name = match operand.source {
     :array(id) => arrays[id].name
     :number(number) => "{number}"

@@ -1,14 +1,22 @@
 // Reads a formula file into a tree, without asking what its names mean.
 import scan { Scanner }
 import ./fraction { Fraction }
+import ./functions { Function }
 import ./problem { Problem }
 
 // `at` is the byte offset of a word, which also tells one use of a name from another.
 pub data Name { text: Text, at: Size }
 pub data Reference { name: Name, indices: List<Name> }
 
-// A `fraction` is any number that's written with a point or an exponent.
-pub type Factor = number(Size) | fraction(Fraction) | reference(Reference) | group(List<Term>)
+// A `fraction` is any number that's written with a point or an exponent. A divisor is the argument
+// of a call to `reciprocal`.
+pub type Factor =
+  | number(Size)
+  | fraction(Fraction)
+  | reference(Reference)
+  | group(List<Term>)
+  | call(Function, arguments: List<List<Term>>)
+
 pub data Term { at: Size, is_negative: Bool, factors: List<Factor> }
 pub data Formula { target: Reference, terms: List<Term> }
 
@@ -119,16 +127,38 @@ fn parse_factor(edit input: Scanner) -> Factor {
   :reference(parse_reference(edit input, "a tensor, a number or `(`"))
 }
 
+fn parse_divisor(edit input: Scanner) -> Factor {
+  at = next_offset(edit input)
+  terms: List<Term> = match parse_factor(edit input) {
+    :number(0) => fail Problem { at, message: "this divides by zero" }
+    :fraction(number) if number.is_zero() => fail Problem { at, message: "this divides by zero" }
+    :group(inner) => inner
+    factor => [Term { at, is_negative: false, factors: [factor] }]
+  }
+
+  :call(:reciprocal, [terms])
+}
+
+fn parse_term(edit input: Scanner, is_negative: Bool) -> Term {
+  at = next_offset(edit input)
+  var factors: List<Factor> = [parse_factor(edit input)]
+  loop {
+    if accept(edit input, "*") {
+      factors.push(parse_factor(edit input))
+    } else if accept(edit input, "/") {
+      factors.push(parse_divisor(edit input))
+    } else {
+      return Term { at, is_negative, factors }
+    }
+  }
+}
+
 fn parse_sum(edit input: Scanner) -> List<Term> {
   max_depth 200  // This keeps every later walk of the tree within the stack.
 
   var terms = List<Term>(), is_negative = accept(edit input, "-")
   loop {
-    at = next_offset(edit input)
-    var factors: List<Factor> = [parse_factor(edit input)]
-    while accept(edit input, "*") { factors.push(parse_factor(edit input)) }
-    terms.push(Term { at, is_negative, factors })
-
+    terms.push(parse_term(edit input, is_negative))
     is_negative = accept(edit input, "-")
     if not is_negative and not accept(edit input, "+") { return terms }
   }
@@ -179,16 +209,8 @@ fn parse_formula(edit input: Scanner) -> Formula {
 // missing `*` could be read as the start of another formula.
 fn end_statement(edit input: Scanner) {
   end = input.offset()
-  next = input.skip_to_token() else return
-  if input.text_since(end).has('\n') { return }
-
-  message = if next == '/' {
-    "there's no division: pass the fraction in as a scalar input"
-  } else {
-    "expected an operator or the end of the line"
-  }
-
-  fail Problem { at: input.offset(), message }
+  if input.skip_to_token() is none or input.text_since(end).has('\n') { return }
+  fail Problem { at: input.offset(), message: "expected an operator or the end of the line" }
 }
 
 pub fn parse(source: Str) -> List<Statement> fails Problem {

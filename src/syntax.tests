@@ -30,7 +30,8 @@ test "a number may have a point or an exponent, with no space inside it" {
 
 test "a mistake is reported where it is" {
   expect complaint("x = a b") == "6: expected an operator or the end of the line"
-  expect complaint("x = a / 3") == "6: there's no division: pass the fraction in as a scalar input"
+  expect complaint("x = a / {each("0", "0.0", "0e5")}") == "8: this divides by zero"
+  expect complaint("x = a / -b") == "8: expected a tensor, a number or `(`"
   expect complaint("input A[0.5]") == "8: expected a whole number"
   expect complaint("x = a * {each("1e309", "1e-400")}")
     == "8: this number is outside a double's range"

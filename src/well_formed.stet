@@ -2,7 +2,7 @@
 // compiled.
 part proofs/well_formed
 
-import ./model { Factor, Formula, Index, Model, Tensor, Term }
+import ./model { Factor, Formula, Index, Model, Sum, Tensor, Term }
 
 pub spec fn model_obeys_rules(source: Model) -> Bool {
   every formula in source.formulas { formula_obeys_rules(formula, source.tensors) }
@@ -28,7 +28,12 @@ pub spec fn factor_obeys_rules(factor: Factor, tensors: [Tensor]) -> Bool {
     :tensor(id, indices) => has_declared_sizes(indices, id, tensors)
     :delta(first, second) => first.size == second.size
     :group(sum) => every term in sum.terms { term_obeys_rules(term, sum.free, tensors) }
+    :call(_, arguments) => every argument in arguments { is_scalar(argument, tensors) }
   }
+}
+
+pub spec fn is_scalar(sum: Sum, tensors: [Tensor]) -> Bool {
+  sum.free.is_empty() and every term in sum.terms { term_obeys_rules(term, sum.free, tensors) }
 }
 
 // A free index is used once and any other twice, and a name has the same size in each use.
@@ -56,7 +61,7 @@ pub spec fn uses_in(term: Term) -> [Index] { term.factors.flat_map(factor => ind
 
 pub spec fn indices_of(factor: Factor) -> [Index] {
   match factor {
-    :number(_) | :fraction(_) => []
+    :number(_) | :fraction(_) | :call(_, _) => []
     :tensor(_, indices) => indices
     :delta(first, second) => [first, second]
     :group(sum) => sum.free

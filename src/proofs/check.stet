@@ -4,7 +4,7 @@ part of check
 // The uses of indices that the rest of a term can see.
 spec fn shown_by(factor: syntax.Factor) -> [Name] {
   match factor {
-    :number(_) | :fraction(_) => []
+    :number(_) | :fraction(_) | :call(_, _) => []
     :reference(reference) => reference.indices
     :group(terms) => if terms.is_empty() { [] } else { once_in(shown_in(terms[0])) }
   }
@@ -63,6 +63,9 @@ spec fn factor_fits(
     :number(_) | :fraction(_) => true
     :reference(reference) => reference_fits(reference, sizes, ids, tensors)
     :group(terms) => sum_fits(terms, sizes, ids, tensors)
+    :call(_, arguments) => every terms in arguments {
+      sum_fits(terms, sizes, ids, tensors) and free_in(terms).is_empty()
+    }
   }
 }
 

@@ -227,6 +227,11 @@ spec fn Planner.translates(self, written: Quantity, planned: Quantity) -> Bool {
   }
 }
 
+// The loops find the value of this divisor or argument in `source`.
+spec fn Planner.gives(self, source: Source, written: model.Sum) -> Bool {
+  @translates(terms_meaning(written.terms), :lookup(source, []))
+}
+
 spec fn or_zero(product: Product?, free: [Index]) -> Quantity {
   if product is some(own) { own.meaning(free) } else { :number(0) }
 }
