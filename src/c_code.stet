@@ -117,10 +117,11 @@ fn floating_constant(number: Fraction) -> Text {
 }
 
 fn Printer.call(edit self, function: Function, arguments: [Value]) -> Text {
+  given = arguments.map(argument => @value(argument))
+  if function.in_c is some(name) { return "{name}({given.join(", ")})" }
+
   // A number has to be converted, or C would divide two integers.
-  function.spelled(arguments.map(argument => {
-    "{if argument is :number(_) { "(SCALAR)" } else { "" }}{@value(argument)}"
-  }))
+  "1 / {if arguments[0] is :number(_) { "(SCALAR)" } else { "" }}{given[0]}"
 }
 
 fn Printer.open_list(edit self, indices: [Index], rows: [List<Int>], depth: Int) {
@@ -199,12 +200,23 @@ fn needs_floating_point(program: Program) -> Bool {
   )
 }
 
+// The functions of math.h that the code calls. No call is inside a loop.
+fn library_calls(program: Program) -> List<Text> {
+  program.steps.flat_map(step => step.body).filter_map(statement => {
+    :call(_, called, _) = statement else return none
+    some(Text(try called.in_c))
+  })
+}
+
 pub fn function(program: Program, name: Str) -> Text {
+  called = library_calls(program)
   var printer = Printer { arrays: program.arrays }
+  printer.taken.extend(called)
   parameters = program.parameters.map(parameter => printer.declaration(parameter.array))
   for step in program.steps { printer.step(step) }
 
-  var text = "#ifndef SCALAR\n#define SCALAR double\n#endif\n\n"
+  var text = if called.is_empty() { "" } else { "#include <math.h>\n\n" }
+  text += "#ifndef SCALAR\n#define SCALAR double\n#endif\n\n"
   text += "void {name}(\n  {parameters.join(",\n  ")}\n) \{\n"
   for rest, table in printer.tables { text += "  static const int {table}{rest}\n" }
   if not printer.registers.is_empty() {

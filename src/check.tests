@@ -43,6 +43,16 @@ test "a divisor has no free index, and keeps its summed ones to itself" {
   expect verdict("x = 1 / (u[k] * w[k])").starts_with("dimensions differ")
 }
 
+test "so does an argument, though two arguments may sum over the same index" {
+  expect verdict("x[i] = sqrt(u[i])")
+    == "index i is free in an argument of sqrt, which has to be a scalar"
+  expect verdict("x = u[i] * max(a, u[i])").starts_with("index i is free in an argument of max")
+  expect verdict("x = min(u[k] * u[k], w[k] * w[k])") == "accepted"
+  thrice = "index k appears more than twice in one term"
+  expect verdict("x[k] = u[k] * pow(a, exp(A[k,k]))") == thrice
+  expect verdict("x = log(A[k,k]) * log(A[k,k])") == thrice
+}
+
 test "mismatched dimensions are rejected" {
   differ = "dimensions differ: index i gets size 3 from"
   expect verdict("x = u[i] * w[i]") == "{differ} u, but size 2 from w"

@@ -31,6 +31,15 @@ test "any other division has a stand-in, which depends only on the divisor's val
   expect x_after("x = 1 / (1 - 1)") == x_after("x = 1 / (A[k,k] - 5)")
 }
 
+test "each function has its own stand-in, which depends on each argument in order" {
+  calls = [
+    "1 / A[k,k]", "sqrt(5)", "exp(5)", "log(5)", "abs(5)", "abs(-5)", "abs(1/5)", "pow(5, 2)",
+    "pow(2, 5)", "pow(2, 2)", "min(5, 2)", "max(5, 2)",
+  ]
+  expect Set.of(calls.map(call => x_after("x = {call}"))).size == calls.size
+  expect x_after("x = pow(A[k,k], 4 / 2)") == x_after("x = pow(5, 2)")
+}
+
 test "integers don't overflow" {
   expect x_after("t = 10000000000\nx = t * t * t * A[k,k]") == "5e+30"
 }

@@ -2,13 +2,27 @@
 import random
 import ./fraction { Fraction }
 
-// Dividing by a value is multiplying by its `reciprocal`.
-pub table Function | arity: Int {
-  reciprocal       | 1
+// Dividing by a value is multiplying by its `reciprocal`, which has no name in a formula or in C.
+pub table Function | arity: Int | in_c: Str? {
+  reciprocal       | 1          | none
+  sqrt             | 1          | "sqrt"
+  exp              | 1          | "exp"
+  log              | 1          | "log"
+  abs              | 1          | "fabs"
+  pow              | 2          | "pow"
+  min              | 2          | "fmin"
+  max              | 2          | "fmax"
+}
+
+pub fn Function.called(name: Str) -> Function? {
+  function = try Function.from_name(name)
+  if function == :reciprocal { none } else { function }
 }
 
 // How a call is written in the report.
-pub fn Function.spelled(self, arguments: [Text]) -> Text { "1 / {arguments[0]}" }
+pub fn Function.spelled(self, arguments: [Text]) -> Text {
+  if self == :reciprocal { "1 / {arguments[0]}" } else { "{@name}({arguments.join(", ")})" }
+}
 
 pub data Call { function: Function, arguments: List<Fraction> }
 

@@ -101,3 +101,54 @@ test "a divisor that comes to zero is left to run time, and C never divides two 
 test "a division that no output needs isn't done or counted" {
   expect not compiled("{declarations}output x\ny = a / b\nx = a + 0 / c").contains("Divisions")
 }
+
+test "a call is worked out once, whatever its summed indices are called" {
+  lines = """
+    output x[3,3], y
+    x[i,j] = A[i,j] * exp(sqrt(u[k] * u[k]) / a) + Q[i,j] * sqrt(u[m] * u[m])
+    y = exp(sqrt(u[n] * u[n]) / a)
+    """
+  expect steps_for(lines).filter(step => step.has('(')) == ["t2 = sqrt(t1)", "t5 = exp(t4)"]
+  expect compiled(declarations + lines).contains("Divisions:       1\nFunction calls:  2\n")
+}
+
+test "calls that differ in a function or an argument aren't confused" {
+  calls = [
+    "pow(a, b)",
+    "pow(b, a)",
+    "min(a, b)",
+    "sqrt(a)",
+    "sqrt(-a)",
+    "sqrt(a / 2)",
+    "1 / sqrt(a)",
+    "sqrt(1 / a)",
+    "log(A[k,m] * A[k,m])",
+    "log(A[k,m] * A[m,k])",
+  ]
+  (first, second) = (each(calls), each(calls))
+  expect is_shown_symmetric("x[i,j] = A[i,j] * {first} + A[j,i] * {second}") == (first == second)
+}
+
+test "a guard comes before what it protects" {
+  expect scalar_steps("log(max(a, 1e-30))")
+    == ["t1 = 1e-30", "t2 = max(a, t1)", "t3 = log(t2)", "x = t3"]
+  expect scalar_steps("pow(max(0, a), -2/3)")
+    == ["t1 = max(0, a)", "t2 = -2/3", "t3 = pow(t1, t2)", "x = t3"]
+}
+
+test "code with a call includes math.h, and no name hides a function that it calls" {
+  code = compiled(
+    "input exp, log, u[2]\noutput fabs\nfabs = abs(exp(exp) * u[exp] * u[exp]) * log",
+    :code,
+  )
+  expect code.contains("#include <math.h>\n") and code.contains("has to be float")
+  expect code.contains("t1 = exp(exp_);") and code.contains("u[exp__] * u[exp__]")
+  expect code.contains("t4 = fabs(t2);") and code.contains("*fabs_ = t4 * log;")
+  expect code.contains("// Divisions:       0\n// Function calls:  2\n")
+  expect not code_for("a / b").contains("#include")
+}
+
+test "calls may nest as deeply as parentheses" {
+  expect code_for("{"a / max(1, ".repeat(198)}b{")".repeat(198)}")
+    .contains("Function calls:  198\n")
+}

@@ -34,12 +34,13 @@ pub data Program { arrays: List<Array>, parameters: List<Parameter>, steps: List
 pub data Parameter { tensor: Int, array: Int }
 
 // A subtraction counts as an addition. The arithmetic on indices isn't counted.
-pub data Count { multiplications: Int = 0, additions: Int = 0, divisions: Int = 0 }
+pub data Count { multiplications: Int = 0, additions: Int = 0, divisions: Int = 0, calls: Int = 0 }
 
 pub fn Count.add(edit self, other: Count, times: Int = 1) {
   @multiplications += other.multiplications * times
   @additions += other.additions * times
   @divisions += other.divisions * times
+  @calls += other.calls * times
 }
 
 // The value of each loop's index, by its name.
@@ -81,7 +82,8 @@ fn count_operations(body: [Statement], edit counters: Counters) -> Count {
         count.add(Count { multiplications: factors.size - 1, additions: operator.additions })
       }
       :constant(_, _) => {}
-      :call(_, _, _) => count.divisions += 1
+      :call(_, :reciprocal, _) => count.divisions += 1
+      :call(_, _, _) => count.calls += 1
     }
   }
 

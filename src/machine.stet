@@ -1,4 +1,5 @@
-// Runs the loops in exact fractions, and counts what they do. A division gets its stand-in.
+// Runs the loops in exact fractions, and counts what they do. A division or a call gets its
+// stand-in.
 import ./fraction { Fraction }
 import ./functions { Call, Function }
 import ./loops { Count, Counters, Place, Program, Statement, Value, value_of }
@@ -59,7 +60,7 @@ fn Machine.assign(edit self, place: Place, operator: loops.Operator, factors: [V
 fn Machine.call(edit self, array: Int, function: Function, arguments: [Value]) {
   call = Call { function, arguments: arguments.map(argument => @load(argument)) }
   @slots[array][0] = call.stand_in()
-  @performed.divisions += 1
+  if function == :reciprocal { @performed.divisions += 1 } else { @performed.calls += 1 }
 }
 
 fn Machine.execute(edit self, body: [Statement]) {

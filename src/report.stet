@@ -9,10 +9,10 @@ fn operations(source: Model, program: Program) -> Text {
   count = program.operations()
   "Multiplications: {count.multiplications} (direct evaluation takes {direct})\n"
     + "Additions:       {count.additions}\n"
-    + if count.divisions == 0 {
+    + if count.divisions + count.calls == 0 {
       ""
     } else {
-      "Divisions:       {count.divisions}\nFunction calls:  0\n"
+      "Divisions:       {count.divisions}\nFunction calls:  {count.calls}\n"
     }
 }
 

@@ -124,7 +124,34 @@ fn parse_factor(edit input: Scanner) -> Factor {
     return :number(parse_number(edit input))
   }
 
-  :reference(parse_reference(edit input, "a tensor, a number or `(`"))
+  reference = parse_reference(edit input, "a tensor, a number or `(`")
+  if reference.indices.is_empty() and accept(edit input, "(") {
+    return parse_call(edit input, reference.name)
+  }
+
+  :reference(reference)
+}
+
+// Reads what follows a name and its `(`.
+fn parse_call(edit input: Scanner, name: Name) -> Factor {
+  function = Function.called(name.text) else {
+    message = "{name.text} isn't a function: the calls are sqrt, exp, log, abs, pow, min and max"
+    fail Problem { at: name.at, message }
+  }
+
+  var arguments = List<List<Term>>()
+  if not accept(edit input, ")") {
+    arguments.push(parse_sum(edit input))
+    while accept(edit input, ",") { arguments.push(parse_sum(edit input)) }
+    demand(edit input, ")")
+  }
+
+  if arguments.size != function.arity {
+    expected = function.arity.with_noun("argument", "arguments")
+    fail Problem { at: name.at, message: "{name.text} takes {expected}, not {arguments.size}" }
+  }
+
+  :call(function, arguments)
 }
 
 fn parse_divisor(edit input: Scanner) -> Factor {

@@ -28,6 +28,26 @@ test "a number may have a point or an exponent, with no space inside it" {
   expect x.terms[1].factors == [:number(2)]
 }
 
+test "a name is only a call before a parenthesis" {
+  [:formula(x)] = parse("x = exp(exp) * max (min[i], -log(2))") else panic("expected one")
+  [:call(:exp, [[inner]]), :call(:max, [[first], [second]])] =
+    x.terms[0].factors else panic("expected two calls")
+  expect inner.factors is [:reference(_)] and first.factors is [:reference(_)]
+  expect second.is_negative and second.factors is [:call(:log, _)]
+}
+
+test "a call has to be known, and have as many arguments as it takes" {
+  name = each("sin", "reciprocal", "delta", "Sqrt")
+  expect complaint("x = {name}(a)").starts_with("4: {name} isn't a function")
+  expect complaint("x = sqrt()") == "4: sqrt takes 1 argument, not 0"
+  expect complaint("x = abs(a, b)") == "4: abs takes 1 argument, not 2"
+  expect complaint("x = pow(a)") == "4: pow takes 2 arguments, not 1"
+  expect complaint("x = min(a, b, c)") == "4: min takes 2 arguments, not 3"
+  expect complaint("x = max(a, )") == "11: expected a tensor, a number or `(`"
+  expect complaint("x = " + "1 / exp(".repeat(5000))
+    == "0: this formula's parentheses nest too deeply"
+}
+
 test "a mistake is reported where it is" {
   expect complaint("x = a b") == "6: expected an operator or the end of the line"
   expect complaint("x = a / {each("0", "0.0", "0e5")}") == "8: this divides by zero"
