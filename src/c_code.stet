@@ -1,4 +1,5 @@
 // Prints the loops as a C99 function, one statement for each of theirs.
+import ./c_library
 import ./fraction { Fraction }
 import ./functions { Function }
 import ./loops { Array, Place, Program, Statement, Step, Value }
@@ -208,10 +209,17 @@ fn library_calls(program: Program) -> List<Text> {
   })
 }
 
+pub data NameIsInMathHeader {}
+
 pub fn function(program: Program, name: Str) -> Text {
   called = library_calls(program)
   var printer = Printer { arrays: program.arrays }
-  printer.taken.extend(called)
+  if not called.is_empty() {
+    if c_library.math_constants_and_types.has(name) { fail NameIsInMathHeader {} }
+    printer.taken.add_all(c_library.math_constants_and_types)
+    printer.taken.extend(called)
+  }
+
   parameters = program.parameters.map(parameter => printer.declaration(parameter.array))
   for step in program.steps { printer.step(step) }
 

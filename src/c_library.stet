@@ -54,3 +54,16 @@ pub fn has_function(name: Str) -> Bool {
   others.words().has(name)
     or numerical.words().any(base => name.strip_prefix(base) is some("" | "f" | "l"))
 }
+
+// What else math.h defines, in C99 or in the POSIX mode that compilers start in.
+pub const math_constants_and_types: Set<Text> = Set.of(
+  """
+    FP_FAST_FMA FP_FAST_FMAF FP_FAST_FMAL FP_ILOGB0 FP_ILOGBNAN FP_INFINITE FP_NAN FP_NORMAL
+    FP_SUBNORMAL FP_ZERO HUGE_VAL HUGE_VALF HUGE_VALL INFINITY MATH_ERREXCEPT MATH_ERRNO NAN
+    double_t float_t math_errhandling
+
+    MAXFLOAT M_1_PI M_2_PI M_2_SQRTPI M_E M_LN10 M_LN2 M_LOG10E M_LOG2E M_PI M_PI_2 M_PI_4 M_SQRT1_2
+    M_SQRT2
+    """.words()
+    .map(word => Text(word))
+)

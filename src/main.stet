@@ -82,6 +82,11 @@ fn main() -> u8 {
         return 1
       }
       Disagreement(disagreement) => return report_disagreement(disagreement)
+      c_code.NameIsInMathHeader(_) => {
+        return cli.report(
+          cli.invalid("tensorloops", "--name is defined by math.h, which this code includes")
+        )
+      }
     }
   }
 

@@ -105,6 +105,19 @@ test "a longer name is accepted, and a tensor or an index keeps such a name" wit
   })
 }
 
+test "math.h's constants only clash with a name if the code includes that header" with scenarios {
+  with_tool(() => {
+    plain = "input NAN, M_PI[2]\noutput x\nx = NAN * M_PI[i] * M_PI[i]"
+    code = run_command("--name INFINITY", input: plain).stdout
+    expect code.contains("void INFINITY(\n  SCALAR NAN,\n  const SCALAR M_PI[2],")
+
+    calling = "{plain} * sqrt(NAN)"
+    expect run_command("", input: calling).stdout.contains("SCALAR NAN_,\n  const SCALAR M_PI_[2],")
+    refusal = run_command("--name INFINITY", input: calling)
+    expect refusal.exit_code == 2 and refusal.stdout == "" and refusal.stderr.contains("--name")
+  })
+}
+
 test "output that can't be written exits with 3" with scenarios {
   with_tool(() => {
     expect run_command("square.tensor -o missing/out.c").exit_code == 3
