@@ -147,6 +147,16 @@ fn demand_rank(reference: syntax.Reference, rank: Int) {
   )
 }
 
+fn Checker.id_of(self, name: Name) -> Int {
+  @ids.get(name.text) else fail refusal(name, "{name.text} isn't declared or defined above")
+}
+
+fn Checker.demand_value(self, name: Name) {
+  if @pending.has(name.text) {
+    fail refusal(name, "{name.text} is used before it has a value")
+  }
+}
+
 // Records the sizes that a known tensor gives its indices, and returns its id.
 fn Checker.size_indices(edit self, reference: syntax.Reference) -> Int {
   claim if succeeds {
@@ -160,7 +170,7 @@ fn Checker.size_indices(edit self, reference: syntax.Reference) -> Int {
   }
 
   name = reference.name
-  id = @ids.get(name.text) else fail refusal(name, "{name.text} isn't declared or defined above")
+  id = @id_of(name)
   declared = @model.tensors[id].sizes
   demand_rank(reference, declared.size)
   for at, index in reference.indices {
@@ -233,9 +243,8 @@ fn Checker.check_reference(edit self, reference: syntax.Reference) {
   if name.text == delta {
     demand_rank(reference, 2)
     @links.push(Link { first: reference.indices[0], second: reference.indices[1] })
-  } else if @pending.has(name.text) {
-    fail refusal(name, "{name.text} is used before it has a value")
   } else {
+    @demand_value(name)
     _ = @size_indices(reference)
   }
 }
@@ -247,7 +256,7 @@ fn Checker.check_factor(edit self, factor: syntax.Factor) -> Usage {
   }
 
   match factor {
-    :number(_) | :fraction(_) => Usage { free: [] }
+    :number(_) | :fraction(_) | :determinant(_) => Usage { free: [] }
     :group(terms) => @check_sum(terms)
     :call(function, arguments) => @check_arguments(function, arguments)
     :reference(reference) => {
@@ -341,6 +350,18 @@ fn Checker.index(self, name: Name) -> Index {
   Index { name: name.text, size: extent.size }
 }
 
+fn Checker.build_determinant(self, matrix: Name) -> Factor {
+  @demand_value(matrix)
+  if matrix.text != delta {
+    id = @id_of(matrix)
+    if @model.tensors[id].sizes is [rows, columns] and rows == columns and 2 <= rows <= 3 {
+      return :determinant(id, rows)
+    }
+  }
+
+  fail refusal(matrix, "det takes a 2 by 2 or 3 by 3 input or result, and {matrix.text} isn't one")
+}
+
 fn Checker.build_factor(self, factor: syntax.Factor) -> Factor {
   proved require factor_fits(factor, @extents, @ids, @model.tensors)
   claim if succeeds { well_formed.factor_obeys_rules(result, @model.tensors) }
@@ -351,6 +372,7 @@ fn Checker.build_factor(self, factor: syntax.Factor) -> Factor {
   match factor {
     :number(number) => :number(number)
     :fraction(number) => :fraction(number)
+    :determinant(matrix) => @build_determinant(matrix)
     :group(terms) => :group(@build_sum(terms))
     :call(function, arguments) => :call(function, arguments.map(terms => @build_sum(terms)))
     :reference(reference) => {

@@ -53,6 +53,19 @@ test "so does an argument, though two arguments may sum over the same index" {
   expect verdict("x = log(A[k,k]) * log(A[k,k])") == thrice
 }
 
+test "det takes the bare name of a 2 by 2 or 3 by 3 input or earlier result" {
+  expect verdict("P[i,j] = w[i] * w[j]\nx[i] = det(P) * u[i] / det(A)") == "accepted"
+  expect verdict("input det[2,2]\nx = det(det) * det[k,k]") == "accepted"
+  name = each("a", "u", "R", "delta", "One", "Four", "Cube")
+  expect verdict("input One[1,1], Four[4,4], Cube[2,2,2]\nx = det({name})")
+    == "det takes a 2 by 2 or 3 by 3 input or result, and {name} isn't one"
+  expect verdict("x = det(P)") == "P isn't declared or defined above"
+  expect verdict("output P[3,3]\nP[i,j] = det(P) * A[i,j]") == "P is used before it has a value"
+  for inside in ["", "A[i,j]", "A[k,k]", "2 * A", "A * 2", "-A", "(A)", "A, A", "A + A", "det(A)"] {
+    expect verdict("x = det({inside})").ends_with("the bare name of one matrix, as in det(F)")
+  }
+}
+
 test "mismatched dimensions are rejected" {
   differ = "dimensions differ: index i gets size 3 from"
   expect verdict("x = u[i] * w[i]") == "{differ} u, but size 2 from w"

@@ -105,6 +105,17 @@ test "so does the C of each example" {
   expect_c_to_agree(source.utf8_lossy(), each(0..3))
 }
 
+test "so does the C of determinants" {
+  source = """
+    input i[3,3], total[2,2] symmetric
+    output k[3,3] symmetric, x
+    k[m,n] = i[m,p] * i[n,p] * det(total)
+    P[m,n] = i[m,n] + k[m,n]
+    x = det(k) - det(P) * det(i)
+    """
+  expect_c_to_agree(source, each(0..3))
+}
+
 test "so does C with long tables, large numbers and names that clash" {
   source = """
     input int, total, subtotal[12,12] symmetric, slot1[12,7], n1[7,1,11], entries2[11], spare[2]

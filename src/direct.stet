@@ -48,6 +48,23 @@ fn identity_matrix(size: Int) -> Dense {
   )
 }
 
+// Adds up a product for each way to give every row a column of its own.
+fn determinant(entries: Dense, size: Int) -> Fraction {
+  var total = Fraction.from_int(0), columns = List.filled(size, 0)
+  loop {
+    var product = Fraction.from_int(1)
+    for row, column in columns {
+      product = product.mul(entries[row * size + column])
+      for earlier in columns[..row] {
+        product = product.mul(Fraction.from_int((column - earlier).sign()))
+      }
+    }
+
+    total = total.add(product)
+    if not shape.advance(edit columns, List.filled(size, size)) { return total }
+  }
+}
+
 // `lookups` counts the factors so far that weren't just numbers.
 type Evaluator { tensors: List<Dense>, lookups: Int = 0 }
 
@@ -73,6 +90,7 @@ fn Evaluator.operands_of(edit self, term: Term, indices: [Index]) -> List<Operan
       :delta(index, _) => @looked_up(identity_matrix(index.size))
       :group(sum) => @sum(sum)
       :call(function, arguments) => @call(function, arguments)
+      :determinant(id, size) => @looked_up([determinant(@tensors[id], size)])
     }
 
     positions = factor.indices().map(index => indices.find(index) else panic("a stray index"))

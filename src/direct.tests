@@ -40,6 +40,11 @@ test "each function has its own stand-in, which depends on each argument in orde
   expect x_after("x = pow(A[k,k], 4 / 2)") == x_after("x = pow(5, 2)")
 }
 
+test "a determinant is exact" {
+  expect x_after("x = det(A)") == "-2" and x_after("P[i,j] = A[i,j] / 4\nx = det(P)") == "-0.125"
+  expect determinant([2, -3, 1, 2, 0, -1, 1, 4, 5].map(n => Fraction.from_int(n)), 3).to_int() == 49
+}
+
 test "integers don't overflow" {
   expect x_after("t = 10000000000\nx = t * t * t * A[k,k]") == "5e+30"
 }

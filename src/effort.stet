@@ -9,8 +9,13 @@ fn multiplications(sum: Sum) -> Integer {
     var count = Integer.from_int(term.factors.size - 1)
     for index in copy sum.free + term.summed { count = count.mul_int(index.size) }
     total = total.add(count)
-    for inner in term.factors.flat_map(factor => factor.sums()) {
-      total = total.add(multiplications(inner))
+    for factor in term.factors {
+      // Written out, a determinant is two products of two entries, or six of three.
+      if factor is :determinant(_, size) {
+        total = total.add_int(if size == 2 { 2 } else { 12 })
+      }
+
+      for inner in factor.sums() { total = total.add(multiplications(inner)) }
     }
   }
 
@@ -32,6 +37,7 @@ fn degree(sum: Sum, tensors: [F64]) -> F64 {
     for factor in term.factors {
       match factor {
         :tensor(id, _) => own += tensors[id]
+        :determinant(id, size) => own += F64(size) * tensors[id]
         :group(inner) => own += degree(inner, tensors)
         :fraction(_) | :call(_, _) => own += 1.0
         :number(_) | :delta(_, _) => {}

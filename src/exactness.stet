@@ -68,6 +68,7 @@ pub spec fn factor_meaning(factor: Factor) -> Quantity {
     :tensor(id, indices) => :lookup(:array(id), indices)
     :delta(first, second) => :lookup(:delta(first.size), [first, second])
     :group(sum) => terms_meaning(sum.terms)
+    :determinant(id, size) => :determinant(id, size)
     :call(function, arguments) =>
       :call(function, arguments.map(argument => terms_meaning(argument.terms)))
   }

@@ -152,3 +152,17 @@ test "calls may nest as deeply as parentheses" {
   expect code_for("{"a / max(1, ".repeat(198)}b{")".repeat(198)}")
     .contains("Function calls:  198\n")
 }
+
+test "a determinant is worked out once, and counts only as its arithmetic" {
+  (matrix, multiplications) = each(("A", 9), ("S", 9), ("R", 2))
+  code = code_for("det({matrix}) + det({matrix}) * a")
+  expect code.contains("// Multiplications: {multiplications + 1} ")
+  expect ["Divisions", "Function calls", "stand-in", "#include", "has to be float"].all(
+    word => not code.contains(word)
+  )
+}
+
+test "a determinant shows the symmetry that a scalar input would" {
+  expect is_shown_symmetric("X[i,j] = det(Q) * A[i,j]\nx[i,j] = X[i,j] + A[j,i] * det(Q)")
+  expect not is_shown_symmetric("x[i,j] = det(Q) * A[i,j] + det(S) * A[j,i]")
+}

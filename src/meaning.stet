@@ -19,6 +19,18 @@ pub spec fn Values.at(self, array: Int, entry: [Int]) -> Int {
   @cells.sum(cell => if cell.array == array and cell.entry == entry { cell.value } else { 0 })
 }
 
+// The determinant of a 2 by 2 array, or else of a 3 by 3 one.
+pub spec fn Values.determinant(self, array: Int, size: Int) -> Int {
+  (a, b, c) = (@at(array, [0, 0]), @at(array, [0, 1]), @at(array, [0, 2]))
+  (d, e, f) = (@at(array, [1, 0]), @at(array, [1, 1]), @at(array, [1, 2]))
+  (g, h, i) = (@at(array, [2, 0]), @at(array, [2, 1]), @at(array, [2, 2]))
+  if size == 2 {
+    a * e - b * d
+  } else {
+    a * e * i + b * f * g + c * d * h - c * e * g - b * d * i - a * f * h
+  }
+}
+
 // An integer to stand for each fraction, and for each function's result on each list of arguments.
 // A claim about all values covers every choice of these, so nothing that's proved rests on a
 // fraction's value or a function's laws.
@@ -69,6 +81,7 @@ pub spec type Quantity =
   | number(Int)
   | constant(Fraction)
   | call(Function, List<Quantity>)
+  | determinant(array: Int, size: Int)
   | lookup(Source, List<Index>)
   | plus(Quantity, Quantity)
   | times(Quantity, Quantity)
@@ -81,6 +94,7 @@ pub spec fn value(quantity: Quantity, point: Point, values: Values) -> Int {
     // An argument has no free index, so any point will do.
     :call(function, arguments) =>
       values.laws.result(function, arguments.map(argument => value(argument, :origin, values)))
+    :determinant(array, size) => values.determinant(array, size)
     :lookup(source, indices) => looked_up(source, point.entry(indices), values)
     :plus(left, right) => value(left, point, values) + value(right, point, values)
     :times(left, right) => value(left, point, values) * value(right, point, values)
@@ -127,7 +141,7 @@ pub spec fn are_alike(
 
 pub spec fn depends_on(quantity: Quantity, index: Index) -> Bool {
   match quantity {
-    :number(_) | :constant(_) | :call(_, _) => false
+    :number(_) | :constant(_) | :call(_, _) | :determinant(_, _) => false
     :lookup(_, indices) => indices.has(index)
     :plus(left, right) | :times(left, right) => depends_on(left, index) or depends_on(right, index)
     :sum(own, body) => own != index and depends_on(body, index)

@@ -23,6 +23,7 @@ pub type Factor =
   | delta(Index, Index)
   | group(Sum)
   | call(Function, arguments: List<Sum>)
+  | determinant(id: Int, size: Int)
 
 pub data Term { is_negative: Bool, factors: List<Factor>, summed: List<Index> }
 pub data Sum { free: List<Index>, terms: List<Term> }
@@ -35,7 +36,7 @@ pub data Model { tensors: List<Tensor> = [], formulas: List<Formula> = [] }
 
 pub fn Factor.indices(self) -> List<Index> {
   match self {
-    :number(_) | :fraction(_) | :call(_, _) => []
+    :number(_) | :fraction(_) | :call(_, _) | :determinant(_, _) => []
     :tensor(_, indices) => indices
     :delta(first, second) => [first, second]
     :group(sum) => sum.free
@@ -45,7 +46,7 @@ pub fn Factor.indices(self) -> List<Index> {
 // The sums directly inside a factor.
 pub fn Factor.sums(self) -> List<Sum> {
   match self {
-    :number(_) | :fraction(_) | :tensor(_, _) | :delta(_, _) => []
+    :number(_) | :fraction(_) | :tensor(_, _) | :delta(_, _) | :determinant(_, _) => []
     :group(sum) => [sum]
     :call(_, arguments) => arguments
   }

@@ -52,7 +52,7 @@ fn split_factor(factor: Factor) -> (Fraction, Factor?) {
   match factor {
     :number(number) => (Fraction.from_int(number), none)
     :fraction(number) => (number, none)
-    :tensor(_, _) | :delta(_, _) => (one, factor)
+    :tensor(_, _) | :delta(_, _) | :determinant(_, _) => (one, factor)
     :group(sum) => {
       terms = sum.terms.map(split_term)
       if total_of(terms) is some(total) { return (total, none) }
@@ -90,7 +90,7 @@ fn combined(sum: Sum) -> Sum { joined(sum, sum.terms.map(split_term)) }
 // Whether it has just whole numbers, and no division or call. The planner combines those itself.
 fn is_plain(sum: Sum) -> Bool {
   sum.terms.all(term => term.factors.all(factor => match factor {
-    :number(_) | :tensor(_, _) | :delta(_, _) => true
+    :number(_) | :tensor(_, _) | :delta(_, _) | :determinant(_, _) => true
     :fraction(_) | :call(_, _) => false
     :group(inner) => is_plain(inner)
   }))

@@ -419,6 +419,10 @@ fn Planner.product_for_factor(edit self, factor: Factor, held: [Index]) -> Produ
       @in_parentheses(inner, held)
     }
     :call(function, arguments) => alone(@call(function, arguments), held)
+    :determinant(id, size) => {
+      home = @home_of(id)
+      alone(@work_out(:determinant(home, size)), held)
+    }
   }
 }
 

@@ -16,6 +16,7 @@ pub type Factor =
   | reference(Reference)
   | group(List<Term>)
   | call(Function, arguments: List<List<Term>>)
+  | determinant(Name)
 
 pub data Term { at: Size, is_negative: Bool, factors: List<Factor> }
 pub data Formula { target: Reference, terms: List<Term> }
@@ -132,10 +133,22 @@ fn parse_factor(edit input: Scanner) -> Factor {
   :reference(reference)
 }
 
+fn parse_determinant(edit input: Scanner) -> Factor {
+  expected = "the bare name of one matrix, as in det(F)"
+  matrix = parse_name(edit input, expected)
+  if not accept(edit input, ")") {
+    fail Problem { at: input.offset(), message: "expected `)` after {expected}" }
+  }
+
+  :determinant(matrix)
+}
+
 // Reads what follows a name and its `(`.
 fn parse_call(edit input: Scanner, name: Name) -> Factor {
+  if name.text == "det" { return parse_determinant(edit input) }
   function = Function.called(name.text) else {
-    message = "{name.text} isn't a function: the calls are sqrt, exp, log, abs, pow, min and max"
+    message =
+      "{name.text} isn't a function: the calls are sqrt, exp, log, abs, pow, min, max and det"
     fail Problem { at: name.at, message }
   }
 

@@ -29,6 +29,7 @@ pub spec fn factor_obeys_rules(factor: Factor, tensors: [Tensor]) -> Bool {
     :delta(first, second) => first.size == second.size
     :group(sum) => every term in sum.terms { term_obeys_rules(term, sum.free, tensors) }
     :call(_, arguments) => every argument in arguments { is_scalar(argument, tensors) }
+    :determinant(id, size) => 2 <= size <= 3 and tensors.get(id)?.sizes == [size, size]
   }
 }
 
@@ -61,7 +62,7 @@ pub spec fn uses_in(term: Term) -> [Index] { term.factors.flat_map(factor => ind
 
 pub spec fn indices_of(factor: Factor) -> [Index] {
   match factor {
-    :number(_) | :fraction(_) | :call(_, _) => []
+    :number(_) | :fraction(_) | :call(_, _) | :determinant(_, _) => []
     :tensor(_, indices) => indices
     :delta(first, second) => [first, second]
     :group(sum) => sum.free

@@ -4,7 +4,7 @@ part of check
 // The uses of indices that the rest of a term can see.
 spec fn shown_by(factor: syntax.Factor) -> [Name] {
   match factor {
-    :number(_) | :fraction(_) | :call(_, _) => []
+    :number(_) | :fraction(_) | :call(_, _) | :determinant(_) => []
     :reference(reference) => reference.indices
     :group(terms) => if terms.is_empty() { [] } else { once_in(shown_in(terms[0])) }
   }
@@ -60,7 +60,7 @@ spec fn factor_fits(
   tensors: [Tensor],
 ) -> Bool {
   match factor {
-    :number(_) | :fraction(_) => true
+    :number(_) | :fraction(_) | :determinant(_) => true
     :reference(reference) => reference_fits(reference, sizes, ids, tensors)
     :group(terms) => sum_fits(terms, sizes, ids, tensors)
     :call(_, arguments) => every terms in arguments {

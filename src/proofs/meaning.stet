@@ -9,7 +9,7 @@ pub proof fn other_indices_are_ignored(quantity: Quantity, a: Point, b: Point, v
   claim value(quantity, a, values) == value(quantity, b, values)
 
   match quantity {
-    :number(_) | :constant(_) | :call(_, _) | :lookup(_, _) => {}
+    :number(_) | :constant(_) | :call(_, _) | :determinant(_, _) | :lookup(_, _) => {}
     :plus(left, right) | :times(left, right) => {
       other_indices_are_ignored(left, a, b, values)
       other_indices_are_ignored(right, a, b, values)
