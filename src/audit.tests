@@ -1,4 +1,5 @@
 import ./check
+import ./fraction { Fraction }
 import ./plan
 
 // Its arrays are u, x and t, and its steps fill t and then x.
@@ -18,6 +19,21 @@ fn passes_as_last_step(statement: Statement) -> Bool {
   var program = sample()
   program.steps[1].body = [statement]
   passes(program)
+}
+
+test "a call can't read a value before it's filled, or write to another step's array" {
+  var program = plan.plan(check.check("input a\noutput x\nx = sqrt(a)"))
+  expect passes(program)
+
+  // Its arrays are a, x and the root.
+  program.steps[0].body = [
+    each(
+      Statement.call(2, :sqrt, [:stored(:entry(1, []))]),
+      Statement.call(0, :sqrt, [:stored(:entry(0, []))]),
+      Statement.constant(0, Fraction.from_int(1)),
+    ),
+  ]
+  expect not passes(program)
 }
 
 test "an index that's out of scope or out of range is caught, and so is a stray write" {

@@ -1,17 +1,18 @@
 // Runs the loops and the direct formulas on the same test arrays, and compares every output entry.
 import random
-import ./direct { Dense }
+import ./direct { Dense, Evaluation }
 import ./fraction { Fraction }
+import ./functions { Call }
 import ./layout { Layout }
 import ./loops { Count, Parameter, Program }
 import ./machine { Machine }
 import ./model { Model }
 
 // Each of these means that the compiler has a bug.
-pub type Disagreement = values(tensor: Text) | operation_count
+pub type Disagreement = values(tensor: Text) | operation_count | stray_call
 
-// What the loops left in each array's slots, and the operations that they did.
-data Outcome { slots: List<List<Fraction?>>, performed: Count }
+// What the loops left in each array's slots, and the operations and calls that they did.
+data Outcome { slots: List<List<Fraction?>>, performed: Count, calls: List<Call> }
 
 // Every entry counts, so two that share a slot have to be equal.
 spec fn has_entries(slots: [Fraction?], storage: Layout, entries: [Fraction]) -> Bool {
@@ -26,14 +27,16 @@ spec fn has_entries(slots: [Fraction?], storage: Layout, entries: [Fraction]) ->
   }
 }
 
-// Each of the model's inputs and outputs is a parameter, and holds all its expected entries.
-spec fn agrees(model: Model, program: Program, outcome: Outcome, expected: [Dense]) -> Bool {
+// Each of the model's inputs and outputs is a parameter, and holds all its expected entries. The
+// loops only divide by values, and call functions on values, that the formulas do.
+spec fn agrees(model: Model, program: Program, outcome: Outcome, expected: Evaluation) -> Bool {
   (every id, tensor in model.tensors {
     tensor.role == :intermediate or any parameter in program.parameters { parameter.tensor == id }
   })
+    and (every call in outcome.calls { expected.calls.has(call) })
     and every parameter in program.parameters {
       model.tensors.get(parameter.tensor) is some(tensor)
-        and expected.get(parameter.tensor) is some(entries)
+        and expected.tensors.get(parameter.tensor) is some(entries)
         and program.arrays.get(parameter.array) is some(array)
         and outcome.slots.get(parameter.array) is some(slots)
         and array.layout.sizes == tensor.sizes
@@ -66,10 +69,10 @@ fn run_loops(program: Program, inputs: [Dense]) -> Outcome {
   }
 
   machine.run()
-  Outcome { slots: machine.slots, performed: machine.performed }
+  Outcome { slots: machine.slots, performed: machine.performed, calls: machine.calls }
 }
 
-fn judge(model: Model, program: Program, outcome: Outcome, expected: [Dense], counted: Count) {
+fn judge(model: Model, program: Program, outcome: Outcome, expected: Evaluation, counted: Count) {
   claim succeeds == (agrees(model, program, outcome, expected) and outcome.performed == counted)
 
   for id, tensor in model.tensors {
@@ -82,18 +85,19 @@ fn judge(model: Model, program: Program, outcome: Outcome, expected: [Dense], co
     tensor = model.tensors[parameter.tensor]
     storage = program.arrays[parameter.array].layout
     if storage.sizes != tensor.sizes
-        or not holds(outcome.slots[parameter.array], storage, expected[parameter.tensor]) {
+        or not holds(outcome.slots[parameter.array], storage, expected.tensors[parameter.tensor]) {
       fail Disagreement.values(tensor.name)
     }
   }
 
+  if not outcome.calls.all(call => expected.calls.has(call)) { fail Disagreement.stray_call }
   if outcome.performed != counted { fail Disagreement.operation_count }
 }
 
 // `inputs` has an array for each tensor, and only the inputs' have entries.
 fn compare_with(model: Model, program: Program, inputs: [Dense]) {
   // A trial passes exactly when the loops give every entry that direct evaluation does, from the
-  // same inputs, and do the operations that were counted.
+  // same inputs, make no call that it doesn't, and do the operations that were counted.
   claim any direct.evaluate(formulas, given) returned expected {
     any run_loops(loops, loaded) returned outcome {
       any Program.operations(whole) returned counted {

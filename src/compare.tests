@@ -67,3 +67,20 @@ test "any one wrong entry of any output is caught" {
   expect compare(model, program, 1, 1) fails :values(name)
     and name == model.tensors[formula.target].name
 }
+
+test "a division or a call that the formulas don't do is caught, even if every output is right" {
+  model = model_with(", a, b\noutput x\nx = b / max(a, b)")
+  var program = plan.plan(model)
+  compare(model, program, 1, 1)
+
+  // The first step now starts with a call on a, and then puts the right value in its place.
+  edit step = program.steps[0]
+  step.body.insert(0, :call(step.target, each(:reciprocal, :sqrt), [:stored(:entry(1, []))]))
+  expect compare(model, program, 1, 1) fails :stray_call
+}
+
+test "loops with another function, other arguments or another fraction are caught" {
+  program = plan.plan(model_with(", a, b\noutput x\nx = 0.1 * pow(a, b)"))
+  other = each("0.1 * max(a, b)", "0.1 * pow(b, a)", "0.10000000000000000001 * pow(a, b)")
+  expect compare(model_with(", a, b\noutput x\nx = {other}"), program, 1, 1) fails :values("x")
+}

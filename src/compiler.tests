@@ -61,7 +61,7 @@ fn expect_c_to_agree(source: Str, seed: Int) {
 
   formulas = check.check(source)
   var rng = random.new(seed)
-  entries = direct.evaluate(formulas, direct.test_inputs(formulas, edit rng))
+  entries = direct.evaluate(formulas, direct.test_inputs(formulas, edit rng)).tensors
   all_inputs = Model { tensors: formulas.tensors.map(tensor => Tensor { ..tensor, role: :input }) }
   samples = direct.test_inputs(all_inputs, edit rng)
 

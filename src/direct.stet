@@ -65,8 +65,11 @@ fn determinant(entries: Dense, size: Int) -> Fraction {
   }
 }
 
+// Each tensor's entries, and each call or division that got a stand-in.
+pub data Evaluation { tensors: List<Dense>, calls: Set<Call> }
+
 // `lookups` counts the factors so far that weren't just numbers.
-type Evaluator { tensors: List<Dense>, lookups: Int = 0 }
+type Evaluator { tensors: List<Dense>, calls: Set<Call> = Set(), lookups: Int = 0 }
 
 fn Evaluator.looked_up(edit self, take values: Dense) -> Dense {
   @lookups += 1
@@ -78,6 +81,7 @@ fn Evaluator.call(edit self, function: Function, arguments: [Sum]) -> Dense {
   call = Call { function, arguments: arguments.map(argument => copy @sum(argument)[0]) }
   divides_by_number = function == :reciprocal and @lookups == lookups
   if divides_by_number and call.arguments[0].reciprocal() is some(exact) { return [exact] }
+  @calls.add(call)
   @looked_up([call.stand_in()])
 }
 
@@ -123,11 +127,11 @@ fn Evaluator.sum(edit self, sum: Sum) -> Dense {
 }
 
 // Takes what `test_inputs` returns, and fills in the other tensors.
-pub fn evaluate(model: Model, inputs: [Dense]) -> List<Dense> {
+pub fn evaluate(model: Model, inputs: [Dense]) -> Evaluation {
   var evaluator = Evaluator { tensors: inputs }
   for formula in model.formulas {
     evaluator.tensors[formula.target] = evaluator.sum(formula.value)
   }
 
-  evaluator.tensors
+  Evaluation { tensors: evaluator.tensors, calls: evaluator.calls }
 }

@@ -7,7 +7,7 @@ fn x_after(lines: Str) -> Text {
   inputs[0] = [1, 2, 3, 4].map(n => Fraction.from_int(n))
   inputs[1] = [5, 6].map(n => Fraction.from_int(n))
   id = model.tensors.find_where(tensor => tensor.name == "x") else panic("no x")
-  evaluate(model, inputs)[id].map(value => value.spelled()).join(" ")
+  evaluate(model, inputs).tensors[id].map(value => value.spelled()).join(" ")
 }
 
 test "formulas give what was worked out by hand" {

@@ -11,6 +11,7 @@ pub type Machine {
   program: read Program,
   pub slots: List<List<Fraction?>>,
   pub readonly performed: Count = Count {},
+  pub readonly calls: List<Call> = [],
   registers: List<Fraction?>,
   counters: Counters = Map(),
 }
@@ -61,6 +62,7 @@ fn Machine.call(edit self, array: Int, function: Function, arguments: [Value]) {
   call = Call { function, arguments: arguments.map(argument => @load(argument)) }
   @slots[array][0] = call.stand_in()
   if function == :reciprocal { @performed.divisions += 1 } else { @performed.calls += 1 }
+  @calls.push(call)
 }
 
 fn Machine.execute(edit self, body: [Statement]) {

@@ -58,6 +58,7 @@ fn report_disagreement(disagreement: Disagreement) -> u8 {
   what = match disagreement {
     :values(tensor) => "the loops and direct evaluation give different values for {tensor}"
     :operation_count => "the loops don't do the operations that were counted"
+    :stray_call => "the loops do a division or a call that the formulas don't"
   }
 
   io.print_error("tensorloops: {what}. This is a bug in tensorloops, and nothing was written.")
