@@ -100,8 +100,10 @@ test "so does the C of an output that's declared symmetric, unless that's refuse
 
 const examples = embed "../examples/"
 
+// Those in laws/ don't give integers, so test/emitted_laws.py runs their C.
 test "so does the C of each example" {
-  (_, source) = examples[each(0..examples.size)]
+  (name, source) = examples[each(0..examples.size)]
+  if name.starts_with("laws/") { return }
   expect_c_to_agree(source.utf8_lossy(), each(0..3))
 }
 

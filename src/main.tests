@@ -123,3 +123,52 @@ test "output that can't be written exits with 3" with scenarios {
     expect run_command("square.tensor -o missing/out.c").exit_code == 3
   })
 }
+
+const radial: Str = embed "../examples/laws/radial.tensor"
+const rubber: Str = embed "../examples/laws/rubber.tensor"
+const flow = """
+  # A Johnson-Cook flow stress, and a measure of damage.
+  input B, n, C, exp, eps, rate0
+  input D[2,2] symmetric, v[3]
+  output sy, damage
+  rate = sqrt(2/3 * D[i,j] * D[i,j])
+  sy = (2.1e2 + B * pow(max(eps, 1e-30), n)) * (1 + C * log(max(rate / rate0, 1.0)))
+  damage = abs(det(D)) * exp(exp) / max(0, eps - rate0) + min(v[i] * v[i], D[i,i]) / D[k,k]
+  """
+const parts = """
+  input L[3,3], B[3,3], v[3]
+  output D[3,3] symmetric, N[3,3] symmetric
+  D[i,j] = L[i,j] / 2 + 0.5 * L[j,i]
+  X[i,j] = B[i,j] / sqrt(v[k] * v[k])
+  N[i,j] = X[i,j] + B[j,i] / sqrt(v[m] * v[m])
+  """
+
+test "a law compiles from one file, with each divisor and call worked out once" with scenarios {
+  (source, options, divisions, calls) =
+    each((radial, "", 2, 3), (rubber, "", 1, 2), (flow, "--trials 50", 3, 9), (parts, "", 1, 1))
+  scenarios.run(main, autostart: false, files: [("law.tensor", source.bytes)], () => {
+    expect run_command("law.tensor -o law.c {options}") == CommandResult {}
+    code = read_file("law.c") else panic("no code was saved")
+    expect code.contains("// Divisions:       {divisions}\n// Function calls:  {calls}\n")
+    expect code.contains("with exact stand-ins")
+  })
+}
+
+test "a mistake exits with 1, and says what and where it is" with scenarios {
+  (source, place, word) = each(
+    (
+      "input a, b, A[3,3]\noutput S[3,3] symmetric\nS[i,j] = A[i,j] / pow(a, b) + A[j,i] / pow(b, a)\n",
+      "3:1",
+      "symmetric",
+    ),
+    ("input a[3], b[3]\noutput c\nc = a[i] / b[i]\n", "3:14", "divisor"),
+    ("input a[3]\noutput c[3]\nc[i] = sqrt(a[i])\n", "3:15", "argument"),
+    ("input a[3]\noutput c[3]\nc[i] = a[i] / 0.0\n", "3:15", "zero"),
+  )
+
+  scenarios.run(main, autostart: false, () => {
+    refusal = run_command("--report", input: source)
+    expect refusal.exit_code == 1 and refusal.stdout == ""
+    expect refusal.stderr.starts_with("<stdin>:{place}: ") and refusal.stderr.contains(word)
+  })
+}
