@@ -2,6 +2,7 @@
 // direct evaluation.
 import ./compiler { Request }
 import ./problem { Problem }
+import ./random_models
 
 const declarations = "input a, b, c, u[3], A[3,3], Q[3,3], R[2,2], S[3,3] symmetric\n"
 
@@ -165,4 +166,42 @@ test "a determinant is worked out once, and counts only as its arithmetic" {
 test "a determinant shows the symmetry that a scalar input would" {
   expect is_shown_symmetric("X[i,j] = det(Q) * A[i,j]\nx[i,j] = X[i,j] + A[j,i] * det(Q)")
   expect not is_shown_symmetric("x[i,j] = det(Q) * A[i,j] + det(S) * A[j,i]")
+}
+
+// The count of multiplications, or none if an output's symmetry is refused.
+fn multiplications(source: Str) -> Int? {
+  report = compiled(source) catch Problem(problem) {
+    expect problem.message.ends_with("can't be shown from the declarations")
+    return none
+  }
+
+  report.words().get(1)?.to_int() else panic("a report starts with its count")
+}
+
+test "a random law passes the comparison, unless a symmetry that it was guessed to have is refused" {
+  set_time_limit(120s)
+  seed = each(0..500)
+  guesses_symmetry = seed % 3 == 0
+  count = multiplications(random_models.source(seed, guesses_symmetry, has_calls: true))
+  expect guesses_symmetry or count is not none
+}
+
+// Multiplies each formula by one scalar, and each term that's taken off by the other.
+fn scaled(model: Str, first: Str, second: Str) -> Text {
+  lines = model.lines().map(line => {
+    if line.starts_with("input") or line.starts_with("output") { return Text(line) }
+    (left, some(right)) = line.cut_text(" = ") else panic("it's a formula")
+    "{left} = ({right.replace(" - ", " - {second} * ")}) * {first}"
+  })
+
+  "input p, q\n{lines.join("\n")}"
+}
+
+test "fractions, reciprocals and calls do as well as scalar inputs in their places" {
+  set_time_limit(120s)
+  seed = each(0..300)
+  model = random_models.source(seed, guesses_symmetry: true)
+  (first, second) = [("1 / 7", "(1 / q)"), ("sqrt(p)", "0.1"), ("1 / p", "max(p, q)")][seed % 3]
+  usual = multiplications(scaled(model, "p", "q")) else return
+  expect multiplications(scaled(model, first, second)) is some(count) and count <= usual
 }
