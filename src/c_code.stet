@@ -118,11 +118,11 @@ fn floating_constant(number: Fraction) -> Text {
 }
 
 fn Printer.call(edit self, function: Function, arguments: [Value]) -> Text {
-  given = arguments.map(argument => @value(argument))
-  if function.in_c is some(name) { return "{name}({given.join(", ")})" }
-
-  // A number has to be converted, or C would divide two integers.
-  "1 / {if arguments[0] is :number(_) { "(SCALAR)" } else { "" }}{given[0]}"
+  // A number is converted, or else C would divide two integers, and warn about fabs(2).
+  given = arguments.map(
+    argument => "{if argument is :number(_) { "(SCALAR)" } else { "" }}{@value(argument)}"
+  )
+  if function.in_c is some(name) { "{name}({given.join(", ")})" } else { "1 / {given[0]}" }
 }
 
 fn Printer.open_list(edit self, indices: [Index], rows: [List<Int>], depth: Int) {

@@ -205,4 +205,5 @@ def main():
     compile_and_run(["g++"], "harness.cpp", HARNESS + functions, counted_calls)
 
 
-main()
+if __name__ == "__main__":
+    main()
