@@ -2,7 +2,7 @@
 import ./execution { are_left_by }
 import ./loops { Parameter, Program }
 import ./meaning { Quantity, Values, entry_of, summed_over }
-import ./model { Factor, Formula, Model, Term }
+import ./model { Factor, Formula, Model, Sum, Term }
 import ./permutation { Entry }
 
 // The entries of the model's tensors and those of the program's arrays, each by their own ids.
@@ -69,7 +69,11 @@ pub spec fn factor_meaning(factor: Factor) -> Quantity {
     :delta(first, second) => :lookup(:delta(first.size), [first, second])
     :group(sum) => terms_meaning(sum.terms)
     :determinant(id, size) => :determinant(id, size)
-    :call(function, arguments) =>
-      :call(function, arguments.map(argument => terms_meaning(argument.terms)))
+    :call(function, arguments) => :call(function, arguments_meaning(arguments))
   }
+}
+
+pub spec fn arguments_meaning(arguments: [Sum]) -> [Quantity] {
+  last = arguments.last() else return []
+  arguments_meaning(arguments[..arguments.size - 1]) + [terms_meaning(last.terms)]
 }

@@ -91,9 +91,7 @@ pub spec fn value(quantity: Quantity, point: Point, values: Values) -> Int {
   match quantity {
     :number(number) => number
     :constant(number) => values.laws.constant(number)
-    // An argument has no free index, so any point will do.
-    :call(function, arguments) =>
-      values.laws.result(function, arguments.map(argument => value(argument, :origin, values)))
+    :call(function, arguments) => values.laws.result(function, argument_values(arguments, values))
     :determinant(array, size) => values.determinant(array, size)
     :lookup(source, indices) => looked_up(source, point.entry(indices), values)
     :plus(left, right) => value(left, point, values) + value(right, point, values)
@@ -101,6 +99,12 @@ pub spec fn value(quantity: Quantity, point: Point, values: Values) -> Int {
     :sum(index, body) =>
       range_list(0, index.size).sum(number => value(body, point.set(index, number), values))
   }
+}
+
+// An argument has no free index, so any point will do.
+pub spec fn argument_values(arguments: [Quantity], values: Values) -> [Int] {
+  last = arguments.last() else return []
+  argument_values(arguments[..arguments.size - 1], values) + [value(last, :origin, values)]
 }
 
 pub spec fn looked_up(source: Source, entry: [Int], values: Values) -> Int {

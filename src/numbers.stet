@@ -97,6 +97,15 @@ fn is_plain(sum: Sum) -> Bool {
 }
 
 pub fn combine(source: Model) -> Model fails Problem {
+  // A formula with no fraction, division or call reaches the planner just as it was checked.
+  claim if succeeds {
+    result.tensors == source.tensors
+      and result.formulas.size == source.formulas.size
+      and every at, formula in source.formulas {
+        not is_plain(formula.value) or result.formulas[at] == formula
+      }
+  }
+
   formulas = source.formulas.map(formula => {
     if is_plain(formula.value) { return formula }
     value = combined(formula.value) catch OutOfRange(_) {

@@ -350,7 +350,9 @@ fn Planner.in_parentheses(edit self, inner: Expression, held: [Index]) -> Produc
 
 // Returns an operand that holds the scalar. It has no definition in the history, so symmetry is
 // sought just as if it were an input.
-fn Planner.work_out(edit self, scalar: Scalar) -> Operand {
+fn Planner.work_out(edit self, scalar: Scalar, written: ProofOnly<Factor>) -> Operand {
+  // Every division and call is added here, so a guard in the formula also protects the loops.
+  proved require @calls_as_written(scalar, written)
   claim result.indices.is_empty() and every values: Values {
     if @allows(values) {
       meaning.looked_up(result.source, [], values) == scalar.value(values)
@@ -395,7 +397,16 @@ fn Planner.call(edit self, function: Function, written: [model.Sum]) -> Operand 
     arguments.push(@argument(sum))
   }
 
-  @work_out(:call(function, arguments))
+  prove every run: Run {
+    if @allows(run.arrays) and are_at_home(run, @homes) {
+      meaning.argument_values(exactness.arguments_meaning(written), run.tensors)
+        == arguments.map(source => meaning.looked_up(source, [], run.arrays))
+    }
+  } by {
+    arguments_agree(written, arguments, run)
+  }
+
+  @work_out(:call(function, arguments), proof_only(:call(function, written)))
 }
 
 // Returns none if the factor is a sum that's zero. `held` has all the indices of its term.
@@ -407,7 +418,7 @@ fn Planner.product_for_factor(edit self, factor: Factor, held: [Index]) -> Produ
       proof algebra.nothing_to_sum([], held)
       Product { coefficient: algebra.coefficient_of(number), operands: [] }
     }
-    :fraction(number) => alone(@work_out(:constant(number)), held)
+    :fraction(number) => alone(@work_out(:constant(number), proof_only(factor)), held)
     :tensor(id, indices) => {
       home = @home_of(id)
       alone(Operand { source: :array(home), indices }, held)
@@ -421,7 +432,7 @@ fn Planner.product_for_factor(edit self, factor: Factor, held: [Index]) -> Produ
     :call(function, arguments) => alone(@call(function, arguments), held)
     :determinant(id, size) => {
       home = @home_of(id)
-      alone(@work_out(:determinant(home, size)), held)
+      alone(@work_out(:determinant(home, size), proof_only(factor)), held)
     }
   }
 }
@@ -668,6 +679,7 @@ pub fn plan(source: Model) -> Program fails Problem {
   }
 
   claim never uses steps.build except [Planner.add_step]
+  claim never uses scalars.build except [Planner.work_out]
 
   // This is an exact program, less some steps whose results the others never read.
   claim if succeeds {

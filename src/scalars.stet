@@ -1,11 +1,13 @@
 // Writes the step for a scalar that isn't a sum of products. Once it's worked out, the planner
 // treats it like an input.
+part proofs/scalars
+
 import ./algebra { Operand, Source }
-import ./execution { is_result_of }
+import ./execution { State, after_all, after_one, is_result_of }
 import ./fraction { Fraction }
 import ./functions { Function }
-import ./loops { Array, Place, Statement, Step, Value }
-import ./meaning { Values, looked_up }
+import ./loops { Array, Operator, Place, Statement, Step, Value }
+import ./meaning { Point, Values, looked_up }
 import ./model { Index }
 import ./steps
 
@@ -36,64 +38,98 @@ const subtotal: Place = :register(:subtotal)
 
 fn entry(matrix: Int, row: Index, column: Index) -> Value { :stored(:entry(matrix, [row, column])) }
 
-// Leaves in `subtotal` the determinant of rows j and k, and these two columns.
-fn minor(matrix: Int, j: Index, k: Index, left: Index, right: Index) -> List<Statement> {
+// These determinants are loops of one turn, which gives the indices 0, 1 and 2 their names.
+fn determinant_of_two(target: Int, matrix: Int) -> Statement {
+  claim every values: Values { sets(result, target, values.determinant(matrix, 2), values) }
+
+  (m, n) = (Index { name: "m", size: 2 }, Index { name: "n", size: 2 })
+  :list(
+    [m, n],
+    [[0, 1]],
+    [
+      :assign(total, :set, [entry(matrix, m, m), entry(matrix, n, n)]),
+      :assign(total, :subtract, [entry(matrix, m, n), entry(matrix, n, m)]),
+      :assign(:entry(target, []), :set, [:stored(total)]),
+    ],
+  )
+}
+
+const i = Index { name: "i", size: 3 }
+const j = Index { name: "j", size: 3 }
+const k = Index { name: "k", size: 3 }
+
+// Puts into the total an entry of the first row, times the minor of the other two columns.
+fn cofactor_term(
+  matrix: Int,
+  operator: Operator,
+  column: Index,
+  left: Index,
+  right: Index,
+) -> List<Statement> {
+  claim is_cofactor_term(result, matrix, operator, column, left, right)
+
   [
     :assign(subtotal, :set, [entry(matrix, j, left), entry(matrix, k, right)]),
     :assign(subtotal, :subtract, [entry(matrix, j, right), entry(matrix, k, left)]),
+    :assign(total, operator, [entry(matrix, i, column), :stored(subtotal)]),
   ]
 }
 
-// Expands along the first row. The loop has one turn, which gives the indices 0, 1 and 2 their
-// names.
-fn determinant(target: Int, matrix: Int, size: Int) -> Statement {
-  (i, j, k) = (Index { name: "i", size }, Index { name: "j", size }, Index { name: "k", size })
-  place: Place = :entry(target, [])
-  if size == 2 {
-    return :list(
-      [i, j],
-      [[0, 1]],
-      minor(matrix, i, j, i, j) + [:assign(place, :set, [:stored(subtotal)])],
-    )
+fn determinant_of_three(target: Int, matrix: Int) -> Statement {
+  claim every values: Values { sets(result, target, values.determinant(matrix, 3), values) }
+
+  first = cofactor_term(matrix, :set, i, j, k)
+  second = cofactor_term(matrix, :subtract, j, i, k)
+  third = cofactor_term(matrix, :add, k, i, j)
+  proof cofactors_add_up(first, second, third, matrix)
+  terms = first + second + third
+  spec before = terms
+  turn: Statement =
+    :list([i, j, k], [[0, 1, 2]], terms + [:assign(:entry(target, []), :set, [:stored(total)])])
+  prove every values: Values { sets(turn, target, values.determinant(matrix, 3), values) } by {
+    one_turn_stores_its_total(turn, before, target, values.determinant(matrix, 3), values)
   }
 
-  var body = minor(matrix, j, k, j, k)
-  body.push(:assign(total, :set, [entry(matrix, i, i), :stored(subtotal)]))
-  body += minor(matrix, j, k, i, k)
-  body.push(:assign(total, :subtract, [entry(matrix, i, j), :stored(subtotal)]))
-  body += minor(matrix, j, k, i, j)
-  body.push(:assign(total, :add, [entry(matrix, i, k), :stored(subtotal)]))
-  body.push(:assign(place, :set, [:stored(total)]))
-  :list([i, j, k], [[0, 1, 2]], body)
+  turn
+}
+
+fn Scalar.statement(self, target: Int) -> Statement {
+  claim every values: Values { sets(result, target, @value(values), values) }
+
+  match self {
+    :constant(number) => :constant(target, number)
+    :call(function, arguments) => :call(target, function, arguments.map(as_value))
+    :determinant(matrix, 2) => determinant_of_two(target, matrix)
+    :determinant(matrix, _) => determinant_of_three(target, matrix)
+  }
+}
+
+fn Scalar.reads(self) -> List<Int> {
+  match self {
+    :constant(_) => []
+    :call(_, arguments) => algebra.arrays_in(arguments.map(source => Operand { source }))
+    :determinant(matrix, _) => [matrix]
+  }
+}
+
+fn Scalar.spelled(self, arrays: [Array]) -> Text {
+  match self {
+    :constant(number) => number.spelled()
+    :call(function, arguments) =>
+      function.spelled(arguments.map(source => steps.spelled(Operand { source }, arrays)))
+    :determinant(matrix, _) => "det({arrays[matrix].name})"
+  }
 }
 
 pub fn build(target: Int, scalar: Scalar, arrays: [Array]) -> Step {
   claim every values: Values {
     is_result_of(values, result) == (values.at(target, []) == scalar.value(values))
+  } by {
+    start = State { total: 0, subtotal: 0, stores_match: true }
+    prove after_all(result.body, :origin, values, start).stores_match
+      == (values.at(target, []) == scalar.value(values))
   }
 
-  name = arrays[target].name
-  match scalar {
-    :constant(number) => Step {
-      target,
-      reads: [],
-      formula: "{name} = {number.spelled()}",
-      body: [:constant(target, number)],
-    }
-    :call(function, arguments) => {
-      operands = arguments.map(source => Operand { source })
-      Step {
-        target,
-        reads: algebra.arrays_in(operands),
-        formula: "{name} = {function.spelled(operands.map(operand => steps.spelled(operand, arrays)))}",
-        body: [:call(target, function, arguments.map(as_value))],
-      }
-    }
-    :determinant(matrix, size) => Step {
-      target,
-      reads: [matrix],
-      formula: "{name} = det({arrays[matrix].name})",
-      body: [determinant(target, matrix, size)],
-    }
-  }
+  formula = "{arrays[target].name} = {scalar.spelled(arrays)}"
+  Step { target, reads: scalar.reads(), formula, body: [scalar.statement(target)] }
 }

@@ -232,6 +232,30 @@ spec fn Planner.gives(self, source: Source, written: model.Sum) -> Bool {
   @translates(terms_meaning(written.terms), :lookup(source, []))
 }
 
+// If the scalar is a division or a call, it's the one that's written here, on the same values.
+spec fn Planner.calls_as_written(self, scalar: Scalar, written: Factor) -> Bool {
+  :call(function, sources) = scalar else return true
+  written is :call(own, sums)
+    and own == function
+    and sums.size == sources.size
+    and every at, source in sources { @gives(source, sums[at]) }
+}
+
+proof fn arguments_agree(written: [model.Sum], sources: [Source], run: Run) {
+  require written.size == sources.size
+  require every at, source in sources {
+    value(terms_meaning(written[at].terms), :origin, run.tensors)
+      == meaning.looked_up(source, [], run.arrays)
+  }
+
+  claim meaning.argument_values(exactness.arguments_meaning(written), run.tensors)
+    == sources.map(source => meaning.looked_up(source, [], run.arrays))
+
+  if not sources.is_empty() {
+    arguments_agree(written[..written.size - 1], sources[..sources.size - 1], run)
+  }
+}
+
 spec fn or_zero(product: Product?, free: [Index]) -> Quantity {
   if product is some(own) { own.meaning(free) } else { :number(0) }
 }

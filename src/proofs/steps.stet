@@ -59,7 +59,7 @@ proof fn factors_stand_for_operands(factors: [Value], operands: [Operand]) {
   }
 }
 
-proof fn bodies_join(first: [Statement], second: [Statement], point: Point, values: Values) {
+pub proof fn bodies_join(first: [Statement], second: [Statement], point: Point, values: Values) {
   claim every state: State {
     after_all(first + second, point, values, state)
       == after_all(second, point, values, after_all(first, point, values, state))
