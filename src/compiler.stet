@@ -46,7 +46,7 @@ pub fn compile(source: Str, request: Request) -> Text {
     }
   }
 
-  if effort.is_slow_to_compare(model, request.trials) {
+  if effort.is_slow_to_compare(combined, request.trials) {
     Log.line("tensorloops: comparing with direct evaluation will be slow. --trials 0 skips it.")
   }
 

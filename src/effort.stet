@@ -28,6 +28,9 @@ pub fn direct_multiplications(source: Model) -> Integer {
   total
 }
 
+// Keeping fractions in their lowest terms is slow, so a bit of a denominator counts as two inputs.
+const cost_of_a_bit = 2.0
+
 // The most inputs, fractions and stand-ins that are multiplied together, which sets how long the
 // exact values get.
 fn degree(sum: Sum, tensors: [F64]) -> F64 {
@@ -39,7 +42,9 @@ fn degree(sum: Sum, tensors: [F64]) -> F64 {
         :tensor(id, _) => own += tensors[id]
         :determinant(id, size) => own += F64(size) * tensors[id]
         :group(inner) => own += degree(inner, tensors)
-        :fraction(_) | :call(_, _) => own += 1.0
+        :call(_, _) => own += 1.0
+        :fraction(number) =>
+          own += 1.0 + cost_of_a_bit * F64(number.denominator().magnitude.bit_length())
         :number(_) | :delta(_, _) => {}
       }
     }

@@ -12,3 +12,10 @@ test "repeated squaring is slow to compare, though it takes few multiplications"
   source = check.check("{lines}x = a30")
   expect is_slow_to_compare(source, 1) and not is_slow_to_compare(source, 0)
 }
+
+test "so is a long chain of fractions with many digits" {
+  var lines = "input a0\noutput x\n"
+  for n in 0..200 { lines += "a{n + 1} = a{n} + 0.5 * a{n}\n" }
+  expect not is_slow_to_compare(check.check("{lines}x = a200"), 1)
+  expect is_slow_to_compare(check.check("{lines.replace("0.5", "1e-30")}x = a200"), 1)
+}

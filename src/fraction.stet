@@ -11,18 +11,26 @@ pub fn Fraction.from_int(number: Int) -> Fraction {
   Fraction.from_integer(Integer.from_int(number))
 }
 
-fn in_lowest_terms(numerator: Integer, denominator: Integer) -> Fraction {
-  common = numerator.magnitude.gcd(denominator.magnitude)
-  (some(above), some(below)) = (
-    numerator.magnitude.div_rem(common),
-    denominator.magnitude.div_rem(common),
-  ) else panic("a denominator isn't zero")
+// Divides both by all that they have in common.
+fn cancelled(first: Integer, second: Integer) -> (Integer, Integer) {
+  common = first.magnitude.gcd(second.magnitude).to_integer()
+  if common.to_int() == 1 { return (copy first, copy second) }
+  (some(left), some(right)) = (first.div_rem_floor(common), second.div_rem_floor(common))
+    else panic("a denominator isn't zero")
+  (left.quotient, right.quotient)
+}
 
-  is_negative = numerator.negative != denominator.negative
+// The two have no common factor.
+fn from_parts(take numerator: Integer, take denominator: Integer) -> Fraction {
   Fraction {
-    numerator: Integer.from_sign_and_magnitude(is_negative, above.quotient),
-    over: if below.quotient.to_u64() == 1 { none } else { below.quotient },
+    numerator: if denominator.negative { numerator.neg() } else { numerator },
+    over: if denominator.magnitude.to_u64() == 1 { none } else { denominator.magnitude },
   }
+}
+
+fn in_lowest_terms(numerator: Integer, denominator: Integer) -> Fraction {
+  (above, below) = cancelled(numerator, denominator)
+  from_parts(above, below)
 }
 
 // Reads a number such as 12, 0.5 or 2.1e5. Returns none if it's outside a double's range.
@@ -53,18 +61,24 @@ pub fn Fraction.add(self, other: Fraction) -> Fraction {
     return Fraction.from_integer(@numerator.add(other.numerator))
   }
 
-  (mine, theirs) = (@denominator(), other.denominator())
-  in_lowest_terms(@numerator.mul(theirs).add(other.numerator.mul(mine)), mine.mul(theirs))
+  if @is_zero() { return other }
+  (mine, theirs) = cancelled(@denominator(), other.denominator())
+  in_lowest_terms(@numerator.mul(theirs).add(other.numerator.mul(mine)), @denominator().mul(theirs))
 }
 
 pub fn Fraction.mul(self, other: Fraction) -> Fraction {
-  product = @numerator.mul(other.numerator)
-  if @over is none and other.over is none { return Fraction.from_integer(product) }
-  in_lowest_terms(product, @denominator().mul(other.denominator()))
+  if @over is none and other.over is none {
+    return Fraction.from_integer(@numerator.mul(other.numerator))
+  }
+
+  // One of the two is usually short, which makes it far quicker to cancel first.
+  (my_top, their_bottom) = cancelled(@numerator, other.denominator())
+  (their_top, my_bottom) = cancelled(other.numerator, @denominator())
+  from_parts(my_top.mul(their_top), my_bottom.mul(their_bottom))
 }
 
 pub fn Fraction.reciprocal(self) -> Fraction? {
-  if @is_zero() { none } else { in_lowest_terms(@denominator(), @numerator) }
+  if @is_zero() { none } else { from_parts(@denominator(), @numerator) }
 }
 
 // Returns none unless it's a whole number that fits.
