@@ -1,7 +1,10 @@
 # Notes
 
 ## Open questions about the spec
-None.
+- Does "rounding aside" cover overflow? I took it to. A reciprocal is ordered like a scalar input, as
+  rule 10 asks, so `K * dev[i,j] / max(q, 1e-30)` multiplies K by 1e30 before a zero dev. With a K of
+  2e11 that overflows a float and gives NaN, where the written order gives 0. Ruling that out would
+  take more multiplications.
 
 ## Rules that must always hold
 1. Rounding aside, the loops give exactly what my formula gives, evaluated directly, wherever it has

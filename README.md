@@ -29,9 +29,10 @@ Its report begins and ends like this:
           54      162      162  t3[j,k,l,a] = Q[j,b] * t2[k,l,a,b]
           21       63       63  rotated[i,j,k,l] = Q[i,a] * t3[j,k,l,a]
 
-`--trials N` and `--seed N` choose the test arrays. Direct evaluation is slow for a very long product
-or large dimensions, and `--trials 0` skips it, which the output then says. The proofs and the other
-checks below still apply. With no file, the formulas come from standard input.
+`--trials N` and `--seed N` choose the test arrays. Direct evaluation is slow for a very long product,
+large dimensions or hundreds of substeps with fractions, and `--trials 0` skips it, which the output
+then says. The proofs and the other checks below still apply. With no file, the formulas come from
+standard input.
 
 The program is meant for the small sizes and ranks of material models. Nothing is refused for its
 time or memory, and far larger ones can take minutes or gigabytes.
@@ -41,32 +42,63 @@ output can't be written, 4 if the comparison fails, which would be a bug in the 
 memory runs out. `-o` is a bad option if it names the formula file, even one that's given with `<`.
 
 ## Formulas
-| Write | For |
-|-|-|
-| `input mu, F[3,3]` | a scalar and a matrix that the caller supplies |
-| `input e[3,3] symmetric` | a tensor that's the same in every order of its indices |
-| `symmetric(ijkl = jikl = klij)` | just these symmetries, and those that they imply |
-| `output s[3,3] symmetric` | a result. It's rejected unless its symmetry can be shown to follow |
-| `E[i,j] = F[k,i] * F[k,j] - delta[i,j]` | an output's formula, or an intermediate if E isn't declared |
-| `# text` | a comment |
+| Write | For | |-|-| | `input mu, F[3,3]` | a scalar and a matrix that the caller supplies | | `input
+e[3,3] symmetric` | a tensor that's the same in every order of its indices | | `symmetric(ijkl = jikl
+= klij)` | just these symmetries, and those that they imply | | `output s[3,3] symmetric` | a result.
+It's rejected unless its symmetry can be shown to follow | | `E[i,j] = F[k,i] * F[k,j] - delta[i,j]` |
+an output's formula, or an intermediate if E isn't declared | | `# text` | a comment |
 
-A formula has `+`, `-`, `*`, parentheses, whole numbers and the Kronecker `delta`, and may take
+A formula has `+`, `-`, `*`, `/`, parentheses, numbers, calls and the Kronecker `delta`, and may take
 several lines. An index that appears twice in a term is summed, and one that appears once is free.
 Every term needs the same free indices as the left side, and an index needs the same size wherever
-it's used in a term. Pass a fraction in as a scalar, as examples/kirchhoff.tensor does with `half`.
-Formulas don't divide, and antisymmetry can't be declared, so a spin tensor is stored in full.
+it's used in a term. Antisymmetry can't be declared, so a spin tensor is stored in full.
+
+## Fractions, division and functions
+One file can hold a whole law, as examples/laws/radial.tensor and rubber.tensor do.
+
+| Write | For |
+|-|-|
+| `0.5`, `2.1e5`, `1e-30` | a number, which is rejected if it's outside a double's range |
+| `a / b * c` | `(a / b) * c`. Division takes the one factor after it, and never truncates |
+| `sqrt(x)`, `exp(x)`, `log(x)`, `abs(x)` | functions of any scalar expression. `log` is natural |
+| `pow(x, y)`, `min(x, y)`, `max(x, y)` | the same, with two arguments |
+| `det(F)` | the determinant of a 2 by 2 or 3 by 3 input or earlier result, by its bare name |
+
+A divisor or an argument has no free index. An index that's summed in one can't appear elsewhere in
+the term, except in the call's other argument. A name is only a call before `(`, so a tensor may be
+called `exp`. Dividing by the number zero is rejected. Other zero divisors, and values that a function
+can't take, are left to run time, so guard them yourself, as in `log(max(x, 1e-30))`.
+
+The numbers in a term are combined exactly, so `x/2` and `0.5*x` are the same, and neither divides at
+run time. Any other divisor costs one division, and the loops multiply by its reciprocal. Each divisor,
+call and determinant is worked out once for the whole file. When the loops divide or call, the heading
+and the report also count `Divisions` and `Function calls`. `det` counts only as its arithmetic.
+
+The loops only divide by what you divide by, and only call a function on what you give it. But a
+reciprocal is multiplied in the cheapest order like any scalar, so **keep a guard well inside SCALAR's
+range.** `K * dev[i,j] / max(q, 1e-30)` works out `K * 1e30` first when q is 0. For a K of 2e11 that
+overflows a float, and the result is NaN. A guard such as `1e-60` is itself 0 as a float.
+
+The comparison is in exact fractions. It replaces each call, and each division that's left to run
+time, with the same stand-in on both sides, and its line then says so. A stand-in is a whole number
+that's scrambled from the function and its arguments, so it has a value even for a zero divisor.
 
 ## When a true symmetry is missed
 The compiler shows a symmetry by index algebra, and multiplies out earlier results where it has to.
 The work above a formula doesn't get in the way: it also tries the file as if the symmetric results
 were inputs, as if all the results above any one line were, and both. So each substep of a long update
-is stored packed, and passes its symmetry on. A symmetry can still be missed in two ways. Then an
+is stored packed, and passes its symmetry on. A symmetry can still be missed in three ways. Then an
 output is refused with "can't be shown", and an intermediate is stored in full.
 
 - **It depends on something that the declarations don't say.** That could be that Q is orthogonal,
   that an input W is antisymmetric, that two tensors commute or that `half` is 1/2. Or it holds only
   at one size, as the product of two 2 by 2 spins is symmetric. Work a spin out in the file, as
   `L[i,j] - L[j,i]`, and write a whole number in place of a scalar whose value matters.
+- **It rests on a fraction's value or a function's laws.** Once a term's numbers are combined, each
+  different fraction, reciprocal and call is treated like a scalar input. So `A[i,j]/2 + 0.5*A[j,i]`
+  is symmetric, but `A[i,j]/2 + A[i,j]/2 + A[j,i]` can't be shown to be. Nor is it known that `a/a`
+  is 1, that `min(a,b)` is `min(b,a)` or that a matrix and its transpose have the same determinant.
+  Write a scalar the same way each time, or give it a name.
 - **Showing it takes more than 200 terms, or 24 factors in a term,** once the results that it depends
   on are multiplied out. Eight spins in one product come to 256 terms. Give each symmetric part a line
   of its own, as in `W2 = W W`, and name a long sum before you use it twice, as in `X = ...` and then
@@ -75,7 +107,7 @@ output is refused with "can't be shown", and an intermediate is stored in full.
   be missed though a shortened file would show it. The same advice helps there.
 
 If you're sure of a symmetry, you can always call the result X and end with
-`s[i,j] = half * (X[i,j] + X[j,i])`. That's always accepted, so it would also hide a real slip.
+`s[i,j] = (X[i,j] + X[j,i]) / 2`. That's always accepted, so it would also hide a real slip.
 
 ## The C function
 It takes the inputs and outputs in the order they were declared, and a scalar output by pointer. Its
@@ -87,29 +119,39 @@ The function is C99, and `--name` names it. The name of a function in C99's stan
 `exp`, `expf` or `printf`, is a bad option, since yours would take its place. Clashes with other
 libraries, such as POSIX, BLAS or your solver's own, aren't checked.
 
-Numbers are `double` unless you compile with, say, `-DSCALAR=long`. Results are exact as long as
-every value fits that type. With fractions, a different order can round differently.
+Numbers are `double` unless you compile with, say, `-DSCALAR=float` or `-DSCALAR=long`. Whole-number
+results are exact as long as every value fits that type. With fractions, a different order can round
+differently. Code that has a fraction, a division or a call other than `det` doesn't compile with an
+integer SCALAR. Code with such a call includes math.h and needs `-lm`. It calls the `double` functions,
+and `--name` can't then be one of that header's constants, such as `NAN`.
 
 ## What's proved, checked and tested
-The proofs start at the parsed formulas and end at the loops, before those are printed as C, with one
-gap: that checking a formula's indices keeps its meaning is only tested. They say what's true if the
-compiler gives an answer, and not that it always gives one.
+The proofs start at the parsed formulas and end at the loops, before those are printed as C, with two
+gaps. That checking a formula's indices keeps its meaning is only tested. Combining the numbers in a
+formula that has a fraction, a division or a call is tested, and is covered by the comparison. They
+say what's true if the compiler gives an answer, and not that it always gives one.
 
 **Proved**
 - In an accepted file, every term has just the free indices of its sum, inside parentheses too, and
   the whole sum has the left side's. Any other index appears twice. An index has one size in a term,
   which is the one that its tensors were declared with. No formula is skipped (src/well_formed.stet).
+  A divisor or an argument has no free index, and `det` is of a 2 by 2 or 3 by 3 tensor.
 - Given which uses of indices have to agree, their sizes are refused only if no choice would do.
 - Two entries of an input or an output share a slot exactly when its symmetries, alone or combined,
   turn one into the other. The same goes for an intermediate and the symmetry that was found for it.
 - A trial of the comparison passes exactly when the loops' run has every entry of every output that
-  direct evaluation gave, and did the operations that were counted. Loops are only printed or counted
-  after as many trials as were asked for.
+  direct evaluation gave, did no division or call that it didn't, and did the operations that were
+  counted. Loops are only printed or counted after as many trials as were asked for.
 
 **Checked on every run, even with `--trials 0`, by checks that are proved to be enough.** For all
-whole-number inputs that have their declared symmetries:
+whole-number inputs that have their declared symmetries, whichever whole numbers stand for the
+fractions and for the results of divisions and calls:
 - The loops give exactly the formulas' integers, in every entry of every output (src/exactness.stet).
+- Each division or call is planned for one that's written, and gets the same values that it does.
 - A result is only stored as symmetric, and a sum is only shortened, if that symmetry holds.
+
+So the planner relies on no fraction's value and no function's laws. The same algebra holds for real
+numbers, but the proofs are only about integers, and say nothing of rounding or overflow.
 
 The searches for equal terms and for an order aren't proved. What they find is checked, as is that no
 two indices clash, and the algebra from there to the loops is proved. A failed check would be a bug in
@@ -120,9 +162,10 @@ the loops before unused steps are dropped. So each run also checks that one step
 before it's read, and that each index is in scope and in range (src/audit.stet). That this last check
 is enough is only tested.
 
-**Checked on every run, unless `--trials 0` is given:** on random arrays, in integers of unlimited
-size, the loops give every output entry that direct evaluation does, and do as many operations as
-were counted. This runs the loops inside the compiler, and not the printed C.
+**Checked on every run, unless `--trials 0` is given:** on random arrays, in exact fractions with
+the stand-ins, the loops give every output entry that direct evaluation does, divide and call only on
+values that it does, and do as many operations as were counted. This runs the loops inside the
+compiler, and not the printed C.
 
 **Only tested**
 - Reading a file: its syntax, its names and numbers, what the words after `symmetric` mean, and that
@@ -137,6 +180,12 @@ were counted. This runs the loops inside the compiler, and not the printed C.
   interpreter in the tests runs it for random models with sizes 1 to 5, and for one with sizes up to
   12. Where gcc and g++ are installed, a script also compiles it, at sizes up to 11, and compares it
   with a separate evaluator in Python on three sets of inputs.
+- That the C for fractions, divisions and calls is right. Where gcc and g++ are installed, a script
+  runs three laws and 100 random ones as double and as float, against a separate evaluator that uses
+  the real functions. It also checks the four counts, each divisor and argument, and that an integer
+  SCALAR is refused.
+- That a divisor or a call is worked out once, what it costs, and that on 300 random models a fraction,
+  a reciprocal or a call loses no symmetry and takes no more multiplications than an input would.
 - That the chosen order is the cheapest. For up to 10 factors, the printed count is compared with an
   exhaustive search that has its own costs, on products of different tensors, plain or symmetric, and
   with the known counts for powers of a matrix or of a rank-4 tensor. Other products that repeat a
