@@ -279,8 +279,6 @@ fn Checker.check_arguments(edit self, function: Function, arguments: [List<synta
 
   var usage = Usage { free: [] }
   for terms in arguments {
-    invariant @narrows(old self) and usage.free.is_empty()
-
     own = @check_sum(terms)
     if own.free.first() is some(index) {
       place = if function == :reciprocal { "a divisor" } else { "an argument of {function.name}" }

@@ -81,11 +81,5 @@ proof fn one_turn_stores_its_total(
     and body == terms + [:assign(:entry(target, []), :set, [:stored(total)])]
   claim sets(turn, target, number, values)
 
-  if turn is :list(_, _, body) {
-    prove every state: State {
-      after_one(turn, :origin, values, state) == after_all(body, only_turn(), values, state)
-    }
-
-    prove body[..body.size - 1] == terms
-  }
+  if turn is :list(_, _, body) { prove body[..body.size - 1] == terms }
 }

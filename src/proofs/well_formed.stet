@@ -28,14 +28,6 @@ proof fn factor_still_obeys(factor: Factor, tensors: [Tensor], more: [Tensor]) {
       term_still_obeys(term, sum.free, sum.free, tensors, more)
     }
   }
-
-  if factor is :call(_, arguments) {
-    prove every sum in arguments {
-      every term in sum.terms { term_obeys_rules(term, sum.free, more) }
-    } by {
-      term_still_obeys(term, sum.free, sum.free, tensors, more)
-    }
-  }
 }
 
 pub proof fn formula_still_obeys(formula: Formula, tensors: [Tensor], more: [Tensor]) {
