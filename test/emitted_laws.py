@@ -32,6 +32,22 @@ rate = sqrt(2/3 * D[x,y] * D[x,y])
 sy = (2.1e2 + B * pow(max(eps, 1e-30), n)) * (1 + C * log(max(rate / rate0, 1.0)))
 damage = abs(det(D)) * exp(exp) / max(0, eps - rate0) + min(v[i] * v[i], D[x,x]) / D[z,z]
 """
+DIRECTION = """input sy, dev[3,3] symmetric
+output s[3,3] symmetric
+q = sqrt(3/2 * dev[i,j] * dev[i,j])
+s[i,j] = sy * dev[i,j] / max(q, 1e-30)
+"""
+# Guarded laws on an unstressed element: the SCALAR, the law, and the inputs that aren't zero.
+UNSTRESSED = [
+    ("float", DIRECTION, {"sy": 4e8}),
+    ("double", DIRECTION.replace("1e-30", "1e-300"), {"sy": 4e8}),
+    ("float", "input mu, dg, q\noutput f\nf = 1 - 3 * dg * mu / (q + 1e-30)", {"mu": 8e10}),
+    ("float", "input h, g, dev[3,3] symmetric\noutput C[3,3,3,3] symmetric(ijkl = jikl = ijlk = klij)\n"
+              "C[i,j,k,l] = h * dev[i,j] / g * dev[k,l] / g", {"h": 2, "g": 1e-30}),
+    ("float", "input sy, g, dev[3,3] symmetric\noutput s[3,3] symmetric\ns[i,j] = sy * (dev[i,j] / g)",
+     {"sy": 4e8, "g": 1e-30}),
+    ("float", "input g, dev[3,3] symmetric\noutput lode\nlode = 27/2 * det(dev) / g / g / g", {"g": 1e-20}),
+]
 DECLARATIONS = "input a, log, NAN, u[3], A[3,3], S[3,3] symmetric, R[2,2]\noutput pow, out[3,3]\n"
 ATOMS = ["a", "log", "NAN", "2", "7", "0.5", "2.5e-1", "det(A)", "det(S)", "det(R)", "S[@,@]", "(u[@] * u[@])"]
 FORMS = ["(? + ?)", "(? - ?)", "(-? * ?)", "(? / ?)", "(? / ? * ?)", "(? / 3)", "abs(?)", "sqrt(abs(?))",
@@ -141,10 +157,14 @@ def evaluations(source, rng):
             pass
 
 
+def zero_but_for(given, source):
+    return Evaluation(source, lambda declaration: random_tensor(declaration, random.Random(), 0)
+                      | given.get(re.match(r"\w+", declaration)[0], {}))
+
+
 def radial_return(source, strain, stress, plastic_strain):
     given = {"K": {(): 100}, "mu": {(): 50}, "H": {(): 50}, "sy": {(): 1}, "de": {(0, 0): strain}}
-    run = Evaluation(source, lambda declaration: random_tensor(declaration, random.Random(), 0)
-                     | given.get(re.match(r"\w+", declaration)[0], {}))
+    run = zero_but_for(given, source)
     assert math.isclose(run.tensors["eps"][()], plastic_strain)
     assert all(math.isclose(value, stress[i] * (i == j)) for (i, j), value in run.tensors["s"].items())
     return run
@@ -199,6 +219,13 @@ def compiles(compiler, code):
     return subprocess.run([*compiler, "-fsyntax-only", "-xc", "-"], input=code, text=True, capture_output=True).returncode == 0
 
 
+def check_unstressed():
+    for scalar, source, given in UNSTRESSED:
+        code = emitted(source)
+        run = zero_but_for({name: {(): Fraction(value)} for name, value in given.items()}, source)
+        run_all([*C99, f"-DSCALAR={scalar}"], "harness.c", C_HARNESS, code, [("model", code, run)], 0)
+
+
 def check_scalar_types():
     for value, needs_floating_point in [("a / 2", True), ("1e300 * a", True), ("1e-300 * a", True), ("1 / a", True),
                                         ("a / (1 - 1)", True), ("abs(a)", True), ("max(a, 0)", True),
@@ -242,6 +269,7 @@ def main():
     in_range = [case for case in cases if case[2].largest() < LARGEST_FLOAT]
     run_all([*C99, "-DSCALAR=float"], "harness.c", C_HARNESS, functions, in_range, 1e-3)
     run_all(["g++"], "harness.cpp", HARNESS, functions, cases, 1e-11)
+    check_unstressed()
     check_scalar_types()
     check_names()
 
