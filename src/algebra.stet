@@ -8,8 +8,17 @@ import ./model { Index }
 
 pub type Source = array(Int) | delta(size: Int) | number(Int)
 
-// `is_spelled_out` says that the formula has a sum in parentheses here, which the array holds.
-pub data Operand { source: Source, indices: List<Index> = [], is_spelled_out: Bool = false }
+pub data Operand {
+  source: Source,
+  indices: List<Index> = [],
+  // The formula has a sum in parentheses here, which the array holds.
+  is_spelled_out: Bool = false,
+  // The array holds a term's numbers.
+  is_fraction: Bool = false,
+  // For a reciprocal, how many of the operands just before it are its dividend, not counting
+  // numbers and deltas.
+  divides: Int = 0,
+}
 
 // A coefficient can always be negated, and written as a C long long.
 pub type Coefficient = Int where it != Int.min_value()

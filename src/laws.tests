@@ -201,7 +201,51 @@ test "fractions, reciprocals and calls do as well as scalar inputs in their plac
   set_time_limit(120s)
   seed = each(0..300)
   model = random_models.source(seed, guesses_symmetry: true)
-  (first, second) = [("1 / 7", "(1 / q)"), ("sqrt(p)", "0.1"), ("1 / p", "max(p, q)")][seed % 3]
+  (first, second) = [("1 / 7", "(1 / q)"), ("sqrt(p)", "0.1"), ("(1 / p)", "max(p, q)")][seed % 3]
   usual = multiplications(scaled(model, "p", "q")) else return
   expect multiplications(scaled(model, first, second)) is some(count) and count <= usual
+
+  // Dividing the factors before it can cost more, but loses no symmetry.
+  expect multiplications(scaled(model, "1 / p", second)) is not none
+}
+
+test "the factors before a division are multiplied and divided before they meet any other" {
+  expect scalar_steps("a * b / c * a") == ["t1 = 1 / c", "t2 = a * b", "t3 = t2 * t1", "x = t3 * a"]
+  expect scalar_steps("a * (b / c)") == ["t1 = 1 / c", "t2 = b * t1", "x = a * t2"]
+  expect scalar_steps("a / c / c") == ["t1 = 1 / c", "t2 = a * t1", "x = t2 * t1"]
+}
+
+test "where a term divides sets its cost, but its numbers and deltas go wherever is cheapest" {
+  (value, count) = each(
+    ("a * S[i,j] / max(sqrt(3/2 * S[k,l] * S[k,l]), 1e-30)", 20),
+    ("a * (S[i,j] / b)", 12),
+    ("a / b * S[i,j]", 7),
+    ("a * S[i,j] * (1 / b)", 7),
+    ("a * S[i,j] / 3", 7),
+    ("3/2 * S[i,j] / b", 7),
+    ("S[i,j] * a / b * 3", 13),
+    ("a * delta[i,j] * c / b", 2),
+  )
+  expect multiplications("{declarations}output x[3,3] symmetric\nx[i,j] = {value}") == count
+}
+
+test "a number isn't multiplied by a guard's reciprocal unless that saves work" {
+  expect scalar_steps("a / b * 1e20")
+    == ["t1 = 1 / b", "t2 = 100000000000000000000", "t3 = a * t2", "x = t3 * t1"]
+  expect scalar_steps("a / b * 1e20{" * c".repeat(10)}")[2] == "t3 = a * t1"
+}
+
+test "a division in the middle of a product hides none of its symmetry" {
+  tangent = """
+    output C[3,3,3,3] symmetric(ijkl = jikl = ijlk = klij)
+    C[i,j,k,l] = a * S[i,j] / b * S[k,l] / b
+    """
+  expect multiplications(declarations + tangent) == 6 + 6 + 21 + 21
+
+  pushed = """
+    output s[3,3] symmetric
+    t[i,j] = A[i,m] / det(A) * S[m,n] * A[j,n]
+    s[i,j] = t[i,k] * t[k,j]
+    """
+  expect multiplications(declarations + pushed) == 9 + 9 + 27 + 18 + 18
 }

@@ -154,6 +154,13 @@ test "a law compiles from one file, with each divisor and call worked out once" 
   })
 }
 
+test "the example laws take what their divisions allow" with scenarios {
+  (source, count) = each((radial, 30), (rubber, 53))
+  scenarios.run(main, autostart: false, () => {
+    expect run_command("--report", input: source).stdout.starts_with("Multiplications: {count} ")
+  })
+}
+
 test "a mistake exits with 1, and says what and where it is" with scenarios {
   (source, place, word) = each(
     (

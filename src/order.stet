@@ -1,5 +1,7 @@
-// Chooses the order in which a product's operands are multiplied, two at a time.
+// Chooses the order in which a product's operands are multiplied, two at a time, among those that
+// keep its brackets.
 import ./algebra { Operand, TooLarge, open_indices }
+import ./brackets { Scope }
 import ./folding
 import ./group { Group }
 import ./layout
@@ -28,6 +30,11 @@ pub fn Tree.operands(self) -> List<Operand> {
   }
 }
 
+// A reciprocal goes after its dividend, so that each branch's operands still show their brackets.
+fn paired(left: Tree, right: Tree) -> Tree {
+  if brackets.awaits_dividend(left.operands()) { :pair(right, left) } else { :pair(left, right) }
+}
+
 // How many values the product of these operands stores, or none if it's too large to store.
 pub fn stored_size(operands: [Operand], arrays: [Group]) -> Int? {
   _ = try model.checked_entry_count(sizes_of(open_indices(operands)))
@@ -53,18 +60,26 @@ fn are_twins(left: [Operand], right: [Operand], arrays: [Group]) -> Bool {
     and symmetry.search_renaming(first, second, arrays) is not none
 }
 
-pub data Choice { tree: Tree, multiplications: i128 }
+// A large number times a guard's reciprocal can overflow, so that's only done if it saves work.
+pub data Choice { tree: Tree, multiplications: i128 = 0, scaled_reciprocals: Int = 0 }
+
+fn Choice.is_as_good_as(self, multiplications: i128, scaled_reciprocals: Int) -> Bool {
+  (@multiplications, @scaled_reciprocals) <= (multiplications, scaled_reciprocals)
+}
 
 // A subset of the operands is a bit mask.
-fn members(operands: [Operand], subset: Int) -> List<Operand> {
-  group.identity(operands.size).filter(at => ((subset >> at) & 1) == 1).map(at => operands[at])
+fn members(count: Int, subset: Int) -> List<Int> {
+  group.identity(count).filter(at => ((subset >> at) & 1) == 1)
 }
 
 // Finds the cheapest order for each subset from those of its parts. The last step works out
 // `result_size` entries.
 pub fn cheapest(operands: [Operand], result_size: Int, arrays: [Group]) -> Choice {
   whole = (1 << operands.size) - 1
-  subsets = List.filled_by(whole + 1, subset => members(operands, subset))
+  positions = List.filled_by(whole + 1, subset => members(operands.size, subset))
+  subsets = positions.map(own => own.map(at => operands[at]))
+  kept = brackets.of(operands)
+  scopes = positions.map(own => brackets.scope_of(own, operands, kept))
   var best: List<Choice?> = List.filled(whole + 1, none)
   for subset in 1..=whole {
     size = if subset == whole {
@@ -74,26 +89,34 @@ pub fn cheapest(operands: [Operand], result_size: Int, arrays: [Group]) -> Choic
     }
 
     if subsets[subset] is [only] {
-      best[subset] = Choice { tree: :operand(only), multiplications: 0 }
+      best[subset] = Choice { tree: :operand(only) }
       continue
     }
+
+    is_scaled_reciprocal = brackets.awaits_dividend(subsets[subset])
 
     // The left part is the smaller mask, so that each split is tried once.
     for part in 1..subset {
       rest = subset - part
       if (part & subset) != part or part > rest { continue }
       (some(left), some(right)) = (best[part], best[rest]) else continue
+      if not scopes[part].may_meet(scopes[rest]) { continue }
+      scaled = left.scaled_reciprocals + right.scaled_reciprocals + Int(is_scaled_reciprocal)
       var branches = left.multiplications
       if right.multiplications != branches or not are_twins(subsets[part], subsets[rest], arrays) {
         branches += right.multiplications
       }
 
-      if best[subset] is some(known) and known.multiplications <= branches + size { continue }
+      if best[subset] is some(known) and known.is_as_good_as(branches + size, scaled) { continue }
 
       per_entry = folding.summation(subsets[part], subsets[rest], arrays).multiplications()
       multiplications = branches + i128(size) * per_entry
-      if best[subset] is some(known) and known.multiplications <= multiplications { continue }
-      best[subset] = Choice { tree: :pair(left.tree, right.tree), multiplications }
+      if best[subset] is some(known) and known.is_as_good_as(multiplications, scaled) { continue }
+      best[subset] = Choice {
+        tree: paired(left.tree, right.tree),
+        multiplications,
+        scaled_reciprocals: scaled,
+      }
     }
   }
 
@@ -106,7 +129,7 @@ fn rough_size(indices: [Index]) -> F64 {
   size
 }
 
-type Part { tree: Tree, open: List<Index> }
+type Part { tree: Tree, open: List<Index>, positions: List<Int> }
 
 fn left_open(left: Part, right: Part) -> List<Index> {
   left.open.filter(index => not right.open.has(index))
@@ -116,20 +139,28 @@ fn left_open(left: Part, right: Part) -> List<Index> {
 // Keeps joining the two parts whose result frees the most room, or in a tie is smallest. It ignores
 // symmetry.
 fn greedy(operands: [Operand]) -> Tree {
-  var parts =
-    operands.map(operand => Part { tree: :operand(operand), open: open_indices([operand]) })
+  kept = brackets.of(operands)
+  var parts = List.filled_by(operands.size, at => {
+    Part { tree: :operand(operands[at]), open: open_indices([operands[at]]), positions: [at] }
+  })
+
   while parts.size > 1 {
+    scopes = parts.map(part => brackets.scope_of(part.positions, operands, kept))
+    awaits = parts.map(part => brackets.awaits_dividend(part.positions.map(at => operands[at])))
     pairs = group.identity(parts.size)
       .flat_map(second => List.filled_by(second, first => (first, second)))
+      .filter(((a, b)) => scopes[a].may_meet(scopes[b]))
     (first, second) = pairs.min_by(((a, b)) => {
       size = rough_size(left_open(parts[a], parts[b]))
-      (size - rough_size(parts[a].open) - rough_size(parts[b].open), size)
+      is_scaled_reciprocal = (awaits[a] or awaits[b]) and scopes[a] != scopes[b]
+      (size - rough_size(parts[a].open) - rough_size(parts[b].open), size, is_scaled_reciprocal)
     }) else panic("two parts make a pair")
 
     right = parts.remove(second)
     open = left_open(parts[first], right)
     if model.checked_entry_count(sizes_of(open)) is none { fail TooLarge.intermediate }
-    parts[first] = Part { tree: :pair(copy parts[first].tree, right.tree), open }
+    positions = parts[first].positions + right.positions
+    parts[first] = Part { tree: paired(parts[first].tree, right.tree), open, positions }
   }
 
   parts[0].tree

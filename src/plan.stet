@@ -5,6 +5,7 @@ import ./algebra {
   Expression, Operand, Product, Source, TooLarge, added, multiplied, pair_up, product_of,
 }
 import ./audit
+import ./brackets
 import ./evidence
 import ./exactness { Run, factor_meaning, factors_meaning, term_meaning, terms_meaning }
 import ./execution { are_left_by, fit_slots }
@@ -409,8 +410,14 @@ fn Planner.call(edit self, function: Function, written: [model.Sum]) -> Operand 
   @work_out(:call(function, arguments), proof_only(:call(function, written)))
 }
 
-// Returns none if the factor is a sum that's zero. `held` has all the indices of its term.
-fn Planner.product_for_factor(edit self, factor: Factor, held: [Index]) -> Product? {
+// Returns none if the factor is a sum that's zero. `held` has all the indices of its term, and
+// `before` has the operands that are written before it there.
+fn Planner.product_for_factor(
+  edit self,
+  factor: Factor,
+  before: [Operand],
+  held: [Index],
+) -> Product? {
   claim if succeeds { @translates(factor_meaning(factor), or_zero(result, held)) }
 
   match factor {
@@ -418,7 +425,8 @@ fn Planner.product_for_factor(edit self, factor: Factor, held: [Index]) -> Produ
       proof algebra.nothing_to_sum([], held)
       Product { coefficient: algebra.coefficient_of(number), operands: [] }
     }
-    :fraction(number) => alone(@work_out(:constant(number), proof_only(factor)), held)
+    :fraction(number) =>
+      alone(Operand { ..@work_out(:constant(number), proof_only(factor)), is_fraction: true }, held)
     :tensor(id, indices) => {
       home = @home_of(id)
       alone(Operand { source: :array(home), indices }, held)
@@ -429,7 +437,10 @@ fn Planner.product_for_factor(edit self, factor: Factor, held: [Index]) -> Produ
       inner = @expression_for(sum)
       @in_parentheses(inner, held)
     }
-    :call(function, arguments) => alone(@call(function, arguments), held)
+    :call(function, arguments) => {
+      divides = if function == :reciprocal { before.count(brackets.keeps_its_place) } else { 0 }
+      alone(Operand { ..@call(function, arguments), divides }, held)
+    }
     :determinant(id, size) => {
       home = @home_of(id)
       alone(@work_out(:determinant(home, size), proof_only(factor)), held)
@@ -450,7 +461,7 @@ fn Planner.product_for(edit self, term: Term, free: [Index]) -> Product? {
       product.meaning(held),
     )
 
-    other = @product_for_factor(factor, held) else {
+    other = @product_for_factor(factor, product.operands, held) else {
       proof a_term_vanishes(term, at)
       return none
     }

@@ -133,7 +133,7 @@ fn Part.add_to_total(self) -> List<Statement> {
   for at, delta in @deltas {
     invariant adds_part(body, self, @deltas[..at])
 
-    Operand { source: :delta(_), indices: [first, second], is_spelled_out: _ } =
+    Operand { source: :delta(_), indices: [first, second], .. } =
       delta else panic("only a delta is a condition")
     body = [:if_equal(first, second, body)]
   }
