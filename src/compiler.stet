@@ -3,6 +3,7 @@ import ./c_code
 import ./check
 import ./compare
 import ./effort
+import ./functions { Function }
 import ./loops { Program }
 import ./numbers
 import ./plan
@@ -53,7 +54,7 @@ pub fn compile(source: Str, request: Request) -> Text {
   compare.compare(model, program, request.trials, request.seed)
 
   // Once the numbers are combined, dividing by one is no longer a call.
-  has_stand_ins = combined.formulas.any(formula => formula.value.has_call())
+  has_stand_ins = combined.formulas.any(formula => formula.value.has_call(Function.all))
   summary = report.summary(model, program, request.trials, request.seed, has_stand_ins)
   if request.form == :report { return "{summary}\n{report.step_table(program)}" }
 

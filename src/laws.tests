@@ -249,3 +249,53 @@ test "a division in the middle of a product hides none of its symmetry" {
     """
   expect multiplications(declarations + pushed) == 9 + 9 + 27 + 18 + 18
 }
+
+// Products that are equal, but don't divide alike.
+const divided_apart: List<(Text, Text)> = [
+  ("a / c * b", "a * b / c"),
+  ("a / c / b", "a / b / c"),
+  ("a * (b / c)", "b * (a / c)"),
+  ("u[k] / c * A[k,m] * u[m]", "u[l] * A[l,n] * (u[n] / c)"),
+  ("(u[k] * u[k] / c) * (u[m] * u[m] / c)", "(u[l] * u[n] / c) * (u[l] * u[n] / c)"),
+]
+
+test "a product is neither reused for one that divides elsewhere, nor added up with it" {
+  (first, second) = each(divided_apart)
+  expect not steps_for("output x\ny = {first}\nx = {second}").any(step => step.starts_with("y ="))
+  expect scalar_steps("{first} - {second}") != ["x = 0"]
+}
+
+test "products that divide alike are reused and added up" {
+  (first, second) = each(
+    ("a * b / c * a * b", "b * (b * a / c) * a"),
+    ("1 / c * a", "a / c"),
+    ("a * b / c", "a * b * (1 / c)"),
+    ("a / 2 * b / c", "a * b / c * 0.5"),
+    ("u[k] * A[k,m] / c * u[m]", "A[n,k] * u[n] / c * delta[k,m] * u[m]"),
+  )
+  expect steps_for("output x\ny = {first}\nx = {second}").has("x = y")
+  expect scalar_steps("{first} - {second}") == ["x = 0"]
+}
+
+test "a quotient that's written twice is worked out once" {
+  expect scalar_steps("(u[k] / c) * (u[k] / c)")
+    == ["t1 = 1 / c", "t2[k] = u[k] * t1", "x = t2[k] * t2[k]"]
+}
+
+test "no symmetry depends on where a product divides" {
+  (first, second) = each(divided_apart)
+  form = each(
+    "x[i,j] = @ * A[i,j] + # * A[j,i]",
+    "x[i,j] = @ * A[i,j] + # * A[i,j] + 2 * @ * A[j,i]",
+    "x[i,j] = S[i,j] + (@ - #) * A[i,j]",
+    "x[i,j] = A[i,j] / (@) + A[j,i] / (#)",
+    "x[i,j] = A[i,j] * exp(1 + sqrt(@)) + A[j,i] * exp(1 + sqrt(#))",
+    "y = @\nx[i,j] = A[i,j] * sqrt(y) + A[j,i] * sqrt(#)",
+    "x[i,j] = (@ * A[p,i] + Q[p,i]) * (# * A[p,j] + Q[p,j])",
+  )
+  expect is_shown_symmetric(form.replace("@", first).replace("#", second))
+}
+
+test "a dividend that was worked out first doesn't hide a result that equals it" {
+  expect is_shown_symmetric("z = a * b / c\ny = a * b\nx[i,j] = A[i,j] / y + A[j,i] / (a * b)")
+}

@@ -52,9 +52,10 @@ pub fn Factor.sums(self) -> List<Sum> {
   }
 }
 
-pub fn Sum.has_call(self) -> Bool {
+pub fn Sum.has_call(self, among: [Function]) -> Bool {
   @terms.any(term => term.factors.any(factor => {
-    factor is :call(_, _) or factor.sums().any(inner => inner.has_call())
+    (factor is :call(function, _) and among.has(function))
+      or factor.sums().any(inner => inner.has_call(among))
   }))
 }
 

@@ -1,7 +1,7 @@
 // Chooses the order in which a product's operands are multiplied, two at a time, among those that
 // keep its brackets.
 import ./algebra { Operand, TooLarge, open_indices }
-import ./brackets { Scope }
+import ./brackets { Reading, Scope }
 import ./folding
 import ./group { Group }
 import ./layout
@@ -46,7 +46,7 @@ pub fn stored_size(operands: [Operand], arrays: [Group]) -> Int? {
   for at, piece in pieces {
     product = algebra.expression_of(piece)
     values = layout.slot_count(sizes_of(product.free), symmetry.search(product, arrays))
-    twins = pieces[..at].count(earlier => are_twins(earlier, piece, arrays))
+    twins = pieces[..at].count(earlier => are_twins(earlier, piece, :by_value, arrays))
     count = count * (values + twins) / (twins + 1)
   }
 
@@ -54,10 +54,10 @@ pub fn stored_size(operands: [Operand], arrays: [Group]) -> Int? {
 }
 
 // Whether two products are the same array, which then only has to be worked out once.
-fn are_twins(left: [Operand], right: [Operand], arrays: [Group]) -> Bool {
+fn are_twins(left: [Operand], right: [Operand], reading: Reading, arrays: [Group]) -> Bool {
   (first, second) = (algebra.expression_of(left), algebra.expression_of(right))
   first.arrays_read() == second.arrays_read()
-    and symmetry.search_renaming(first, second, arrays) is not none
+    and reading.search_renaming(first, second, arrays) is not none
 }
 
 // A large number times a guard's reciprocal can overflow, so that's only done if it saves work.
@@ -103,7 +103,8 @@ pub fn cheapest(operands: [Operand], result_size: Int, arrays: [Group]) -> Choic
       if not scopes[part].may_meet(scopes[rest]) { continue }
       scaled = left.scaled_reciprocals + right.scaled_reciprocals + Int(is_scaled_reciprocal)
       var branches = left.multiplications
-      if right.multiplications != branches or not are_twins(subsets[part], subsets[rest], arrays) {
+      if right.multiplications != branches
+          or not are_twins(subsets[part], subsets[rest], :as_written, arrays) {
         branches += right.multiplications
       }
 

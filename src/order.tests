@@ -30,7 +30,12 @@ fn fewest_by_trial(parts: [Joined]) -> Int {
       both = left.operands + right.operands
       size = stored_size(both, arrays) else panic("it's small")
       step = size * folding.summation(left.operands, right.operands, arrays).multiplications()
-      saved = if are_twins(left.operands, right.operands, arrays) { right.cost } else { 0 }
+      saved = if are_twins(left.operands, right.operands, :as_written, arrays) {
+        right.cost
+      } else {
+        0
+      }
+
       var rest = copy parts
       _ = rest.remove(second)
       rest[first] = Joined { operands: both, cost: left.cost + right.cost - saved + step }

@@ -5,7 +5,7 @@ import ./algebra {
   Expression, Operand, Product, Source, TooLarge, added, multiplied, pair_up, product_of,
 }
 import ./audit
-import ./brackets
+import ./brackets { Reading }
 import ./evidence
 import ./exactness { Run, factor_meaning, factors_meaning, term_meaning, terms_meaning }
 import ./execution { are_left_by, fit_slots }
@@ -28,19 +28,22 @@ import ./symmetry
 
 type Known { array: Int, value: Expression }
 
-// A sum, and all the symmetry that it was found to have.
-type Analysis { value: Expression, symmetry: Group }
+// A sum to work out, the same sum by value, and all the symmetry that it was found to have.
+type Analysis { value: Expression, by_value: Expression, symmetry: Group }
 
 type Planner {
   tensors: [Tensor],
+  // Without a division in the file, each sum is only read once.
+  has_division: Bool,
   history: History,
   // The array that each input and each result so far is read from, by the tensor's id.
   homes: Map<Int, Int> = Map(),
   arrays: List<Array> = [],
   symmetries: List<Group> = [],
   steps: List<Step> = [],
-  // What has been worked out so far, by the arrays that it reads.
-  known: Map<List<Int>, List<Known>> = Map(),
+  // What has been worked out so far, by its reading and the arrays that it reads. The steps within
+  // a product aren't listed by value, so that no symmetry depends on the order that was chosen.
+  known: Map<(Reading, List<Int>), List<Known>> = Map(),
   // The array that holds each of these, so that it's only worked out once.
   worked_out: Map<Scalar, Int> = Map(),
   temporaries: Int = 0,
@@ -127,11 +130,11 @@ fn Planner.home_of(self, tensor: Int) -> Int {
 }
 
 // Returns an operand that already holds this value, if an earlier step worked it out.
-fn Planner.recall(self, wanted: Expression) -> Operand? {
+fn Planner.recall(self, wanted: Expression, reading: Reading) -> Operand? {
   claim if result is some(operand) { @equates(operand.meaning(), wanted.meaning()) }
 
-  for known in try @known.get(wanted.arrays_read()) {
-    indices = symmetry.find_renaming(known.value, wanted, @symmetries) else continue
+  for known in try @known.get((reading, wanted.arrays_read())) {
+    indices = symmetry.find_renaming(known.value, wanted, reading, @symmetries) else continue
     prove every values: Values {
       if @allows(values) {
         are_equal(:lookup(:array(known.array), indices), wanted.meaning(), values)
@@ -177,10 +180,10 @@ fn Planner.add_step(edit self, array: Int, sum: Expression, parts: [Part]) {
   }
 }
 
-fn Planner.remember(edit self, array: Int, sum: Expression) {
+fn Planner.remember(edit self, array: Int, sum: Expression, reading: Reading) {
   proved require @has_stored(array, sum)
 
-  @known.get_or_insert(sum.arrays_read(), []).push(Known { array, value: sum })
+  @known.get_or_insert((reading, sum.arrays_read()), []).push(Known { array, value: sum })
 }
 
 fn Planner.read_back(self, array: Int, sum: Expression) -> Operand {
@@ -201,13 +204,13 @@ fn Planner.evaluate(edit self, tree: Tree) -> Operand {
     return operand
   }
 
-  if @recall(product) is some(known) { return known }
+  if @recall(product, :as_written) is some(known) { return known }
 
   part = @last_part(tree)
   found = symmetry.infer(product, @symmetries)
   array = @add_array(@temporary_name(), :intermediate, sizes_of(product.free), found)
   @add_step(array, product, [part])
-  @remember(array, product)
+  @remember(array, product, :as_written)
   @read_back(array, product)
 }
 
@@ -247,7 +250,7 @@ fn Planner.last_part(edit self, tree: Tree) -> Part {
 fn Planner.shortened(self, operands: [Operand]) -> List<Operand> {
   claim @equates(product_of(result), product_of(operands))
 
-  if operands.size > 1 and @recall(algebra.expression_of(operands)) is some(known) {
+  if operands.size > 1 and @recall(algebra.expression_of(operands), :as_written) is some(known) {
     if not algebra.has_no_repeats(known.indices) { panic("a product's free indices all differ") }
     proof algebra.an_operand_without_a_trace(known)
     return [known]
@@ -279,10 +282,13 @@ fn Planner.part_for(edit self, product: Product, free: [Index], target_size: Int
   part
 }
 
-fn Planner.analyze(edit self, sum: Expression) -> Analysis {
-  claim result.value == sum and @bears_out(result)
+// `sum` is this reading of `written`.
+fn Planner.analyze(edit self, sum: Expression, written: model.Sum, reading: Reading) -> Analysis {
+  claim if succeeds { result.value == sum and @bears_out(result) }
 
-  Analysis { value: sum, symmetry: @history.symmetry_of(sum, @symmetries) }
+  is_by_value = reading == :by_value or not @has_division
+  by_value = if is_by_value { sum } else { @expression_for(written, :by_value) }
+  Analysis { value: sum, by_value, symmetry: @history.symmetry_of(by_value, @symmetries) }
 }
 
 fn Planner.fill(edit self, array: Int, sum: Analysis) {
@@ -299,8 +305,9 @@ fn Planner.fill(edit self, array: Int, sum: Analysis) {
   }
 
   @add_step(array, sum.value, parts)
-  @remember(array, sum.value)
-  @history.add(array, sum.value, @symmetries)
+  @remember(array, sum.value, :as_written)
+  @remember(array, sum.by_value, :by_value)
+  @history.add(array, sum.by_value, @symmetries)
 }
 
 // Works a sum out into a new array, and returns its id.
@@ -315,12 +322,17 @@ fn Planner.store(edit self, name: Str, sum: Analysis) -> Int {
   array
 }
 
-fn Planner.evaluate_sum(edit self, sum: Expression) -> Operand {
+fn Planner.evaluate_sum(
+  edit self,
+  sum: Expression,
+  written: model.Sum,
+  reading: Reading,
+) -> Operand {
   claim if succeeds { @equates(result.meaning(), sum.meaning()) }
 
-  if @recall(sum) is some(known) { return known }
+  if @recall(sum, reading) is some(known) { return known }
   name = @temporary_name()
-  analysis = @analyze(sum)
+  analysis = @analyze(sum, written, reading)
   array = @store(name, analysis)
   @read_back(array, sum)
 }
@@ -335,9 +347,17 @@ fn alone(operand: Operand, held: [Index]) -> Product {
 
 // Returns none if the sum is zero. Parentheses around a sum are worked out first, and those around
 // a single term are dropped, so that they don't limit the order.
-fn Planner.in_parentheses(edit self, inner: Expression, held: [Index]) -> Product? {
-  claim if succeeds { @equates(inner.meaning(), or_zero(result, held)) }
+fn Planner.in_parentheses(
+  edit self,
+  written: model.Sum,
+  held: [Index],
+  reading: Reading,
+) -> Product? {
+  claim if succeeds {
+    @translates(terms_meaning(written.terms), or_zero(result, held))
+  }
 
+  inner = @expression_for(written, reading)
   match inner.products {
     [] => none
     [only] => {
@@ -345,7 +365,7 @@ fn Planner.in_parentheses(edit self, inner: Expression, held: [Index]) -> Produc
       proof algebra.one_product(inner.products, held)
       only
     }
-    else => alone(Operand { ..@evaluate_sum(inner), is_spelled_out: true }, held)
+    else => alone(Operand { ..@evaluate_sum(inner, written, reading), is_spelled_out: true }, held)
   }
 }
 
@@ -369,22 +389,22 @@ fn Planner.work_out(edit self, scalar: Scalar, written: ProofOnly<Factor>) -> Op
 
 // Returns a number or an array that has the value of a divisor or an argument. Equal sums get the
 // same one, so equal calls are the same scalar.
-fn Planner.argument(edit self, written: model.Sum) -> Source {
+fn Planner.argument(edit self, written: model.Sum, reading: Reading) -> Source {
   claim if succeeds { @gives(result, written) }
 
-  sum = @expression_for(written)
+  sum = @expression_for(written, reading)
   operand = match sum.products {
     [] => Operand { source: :number(0) }
     [Product { coefficient, operands: [] }] => Operand { source: :number(coefficient) }
     [Product { coefficient: 1, operands: [only] }] if only.indices.is_empty() => only
-    else => @evaluate_sum(sum)
+    else => @evaluate_sum(sum, written, reading)
   }
 
   if not operand.indices.is_empty() { panic("an argument has no free index") }
   operand.source
 }
 
-fn Planner.call(edit self, function: Function, written: [model.Sum]) -> Operand {
+fn Planner.call(edit self, function: Function, written: [model.Sum], reading: Reading) -> Operand {
   claim if succeeds {
     result.indices.is_empty()
       and @translates(factor_meaning(:call(function, written)), result.meaning())
@@ -395,7 +415,7 @@ fn Planner.call(edit self, function: Function, written: [model.Sum]) -> Operand 
     invariant arguments.size == at
       and every done, source in arguments { @gives(source, written[done]) }
 
-    arguments.push(@argument(sum))
+    arguments.push(@argument(sum, reading))
   }
 
   prove every run: Run {
@@ -417,6 +437,7 @@ fn Planner.product_for_factor(
   factor: Factor,
   before: [Operand],
   held: [Index],
+  reading: Reading,
 ) -> Product? {
   claim if succeeds { @translates(factor_meaning(factor), or_zero(result, held)) }
 
@@ -433,13 +454,10 @@ fn Planner.product_for_factor(
     }
     :delta(first, second) =>
       alone(Operand { source: :delta(first.size), indices: [first, second] }, held)
-    :group(sum) => {
-      inner = @expression_for(sum)
-      @in_parentheses(inner, held)
-    }
+    :group(sum) => @in_parentheses(sum, held, reading)
     :call(function, arguments) => {
       divides = if function == :reciprocal { before.count(brackets.keeps_its_place) } else { 0 }
-      alone(Operand { ..@call(function, arguments), divides }, held)
+      alone(Operand { ..@call(function, arguments, reading), divides }, held)
     }
     :determinant(id, size) => {
       home = @home_of(id)
@@ -449,7 +467,7 @@ fn Planner.product_for_factor(
 }
 
 // Returns none if the term is zero.
-fn Planner.product_for(edit self, term: Term, free: [Index]) -> Product? {
+fn Planner.product_for(edit self, term: Term, free: [Index], reading: Reading) -> Product? {
   claim if succeeds { @translates(term_meaning(term), or_zero(result, free)) }
 
   held = free + term.summed
@@ -461,7 +479,7 @@ fn Planner.product_for(edit self, term: Term, free: [Index]) -> Product? {
       product.meaning(held),
     )
 
-    other = @product_for_factor(factor, product.operands, held) else {
+    other = @product_for_factor(factor, product.operands, held, reading) else {
       proof a_term_vanishes(term, at)
       return none
     }
@@ -476,7 +494,7 @@ fn Planner.product_for(edit self, term: Term, free: [Index]) -> Product? {
   product
 }
 
-fn Planner.expression_for(edit self, sum: model.Sum) -> Expression {
+fn Planner.expression_for(edit self, sum: model.Sum, reading: Reading) -> Expression {
   claim if succeeds {
     result.free == sum.free and @translates(terms_meaning(sum.terms), result.meaning())
   }
@@ -485,10 +503,10 @@ fn Planner.expression_for(edit self, sum: model.Sum) -> Expression {
   for at, term in sum.terms {
     invariant @translates(terms_meaning(sum.terms[..at]), added(products, sum.free))
 
-    if @product_for(term, sum.free) is some(product) { products.push(product) }
+    if @product_for(term, sum.free, reading) is some(product) { products.push(product) }
   }
 
-  symmetry.collect(sum.free, products, @symmetries)
+  symmetry.collect(sum.free, products, @symmetries, reading)
 }
 
 fn unshown_symmetry(name: Str, formula: Formula, order: [Int]) -> Problem {
@@ -554,8 +572,8 @@ fn Planner.define(edit self, formula: Formula, output: Int?) {
     }
   }
 
-  right = @expression_for(formula.value)
-  sum = @analyze(right)
+  right = @expression_for(formula.value, :as_written)
+  sum = @analyze(right, formula.value, :as_written)
   home = if output is some(array) {
     @demand_symmetry(formula, array, sum)
     @fill_output(array, sum)
@@ -646,7 +664,8 @@ fn plan_every_formula(source: Model) -> Program fails Problem {
   // The loops give the formulas' integers, for all inputs that have their declared symmetries.
   claim if succeeds { exactness.is_exact(result, source) }
 
-  var planner = Planner { tensors: source.tensors, history: History(source.formulas) }
+  has_division = source.formulas.any(formula => formula.value.has_call([:reciprocal]))
+  var planner = Planner { tensors: source.tensors, has_division, history: History(source.formulas) }
   var array_of = Map<Int, Int>()
   var homes = Map<Int, Int>()
   parameters = planner.add_parameters(source.tensors)

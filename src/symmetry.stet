@@ -3,6 +3,7 @@
 part proofs/symmetry
 
 import ./algebra { Coefficient, Expression, Product, added, contraction }
+import ./brackets { Reading }
 import ./evidence { Match, have_symmetries }
 import ./group { Group }
 import ./matching { Label, Labels, Network }
@@ -116,17 +117,33 @@ fn merge(
   like.coefficient = algebra.coefficient_of(like.coefficient.checked_add(product.coefficient))
 }
 
-fn find_like(network: Network, others: [Network], labels: Labels, arrays: [Group]) -> Match? {
+pub fn are_like_terms(first: Product, second: Product, free: [Index], arrays: [Group]) -> Bool {
+  (left, right) = (Network(first.operands, free), Network(second.operands, free))
+  left.find_match(right, exact_labels(free.size), arrays) is not none
+}
+
+fn find_like(
+  network: Network,
+  others: [Network],
+  labels: Labels,
+  arrays: [Group],
+  will_do: fn(Int) -> Bool,
+) -> Match? {
   for other, candidate in others {
     pairings = candidate.find_match(network, labels, arrays) else continue
-    return Match { other, pairings }
+    if will_do(other) { return Match { other, pairings } }
   }
 
   none
 }
 
 // Adds up the products that are alike, and drops those that cancel.
-pub fn collect(free: [Index], products: [Product], arrays: [Group]) -> Expression {
+pub fn collect(
+  free: [Index],
+  products: [Product],
+  arrays: [Group],
+  reading: Reading = :by_value,
+) -> Expression {
   claim if succeeds { result.free == free }
   claim every values: Values {
     if succeeds and have_symmetries(values, arrays) {
@@ -147,7 +164,11 @@ pub fn collect(free: [Index], products: [Product], arrays: [Group]) -> Expressio
     product = algebra.contract_deltas(written, free)
     spec term = product.meaning(free)
     network = Network(product.operands, free)
-    if find_like(network, networks, labels, arrays) is some(like) {
+    found = find_like(network, networks, labels, arrays, other => {
+      reading == :by_value or brackets.divides_like(kept[other], product, free, arrays)
+    })
+
+    if found is some(like) {
       merge(edit kept[like.other], product, like.pairings, free, arrays)
       proof a_sum_grows_with_its_term(before, kept, like.other, term, free)
     } else {
@@ -226,7 +247,12 @@ pub fn search(expression: Expression, arrays: [Group], held: [Index] = []) -> Gr
 }
 
 // If `wanted` is `known` with its free indices renamed, returns the indices to read `known` at.
-pub fn find_renaming(known: Expression, wanted: Expression, arrays: [Group]) -> List<Index>? {
+pub fn find_renaming(
+  known: Expression,
+  wanted: Expression,
+  reading: Reading,
+  arrays: [Group],
+) -> List<Index>? {
   claim if result is some(aligned) {
     known.free.map(index => index.size) == aligned.map(index => index.size)
   }
@@ -237,7 +263,7 @@ pub fn find_renaming(known: Expression, wanted: Expression, arrays: [Group]) -> 
     }
   }
 
-  aligned = group.rearranged(wanted.free, try search_renaming(known, wanted, arrays))
+  aligned = group.rearranged(wanted.free, try reading.search_renaming(known, wanted, arrays))
   confirm(known, wanted, aligned, arrays)
   aligned
 }

@@ -131,7 +131,7 @@ spec fn Planner.bears_out(self, sum: Analysis) -> Bool {
   sum.symmetry.levels.size == sum.value.free.size and @shows_symmetry(sum.value, sum.symmetry)
 }
 
-spec fn all_known(values: Values, known: Map<List<Int>, List<Known>>) -> Bool {
+spec fn all_known(values: Values, known: Map<(Reading, List<Int>), List<Known>>) -> Bool {
   every _, list in known {
     every each in list {
       holds(values, each.array, each.value.meaning(), each.value.free)
