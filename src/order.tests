@@ -85,6 +85,22 @@ test "the printed count is the fewest that any order takes, for up to 10 factors
   expect printed_multiplications(product.source()) == product.fewest_multiplications()
 }
 
+test "the printed count is the fewest that its divisions allow, for up to 10 factors" {
+  set_time_limit(120s)
+  product = products.divided_network(factors: each(2..=10), seed: each(0..30))
+  expect printed_multiplications(product.source()) == product.fewest_multiplications()
+}
+
+test "equal halves are only counted once if they divide alike" {
+  (value, count) = each(
+    ("(a * A[i,k] / g) * (A[k,j] * a / g)", 9 + 9 + 27),
+    ("(a * A[i,k] / g) * (a / g * A[k,j])", 9 + 9 + 1 + 9 + 27),
+    ("(a * u[i] / g) * (u[j] / g * a) * b", 3 + 3 + 3 + 1 + 3 + 6),
+  )
+  source = "input a, b, g, u[3], A[3,3]\noutput x[3,3]\nx[i,j] = {value}"
+  expect printed_multiplications(source) == count
+}
+
 // The length of the shortest addition chain for each exponent from 1.
 const chain_steps = [0, 1, 2, 2, 3, 3, 4, 3, 4, 4]
 

@@ -6,7 +6,10 @@ import random
 // An index, and the one or two factors that use it, in order.
 data Edge { size: Int, ends: List<Int> }
 
-pub data Network { is_symmetric: List<Bool>, edges: List<Edge> }
+// The factor at `divisor` divides those from `start` up to it.
+data Division { start: Int, divisor: Int }
+
+pub data Network { is_symmetric: List<Bool>, edges: List<Edge>, divisions: List<Division> = [] }
 
 pub fn network(factors: Int, seed: Int) -> Network {
   var rng = random.new(seed), edges = List<Edge>()
@@ -25,6 +28,35 @@ pub fn network(factors: Int, seed: Int) -> Network {
   Network { is_symmetric, edges }
 }
 
+// Up to three of the factors are divisors.
+pub fn divided_network(factors: Int, seed: Int) -> Network {
+  var rng = random.new(seed)
+  places = List.filled_by(factors - 1, at => at + 1)
+  divisors = rng.sample(places, rng.between(1, min(places.size, 3))).sorted()
+  var product = network(factors - divisors.size, seed)
+  for divisor in divisors {
+    product.is_symmetric.insert(divisor, false)
+    for edit edge in product.edges { edge.ends = edge.ends.map(end => end + Int(end >= divisor)) }
+    var start = if rng.chance(0.5) { 0 } else { rng.below(divisor) }
+    for inner in product.divisions {
+      if inner.start < start <= inner.divisor { start = inner.start }
+    }
+
+    product.divisions.push(Division { start, divisor })
+  }
+
+  product
+}
+
+fn Network.is_divisor(self, factor: Int) -> Bool { @divisions.any(each => each.divisor == factor) }
+
+// The first factor that has no indices and isn't a divisor is written as a number.
+fn Network.coefficient(self) -> Int? {
+  List
+    .filled_by(@is_symmetric.size, at => at)
+    .find_where(factor => not @is_divisor(factor) and not @edges.any(edge => edge.ends.has(factor)))
+}
+
 fn bracketed(items: [Text]) -> Text {
   if items.is_empty() { "" } else { "[{items.join(",")}]" }
 }
@@ -35,17 +67,22 @@ fn Network.tensor(self, name: Str, is_its: fn(Edge) -> Bool) -> (Text, Text) {
   (name + bracketed(own.map(at => "{@edges[at].size}")), name + bracketed(own.map(at => "i{at}")))
 }
 
-// The first factor that has no indices is written as a coefficient.
 pub fn Network.source(self) -> Text {
-  var inputs = "", factors = List<Text>()
+  var inputs = "", value = ""
   for factor, is_symmetric in @is_symmetric {
     (declared, used) = @tensor("T{factor}", edge => edge.ends.has(factor))
     inputs += "input {declared}{if is_symmetric and used.has(',') { " symmetric" } else { "" }}\n"
-    factors.push(if used.has('[') or factors.has("7") { used } else { "7" })
+    if @is_divisor(factor) {
+      value += " / {used})"
+    } else {
+      if factor > 0 { value += " * " }
+      value += "(".repeat(@divisions.count(each => each.start == factor))
+      value += if factor == @coefficient() { "7" } else { used }
+    }
   }
 
   (declared, used) = @tensor("x", edge => edge.ends.size == 1)
-  "{inputs}output {declared}\n{used} = {factors.join(" * ")}"
+  "{inputs}output {declared}\n{used} = {value}"
 }
 
 // For each way to choose `count` of `size` values, with repeats, how many orders it has.
@@ -100,19 +137,29 @@ fn Network.sum_cost(self, left: Int, right: Int) -> Int {
   min(repeats.sum(), repeats.size + Set.of(repeats.filter(count => count > 1)).size)
 }
 
+// Whether the set has just part of a dividend or a quotient, along with a factor from outside it.
+fn Network.breaks_a_division(self, set: Int) -> Bool {
+  counted = if @coefficient() is some(factor) { ~(Int(1) << factor) } else { -1 }
+  @divisions.any(each => [each.divisor, each.divisor + 1].any(end => {
+    (own, span) = (set & counted, ((1 << end) - (1 << each.start)) & counted)
+    not [0, own, span].has(own & span)
+  }))
+}
+
 // Tries every way to split the set in two, and each of those parts in turn.
 fn Network.fewest_for(self, set: Int, edit known: Map<Int, Int>) -> Int {
   if known.get(set) is some(cost) { return cost }
   values = @stored_values(set)
-  var fewest: Int? = none, left = (set - 1) & set
-  while left > set - left {
+  var fewest: Int? = none, left = set
+  loop {
+    left = (left - 1) & set
+    if left <= set - left { break }
+    if @breaks_a_division(left) or @breaks_a_division(set - left) { continue }
     parts = @fewest_for(left, edit known) + @fewest_for(set - left, edit known)
     if fewest is none or fewest is some(best) and parts < best {
       cost = parts + values * @sum_cost(left, set - left)
       fewest = min(fewest else cost, cost)
     }
-
-    left = (left - 1) & set
   }
 
   known[set] = fewest else 0
