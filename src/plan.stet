@@ -282,13 +282,21 @@ fn Planner.part_for(edit self, product: Product, free: [Index], target_size: Int
   part
 }
 
-// `sum` is this reading of `written`.
 fn Planner.analyze(edit self, sum: Expression, written: model.Sum, reading: Reading) -> Analysis {
+  proved require @expresses(sum, written)
   claim if succeeds { result.value == sum and @bears_out(result) }
 
   is_by_value = reading == :by_value or not @has_division
   by_value = if is_by_value { sum } else { @expression_for(written, :by_value) }
-  Analysis { value: sum, by_value, symmetry: @history.symmetry_of(by_value, @symmetries) }
+  proof readings_are_equal(self, terms_meaning(written.terms), by_value.meaning(), sum.meaning())
+  found = @history.symmetry_of(by_value, @symmetries)
+  proof meaning.equals_have_the_same_symmetry(
+    by_value.meaning(),
+    sum.meaning(),
+    sum.free,
+    found.generators,
+  )
+  Analysis { value: sum, by_value, symmetry: found }
 }
 
 fn Planner.fill(edit self, array: Int, sum: Analysis) {
@@ -328,6 +336,7 @@ fn Planner.evaluate_sum(
   written: model.Sum,
   reading: Reading,
 ) -> Operand {
+  proved require @expresses(sum, written)
   claim if succeeds { @equates(result.meaning(), sum.meaning()) }
 
   if @recall(sum, reading) is some(known) { return known }
@@ -495,9 +504,7 @@ fn Planner.product_for(edit self, term: Term, free: [Index], reading: Reading) -
 }
 
 fn Planner.expression_for(edit self, sum: model.Sum, reading: Reading) -> Expression {
-  claim if succeeds {
-    result.free == sum.free and @translates(terms_meaning(sum.terms), result.meaning())
-  }
+  claim if succeeds { @expresses(result, sum) }
 
   var products = List<Product>()
   for at, term in sum.terms {

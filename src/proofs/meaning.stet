@@ -362,3 +362,42 @@ proof fn one_that_follows_changes_nothing(
     )
   }
 }
+
+// For each of these ids, the contents of the array that `sources` gives it.
+pub spec fn Values.renumbered(self, ids: [Int], sources: Map<Int, Int>) -> Values {
+  claim result.laws == @laws
+
+  id = ids.last() else return Values { cells: [], laws: @laws }
+  earlier = @renumbered(ids[..ids.size - 1], sources)
+  Values { cells: earlier.cells + copied(@cells, sources.get(id) else 0, id), laws: @laws }
+}
+
+spec fn copied(cells: [Cell], from: Int, to: Int) -> [Cell] {
+  cells.map(cell => Cell {
+    array: to,
+    entry: cell.entry,
+    value: if cell.array == from { cell.value } else { 0 },
+  })
+}
+
+proof fn a_copy_keeps_entries(values: Values, from: Int, to: Int, id: Int, entry: [Int]) {
+  claim Values { ..values, cells: copied(values.cells, from, to) }.at(id, entry)
+    == if id == to { values.at(from, entry) } else { 0 }
+}
+
+pub proof fn renumbering_keeps_entries(
+  values: Values,
+  ids: [Int],
+  sources: Map<Int, Int>,
+  id: Int,
+  entry: [Int],
+) {
+  require ids.all_distinct(each => each)
+  claim values.renumbered(ids, sources).at(id, entry)
+    == if ids.has(id) { values.at(sources.get(id) else 0, entry) } else { 0 }
+
+  if ids.last() is some(last) {
+    renumbering_keeps_entries(values, ids[..ids.size - 1], sources, id, entry)
+    a_copy_keeps_entries(values, sources.get(last) else 0, last, id, entry)
+  }
+}

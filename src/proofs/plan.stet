@@ -128,7 +128,10 @@ spec fn Planner.gets_from_all(self, parts: [Part], quantity: Quantity) -> Bool {
 }
 
 spec fn Planner.bears_out(self, sum: Analysis) -> Bool {
-  sum.symmetry.levels.size == sum.value.free.size and @shows_symmetry(sum.value, sum.symmetry)
+  sum.symmetry.levels.size == sum.value.free.size
+    and @shows_symmetry(sum.value, sum.symmetry)
+    and sum.by_value.free == sum.value.free
+    and @equates(sum.by_value.meaning(), sum.value.meaning())
 }
 
 spec fn all_known(values: Values, known: Map<(Reading, List<Int>), List<Known>>) -> Bool {
@@ -224,6 +227,40 @@ spec fn Planner.translates(self, written: Quantity, planned: Quantity) -> Bool {
     if @allows(run.arrays) and are_at_home(run, @homes) {
       agree(written, run.tensors, planned, run.arrays)
     }
+  }
+}
+
+spec fn Planner.expresses(self, sum: Expression, written: model.Sum) -> Bool {
+  sum.free == written.free and @translates(terms_meaning(written.terms), sum.meaning())
+}
+
+// Whatever the arrays hold, some tensors hold the same, and both readings agree with those.
+proof fn readings_are_equal(
+  planner: Planner,
+  written: Quantity,
+  first: Quantity,
+  second: Quantity,
+) {
+  require planner.translates(written, first), planner.translates(written, second)
+  claim every values: Values {
+    if planner.allows(values) { are_equal(first, second, values) }
+  } by {
+    run = Run { tensors: values.renumbered(planner.homes.keys(), planner.homes), arrays: values }
+    prove every tensor, array in planner.homes { run.agrees_on(tensor, array) } by {
+      prove every entry: Entry {
+        run.tensors.at(tensor, entry.values) == values.at(array, entry.values)
+      } by {
+        meaning.renumbering_keeps_entries(
+          values,
+          planner.homes.keys(),
+          planner.homes,
+          tensor,
+          entry.values,
+        )
+      }
+    }
+
+    prove are_at_home(run, planner.homes)
   }
 }
 
