@@ -1,10 +1,10 @@
 # Notes
 
 ## Open questions about the spec
-- Does "rounding aside" cover overflow? I took it to. A reciprocal is ordered like a scalar input, as
-  rule 10 asks, so `K * dev[i,j] / max(q, 1e-30)` multiplies K by 1e30 before a zero dev. With a K of
-  2e11 that overflows a float and gives NaN, where the written order gives 0. Ruling that out would
-  take more multiplications.
+- May a term's number be multiplied by a reciprocal before the dividend is? I took "wherever is
+  cheapest" to say so, and do it only where it saves work. So `3/2 * dev[i,j] / g` takes 7
+  multiplications, but `4e8 * dev[i,j] / max(q, 1e-30)` gives NaN as a float for a zero dev. Ruling that
+  out would make both take 12.
 
 ## Rules that must always hold
 1. Rounding aside, the loops give exactly what my formula gives, evaluated directly, wherever it has
@@ -14,24 +14,32 @@
 4. A formula with mismatched dimensions is rejected.
 5. Entries that I declared equal are stored once, and no others share a place.
 6. The counts of multiplications, additions, divisions and calls are what the loops really do.
-7. A short product is multiplied in the order that takes the fewest multiplications. Reuse is
-   only weighed where one step's two halves are equal; any other reuse comes on top.
+7. A short product takes the fewest multiplications that rule 13 allows. Reuse is only weighed where
+   one step's two halves are equal and divide alike; any other reuse comes on top.
 8. A symmetry that's found when the results above a formula are inputs is still found when I work
    those results out in the same file.
 9. The loops divide only by values that my formula divides by, and call a function only on the values
    that my formula gives it, so a guard that I write always protects me.
 10. Symmetry is found, and products are ordered, at least as well as if each different fraction,
-    reciprocal and call were a scalar input. A term's fraction is all its numbers combined.
+    reciprocal and call were a scalar input, except that the order has to keep rule 13. A term's
+    fraction is all its numbers combined.
 11. Each divisor and call is worked out once. A divisor costs one division, a determinant at most nine
     multiplications, and dividing by a number costs no division.
 12. Code that has a fraction, a division or a call other than `det` doesn't compile with an integer
     `SCALAR`.
+13. The loops divide where my formula does, no sooner and no later. The factors before a run-time
+    division, in its term or its parentheses, are multiplied together and divided, and only then meet
+    any other factor. A term's numbers and deltas may go anywhere.
 
 ## Other rules
 - A product is short if it has up to 10 factors, counting its coefficient and not its deltas. A
   longer one is ordered greedily.
 - A trace within one factor is taken first. A sum in parentheses is worked out as written, and
   common factors aren't pulled out of separate terms.
+- A reciprocal with only numbers or deltas before it, as in `a * (1/g)`, is ordered like a scalar input.
+- Products that differ in where they divide aren't added up as like terms or reused for each other,
+  so `a*b/g` and `a/g*b` are two divisors or arguments. For symmetry, they still count as equal.
+- A dividend is an intermediate, so one with too many entries is rejected.
 - An index that's summed inside parentheses, a divisor or an argument can't appear elsewhere in the
   term around them, except in another argument of the same call.
 - A term's numbers include those in parentheses around a single term, and parentheses that hold only

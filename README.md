@@ -42,11 +42,14 @@ output can't be written, 4 if the comparison fails, which would be a bug in the 
 memory runs out. `-o` is a bad option if it names the formula file, even one that's given with `<`.
 
 ## Formulas
-| Write | For | |-|-| | `input mu, F[3,3]` | a scalar and a matrix that the caller supplies | | `input
-e[3,3] symmetric` | a tensor that's the same in every order of its indices | | `symmetric(ijkl = jikl
-= klij)` | just these symmetries, and those that they imply | | `output s[3,3] symmetric` | a result.
-It's rejected unless its symmetry can be shown to follow | | `E[i,j] = F[k,i] * F[k,j] - delta[i,j]` |
-an output's formula, or an intermediate if E isn't declared | | `# text` | a comment |
+| Write | For |
+|-|-|
+| `input mu, F[3,3]` | a scalar and a matrix that the caller supplies |
+| `input e[3,3] symmetric` | a tensor that's the same in every order of its indices |
+| `symmetric(ijkl = jikl = klij)` | just these symmetries, and those that they imply |
+| `output s[3,3] symmetric` | a result. It's rejected unless its symmetry can be shown to follow |
+| `E[i,j] = F[k,i] * F[k,j] - delta[i,j]` | an output's formula, or an intermediate if E isn't declared |
+| `# text` | a comment |
 
 A formula has `+`, `-`, `*`, `/`, parentheses, numbers, calls and the Kronecker `delta`, and may take
 several lines. An index that appears twice in a term is summed, and one that appears once is free.
@@ -74,14 +77,37 @@ run time. Any other divisor costs one division, and the loops multiply by its re
 call and determinant is worked out once for the whole file. When the loops divide or call, the heading
 and the report also count `Divisions` and `Function calls`. `det` counts only as its arithmetic.
 
-The loops only divide by what you divide by, and only call a function on what you give it. But a
-reciprocal is multiplied in the cheapest order like any scalar, so **keep a guard well inside SCALAR's
-range.** `K * dev[i,j] / max(q, 1e-30)` works out `K * 1e30` first when q is 0. For a K of 2e11 that
-overflows a float, and the result is NaN. A guard such as `1e-60` is itself 0 as a float.
+The loops only divide by what you divide by, and only call a function on what you give it.
 
 The comparison is in exact fractions. It replaces each call, and each division that's left to run
 time, with the same stand-in on both sides, and its line then says so. A stand-in is a whole number
 that's scrambled from the function and its arguments, so it has a value even for a zero divisor.
+
+## Where the loops divide
+**A run-time division is done where it's written.** The factors before it in its term are multiplied
+together and divided, and only then meet any other factor. For a division inside parentheses, that
+means just the factors inside them. A term's numbers and deltas go wherever is cheapest. So
+`sy * dev[i,j] / max(q, 1e-30)` is 0 for a zero dev, however large sy is. No result's symmetry depends
+on where you divide.
+
+**The cheap way to write a term is to divide its scalars first,** and put its tensors after the
+division. Do that where the quotient can't overflow. For a symmetric 3 by 3 b:
+
+| Term | Multiplications | Order |
+|-|-|-|
+| `mu / J * b[i,j]` | 7 | mu is divided, and then meets b |
+| `mu * b[i,j] / J` | 12 | mu meets b, and each entry is divided |
+| `mu * (b[i,j] / J)` | 12 | each entry is divided, and then meets mu |
+| `mu * b[i,j] * (1 / J)` | 7 | whichever is cheapest, since only the 1 is divided |
+
+These limits remain:
+- **Reordering between divisions can still overflow.** `a / g * dev[i,j] * h` multiplies `a / g` by h
+  before it meets dev.
+- **A guard and its reciprocal must both fit SCALAR.** As a float, `1e-60` is 0, and the reciprocal of
+  `1e-40` is infinite.
+- **A number can meet the reciprocal first,** where that's cheaper. `4e8 * dev[i,j] / max(q, 1e-30)` works
+  out `4e8 * 1e30`, which overflows a float. Give a large number a name, as in `sy = 4e8`, and it stays
+  where you put it.
 
 ## When a true symmetry is missed
 The compiler shows a symmetry by index algebra, and multiplies out earlier results where it has to.
@@ -185,12 +211,16 @@ compiler, and not the printed C.
   the real functions. It also checks the four counts, each divisor and argument, and that an integer
   SCALAR is refused.
 - That a divisor or a call is worked out once, what it costs, and that on 300 random models a fraction,
-  a reciprocal or a call loses no symmetry and takes no more multiplications than an input would.
+  a call or a `(1 / p)` loses no symmetry and takes no more multiplications than an input would.
+  Dividing their formulas by p loses no symmetry either.
+- That the loops divide where the formulas do. On 500 random laws, with short and long products, each
+  output has the same tensors divided by the same divisors. Where gcc and g++ are installed, a script
+  also runs guarded laws on an unstressed element.
 - That the chosen order is the cheapest. For up to 10 factors, the printed count is compared with an
-  exhaustive search that has its own costs, on products of different tensors, plain or symmetric, and
-  with the known counts for powers of a matrix or of a rank-4 tensor. Other products that repeat a
-  tensor or have a trace or a partial symmetry are searched up to 5 factors, with the compiler's own
-  costs.
+  exhaustive search that has its own costs, on products of different tensors, plain or symmetric, with
+  up to three divisions, and with the known counts for powers of a matrix or of a rank-4 tensor. Other
+  products that repeat a tensor or have a trace or a partial symmetry are searched up to 5 factors,
+  with no division and with the compiler's own costs.
 - That a true symmetry is found. Thirty random long models are cut at every formula, and also given
   their symmetric results as inputs, and none may show more symmetry than it does whole.
 - That compiling is quick, for those powers, for chains of up to 40 symmetric tensors, and for stress
