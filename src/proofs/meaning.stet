@@ -380,11 +380,6 @@ spec fn copied(cells: [Cell], from: Int, to: Int) -> [Cell] {
   })
 }
 
-proof fn a_copy_keeps_entries(values: Values, from: Int, to: Int, id: Int, entry: [Int]) {
-  claim Values { ..values, cells: copied(values.cells, from, to) }.at(id, entry)
-    == if id == to { values.at(from, entry) } else { 0 }
-}
-
 pub proof fn renumbering_keeps_entries(
   values: Values,
   ids: [Int],
@@ -398,6 +393,5 @@ pub proof fn renumbering_keeps_entries(
 
   if ids.last() is some(last) {
     renumbering_keeps_entries(values, ids[..ids.size - 1], sources, id, entry)
-    a_copy_keeps_entries(values, sources.get(last) else 0, last, id, entry)
   }
 }

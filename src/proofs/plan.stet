@@ -259,8 +259,6 @@ proof fn readings_are_equal(
         )
       }
     }
-
-    prove are_at_home(run, planner.homes)
   }
 }
 
