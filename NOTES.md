@@ -1,10 +1,7 @@
 # Notes
 
 ## Open questions about the spec
-- May a term's number be multiplied by a reciprocal before the dividend is? I took "wherever is
-  cheapest" to say so, and do it only where it saves work. So `3/2 * dev[i,j] / g` takes 7
-  multiplications, but `4e8 * dev[i,j] / max(q, 1e-30)` gives NaN as a float for a zero dev. Ruling that
-  out would make both take 12.
+None.
 
 ## Rules that must always hold
 1. Rounding aside, the loops give exactly what my formula gives, evaluated directly, wherever it has
@@ -26,10 +23,13 @@
 11. Each divisor and call is worked out once. A divisor costs one division, a determinant at most nine
     multiplications, and dividing by a number costs no division.
 12. Code that has a fraction, a division or a call other than `det` doesn't compile with an integer
-    `SCALAR`.
+    `SCALAR`. Nor does code that reads a `voigt(engineering)` input, since it halves the shears.
 13. The loops divide where my formula does, no sooner and no later. The factors before a run-time
     division, in its term or its parentheses, are multiplied together and divided, and only then meet
     any other factor. A term's numbers and deltas may go anywhere.
+14. Each value passed is where the heading says it is, and is doubled only if the heading says so. A
+    formula never sees a doubled shear, even when it reads an output.
+15. A file that was accepted before `voigt` could be declared prints exactly what it did then.
 
 ## Other rules
 - A product is short if it has up to 10 factors, counting its coefficient and not its deltas. A
@@ -58,6 +58,10 @@
   most 24. Small random values pick those, so it's no help where they'd be too much work, as with a
   delta of size 50.
 - An output is stored as it's declared, even if it has more symmetry than that.
+- Like `symmetric`, `voigt` may be on a later line than its tensor. Before `=` or `[`, it's a name that
+  starts a formula.
+- A `voigt(engineering)` input's shears are halved if the loops read any of it, even just its trace.
+  The count for direct evaluation has no halving or doubling.
 - Each name is defined once, before it's used. A value that no output needs isn't worked out.
 - A delta takes its size from the tensors that share its indices, and is rejected if none does.
 - Every `+=` and `-=` counts as an addition, including the first into a zero total. Arithmetic on
