@@ -61,6 +61,13 @@ fn declared_symmetries(declaration: syntax.Declaration) -> List<Permutation> {
   symmetries: List<Permutation> = match declaration.symmetry {
     :plain => []
     :spellings(words) => words.map(word => permutation_between(words[0], word, rank))
+    :voigt => {
+      if declaration.sizes is not [3, 3] {
+        fail refusal(name, "{name.text} has to be 3 by 3 to be declared voigt")
+      }
+
+      [[1, 0]]
+    }
     :full => {
       if rank < 2 {
         fail refusal(name, "{name.text} needs two indices to be symmetric")
@@ -133,6 +140,10 @@ fn Checker.declare(edit self, declaration: syntax.Declaration) {
     },
     sizes: declaration.sizes.map(size => Int(size)),
     symmetries: declared_symmetries(declaration),
+    notation: match declaration.symmetry {
+      :plain | :full | :spellings(_) => :by_rows
+      :voigt => :voigt
+    },
   })
 
   if declaration.direction == :output { @pending[name.text] = name.at }

@@ -2,7 +2,7 @@
 part proofs/layout
 
 import ./group { Group, rearranged }
-import ./model { Permutation, volume }
+import ./model { Notation, Permutation, volume }
 import ./orbits { are_equated, fit, image, never_rises }
 import ./permutation { moved }
 import ./shape { is_entry, nth_entry, position_of }
@@ -173,6 +173,19 @@ pub fn pack(sizes: [Int], symmetry: Group) -> Packing {
   Packing { slots, slot_at }
 }
 
+// The solver's order: xx, yy, zz, xy, yz, zx. Textbooks have yz, zx, xy for the last three.
+const voigt_packing = Packing {
+  slots: [
+    Slot { first: [0, 0], copies: 1 },
+    Slot { first: [1, 1], copies: 1 },
+    Slot { first: [2, 2], copies: 1 },
+    Slot { first: [0, 1], copies: 2 },
+    Slot { first: [1, 2], copies: 2 },
+    Slot { first: [0, 2], copies: 2 },
+  ],
+  slot_at: [0, 3, 5, 3, 1, 4, 5, 4, 2],
+}
+
 // All that the planner relies on in a layout.
 pub spec fn is_made_for(layout: Layout, orders: [Permutation]) -> Bool {
   opaque
@@ -186,8 +199,9 @@ pub spec fn is_made_for(layout: Layout, orders: [Permutation]) -> Bool {
 }
 
 // allow(slow-guard): the proof relies on this check, which only reads a few short lists.
-pub fn Layout.new(sizes: [Int], symmetry: Group) -> Layout {
+pub fn Layout.new(sizes: [Int], symmetry: Group, notation: Notation = :by_rows) -> Layout {
   require can_pack(sizes, symmetry)
+  require notation == :by_rows or (sizes is [3, 3] and symmetry.generators is [[1, 0]])
   claim result.sizes == sizes and stores_once(result, symmetry.generators)
   claim is_made_for(result, symmetry.generators)
 
@@ -197,7 +211,7 @@ pub fn Layout.new(sizes: [Int], symmetry: Group) -> Layout {
     return plain
   }
 
-  packing = pack(sizes, symmetry)
+  packing = if notation == :by_rows { pack(sizes, symmetry) } else { voigt_packing }
   spec firsts = packing.slots.map(slot => slot.first)
   spec slot_at = packing.slot_at
   packed = Layout { sizes, packing }

@@ -10,8 +10,18 @@ pub type Permutation = List<Int>
 
 pub type Role = input | output | intermediate
 
+// How the caller holds a tensor: with its last index changing fastest, or as xx, yy, zz, xy, yz,
+// zx.
+pub type Notation = by_rows | voigt
+
 // `symmetries` are the rearrangements that were declared to leave the tensor as it is.
-pub data Tensor { name: Text, role: Role, sizes: List<Int>, symmetries: List<Permutation> = [] }
+pub data Tensor {
+  name: Text,
+  role: Role,
+  sizes: List<Int>,
+  symmetries: List<Permutation> = [],
+  notation: Notation = :by_rows,
+}
 
 // Within a term, including its parentheses, a name stands for just one index.
 pub data Index { name: Text, size: Int }

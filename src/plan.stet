@@ -16,7 +16,9 @@ import ./history { History }
 import ./layout { Layout }
 import ./loops { Array, Parameter, Program, Step }
 import ./meaning { Point, Quantity, Values, agree, are_equal, holds, is_symmetric, value }
-import ./model { Factor, Formula, Index, Model, Role, Tensor, Term, Permutation, sizes_of }
+import ./model {
+  Factor, Formula, Index, Model, Notation, Role, Tensor, Term, Permutation, sizes_of,
+}
 import ./orbits
 import ./order { Tree }
 import ./permutation { Entry, moved }
@@ -104,13 +106,14 @@ fn Planner.add_array(
   role: Role,
   sizes: [Int],
   take symmetric_under: Group,
+  notation: Notation = :by_rows,
 ) -> Int {
   claim @symmetries.get(result) == symmetric_under
   claim @arrays.get(result) is some(array)
     and array.layout.sizes == sizes
     and layout.stores_once(array.layout, symmetric_under.generators)
 
-  storage = Layout(sizes, symmetric_under)
+  storage = Layout(sizes, symmetric_under, notation)
   proof slots_give_symmetry(@arrays.size, storage, symmetric_under)
   @arrays.push(Array { name, role, layout: storage })
   @symmetries.push(symmetric_under)
@@ -622,7 +625,7 @@ fn Planner.add_parameter(edit self, tensor: Tensor) -> Int {
 
   declared = Group(tensor.sizes.size, tensor.symmetries)
   spec kept = declared.generators
-  array = @add_array(tensor.name, tensor.role, tensor.sizes, declared)
+  array = @add_array(tensor.name, tensor.role, tensor.sizes, declared, tensor.notation)
   proof layout.spare_symmetries_change_nothing(@arrays[array].layout, kept, tensor.symmetries)
   array
 }

@@ -24,7 +24,7 @@ pub data Formula { target: Reference, terms: List<Term> }
 pub type Direction = input | output
 
 // `spellings` holds the words of `symmetric(ijkl = jikl = klij)`.
-pub type Symmetry = plain | full | spellings(List<Name>)
+pub type Symmetry = plain | full | spellings(List<Name>) | voigt
 pub data Declaration { direction: Direction, name: Name, sizes: List<Size>, symmetry: Symmetry }
 pub type Statement = declaration(Declaration) | formula(Formula)
 
@@ -204,7 +204,19 @@ fn parse_sum(edit input: Scanner) -> List<Term> {
   }
 }
 
+// `voigt` isn't a keyword, so after a declaration it may also be the name that starts a formula.
+fn accept_voigt(edit input: Scanner) -> Bool {
+  var ahead = input
+  if not accept(edit ahead, "voigt") or accept(edit ahead, "=") or accept(edit ahead, "[") {
+    return false
+  }
+
+  input = ahead
+  true
+}
+
 fn parse_symmetry(edit input: Scanner) -> Symmetry {
+  if accept_voigt(edit input) { return :voigt }
   if not accept(edit input, "symmetric") { return :plain }
   if not accept(edit input, "(") { return :full }
 

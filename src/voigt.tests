@@ -1,0 +1,108 @@
+// Inputs and outputs that are passed as the solver holds them.
+import big { Integer }
+import ./c_runner
+import ./compiler { Request }
+import ./problem { Problem }
+
+fn compiled(source: Str, form: compiler.Form = :report) -> Text {
+  compiler.compile(source, Request { form, function_name: "f", trials: 3, seed: 1 })
+}
+
+fn verdict(source: Str) -> Text {
+  _ = compiled(source) catch Problem(problem) { return problem.message }
+  "accepted"
+}
+
+// Runs the printed C, whose inputs have to come before its outputs.
+fn expect_results(source: Str, inputs: [List<Int>], outputs: [List<Int>]) {
+  expected = (inputs + outputs).map(values => values.map(value => some(Integer.from_int(value))))
+  var arguments = copy expected[..inputs.size]
+  for values in outputs { arguments.push(List.filled(values.size, none)) }
+  _ = c_runner.call(compiled(source, :code), edit arguments)
+  expect arguments == expected
+}
+
+const rotation = """
+  input Q[3,3], s0[3,3] voigt, back[3,3] symmetric
+  output s[3,3] voigt
+  s[i,j] = Q[i,a] * s0[a,b] * Q[j,b] - back[i,j]
+  """
+
+test "a voigt tensor is listed and passed in the solver's order, beside a symmetric one" {
+  expect compiled(rotation) == """
+    Multiplications: 45 (direct evaluation takes 162)
+    Additions:       51
+    Intermediates:   9 values
+    Comparison:      equal to direct evaluation on 3 sets of whole-number arrays (seed 1)
+
+    input  Q[3,3]: 9 values, last index fastest
+    input  s0[3,3]: 6 values, in this order
+             (0,0) (1,1) (2,2) (0,1) (1,2) (0,2)
+    input  back[3,3]: 6 values, in this order
+             (0,0) (0,1) (0,2) (1,1) (1,2) (2,2)
+    output s[3,3]: 6 values, in this order
+             (0,0) (1,1) (2,2) (0,1) (1,2) (0,2)
+
+      stored multiply      add  step
+           9       27       27  t1[a,j] = s0[a,b] * Q[j,b]
+           6       18       24  s[i,j] = Q[i,a] * t1[a,j] - back[i,j]
+
+    """
+  expect_results(
+    rotation,
+    inputs: [[0, -1, 0, 1, 0, 0, 0, 0, 1], [10, 20, 30, 40, 50, 60], [1, 2, 3, 4, 5, 6]],
+    outputs: [[19, 6, 24, -42, 55, -53]],
+  )
+}
+
+test "a voigt output's symmetry has to be shown" {
+  expect verdict("input L[3,3]\noutput s[3,3] voigt\ns[i,j] = L[i,j]")
+    == "s is declared symmetric, but s[i,j] = s[j,i] can't be shown from the declarations"
+}
+
+test "only a 3 by 3 tensor can be voigt" {
+  sizes = each("", "[3]", "[6]", "[2,2]", "[3,2]", "[6,6]", "[3,3,3]", "[3,3,3,3]")
+  expect verdict("{each("input", "output")} s{sizes} voigt")
+    == "s has to be 3 by 3 to be declared voigt"
+}
+
+test "voigt and engineering are still names" {
+  source = """
+    input engineering[3,3] voigt, a[3,3]
+    voigt = a[i,i]
+    output p
+    p = voigt + engineering[i,i]
+    """
+  expect compiled(source) == """
+    Multiplications: 0 (direct evaluation takes 0)
+    Additions:       6
+    Intermediates:   1 value
+    Comparison:      equal to direct evaluation on 3 sets of whole-number arrays (seed 1)
+
+    input  engineering[3,3]: 6 values, in this order
+             (0,0) (1,1) (2,2) (0,1) (1,2) (0,2)
+    input  a[3,3]: 9 values, last index fastest
+    output p
+
+      stored multiply      add  step
+           1        0        3  voigt = a[i,i]
+           1        0        3  p = voigt + engineering[i,i]
+
+    """
+}
+
+test "a tensor or an index called voigt compiles as it would by any other name" {
+  source = each(
+    "input a[3,3]\noutput @[3,3]\n@[i,j] = a[i,j]",
+    "input a[3,3]\noutput @[3,3]\n  @ # note\n  [i,j] = a[i,j]",
+    "output @\ninput a[3,3]\n@\n= a[@,@]",
+    "input a[3,3],\n  @\noutput x[3,3]\n@2 = @\nx[i,j] = @2 * a[i,j]",
+    "output @[3,3] voigt\n@[i,j] = delta[i,j]",
+  )
+  expect compiled(source.replace("@", "voigt"), :code)
+    == compiled(source.replace("@", "reuss"), :code).replace("reuss", "voigt")
+}
+
+test "voigt may be on a later line than its tensor, as symmetric may" {
+  expect compiled(rotation.replace(" voigt", " # note\n  voigt")) == compiled(rotation)
+}
