@@ -61,7 +61,7 @@ fn declared_symmetries(declaration: syntax.Declaration) -> List<Permutation> {
   symmetries: List<Permutation> = match declaration.symmetry {
     :plain => []
     :spellings(words) => words.map(word => permutation_between(words[0], word, rank))
-    :voigt => {
+    :voigt | :engineering => {
       if declaration.sizes is not [3, 3] {
         fail refusal(name, "{name.text} has to be 3 by 3 to be declared voigt")
       }
@@ -143,6 +143,7 @@ fn Checker.declare(edit self, declaration: syntax.Declaration) {
     notation: match declaration.symmetry {
       :plain | :full | :spellings(_) => :by_rows
       :voigt => :voigt
+      :engineering => :engineering
     },
   })
 

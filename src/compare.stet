@@ -14,6 +14,10 @@ pub type Disagreement = values(tensor: Text) | operation_count | stray_call
 // What the loops left in each array's slots, and the operations and calls that they did.
 data Outcome { slots: List<List<Fraction?>>, performed: Count, calls: List<Call> }
 
+fn as_passed(entry: Fraction, offset: Int, storage: Layout) -> Fraction {
+  if storage.is_doubled(offset) { entry.add(entry) } else { entry }
+}
+
 // Every entry counts, so two that share a slot have to be equal.
 spec fn has_entries(slots: [Fraction?], storage: Layout, entries: [Fraction]) -> Bool {
   every offset, entry in entries {
@@ -23,7 +27,7 @@ spec fn has_entries(slots: [Fraction?], storage: Layout, entries: [Fraction]) ->
       offset
     }
 
-    slots.get(slot) is some(some(value)) and value == entry
+    slots.get(slot) is some(some(value)) and value == as_passed(entry, offset, storage)
   }
 }
 
@@ -48,7 +52,7 @@ fn holds(slots: [Fraction?], storage: Layout, entries: [Fraction]) -> Bool {
   claim result == has_entries(slots, storage, entries)
 
   for offset, value in entries {
-    if slots[storage.slot_at(offset)] != value { return false }
+    if slots[storage.slot_at(offset)] != as_passed(value, offset, storage) { return false }
   }
 
   true
@@ -56,7 +60,10 @@ fn holds(slots: [Fraction?], storage: Layout, entries: [Fraction]) -> Bool {
 
 fn packed(entries: Dense, storage: Layout) -> List<Fraction?> {
   var slots = List<Fraction?>.filled(storage.slot_count(), none)
-  for offset, value in entries { slots[storage.slot_at(offset)] = value }
+  for offset, value in entries {
+    slots[storage.slot_at(offset)] = as_passed(value, offset, storage)
+  }
+
   slots
 }
 

@@ -2,6 +2,7 @@ import ./check
 import ./loops { Step }
 import ./plan
 import ./random_models
+import ./shears
 
 test "the loops of a random model give the direct formula's integers" {
   seed = each(0..1000)
@@ -83,4 +84,15 @@ test "loops with another function, other arguments or another fraction are caugh
   program = plan.plan(model_with(", a, b\noutput x\nx = 0.1 * pow(a, b)"))
   other = each("0.1 * max(a, b)", "0.1 * pow(b, a)", "0.10000000000000000001 * pow(a, b)")
   expect compare(model_with(", a, b\noutput x\nx = {other}"), program, 1, 1) fails :values("x")
+}
+
+test "loops that don't halve an input's shears, or don't double an output's, are caught" {
+  model =
+    model_with(", e[3,3] voigt(engineering)\noutput x[3,3] voigt(engineering)\nx[i,j] = e[i,j]")
+  var program = plan.plan(model)
+  compare(model, program, 1, 1)
+
+  edit step = program.steps[each(1, 3)]
+  step = shears.build(step.target, step.reads[step.reads.size - 1], :number(1), program.arrays)
+  expect compare(model, program, 1, 1) fails :values("x")
 }

@@ -13,8 +13,9 @@ pub data Slot { first: List<Int>, copies: Int }
 // `slot_at` has a slot's number for each entry's offset.
 pub data Packing { slots: List<Slot>, slot_at: List<Int> }
 
-// A tensor with no symmetry needs no tables, since an entry's offset is its slot.
-pub data Layout { sizes: List<Int>, packing: Packing? }
+// A tensor with no symmetry needs no tables, since an entry's offset is its slot. With
+// `doubles_shears`, a slot that's off the diagonal holds twice the tensor's entry.
+pub data Layout { sizes: List<Int>, packing: Packing?, doubles_shears: Bool = false }
 
 // Two entries share a slot exactly when the symmetries make them equal.
 pub spec fn stores_once(layout: Layout, orders: [Permutation]) -> Bool {
@@ -214,7 +215,7 @@ pub fn Layout.new(sizes: [Int], symmetry: Group, notation: Notation = :by_rows) 
   packing = if notation == :by_rows { pack(sizes, symmetry) } else { voigt_packing }
   spec firsts = packing.slots.map(slot => slot.first)
   spec slot_at = packing.slot_at
-  packed = Layout { sizes, packing }
+  packed = Layout { sizes, packing, doubles_shears: notation == :engineering }
   proof slots_are_exact(packed, slot_at, number => firsts.get(number) else [], symmetry.generators)
   packed
 }
@@ -224,6 +225,9 @@ pub fn Layout.slot_count(self) -> Int { @packing?.slots.size else shape.entry_co
 pub fn Layout.slot_at(self, offset: Int) -> Int {
   if @packing is some(packing) { packing.slot_at[offset] } else { offset }
 }
+
+// Only a 3 by 3 tensor has doubled shears.
+pub fn Layout.is_doubled(self, offset: Int) -> Bool { @doubles_shears and offset / 3 != offset % 3 }
 
 // An entry is unchanged by `order` if its indices are equal all around each cycle.
 fn unchanged_entries(sizes: [Int], order: [Int]) -> Int {

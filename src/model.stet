@@ -10,9 +10,11 @@ pub type Permutation = List<Int>
 
 pub type Role = input | output | intermediate
 
-// How the caller holds a tensor: with its last index changing fastest, or as xx, yy, zz, xy, yz,
-// zx.
-pub type Notation = by_rows | voigt
+// How the caller holds a tensor.
+pub type Notation =
+  | by_rows      // with the last index changing fastest
+  | voigt        // as xx, yy, zz, xy, yz, zx
+  | engineering  // the same, with the shears doubled
 
 // `symmetries` are the rearrangements that were declared to leave the tensor as it is.
 pub data Tensor {

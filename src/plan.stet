@@ -25,6 +25,7 @@ import ./permutation { Entry, moved }
 import ./problem { Problem }
 import ./scalars { Scalar }
 import ./shape
+import ./shears
 import ./steps { Part }
 import ./symmetry
 
@@ -546,6 +547,28 @@ fn Planner.fill_output(edit self, output: Int, sum: Analysis) -> Int {
   packed
 }
 
+fn Planner.scale_shears(edit self, target: Int, source: Int, factor: Source) {
+  @steps.push(shears.build(target, source, factor, @arrays))
+}
+
+// Returns the array that formulas should read a `voigt(engineering)` input from.
+fn Planner.halve_input(edit self, input: Int) -> Int {
+  half = @work_out(:constant(shears.half), proof_only(:fraction(shears.half)))
+  plain = @add_array(@temporary_name(), :intermediate, [3, 3], @symmetries[input])
+  @scale_shears(plain, input, half.source)
+  plain
+}
+
+// Like `fill_output`, for a `voigt(engineering)` one.
+fn Planner.fill_doubled_output(edit self, output: Int, sum: Analysis) -> Int {
+  proved require @bears_out(sum)
+
+  name = @temporary_name()
+  plain = @store(name, sum)
+  @scale_shears(output, plain, :number(2))
+  plain
+}
+
 // Refuses an output whose declared symmetry isn't among those that its formula was found to have.
 fn Planner.demand_symmetry(self, formula: Formula, output: Int, sum: Analysis) {
   proved require @bears_out(sum)
@@ -586,7 +609,8 @@ fn Planner.define(edit self, formula: Formula, output: Int?) {
   sum = @analyze(right, formula.value, :as_written)
   home = if output is some(array) {
     @demand_symmetry(formula, array, sum)
-    @fill_output(array, sum)
+    is_doubled = @tensors[formula.target].notation == :engineering
+    if is_doubled { @fill_doubled_output(array, sum) } else { @fill_output(array, sum) }
   } else {
     @store(@tensors[formula.target].name, sum)
   }
@@ -686,7 +710,13 @@ fn plan_every_formula(source: Model) -> Program fails Problem {
     }
 
     array_of[parameter.tensor] = parameter.array
-    if source.tensors[parameter.tensor].role == :input { homes[parameter.tensor] = parameter.array }
+    tensor = source.tensors[parameter.tensor]
+    if tensor.role != :input { continue }
+    homes[parameter.tensor] = if tensor.notation == :engineering {
+      planner.halve_input(parameter.array)
+    } else {
+      parameter.array
+    }
   }
 
   planner.homes = homes
@@ -720,6 +750,7 @@ pub fn plan(source: Model) -> Program fails Problem {
 
   claim never uses steps.build except [Planner.add_step]
   claim never uses scalars.build except [Planner.work_out]
+  claim never uses shears.build except [Planner.scale_shears]
 
   // This is an exact program, less some steps whose results the others never read.
   claim if succeeds {

@@ -3,6 +3,7 @@ import ./c_code
 import ./effort
 import ./loops { Array, Program }
 import ./model { Model }
+import ./shape
 
 fn operations(source: Model, program: Program) -> Text {
   direct = effort.direct_multiplications(source)
@@ -33,7 +34,11 @@ fn storage(array: Array) -> Text {
   values = array.layout.slot_count().with_noun("value", "values")
   packing =
     array.layout.packing else return "{heading}[{joined(sizes)}]: {values}, last index fastest\n"
-  entries = packing.slots.map(slot => "({joined(slot.first)})")
+  entries = packing.slots.map(slot => {
+    is_doubled = array.layout.is_doubled(shape.offset_of(slot.first, sizes))
+    "{if is_doubled { "2*" } else { "" }}({joined(slot.first)})"
+  })
+
   "{heading}[{joined(sizes)}]: {values}, in this order\n{c_code.wrapped(entries, " ".repeat(9))}"
 }
 

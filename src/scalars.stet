@@ -25,7 +25,7 @@ pub spec fn Scalar.value(self, values: Values) -> Int {
   }
 }
 
-fn as_value(source: Source) -> Value {
+pub fn as_value(source: Source) -> Value {
   match source {
     :array(id) => :stored(:entry(id, []))
     :number(number) => :number(number)

@@ -24,7 +24,7 @@ pub data Formula { target: Reference, terms: List<Term> }
 pub type Direction = input | output
 
 // `spellings` holds the words of `symmetric(ijkl = jikl = klij)`.
-pub type Symmetry = plain | full | spellings(List<Name>) | voigt
+pub type Symmetry = plain | full | spellings(List<Name>) | voigt | engineering
 pub data Declaration { direction: Direction, name: Name, sizes: List<Size>, symmetry: Symmetry }
 pub type Statement = declaration(Declaration) | formula(Formula)
 
@@ -215,8 +215,19 @@ fn accept_voigt(edit input: Scanner) -> Bool {
   true
 }
 
+// Reads what follows `voigt`.
+fn parse_voigt(edit input: Scanner) -> Symmetry {
+  if not accept(edit input, "(") { return :voigt }
+  demand(edit input, "engineering")
+  if not accept(edit input, ")") {
+    fail Problem { at: input.offset(), message: "expected `)` after `engineering`" }
+  }
+
+  :engineering
+}
+
 fn parse_symmetry(edit input: Scanner) -> Symmetry {
-  if accept_voigt(edit input) { return :voigt }
+  if accept_voigt(edit input) { return parse_voigt(edit input) }
   if not accept(edit input, "symmetric") { return :plain }
   if not accept(edit input, "(") { return :full }
 

@@ -22,6 +22,8 @@ fn expect_results(source: Str, inputs: [List<Int>], outputs: [List<Int>]) {
   expect arguments == expected
 }
 
+const forms: List<Text> = ["voigt", "voigt(engineering)"]
+
 const rotation = """
   input Q[3,3], s0[3,3] voigt, back[3,3] symmetric
   output s[3,3] voigt
@@ -56,14 +58,83 @@ test "a voigt tensor is listed and passed in the solver's order, beside a symmet
 }
 
 test "a voigt output's symmetry has to be shown" {
-  expect verdict("input L[3,3]\noutput s[3,3] voigt\ns[i,j] = L[i,j]")
+  expect verdict("input L[3,3]\noutput s[3,3] {each(forms)}\ns[i,j] = L[i,j]")
     == "s is declared symmetric, but s[i,j] = s[j,i] can't be shown from the declarations"
 }
 
 test "only a 3 by 3 tensor can be voigt" {
   sizes = each("", "[3]", "[6]", "[2,2]", "[3,2]", "[6,6]", "[3,3,3]", "[3,3,3,3]")
-  expect verdict("{each("input", "output")} s{sizes} voigt")
+  expect verdict("{each("input", "output")} s{sizes} {each(forms)}")
     == "s has to be 3 by 3 to be declared voigt"
+}
+
+test "only the word engineering can be in the parentheses" {
+  inside = each("doubled", "", "Engineering", "engineering2", "symmetric", "2", "ij = ji")
+  expect verdict("input e[3,3] voigt({inside})\noutput p\np = e[i,i]") == "expected `engineering`"
+  expect verdict("input e[3,3] voigt(engineering{each("", " strain)", ", doubled)")}")
+    == "expected `)` after `engineering`"
+}
+
+const elastic = """
+  input K, mu, e[3,3] voigt(engineering)
+  output s[3,3] voigt, energy
+  s[i,j] = K * e[k,k] * delta[i,j] + 2 * mu * (e[i,j] - e[k,k] * delta[i,j] / 3)
+  energy = s[i,j] * e[i,j] / 2
+  """
+
+test "code that reads an engineering input halves it once, and rules out an integer SCALAR" {
+  code = compiled(elastic, :code)
+  expect code.contains(
+    "e[3,3]: 6 values, in this order\n//          (0,0) (1,1) (2,2) 2*(0,1) 2*(1,2) 2*(0,2)\n"
+  )
+  expect code.count("off the diagonal") == 1 and code.count(" = 0.5;") == 1
+  expect code.contains("has to be float") and not code.contains("Divisions")
+}
+
+test "an engineering input that isn't read costs nothing" {
+  code = compiled("input a, e[3,3] voigt(engineering)\noutput x\np = e[i,i]\nx = a", :code)
+  expect code.contains("// Multiplications: 0 ") and code.contains("(void)e;")
+  expect not code.contains("has to be float")
+}
+
+test "halving and doubling are steps, and are counted" {
+  source =
+    "input e[3,3] voigt(engineering)\noutput x[3,3] voigt(engineering)\nx[i,j] = e[i,k] * e[k,j]"
+  expect compiled(source) == """
+    Multiplications: 24 (direct evaluation takes 27)
+    Additions:       18
+    Intermediates:   13 values
+    Comparison:      equal to direct evaluation on 3 sets of whole-number arrays (seed 1)
+
+    input  e[3,3]: 6 values, in this order
+             (0,0) (1,1) (2,2) 2*(0,1) 2*(1,2) 2*(0,2)
+    output x[3,3]: 6 values, in this order
+             (0,0) (1,1) (2,2) 2*(0,1) 2*(1,2) 2*(0,2)
+
+      stored multiply      add  step
+           1        0        0  t1 = 0.5
+           6        3        0  t2[i,j] = e[i,j], times t1 off the diagonal
+           6       18       18  t3[i,j] = t2[i,k] * t2[k,j]
+           6        3        0  x[i,j] = t3[i,j], times 2 off the diagonal
+
+    """
+}
+
+test "a formula that reads an engineering output, or repeats its work, sees nothing doubled" {
+  source = """
+    input L[3,3]
+    output rate[3,3] voigt(engineering), again[3,3] voigt, same[3,3] symmetric, square
+    rate[i,j] = L[i,j] + L[j,i]
+    again[i,j] = (L[i,j] + L[j,i])
+    same[i,j] = rate[j,i]
+    square = rate[i,j] * rate[i,j]
+    """
+  expect_results(source, inputs: [[1, 2, 3, 4, 5, 6, 7, 8, 9]], outputs: [
+    [2, 10, 18, 12, 28, 20],
+    [2, 10, 18, 6, 14, 10],
+    [2, 6, 10, 10, 14, 18],
+    [1092],
+  ])
 }
 
 test "voigt and engineering are still names" {
