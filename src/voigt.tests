@@ -1,11 +1,13 @@
 // Inputs and outputs that are passed as the solver holds them.
 import big { Integer }
+import random
 import ./c_runner
 import ./compiler { Request }
 import ./problem { Problem }
+import ./random_models
 
-fn compiled(source: Str, form: compiler.Form = :report) -> Text {
-  compiler.compile(source, Request { form, function_name: "f", trials: 3, seed: 1 })
+fn compiled(source: Str, form: compiler.Form = :report, trials: Int = 3) -> Text {
+  compiler.compile(source, Request { form, function_name: "f", trials, seed: 1 })
 }
 
 fn verdict(source: Str) -> Text {
@@ -75,12 +77,7 @@ test "only the word engineering can be in the parentheses" {
     == "expected `)` after `engineering`"
 }
 
-const elastic = """
-  input K, mu, e[3,3] voigt(engineering)
-  output s[3,3] voigt, energy
-  s[i,j] = K * e[k,k] * delta[i,j] + 2 * mu * (e[i,j] - e[k,k] * delta[i,j] / 3)
-  energy = s[i,j] * e[i,j] / 2
-  """
+const elastic: Str = embed "../examples/laws/elastic.tensor"
 
 test "code that reads an engineering input halves it once, and rules out an integer SCALAR" {
   code = compiled(elastic, :code)
@@ -176,4 +173,45 @@ test "a tensor or an index called voigt compiles as it would by any other name" 
 
 test "voigt may be on a later line than its tensor, as symmetric may" {
   expect compiled(rotation.replace(" voigt", " # note\n  voigt")) == compiled(rotation)
+}
+
+// A random model in three dimensions, with an @ for the word after each symmetric matrix.
+fn random_template(seed: Int) -> Text {
+  // An odd seed gives every index the size 2.
+  source = random_models.source(2 * seed + 1, guesses_symmetry: true, has_calls: seed % 4 == 0)
+  lines = source.lines().map(line => {
+    wider = line.replace("[2", "[3").replace(",2", ",3")
+    (start, symmetry) = wider.cut_text(" symmetric")
+    if symmetry is not none and start.ends_with("[3,3]") { "{start} @" } else { Text(start) }
+  })
+
+  lines.join("\n")
+}
+
+fn report_or_refusal(source: Str) -> Text {
+  compiled(source, trials: 1) catch Problem(problem) {
+    expect problem.message.ends_with("can't be shown from the declarations")
+    problem.message
+  }
+}
+
+test "apart from the order that it lists, voigt gives a random model the report that symmetric does" {
+  set_time_limit(120s)
+  template = random_template(each(0..200))
+  expect report_or_refusal(template.replace("@", "voigt"))
+    == report_or_refusal(template.replace("@", "symmetric"))
+      .replace("(0,0) (0,1) (0,2) (1,1) (1,2) (2,2)", "(0,0) (1,1) (2,2) (0,1) (1,2) (0,2)")
+}
+
+test "a random mix of the three kinds only adds three multiplications to halve or double a tensor" {
+  set_time_limit(120s)
+  seed = each(200..400)
+  template = random_template(seed)
+  kinds = forms + ["symmetric"]
+  var rng = random.new(seed)
+  lines = template.lines().map(line => line.replace("@", kinds[rng.below(3)]))
+  mixed = report_or_refusal(lines.join("\n"))
+  usual = report_or_refusal(template.replace("@", "symmetric"))
+  expect mixed.words().get(1)?.to_int()
+    == usual.words().get(1)?.to_int().map(count => count + 3 * mixed.count("off the diagonal"))
 }

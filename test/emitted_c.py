@@ -20,6 +20,7 @@ input C[{n},{n},{n},{n}] symmetric(ijkl = jikl = klij)
 """
 BY_SHAPE = {"": ["a", "int", "total", "2"], "n": ["u"], "m": ["w"], "nm": ["R"], "nnn": ["Y"],
             "nn": ["A", "S", "S"], "nmn": ["M"], "nnnn": ["C"]}
+SYMMETRIC_KINDS = ("symmetric", "voigt", "voigt(engineering)")
 USUAL_SIZES = {"n": 3, "m": 2}
 OTHER_SIZES = [{"n": n, "m": m} for n, m in [(1, 4), (2, 11), (3, 1), (4, 5), (5, 3)]]
 HARNESS = """#include <cstdio>
@@ -85,7 +86,7 @@ def random_tensor(declaration, rng, largest):
     sizes = [int(size) for size in re.findall(r"\d+", declaration.partition("[")[2])]
     words = re.findall(r"\w+", declaration.partition("(")[2])
     orders = [[words[0].index(letter) for letter in word] for word in words]
-    if declaration.endswith("symmetric"):
+    if declaration.endswith(SYMMETRIC_KINDS):
         orders = list(itertools.permutations(range(len(sizes))))
     values = {}
     for start in itertools.product(*map(range, sizes)):

@@ -17,7 +17,7 @@ from fractions import Fraction
 from pathlib import Path
 
 sys.dont_write_bytecode = True
-from emitted_c import USUAL_SIZES, Indexed, points, random_tensor
+from emitted_c import SYMMETRIC_KINDS, USUAL_SIZES, Indexed, points, random_tensor
 
 EXAMPLES = Path(__file__).parent.parent / "examples" / "laws"
 C99 = ["gcc", "-std=c99", "-Wall", "-Wextra", "-Wshadow", "-pedantic", "-Werror"]
@@ -147,6 +147,10 @@ def random_law(rng):
             f"out[i,j] = A[i,m] / {scalar(2)} * S[m,j] - {scalar(2)} * delta[i,j] / (1 + abs(pow))\n")
 
 
+def with_mixed_kinds(source, rng):
+    return re.sub(r"(?<=\[3,3\] )symmetric", lambda _: rng.choice(SYMMETRIC_KINDS), source)
+
+
 def evaluations(source, rng):
     """Runs on random inputs, and on ones that are mostly 0, wherever the formulas have a value."""
     for largest in (50, 50, 50, 1, 1, 0):
@@ -175,8 +179,10 @@ def call_for(name, code, run):
     heading = re.sub(r"\n// +\(", " (", code.partition("\n#")[0])
     lines, arguments, prints, expected = [], [], [], []
     for role, tensor, rest in re.findall(r"// (input|output) +(\w+)(.*)", heading):
-        listed = [tuple(map(int, entry.split(","))) for entry in re.findall(r"\((.*?)\)", rest)]
-        values = [float(run.tensors[tensor][entry]) for entry in listed or sorted(run.tensors[tensor])]
+        entries = run.tensors[tensor]
+        listed = [int(factor or 1) * entries[tuple(map(int, entry.split(",")))]
+                  for factor, entry in re.findall(r"(?:(\d+)\*)?\((.*?)\)", rest)]
+        values = [float(value) for value in listed or map(entries.get, sorted(entries))]
         start = values if role == "input" else [1e9] * len(values)
         lines.append(f"SCALAR v_{tensor}[] = {{{', '.join(map(repr, start))}}};")
         arguments.append(f"{'*' if role == 'input' and not rest else ''}v_{tensor}")
@@ -226,6 +232,40 @@ def check_unstressed():
         run_all([*C99, f"-DSCALAR={scalar}"], "harness.c", C_HARNESS, code, [("model", code, run)], 0)
 
 
+def results(source, scalar, arguments, count):
+    """Calls the function without reading its heading. The outputs go in the array `out`."""
+    Path("harness.c").write_text(f"""{C_HARNESS}{emitted(source)}#define IN (const SCALAR[])
+int main(void) {{
+  SCALAR out[{count}];
+  model({arguments});
+  for (int n = 0; n < {count}; n++) printf("%.17g ", VALUE(out[n]));
+}}
+""")
+    subprocess.run([*C99, f"-DSCALAR={scalar}", "harness.c", "-o", "harness"], check=True)
+    return [float(word) for word in subprocess.check_output(["./harness"]).split()]
+
+
+def check_solver_order():
+    rotation = ("input Q[3,3], s0[3,3] voigt, back[3,3] symmetric\noutput s[3,3] voigt\n"
+                "s[i,j] = Q[i,a] * s0[a,b] * Q[j,b] - back[i,j]")
+    given = "IN{0, -1, 0, 1, 0, 0, 0, 0, 1}, IN{10, 20, 30, 40, 50, 60}, IN{1, 2, 3, 4, 5, 6}, out"
+    for scalar in ("double", "long"):
+        assert results(rotation, scalar, given, 6) == [19, 6, 24, -42, 55, -53]
+
+    elastic = (EXAMPLES / "elastic.tensor").read_text()
+    assert results(elastic, "double", "4, 3, IN{1, 2, 3, 4, 6, 8}, out, out + 6", 7) == [18, 24, 30, 12, 18, 24, 252]
+
+    rate = "input L[3,3]\noutput rate[3,3] voigt(engineering)\nrate[i,j] = (L[i,j] + L[j,i])"
+    given = "IN{1, 2, 3, 4, 5, 6, 7, 8, 9}, out"
+    assert results(f"{rate} / 2", "double", given, 6) == [1, 5, 9, 6, 14, 10]
+    assert results(rate, "long", given, 6) == [2, 10, 18, 12, 28, 20]
+
+    # An integer couldn't hold half of an odd shear.
+    halved = "input e[3,3] voigt(engineering)\noutput x[3,3]\nx[i,j] = e[i,j]"
+    assert results(halved, "float", "IN{1, 2, 3, 5, 7, -9}, out", 9) == [1, 2.5, -4.5, 2.5, 2, 3.5, -4.5, 3.5, 3]
+    assert not compiles(["gcc", "-w", "-DSCALAR=long"], emitted(halved))
+
+
 def check_scalar_types():
     for value, needs_floating_point in [("a / 2", True), ("1e300 * a", True), ("1e-300 * a", True), ("1 / a", True),
                                         ("a / (1 - 1)", True), ("abs(a)", True), ("max(a, 0)", True),
@@ -254,6 +294,7 @@ def main():
     rng = random.Random(1)
     radial = (EXAMPLES / "radial.tensor").read_text()
     sources = [radial, (EXAMPLES / "rubber.tensor").read_text(), FLOW] * 4 + [random_law(rng) for _ in range(100)]
+    sources += [with_mixed_kinds(source, random.Random(seed)) for seed, source in enumerate(sources[:40])]
     functions, cases = "", []
     for number, source in enumerate(sources):
         name = f"model{number}"
@@ -270,6 +311,7 @@ def main():
     run_all([*C99, "-DSCALAR=float"], "harness.c", C_HARNESS, functions, in_range, 1e-3)
     run_all(["g++"], "harness.cpp", HARNESS, functions, cases, 1e-11)
     check_unstressed()
+    check_solver_order()
     check_scalar_types()
     check_names()
 
