@@ -14,10 +14,6 @@ pub type Disagreement = values(tensor: Text) | operation_count | stray_call
 // What the loops left in each array's slots, and the operations and calls that they did.
 data Outcome { slots: List<List<Fraction?>>, performed: Count, calls: List<Call> }
 
-fn as_passed(entry: Fraction, offset: Int, storage: Layout) -> Fraction {
-  if storage.is_doubled(offset) { entry.add(entry) } else { entry }
-}
-
 // Every entry counts, so two that share a slot have to be equal.
 spec fn has_entries(slots: [Fraction?], storage: Layout, entries: [Fraction]) -> Bool {
   every offset, entry in entries {
@@ -27,7 +23,9 @@ spec fn has_entries(slots: [Fraction?], storage: Layout, entries: [Fraction]) ->
       offset
     }
 
-    slots.get(slot) is some(some(value)) and value == as_passed(entry, offset, storage)
+    is_doubled = storage.doubles_shears and offset is not 0 | 4 | 8
+    slots.get(slot) is some(some(value))
+      and value == if is_doubled { entry.add(entry) } else { entry }
   }
 }
 
@@ -46,6 +44,10 @@ spec fn agrees(model: Model, program: Program, outcome: Outcome, expected: Evalu
         and array.layout.sizes == tensor.sizes
         and has_entries(slots, array.layout, entries)
     }
+}
+
+fn as_passed(entry: Fraction, offset: Int, storage: Layout) -> Fraction {
+  if storage.is_doubled(offset) { entry.add(entry) } else { entry }
 }
 
 fn holds(slots: [Fraction?], storage: Layout, entries: [Fraction]) -> Bool {

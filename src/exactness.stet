@@ -2,8 +2,9 @@
 import ./execution { are_left_by }
 import ./loops { Parameter, Program }
 import ./meaning { Quantity, Values, entry_of, summed_over }
-import ./model { Factor, Formula, Model, Sum, Term }
+import ./model { Factor, Formula, Model, Sum, Tensor, Term }
 import ./permutation { Entry }
+import ./shears { are_scaled }
 
 // The entries of the model's tensors and those of the program's arrays, each by their own ids.
 pub spec data Run { tensors: Values, arrays: Values }
@@ -14,7 +15,7 @@ pub spec fn is_exact(program: Program, source: Model) -> Bool {
     if obey(run.tensors, source.formulas)
         and are_left_by(run.arrays, program.arrays, program.steps)
         and run.has_same_inputs(program.parameters, source) {
-      every parameter in program.parameters { run.agrees_on(parameter.tensor, parameter.array) }
+      every parameter in program.parameters { run.passes(parameter, source.tensors) }
     }
   }
 }
@@ -22,8 +23,20 @@ pub spec fn is_exact(program: Program, source: Model) -> Bool {
 pub spec fn Run.has_same_inputs(self, parameters: [Parameter], source: Model) -> Bool {
   @tensors.laws == @arrays.laws and every parameter in parameters {
     if source.tensors.get(parameter.tensor) is some(tensor) and tensor.role == :input {
-      @agrees_on(parameter.tensor, parameter.array)
+      @passes(parameter, source.tensors)
     }
+  }
+}
+
+// The array holds the tensor as it's declared. With `voigt(engineering)`, an input's shears are
+// half of what's passed in, and twice an output's are passed back.
+pub spec fn Run.passes(self, parameter: Parameter, declared: [Tensor]) -> Bool {
+  Parameter { tensor, array } = parameter
+  match declared.get(tensor) {
+    some(Tensor { notation: :engineering, role: :input, .. }) =>
+      are_scaled(@tensors, tensor, @arrays, array, @arrays.laws.constant(shears.half))
+    some(Tensor { notation: :engineering, .. }) => are_scaled(@arrays, array, @tensors, tensor, 2)
+    else => @agrees_on(tensor, array)
   }
 }
 

@@ -187,6 +187,17 @@ const voigt_packing = Packing {
   slot_at: [0, 3, 5, 3, 1, 4, 5, 4, 2],
 }
 
+// The layout doubles just what the notation does, and a Voigt one has the solver's order.
+pub spec fn is_in(layout: Layout, notation: Notation) -> Bool {
+  opaque
+  layout.doubles_shears == (notation == :engineering)
+    and (notation == :by_rows
+      or (layout.packing is some(packing)
+        and packing.slots.map(slot => slot.first)
+          is [[0, 0], [1, 1], [2, 2], [0, 1], [1, 2], [0, 2]]
+        and describe(packing.slots, packing.slot_at, layout.sizes)))
+}
+
 // All that the planner relies on in a layout.
 pub spec fn is_made_for(layout: Layout, orders: [Permutation]) -> Bool {
   opaque
@@ -204,7 +215,7 @@ pub fn Layout.new(sizes: [Int], symmetry: Group, notation: Notation = :by_rows) 
   require can_pack(sizes, symmetry)
   require notation == :by_rows or (sizes is [3, 3] and symmetry.generators is [[1, 0]])
   claim result.sizes == sizes and stores_once(result, symmetry.generators)
-  claim is_made_for(result, symmetry.generators)
+  claim is_made_for(result, symmetry.generators) and is_in(result, notation)
 
   if symmetry.is_trivial() {
     plain = Layout { sizes, packing: none }
@@ -213,6 +224,10 @@ pub fn Layout.new(sizes: [Int], symmetry: Group, notation: Notation = :by_rows) 
   }
 
   packing = if notation == :by_rows { pack(sizes, symmetry) } else { voigt_packing }
+  proof if notation != :by_rows {
+    voigt_order_is_a_packing(packing, symmetry.generators, sizes)
+  }
+
   spec firsts = packing.slots.map(slot => slot.first)
   spec slot_at = packing.slot_at
   packed = Layout { sizes, packing, doubles_shears: notation == :engineering }

@@ -25,7 +25,7 @@ import ./permutation { Entry, moved }
 import ./problem { Problem }
 import ./scalars { Scalar }
 import ./shape
-import ./shears
+import ./shears { are_scaled }
 import ./steps { Part }
 import ./symmetry
 
@@ -113,6 +113,7 @@ fn Planner.add_array(
   claim @arrays.get(result) is some(array)
     and array.layout.sizes == sizes
     and layout.stores_once(array.layout, symmetric_under.generators)
+    and layout.is_in(array.layout, notation)
 
   storage = Layout(sizes, symmetric_under, notation)
   proof slots_give_symmetry(@arrays.size, storage, symmetric_under)
@@ -547,21 +548,46 @@ fn Planner.fill_output(edit self, output: Int, sum: Analysis) -> Int {
   packed
 }
 
+fn Planner.is_symmetric_matrix(self, array: Int) -> Bool {
+  @arrays[array].layout.sizes is [3, 3] and @symmetries[array].generators is [[1, 0]]
+}
+
+// allow(slow-guard): the proof relies on this check, which only reads a few short lists.
 fn Planner.scale_shears(edit self, target: Int, source: Int, factor: Source) {
+  require @is_symmetric_matrix(target) and @is_symmetric_matrix(source)
+  claim every values: Values {
+    if @allows(values) {
+      are_scaled(values, target, values, source, meaning.looked_up(factor, [], values))
+    }
+  }
+
+  proof slots_give_a_symmetric_matrix(target, @arrays[target].layout, @symmetries[target])
+  proof slots_give_a_symmetric_matrix(source, @arrays[source].layout, @symmetries[source])
   @steps.push(shears.build(target, source, factor, @arrays))
 }
 
-// Returns the array that formulas should read a `voigt(engineering)` input from.
-fn Planner.halve_input(edit self, input: Int) -> Int {
+// Returns the array that formulas should read an input from, with its shears halved if they're
+// passed doubled.
+fn Planner.read_input(edit self, input: Parameter) -> Int {
+  proved require @tensors.get(input.tensor)?.role == Role.input
+  claim every run: Run {
+    if @allows(run.arrays) and run.passes(input, @tensors) { run.agrees_on(input.tensor, result) }
+  }
+
+  if @tensors[input.tensor].notation != :engineering { return input.array }
   half = @work_out(:constant(shears.half), proof_only(:fraction(shears.half)))
-  plain = @add_array(@temporary_name(), :intermediate, [3, 3], @symmetries[input])
-  @scale_shears(plain, input, half.source)
+  plain = @add_array(@temporary_name(), :intermediate, [3, 3], @symmetries[input.array])
+  @scale_shears(plain, input.array, half.source)
   plain
 }
 
 // Like `fill_output`, for a `voigt(engineering)` one.
 fn Planner.fill_doubled_output(edit self, output: Int, sum: Analysis) -> Int {
   proved require @bears_out(sum)
+  claim if succeeds { @has_stored(result, sum.value) }
+  claim every values: Values {
+    if succeeds and @allows(values) { are_scaled(values, output, values, result, 2) }
+  }
 
   name = @temporary_name()
   plain = @store(name, sum)
@@ -589,6 +615,7 @@ fn Planner.demand_symmetry(self, formula: Formula, output: Int, sum: Analysis) {
 
 // `output` is the array that the caller passes for the result, unless that's an intermediate.
 fn Planner.define(edit self, formula: Formula, output: Int?) {
+  require @tensors[formula.target].role != :input
   claim if succeeds {
     every id: Int {
       @homes.has(id) == (id == formula.target or (old @homes).has(id))
@@ -601,7 +628,11 @@ fn Planner.define(edit self, formula: Formula, output: Int?) {
         and are_at_home(run, old @homes)
         and exactness.obey_formula(run.tensors, formula) {
       are_at_home(run, @homes)
-        and if output is some(array) { run.agrees_on(formula.target, array) } else { true }
+        and if output is some(array) {
+          run.passes(Parameter { tensor: formula.target, array }, @tensors)
+        } else {
+          true
+        }
     }
   }
 
@@ -634,18 +665,21 @@ fn needed_steps(whole: Program) -> List<Step> {
   whole.steps.filter(step => is_needed[step.target])
 }
 
-// Two entries share a slot exactly when the tensor's declaration makes them equal.
+// Two entries share a slot exactly when the tensor's declaration makes them equal, and the slots
+// are in its notation.
 spec fn is_stored_as_declared(parameter: Parameter, tensors: [Tensor], arrays: [Array]) -> Bool {
   tensors.get(parameter.tensor) is some(tensor)
     and arrays.get(parameter.array) is some(array)
     and array.layout.sizes == tensor.sizes
     and layout.stores_once(array.layout, tensor.symmetries)
+    and layout.is_in(array.layout, tensor.notation)
 }
 
 fn Planner.add_parameter(edit self, tensor: Tensor) -> Int {
   claim @arrays.get(result) is some(array)
     and array.layout.sizes == tensor.sizes
     and layout.stores_once(array.layout, tensor.symmetries)
+    and layout.is_in(array.layout, tensor.notation)
 
   declared = Group(tensor.sizes.size, tensor.symmetries)
   spec kept = declared.generators
@@ -705,17 +739,16 @@ fn plan_every_formula(source: Model) -> Program fails Problem {
   parameters = planner.add_parameters(source.tensors)
   for at, parameter in parameters {
     invariant every done in parameters[..at] { array_of.get(done.tensor) == done.array }
-    invariant every tensor, array in homes {
-      parameters.has(Parameter { tensor, array }) and source.tensors.get(tensor)?.role == Role.input
+    invariant every id, _ in homes { source.tensors.get(id)?.role == Role.input }
+    invariant every run: Run {
+      if planner.allows(run.arrays) and run.has_same_inputs(parameters, source) {
+        are_at_home(run, homes)
+      }
     }
 
     array_of[parameter.tensor] = parameter.array
-    tensor = source.tensors[parameter.tensor]
-    if tensor.role != :input { continue }
-    homes[parameter.tensor] = if tensor.notation == :engineering {
-      planner.halve_input(parameter.array)
-    } else {
-      parameter.array
+    if source.tensors[parameter.tensor].role == :input {
+      homes[parameter.tensor] = planner.read_input(parameter)
     }
   }
 
@@ -726,7 +759,7 @@ fn plan_every_formula(source: Model) -> Program fails Problem {
           and exactness.obey(run.tensors, source.formulas)
           and run.has_same_inputs(parameters, source) {
         are_at_home(run, planner.homes) and every each in parameters {
-          not planner.homes.has(each.tensor) or run.agrees_on(each.tensor, each.array)
+          not planner.homes.has(each.tensor) or run.passes(each, source.tensors)
         }
       }
     }

@@ -73,3 +73,22 @@ pub proof fn spare_symmetries_change_nothing(
     orbits.equated_by_others(nth_entry(a, sizes), nth_entry(b, sizes), kept, all)
   }
 }
+
+proof fn voigt_order_is_a_packing(packing: Packing, orders: [Permutation], sizes: [Int]) {
+  require packing == voigt_packing, orders is [[1, 0]], sizes is [3, 3]
+  claim stands_for_all(packing, orders, sizes) and never_rises(packing.slot_at, orders, sizes)
+
+  permutation.given_orders_follow(orders, 2)
+  prove volume(sizes) == 9
+  prove describe(packing.slots, packing.slot_at, sizes)
+  prove every offset in 0..9 {
+    are_equated(packing.slots[packing.slot_at[offset]].first, nth_entry(offset, sizes), orders)
+      and image(offset, orders[0], sizes) == 3 * (offset % 3) + offset / 3
+  } by {
+    prove nth_entry(offset, sizes) == [offset / 3, offset % 3]
+    first = packing.slots[packing.slot_at[offset]].first
+    orbits.equated_with_itself(first, orders)
+    orbits.equated_after_move(first, first, orders[0], orders)
+    prove nth_entry(offset, sizes) == first or nth_entry(offset, sizes) == moved(first, orders[0])
+  }
+}

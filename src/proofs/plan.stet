@@ -134,6 +134,24 @@ spec fn Planner.bears_out(self, sum: Analysis) -> Bool {
     and @equates(sum.by_value.meaning(), sum.value.meaning())
 }
 
+proof fn slots_give_a_symmetric_matrix(array: Int, storage: Layout, symmetric_under: Group) {
+  require storage.sizes is [3, 3], symmetric_under.generators is [[1, 0]]
+  claim every values: Values {
+    if fit_slots(values, array, storage) and evidence.has_symmetry(values, array, symmetric_under) {
+      shears.is_symmetric_matrix(values, array)
+    }
+  } by {
+    prove every row in 0..3 {
+      every column in 0..3 {
+        values.at(array, [row, column]) == values.at(array, [column, row])
+      }
+    } by {
+      entry = Entry { values: [row, column] }
+      prove moved(entry.values, [1, 0]) == [column, row]
+    }
+  }
+}
+
 spec fn all_known(values: Values, known: Map<(Reading, List<Int>), List<Known>>) -> Bool {
   every _, list in known {
     every each in list {

@@ -21,7 +21,7 @@ spec fn adds(
 }
 
 // What these statements store matches `values` exactly if `is_right`.
-spec fn stores(body: [Statement], is_right: Bool, point: Point, values: Values) -> Bool {
+pub spec fn stores(body: [Statement], is_right: Bool, point: Point, values: Values) -> Bool {
   every state: State {
     after_all(body, point, values, state).stores_match == (state.stores_match and is_right)
   }
@@ -398,7 +398,7 @@ proof fn a_total_is_stored(
   }
 }
 
-proof fn turns_store(
+pub proof fn turns_store(
   body: [Statement],
   turns: [Point],
   is_right: fn(Point) -> Bool,
