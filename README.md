@@ -47,6 +47,7 @@ memory runs out. `-o` is a bad option if it names the formula file, even one tha
 | `input mu, F[3,3]` | a scalar and a matrix that the caller supplies |
 | `input e[3,3] symmetric` | a tensor that's the same in every order of its indices |
 | `symmetric(ijkl = jikl = klij)` | just these symmetries, and those that they imply |
+| `s[3,3] voigt`, `e[3,3] voigt(engineering)` | a symmetric input or output that's passed as the solver holds it |
 | `output s[3,3] symmetric` | a result. It's rejected unless its symmetry can be shown to follow |
 | `E[i,j] = F[k,i] * F[k,j] - delta[i,j]` | an output's formula, or an intermediate if E isn't declared |
 | `# text` | a comment |
@@ -55,6 +56,25 @@ A formula has `+`, `-`, `*`, `/`, parentheses, numbers, calls and the Kronecker 
 several lines. An index that appears twice in a term is summed, and one that appears once is free.
 Every term needs the same free indices as the left side, and an index needs the same size wherever
 it's used in a term. Antisymmetry can't be declared, so a spin tensor is stored in full.
+
+## Stress and strain as the solver holds them
+A 3 by 3 input or output may say `voigt` or `voigt(engineering)` in place of `symmetric`, as in
+examples/laws/elastic.tensor. One file may mix all three, and both words can still be names.
+
+| Declared | The six values passed |
+|-|-|
+| `b[3,3] symmetric` | `(0,0) (0,1) (0,2) (1,1) (1,2) (2,2)` |
+| `s[3,3] voigt` | `(0,0) (1,1) (2,2) (0,1) (1,2) (0,2)` |
+| `e[3,3] voigt(engineering)` | `(0,0) (1,1) (2,2) 2*(0,1) 2*(1,2) 2*(0,2)` |
+
+**Textbooks put the shears in another order.** Here they're xy, yz, zx, and a textbook's Voigt order has
+yz, zx, xy. Check which one your caller uses.
+
+In formulas, all three are ordinary symmetric tensors with nothing doubled, so the energy is just
+`s[i,j] * e[i,j] / 2`. Plain `voigt` costs nothing. With `engineering`, the loops work on a copy, and
+halve an input's shears or double an output's. That takes three multiplications and six intermediate
+values for each tensor, and one more value for the 0.5, which the counts include. Half of a shear needn't
+be whole, so code that reads an engineering input doesn't compile with an integer SCALAR.
 
 ## Fractions, division and functions
 One file can hold a whole law, as examples/laws/radial.tensor and rubber.tensor do.
@@ -137,9 +157,9 @@ If you're sure of a symmetry, you can always call the result X and end with
 
 ## The C function
 It takes the inputs and outputs in the order they were declared, and a scalar output by pointer. Its
-heading lists how each array is laid out, with indices from 0. A symmetric 3 by 3 tensor is
-`(0,0) (0,1) (0,2) (1,1) (1,2) (2,2)`, which is **not Voigt order**, and shear entries aren't
-doubled. Intermediates are on the stack, and an output must not overlap another argument.
+heading lists how each array is laid out, with indices from 0. A tensor that's declared `symmetric` is
+**not in Voigt order**, and a value is only doubled where the heading has `2*`. Intermediates are on
+the stack, and an output must not overlap another argument.
 
 The function is C99, and `--name` names it. The name of a function in C99's standard library, such as
 `exp`, `expf` or `printf`, is a bad option, since yours would take its place. Clashes with other
@@ -165,14 +185,18 @@ say what's true if the compiler gives an answer, and not that it always gives on
 - Given which uses of indices have to agree, their sizes are refused only if no choice would do.
 - Two entries of an input or an output share a slot exactly when its symmetries, alone or combined,
   turn one into the other. The same goes for an intermediate and the symmetry that was found for it.
+- The slots of a `voigt` or `voigt(engineering)` tensor are in the solver's order.
 - A trial of the comparison passes exactly when the loops' run has every entry of every output that
-  direct evaluation gave, did no division or call that it didn't, and did the operations that were
-  counted. Loops are only printed or counted after as many trials as were asked for.
+  direct evaluation gave, with engineering shears doubled, did no division or call that it didn't, and
+  did the operations that were counted. Loops are only printed or counted after as many trials as were
+  asked for.
 
 **Checked on every run, even with `--trials 0`, by checks that are proved to be enough.** For all
 whole-number inputs that have their declared symmetries, whichever whole numbers stand for the
 fractions and for the results of divisions and calls:
 - The loops give exactly the formulas' integers, in every entry of every output (src/exactness.stet).
+  The formulas see an engineering input's shears times one fraction, and an engineering output's are
+  passed back doubled. That this fraction is a half is left to the comparison and the tests.
 - Each division or call is planned for one that's written, and gets the same values that it does.
 - A result is only stored as symmetric, and a sum is only shortened, if that symmetry holds.
 
@@ -194,8 +218,8 @@ values that it does, and do as many operations as were counted. This runs the lo
 compiler, and not the printed C.
 
 **Only tested**
-- Reading a file: its syntax, its names and numbers, what the words after `symmetric` mean, and that
-  an index summed inside parentheses isn't used around them.
+- Reading a file: its syntax, its names and numbers, which kind of tensor a declaration asks for, what
+  the words after `symmetric` mean, and that an index summed inside parentheses isn't used around them.
 - That a formula still has the terms, signs, numbers and tensors that were written, once its indices
   are checked. The exactness proof and the comparison both start from that checked form, so neither
   would notice a slip there.
@@ -210,6 +234,10 @@ compiler, and not the printed C.
   runs three laws and 100 random ones as double and as float, against a separate evaluator that uses
   the real functions. It also checks the four counts, each divisor and argument, and that an integer
   SCALAR is refused.
+- That the printed C passes Voigt tensors as its heading says. That script runs 40 of its laws again
+  with a random mix of the three kinds, and a few more on values that were laid out by hand.
+- That `voigt` changes nothing in the report but the order, and that `engineering` adds just its three
+  multiplications, each on 200 random models.
 - That a divisor or a call is worked out once, what it costs, and that on 300 random models a fraction,
   a call or a `(1 / p)` loses no symmetry and takes no more multiplications than an input would.
   Dividing their formulas by p loses no symmetry either.
