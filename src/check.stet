@@ -213,8 +213,6 @@ fn Checker.link_to_namesakes(edit self, first: Name, others: [Name]) {
   }
 
   for second in others {
-    invariant (old @links).is_prefix_of(@links)
-
     if first.text == second.text { @links.push(Link { first, second }) }
   }
 }

@@ -486,7 +486,6 @@ fn Planner.product_for(edit self, term: Term, free: [Index], reading: Reading) -
 
   held = free + term.summed
   var product = Product { coefficient: if term.is_negative { -1 } else { 1 }, operands: [] }
-  proof algebra.nothing_to_sum([], held)
   for at, factor in term.factors {
     invariant @translates(
       factors_meaning(term.factors[..at], term.is_negative),

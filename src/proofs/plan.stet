@@ -140,15 +140,6 @@ proof fn slots_give_a_symmetric_matrix(array: Int, storage: Layout, symmetric_un
     if fit_slots(values, array, storage) and evidence.has_symmetry(values, array, symmetric_under) {
       shears.is_symmetric_matrix(values, array)
     }
-  } by {
-    prove every row in 0..3 {
-      every column in 0..3 {
-        values.at(array, [row, column]) == values.at(array, [column, row])
-      }
-    } by {
-      entry = Entry { values: [row, column] }
-      prove moved(entry.values, [1, 0]) == [column, row]
-    }
   }
 }
 

@@ -80,6 +80,4 @@ proof fn one_turn_stores_its_total(
     and row == [0, 1, 2]
     and body == terms + [:assign(:entry(target, []), :set, [:stored(total)])]
   claim sets(turn, target, number, values)
-
-  if turn is :list(_, _, body) { prove body[..body.size - 1] == terms }
 }

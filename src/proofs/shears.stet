@@ -57,9 +57,7 @@ proof fn a_list_copies(
   if statement is :list(indices, own, body) {
     turns = own.map(row => Point.origin.set_all(indices, row))
     steps.turns_store(body, turns, point => is_copied(point, target, source, scale, values), values)
-    prove every at, row in rows { turns[at].entry([i, j]) == row } by {
-      meaning.setting_sets_just_those(:origin, indices, row)
-    }
+    prove every at, row in rows { turns[at].entry([i, j]) == row }
   }
 }
 

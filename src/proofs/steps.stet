@@ -217,11 +217,6 @@ proof fn a_batch_adds(
     a_list_adds(list, indices, batch, :subtotal, :add, term, point, values)
     prove every state: State {
       is_added(state, after_all(body, point, values, state), :total, amount)
-    } by {
-      cleared = after_one(clear, point, values, state)
-      summed = after_one(list, point, values, cleared)
-      prove execution.product([:number(batch.weight), :stored(subtotal)], point, values, summed)
-        == batch.weight * summed.subtotal
     }
   } else {
     a_list_adds(body[0], indices, batch, :total, operator, term, point, values)
