@@ -97,7 +97,8 @@ run time. Any other divisor costs one division, and the loops multiply by its re
 call and determinant is worked out once for the whole file. When the loops divide or call, the heading
 and the report also count `Divisions` and `Function calls`. `det` counts only as its arithmetic.
 
-The loops only divide by what you divide by, and only call a function on what you give it.
+The loops only divide by what you divide by, and only call a function on what you give it. But they
+can [lose a guard that's added to a sum](#whats-proved-checked-and-tested).
 
 The comparison is in exact fractions. It replaces each call, and each division that's left to run
 time, with the same stand-in on both sides, and its line then says so. A stand-in is a whole number
@@ -172,50 +173,52 @@ integer SCALAR. Code with such a call includes math.h and needs `-lm`. It calls 
 and `--name` can't then be one of that header's constants, such as `NAN`.
 
 ## What's proved, checked and tested
-The proofs start at the parsed formulas and end at the loops, before those are printed as C, with two
-gaps. That checking a formula's indices keeps its meaning is only tested. Combining the numbers in a
-formula that has a fraction, a division or a call is tested, and is covered by the comparison. They
-say what's true if the compiler gives an answer, and not that it always gives one.
+Everything that's proved or checked below has these limits:
+- **It's about exact arithmetic, and says nothing of rounding or overflow.** The loops may add a sum's
+  terms in another order, and as float or double that can lose a small guard. `p / (e[k,k] + 1e-30)`
+  divides by 0 when the diagonal cancels (see REVIEWS.md). Name the sum first, as in `v = e[k,k]`, and
+  add the guard to v.
+- It ends at the loops inside the compiler. The printed C and its heading are only tested.
+- That a formula keeps its meaning while it's read and its indices are checked is only tested.
+- In a formula with a fraction, a division or a call, combining the numbers isn't proved. The comparison
+  and the tests cover it.
+- It says what's true if the compiler gives an answer, and not that it always gives one.
 
 **Proved**
 - In an accepted file, every term has just the free indices of its sum, inside parentheses too, and
   the whole sum has the left side's. Any other index appears twice. An index has one size in a term,
   which is the one that its tensors were declared with. No formula is skipped (src/well_formed.stet).
   A divisor or an argument has no free index, and `det` is of a 2 by 2 or 3 by 3 tensor.
-- Given which uses of indices have to agree, their sizes are refused only if no choice would do.
-- Two entries of an input or an output share a slot exactly when its symmetries, alone or combined,
-  turn one into the other. The same goes for an intermediate and the symmetry that was found for it.
-- The slots of a `voigt` or `voigt(engineering)` tensor are in the solver's order.
-- A trial of the comparison passes exactly when the loops' run has every entry of every output that
-  direct evaluation gave, with engineering shears doubled, did no division or call that it didn't, and
-  did the operations that were counted. Loops are only printed or counted after as many trials as were
-  asked for.
+- A formula's dimensions are only refused as mismatched if no choice of sizes would fit. That the
+  compiler asks no more indices to match than it should is only tested.
+- Two entries of an input or an output are stored in one place exactly when its symmetries, alone or
+  combined, turn one into the other. The same goes for an intermediate and the symmetry found for it.
+- A `voigt` or `voigt(engineering)` tensor is stored in the solver's order.
+- No loops or counts are printed until they've passed as many trials of the comparison as you asked
+  for. A trial passes exactly when the loops give every output entry that direct evaluation does, with
+  engineering shears doubled, do no division or call that it doesn't, and do the operations counted.
 
-**Checked on every run, even with `--trials 0`, by checks that are proved to be enough.** For all
-whole-number inputs that have their declared symmetries, whichever whole numbers stand for the
-fractions and for the results of divisions and calls:
+**Checked on every run, even with `--trials 0`.** These hold for all whole-number inputs that have
+their declared symmetries, whichever whole numbers stand for the fractions and for the results of
+divisions and calls. So they rest on no fraction's value and no function's laws.
 - The loops give exactly the formulas' integers, in every entry of every output (src/exactness.stet).
-  The formulas see an engineering input's shears times one fraction, and an engineering output's are
-  passed back doubled. That this fraction is a half is left to the comparison and the tests.
-- Each division or call is planned for one that's written, and gets the same values that it does.
-- A result is only stored as symmetric, and a sum is only shortened, if that symmetry holds.
-
-So the planner relies on no fraction's value and no function's laws. The same algebra holds for real
-numbers, but the proofs are only about integers, and say nothing of rounding or overflow.
+- An engineering output's shears are passed back doubled, and an engineering input's are all multiplied
+  by one fraction. That this fraction is a half is left to the comparison and the tests.
+- Each division or call in the loops stands for one that you wrote, and gets the same values.
+- A symmetry is only used, to store fewer entries or to skip equal terms, if it holds.
 
 The searches for equal terms and for an order aren't proved. What they find is checked, as is that no
-two indices clash, and the algebra from there to the loops is proved. A failed check would be a bug in
-the compiler, which would stop with code 101 and print no loops.
+two indices clash. Each run also checks that one step fills each array before it's read, and that each
+index is in scope and in range (src/audit.stet). If a check fails, that's a bug in the compiler, which
+stops with code 101 and prints no loops.
 
-That proof describes a run by what the arrays hold at its end (src/execution.stet), and it's about
-the loops before unused steps are dropped. So each run also checks that one step fills each array
-before it's read, and that each index is in scope and in range (src/audit.stet). That this last check
-is enough is only tested.
+The rules are proved to follow from the checks, with one gap. The proof takes for granted that an array
+never changes once it's read (src/execution.stet), and that dropping unused steps changes no output.
+That the check on arrays and indices is enough for that is only tested.
 
 **Checked on every run, unless `--trials 0` is given:** on random arrays, in exact fractions with
 the stand-ins, the loops give every output entry that direct evaluation does, divide and call only on
-values that it does, and do as many operations as were counted. This runs the loops inside the
-compiler, and not the printed C.
+values that it does, and do as many operations as were counted.
 
 **Only tested**
 - Reading a file: its syntax, its names and numbers, which kind of tensor a declaration asks for, what
