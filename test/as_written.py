@@ -4,6 +4,8 @@
 Everything is run as float and as double, and compared with no tolerance.
 """
 import os
+import random
+import re
 import shutil
 import subprocess
 from pathlib import Path
@@ -20,6 +22,105 @@ soft = sqrt(1 - min(e,0.85)/0.85)
 scale = 425/max(q,425)
 kept = pow(1 - scale, 0.1)
 """
+
+
+INPUTS = "input a, b, c, u[3], v[3], A[3,3]\n"
+NUMBERS = ["3", "7", "425", "0.1", "0.85", "2.1e5", "1e-6"]
+
+# Runs each law beside the same law by hand, and names those that differ where they have a value.
+HARNESS = """
+static unsigned long long state = 1;
+static int has_value;
+static SCALAR over(SCALAR dividend, SCALAR divisor) {
+  if (divisor == 0) has_value = 0;
+  return dividend / divisor;
+}
+// With few choices, values are often equal or cancel.
+static SCALAR drawn(int choices) {
+  state = state * 6364136223846793005ULL + 1442695040888963407ULL;
+  return (SCALAR)(((int)(state >> 33) % choices - choices / 2) * 0.85);
+}
+#define DOT (u[0]*v[0] + u[1]*v[1] + u[2]*v[2])
+#define TRACE (A[0] + A[4] + A[8])
+#define CHECK(law, by_hand) for (int run = 0; run < 200; run++) { \\
+  const int choices = run % 2 ? 5 : 2001; \\
+  SCALAR a = drawn(choices), b = drawn(choices), c = drawn(choices), u[3], v[3], A[9], got[10], want[10]; \\
+  for (int n = 0; n < 9; n++) A[n] = drawn(choices), u[n % 3] = drawn(choices), v[n % 3] = drawn(choices); \\
+  has_value = 1; \\
+  law(a, b, c, u, v, A, got, got + 1); \\
+  by_hand \\
+  for (int n = 0; n < 10; n++) if (has_value && isfinite(want[n])) puts(got[n] == want[n] ? "same" : #law); \\
+}
+"""
+
+
+class Law:
+    """A random law, as formulas and as C. Each part of it is a pair of those two spellings.
+
+    The compiler may reorder a product and combine its numbers. So a term here has at most one number,
+    and multiplies just two values at a time, with a division before it multiplies again.
+    """
+
+    def __init__(self, rng):
+        self.rng, self.formulas, self.statements = rng, [], []
+        x = self.term(2)
+        tensor = self.tensor()
+        source = f"{INPUTS}output x, T[3,3]\n{''.join(self.formulas)}x = {x[0]}\nT[i,j] = {tensor[0]}\n"
+        indices = iter(range(1000))
+        self.source = re.sub(r"u\[@\] \* v\[@\]|A\[@,@\]", lambda use: use[0].replace("@", f"k{next(indices)}"), source)
+        self.by_hand = f"{''.join(self.statements)}want[0] = {x[1]}; for (int n = 0; n < 9; n++) want[n + 1] = {tensor[1]};"
+
+    def tensor(self):
+        """Its C is for the entry at offset n."""
+        numbers = [self.rng.choice(NUMBERS)]
+        if self.rng.random() < 0.3:
+            dividend, divisor = self.variable(1), self.operand(1, numbers)
+            return f"A[i,j] - {dividend[0]} * delta[i,j] / {divisor[0]}", f"A[n] - over({dividend[1]} * (n % 4 == 0), {divisor[1]})"
+        text, c = self.quotient(1, numbers)
+        return self.rng.choice([f"{text} * A[i,j]", f"A[i,j] * ({text})"]), f"A[n] * {c}"
+
+    def named(self, value):
+        name = f"r{len(self.formulas)}"
+        self.formulas.append(f"{name} = {value[0]}\n")
+        self.statements.append(f"const SCALAR {name} = {value[1]}; ")
+        return name, name
+
+    def variable(self, depth):
+        kind = self.rng.randrange(3) if depth else None
+        if kind == 0:
+            return self.named(self.term(depth - 1))
+        if kind == 1:
+            name, first, second = self.rng.choice(["min", "max"]), self.term(depth - 1), self.operand(0, NUMBERS[:])
+            return f"{name}({first[0]}, {second[0]})", f"(SCALAR)f{name}({first[1]}, {second[1]})"
+        return self.rng.choice([("a", "a"), ("b", "b"), ("c", "c"), ("A[@,@]", "TRACE"), ("(u[@] * v[@])", "DOT")])
+
+    def operand(self, depth, numbers):
+        """A variable, or else one of the numbers that the term may still use."""
+        if numbers and self.rng.random() < 0.4:
+            number = numbers.pop(self.rng.randrange(len(numbers)))
+            return number, f"(SCALAR){number}"
+        return self.variable(depth)
+
+    def product(self, depth, numbers, first):
+        if self.rng.random() < 0.5:
+            return first
+        if depth and self.rng.random() < 0.3:
+            text, c = self.quotient(depth - 1, numbers)
+            return f"{first[0]} * ({text})", f"({first[1]} * {c})"
+        text, c = self.operand(depth, numbers)
+        return f"{first[0]} * {text}", f"({first[1]} * {c})"
+
+    def quotient(self, depth, numbers):
+        value = ("u[@] * v[@]", "DOT") if self.rng.random() < 0.1 else self.operand(depth, numbers)
+        for _ in range(self.rng.choice([1, 1, 2])):
+            dividend, divisor = self.product(depth, numbers, value), self.operand(depth, numbers)
+            value = f"{dividend[0]} / {divisor[0]}", f"over({dividend[1]}, {divisor[1]})"
+        return value
+
+    def term(self, depth):
+        numbers = [self.rng.choice(NUMBERS)]
+        first = self.quotient(depth, numbers) if self.rng.random() < 0.7 else self.variable(depth)
+        return self.product(depth, numbers, first)
 
 
 def emitted(source, name="model"):
@@ -50,11 +151,23 @@ def check_clamps():
         assert got == [0] * 5, f"as {scalar}, the clamps give {got}"
 
 
+def check_random_laws():
+    laws = {f"law{seed}": Law(random.Random(seed)) for seed in range(300)}
+    functions = "".join(emitted(law.source, name) for name, law in laws.items())
+    checks = "".join(f"CHECK({name}, {law.by_hand})\n" for name, law in laws.items())
+    for scalar in SCALARS:
+        verdicts = printed(f"{functions}{HARNESS}int main(void) {{\n{checks}}}\n", scalar).split()
+        wrong = [laws[name].source for name in set(verdicts) - {"same"}]
+        assert not wrong, f"as {scalar}, {len(wrong)} laws differ from C, such as\n{min(wrong, key=len)}"
+        assert len(verdicts) > 1000 * len(laws)
+
+
 def main():
     if not shutil.which("gcc"):
         Path(os.environ["SKIP_FILE"]).write_text("needs gcc")
         return
 
+    check_random_laws()
     check_clamps()
 
 
