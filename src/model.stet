@@ -44,7 +44,12 @@ pub data Sum { free: List<Index>, terms: List<Term> }
 pub data Formula { target: Int, value: Sum, at: Size }
 
 // A tensor's id is its position in `tensors`. A formula only reads inputs and earlier results.
-pub data Model { tensors: List<Tensor> = [], formulas: List<Formula> = [] }
+pub data Model {
+  tensors: List<Tensor> = [],
+  formulas: List<Formula> = [],
+  // Whether the file divides or calls, even if combining its numbers has left no trace of that.
+  may_have_guards: Bool = false,
+}
 
 pub fn Factor.indices(self) -> List<Index> {
   match self {

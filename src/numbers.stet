@@ -1,6 +1,7 @@
 // Combines the numbers in each term exactly, before the loops are planned. That leaves a term with
 // a whole coefficient, or with one fraction, which the planner treats like a scalar input.
 import ./fraction { Fraction }
+import ./functions { Function }
 import ./model { Factor, Formula, Model, Sum, Term }
 import ./problem { Problem }
 
@@ -117,5 +118,6 @@ pub fn combine(source: Model) -> Model fails Problem {
     Formula { ..formula, value }
   })
 
-  Model { tensors: source.tensors, formulas }
+  may_have_guards = source.formulas.any(formula => formula.value.has_call(Function.all))
+  Model { tensors: source.tensors, formulas, may_have_guards }
 }

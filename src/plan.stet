@@ -36,16 +36,16 @@ type Analysis { value: Expression, by_value: Expression, symmetry: Group }
 
 type Planner {
   tensors: [Tensor],
-  // Without a division in the file, each sum is only read once.
-  has_division: Bool,
+  // Without guards, the two readings are the same, so each sum is only read by value.
+  may_have_guards: Bool,
   history: History,
   // The array that each input and each result so far is read from, by the tensor's id.
   homes: Map<Int, Int> = Map(),
   arrays: List<Array> = [],
   symmetries: List<Group> = [],
   steps: List<Step> = [],
-  // What has been worked out so far, by its reading and the arrays that it reads. The steps within
-  // a product aren't listed by value, so that no symmetry depends on the order that was chosen.
+  // What has been worked out so far, by its reading and the arrays that it reads. Only results and
+  // what was read by value are listed by value, so no symmetry depends on how the loops do a sum.
   known: Map<(Reading, List<Int>), List<Known>> = Map(),
   // The array that holds each of these, so that it's only worked out once.
   worked_out: Map<Scalar, Int> = Map(),
@@ -287,12 +287,15 @@ fn Planner.part_for(edit self, product: Product, free: [Index], target_size: Int
   part
 }
 
-fn Planner.analyze(edit self, sum: Expression, written: model.Sum, reading: Reading) -> Analysis {
-  proved require @expresses(sum, written)
-  claim if succeeds { result.value == sum and @bears_out(result) }
+fn Planner.analyze(
+  edit self,
+  sum: Expression,
+  by_value: Expression,
+  written: ProofOnly<model.Sum>,
+) -> Analysis {
+  proved require @expresses(sum, written) and @expresses(by_value, written)
+  claim result.value == sum and @bears_out(result)
 
-  is_by_value = reading == :by_value or not @has_division
-  by_value = if is_by_value { sum } else { @expression_for(written, :by_value) }
   proof readings_are_equal(self, terms_meaning(written.terms), by_value.meaning(), sum.meaning())
   found = @history.symmetry_of(by_value, @symmetries)
   proof meaning.equals_have_the_same_symmetry(
@@ -319,6 +322,12 @@ fn Planner.fill(edit self, array: Int, sum: Analysis) {
 
   @add_step(array, sum.value, parts)
   @remember(array, sum.value, :as_written)
+}
+
+// Lets the search for later symmetries see what the array holds.
+fn Planner.list_by_value(edit self, array: Int, sum: Analysis) {
+  proved require @bears_out(sum) and @has_stored(array, sum.value)
+
   @remember(array, sum.by_value, :by_value)
   @history.add(array, sum.by_value, @symmetries)
 }
@@ -346,8 +355,13 @@ fn Planner.evaluate_sum(
 
   if @recall(sum, reading) is some(known) { return known }
   name = @temporary_name()
-  analysis = @analyze(sum, written, reading)
+
+  // A scalar has no symmetry to look for.
+  is_enough = reading == :by_value or sum.free.is_empty()
+  by_value = if is_enough { sum } else { @expression_for(written, :by_value) }
+  analysis = @analyze(sum, by_value, proof_only(written))
   array = @store(name, analysis)
+  if reading == :by_value { @list_by_value(array, analysis) }
   @read_back(array, sum)
 }
 
@@ -635,8 +649,9 @@ fn Planner.define(edit self, formula: Formula, output: Int?) {
     }
   }
 
-  right = @expression_for(formula.value, :as_written)
-  sum = @analyze(right, formula.value, :as_written)
+  by_value = @expression_for(formula.value, :by_value)
+  right = if @may_have_guards { @expression_for(formula.value, :as_written) } else { copy by_value }
+  sum = @analyze(right, by_value, proof_only(formula.value))
   home = if output is some(array) {
     @demand_symmetry(formula, array, sum)
     is_doubled = @tensors[formula.target].notation == :engineering
@@ -645,6 +660,7 @@ fn Planner.define(edit self, formula: Formula, output: Int?) {
     @store(@tensors[formula.target].name, sum)
   }
 
+  @list_by_value(home, sum)
   proof a_result_agrees(formula, right.meaning(), home)
   proof a_result_agrees(formula, right.meaning(), output else home)
   @homes[formula.target] = home
@@ -731,8 +747,12 @@ fn plan_every_formula(source: Model) -> Program fails Problem {
   // The loops give the formulas' integers, for all inputs that have their declared symmetries.
   claim if succeeds { exactness.is_exact(result, source) }
 
-  has_division = source.formulas.any(formula => formula.value.has_call([:reciprocal]))
-  var planner = Planner { tensors: source.tensors, has_division, history: History(source.formulas) }
+  var planner = Planner {
+    tensors: source.tensors,
+    may_have_guards: source.may_have_guards,
+    history: History(source.formulas),
+  }
+
   var array_of = Map<Int, Int>()
   var homes = Map<Int, Int>()
   parameters = planner.add_parameters(source.tensors)
