@@ -11,25 +11,29 @@ None.
 4. A formula with mismatched dimensions is rejected.
 5. Entries that I declared equal are stored once, and no others share a place.
 6. The counts of multiplications, additions, divisions and calls are what the loops really do.
-7. A short product takes the fewest multiplications that rule 13 allows. Reuse is only weighed where
+7. A short product takes the fewest multiplications that rules 13 and 16 allow. Reuse is only weighed where
    one step's two halves are equal and divide alike; any other reuse comes on top.
 8. A symmetry that's found when the results above a formula are inputs is still found when I work
    those results out in the same file.
-9. The loops divide only by values that my formula divides by, and call a function only on the values
-   that my formula gives it, so a guard that I write always protects me.
+9. Rounding aside, the loops divide only by values that my formula divides by, and call a function
+   only on the values that my formula gives it.
 10. Symmetry is found, and products are ordered, at least as well as if each different fraction,
-    reciprocal and call were a scalar input, except that the order has to keep rule 13. A term's
-    fraction is all its numbers combined.
-11. Each divisor and call is worked out once. A divisor costs one division, a determinant at most nine
-    multiplications, and dividing by a number costs no division.
+    reciprocal and call were a scalar input, except that the order has to keep rules 13 and 16.
+    A term's fraction is all its numbers combined.
+11. Each divisor, quotient and call is worked out once. A scalar's quotient costs at most one division,
+    and a determinant at most nine multiplications. All the tensors that are divided by one value share
+    its reciprocal, and dividing them by a number costs no division.
 12. Code that has a fraction, a division or a call other than `det` doesn't compile with an integer
     `SCALAR`. Nor does code that reads a `voigt(engineering)` input, since it halves the shears.
 13. The loops divide where my formula does, no sooner and no later. The factors before a run-time
     division, in its term or its parentheses, are multiplied together and divided, and only then meet
-    any other factor. A term's numbers and deltas may go anywhere.
+    any other factor. A term's deltas may go anywhere, and so may its numbers, except as rule 16 says.
 14. Each value passed is where the heading says it is, and is doubled only if the heading says so. A
     formula never sees a doubled shear, even when it reads an output.
-15. A file that was accepted before `voigt` could be declared prints exactly what it did then.
+15. A file with no fraction, division or call keeps the loops that it has always had.
+16. A scalar is really divided, where it's written, and gives what C's `/` gives, whether or not the
+    quotient is named. That includes a number on either side, if it's the term's only number. Several
+    numbers in a term are combined. So a finite, nonzero scalar divided by an equal one is exactly 1.
 
 ## Other rules
 - A product is short if it has up to 10 factors, counting its coefficient and not its deltas. A
@@ -38,12 +42,17 @@ None.
   common factors aren't pulled out of separate terms.
 - A reciprocal with only numbers or deltas before it, as in `a * (1/g)`, is ordered like a scalar input.
 - Products that differ in where they divide aren't added up as like terms or reused for each other,
-  so `a*b/g` and `a/g*b` are two divisors or arguments. For symmetry, they still count as equal.
+  so `a*b/g`, `a/g*b` and `a*b*(1/g)` are three divisors or arguments. For symmetry, they still count as equal.
+- A dividend is a scalar if it has no free index, leaving out the deltas that no index joins to its
+  other factors. So `e[k,k]*delta[i,j]/3` divides the trace. `(p*delta[i,j])/3` and `A[i,j]*p/3` divide
+  tensors.
 - A dividend is an intermediate, so one with too many entries is rejected.
 - An index that's summed inside parentheses, a divisor or an argument can't appear elsewhere in the
   term around them, except in another argument of the same call.
 - A term's numbers include those in parentheses around a single term, and parentheses that hold only
   numbers. If they come to a whole number, as in `2.1e5` or `4/2`, that's no fraction.
+- Parentheses that hold only numbers count as one number, so `x/(2/3)` really divides. A term's combined
+  numbers stand where the first that isn't 1 was written, so in `2/3*x/g` they're part of the dividend.
 - A divisor that isn't just numbers is kept whole, so `x/(2*y)` divides by `2*y`.
 - Only a bare number is refused as a zero divisor. `x/(0)` and `x/(1-1)` are left to run time.
 - A number is outside a double's range if it would round to infinity, or to 0 without being 0. That

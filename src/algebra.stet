@@ -15,6 +15,8 @@ pub data Operand {
   is_spelled_out: Bool = false,
   // The array holds a term's numbers.
   is_fraction: Bool = false,
+  // The array holds a scalar that was really divided.
+  is_quotient: Bool = false,
   // For a reciprocal, how many of the operands just before it are its dividend, not counting
   // numbers and deltas.
   divides: Int = 0,

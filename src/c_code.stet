@@ -2,7 +2,7 @@
 import ./c_library
 import ./fraction { Fraction }
 import ./functions { Function }
-import ./loops { Array, Place, Program, Statement, Step, Value }
+import ./loops { Array, Divisor, Place, Program, Statement, Step, Value }
 import ./model { Index }
 import ./syntax
 
@@ -117,11 +117,26 @@ fn floating_constant(number: Fraction) -> Text {
   if digits.has('.') or digits.has('e') { digits } else { "{digits}.0" }
 }
 
+// A number is converted, or else C would divide two integers, and warn about fabs(2).
+fn Printer.argument(edit self, value: Value) -> Text {
+  "{if value is :number(_) { "(SCALAR)" } else { "" }}{@value(value)}"
+}
+
+// A number is rounded just as it is anywhere else, so that a value which is clamped to it equals
+// it.
+fn Printer.divisor(edit self, divisor: Divisor<Value>) -> Text {
+  match divisor {
+    :value(value) => @argument(value)
+    :number(reciprocal) => {
+      number = reciprocal.divisor()
+      if number.to_whole() is some(whole) { return @argument(:number(whole)) }
+      "(SCALAR){floating_constant(number)}"
+    }
+  }
+}
+
 fn Printer.call(edit self, function: Function, arguments: [Value]) -> Text {
-  // A number is converted, or else C would divide two integers, and warn about fabs(2).
-  given = arguments.map(
-    argument => "{if argument is :number(_) { "(SCALAR)" } else { "" }}{@value(argument)}"
-  )
+  given = arguments.map(argument => @argument(argument))
   if function.in_c is some(name) { "{name}({given.join(", ")})" } else { "1 / {given[0]}" }
 }
 
@@ -163,6 +178,10 @@ fn Printer.statements(edit self, body: [Statement], depth: Int) {
         @line(depth, "{@place(:entry(array, []))} = {@call(function, arguments)};")
         continue
       }
+      :divide(array, dividend, divisor) => {
+        @line(depth, "{@place(:entry(array, []))} = {@argument(dividend)} / {@divisor(divisor)};")
+        continue
+      }
     }
 
     @statements(inner, depth + 1)
@@ -197,7 +216,9 @@ const floating_point_check = """
 
 fn needs_floating_point(program: Program) -> Bool {
   program.steps.any(
-    step => step.body.any(statement => statement is :constant(_, _) | :call(_, _, _))
+    step => step.body.any(
+      statement => statement is :constant(_, _) | :call(_, _, _) | :divide(_, _, _)
+    )
   )
 }
 

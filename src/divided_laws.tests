@@ -75,6 +75,11 @@ fn computed_terms(body: [Statement], arrays: [Outline]) -> List<Outline> {
       :constant(_, _) => {}
       :call(_, function, values) =>
         terms.push(outline_of_call(function, outlines_of(values, arrays)))
+      :divide(_, dividend, :number(_)) => terms += outlines_of([dividend], arrays)
+      :divide(_, dividend, :value(divisor)) => {
+        reciprocal = outline_of_call(:reciprocal, outlines_of([divisor], arrays))
+        terms.push(times(outlines_of([dividend], arrays)[0], reciprocal))
+      }
       :assign(_, _, values) => {
         var product: Outline = []
         for factor in outlines_of(values, arrays).sorted_by(divides) {

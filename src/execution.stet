@@ -62,6 +62,14 @@ pub spec fn after_one(statement: Statement, point: Point, values: Values, state:
       given = arguments.map(argument => product([argument], point, values, state))
       after_store(array, values.laws.result(function, given), values, state)
     }
+    :divide(array, dividend, divisor) => {
+      reciprocal = match divisor {
+        :value(own) => values.laws.result(:reciprocal, [product([own], point, values, state)])
+        :number(number) => values.laws.number(number)
+      }
+
+      after_store(array, product([dividend], point, values, state) * reciprocal, values, state)
+    }
   }
 }
 

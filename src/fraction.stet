@@ -86,6 +86,12 @@ pub fn Fraction.to_int(self) -> Int? {
   if @over is none { @numerator.to_int() } else { none }
 }
 
+// Returns none unless it's a whole number that could be written with no point or exponent.
+pub fn Fraction.to_whole(self) -> Int? {
+  _ = try Size.of(try @abs().to_int())
+  @to_int()
+}
+
 // The nearest double, or none if it's outside a double's range.
 pub fn Fraction.to_float(self) -> F64? {
   nearest = try @numerator.divide_to_float(@denominator())

@@ -68,33 +68,82 @@ test "a fraction is printed as a floating constant, and rules out an integer SCA
   expect insists_on_floating_point("0.5 * a") and not insists_on_floating_point("2.0 * a")
 }
 
-test "dividing by a number is multiplying by a fraction" {
-  half = each("a / 2", "a / 4 * 2", "a / (1 + 1)", "a / (1 / 0.5)", "-a / (-2)")
-  expect scalar_steps(half) == ["t1 = 0.5", "x = a * t1"]
-  expect scalar_steps(each("1 / 2 * a", "(a / 6) * 3")) == ["t1 = 0.5", "x = t1 * a"]
-  expect scalar_steps("a / 3 * 6") == ["x = 2 * a"] and scalar_steps("2 / 3 * a")[0] == "t1 = 2/3"
-  expect not code_for(half).contains("Divisions") and not code_for(half).contains("stand-in")
+test "dividing a tensor by a number is multiplying by a fraction" {
+  half = each("/ 2", "/ 4 * 2", "/ (1 + 1)", "/ (1 / 0.5)", "/ (-2) * (-1)")
+  lines = "output x[3]\nx[i] = u[i] {half}"
+  expect steps_for(lines) == ["t1 = 0.5", "x[i] = u[i] * t1"]
+  report = compiled(declarations + lines)
+  expect not report.contains("Divisions") and not report.contains("stand-in")
 }
 
-test "a divisor costs one division, however often it's used" {
-  lines = "output x[3,3], y\nx[i,j] = A[i,j] / (b + S[k,k]) + Q[i,j] / a\ny = c / (b + S[m,m]) / a"
-  expect steps_for(lines).filter(step => step.has('/')) == ["t2 = 1 / t1", "t3 = 1 / a"]
+test "several numbers in a term are combined, and none of them divides" {
+  expect scalar_steps(each("a / 4 * 2", "(a / 6) * 3")) == ["t1 = 0.5", "x = a * t1"]
+  expect scalar_steps("1 / 2 * a") == ["t1 = 0.5", "x = t1 * a"]
+  expect scalar_steps("a / 3 * 6") == ["x = 2 * a"] and scalar_steps("2 / 3 * a")[0] == "t1 = 2/3"
+  expect scalar_steps("(2 / 3 * a / b) * c")
+    == ["t1 = 2/3", "t3 = t1 * a", "t4 = t3 / b", "x = t4 * c"]
+}
+
+test "a scalar is really divided by its term's only number" {
+  third = each("a / 3", "a / (1 + 2)", "a / (1 / (1 / 3))", "-a / (-3)", "(-(-a) / 3)")
+  expect scalar_steps(third) == ["t2 = a / 3", "x = t2"]
+  code = code_for(third)
+  expect code.contains("t2 = a / (SCALAR)3;") and code.contains("has to be float")
+  expect code.contains("// Divisions:       1\n") and not code.contains("stand-in")
+}
+
+test "a number that divides is printed as it's written, whatever its reciprocal is" {
+  expect code_for("a / 0.1").contains("t1 = a / (SCALAR)0.1;")
+  expect code_for("a / 1e20").contains("t2 = a / (SCALAR)100000000000000000000.0;")
+  expect scalar_steps("a / (2 / 3)") == ["t2 = a / (2/3)", "x = t2"]
+}
+
+test "a dividend is a scalar if it has no free index, apart from those of loose deltas" {
+  (value, division) = each(
+    ("u[k] * u[k] / b * S[i,j]", "t3 = t2 / b"),
+    ("u[k] * delta[k,m] * u[m] / b * S[i,j]", "t3 = t2 / b"),
+    ("a * delta[i,j] / b", "t2 = a / b"),
+    ("a * delta[i,k] / b * S[k,j]", "t2 = a / b"),
+    ("7 * delta[i,j] / b", "t2 = 7 / b"),
+    ("S[i,j] * (a / b)", "t2 = a / b"),
+    ("S[i,j] * a / b", "t1 = 1 / b"),
+    ("u[k] * delta[k,i] / b * u[j]", "t1 = 1 / b"),
+    ("S[i,k] / b * S[k,j]", "t1 = 1 / b"),
+    ("1 / b * S[i,j]", "t1 = 1 / b"),
+  )
+  expect steps_for("output x[3,3]\nx[i,j] = {value}").filter(step => step.has('/')) == [division]
+}
+
+test "tensors share a divisor's reciprocal, and each different quotient costs one division" {
+  lines = """
+    output x[3,3], y
+    x[i,j] = A[i,j] / (b + S[k,k]) + Q[i,j] / a + c / a * S[i,j] + S[i,j] / (b + S[m,m])
+    y = c / a / (b + S[m,m])
+    """
+  expect steps_for(lines).filter(step => step.has('/'))
+    == ["t2 = 1 / t1", "t3 = 1 / a", "t4 = c / a", "t7 = t4 / t1"]
   report = compiled(declarations + lines).lines()
   expect report[1].starts_with("Additions:") and report[4].starts_with("Intermediates:")
-  expect report[2..4] == ["Divisions:       2", "Function calls:  0"]
+  expect report[2..4] == ["Divisions:       4", "Function calls:  0"]
   expect report[5].ends_with("(seed 1), with exact stand-ins for divisions and functions")
 }
 
+test "a call on a quotient is worked out once, whether or not that's named" {
+  lines =
+    each("y = a / b\nx = sqrt(y) * sqrt(a / b)", "z = sqrt(a / b)\ny = a / b\nx = z * sqrt(a / b)")
+  expect steps_for("output x\n{lines}").count(step => step.contains("sqrt")) == 1
+}
+
 test "each divisor is kept as it's written" {
-  expect scalar_steps("a / b / c").filter(step => step.has('/')) == ["t1 = 1 / b", "t2 = 1 / c"]
+  expect scalar_steps("a / b / c") == ["t3 = a / b", "t4 = t3 / c", "x = t4"]
   expect scalar_steps("1 / (2 * b)") == ["t1 = 2 * b", "t2 = 1 / t1", "x = t2"]
-  expect scalar_steps("1 / (a / b)") == ["t1 = 1 / b", "t2 = a * t1", "t3 = 1 / t2", "x = t3"]
+  expect scalar_steps("1 / (a / b)") == ["t4 = a / b", "t5 = 1 / t4", "x = t5"]
 }
 
 test "a divisor that comes to zero is left to run time, and C never divides two integers" {
   expect code_for("a / {each("(1 - 1)", "(b - b)", "(0 * b)", "(0)")}")
-    .contains(" = 1 / (SCALAR)0;")
-  expect code_for("a / (b - b + 2)").contains(" = 1 / (SCALAR)2;")
+    .contains(" = a / (SCALAR)0;")
+  expect code_for("3 / (b - b + 2)").contains(" = (SCALAR)3 / (SCALAR)2;")
   expect scalar_steps("a / (1 / (1 - 1))").count(step => step.has('/')) == 2
   expect insists_on_floating_point("a / b")
 }
@@ -109,7 +158,7 @@ test "a call is worked out once, whatever its summed indices are called" {
     x[i,j] = A[i,j] * exp(sqrt(u[k] * u[k]) / a) + Q[i,j] * sqrt(u[m] * u[m])
     y = exp(sqrt(u[n] * u[n]) / a)
     """
-  expect steps_for(lines).filter(step => step.has('(')) == ["t2 = sqrt(t1)", "t5 = exp(t4)"]
+  expect steps_for(lines).filter(step => step.has('(')) == ["t2 = sqrt(t1)", "t7 = exp(t6)"]
   expect compiled(declarations + lines).contains("Divisions:       1\nFunction calls:  2\n")
 }
 
@@ -210,29 +259,30 @@ test "fractions, reciprocals and calls do as well as scalar inputs in their plac
 }
 
 test "the factors before a division are multiplied and divided before they meet any other" {
-  expect scalar_steps("a * b / c * a") == ["t1 = 1 / c", "t2 = a * b", "t3 = t2 * t1", "x = t3 * a"]
-  expect scalar_steps("a * (b / c)") == ["t1 = 1 / c", "t2 = b * t1", "x = a * t2"]
-  expect scalar_steps("a / c / c") == ["t1 = 1 / c", "t2 = a * t1", "x = t2 * t1"]
+  expect scalar_steps("a * b / c * a") == ["t2 = a * b", "t3 = t2 / c", "x = t3 * a"]
+  expect scalar_steps("a * (b / c)") == ["t2 = b / c", "x = a * t2"]
+  expect scalar_steps("a / c / c") == ["t2 = a / c", "t3 = t2 / c", "x = t3"]
 }
 
 test "where a term divides sets its cost, but its numbers and deltas go wherever is cheapest" {
   (value, count) = each(
     ("a * S[i,j] / max(sqrt(3/2 * S[k,l] * S[k,l]), 1e-30)", 20),
     ("a * (S[i,j] / b)", 12),
-    ("a / b * S[i,j]", 7),
+    ("a / b * S[i,j]", 6),
     ("a * S[i,j] * (1 / b)", 7),
     ("a * S[i,j] / 3", 7),
     ("3/2 * S[i,j] / b", 7),
     ("S[i,j] * a / b * 3", 13),
-    ("a * delta[i,j] * c / b", 2),
+    ("a * delta[i,j] * c / b", 1),
   )
   expect multiplications("{declarations}output x[3,3] symmetric\nx[i,j] = {value}") == count
 }
 
 test "a number isn't multiplied by a guard's reciprocal unless that saves work" {
-  expect scalar_steps("a / b * 1e20")
-    == ["t1 = 1 / b", "t2 = 100000000000000000000", "t3 = a * t2", "x = t3 * t1"]
-  expect scalar_steps("a / b * 1e20{" * c".repeat(10)}")[2] == "t3 = a * t1"
+  lines = "input v[1]\noutput x[1]\nx[i] = v[i] / b * 1e20"
+  expect steps_for(lines)
+    == ["t1 = 1 / b", "t2 = 100000000000000000000", "t3[i] = v[i] * t2", "x[i] = t3[i] * t1"]
+  expect steps_for("{lines}{" * c".repeat(10)}")[2] == "t3[i] = v[i] * t1"
 }
 
 test "a division in the middle of a product hides none of its symmetry" {
@@ -254,6 +304,11 @@ test "a division in the middle of a product hides none of its symmetry" {
 const divided_apart: List<(Text, Text)> = [
   ("a / c * b", "a * b / c"),
   ("a / c / b", "a / b / c"),
+  ("1 / c * a", "a / c"),
+  ("a * b / c", "a * b * (1 / c)"),
+  ("a / 0.1 * b", "a * b / 0.1"),
+  ("a / 0.1", "10 * a"),
+  ("3 * a / c", "a / c * 3"),
   ("a * (b / c)", "b * (a / c)"),
   ("u[k] / c * A[k,m] * u[m]", "u[l] * A[l,n] * (u[n] / c)"),
   ("(u[k] * u[k] / c) * (u[m] * u[m] / c)", "(u[l] * u[n] / c) * (u[l] * u[n] / c)"),
@@ -268,9 +323,9 @@ test "a product is neither reused for one that divides elsewhere, nor added up w
 test "products that divide alike are reused and added up" {
   (first, second) = each(
     ("a * b / c * a * b", "b * (b * a / c) * a"),
-    ("1 / c * a", "a / c"),
-    ("a * b / c", "a * b * (1 / c)"),
-    ("a / 2 * b / c", "a * b / c * 0.5"),
+    ("u[k] / c * u[k]", "1 / c * u[k] * u[k]"),
+    ("a * u[k] / c * u[k]", "u[m] * (u[m] * a / c)"),
+    ("u[k] / 2 * b / c * u[k]", "u[k] * b / c * 0.5 * u[k]"),
     ("u[k] * A[k,m] / c * u[m]", "A[n,k] * u[n] / c * delta[k,m] * u[m]"),
   )
   expect steps_for("output x\ny = {first}\nx = {second}").has("x = y")
@@ -294,6 +349,12 @@ test "no symmetry depends on where a product divides" {
     "x[i,j] = (@ * A[p,i] + Q[p,i]) * (# * A[p,j] + Q[p,j])",
   )
   expect is_shown_symmetric(form.replace("@", first).replace("#", second))
+}
+
+test "nor on whether a number divides a scalar or a tensor" {
+  expect is_shown_symmetric("x[i,j] = a / 3 * A[i,j] + A[j,i] * a / 3")
+  expect is_shown_symmetric("y = a / 3\nx[i,j] = y * A[i,j] + 1 / 3 * A[j,i] * a")
+  expect is_shown_symmetric("x[i,j] = A[i,j] * sqrt(a / 2) + A[j,i] * sqrt(0.5 * a)")
 }
 
 test "a dividend that was worked out first doesn't hide a result that equals it" {

@@ -2,7 +2,7 @@
 // stand-in.
 import ./fraction { Fraction }
 import ./functions { Call, Function }
-import ./loops { Count, Counters, Place, Program, Statement, Value, value_of }
+import ./loops { Count, Counters, Divisor, Place, Program, Statement, Value, value_of }
 import ./model { Index, sizes_of }
 import ./shape
 
@@ -58,11 +58,23 @@ fn Machine.assign(edit self, place: Place, operator: loops.Operator, factors: [V
   }
 }
 
-fn Machine.call(edit self, array: Int, function: Function, arguments: [Value]) {
+fn Machine.call(edit self, function: Function, arguments: [Value]) -> Fraction {
   call = Call { function, arguments: arguments.map(argument => @load(argument)) }
-  @slots[array][0] = call.stand_in()
   if function == :reciprocal { @performed.divisions += 1 } else { @performed.calls += 1 }
   @calls.push(call)
+  call.stand_in()
+}
+
+fn Machine.divide(edit self, dividend: Value, divisor: Divisor<Value>) -> Fraction {
+  reciprocal = match divisor {
+    :value(value) => @call(:reciprocal, [value])
+    :number(number) => {
+      @performed.divisions += 1
+      number.divisor().reciprocal() else panic("a divisor that's zero is left to run time")
+    }
+  }
+
+  @load(dividend).mul(reciprocal)
 }
 
 fn Machine.execute(edit self, body: [Statement]) {
@@ -81,7 +93,8 @@ fn Machine.execute(edit self, body: [Statement]) {
       }
       :assign(place, operator, factors) => @assign(place, operator, factors)
       :constant(array, number) => @slots[array][0] = number
-      :call(array, function, arguments) => @call(array, function, arguments)
+      :call(array, function, arguments) => @slots[array][0] = @call(function, arguments)
+      :divide(array, dividend, divisor) => @slots[array][0] = @divide(dividend, divisor)
     }
   }
 }

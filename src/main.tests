@@ -145,7 +145,7 @@ const parts = """
 
 test "a law compiles from one file, with each divisor and call worked out once" with scenarios {
   (source, options, divisions, calls) =
-    each((radial, "", 2, 3), (rubber, "", 1, 2), (flow, "--trials 50", 3, 9), (parts, "", 1, 1))
+    each((radial, "", 4, 3), (rubber, "", 4, 2), (flow, "--trials 50", 3, 9), (parts, "", 1, 1))
   scenarios.run(main, autostart: false, files: [("law.tensor", source.bytes)], () => {
     expect run_command("law.tensor -o law.c {options}") == CommandResult {}
     code = read_file("law.c") else panic("no code was saved")
@@ -155,7 +155,7 @@ test "a law compiles from one file, with each divisor and call worked out once" 
 }
 
 test "the example laws take what their divisions allow" with scenarios {
-  (source, count) = each((radial, 30), (rubber, 53))
+  (source, count) = each((radial, 26), (rubber, 50))
   scenarios.run(main, autostart: false, () => {
     expect run_command("--report", input: source).stdout.starts_with("Multiplications: {count} ")
   })

@@ -5,6 +5,7 @@ part proofs/meaning
 import ./algebra { Source }
 import ./fraction { Fraction }
 import ./functions { Function }
+import ./loops { Reciprocal }
 import ./model { Index, Permutation }
 import ./orbits
 import ./permutation { Entry, moved }
@@ -50,6 +51,13 @@ pub spec fn Laws.result(self, function: Function, arguments: [Int]) -> Int {
   } else {
     0
   })
+}
+
+pub spec fn Laws.number(self, reciprocal: Reciprocal) -> Int {
+  match reciprocal {
+    :whole(number) => number
+    :fraction(number) => @constant(number)
+  }
 }
 
 // A value for every index, which is always within the index's size.

@@ -37,7 +37,14 @@ pub type Factor =
   | call(Function, arguments: List<Sum>)
   | determinant(id: Int, size: Int)
 
-pub data Term { is_negative: Bool, factors: List<Factor>, summed: List<Index> }
+pub data Term {
+  is_negative: Bool,
+  factors: List<Factor>,
+  summed: List<Index>,
+  // It's just a scalar in parentheses times a reciprocal, and the loops should really divide.
+  is_quotient: Bool = false,
+}
+
 pub data Sum { free: List<Index>, terms: List<Term> }
 
 // `value.free` is in the order of the left side. `at` is where the formula starts in the file.

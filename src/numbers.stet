@@ -1,22 +1,28 @@
 // Combines the numbers in each term exactly, before the loops are planned. That leaves a term with
 // a whole coefficient, or with one fraction, which the planner treats like a scalar input.
+// Each division of a scalar is then marked out.
 import ./fraction { Fraction }
 import ./functions { Function }
 import ./model { Factor, Formula, Model, Sum, Term }
 import ./problem { Problem }
+import ./quotients
 
 type OutOfRange {}
 
-// A term as a number times the rest. The number goes back where the first of its parts was written.
-type Split { number: Fraction, rest: Term, place: Int }
+const one = Fraction.from_int(1)
+
+// Where a number was written. `path` has a position in the term, then one in the parentheses there,
+// and so on.
+data Place { path: List<Int>, is_divisor: Bool = false }
+
+// The product of `count` numbers and a sign, and the place of the first number that isn't 1.
+data Numbers { value: Fraction = one, count: Int = 0, place: Place? = none }
+
+// A term as its numbers times the rest.
+type Split { numbers: Numbers, rest: Term }
 
 fn as_factor(number: Fraction) -> Factor {
-  if number.to_int() is some(whole)
-      and number.abs().to_int() is some(size)
-      and Size.of(size) is not none {
-    return :number(whole)
-  }
-
+  if number.to_whole() is some(whole) { return :number(whole) }
   if number.to_float() is none { fail OutOfRange {} }
   :fraction(number)
 }
@@ -26,16 +32,31 @@ fn total_of(terms: [Split]) -> Fraction? {
   var total = Fraction.from_int(0)
   for term in terms {
     if not term.rest.factors.is_empty() { return none }
-    total = total.add(term.number)
+    total = total.add(term.numbers.value)
   }
 
   total
 }
 
-fn Split.joined(self) -> Term {
-  var term = Term { ..@rest, is_negative: @number.numerator.negative }
-  term.factors.insert(@place, as_factor(@number.abs()))
+fn with_number(take term: Term, take number: Factor, path: [Int], divides: Bool) -> Term {
+  at = path[0]
+  if path.size == 1 {
+    term.factors.insert(at, number)
+    if divides and quotients.with_quotient(term, at) is some(divided) { return divided }
+  } else {
+    :group(inner) = edit term.factors[at] else panic("a path only leads into parentheses")
+    inner.terms = [with_number(inner.terms.remove(0), number, path[1..], divides)]
+  }
+
   term
+}
+
+// The numbers go back where the first was written. Only a number that's alone is still a divisor.
+fn Split.joined(self) -> Term {
+  Numbers { value, count, place } = @numbers
+  first = place else Place { path: [0] }
+  term = Term { ..@rest, is_negative: value.numerator.negative }
+  with_number(term, as_factor(value.abs()), first.path, divides: first.is_divisor and count == 1)
 }
 
 fn joined(sum: Sum, terms: [Split]) -> Sum {
@@ -47,43 +68,50 @@ fn joined(sum: Sum, terms: [Split]) -> Sum {
   }
 }
 
-// Returns the factor's number, and what's left of it.
-fn split_factor(factor: Factor) -> (Fraction, Factor?) {
-  one = Fraction.from_int(1)
+fn one_number(take value: Fraction, is_divisor: Bool = false) -> Numbers {
+  place: Place? = if value.abs() == one { none } else { Place { path: [], is_divisor } }
+  Numbers { value, count: 1, place }
+}
+
+// Returns the factor's numbers, and what's left of it.
+fn split_factor(factor: Factor) -> (Numbers, Factor?) {
   match factor {
-    :number(number) => (Fraction.from_int(number), none)
-    :fraction(number) => (number, none)
-    :tensor(_, _) | :delta(_, _) | :determinant(_, _) => (one, factor)
+    :number(number) => (one_number(Fraction.from_int(number)), none)
+    :fraction(number) => (one_number(number), none)
+    :tensor(_, _) | :delta(_, _) | :determinant(_, _) => (Numbers {}, factor)
     :group(sum) => {
       terms = sum.terms.map(split_term)
-      if total_of(terms) is some(total) { return (total, none) }
-      [only] = terms else return (one, :group(joined(sum, terms)))
-      (only.number, :group(Sum { free: sum.free, terms: [only.rest] }))
+      if total_of(terms) is some(total) { return (one_number(total), none) }
+      [only] = terms else return (Numbers {}, :group(joined(sum, terms)))
+      (only.numbers, :group(Sum { free: sum.free, terms: [only.rest] }))
     }
     :call(:reciprocal, [divisor]) => {
       terms = divisor.terms.map(split_term)
-      if total_of(terms)?.reciprocal() is some(number) { return (number, none) }
-      (one, :call(:reciprocal, [joined(divisor, terms)]))
+      if total_of(terms)?.reciprocal() is some(number) {
+        return (one_number(number, is_divisor: true), none)
+      }
+
+      (Numbers {}, :call(:reciprocal, [joined(divisor, terms)]))
     }
-    :call(function, arguments) => (one, :call(function, arguments.map(combined)))
+    :call(function, arguments) => (Numbers {}, :call(function, arguments.map(combined)))
   }
 }
 
 fn split_term(term: Term) -> Split {
-  var number = Fraction.from_int(if term.is_negative { -1 } else { 1 })
-  var factors = List<Factor>(), place: Int? = none
+  var numbers = Numbers { value: Fraction.from_int(if term.is_negative { -1 } else { 1 }) }
+  var factors = List<Factor>()
   for factor in term.factors {
     (own, rest) = split_factor(factor)
-    if place is none and own.to_int() != 1 { place = factors.size }
-    number = number.mul(own)
+    if numbers.place is none and own.place is some(place) {
+      numbers.place = Place { ..place, path: [factors.size] + place.path }
+    }
+
+    numbers.value = numbers.value.mul(own.value)
+    numbers.count += own.count
     if rest is some(other) { factors.push(other) }
   }
 
-  Split {
-    number,
-    rest: Term { is_negative: false, factors, summed: term.summed },
-    place: place else 0,
-  }
+  Split { numbers, rest: Term { is_negative: false, factors, summed: term.summed } }
 }
 
 fn combined(sum: Sum) -> Sum { joined(sum, sum.terms.map(split_term)) }
@@ -115,7 +143,7 @@ pub fn combine(source: Model) -> Model fails Problem {
       fail Problem { at: formula.at, message }
     }
 
-    Formula { ..formula, value }
+    Formula { ..formula, value: quotients.marked(value) }
   })
 
   may_have_guards = source.formulas.any(formula => formula.value.has_call(Function.all))

@@ -94,7 +94,7 @@ test "the printed count is the fewest that its divisions allow, for up to 10 fac
 test "equal halves are only counted once if they divide alike" {
   (value, count) = each(
     ("(a * A[i,k] / g) * (A[k,j] * a / g)", 9 + 9 + 27),
-    ("(a * A[i,k] / g) * (a / g * A[k,j])", 9 + 9 + 1 + 9 + 27),
+    ("(a * A[i,k] / g) * (a / g * A[k,j])", 9 + 9 + 9 + 27),
     ("(a * u[i] / g) * (u[j] / g * a) * b", 3 + 3 + 3 + 1 + 3 + 6),
   )
   source = "input a, b, g, u[3], A[3,3]\noutput x[3,3]\nx[i,j] = {value}"

@@ -14,7 +14,7 @@ import ./functions { Function }
 import ./group { Group }
 import ./history { History }
 import ./layout { Layout }
-import ./loops { Array, Parameter, Program, Step }
+import ./loops { Array, Divisor, Parameter, Program, Step }
 import ./meaning { Point, Quantity, Values, agree, are_equal, holds, is_symmetric, value }
 import ./model {
   Factor, Formula, Index, Model, Notation, Role, Tensor, Term, Permutation, sizes_of,
@@ -399,7 +399,7 @@ fn Planner.in_parentheses(
 
 // Returns an operand that holds the scalar. It has no definition in the history, so symmetry is
 // sought just as if it were an input.
-fn Planner.work_out(edit self, scalar: Scalar, written: ProofOnly<Factor>) -> Operand {
+fn Planner.work_out(edit self, scalar: Scalar, written: ProofOnly<List<Factor>>) -> Operand {
   // Every division and call is added here, so a guard in the formula also protects the loops.
   proved require @calls_as_written(scalar, written)
   claim result.indices.is_empty() and every values: Values {
@@ -415,6 +415,18 @@ fn Planner.work_out(edit self, scalar: Scalar, written: ProofOnly<Factor>) -> Op
   Operand { source: :array(array) }
 }
 
+// A result that names a quotient is a copy of it. Whichever of the two is met first stands for
+// both, so that a call on them is only worked out once.
+fn Planner.first_to_hold(edit self, quotient: Operand) -> Operand {
+  claim @equates(result.meaning(), quotient.meaning())
+
+  sum = algebra.expression_of([quotient])
+  if @recall(sum, :as_written) is some(known) { return known }
+  :array(array) = quotient.source else panic("a quotient is stored")
+  @remember(array, sum, :as_written)
+  quotient
+}
+
 // Returns a number or an array that has the value of a divisor or an argument. Equal sums get the
 // same one, so equal calls are the same scalar.
 fn Planner.argument(edit self, written: model.Sum, reading: Reading) -> Source {
@@ -424,7 +436,8 @@ fn Planner.argument(edit self, written: model.Sum, reading: Reading) -> Source {
   operand = match sum.products {
     [] => Operand { source: :number(0) }
     [Product { coefficient, operands: [] }] => Operand { source: :number(coefficient) }
-    [Product { coefficient: 1, operands: [only] }] if only.indices.is_empty() => only
+    [Product { coefficient: 1, operands: [only] }]
+      if only.indices.is_empty() => if only.is_quotient { @first_to_hold(only) } else { copy only }
     else => @evaluate_sum(sum, written, reading)
   }
 
@@ -455,7 +468,31 @@ fn Planner.call(edit self, function: Function, written: [model.Sum], reading: Re
     arguments_agree(written, arguments, run)
   }
 
-  @work_out(:call(function, arguments), proof_only(:call(function, written)))
+  @work_out(:call(function, arguments), proof_only([:call(function, written)]))
+}
+
+fn Planner.divisor(edit self, reciprocal: Factor) -> Divisor<Source> {
+  claim if succeeds { @divides_by(result, reciprocal) }
+
+  match reciprocal {
+    :number(number) => :number(:whole(number))
+    :fraction(number) => :number(:fraction(number))
+    :call(:reciprocal, [written]) => :value(@argument(written, :as_written))
+    else => panic("a quotient ends with a reciprocal")
+  }
+}
+
+// Returns none if the dividend is zero.
+fn Planner.divide(edit self, term: Term, free: [Index]) -> Product? {
+  claim if succeeds { @translates(term_meaning(term), or_zero(result, free)) }
+
+  Term { is_negative: false, factors: [:group(written), reciprocal], summed: [], .. } =
+    term else panic("a quotient is a dividend and a reciprocal")
+  dividend = @argument(written, :as_written)
+  if dividend == :number(0) { return none }
+  divisor = @divisor(reciprocal)
+  quotient = @work_out(:quotient(dividend, divisor), proof_only(term.factors))
+  alone(Operand { ..quotient, is_quotient: true }, free)
 }
 
 // Returns none if the factor is a sum that's zero. `held` has all the indices of its term, and
@@ -474,8 +511,10 @@ fn Planner.product_for_factor(
       proof algebra.nothing_to_sum([], held)
       Product { coefficient: algebra.coefficient_of(number), operands: [] }
     }
-    :fraction(number) =>
-      alone(Operand { ..@work_out(:constant(number), proof_only(factor)), is_fraction: true }, held)
+    :fraction(number) => alone(
+      Operand { ..@work_out(:constant(number), proof_only([factor])), is_fraction: true },
+      held,
+    )
     :tensor(id, indices) => {
       home = @home_of(id)
       alone(Operand { source: :array(home), indices }, held)
@@ -489,7 +528,7 @@ fn Planner.product_for_factor(
     }
     :determinant(id, size) => {
       home = @home_of(id)
-      alone(@work_out(:determinant(home, size), proof_only(factor)), held)
+      alone(@work_out(:determinant(home, size), proof_only([factor])), held)
     }
   }
 }
@@ -498,6 +537,7 @@ fn Planner.product_for_factor(
 fn Planner.product_for(edit self, term: Term, free: [Index], reading: Reading) -> Product? {
   claim if succeeds { @translates(term_meaning(term), or_zero(result, free)) }
 
+  if term.is_quotient and reading == :as_written { return @divide(term, free) }
   held = free + term.summed
   var product = Product { coefficient: if term.is_negative { -1 } else { 1 }, operands: [] }
   for at, factor in term.factors {
@@ -588,7 +628,7 @@ fn Planner.read_input(edit self, input: Parameter) -> Int {
   }
 
   if @tensors[input.tensor].notation != :engineering { return input.array }
-  half = @work_out(:constant(shears.half), proof_only(:fraction(shears.half)))
+  half = @work_out(:constant(shears.half), proof_only([:fraction(shears.half)]))
   plain = @add_array(@temporary_name(), :intermediate, [3, 3], @symmetries[input.array])
   @scale_shears(plain, input.array, half.source)
   plain

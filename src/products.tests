@@ -116,13 +116,13 @@ fn Edge.within(self, set: Int) -> Edge {
   Edge { size: @size, ends: @ends.filter(end => ((set >> end) & 1) == 1) }
 }
 
+fn Network.stored_indices(self, set: Int) -> List<Edge> {
+  @edges.map(edge => edge.within(set)).filter(edge => edge.ends.size == 1)
+}
+
 fn Network.stored_values(self, set: Int) -> Int {
   var count = 1
-  for weights in @choices(
-    @edges.map(edge => edge.within(set)).filter(edge => edge.ends.size == 1)
-  ) {
-    count *= weights.size
-  }
+  for weights in @choices(@stored_indices(set)) { count *= weights.size }
 
   count
 }
@@ -137,10 +137,16 @@ fn Network.sum_cost(self, left: Int, right: Int) -> Int {
   min(repeats.sum(), repeats.size + Set.of(repeats.filter(count => count > 1)).size)
 }
 
+fn Network.divides_a_scalar(self, division: Division) -> Bool {
+  @stored_indices((1 << division.divisor) - (1 << division.start)).is_empty()
+}
+
 // Whether the set has just part of a dividend or a quotient, along with a factor from outside it.
+// The coefficient may cross a tensor's division, but not a scalar's.
 fn Network.breaks_a_division(self, set: Int) -> Bool {
-  counted = if @coefficient() is some(factor) { ~(Int(1) << factor) } else { -1 }
+  but_coefficient = if @coefficient() is some(factor) { ~(Int(1) << factor) } else { -1 }
   @divisions.any(each => [each.divisor, each.divisor + 1].any(end => {
+    counted = if @divides_a_scalar(each) { -1 } else { but_coefficient }
     (own, span) = (set & counted, ((1 << end) - (1 << each.start)) & counted)
     not [0, own, span].has(own & span)
   }))
@@ -168,5 +174,8 @@ fn Network.fewest_for(self, set: Int, edit known: Map<Int, Int>) -> Int {
 
 pub fn Network.fewest_multiplications(self) -> Int {
   var known = Map<Int, Int>()
+
+  // A scalar isn't multiplied by its divisor's reciprocal.
   @fewest_for((1 << @is_symmetric.size) - 1, edit known)
+    - @divisions.count(each => @divides_a_scalar(each))
 }

@@ -6,7 +6,7 @@ import ./algebra { Operand, Source }
 import ./execution { State, after_all, after_one, is_result_of }
 import ./fraction { Fraction }
 import ./functions { Function }
-import ./loops { Array, Operator, Place, Statement, Step, Value }
+import ./loops { Array, Divisor, Operator, Place, Statement, Step, Value }
 import ./meaning { Point, Values, looked_up }
 import ./model { Index }
 import ./steps
@@ -14,13 +14,22 @@ import ./steps
 pub type Scalar =
   | constant(Fraction)
   | call(Function, arguments: List<Source>)
+  | quotient(dividend: Source, Divisor<Source>)
   | determinant(array: Int, size: Int)
+
+pub spec fn reciprocal_of(divisor: Divisor<Source>, values: Values) -> Int {
+  match divisor {
+    :value(source) => values.laws.result(:reciprocal, [looked_up(source, [], values)])
+    :number(number) => values.laws.number(number)
+  }
+}
 
 pub spec fn Scalar.value(self, values: Values) -> Int {
   match self {
     :constant(number) => values.laws.constant(number)
     :call(function, arguments) =>
       values.laws.result(function, arguments.map(source => looked_up(source, [], values)))
+    :quotient(dividend, divisor) => looked_up(dividend, [], values) * reciprocal_of(divisor, values)
     :determinant(array, size) => values.determinant(array, size)
   }
 }
@@ -99,24 +108,40 @@ fn Scalar.statement(self, target: Int) -> Statement {
   match self {
     :constant(number) => :constant(target, number)
     :call(function, arguments) => :call(target, function, arguments.map(as_value))
+    :quotient(dividend, :value(divisor)) =>
+      :divide(target, as_value(dividend), :value(as_value(divisor)))
+    :quotient(dividend, :number(number)) => :divide(target, as_value(dividend), :number(number))
     :determinant(matrix, 2) => determinant_of_two(target, matrix)
     :determinant(matrix, _) => determinant_of_three(target, matrix)
   }
 }
 
+fn arrays_among(sources: [Source]) -> List<Int> {
+  algebra.arrays_in(sources.map(source => Operand { source }))
+}
+
 fn Scalar.reads(self) -> List<Int> {
   match self {
     :constant(_) => []
-    :call(_, arguments) => algebra.arrays_in(arguments.map(source => Operand { source }))
+    :call(_, arguments) => arrays_among(arguments)
+    :quotient(dividend, :value(divisor)) => arrays_among([dividend, divisor])
+    :quotient(dividend, :number(_)) => arrays_among([dividend])
     :determinant(matrix, _) => [matrix]
   }
 }
 
+fn name_of(source: Source, arrays: [Array]) -> Text { steps.spelled(Operand { source }, arrays) }
+
 fn Scalar.spelled(self, arrays: [Array]) -> Text {
   match self {
     :constant(number) => number.spelled()
-    :call(function, arguments) =>
-      function.spelled(arguments.map(source => steps.spelled(Operand { source }, arrays)))
+    :call(function, arguments) => function.spelled(arguments.map(source => name_of(source, arrays)))
+    :quotient(dividend, :value(divisor)) =>
+      "{name_of(dividend, arrays)} / {name_of(divisor, arrays)}"
+    :quotient(dividend, :number(number)) => {
+      divisor = number.divisor().spelled()
+      "{name_of(dividend, arrays)} / {if divisor.has('/') { "({divisor})" } else { divisor }}"
+    }
     :determinant(matrix, _) => "det({arrays[matrix].name})"
   }
 }

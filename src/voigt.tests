@@ -85,7 +85,10 @@ test "code that reads an engineering input halves it once, and rules out an inte
     "e[3,3]: 6 values, in this order\n//          (0,0) (1,1) (2,2) 2*(0,1) 2*(1,2) 2*(0,2)\n"
   )
   expect code.count("off the diagonal") == 1 and code.count(" = 0.5;") == 1
-  expect code.contains("has to be float") and not code.contains("Divisions")
+  expect code.contains("has to be float")
+
+  // Halving takes no division. These two are the law's own, by 3 and by 2.
+  expect code.contains("// Divisions:       2\n")
 }
 
 test "an engineering input that isn't read costs nothing" {

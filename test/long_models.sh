@@ -34,12 +34,12 @@ expect_packed 3 'R@[i,j] = delta[i,j] + dt * W[i,j] + half * dt * dt * W[i,k] * 
   T@[i,j] = R@[i,k] * s#[k,j]
   s@[i,j] = T@[i,k] * R@[j,k]'
 
-# Each substep is a radial return. The hardening divisor is the same in all of them.
+# Each substep is a radial return with three quotients. They all share dt / 200.
 expect_packed 3 'T@[i,j] = s#[i,j] + dt / 200 * (W[i,k] * s#[k,j] - s#[i,k] * W[k,j] + 0.5 * (L[i,j] + L[j,i]))
   dev@[i,j] = T@[i,j] - T@[k,k] * delta[i,j] / 3
   q@ = sqrt(3/2 * dev@[i,j] * dev@[i,j])
   s@[i,j] = T@[i,j] - max(0, q@ - 1) / (1 + det(Q)) / max(q@, 1) * dev@[i,j]'
-grep -q "^Divisions: *201$" out
+grep -q "^Divisions: *601$" out
 grep -q "^Function calls: *600$" out
 
 # A slip near the top leaves every later substep without a symmetry.

@@ -277,12 +277,25 @@ spec fn Planner.gives(self, source: Source, written: model.Sum) -> Bool {
 }
 
 // If the scalar is a division or a call, it's the one that's written here, on the same values.
-spec fn Planner.calls_as_written(self, scalar: Scalar, written: Factor) -> Bool {
-  :call(function, sources) = scalar else return true
-  written is :call(own, sums)
-    and own == function
-    and sums.size == sources.size
-    and every at, source in sources { @gives(source, sums[at]) }
+spec fn Planner.calls_as_written(self, scalar: Scalar, written: [Factor]) -> Bool {
+  match scalar {
+    :call(function, sources) => written is [:call(own, sums)]
+      and own == function
+      and sums.size == sources.size
+      and every at, source in sources { @gives(source, sums[at]) }
+    :quotient(dividend, divisor) => written is [:group(sum), reciprocal]
+      and @gives(dividend, sum)
+      and @divides_by(divisor, reciprocal)
+    :constant(_) | :determinant(_, _) => true
+  }
+}
+
+spec fn Planner.divides_by(self, divisor: Divisor<Source>, reciprocal: Factor) -> Bool {
+  match divisor {
+    :value(source) => reciprocal is :call(:reciprocal, [sum]) and @gives(source, sum)
+    :number(:whole(number)) => reciprocal is :number(own) and own == number
+    :number(:fraction(number)) => reciprocal is :fraction(own) and own == number
+  }
 }
 
 proof fn arguments_agree(written: [model.Sum], sources: [Source], run: Run) {
