@@ -22,6 +22,17 @@ soft = sqrt(1 - min(e,0.85)/0.85)
 scale = 425/max(q,425)
 kept = pow(1 - scale, 0.1)
 """
+GUARDS = """input p, a, b, u[3], v[3], e[3,3] voigt, s[3,3] voigt
+output K, y, z, w, n[3,3] voigt
+K = p/(e[k,k] + 1e-30)
+y = log(u[i]*v[i] + 1e-30)
+g = -a - b + 1e-30
+z = p/g
+first = max(1e-30 + a + b, 1)
+w = first * p/(a + b + 1e-30)
+q = sqrt(s[i,j]*s[i,j] - s[k,k]*s[l,l]/3 + 1e-30)
+n[i,j] = (s[i,j] - s[k,k]*delta[i,j]/3) / q
+"""
 
 
 INPUTS = "input a, b, c, u[3], v[3], A[3,3]\n"
@@ -151,6 +162,13 @@ def check_clamps():
         assert got == [0] * 5, f"as {scalar}, the clamps give {got}"
 
 
+def check_guards():
+    inputs = "0, 1, -1, IN{1, 1, 0}, IN{1, -1, 0}, IN{0.001, -0.001, 0, 0, 0, 0}, IN{2, 2, 2, 0, 0, 0}"
+    for scalar in SCALARS:
+        got = results(GUARDS, scalar, f"{inputs}, out, out + 1, out + 2, out + 3, out + 4", 10)
+        assert [got[0], round(got[1], 2), *got[2:]] == [0, -69.08] + [0] * 8, f"as {scalar}, the guards give {got}"
+
+
 def check_random_laws():
     laws = {f"law{seed}": Law(random.Random(seed)) for seed in range(300)}
     functions = "".join(emitted(law.source, name) for name, law in laws.items())
@@ -169,6 +187,7 @@ def main():
 
     check_random_laws()
     check_clamps()
+    check_guards()
 
 
 main()
