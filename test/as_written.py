@@ -3,6 +3,7 @@
 
 Everything is run as float and as double, and compared with no tolerance.
 """
+import itertools
 import os
 import random
 import re
@@ -73,11 +74,11 @@ class Law:
     """
 
     def __init__(self, rng):
-        self.rng, self.formulas, self.statements = rng, [], []
-        x = self.term(2)
+        self.rng, self.formulas, self.statements, self.sums = rng, [], [], []
+        x = self.sum(2) if rng.random() < 0.5 else self.term(2)
         tensor = self.tensor()
         source = f"{INPUTS}output x, T[3,3]\n{''.join(self.formulas)}x = {x[0]}\nT[i,j] = {tensor[0]}\n"
-        indices = iter(range(1000))
+        indices = itertools.count()
         self.source = re.sub(r"u\[@\] \* v\[@\]|A\[@,@\]", lambda use: use[0].replace("@", f"k{next(indices)}"), source)
         self.by_hand = f"{''.join(self.statements)}want[0] = {x[1]}; for (int n = 0; n < 9; n++) want[n + 1] = {tensor[1]};"
 
@@ -97,12 +98,17 @@ class Law:
         return name, name
 
     def variable(self, depth):
-        kind = self.rng.randrange(3) if depth else None
+        kind = self.rng.randrange(5) if depth else None
         if kind == 0:
             return self.named(self.term(depth - 1))
         if kind == 1:
             name, first, second = self.rng.choice(["min", "max"]), self.term(depth - 1), self.operand(0, NUMBERS[:])
             return f"{name}({first[0]}, {second[0]})", f"(SCALAR)f{name}({first[1]}, {second[1]})"
+        if kind == 2:
+            return self.named(self.sum(depth - 1))
+        if kind == 3:
+            text, c = self.sum(depth - 1)
+            return f"({text})", c
         return self.rng.choice([("a", "a"), ("b", "b"), ("c", "c"), ("A[@,@]", "TRACE"), ("(u[@] * v[@])", "DOT")])
 
     def operand(self, depth, numbers):
@@ -132,6 +138,20 @@ class Law:
         numbers = [self.rng.choice(NUMBERS)]
         first = self.quotient(depth, numbers) if self.rng.random() < 0.7 else self.variable(depth)
         return self.product(depth, numbers, first)
+
+    def sum(self, depth):
+        """It often repeats a term, or has the terms of an earlier sum in another order."""
+        if self.sums and self.rng.random() < 0.5:
+            terms = self.rng.choice(self.sums)
+        else:
+            values = [self.term(depth) for _ in range(self.rng.randint(1, 3))]
+            numbers = [(number, f"(SCALAR){number}") for number in ("1e-30", self.rng.choice(NUMBERS))]
+            values += self.rng.sample(values + numbers, self.rng.randint(1, 3))
+            terms = [(self.rng.choice("+-"), value) for value in values]
+            self.sums.append(terms)
+        self.rng.shuffle(terms)
+        text, c = (" ".join(f"{sign} {value[at]}" for sign, value in terms).removeprefix("+ ") for at in (0, 1))
+        return text, f"({c})"
 
 
 def emitted(source, name="model"):
