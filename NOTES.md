@@ -1,7 +1,9 @@
 # Notes
 
 ## Open questions about the spec
-None.
+- **Should a sum of nothing but numbers be added as written?** Rule 17 could be read that way, but rule 16
+  combines a term's numbers. It's still worked out exactly, so `0.1 + 0.2 - 0.3` is 0, and not 5.6e-17.
+  No guard is lost by that, and `(0.25 + 0.25)` still shows the symmetry that `0.5` does.
 
 ## Rules that must always hold
 1. Rounding aside, the loops give exactly what my formula gives, evaluated directly, wherever it has
@@ -18,7 +20,7 @@ None.
 9. Rounding aside, the loops divide only by values that my formula divides by, and call a function
    only on the values that my formula gives it.
 10. Symmetry is found, and products are ordered, at least as well as if each different fraction,
-    reciprocal and call were a scalar input, except that the order has to keep rules 13 and 16.
+    reciprocal and call were a scalar input, except that the order has to keep rules 13, 16 and 17.
     A term's fraction is all its numbers combined.
 11. Each divisor, quotient and call is worked out once. A scalar's quotient costs at most one division,
     and a determinant at most nine multiplications. All the tensors that are divided by one value share
@@ -34,12 +36,18 @@ None.
 16. A scalar is really divided, where it's written, and gives what C's `/` gives, whether or not the
     quotient is named. That includes a number on either side, if it's the term's only number. Several
     numbers in a term are combined. So a finite, nonzero scalar divided by an equal one is exactly 1.
+17. In a file with a division or a call other than `det`, a sum with no free index is added as written:
+    left to right, with each term worked out whole first. That holds whether or not it's named, and even
+    where another sum has the same terms in another order. So a guard that I add last is added last.
+18. No symmetry depends on where I divide, or on the order in which I add.
 
 ## Other rules
 - A product is short if it has up to 10 factors, counting its coefficient and not its deltas. A
   longer one is ordered greedily.
 - A trace within one factor is taken first. A sum in parentheses is worked out as written, and
   common factors aren't pulled out of separate terms.
+- Under rule 17, like terms aren't added up or cancelled, and `a + b + c` and `a + c + b` are two divisors
+  or arguments. The first two terms may trade places, and a term with a factor 0 is left out.
 - A reciprocal with only numbers or deltas before it, as in `a * (1/g)`, is ordered like a scalar input.
 - Products that differ in where they divide aren't added up as like terms or reused for each other,
   so `a*b/g`, `a/g*b` and `a*b*(1/g)` are three divisors or arguments. For symmetry, they still count as equal.

@@ -17,6 +17,8 @@ fn steps_for(lines: Str) -> List<Text> {
 
 fn scalar_steps(value: Str) -> List<Text> { steps_for("output x\nx = {value}") }
 
+fn vector_steps(value: Str) -> List<Text> { steps_for("input v[3]\noutput x[3]\nx[i] = {value}") }
+
 fn is_shown_symmetric(lines: Str) -> Bool {
   _ = steps_for("output x[3,3] symmetric\n{lines}") catch Problem(problem) {
     expect problem.message.ends_with("can't be shown from the declarations")
@@ -121,7 +123,7 @@ test "tensors share a divisor's reciprocal, and each different quotient costs on
     y = c / a / (b + S[m,m])
     """
   expect steps_for(lines).filter(step => step.has('/'))
-    == ["t2 = 1 / t1", "t3 = 1 / a", "t4 = c / a", "t7 = t4 / t1"]
+    == ["t3 = 1 / t1", "t4 = 1 / a", "t5 = c / a", "t8 = t5 / t1"]
   report = compiled(declarations + lines).lines()
   expect report[1].starts_with("Additions:") and report[4].starts_with("Intermediates:")
   expect report[2..4] == ["Divisions:       4", "Function calls:  0"]
@@ -141,9 +143,9 @@ test "each divisor is kept as it's written" {
 }
 
 test "a divisor that comes to zero is left to run time, and C never divides two integers" {
-  expect code_for("a / {each("(1 - 1)", "(b - b)", "(0 * b)", "(0)")}")
-    .contains(" = a / (SCALAR)0;")
-  expect code_for("3 / (b - b + 2)").contains(" = (SCALAR)3 / (SCALAR)2;")
+  expect code_for("a / {each("(1 - 1)", "(0 * b)", "(0)")}").contains(" = a / (SCALAR)0;")
+  expect scalar_steps("a / (b - b)") == ["t2 = b - b", "t3 = a / t2", "x = t3"]
+  expect code_for("3 / (0 * b + 2)").contains(" = (SCALAR)3 / (SCALAR)2;")
   expect scalar_steps("a / (1 / (1 - 1))").count(step => step.has('/')) == 2
   expect insists_on_floating_point("a / b")
 }
@@ -251,7 +253,10 @@ test "fractions, reciprocals and calls do as well as scalar inputs in their plac
   seed = each(0..300)
   model = random_models.source(seed, guesses_symmetry: true)
   (first, second) = [("1 / 7", "(1 / q)"), ("sqrt(p)", "0.1"), ("(1 / p)", "max(p, q)")][seed % 3]
-  usual = multiplications(scaled(model, "p", "q")) else return
+
+  // A call anywhere in a file keeps the like terms of its scalar sums apart, so both files have
+  // one.
+  usual = multiplications("{scaled(model, "p", "q")}\nspare = abs(p)") else return
   expect multiplications(scaled(model, first, second)) is some(count) and count <= usual
 
   // Dividing the factors before it can cost more, but loses no symmetry.
@@ -317,7 +322,7 @@ const divided_apart: List<(Text, Text)> = [
 test "a product is neither reused for one that divides elsewhere, nor added up with it" {
   (first, second) = each(divided_apart)
   expect not steps_for("output x\ny = {first}\nx = {second}").any(step => step.starts_with("y ="))
-  expect scalar_steps("{first} - {second}") != ["x = 0"]
+  expect vector_steps("{first} * v[i] - {second} * v[i]") != ["x[i] = 0"]
 }
 
 test "products that divide alike are reused and added up" {
@@ -329,7 +334,7 @@ test "products that divide alike are reused and added up" {
     ("u[k] * A[k,m] / c * u[m]", "A[n,k] * u[n] / c * delta[k,m] * u[m]"),
   )
   expect steps_for("output x\ny = {first}\nx = {second}").has("x = y")
-  expect scalar_steps("{first} - {second}") == ["x = 0"]
+  expect vector_steps("{first} * v[i] - {second} * v[i]") == ["x[i] = 0"]
 }
 
 test "a quotient that's written twice is worked out once" {
@@ -359,4 +364,45 @@ test "nor on whether a number divides a scalar or a tensor" {
 
 test "a dividend that was worked out first doesn't hide a result that equals it" {
   expect is_shown_symmetric("z = a * b / c\ny = a * b\nx[i,j] = A[i,j] / y + A[j,i] / (a * b)")
+}
+
+test "any division or call in the file, but not det, keeps a scalar sum as it's written" {
+  lines = "output x\nx = a + b - a + u[k] * u[k]\nspare = "
+  expect steps_for(lines + each("a / b", "u[k] / 2 * u[k]", "4 / 2", "abs(a)"))
+    == ["t1 = u[k] * u[k]", "x = a + b - a + t1"]
+  expect steps_for(lines + each("a", "0.5 * a", "det(A)")) == ["x = b + u[k] * u[k]"]
+}
+
+test "a scalar sum is only reused if it rounds the same" {
+  (other, calls) = each(("a + b - c", 1), ("b + a - c", 1), ("a - c + b", 2), ("-c + a + b", 2))
+  expect scalar_steps("sqrt(a + b - c) * sqrt({other})").count(step => step.contains("sqrt"))
+    == calls
+}
+
+test "a sum of nothing but numbers is still one number" {
+  expect steps_for("output x, y\nx = (1 + 2) * a\ny = abs(a)")[0] == "x = 3 * a"
+}
+
+test "no symmetry depends on the order of a scalar sum, or on terms that cancel" {
+  (first, second) = each(
+    ("(a - b + c)", "(c + a - b)"),
+    ("(a + b + a)", "(2 * a + b)"),
+    ("(a + b - b)", "a"),
+    ("(a * b + a * b)", "(2 * a * b)"),
+    ("(S[k,k] + 1e-30 + a)", "(a + S[m,m] + 1e-30)"),
+  )
+  form = each(
+    "x[i,j] = @ * A[i,j] + # * A[j,i] + S[i,j] / 3",
+    "x[i,j] = c / @ * A[i,j] + A[j,i] * c / #",
+    "x[i,j] = A[i,j] * sqrt(@) + A[j,i] * sqrt(#)",
+    "z = @ * exp(c)\ny = @\nx[i,j] = y * A[i,j] + # * A[j,i]",
+    "x[i,j] = (@ * A[p,i] + Q[p,i]) * (# * A[p,j] + Q[p,j]) / c",
+  )
+  expect is_shown_symmetric(form.replace("@", first).replace("#", second))
+}
+
+test "a sum that's kept as it's written doesn't hide a result that equals it" {
+  expect is_shown_symmetric(
+    "z = c * (a * b + a * b)\ny = 2 * a * b\nx[i,j] = A[i,j] / y + A[j,i] / (2 * a * b)"
+  )
 }

@@ -161,6 +161,17 @@ test "the example laws take what their divisions allow" with scenarios {
   })
 }
 
+test "halves that add and divide differently are still symmetric" with scenarios {
+  halves = """
+    input mu, a, b, c, A[3,3], B[3,3]
+    output S[3,3] symmetric
+    S[i,j] = mu/3*A[i,j] + A[j,i]*mu/3 + mu/(a - b + c)*B[i,j] + B[j,i]*mu/(c + a - b)
+    """
+  scenarios.run(main, autostart: false, files: [("halves.tensor", halves.bytes)], () => {
+    expect run_command("halves.tensor -o halves.c") == CommandResult {}
+  })
+}
+
 test "a mistake exits with 1, and says what and where it is" with scenarios {
   (source, place, word) = each(
     (

@@ -30,6 +30,17 @@ pub fn Tree.operands(self) -> List<Operand> {
   }
 }
 
+// Whether its last step sums over an index.
+pub fn Tree.ends_with_sum(self) -> Bool {
+  match self {
+    :operand(operand) => open_indices([operand]).size < operand.indices.size
+    :pair(left, right) => {
+      theirs = open_indices(right.operands())
+      open_indices(left.operands()).any(index => theirs.has(index))
+    }
+  }
+}
+
 // A reciprocal goes after its dividend, so that each branch's operands still show their brackets.
 fn paired(left: Tree, right: Tree) -> Tree {
   if brackets.awaits_dividend(left.operands()) { :pair(right, left) } else { :pair(left, right) }

@@ -161,6 +161,11 @@ fn Planner.recall(self, wanted: Expression, reading: Reading) -> Operand? {
   none
 }
 
+// Whether the sum has to be added from left to right, with each term worked out whole first.
+fn Planner.adds_in_order(self, sum: Expression) -> Bool {
+  @may_have_guards and sum.free.is_empty() and sum.products.size > 1
+}
+
 // Every step for a sum is added here. So an array is only ever filled with a value that has all the
 // array's symmetry, whatever the inputs are.
 // allow(slow-guard): the proof relies on this check, which only reads a few short lists.
@@ -169,7 +174,7 @@ fn Planner.add_step(edit self, array: Int, sum: Expression, parts: [Part]) {
   proved require @may_store(array, sum) and @gets_from_all(parts, sum.meaning())
   claim @has_stored(array, sum)
 
-  @steps.push(steps.build(array, sum.free, parts, @arrays))
+  @steps.push(steps.build(array, sum.free, parts, @adds_in_order(sum), @arrays))
   prove every values: Values {
     if are_left_by(values, @arrays, @steps) { holds(values, array, sum.meaning(), sum.free) }
   } by {
@@ -264,8 +269,9 @@ fn Planner.shortened(self, operands: [Operand]) -> List<Operand> {
   operands
 }
 
-// Plans a product for a sum that stores `target_size` values.
-fn Planner.multiply(edit self, operands: [Operand], target_size: Int) -> Part {
+// Plans a product for a sum that stores `target_size` values. With `is_whole`, it's added to that
+// sum all at once.
+fn Planner.multiply(edit self, operands: [Operand], target_size: Int, is_whole: Bool) -> Part {
   claim if succeeds { is_bare(result) and @gets_from(result, product_of(operands)) }
 
   // A term with fewer values than its sum is cheaper to work out first, and then read.
@@ -273,14 +279,21 @@ fn Planner.multiply(edit self, operands: [Operand], target_size: Int) -> Part {
   tree = order.choose(operands, min(own_size, target_size), @symmetries)
   if not algebra.are_paired_up(tree.operands()) { panic("no index appears more than twice") }
   proof algebra.any_order_has_the_same_value(tree.leaves(), operands)
-  if own_size < target_size { part_of(@evaluate(tree)) } else { @last_part(tree) }
+  is_stored = own_size < target_size or (is_whole and tree.ends_with_sum())
+  if is_stored { part_of(@evaluate(tree)) } else { @last_part(tree) }
 }
 
-fn Planner.part_for(edit self, product: Product, free: [Index], target_size: Int) -> Part {
+fn Planner.part_for(
+  edit self,
+  product: Product,
+  free: [Index],
+  target_size: Int,
+  is_whole: Bool,
+) -> Part {
   claim if succeeds { @gets_from(result, product.meaning(free)) }
 
   (deltas, operands) = product.split(free)
-  bare = @multiply(@shortened(operands), target_size)
+  bare = @multiply(@shortened(operands), target_size, is_whole)
   spec before = bare
   part = Part { ..bare, deltas, is_negative: product.coefficient < 0 }
   proof a_part_takes_its_deltas(before, part, product_of(operands))
@@ -317,7 +330,7 @@ fn Planner.fill(edit self, array: Int, sum: Analysis) {
   for at, product in products {
     invariant @gets_from_all(parts, added(products[..at], free))
 
-    parts.push(@part_for(product, free, size))
+    parts.push(@part_for(product, free, size, is_whole: @adds_in_order(sum.value)))
   }
 
   @add_step(array, sum.value, parts)

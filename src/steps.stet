@@ -2,6 +2,7 @@
 part proofs/steps
 
 import ./algebra { Operand, multiplied }
+import ./brackets
 import ./execution { State, after_all, after_one, after_turns, is_result_of }
 import ./folding { Batch, Summation }
 import ./layout { Layout }
@@ -190,7 +191,12 @@ fn store_total(target: Int, free: [Index], first: Part, others: [Part]) -> List<
   body
 }
 
-fn entry_statements(target: Int, free: [Index], parts: [Part]) -> List<Statement> {
+fn entry_statements(
+  target: Int,
+  free: [Index],
+  parts: [Part],
+  is_in_order: Bool,
+) -> List<Statement> {
   claim every values: Values {
     every point: Point {
       stores(result, is_right_at(point, target, free, parts, values), point, values)
@@ -198,7 +204,8 @@ fn entry_statements(target: Int, free: [Index], parts: [Part]) -> List<Statement
   }
 
   var others = copy parts
-  first = if others.find_where(part => part.can_start()) is some(at) {
+  first = if parts.find_where(part => part.can_start()) is some(at)
+      and (at < brackets.first_pair or not is_in_order) {
     others.remove(at)
   } else {
     Part { operands: [Operand { source: :number(0) }] }
@@ -235,8 +242,15 @@ fn formula_text(target: Operand, parts: [Part], arrays: [Array]) -> Text {
   if parts.is_empty() { text + " 0" } else { text }
 }
 
+// Unless `is_in_order`, any of the parts may be added first.
 // allow(slow-guard): the proof relies on this check, which only reads a few short lists.
-pub fn build(target: Int, free: [Index], parts: [Part], arrays: [Array]) -> Step {
+pub fn build(
+  target: Int,
+  free: [Index],
+  parts: [Part],
+  is_in_order: Bool,
+  arrays: [Array],
+) -> Step {
   require arrays.get(target)?.layout.sizes == model.sizes_of(free)
   claim result.target == target
 
@@ -245,7 +259,7 @@ pub fn build(target: Int, free: [Index], parts: [Part], arrays: [Array]) -> Step
     is_result_of(values, result) == has_totals(values, target, arrays[target].layout, free, parts)
   }
 
-  each_entry = entry_statements(target, free, parts)
+  each_entry = entry_statements(target, free, parts, is_in_order)
   spec inner = each_entry
   body: List<Statement> = match arrays[target].layout.packing {
     some(packing) => [:list(free, packing.slots.map(slot => slot.first), each_entry)]

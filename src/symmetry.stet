@@ -137,7 +137,7 @@ fn find_like(
   none
 }
 
-// Adds up the products that are alike, and drops those that cancel.
+// Adds up the products that are alike in this reading, and drops those that come to zero.
 pub fn collect(
   free: [Index],
   products: [Product],
@@ -152,6 +152,7 @@ pub fn collect(
   }
 
   labels = exact_labels(free.size)
+  keeps_terms = reading.keeps_terms(free, products)
   var kept = List<Product>(), networks = List<Network>()
   for done, written in products {
     invariant every values: Values {
@@ -165,7 +166,8 @@ pub fn collect(
     spec term = product.meaning(free)
     network = Network(product.operands, free)
     found = find_like(network, networks, labels, arrays, other => {
-      reading == :by_value or brackets.divides_like(kept[other], product, free, arrays)
+      reading == :by_value
+        or (not keeps_terms and brackets.divides_like(kept[other], product, free, arrays))
     })
 
     if found is some(like) {
