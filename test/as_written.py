@@ -4,6 +4,7 @@
 Everything is run as float and as double, and compared with no tolerance.
 """
 import itertools
+import math
 import os
 import random
 import re
@@ -34,6 +35,11 @@ w = first * p/(a + b + 1e-30)
 q = sqrt(s[i,j]*s[i,j] - s[k,k]*s[l,l]/3 + 1e-30)
 n[i,j] = (s[i,j] - s[k,k]*delta[i,j]/3) / q
 """
+CUBED = """input s[3,3] voigt
+output y
+y = (s[i,j]*s[i,j]/1.6e17) * (s[k,l]*s[k,l]/1.6e17) * (s[m,n]*s[m,n]/1.6e17)
+"""
+TINY_GUARD = "input q, dev[3,3] voigt\noutput n[3,3] voigt\nn[i,j] = dev[i,j]/max(q,1e-40)\n"
 
 
 INPUTS = "input a, b, c, u[3], v[3], A[3,3]\n"
@@ -189,6 +195,21 @@ def check_guards():
         assert [got[0], round(got[1], 2), *got[2:]] == [0, -69.08] + [0] * 8, f"as {scalar}, the guards give {got}"
 
 
+def is_refused_as_float(source):
+    """If it is, the line that fails has to say why."""
+    code = emitted(source)
+    gcc = subprocess.run([*C99, "-DSCALAR=float", "-fsyntax-only", "-xc", "-"], input=code, text=True, capture_output=True)
+    for line in re.findall(r"<stdin>:(\d+):\d+: error", gcc.stderr)[:1]:
+        assert "outside a float's normal range" in code.splitlines()[int(line) - 1], gcc.stderr
+    return gcc.returncode != 0
+
+
+def check_numbers_that_need_doubles():
+    assert is_refused_as_float(CUBED) and is_refused_as_float(TINY_GUARD)
+    assert math.isclose(results(CUBED, "double", "IN{4e8, 0, 0, 0, 0, 0}, out", 1)[0], 1, rel_tol=1e-15)
+    assert results(TINY_GUARD, "double", "0, IN{0, 0, 0, 0, 0, 0}, out", 6) == [0] * 6
+
+
 def check_random_laws():
     laws = {f"law{seed}": Law(random.Random(seed)) for seed in range(300)}
     functions = "".join(emitted(law.source, name) for name, law in laws.items())
@@ -208,6 +229,7 @@ def main():
     check_random_laws()
     check_clamps()
     check_guards()
+    check_numbers_that_need_doubles()
 
 
 main()
