@@ -3,6 +3,7 @@
 
 Everything is run as float and as double, and compared with no tolerance.
 """
+import ctypes
 import itertools
 import math
 import os
@@ -210,6 +211,18 @@ def check_numbers_that_need_doubles():
     assert results(TINY_GUARD, "double", "0, IN{0, 0, 0, 0, 0, 0}, out", 6) == [0] * 6
 
 
+def check_every_place_for_a_number():
+    """As float, code is refused just if one of its constants would be 0, subnormal or infinite."""
+    forms = ["@ * u[i]", "u[i] / @", "a / @ * u[i]", "@ / a * u[i]", "u[i] * max(a, -@)", "u[i] * (a + @)",
+             "u[i] * @ * 1e-20", "1e20 * (a * @) * u[i]", "u[i] * @ / @", "u[i] * (@ - @ + 0.5)", "u[i]\nspare = @"]
+    numbers = ["1e-60", "1e-40", "1.1754942e-38", "1.17549435e-38", "1e-30", "1e30", "3.4028235e38", "3.4028236e38", "1e60"]
+    for form, number in itertools.product(forms, numbers):
+        source = f"input a, u[3]\noutput x[3]\nx[i] = {form.replace('@', number)}\n"
+        constants = re.findall(r"\b\d+(?:\.\d+)?(?:e[-+]?\d+)?", re.sub("//.*", "", emitted(source)))
+        fits = all(size == 0 or 2**-126 <= ctypes.c_float(size).value < math.inf for size in map(float, constants))
+        assert is_refused_as_float(source) != fits, source
+
+
 def check_random_laws():
     laws = {f"law{seed}": Law(random.Random(seed)) for seed in range(300)}
     functions = "".join(emitted(law.source, name) for name, law in laws.items())
@@ -229,6 +242,7 @@ def main():
     check_random_laws()
     check_clamps()
     check_guards()
+    check_every_place_for_a_number()
     check_numbers_that_need_doubles()
 
 
