@@ -40,6 +40,9 @@
     left to right, with each term worked out whole first. That holds whether or not it's named, and even
     where another sum has the same terms in another order. So a guard that I add last is added last.
 18. No symmetry depends on where I divide, or on the order in which I add.
+19. Code that holds a nonzero number outside a float's normal range, about 1.2e-38 to 3.4e38 in size,
+    doesn't compile with `SCALAR` as float, and the line that fails says why. That includes a term's
+    combined numbers.
 
 ## Other rules
 - A product is short if it has up to 10 factors, counting its coefficient and not its deltas. A
@@ -65,6 +68,8 @@
 - Only a bare number is refused as a zero divisor. `x/(0)` and `x/(1-1)` are left to run time.
 - A number is outside a double's range if it would round to infinity, or to 0 without being 0. That
   also goes for a term's numbers once they're combined.
+- A number is in a float's normal range if it rounds to a normal float. Only what the code holds counts:
+  `x/1e38` holds 1e38, `u[i]/1e38` holds 1e-38, and a formula that no output needs holds nothing.
 - Symmetry is shown by reordering factors and terms, renaming summed indices, applying known
   symmetries, and multiplying out earlier results. A result that would take more than 200 terms, or
   24 factors in a term, is kept whole.

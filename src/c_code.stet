@@ -29,6 +29,8 @@ type Printer {
   // The name of each constant table, by what follows that name in its declaration.
   tables: Map<Text, Text> = Map(),
   registers: Set<Text> = Set(),
+  // A constant in the code that's too large or too small for a float.
+  beyond_float: Text? = none,
   code: Text = "",
 }
 
@@ -112,8 +114,11 @@ fn Printer.value(edit self, value: Value) -> Text {
 }
 
 // The nearest double, in digits that C doesn't read as an integer.
-fn floating_constant(number: Fraction) -> Text {
-  digits = "{number.to_float() else panic("a number outside a double's range is refused")}"
+fn Printer.floating_constant(edit self, number: Fraction) -> Text {
+  nearest = number.to_float() else panic("a number outside a double's range is refused")
+  digits = "{nearest}"
+  is_normal = F32.smallest_normal() <= F32(nearest).abs() <= F32.max_value()
+  if not is_normal and not number.is_zero() { @beyond_float = digits }
   if digits.has('.') or digits.has('e') { digits } else { "{digits}.0" }
 }
 
@@ -130,7 +135,7 @@ fn Printer.divisor(edit self, divisor: Divisor<Value>) -> Text {
     :number(reciprocal) => {
       number = reciprocal.divisor()
       if number.to_whole() is some(whole) { return @argument(:number(whole)) }
-      "(SCALAR){floating_constant(number)}"
+      "(SCALAR){@floating_constant(number)}"
     }
   }
 }
@@ -171,7 +176,7 @@ fn Printer.statements(edit self, body: [Statement], depth: Int) {
         continue
       }
       :constant(array, number) => {
-        @line(depth, "{@place(:entry(array, []))} = {floating_constant(number)};")
+        @line(depth, "{@place(:entry(array, []))} = {@floating_constant(number)};")
         continue
       }
       :call(array, function, arguments) => {
@@ -214,6 +219,12 @@ const floating_point_check = """
 
   """
 
+// The reason is on the same line, which is the one that a C compiler shows.
+fn range_check(constant: Str) -> Text {
+  "  (void)sizeof(char[sizeof(SCALAR) > sizeof(float) ? 1 : -1]);"
+    + "  // SCALAR has to be double: {constant} is outside a float's normal range.\n"
+}
+
 fn needs_floating_point(program: Program) -> Bool {
   program.steps.any(
     step => step.body.any(
@@ -253,6 +264,7 @@ pub fn function(program: Program, name: Str) -> Text {
   }
 
   if needs_floating_point(program) { text += floating_point_check }
+  if printer.beyond_float is some(constant) { text += range_check(constant) }
 
   // This quiets the C compiler's warning about an input that the result doesn't depend on.
   read = Set.of(program.steps.flat_map(step => step.reads))

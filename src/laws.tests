@@ -70,6 +70,12 @@ test "a fraction is printed as a floating constant, and rules out an integer SCA
   expect insists_on_floating_point("0.5 * a") and not insists_on_floating_point("2.0 * a")
 }
 
+test "a number outside a float's normal range rules out a float SCALAR" {
+  reason = "? 1 : -1]);  // SCALAR has to be double: 1e-40 is outside a float's normal range.\n"
+  expect code_for(each("max(a, 1e-40)", "a / 1e-40", "1e-20 * a / 1e20")).contains(reason)
+  expect not code_for("1e-40 * a * 1e20 + b / 1e38").contains("has to be double")
+}
+
 test "dividing a tensor by a number is multiplying by a fraction" {
   half = each("/ 2", "/ 4 * 2", "/ (1 + 1)", "/ (1 / 0.5)", "/ (-2) * (-1)")
   lines = "output x[3]\nx[i] = u[i] {half}"

@@ -272,7 +272,8 @@ def check_scalar_types():
                                         ("4 / 2 * a", False), ("2.1e5 * det(A)", False)]:
         code = emitted(f"input a, A[3,3]\noutput x\nx = {value}\n")
         for scalar in ("float", "double"):
-            assert compiles([*C99, f"-DSCALAR={scalar}"], code), f"{value} with {scalar}"
+            fits = scalar == "double" or "300" not in value
+            assert compiles([*C99, f"-DSCALAR={scalar}"], code) == fits, f"{value} with {scalar}"
         for scalar in ("int", "long", "long long", "unsigned", "short"):
             assert compiles(["gcc", "-w", f"-DSCALAR={scalar}"], code) != needs_floating_point, f"{value} with {scalar}"
 
