@@ -72,6 +72,16 @@ test "a bad option exits with 2, and the formulas are never overwritten" with sc
   })
 }
 
+test "formulas that come through a pipe aren't overwritten either" with scenarios {
+  dot = "input a[3]\noutput p\np = a[i] * a[i]\n"
+  scenarios.run(main, autostart: false, files: [("dot.tensor", dot.bytes)], () => {
+    refusal = run_command("-o dot.tensor", input: dot)
+    expect refusal.exit_code == 2 and refusal.stdout == "" and refusal.stderr.contains("-o/--out")
+    expect read_file("dot.tensor") == dot
+    expect run_command("dot.tensor --report").stdout.starts_with("Multiplications: 3 ")
+  })
+}
+
 const exp_law = "input exp, u[3]\noutput w[3]\nw[i] = exp * u[i]\n"
 
 test "the function can't take the name of one in C's library" with scenarios {
