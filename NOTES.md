@@ -43,6 +43,7 @@
 19. Code that holds a nonzero number outside a float's normal range, about 1.2e-38 to 3.4e38 in size,
     doesn't compile with `SCALAR` as float, and the line that fails says why. That includes a term's
     combined numbers.
+20. `-o` never replaces the formula file, or any file that holds exactly the formulas that were read.
 
 ## Other rules
 - A product is short if it has up to 10 factors, counting its coefficient and not its deltas. A
@@ -91,7 +92,7 @@
   divisor's reciprocal too.
 - A formula whose direct evaluation needs a delta or parentheses of more than 2^31 - 1 entries is
   rejected, unless `--trials 0` is given.
-- Formulas that come through a pipe have no file to protect, so `cat f | tensorloops -o f` replaces f.
+- If `-o` names a file of just the formulas' size that can't be read, it's left alone, with exit code 3.
 - A tensor or an index whose name would clash in C gets an underscore added. One that's named after a
   library function, such as `exp`, only clashes if the code calls that function. Code with calls
   includes math.h, so that header's constants, such as `NAN`, clash too, and are refused as a `--name`.

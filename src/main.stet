@@ -48,10 +48,14 @@ fn read_source(file: cli.File?) -> Source {
 }
 
 fn would_overwrite(source: Source, out: cli.File?) -> Bool {
-  source.file is some(file)
-    and out is some(named)
-    and io.stat(named.path()) is some(existing)
-    and existing.is_same_file(file)
+  named = out else return false
+  existing = io.stat(named.path()) else return false
+  if source.file is some(file) and existing.is_same_file(file) { return true }
+
+  // A pipe doesn't say where its formulas came from, so a file is also known by what it holds.
+  existing.kind == :file
+    and existing.size == source.text.size
+    and io.read(named.path()) == source.text.bytes
 }
 
 fn report_disagreement(disagreement: Disagreement) -> u8 {
@@ -73,7 +77,7 @@ fn main() -> u8 {
   }
 
   if overwrites {
-    return cli.report(cli.invalid("tensorloops", "--out is the formula file"))
+    return cli.report(cli.invalid("tensorloops", "-o/--out is the formula file, or a copy of it"))
   }
 
   text = compiler.compile(source.text, options.request()) catch e {
