@@ -1,5 +1,5 @@
 #!/bin/sh
-# A model of 200 substeps compiles within ten seconds, with its comparison, however they're written.
+# A model of 200 substeps compiles within ten seconds, with an exact comparison, however they're written.
 set -eu
 
 # Writes the file `model`. In a substep, @ is its number and # is the one before.
@@ -15,6 +15,7 @@ END
 expect_packed() {
   write_model "$@"
   timeout 10 "$PROGRAM" --report model > out || { echo "exit code $? for: $2"; exit 1; }
+  ! grep -q remainders out || { echo "it wasn't compared exactly for: $2"; exit 1; }
   packed=$(grep -Ec "^ +$(($1 * ($1 + 1) / 2)) +[0-9]+ +[0-9]+  s[0-9]+\[" out)
   [ "$packed" = 200 ] || { echo "just $packed substeps were packed for: $2"; exit 1; }
 }
