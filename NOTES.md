@@ -44,6 +44,8 @@
     doesn't compile with `SCALAR` as float, and the line that fails says why. That includes a term's
     combined numbers.
 20. `-o` never replaces the formula file, or any file that holds exactly the formulas that were read.
+21. The comparison covers every output entry, with no tolerance. Only where exact values grow too long
+    does it compare their remainders instead, and its line then says so.
 
 ## Other rules
 - A product is short if it has up to 10 factors, counting its coefficient and not its deltas. A
@@ -90,6 +92,8 @@
 - Every `+=` and `-=` counts as an addition, including the first into a zero total. Arithmetic on
   indices isn't counted. The count for direct evaluation multiplies by each delta and by each
   divisor's reciprocal too.
+- Exact values are too long once those of over 2,048 bits would take a trial about a second's work. That's
+  counted and not timed, so the same file and seed always print the same.
 - A formula whose direct evaluation needs a delta or parentheses of more than 2^31 - 1 entries is
   rejected, unless `--trials 0` is given.
 - If `-o` names a file of just the formulas' size that can't be read, it's left alone, with exit code 3.

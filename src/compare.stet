@@ -1,5 +1,6 @@
 // Runs the loops and the direct formulas on the same test arrays, and compares every output entry.
 import random
+import ./arithmetic { Arithmetic }
 import ./direct { Dense, Evaluation }
 import ./fraction { Fraction }
 import ./functions { Call }
@@ -15,7 +16,12 @@ pub type Disagreement = values(tensor: Text) | operation_count | stray_call
 data Outcome { slots: List<List<Fraction?>>, performed: Count, calls: List<Call> }
 
 // Every entry counts, so two that share a slot have to be equal.
-spec fn has_entries(slots: [Fraction?], storage: Layout, entries: [Fraction]) -> Bool {
+spec fn has_entries(
+  slots: [Fraction?],
+  storage: Layout,
+  entries: [Fraction],
+  arithmetic: Arithmetic,
+) -> Bool {
   every offset, entry in entries {
     slot = if storage.packing is some(packing) {
       packing.slot_at.get(offset) else -1
@@ -25,7 +31,7 @@ spec fn has_entries(slots: [Fraction?], storage: Layout, entries: [Fraction]) ->
 
     is_doubled = storage.doubles_shears and offset is not 0 | 4 | 8
     slots.get(slot) is some(some(value))
-      and value == if is_doubled { entry.add(entry) } else { entry }
+      and arithmetic.equates(value, if is_doubled { entry.add(entry) } else { entry })
   }
 }
 
@@ -42,7 +48,7 @@ spec fn agrees(model: Model, program: Program, outcome: Outcome, expected: Evalu
         and program.arrays.get(parameter.array) is some(array)
         and outcome.slots.get(parameter.array) is some(slots)
         and array.layout.sizes == tensor.sizes
-        and has_entries(slots, array.layout, entries)
+        and has_entries(slots, array.layout, entries, expected.arithmetic)
     }
 }
 
@@ -50,11 +56,12 @@ fn as_passed(entry: Fraction, offset: Int, storage: Layout) -> Fraction {
   if storage.is_doubled(offset) { entry.add(entry) } else { entry }
 }
 
-fn holds(slots: [Fraction?], storage: Layout, entries: [Fraction]) -> Bool {
-  claim result == has_entries(slots, storage, entries)
+fn holds(slots: [Fraction?], storage: Layout, entries: [Fraction], arithmetic: Arithmetic) -> Bool {
+  claim result == has_entries(slots, storage, entries, arithmetic)
 
   for offset, value in entries {
-    if slots[storage.slot_at(offset)] != as_passed(value, offset, storage) { return false }
+    stored = slots[storage.slot_at(offset)] else return false
+    if not arithmetic.equates(stored, as_passed(value, offset, storage)) { return false }
   }
 
   true
@@ -70,8 +77,8 @@ fn packed(entries: Dense, storage: Layout) -> List<Fraction?> {
 }
 
 // This isn't given the expected results, so an output can only get its values from the loops.
-fn run_loops(program: Program, inputs: [Dense]) -> Outcome {
-  var machine = Machine(program)
+fn run_loops(program: Program, inputs: [Dense], arithmetic: Arithmetic) -> Outcome {
+  var machine = Machine(program, arithmetic)
   for parameter in program.parameters {
     storage = program.arrays[parameter.array].layout
     machine.slots[parameter.array] = packed(inputs[parameter.tensor], storage)
@@ -93,8 +100,9 @@ fn judge(model: Model, program: Program, outcome: Outcome, expected: Evaluation,
   for parameter in program.parameters {
     tensor = model.tensors[parameter.tensor]
     storage = program.arrays[parameter.array].layout
+    entries = expected.tensors[parameter.tensor]
     if storage.sizes != tensor.sizes
-        or not holds(outcome.slots[parameter.array], storage, expected.tensors[parameter.tensor]) {
+        or not holds(outcome.slots[parameter.array], storage, entries, expected.arithmetic) {
       fail Disagreement.values(tensor.name)
     }
   }
@@ -103,34 +111,42 @@ fn judge(model: Model, program: Program, outcome: Outcome, expected: Evaluation,
   if outcome.performed != counted { fail Disagreement.operation_count }
 }
 
-// `inputs` has an array for each tensor, and only the inputs' have entries.
-fn compare_with(model: Model, program: Program, inputs: [Dense]) {
+// `inputs` has an array for each tensor, and only the inputs' have entries. Returns the arithmetic
+// that was used, which is `first` if that will do.
+fn compare_with(model: Model, program: Program, inputs: [Dense], first: Arithmetic) -> Arithmetic {
   // A trial passes exactly when the loops give every entry that direct evaluation does, from the
   // same inputs, make no call that it doesn't, and do the operations that were counted.
-  claim any direct.evaluate(formulas, given) returned expected {
-    any run_loops(loops, loaded) returned outcome {
+  claim any direct.evaluate(formulas, given, _) returned expected {
+    any run_loops(loops, loaded, _) returned outcome {
       any Program.operations(whole) returned counted {
         formulas == model
           and loops == program
           and whole == program
           and given == inputs
           and loaded == inputs
+          and (fails or result == expected.arithmetic)
           and succeeds
             == (agrees(model, program, outcome, expected) and outcome.performed == counted)
       }
     }
   }
 
-  expected = direct.evaluate(model, inputs)
-  judge(model, program, run_loops(program, inputs), expected, program.operations())
+  claim if succeeds and result == :exact { first == :exact }
+
+  expected = direct.evaluate(model, inputs, first)
+  outcome = run_loops(program, inputs, expected.arithmetic)
+  judge(model, program, outcome, expected, program.operations())
+  expected.arithmetic
 }
 
-pub fn compare(model: Model, program: Program, trials: Int, seed: Int) {
+// Returns the arithmetic of the last trial. Once one has needed remainders, the rest use them too.
+pub fn compare(model: Model, program: Program, trials: Int, seed: Int) -> Arithmetic {
   claim if succeeds and trials >= 0 { compare_with.calls.size == trials }
   claim if succeeds { compare_with never failed }
+  claim if succeeds and result == :exact { compare_with never returned :remainders(_) }
 
   // Each trial is of this model and these loops, on arrays that were drawn for it.
-  claim before compare_with(formulas, loops, inputs) {
+  claim before compare_with(formulas, loops, inputs, _) {
     identical(formulas, model)
       and identical(loops, program)
       and direct.test_inputs.calls.size == compare_with.calls.size + 1
@@ -138,8 +154,10 @@ pub fn compare(model: Model, program: Program, trials: Int, seed: Int) {
       and drawn == inputs
   }
 
-  var rng = random.new(seed)
+  var rng = random.new(seed), arithmetic = Arithmetic.exact
   for _ in 0..trials {
-    compare_with(model, program, direct.test_inputs(model, edit rng))
+    arithmetic = compare_with(model, program, direct.test_inputs(model, edit rng), arithmetic)
   }
+
+  arithmetic
 }

@@ -1,5 +1,6 @@
 import ./check
 import ./loops { Step }
+import ./numbers
 import ./plan
 import ./random_models
 import ./shears
@@ -7,7 +8,7 @@ import ./shears
 test "the loops of a random model give the direct formula's integers" {
   seed = each(0..1000)
   model = check.check(random_models.source(seed))
-  compare(model, plan.plan(model), 1, seed)
+  _ = compare(model, plan.plan(model), 1, seed)
 }
 
 test "an output's declared symmetry is refused, or else it holds" {
@@ -18,7 +19,7 @@ test "an output's declared symmetry is refused, or else it holds" {
     return
   }
 
-  compare(model, program, 1, seed)
+  _ = compare(model, program, 1, seed)
 }
 
 fn model_with(lines: Str) -> Model { check.check("input A[2,2]{lines}") }
@@ -72,7 +73,7 @@ test "any one wrong entry of any output is caught" {
 test "a division or a call that the formulas don't do is caught, even if every output is right" {
   model = model_with(", a, b\noutput x\nx = b / max(a, b)")
   var program = plan.plan(model)
-  compare(model, program, 1, 1)
+  _ = compare(model, program, 1, 1)
 
   // The first step now starts with a call on a, and then puts the right value in its place.
   edit step = program.steps[0]
@@ -90,9 +91,53 @@ test "loops that don't halve an input's shears, or don't double an output's, are
   model =
     model_with(", e[3,3] voigt(engineering)\noutput x[3,3] voigt(engineering)\nx[i,j] = e[i,j]")
   var program = plan.plan(model)
-  compare(model, program, 1, 1)
+  _ = compare(model, program, 1, 1)
 
   edit step = program.steps[each(1, 3)]
   step = shears.build(step.target, step.reads[step.reads.size - 1], :number(1), program.arrays)
   expect compare(model, program, 1, 1) fails :values("x")
+}
+
+// Squaring b this often makes it too long to keep exact.
+fn long_model(lines: Str) -> Model {
+  squares = List.filled_by(30, at => "b{at + 1} = b{at} * b{at} + 1\n").join("")
+  model_with(", b0\n{squares}{lines}")
+}
+
+fn compared(model: Model, planned: Model) -> Arithmetic {
+  compare(model, plan.plan(numbers.combine(planned)), 2, 1)
+}
+
+test "remainders are only compared where exact values grow too long" {
+  short = model_with("\noutput x\nx = A[i,j] * A[i,j] / 3")
+  long = long_model("output x\nx = b30 / 3")
+  expect compared(short, short) == :exact and compared(long, long) is :remainders(_)
+}
+
+test "remainders show a wrong entry, a wrong argument or the smallest change in a number" {
+  right = "output x[2,2]\nx[i,j] = 0.1 * b30 * A[i,j] / pow(b29, 2)"
+  (old_text, new_text) = each(
+    ("A[i,j]", "A[j,i]"),
+    ("b29", "b28"),
+    ("0.1", "0.10000000000000000001"),
+    ("2)", "2) + 1e-300 * delta[i,j]"),
+  )
+  wrong = long_model(right.replace(old_text, new_text))
+  expect compared(long_model(right), wrong) fails :values("x")
+}
+
+test "a formula may divide by the very prime that would be used" {
+  :remainders(prime) = Arithmetic.exact.next() else panic("the next has remainders")
+  value = each("b30 / @", "(b30 / @ + b29 / @) * @", "b30 / @ * @", "b30 / (b0 - b0 + @)")
+  model = long_model("output x\nx = {value.replace("@", "{prime}.0")}")
+  expect compared(model, model) is :remainders(_)
+}
+
+test "a random law's loops also agree in remainders" {
+  seed = each(0..300)
+  model = check.check(random_models.source(seed, has_calls: true))
+  var rng = random.new(seed)
+  inputs = direct.test_inputs(model, edit rng)
+  remainders = Arithmetic.exact.next()
+  expect compare_with(model, plan.plan(numbers.combine(model)), inputs, remainders) == remainders
 }

@@ -33,8 +33,12 @@ pub fn compile(source: Str, request: Request) -> Text {
   // The only loops that are printed or counted are those that were planned for this source, once
   // they've passed the comparison that was asked for.
   claim before c_code.function(printed, _) { is_vouched_for(printed, source, request) }
-  claim before report.summary(_, counted, trials, seed, _) {
-    is_vouched_for(counted, source, request) and trials == request.trials and seed == request.seed
+  claim before report.summary(_, counted, trials, seed, _, said) {
+    is_vouched_for(counted, source, request)
+      and trials == request.trials
+      and seed == request.seed
+      and last compare.compare returned used
+      and used == said
   }
 
   model = check.check(source)
@@ -51,11 +55,11 @@ pub fn compile(source: Str, request: Request) -> Text {
     Log.line("tensorloops: comparing with direct evaluation will be slow. --trials 0 skips it.")
   }
 
-  compare.compare(model, program, request.trials, request.seed)
+  arithmetic = compare.compare(model, program, request.trials, request.seed)
 
   // Once the numbers are combined, dividing by one is no longer a call.
   has_stand_ins = combined.formulas.any(formula => formula.value.has_call(Function.all))
-  summary = report.summary(model, program, request.trials, request.seed, has_stand_ins)
+  summary = report.summary(model, program, request.trials, request.seed, has_stand_ins, arithmetic)
   if request.form == :report { return "{summary}\n{report.step_table(program)}" }
 
   heading = "Generated by tensorloops. An output must not overlap another argument.\n\n{summary}"

@@ -1,7 +1,10 @@
 // Evaluates formulas just as they're written, in exact fractions and with every tensor stored in
 // full. This is the reference for the loops, so it must use nothing of the planner's. A call, or a
-// division that's left to run time, gets its stand-in.
+// division that's left to run time, gets its stand-in. If the values grow too long, it starts again
+// with their remainders.
+import big { Nat }
 import random
+import ./arithmetic { Arithmetic }
 import ./fraction { Fraction }
 import ./functions { Call, Function }
 import ./model { Index, Model, Sum, Tensor, Term, sizes_of }
@@ -65,11 +68,55 @@ fn determinant(entries: Dense, size: Int) -> Fraction {
   }
 }
 
-// Each tensor's entries, and each call or division that got a stand-in.
-pub data Evaluation { tensors: List<Dense>, calls: Set<Call> }
+// Each tensor's entries, each call or division that got a stand-in, and the arithmetic they're in.
+pub data Evaluation { tensors: List<Dense>, calls: Set<Call>, arithmetic: Arithmetic }
 
-// `lookups` counts the factors so far that weren't just numbers.
-type Evaluator { tensors: List<Dense>, calls: Set<Call> = Set(), lookups: Int = 0 }
+type Evaluator {
+  tensors: List<Dense>,
+  arithmetic: Arithmetic,
+  calls: Set<Call> = Set(),
+  // The factors so far that weren't just numbers.
+  lookups: Int = 0,
+  // The work so far on long values, in multiplications of one word by another.
+  long_work: F64 = 0.0,
+}
+
+// The values are too long to keep exact, or else a divisor is a multiple of the prime.
+type NeedsOtherArithmetic {}
+
+// Values are long from this many words of 64 bits, and too long once they've taken this much work,
+// which is up to about a second.
+const long_value = 32.0
+const most_long_work = 2e9
+
+// Keeping a fraction in its lowest terms is about this much slower than multiplying.
+const cost_of_cancelling = 10.0
+
+fn words_in(number: Nat) -> F64 { F64(number.bit_length()) / 64.0 }
+
+// Counts the work for a term, before it's done.
+fn Evaluator.spend(edit self, operands: [Operand], sizes: [Int]) {
+  if @arithmetic != :exact { return }
+  var length = 0.0, denominators = 0.0, work = 0.0
+  for operand in operands {
+    own = operand.values.map(value => words_in(value.numerator.magnitude)).max() else 0.0
+    below = operand.values.map(value => words_in(value.denominator().magnitude)).max() else 0.0
+    work += length * (own + below)
+    length += own + below
+    denominators += below
+  }
+
+  if length < long_value { return }
+  work += cost_of_cancelling * length * denominators
+  for size in sizes { work *= F64(size) }
+  @long_work += work
+  if @long_work > most_long_work { fail NeedsOtherArithmetic {} }
+}
+
+fn Evaluator.reduced(self, take values: Dense) -> Dense {
+  for edit value in values { value = @arithmetic.reduced(value) }
+  values
+}
 
 fn Evaluator.looked_up(edit self, take values: Dense) -> Dense {
   @lookups += 1
@@ -78,9 +125,14 @@ fn Evaluator.looked_up(edit self, take values: Dense) -> Dense {
 
 fn Evaluator.call(edit self, function: Function, arguments: [Sum]) -> Dense {
   lookups = @lookups
-  call = Call { function, arguments: arguments.map(argument => copy @sum(argument)[0]) }
+  given = arguments.map(argument => copy @sum(argument)[0])
   divides_by_number = function == :reciprocal and @lookups == lookups
-  if divides_by_number and call.arguments[0].reciprocal() is some(exact) { return [exact] }
+  if divides_by_number and given[0].reciprocal() is some(exact) {
+    if not @arithmetic.can_hold(exact) { fail NeedsOtherArithmetic {} }
+    return [exact]
+  }
+
+  call = Call { function, arguments: @reduced(given) }
   @calls.add(call)
   @looked_up([call.stand_in()])
 }
@@ -109,6 +161,7 @@ fn Evaluator.sum(edit self, sum: Sum) -> Dense {
     indices = copy sum.free + term.summed
     sizes = sizes_of(indices)
     operands = @operands_of(term, indices)
+    @spend(operands, sizes)
     var point = List.filled(indices.size, 0)
     loop {
       var product = Fraction.from_int(if term.is_negative { -1 } else { 1 })
@@ -126,12 +179,29 @@ fn Evaluator.sum(edit self, sum: Sum) -> Dense {
   totals
 }
 
-// Takes what `test_inputs` returns, and fills in the other tensors.
-pub fn evaluate(model: Model, inputs: [Dense]) -> Evaluation {
-  var evaluator = Evaluator { tensors: inputs }
+fn evaluate_in(arithmetic: Arithmetic, model: Model, inputs: [Dense]) -> Evaluation {
+  claim if succeeds { result.arithmetic == arithmetic }
+
+  var evaluator = Evaluator { tensors: inputs, arithmetic }
   for formula in model.formulas {
-    evaluator.tensors[formula.target] = evaluator.sum(formula.value)
+    values = evaluator.sum(formula.value)
+    evaluator.tensors[formula.target] = evaluator.reduced(values)
   }
 
-  Evaluation { tensors: evaluator.tensors, calls: evaluator.calls }
+  Evaluation { tensors: evaluator.tensors, calls: evaluator.calls, arithmetic }
+}
+
+// Takes what `test_inputs` returns, and fills in the other tensors. It tries `first` first.
+pub fn evaluate(model: Model, inputs: [Dense], first: Arithmetic = :exact) -> Evaluation {
+  claim if result.arithmetic == :exact { first == :exact }
+
+  var arithmetic = first
+  loop {
+    invariant if arithmetic == :exact { first == :exact }
+
+    return evaluate_in(arithmetic, model, inputs) catch NeedsOtherArithmetic(_) {
+      arithmetic = arithmetic.next()
+      continue
+    }
+  }
 }

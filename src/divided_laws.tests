@@ -178,5 +178,5 @@ test "the loops divide where the formulas do, no sooner and no later" {
     expect computed[parameter.array] == written[parameter.tensor]
   }
 
-  compare.compare(source, program, trials: 1, seed: 1)
+  _ = compare.compare(source, program, trials: 1, seed: 1)
 }

@@ -1,5 +1,6 @@
-// Runs the loops in exact fractions, and counts what they do. A division or a call gets its
-// stand-in.
+// Runs the loops in exact fractions or their remainders, and counts what they do. A call, or a
+// division that's left to run time, gets its stand-in.
+import ./arithmetic { Arithmetic }
 import ./fraction { Fraction }
 import ./functions { Call, Function }
 import ./loops { Count, Counters, Divisor, Place, Program, Statement, Value, value_of }
@@ -9,6 +10,7 @@ import ./shape
 // `slots` has the stored values of each array. A slot is none until it's written.
 pub type Machine {
   program: read Program,
+  arithmetic: Arithmetic,
   pub slots: List<List<Fraction?>>,
   pub readonly performed: Count = Count {},
   pub readonly calls: List<Call> = [],
@@ -16,9 +18,10 @@ pub type Machine {
   counters: Counters = Map(),
 }
 
-pub fn Machine.new(program: Program) -> Machine {
+pub fn Machine.new(program: Program, arithmetic: Arithmetic = :exact) -> Machine {
   Machine {
     program,
+    arithmetic,
     slots: program.arrays.map(array => List<Fraction?>.filled(array.layout.slot_count(), none)),
     registers: List.filled(loops.Register.all.size, none),
   }
@@ -54,12 +57,13 @@ fn Machine.assign(edit self, place: Place, operator: loops.Operator, factors: [V
 
   match place {
     :register(register) => @registers[Int(register)] = value
-    :entry(array, indices) => @slots[array][@slot_of(array, indices)] = value
+    :entry(array, indices) => @slots[array][@slot_of(array, indices)] = @arithmetic.reduced(value)
   }
 }
 
 fn Machine.call(edit self, function: Function, arguments: [Value]) -> Fraction {
-  call = Call { function, arguments: arguments.map(argument => @load(argument)) }
+  given = arguments.map(argument => @arithmetic.reduced(@load(argument)))
+  call = Call { function, arguments: given }
   if function == :reciprocal { @performed.divisions += 1 } else { @performed.calls += 1 }
   @calls.push(call)
   call.stand_in()
@@ -74,7 +78,7 @@ fn Machine.divide(edit self, dividend: Value, divisor: Divisor<Value>) -> Fracti
     }
   }
 
-  @load(dividend).mul(reciprocal)
+  @arithmetic.reduced(@load(dividend).mul(reciprocal))
 }
 
 fn Machine.execute(edit self, body: [Statement]) {

@@ -1,4 +1,5 @@
 // Says what the loops cost, how they were compared, and how to lay out their arrays.
+import ./arithmetic { Arithmetic }
 import ./c_code
 import ./effort
 import ./loops { Array, Program }
@@ -17,11 +18,16 @@ fn operations(source: Model, program: Program) -> Text {
     }
 }
 
-fn comparison(trials: Int, seed: Int, has_stand_ins: Bool) -> Text {
+fn comparison(trials: Int, seed: Int, has_stand_ins: Bool, arithmetic: Arithmetic) -> Text {
   if trials == 0 { return "Comparison:      skipped\n" }
   sets = trials.with_noun("set", "sets")
-  "Comparison:      equal to direct evaluation on {sets} of whole-number arrays (seed {seed})"
-    + if has_stand_ins { ", with exact stand-ins for divisions and functions\n" } else { "\n" }
+  var line = "equal to direct evaluation on {sets} of whole-number arrays (seed {seed})"
+  if has_stand_ins { line += ", with exact stand-ins for divisions and functions" }
+  if arithmetic is :remainders(prime) {
+    line += ", in remainders modulo {prime}, since the exact values grow too long"
+  }
+
+  "Comparison:      {line}\n"
 }
 
 fn joined(numbers: [Int]) -> Text { numbers.map(number => "{number}").join(",") }
@@ -48,13 +54,14 @@ pub fn summary(
   trials: Int,
   seed: Int,
   has_stand_ins: Bool,
+  arithmetic: Arithmetic,
 ) -> Text {
   stored = program.steps.map(step => program.arrays[step.target])
   on_stack =
     stored.filter(array => array.role == :intermediate).sum(array => array.layout.slot_count())
   operations(source, program)
     + "Intermediates:   {on_stack.with_noun("value", "values")}\n"
-    + comparison(trials, seed, has_stand_ins)
+    + comparison(trials, seed, has_stand_ins, arithmetic)
     + "\n"
     + program.parameters.map(parameter => storage(program.arrays[parameter.array])).join("")
 }
