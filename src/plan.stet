@@ -430,14 +430,16 @@ fn Planner.work_out(edit self, scalar: Scalar, written: ProofOnly<List<Factor>>)
 
 // A result that names a quotient is a copy of it. Whichever of the two is met first stands for
 // both, so that a call on them is only worked out once.
-fn Planner.first_to_hold(edit self, quotient: Operand) -> Operand {
-  claim @equates(result.meaning(), quotient.meaning())
+// allow(slow-guard): the proof relies on this check, which only reads a few short lists.
+fn Planner.first_to_hold(edit self, quotient: Int) -> Source {
+  require @arrays.get(quotient) is some(array) and array.layout.sizes.is_empty()
+  claim @equates(:lookup(result, []), :lookup(:array(quotient), []))
 
-  sum = algebra.expression_of([quotient])
-  if @recall(sum, :as_written) is some(known) { return known }
-  :array(array) = quotient.source else panic("a quotient is stored")
-  @remember(array, sum, :as_written)
-  quotient
+  sum = Expression { free: [], products: [alone(Operand { source: :array(quotient) }, [])] }
+  proof a_scalar_holds_itself(quotient, @arrays[quotient].layout, sum)
+  if @recall(sum, :as_written) is some(known) and known.indices.is_empty() { return known.source }
+  @remember(quotient, sum, :as_written)
+  :array(quotient)
 }
 
 // Returns a number or an array that has the value of a divisor or an argument. Equal sums get the
@@ -449,12 +451,13 @@ fn Planner.argument(edit self, written: model.Sum, reading: Reading) -> Source {
   operand = match sum.products {
     [] => Operand { source: :number(0) }
     [Product { coefficient, operands: [] }] => Operand { source: :number(coefficient) }
-    [Product { coefficient: 1, operands: [only] }]
-      if only.indices.is_empty() => if only.is_quotient { @first_to_hold(only) } else { copy only }
+    [Product { coefficient: 1, operands: [only] }] if only.indices.is_empty() => only
     else => @evaluate_sum(sum, written, reading)
   }
 
   if not operand.indices.is_empty() { panic("an argument has no free index") }
+  prove @gives(operand.source, written)
+  if operand.is_quotient and operand.source is :array(quotient) { return @first_to_hold(quotient) }
   operand.source
 }
 
@@ -501,10 +504,25 @@ fn Planner.divide(edit self, term: Term, free: [Index]) -> Product? {
 
   Term { is_negative: false, factors: [:group(written), reciprocal], summed: [], .. } =
     term else panic("a quotient is a dividend and a reciprocal")
+  proof a_quotient_multiplies(term, written, reciprocal)
   dividend = @argument(written, :as_written)
   if dividend == :number(0) { return none }
   divisor = @divisor(reciprocal)
+  prove every run: Run {
+    if @allows(run.arrays) and are_at_home(run, @homes) {
+      every point: Point {
+        value(factor_meaning(reciprocal), point, run.tensors)
+          == scalars.reciprocal_of(divisor, run.arrays)
+      }
+    }
+  } by {
+    if reciprocal is :call(_, sums) and divisor is :value(source) {
+      arguments_agree(sums, [source], run)
+    }
+  }
+
   quotient = @work_out(:quotient(dividend, divisor), proof_only(term.factors))
+  prove @translates(term_meaning(term), quotient.meaning())
   alone(Operand { ..quotient, is_quotient: true }, free)
 }
 

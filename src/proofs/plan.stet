@@ -176,6 +176,21 @@ proof fn an_array_reads_back(array: Int, sum: Expression) {
   }
 }
 
+proof fn a_scalar_holds_itself(array: Int, storage: Layout, sum: Expression) {
+  spec itself = Quantity.lookup(:array(array), [])
+
+  require storage.sizes.is_empty(), sum.free.is_empty(), sum.products.size == 1
+
+  claim every values: Values {
+    if fit_slots(values, array, storage)
+        and are_equal(itself, sum.products[0].meaning([]), values) {
+      are_equal(itself, sum.meaning(), values) and holds(values, array, sum.meaning(), sum.free)
+    }
+  } by {
+    algebra.one_product(sum.products, sum.free)
+  }
+}
+
 proof fn two_operands_multiply(
   operands: [Operand],
   left: Quantity,
@@ -346,6 +361,18 @@ proof fn a_term_vanishes(term: Term, at: Int) {
 
     meaning.sums_agree(term.summed, body, run.tensors, :number(0), run.arrays)
     meaning.zeros_add_up_to_zero(term.summed, run.arrays)
+  }
+}
+
+proof fn a_quotient_multiplies(term: Term, dividend: model.Sum, reciprocal: Factor) {
+  require not term.is_negative, term.summed.is_empty()
+  require term.factors is [:group(first), second] and first == dividend and second == reciprocal
+  claim every values: Values {
+    are_equal(
+      term_meaning(term),
+      :times(terms_meaning(dividend.terms), factor_meaning(reciprocal)),
+      values,
+    )
   }
 }
 
