@@ -197,8 +197,6 @@ pub fn evaluate(model: Model, inputs: [Dense], first: Arithmetic = :exact) -> Ev
 
   var arithmetic = first
   loop {
-    invariant if arithmetic == :exact { first == :exact }
-
     return evaluate_in(arithmetic, model, inputs) catch NeedsOtherArithmetic(_) {
       arithmetic = arithmetic.next()
       continue

@@ -186,8 +186,6 @@ proof fn a_scalar_holds_itself(array: Int, storage: Layout, sum: Expression) {
         and are_equal(itself, sum.products[0].meaning([]), values) {
       are_equal(itself, sum.meaning(), values) and holds(values, array, sum.meaning(), sum.free)
     }
-  } by {
-    algebra.one_product(sum.products, sum.free)
   }
 }
 
