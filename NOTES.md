@@ -66,7 +66,7 @@
 - A term's numbers include those in parentheses around a single term, and parentheses that hold only
   numbers. If they come to a whole number, as in `2.1e5` or `4/2`, that's no fraction.
 - Parentheses that hold only numbers count as one number, so `x/(2/3)` really divides. A term's combined
-  numbers stand where the first that isn't 1 was written, so in `2/3*x/g` they're part of the dividend.
+  numbers are part of a scalar dividend if they're all written before its division, as in `2/3*x/g`.
 - A divisor that isn't just numbers is kept whole, so `x/(2*y)` divides by `2*y`.
 - Only a bare number is refused as a zero divisor. `x/(0)` and `x/(1-1)` are left to run time.
 - A number is outside a double's range if it would round to infinity, or to 0 without being 0. That

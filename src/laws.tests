@@ -90,6 +90,7 @@ test "several numbers in a term are combined, and none of them divides" {
   expect scalar_steps("a / 3 * 6") == ["x = 2 * a"] and scalar_steps("2 / 3 * a")[0] == "t1 = 2/3"
   expect scalar_steps("(2 / 3 * a / b) * c")
     == ["t1 = 2/3", "t3 = t1 * a", "t4 = t3 / b", "x = t4 * c"]
+  expect scalar_steps(each("2 * a / b * 3", "(2 * a / b) * 3")) == ["t2 = a / b", "x = 6 * t2"]
 }
 
 test "a scalar is really divided by its term's only number" {

@@ -15,7 +15,8 @@ const one = Fraction.from_int(1)
 // and so on.
 data Place { path: List<Int>, is_divisor: Bool = false }
 
-// The product of `count` numbers and a sign, and the place of the first number that isn't 1.
+// The product of `count` numbers and a sign, and where it goes: in place of the first number
+// that isn't 1, unless a later one is past a division.
 data Numbers { value: Fraction = one, count: Int = 0, place: Place? = none }
 
 // A term as its numbers times the rest.
@@ -51,7 +52,7 @@ fn with_number(take term: Term, take number: Factor, path: [Int], divides: Bool)
   term
 }
 
-// The numbers go back where the first was written. Only a number that's alone is still a divisor.
+// Only a number that's alone is still a divisor.
 fn Split.joined(self) -> Term {
   Numbers { value, count, place } = @numbers
   first = place else Place { path: [0] }
@@ -97,12 +98,19 @@ fn split_factor(factor: Factor) -> (Numbers, Factor?) {
   }
 }
 
+// A number is never moved to before a division, where it could overflow with a guard's reciprocal.
+fn stands_until(place: Place?, factors: [Factor]) -> Bool {
+  place is some(earlier) and not factors[earlier.path[0]..].any(factor => {
+    factor is :call(:reciprocal, _) or (factor is :group(sum) and sum.has_call([:reciprocal]))
+  })
+}
+
 fn split_term(term: Term) -> Split {
   var numbers = Numbers { value: Fraction.from_int(if term.is_negative { -1 } else { 1 }) }
   var factors = List<Factor>()
   for factor in term.factors {
     (own, rest) = split_factor(factor)
-    if numbers.place is none and own.place is some(place) {
+    if own.place is some(place) and not stands_until(numbers.place, factors) {
       numbers.place = Place { ..place, path: [factors.size] + place.path }
     }
 

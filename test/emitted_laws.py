@@ -47,6 +47,7 @@ UNSTRESSED = [
     ("float", "input sy, g, dev[3,3] symmetric\noutput s[3,3] symmetric\ns[i,j] = sy * (dev[i,j] / g)",
      {"sy": 4e8, "g": 1e-30}),
     ("float", "input g, dev[3,3] symmetric\noutput lode\nlode = 27/2 * det(dev) / g / g / g", {"g": 1e-20}),
+    ("float", "input dg, q\noutput f\nf = 3 / max(q, 1e-30) * dg * 8e10", {}),
 ]
 DECLARATIONS = "input a, log, NAN, u[3], A[3,3], S[3,3] symmetric, R[2,2]\noutput pow, out[3,3]\n"
 ATOMS = ["a", "log", "NAN", "2", "7", "0.5", "2.5e-1", "det(A)", "det(S)", "det(R)", "S[@,@]", "(u[@] * u[@])"]
