@@ -13,8 +13,8 @@
 4. A formula with mismatched dimensions is rejected.
 5. Entries that I declared equal are stored once, and no others share a place.
 6. The counts of multiplications, additions, divisions and calls are what the loops really do.
-7. A short product takes the fewest multiplications that rules 13 and 16 allow. Reuse is only weighed where
-   one step's two halves are equal and divide alike; any other reuse comes on top.
+7. A short product takes the fewest multiplications that rules 13 and 16 allow. Reuse is only weighed
+   where one step's two halves are equal and divide alike; any other reuse comes on top.
 8. A symmetry that's found when the results above a formula are inputs is still found when I work
    those results out in the same file.
 9. Rounding aside, the loops divide only by values that my formula divides by, and call a function
@@ -50,13 +50,16 @@
 ## Other rules
 - A product is short if it has up to 10 factors, counting its coefficient and not its deltas. A
   longer one is ordered greedily.
-- A trace within one factor is taken first. A sum in parentheses is worked out as written, and
+- A trace within one factor is taken first. A sum in parentheses is never multiplied out, and
   common factors aren't pulled out of separate terms.
+- Rules 13, 16 and 17 are all that protects a guard. These can still round differently or overflow: the
+  order of a product's factors, a sum over a repeated index, a sum with a free index, any sum in a file
+  with no division or call, a tensor times a reciprocal, and a term's combined numbers.
 - Under rule 17, like terms aren't added up or cancelled, and `a + b + c` and `a + c + b` are two divisors
   or arguments. The first two terms may trade places, and a term with a factor 0 is left out.
 - A reciprocal with only numbers or deltas before it, as in `a * (1/g)`, is ordered like a scalar input.
 - Products that differ in where they divide aren't added up as like terms or reused for each other,
-  so `a*b/g`, `a/g*b` and `a*b*(1/g)` are three divisors or arguments. For symmetry, they still count as equal.
+  so `a*b/g`, `a/g*b` and `a*b*(1/g)` are three divisors or arguments.
 - A dividend is a scalar if it has no free index, leaving out the deltas that no index joins to its
   other factors. So `e[k,k]*delta[i,j]/3` divides the trace. `(p*delta[i,j])/3` and `A[i,j]*p/3` divide
   tensors.

@@ -29,17 +29,19 @@ Its report begins and ends like this:
           54      162      162  t3[j,k,l,a] = Q[j,b] * t2[k,l,a,b]
           21       63       63  rotated[i,j,k,l] = Q[i,a] * t3[j,k,l,a]
 
-`--trials N` and `--seed N` choose the test arrays. Direct evaluation is slow for a very long product,
-large dimensions or hundreds of substeps with fractions, and `--trials 0` skips it, which the output
-then says. The proofs and the other checks below still apply. With no file, the formulas come from
-standard input.
+`--trials N` and `--seed N` choose the test arrays. Where exact values grow too long, as they do after a
+few nonlinear steps, the comparison is of their remainders modulo a 62-bit prime, and its line says so.
+It still covers every output entry, with no tolerance. Direct evaluation is slow for a very long product
+or large dimensions, and `--trials 0` skips it, which the output then says. The proofs and the other
+checks below still apply. With no file, the formulas come from standard input.
 
 The program is meant for the small sizes and ranks of material models. Nothing is refused for its
 time or memory, and far larger ones can take minutes or gigabytes.
 
 The exit code is 1 if the formulas are rejected, 2 for a bad option or an unreadable file, 3 if the
 output can't be written, 4 if the comparison fails, which would be a bug in the compiler, and 102 if
-memory runs out. `-o` is a bad option if it names the formula file, even one that's given with `<`.
+memory runs out. `-o` is a bad option if it names the formula file, or any file that holds exactly
+the formulas that were read, however they came.
 
 ## Formulas
 | Write | For |
@@ -92,43 +94,69 @@ the term, except in the call's other argument. A name is only a call before `(`,
 called `exp`. Dividing by the number zero is rejected. Other zero divisors, and values that a function
 can't take, are left to run time, so guard them yourself, as in `log(max(x, 1e-30))`.
 
-The numbers in a term are combined exactly, so `x/2` and `0.5*x` are the same, and neither divides at
-run time. Any other divisor costs one division, and the loops multiply by its reciprocal. Each divisor,
-call and determinant is worked out once for the whole file. When the loops divide or call, the heading
-and the report also count `Divisions` and `Function calls`. `det` counts only as its arithmetic.
-
-The loops only divide by what you divide by, and only call a function on what you give it. But they
-can [lose a guard that's added to a sum](#whats-proved-checked-and-tested).
+Each divisor, quotient, call and determinant is worked out once for the whole file. When the loops
+divide or call, the heading and the report also count `Divisions` and `Function calls`. `det` counts
+only as its arithmetic.
 
 The comparison is in exact fractions. It replaces each call, and each division that's left to run
 time, with the same stand-in on both sides, and its line then says so. A stand-in is a whole number
 that's scrambled from the function and its arguments, so it has a value even for a zero divisor.
 
 ## Where the loops divide
-**A run-time division is done where it's written.** The factors before it in its term are multiplied
-together and divided, and only then meet any other factor. For a division inside parentheses, that
-means just the factors inside them. A term's numbers and deltas go wherever is cheapest. So
+**A scalar is really divided, where it's written,** and gives what C's `/` gives, whether or not the
+quotient is named. That includes a number on either side, if it's the term's only number. So
+`max(q, sy) / sy` and `425 / max(q, 425)` are exactly 1 for a small q. Each different quotient costs a
+division. Deltas don't make a dividend a tensor, so `e[k,k] * delta[i,j] / 3` divides the trace.
+
+**A tensor's entries are multiplied by a reciprocal.** That costs one division for all the tensors
+that share the divisor, and none if it's a number.
+
+**Several numbers in a term are combined exactly,** and none of them divides at run time. That counts
+those in parentheses around a single term, so `2 * (x / 3)` is `2/3 * x`. A sum of nothing but numbers
+is worked out exactly too, and is then one number.
+
+**The factors before a run-time division are multiplied together and divided,** and only then meet any
+other factor. For a division inside parentheses, that means just the factors inside them. Deltas go
+wherever is cheapest, and so do numbers, unless they're part of a scalar's quotient. So
 `sy * dev[i,j] / max(q, 1e-30)` is 0 for a zero dev, however large sy is. No result's symmetry depends
 on where you divide.
 
 **The cheap way to write a term is to divide its scalars first,** and put its tensors after the
-division. Do that where the quotient can't overflow. For a symmetric 3 by 3 b:
+division. Do that where the quotient can't overflow. For a symmetric 3 by 3 b, each of these takes one
+division:
 
 | Term | Multiplications | Order |
 |-|-|-|
-| `mu / J * b[i,j]` | 7 | mu is divided, and then meets b |
-| `mu * b[i,j] / J` | 12 | mu meets b, and each entry is divided |
-| `mu * (b[i,j] / J)` | 12 | each entry is divided, and then meets mu |
+| `mu / J * b[i,j]` | 6 | mu is divided, and then meets b |
+| `mu * b[i,j] / J` | 12 | mu meets b, and each entry meets the reciprocal |
+| `mu * (b[i,j] / J)` | 12 | each entry meets the reciprocal, and then mu |
 | `mu * b[i,j] * (1 / J)` | 7 | whichever is cheapest, since only the 1 is divided |
 
-These limits remain:
-- **Reordering between divisions can still overflow.** `a / g * dev[i,j] * h` multiplies `a / g` by h
-  before it meets dev.
-- **A guard and its reciprocal must both fit SCALAR.** As a float, `1e-60` is 0, and the reciprocal of
-  `1e-40` is infinite.
-- **A number can meet the reciprocal first,** where that's cheaper. `4e8 * dev[i,j] / max(q, 1e-30)` works
-  out `4e8 * 1e30`, which overflows a float. Give a large number a name, as in `sy = 4e8`, and it stays
-  where you put it.
+## Guards, rounding and overflow
+**In a file with a division or a call other than `det`, a sum with no free index is added as written:**
+left to right, with each term worked out whole first, whether or not it's named. So a guard that you
+add last, as in `p / (e[k,k] + 1e-30)`, is added last. No result's symmetry depends on that order.
+
+That and the real division of scalars are all that's promised about rounding. These can still round
+differently from the same formula in C:
+- **A product's factors are multiplied in any order** between its divisions, and the terms of a sum over
+  a repeated index are added in any order. Two products that cancel in C may not quite cancel here.
+- **A tensor isn't really divided.** `A[i,j] * max(q,sy) / sy` needn't be exactly A. Write
+  `max(q,sy) / sy * A[i,j]`.
+- **Combined numbers don't divide.** `2 * (max(q,425) / 425)` needn't be exactly 2. Name the quotient first.
+- **A sum with a free index is added in any order,** with its like terms combined, so a guard in it can be
+  lost. So is every sum in a file with no division or call.
+- **Your C compiler may reorder or fuse operations,** as it does with `-ffast-math` or `-ffp-contract=fast`.
+
+These can still overflow:
+- **Reordering between divisions.** `a / g * dev[i,j] * h` multiplies `a / g` by h before it meets dev.
+  `pow(g, -1)` isn't a division, so it may meet any factor first.
+- **A number that meets a tensor's reciprocal first,** where that's cheaper. `4e8 * dev[i,j] / max(q, 1e-30)`
+  works out `4e8 * 1e30`, which overflows a float. Give a large number a name, as in `sy = 4e8`, and it
+  stays where you put it.
+- **The reciprocal of a tiny divisor,** where a tensor is divided. As a float, that of an input 1e-40 is
+  infinite.
+- **A term whose numbers were combined.** `(x / 1e15) * (y / 1e15)` is `1e-30 * x * y`, in any order.
 
 ## When a true symmetry is missed
 The compiler shows a symmetry by index algebra, and multiplies out earlier results where it has to.
@@ -172,16 +200,19 @@ differently. Code that has a fraction, a division or a call other than `det` doe
 integer SCALAR. Code with such a call includes math.h and needs `-lm`. It calls the `double` functions,
 and `--name` can't then be one of that header's constants, such as `NAN`.
 
+Code that holds a nonzero number outside a float's normal range, about 1.2e-38 to 3.4e38 in size,
+doesn't compile with SCALAR as float, and the line that fails says why. That includes a term's combined
+numbers, and the reciprocal of a number that divides a tensor.
+
 ## What's proved, checked and tested
 Everything that's proved or checked below has these limits:
-- **It's about exact arithmetic, and says nothing of rounding or overflow.** The loops may add a sum's
-  terms in another order, and as float or double that can lose a small guard. `p / (e[k,k] + 1e-30)`
-  divides by 0 when the diagonal cancels (see REVIEWS.md). Name the sum first, as in `v = e[k,k]`, and
-  add the guard to v.
+- **It's about exact arithmetic, and says nothing of rounding or overflow.** There, dividing is the
+  same as multiplying by a reciprocal, and a sum's order doesn't matter. That scalars are really divided
+  and added as written is only tested.
 - It ends at the loops inside the compiler. The printed C and its heading are only tested.
 - That a formula keeps its meaning while it's read and its indices are checked is only tested.
-- In a formula with a fraction, a division or a call, combining the numbers isn't proved. The comparison
-  and the tests cover it.
+- In a formula with a fraction, a division or a call, combining the numbers and marking out the scalars'
+  quotients aren't proved. The comparison and the tests cover them.
 - It says what's true if the compiler gives an answer, and not that it always gives one.
 
 **Proved**
@@ -197,6 +228,8 @@ Everything that's proved or checked below has these limits:
 - No loops or counts are printed until they've passed as many trials of the comparison as you asked
   for. A trial passes exactly when the loops give every output entry that direct evaluation does, with
   engineering shears doubled, do no division or call that it doesn't, and do the operations counted.
+  Where the comparison's line speaks of remainders, that's true of the remainders. A comparison only
+  counts as exact if every trial was.
 
 **Checked on every run, even with `--trials 0`.** These hold for all whole-number inputs that have
 their declared symmetries, whichever whole numbers stand for the fractions and for the results of
@@ -216,9 +249,9 @@ The rules are proved to follow from the checks, with one gap. The proof takes fo
 never changes once it's read (src/execution.stet), and that dropping unused steps changes no output.
 That the check on arrays and indices is enough for that is only tested.
 
-**Checked on every run, unless `--trials 0` is given:** on random arrays, in exact fractions with
-the stand-ins, the loops give every output entry that direct evaluation does, divide and call only on
-values that it does, and do as many operations as were counted.
+**Checked on every run, unless `--trials 0` is given:** on random arrays, in exact fractions or their
+remainders, with the stand-ins, the loops give every output entry that direct evaluation does, divide and
+call only on values that it does, and do as many operations as were counted.
 
 **Only tested**
 - Reading a file: its syntax, its names and numbers, which kind of tensor a declaration asks for, what
@@ -228,7 +261,8 @@ values that it does, and do as many operations as were counted.
   would notice a slip there.
 - That a valid file is accepted: on 2,000 random models, and on some 40,000 small formulas that a
   separate judge sorts into valid and invalid.
-- The comparison's own parts, which draw the arrays, evaluate directly and run the loops.
+- The comparison's own parts, which draw the arrays, evaluate directly, take remainders, run the loops
+  and word its line.
 - That the printed C gives the formulas' integers, with the layout and counts in its heading. An
   interpreter in the tests runs it for random models with sizes 1 to 5, and for one with sizes up to
   12. Where gcc and g++ are installed, a script also compiles it, at sizes up to 11, and compares it
@@ -237,12 +271,16 @@ values that it does, and do as many operations as were counted.
   runs three laws and 100 random ones as double and as float, against a separate evaluator that uses
   the real functions. It also checks the four counts, each divisor and argument, and that an integer
   SCALAR is refused.
+- That scalars are really divided, and added as written. Where gcc is installed, a script runs 300 random
+  laws beside the same laws written in C, as float and double, with no tolerance. It also checks that
+  float is refused just where the code holds a number that doesn't fit.
 - That the printed C passes Voigt tensors as its heading says. That script runs 40 of its laws again
   with a random mix of the three kinds, and a few more on values that were laid out by hand.
 - That `voigt` changes nothing in the report but the order, and that `engineering` adds just its three
   multiplications, each on 200 random models.
 - That a divisor or a call is worked out once, what it costs, and that on 300 random models a fraction,
-  a call or a `(1 / p)` loses no symmetry and takes no more multiplications than an input would.
+  a call or a `(1 / p)` loses no symmetry and takes no more multiplications than an input would
+  in a file with a call.
   Dividing their formulas by p loses no symmetry either.
 - That the loops divide where the formulas do. On 500 random laws, with short and long products, each
   output has the same tensors divided by the same divisors. Where gcc and g++ are installed, a script
@@ -254,7 +292,7 @@ values that it does, and do as many operations as were counted.
   with no division and with the compiler's own costs.
 - That a true symmetry is found. Thirty random long models are cut at every formula, and also given
   their symmetric results as inputs, and none may show more symmetry than it does whole.
-- That compiling is quick, for those powers, for chains of up to 40 symmetric tensors, and for stress
-  updates of 200 substeps.
+- That compiling is quick, for those powers, for chains of up to 40 symmetric tensors, for stress
+  updates of 200 substeps, and for up to 20 nonlinear steps of six kinds.
 - That `--name` refuses just the library's functions, against C99's headers where gcc is installed.
-- That `-o` doesn't overwrite the formula file.
+- That `-o` doesn't overwrite the formulas, whether they're named, redirected or piped.

@@ -413,7 +413,7 @@ fn Planner.in_parentheses(
 // Returns an operand that holds the scalar. It has no definition in the history, so symmetry is
 // sought just as if it were an input.
 fn Planner.work_out(edit self, scalar: Scalar, written: ProofOnly<List<Factor>>) -> Operand {
-  // Every division and call is added here, so a guard in the formula also protects the loops.
+  // Every division and call is added here, so the loops do none that the formulas don't.
   proved require @calls_as_written(scalar, written)
   claim result.indices.is_empty() and every values: Values {
     if @allows(values) {
