@@ -456,6 +456,7 @@ fn Planner.argument(edit self, written: model.Sum, reading: Reading) -> Source {
   }
 
   if not operand.indices.is_empty() { panic("an argument has no free index") }
+  prove @equates(operand.meaning(), sum.meaning())
   prove @gives(operand.source, written)
   if operand.is_quotient and operand.source is :array(quotient) { return @first_to_hold(quotient) }
   operand.source
