@@ -1,62 +1,51 @@
 # Notes
 
-## Open questions about the spec
-- **Should a sum of nothing but numbers be added as written?** Rule 17 could be read that way, but rule 16
-  combines a term's numbers. It's still worked out exactly, so `0.1 + 0.2 - 0.3` is 0, and not 5.6e-17.
-  No guard is lost by that, and `(0.25 + 0.25)` still shows the symmetry that `0.5` does.
-
 ## Rules that must always hold
-1. Rounding aside, the loops give exactly what my formula gives, evaluated directly, wherever it has
-   a value. With whole numbers alone, they give the same integers.
-2. A result is treated as symmetric only when that follows from my declarations.
-3. A formula whose terms have different free indices is rejected.
-4. A formula with mismatched dimensions is rejected.
-5. Entries that I declared equal are stored once, and no others share a place.
-6. The counts of multiplications, additions, divisions and calls are what the loops really do.
-7. A short product takes the fewest multiplications that rules 13 and 16 allow. Reuse is only weighed
-   where one step's two halves are equal and divide alike; any other reuse comes on top.
-8. A symmetry that's found when the results above a formula are inputs is still found when I work
-   those results out in the same file.
-9. Rounding aside, the loops divide only by values that my formula divides by, and call a function
-   only on the values that my formula gives it.
-10. Symmetry is found, and products are ordered, at least as well as if each different fraction,
-    reciprocal and call were a scalar input, except that the order has to keep rules 13, 16 and 17.
-    A term's fraction is all its numbers combined.
-11. Each divisor, quotient and call is worked out once. A scalar's quotient costs at most one division,
+1. **The loops are exact.** Rounding aside, they give what my formula gives, evaluated directly, wherever
+   it has a value. They divide only by values that it divides by, and call a function only on the values
+   that it gives. With whole numbers alone, they give the same integers.
+2. **A formula is rejected** if its terms have different free indices, or its dimensions are mismatched.
+3. **A result is treated as symmetric only when that follows from my declarations.**
+4. **How I write a result doesn't hide its symmetry.** A symmetry that's found when the results above a
+   formula are inputs, or when each different fraction, reciprocal and call is a scalar input, is still
+   found when I work those out in the file. None depends on where I divide, or on the order in which I add.
+5. **Each value passed is where the heading says it is,** and is doubled only if the heading says so.
+   Entries that I declared equal are stored once, and no others share a place. A formula never sees a
+   doubled shear, even when it reads an output.
+6. **Numbers are combined exactly.** Several numbers in a term become one, which is the term's fraction
+   unless it's whole. So does a sum of nothing but numbers, and `0.1 + 0.2 - 0.3` is 0.
+7. **The loops divide where my formula does,** no sooner and no later. The factors before a run-time
+   division, in its term or its parentheses, are multiplied together and divided, and only then meet any
+   other factor. A scalar is really divided, and gives what C's `/` gives, whether or not the quotient is
+   named. That includes a number on either side, if it's the term's only number. So a finite, nonzero
+   scalar divided by an equal one is exactly 1. Otherwise a term's numbers may go anywhere, as its deltas may.
+8. **A guard that I add last is added last.** In a file with a division or a call other than `det`, a sum
+   with no free index is added as written: left to right, with each term worked out whole first. That
+   holds whether or not it's named, and even where another sum has the same terms in another order.
+9. **A short product takes the fewest multiplications** of any order that divides and adds as I wrote.
+   Within that limit, any product is ordered at least as well as if each different fraction, reciprocal
+   and call were a scalar input. Reuse is only weighed where one step's two halves are equal and divide
+   alike; any other reuse comes on top.
+10. **Each divisor, quotient and call is worked out once.** A scalar's quotient costs at most one division,
     and a determinant at most nine multiplications. All the tensors that are divided by one value share
     its reciprocal, and dividing them by a number costs no division.
-12. Code that has a fraction, a division or a call other than `det` doesn't compile with an integer
-    `SCALAR`. Nor does code that reads a `voigt(engineering)` input, since it halves the shears.
-13. The loops divide where my formula does, no sooner and no later. The factors before a run-time
-    division, in its term or its parentheses, are multiplied together and divided, and only then meet
-    any other factor. A term's deltas may go anywhere, and so may its numbers, except as rule 16 says.
-14. Each value passed is where the heading says it is, and is doubled only if the heading says so. A
-    formula never sees a doubled shear, even when it reads an output.
-15. A file with no fraction, division or call keeps the loops that it has always had.
-16. A scalar is really divided, where it's written, and gives what C's `/` gives, whether or not the
-    quotient is named. That includes a number on either side, if it's the term's only number. Several
-    numbers in a term are combined. So a finite, nonzero scalar divided by an equal one is exactly 1.
-17. In a file with a division or a call other than `det`, a sum with no free index is added as written:
-    left to right, with each term worked out whole first. That holds whether or not it's named, and even
-    where another sum has the same terms in another order. So a guard that I add last is added last.
-18. No symmetry depends on where I divide, or on the order in which I add.
-19. Code that holds a nonzero number outside a float's normal range, about 1.2e-38 to 3.4e38 in size,
-    doesn't compile with `SCALAR` as float, and the line that fails says why. That includes a term's
-    combined numbers.
-20. `-o` never replaces the formula file, or any file that holds exactly the formulas that were read.
-21. The comparison covers every output entry, with no tolerance. Only where exact values grow too long
+11. **The counts** of multiplications, additions, divisions and calls are what the loops really do.
+12. **Code doesn't compile with a `SCALAR` that can't hold its numbers.** An integer is refused if the code
+    has a fraction, a division or a call other than `det`, or reads a `voigt(engineering)` input. A float
+    is refused if the code holds a nonzero number outside a float's normal range, even a term's combined
+    numbers, and the line that fails says why.
+13. **The comparison covers every output entry,** with no tolerance. Only where exact values grow too long
     does it compare their remainders instead, and its line then says so.
+14. **`-o` never replaces the formula file,** or any file that holds exactly the formulas that were read.
 
 ## Other rules
 - A product is short if it has up to 10 factors, counting its coefficient and not its deltas. A
   longer one is ordered greedily.
 - A trace within one factor is taken first. A sum in parentheses is never multiplied out, and
   common factors aren't pulled out of separate terms.
-- Rules 13, 16 and 17 are all that protects a guard. These can still round differently or overflow: the
-  order of a product's factors, a sum over a repeated index, a sum with a free index, any sum in a file
-  with no division or call, a tensor times a reciprocal, and a term's combined numbers.
-- Under rule 17, like terms aren't added up or cancelled, and `a + b + c` and `a + c + b` are two divisors
-  or arguments. The first two terms may trade places, and a term with a factor 0 is left out.
+- Where a sum is added as written, like terms aren't added up or cancelled, and `a + b + c` and
+  `a + c + b` are two divisors or arguments. The first two terms may trade places, and a term with a
+  factor 0 is left out.
 - A reciprocal with only numbers or deltas before it, as in `a * (1/g)`, is ordered like a scalar input.
 - Products that differ in where they divide aren't added up as like terms or reused for each other,
   so `a*b/g`, `a/g*b` and `a*b*(1/g)` are three divisors or arguments.
