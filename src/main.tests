@@ -131,6 +131,9 @@ test "math.h's constants only clash with a name if the code includes that header
 test "output that can't be written exits with 3" with scenarios {
   with_tool(() => {
     expect run_command("square.tensor -o missing/out.c").exit_code == 3
+    refusal = run_command("-o missing/x.c", input: "input a\noutput x\nx = a\n")
+    expect refusal.exit_code == 3 and refusal.stdout == ""
+    expect refusal.stderr.contains("missing/x.c")
   })
 }
 
@@ -192,6 +195,8 @@ test "a mistake exits with 1, and says what and where it is" with scenarios {
     ("input a[3], b[3]\noutput c\nc = a[i] / b[i]\n", "3:14", "divisor"),
     ("input a[3]\noutput c[3]\nc[i] = sqrt(a[i])\n", "3:15", "argument"),
     ("input a[3]\noutput c[3]\nc[i] = a[i] / 0.0\n", "3:15", "zero"),
+    ("input A[3,3], u[3]\noutput x[3,3]\nx[i,j] = A[i,j] + u[i]\n", "3:19", "free indices differ"),
+    ("input R[3,2], u[3]\noutput x[3]\nx[i] = R[i,j] * u[j]\n", "3:19", "dimensions differ"),
   )
 
   scenarios.run(main, autostart: false, () => {
@@ -199,4 +204,216 @@ test "a mistake exits with 1, and says what and where it is" with scenarios {
     expect refusal.exit_code == 1 and refusal.stdout == ""
     expect refusal.stderr.starts_with("<stdin>:{place}: ") and refusal.stderr.contains(word)
   })
+}
+
+fn expect_output(options: Str, source: Str, stdout: Str) {
+  scenarios.run(main, autostart: false, () => {
+    expect run_command(options, input: source) == CommandResult { stdout }
+  })
+}
+
+test "a report lists a stiffness tensor's 21 values, and says that the comparison was skipped"
+    with scenarios {
+  source = """
+    input C[3,3,3,3] symmetric(ijkl = jikl = ijlk = klij), e[3,3] symmetric
+    output s[3,3] symmetric
+    s[i,j] = C[i,j,k,l] * e[k,l]
+    """
+  expect_output("--report --trials 0", source, """
+    Multiplications: 42 (direct evaluation takes 81)
+    Additions:       42
+    Intermediates:   0 values
+    Comparison:      skipped
+
+    input  C[3,3,3,3]: 21 values, in this order
+             (0,0,0,0) (0,0,0,1) (0,0,0,2) (0,0,1,1) (0,0,1,2) (0,0,2,2) (0,1,0,1) (0,1,0,2) (0,1,1,1)
+             (0,1,1,2) (0,1,2,2) (0,2,0,2) (0,2,1,1) (0,2,1,2) (0,2,2,2) (1,1,1,1) (1,1,1,2) (1,1,2,2)
+             (1,2,1,2) (1,2,2,2) (2,2,2,2)
+    input  e[3,3]: 6 values, in this order
+             (0,0) (0,1) (0,2) (1,1) (1,2) (2,2)
+    output s[3,3]: 6 values, in this order
+             (0,0) (0,1) (0,2) (1,1) (1,2) (2,2)
+
+      stored multiply      add  step
+           6       42       42  s[i,j] = C[i,j,k,l] * e[k,l]
+
+    """)
+}
+
+test "the code for a guarded law shows its divisions, its call and the SCALAR that it needs"
+    with scenarios {
+  source = """
+    input sy, q, dev[2]
+    output over, n[2]
+    over = max(q, 425) / 425 - 1
+    n[i] = sy * dev[i] / (q + 1e-40)
+    """
+  expect_output("--name flow", source, """
+    // Generated by tensorloops. An output must not overlap another argument.
+    //
+    // Multiplications: 4 (direct evaluation takes 5)
+    // Additions:       2
+    // Divisions:       2
+    // Function calls:  1
+    // Intermediates:   7 values
+    // Comparison:      equal to direct evaluation on 3 sets of whole-number arrays (seed 1), with exact stand-ins for divisions and functions
+    //
+    // input  sy
+    // input  q
+    // input  dev[2]: 2 values, last index fastest
+    // output over
+    // output n[2]: 2 values, last index fastest
+
+    #include <math.h>
+
+    #ifndef SCALAR
+    #define SCALAR double
+    #endif
+
+    void flow(
+      SCALAR sy,
+      SCALAR q,
+      const SCALAR dev[2],
+      SCALAR *over,
+      SCALAR n[2]
+    ) \{
+      SCALAR total;
+      (void)sizeof(char[sizeof((SCALAR)0 + 0LL) == sizeof((SCALAR)0 + 0.0f)
+        ? 1 : -1]);  // SCALAR has to be float or double, and not an integer type.
+      (void)sizeof(char[sizeof(SCALAR) > sizeof(float) ? 1 : -1]);  // SCALAR has to be double: 1e-40 is outside a float's normal range.
+
+      // t1 = max(q, 425)
+      SCALAR t1;
+      t1 = fmax(q, (SCALAR)425);
+
+      // t3 = t1 / 425
+      SCALAR t3;
+      t3 = t1 / (SCALAR)425;
+
+      // over = t3 - 1
+      total = t3;
+      total -= 1;
+      *over = total;
+
+      // t4 = 1e-40
+      SCALAR t4;
+      t4 = 1e-40;
+
+      // t5 = q + t4
+      SCALAR t5;
+      total = q;
+      total += t4;
+      t5 = total;
+
+      // t6 = 1 / t5
+      SCALAR t6;
+      t6 = 1 / t5;
+
+      // t7[i] = sy * dev[i]
+      SCALAR t7[2];
+      for (int i = 0; i < 2; i++) \{
+        t7[i] = sy * dev[i];
+      }
+
+      // n[i] = t7[i] * t6
+      for (int i = 0; i < 2; i++) \{
+        n[i] = t7[i] * t6;
+      }
+    }
+
+    """)
+}
+
+test "a report shows scalars divided, a reciprocal shared and numbers combined" with scenarios {
+  source = """
+    input a, b, c, u[3], v[3]
+    output y, z, w[3], zero
+    y = a / (u[k] * v[k] - b + 1e-30)
+    z = 2 * (a / 3) + c / (2/3)
+    w[i] = u[i] / c + v[i] / c
+    zero = 0.1 + 0.2 - 0.3
+    """
+  expect_output("--report --trials 1 --seed 7", source, """
+    Multiplications: 10 (direct evaluation takes 14)
+    Additions:       9
+    Divisions:       3
+    Function calls:  0
+    Intermediates:   7 values
+    Comparison:      equal to direct evaluation on 1 set of whole-number arrays (seed 7), with exact stand-ins for divisions and functions
+
+    input  a
+    input  b
+    input  c
+    input  u[3]: 3 values, last index fastest
+    input  v[3]: 3 values, last index fastest
+    output y
+    output z
+    output w[3]: 3 values, last index fastest
+    output zero
+
+      stored multiply      add  step
+           1        0        0  t1 = 1e-30
+           1        3        3  t3 = u[k] * v[k]
+           1        0        2  t2 = t3 - b + t1
+           1        0        0  t5 = a / t2
+           1        0        0  y = t5
+           1        0        0  t6 = 2/3
+           1        0        0  t8 = c / (2/3)
+           1        1        1  z = t6 * a + t8
+           1        0        0  t9 = 1 / c
+           3        6        3  w[i] = u[i] * t9 + v[i] * t9
+           1        0        0  zero = 0
+
+    """)
+}
+
+test "a report shows a determinant between halving and doubling the shears" with scenarios {
+  source = """
+    input F[3,3], e[3,3] voigt(engineering)
+    output E[3,3] voigt(engineering)
+    E[i,j] = det(F) * F[a,i] * e[a,b] * F[b,j]
+    """
+  expect_output("--report", source, """
+    Multiplications: 66 (direct evaluation takes 255)
+    Additions:       50
+    Intermediates:   29 values
+    Comparison:      equal to direct evaluation on 3 sets of whole-number arrays (seed 1)
+
+    input  F[3,3]: 9 values, last index fastest
+    input  e[3,3]: 6 values, in this order
+             (0,0) (1,1) (2,2) 2*(0,1) 2*(1,2) 2*(0,2)
+    output E[3,3]: 6 values, in this order
+             (0,0) (1,1) (2,2) 2*(0,1) 2*(1,2) 2*(0,2)
+
+      stored multiply      add  step
+           1        0        0  t1 = 0.5
+           6        3        0  t2[i,j] = e[i,j], times t1 off the diagonal
+           1        9        5  t3 = det(F)
+           9       27       27  t5[a,j] = t2[a,b] * F[b,j]
+           6       18       18  t6[i,j] = F[a,i] * t5[a,j]
+           6        6        0  t4[i,j] = t3 * t6[i,j]
+           6        3        0  E[i,j] = t4[i,j], times 2 off the diagonal
+
+    """)
+}
+
+test "a report on twenty squarings names the prime that they were compared with" with scenarios {
+  squares = List.filled_by(20, at => "x{at + 1} = x{at} * x{at}\n")
+  steps = squares.map(line => "       1        1        0  {line}").join("")
+  expect_output(
+    "--report",
+    "input x0\noutput x20\n{squares.join("")}",
+    """
+      Multiplications: 20 (direct evaluation takes 20)
+      Additions:       0
+      Intermediates:   19 values
+      Comparison:      equal to direct evaluation on 3 sets of whole-number arrays (seed 1), in remainders modulo 4611686018427387847, since the exact values grow too long
+
+      input  x0
+      output x20
+
+        stored multiply      add  step
+      {steps}
+      """,
+  )
 }
