@@ -1,4 +1,5 @@
 import ./check
+import ./helpers { attempt }
 import ./loops { Step }
 import ./numbers
 import ./plan
@@ -13,13 +14,9 @@ test "the loops of a random model give the direct formula's integers" {
 
 test "an output's declared symmetry is refused, or else it holds" {
   seed = each(1000..2000)
-  model = check.check(random_models.source(seed, guesses_symmetry: true))
-  program = plan.plan(model) catch problem {
-    expect problem.message.ends_with("can't be shown from the declarations")
-    return
-  }
 
-  _ = compare(model, program, 1, seed)
+  // The comparison fails if entries that share a slot differ.
+  _ = attempt(random_models.source(seed, guesses_symmetry: true), trials: 1, seed: seed)
 }
 
 fn model_with(lines: Str) -> Model { check.check("input A[2,2]{lines}") }

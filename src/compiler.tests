@@ -2,6 +2,7 @@ import big { Integer }
 import random
 import ./c_runner
 import ./direct
+import ./helpers { attempt, compiled, count_in }
 import ./model { Model, Tensor }
 import ./random_models
 import ./shape
@@ -34,11 +35,6 @@ test "a formula that's too large to evaluate directly is refused, unless that's 
   expect compile(source, Request { ..request, trials: 0 }).contains("Comparison:      skipped")
 }
 
-fn number_after(text: Str, label: Str) -> Int? {
-  rest = try text.cut_text(label).1
-  (try rest.words().first()).to_int()
-}
-
 // The offset of the entry in each slot, going by a tensor's part of the heading.
 fn listed_offsets(description: Str, sizes: [Int]) -> List<Int> {
   if not description.has('(') {
@@ -54,7 +50,7 @@ fn listed_offsets(description: Str, sizes: [Int]) -> List<Int> {
 
 // Uses what's printed as its reader would: lays the arrays out by the heading, and runs the C.
 fn expect_c_to_agree(source: Str, seed: Int) {
-  text = compile(source, Request { form: :code, function_name: "f", trials: 0, seed })
+  text = compiled(source, :code, trials: 0)
   descriptions = text.replace("\n//          (", " (")
     .lines()
     .filter(line => line.starts_with("// input ") or line.starts_with("// output "))
@@ -81,8 +77,8 @@ fn expect_c_to_agree(source: Str, seed: Int) {
 
   run = c_runner.call(text, edit arguments)
   expect arguments == expected
-  expect number_after(text, "// Multiplications:") == run.multiplications
-  expect number_after(text, "// Additions:") == run.additions
+  expect count_in(text, "Multiplications") == run.multiplications
+  expect count_in(text, "Additions") == run.additions
 }
 
 test "a random model's C gives the formula's integers and the printed counts" (seed: Int) {
@@ -93,9 +89,7 @@ test "a random model's C gives the formula's integers and the printed counts" (s
 test "so does the C of an output that's declared symmetric, unless that's refused" {
   seed = each(0..400)
   source = random_models.source(seed, guesses_symmetry: true, largest_size: 4)
-  expect_c_to_agree(source, seed) catch Problem(problem) {
-    expect problem.message.ends_with("can't be shown from the declarations")
-  }
+  if attempt(source, trials: 0) is :printed(_) { expect_c_to_agree(source, seed) }
 }
 
 const examples = embed "../examples/"

@@ -1,14 +1,10 @@
 // Whole material laws, with fractions, division and functions. Each one here is also compared with
 // direct evaluation.
-import ./compiler { Request }
+import ./helpers { attempt, compiled, multiplications_in }
 import ./problem { Problem }
 import ./random_models
 
 const declarations = "input a, b, c, u[3], A[3,3], Q[3,3], R[2,2], S[3,3] symmetric\n"
-
-fn compiled(source: Str, form: compiler.Form = :report) -> Text {
-  compiler.compile(source, Request { form, function_name: "f", trials: 3, seed: 1 })
-}
 
 fn steps_for(lines: Str) -> List<Text> {
   table = compiled(declarations + lines).cut_text("add  step\n").1 else panic("a report has steps")
@@ -20,12 +16,7 @@ fn scalar_steps(value: Str) -> List<Text> { steps_for("output x\nx = {value}") }
 fn vector_steps(value: Str) -> List<Text> { steps_for("input v[3]\noutput x[3]\nx[i] = {value}") }
 
 fn is_shown_symmetric(lines: Str) -> Bool {
-  _ = steps_for("output x[3,3] symmetric\n{lines}") catch Problem(problem) {
-    expect problem.message.ends_with("can't be shown from the declarations")
-    return false
-  }
-
-  true
+  attempt("{declarations}output x[3,3] symmetric\n{lines}") is :printed(_)
 }
 
 test "the numbers in a term are combined exactly" {
@@ -226,21 +217,11 @@ test "a determinant shows the symmetry that a scalar input would" {
   expect not is_shown_symmetric("x[i,j] = det(Q) * A[i,j] + det(S) * A[j,i]")
 }
 
-// The count of multiplications, or none if an output's symmetry is refused.
-fn multiplications(source: Str) -> Int? {
-  report = compiled(source) catch Problem(problem) {
-    expect problem.message.ends_with("can't be shown from the declarations")
-    return none
-  }
-
-  report.words().get(1)?.to_int() else panic("a report starts with its count")
-}
-
 test "a random law passes the comparison, unless a symmetry that it was guessed to have is refused" {
   set_time_limit(120s)
   seed = each(0..500)
   guesses_symmetry = seed % 3 == 0
-  count = multiplications(random_models.source(seed, guesses_symmetry, has_calls: true))
+  count = attempt(random_models.source(seed, guesses_symmetry, has_calls: true)).multiplications()
   expect guesses_symmetry or count is not none
 }
 
@@ -263,11 +244,11 @@ test "fractions, reciprocals and calls do as well as scalar inputs in their plac
 
   // A call anywhere in a file keeps the like terms of its scalar sums apart, so both files have
   // one.
-  usual = multiplications("{scaled(model, "p", "q")}\nspare = abs(p)") else return
-  expect multiplications(scaled(model, first, second)) is some(count) and count <= usual
+  usual = attempt("{scaled(model, "p", "q")}\nspare = abs(p)").multiplications() else return
+  expect multiplications_in(compiled(scaled(model, first, second))) <= usual
 
   // Dividing the factors before it can cost more, but loses no symmetry.
-  expect multiplications(scaled(model, "1 / p", second)) is not none
+  expect compiled(scaled(model, "1 / p", second)) succeeds
 }
 
 test "the factors before a division are multiplied and divided before they meet any other" {
@@ -287,7 +268,8 @@ test "where a term divides sets its cost, but its numbers and deltas go wherever
     ("S[i,j] * a / b * 3", 13),
     ("a * delta[i,j] * c / b", 1),
   )
-  expect multiplications("{declarations}output x[3,3] symmetric\nx[i,j] = {value}") == count
+  expect multiplications_in(compiled("{declarations}output x[3,3] symmetric\nx[i,j] = {value}"))
+    == count
 }
 
 test "a number isn't multiplied by a guard's reciprocal unless that saves work" {
@@ -302,14 +284,14 @@ test "a division in the middle of a product hides none of its symmetry" {
     output C[3,3,3,3] symmetric(ijkl = jikl = ijlk = klij)
     C[i,j,k,l] = a * S[i,j] / b * S[k,l] / b
     """
-  expect multiplications(declarations + tangent) == 6 + 6 + 21 + 21
+  expect multiplications_in(compiled(declarations + tangent)) == 6 + 6 + 21 + 21
 
   pushed = """
     output s[3,3] symmetric
     t[i,j] = A[i,m] / det(A) * S[m,n] * A[j,n]
     s[i,j] = t[i,k] * t[k,j]
     """
-  expect multiplications(declarations + pushed) == 9 + 9 + 27 + 18 + 18
+  expect multiplications_in(compiled(declarations + pushed)) == 9 + 9 + 27 + 18 + 18
 }
 
 // Products that are equal, but don't divide alike.

@@ -1,14 +1,6 @@
 // The work that comes before a formula mustn't hide its symmetry.
-import ./compiler { Request }
+import ./helpers { compiled, multiplications_in }
 import ./problem { Problem }
-
-fn report(source: Str) -> Text {
-  compiler.compile(source, Request { form: :report, function_name: "f", trials: 3, seed: 1 })
-}
-
-fn multiplications(source: Str) -> Int {
-  report(source).words().get(1)?.to_int() else panic("a report starts with its count")
-}
 
 fn unshown(name: Str) -> Text {
   "{name} is declared symmetric, but {name}[i,j] = {name}[j,i] can't be shown from the declarations"
@@ -50,13 +42,13 @@ test "four Jaumann substeps are each stored packed" {
   var steps = "       9        0        9  t1[i,j] = L[i,j] - L[j,i]\n"
     + "       9        9        0  W[i,j] = half * t1[i,j]\n"
   for n in 1..=4 { steps += "       6       36       36  {substep(n)}" }
-  expect report(jaumann(4)) == stress_report(counts, "input  half\ninput  L", "s4", steps)
+  expect compiled(jaumann(4)) == stress_report(counts, "input  half\ninput  L", "s4", steps)
 }
 
 test "a slip in any substep is refused" {
   n = each(1..=4)
   slipped = jaumann(4).replace(substep(n), substep(n).replace(" - ", " + "))
-  expect report(slipped) fails Problem { message: unshown("s4"), .. }
+  expect compiled(slipped) fails Problem { message: unshown("s4"), .. }
 }
 
 test "twelve rotations in two lines each are stored packed" {
@@ -73,7 +65,7 @@ test "twelve rotations in two lines each are stored packed" {
     Additions:       540
     Intermediates:   174 values
     """
-  expect report(source) == stress_report(counts, "input  Q", "s12", steps)
+  expect compiled(source) == stress_report(counts, "input  Q", "s12", steps)
 }
 
 const element = """
@@ -92,14 +84,14 @@ const element = """
   """
 
 test "an element update may work out its rotation and its stress" {
-  expect multiplications(element) <= 265
+  expect multiplications_in(compiled(element)) <= 265
 
   third_order = "\n + sixth * dt * dt * dt * W[i,k] * W[k,l] * W[l,j]\ns1[i,j] ="
-  _ = report(element.replace("half, dt", "half, sixth, dt").replace("\ns1[i,j] =", third_order))
+  _ = compiled(element.replace("half, dt", "half, sixth, dt").replace("\ns1[i,j] =", third_order))
 }
 
 test "an element update that doesn't transpose its rotation is refused" {
-  expect report(element.replace("R[j,k]", "R[k,j]")) fails Problem { message: unshown("s2"), .. }
+  expect compiled(element.replace("R[j,k]", "R[k,j]")) fails Problem { message: unshown("s2"), .. }
 }
 
 test "a symmetry that depends on a delta's trace is found at every size" {
@@ -110,17 +102,16 @@ test "a symmetry that depends on a delta's trace is found at every size" {
     P[i,j] = delta[i,j] + u[i] * u[j]
     x[i,j] = P[k,k] * A[i,j] - u[k] * u[k] * A[i,j] + {size} * A[j,i]
     """
-  request = Request { form: :report, function_name: "f", trials: 0, seed: 1 }
-  _ = compiler.compile(source, request)
+  _ = compiled(source, trials: 0)
   off_by_one = source.replace("+ {size} *", "+ {size + 1} *")
-  expect compiler.compile(off_by_one, request) fails Problem { message: unshown("x"), .. }
+  expect compiled(off_by_one, trials: 0) fails Problem { message: unshown("x"), .. }
 }
 
 fn spin(i: Str, j: Str) -> Text { "A[{i},{j}] - A[{j},{i}] + B[{i},{j}] - B[{j},{i}]" }
 
 // The planner reads the parentheses from W. Multiplying out W's name too would take 256 terms.
 test "a formula may both name a result and spell it out in parentheses" {
-  _ = report("""
+  _ = compiled("""
     input A[3,3], B[3,3]
     output x[3,3] symmetric
     W[i,j] = {spin("i", "j")}
@@ -130,7 +121,7 @@ test "a formula may both name a result and spell it out in parentheses" {
 
 // Knowing that t is symmetric makes R just small enough to multiply out, and then x is too large.
 test "a symmetry isn't lost because more is known about an earlier result" {
-  _ = report("""
+  _ = compiled("""
     input a, G[3,3], K[3,3], E[3,3] symmetric
     output x[3,3] symmetric
     W[i,j] = a * G[i,j] - a * G[j,i]
@@ -148,7 +139,7 @@ test "a symmetry isn't lost because more is known about an earlier result" {
 
 test "a large result may come between a spin and the formula that looks into it" {
   source = element.replace("R[i,k] * s1[k,j]", "R[i,k] * (W[k,l] * s1[l,j] - s1[k,l] * W[l,j])")
-  _ = report(source.replace("dt * W[i,j] +", "dt * W[i,j] + L[i,k] * W[k,l] * W[l,m] * D[m,j] +"))
+  _ = compiled(source.replace("dt * W[i,j] +", "dt * W[i,j] + L[i,k] * W[k,l] * W[l,m] * D[m,j] +"))
 }
 
 // With a delta of this size the probe gives up, so only shortening the file can find these.
@@ -175,5 +166,5 @@ test "each way of shortening a file works without the probe's help" {
     R[i,j] = delta[i,j] + V[i,j] + V[i,k] * A[k,j] + B[i,k] * V[k,j] + B[i,j]
     {lines}
     """
-  _ = compiler.compile(source, Request { form: :report, function_name: "f", trials: 0, seed: 1 })
+  _ = compiled(source, trials: 0)
 }

@@ -1,5 +1,5 @@
 import random
-import ./compiler
+import ./helpers { compiled, multiplications_in }
 import ./products
 import ./samples { arrays, operands }
 
@@ -72,23 +72,18 @@ test "a long chain that ends in a vector never makes a matrix" {
   }
 }
 
-fn printed_multiplications(source: Str) -> Int? {
-  request = compiler.Request { form: :code, function_name: "f", trials: 0, seed: 1 }
-  rest =
-    try compiler.compile(source, request).cut_text("// Multiplications: ").1.map(text => Text(text))
-  rest.cut(' ').0.to_int()
-}
-
 test "the printed count is the fewest that any order takes, for up to 10 factors" {
   set_time_limit(120s)
   product = products.network(factors: each(1..=10), seed: each(0..30))
-  expect printed_multiplications(product.source()) == product.fewest_multiplications()
+  expect multiplications_in(compiled(product.source(), :code, trials: 0))
+    == product.fewest_multiplications()
 }
 
 test "the printed count is the fewest that its divisions allow, for up to 10 factors" {
   set_time_limit(120s)
   product = products.divided_network(factors: each(2..=10), seed: each(0..30))
-  expect printed_multiplications(product.source()) == product.fewest_multiplications()
+  expect multiplications_in(compiled(product.source(), :code, trials: 0))
+    == product.fewest_multiplications()
 }
 
 test "equal halves are only counted once if they divide alike" {
@@ -98,7 +93,7 @@ test "equal halves are only counted once if they divide alike" {
     ("(a * u[i] / g) * (u[j] / g * a) * b", 3 + 3 + 3 + 1 + 3 + 6),
   )
   source = "input a, b, g, u[3], A[3,3]\noutput x[3,3]\nx[i,j] = {value}"
-  expect printed_multiplications(source) == count
+  expect multiplications_in(compiled(source, :code, trials: 0)) == count
 }
 
 // The length of the shortest addition chain for each exponent from 1.
@@ -109,7 +104,8 @@ test "a power of a matrix takes as many products as its shortest addition chain"
   (declared, values) = each(("", 9), (" symmetric", 6))
   chain = List.filled_by(exponent, at => "A[i{at},i{at + 1}]").join(" * ")
   source = "input A[3,3]{declared}\noutput x[3,3]{declared}\nx[i0,i{exponent}] = {chain}"
-  expect printed_multiplications(source) == chain_steps[exponent - 1] * values * 3
+  expect multiplications_in(compiled(source, :code, trials: 0))
+    == chain_steps[exponent - 1] * values * 3
 }
 
 test "the tenth power of a fully symmetric rank-4 tensor is ordered in time" {
@@ -119,7 +115,7 @@ test "the tenth power of a fully symmetric rank-4 tensor is ordered in time" {
     output x[3,3,3,3] symmetric(ijkl = jikl = klij)
     x[a0,b0,a10,b10] = {chain}
     """
-  expect printed_multiplications(source) == 4 * 21 * 7
+  expect multiplications_in(compiled(source, :code, trials: 0)) == 4 * 21 * 7
 }
 
 // A symmetry of a rank-4 tensor, what's left of it in a power, and for sizes 2 and 3, the values
@@ -144,7 +140,8 @@ test "a power of a rank-4 tensor of any symmetry takes its shortest addition cha
     output x[{sizes}] {kept}
     x[a0,b0,a{exponent},b{exponent}] = {chain}
     """
-  expect printed_multiplications(source) == chain_steps[exponent - 1] * values * per_value
+  expect multiplications_in(compiled(source, :code, trials: 0))
+    == chain_steps[exponent - 1] * values * per_value
 }
 
 // Some of these are the same array, written in another way.

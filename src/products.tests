@@ -2,6 +2,7 @@
 // formulas, and use nothing of the compiler's. No tensor appears twice in a product, so its only
 // symmetries are those within a factor that's declared symmetric.
 import random
+import ./helpers { bracketed }
 
 // An index, and the one or two factors that use it, in order.
 data Edge { size: Int, ends: List<Int> }
@@ -55,10 +56,6 @@ fn Network.coefficient(self) -> Int? {
   List
     .filled_by(@is_symmetric.size, at => at)
     .find_where(factor => not @is_divisor(factor) and not @edges.any(edge => edge.ends.has(factor)))
-}
-
-fn bracketed(items: [Text]) -> Text {
-  if items.is_empty() { "" } else { "[{items.join(",")}]" }
 }
 
 // A tensor's declaration, and how a formula refers to it.

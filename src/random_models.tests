@@ -1,6 +1,7 @@
 // Writes valid formula files at random. They draw on few tensors, and often repeat a term with its
 // indices exchanged, so that real and near symmetries are both common.
 import random
+import ./helpers { bracketed }
 import ./model { Index }
 
 type Writer {
@@ -20,10 +21,6 @@ fn Writer.new_index(edit self) -> Index {
     name: "i{@index_count}_",
     size: if @is_mixed { @rng.between(1, @largest_size) } else { 2 },
   }
-}
-
-fn bracketed(items: [Text]) -> Text {
-  if items.is_empty() { "" } else { "[{items.join(",")}]" }
 }
 
 fn spelled(name: Str, indices: [Index]) -> Text {

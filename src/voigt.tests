@@ -2,13 +2,9 @@
 import big { Integer }
 import random
 import ./c_runner
-import ./compiler { Request }
+import ./helpers { attempt, compiled }
 import ./problem { Problem }
 import ./random_models
-
-fn compiled(source: Str, form: compiler.Form = :report, trials: Int = 3) -> Text {
-  compiler.compile(source, Request { form, function_name: "f", trials, seed: 1 })
-}
 
 fn verdict(source: Str) -> Text {
   _ = compiled(source) catch Problem(problem) { return problem.message }
@@ -192,9 +188,8 @@ fn random_template(seed: Int) -> Text {
 }
 
 fn report_or_refusal(source: Str) -> Text {
-  compiled(source, trials: 1) catch Problem(problem) {
-    expect problem.message.ends_with("can't be shown from the declarations")
-    problem.message
+  match attempt(source, trials: 1) {
+    :printed(text) | :unshown_symmetry(text) => text
   }
 }
 
@@ -213,8 +208,8 @@ test "a random mix of the three kinds only adds three multiplications to halve o
   kinds = forms + ["symmetric"]
   var rng = random.new(seed)
   lines = template.lines().map(line => line.replace("@", kinds[rng.below(3)]))
-  mixed = report_or_refusal(lines.join("\n"))
-  usual = report_or_refusal(template.replace("@", "symmetric"))
-  expect mixed.words().get(1)?.to_int()
-    == usual.words().get(1)?.to_int().map(count => count + 3 * mixed.count("off the diagonal"))
+  mixed = attempt(lines.join("\n"), trials: 1)
+  usual = attempt(template.replace("@", "symmetric"), trials: 1)
+  scalings = if mixed is :printed(report) { report.count("off the diagonal") } else { 0 }
+  expect mixed.multiplications() == usual.multiplications().map(count => count + 3 * scalings)
 }

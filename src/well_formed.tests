@@ -1,6 +1,7 @@
 // The proofs say that what's accepted obeys the rules. This also tests the converse, by judging
 // every small formula in a way of its own.
 import ./check
+import ./helpers { bracketed }
 
 // `sizes` is empty for a delta.
 type Piece =
@@ -19,17 +20,14 @@ const tensors: List<Piece> = [
   :tensor("delta", "ij", []),
 ]
 
-fn bracketed(letters: Str) -> Text {
-  if letters.is_empty() {
-    ""
-  } else {
-    "[{letters.char_list().map(letter => "{letter}").join(",")}]"
-  }
+// Each character is an index or a size.
+fn with_brackets(name: Str, characters: Str) -> Text {
+  name + bracketed(characters.char_list().map(character => "{character}"))
 }
 
 fn Piece.spelled(self) -> Text {
   match self {
-    :tensor(name, letters, _) => name + bracketed(letters)
+    :tensor(name, letters, _) => with_brackets(name, letters)
     :times(left, right) => "{left.spelled()} * {right.spelled()}"
     :plus(left, right) => "({left.spelled()} + {right.spelled()})"
   }
@@ -95,8 +93,9 @@ fn is_valid(left: Str, sizes: Str, right: Piece) -> Bool {
 test "a small formula is accepted exactly when it's valid" {
   (left, sizes) =
     each(("", ""), ("i", ""), ("ji", ""), ("ii", ""), ("i", "2"), ("ji", "23"), ("ij", "33"))
-  output = if sizes.is_empty() { "" } else { ", x{bracketed(sizes)}" }
-  heading = "input a, u[3], w[2], R[3,2], A[3,3]\noutput y{output}\ny = a\nx{bracketed(left)}"
+  output = if sizes.is_empty() { "" } else { ", {with_brackets("x", sizes)}" }
+  heading =
+    "input a, u[3], w[2], R[3,2], A[3,3]\noutput y{output}\ny = a\n{with_brackets("x", left)}"
   (f, g) = (each(tensors), each(tensors))
   for h in tensors {
     var formulas: List<Piece> = [
