@@ -43,7 +43,7 @@ test "a divisor has no free index, and keeps its summed ones to itself" {
   expect verdict("x = 1 / (u[k] * w[k])").starts_with("dimensions differ")
 }
 
-test "so does an argument, though two arguments may sum over the same index" {
+test "an argument has no free index, and only shares its summed ones with another argument" {
   expect verdict("x[i] = sqrt(u[i])")
     == "index i is free in an argument of sqrt, which has to be a scalar"
   expect verdict("x = u[i] * max(a, u[i])").starts_with("index i is free in an argument of max")

@@ -86,7 +86,7 @@ test "a random model's C gives the formula's integers and the printed counts" (s
   expect_c_to_agree(random_models.source(seed, largest_size: 5), seed)
 }
 
-test "so does the C of an output that's declared symmetric, unless that's refused" {
+test "an output that's declared symmetric is refused, or its C gives the integers and the counts" {
   seed = each(0..400)
   source = random_models.source(seed, guesses_symmetry: true, largest_size: 4)
   if attempt(source, trials: 0) is :printed(_) { expect_c_to_agree(source, seed) }
@@ -95,13 +95,13 @@ test "so does the C of an output that's declared symmetric, unless that's refuse
 const examples = embed "../examples/"
 
 // Those in laws/ don't give integers, so test/emitted_laws.py runs their C.
-test "so does the C of each example" {
+test "each example's C gives the formula's integers and the printed counts" {
   (name, source) = examples[each(0..examples.size)]
   if name.starts_with("laws/") { return }
   expect_c_to_agree(source.utf8_lossy(), each(0..3))
 }
 
-test "so does the C of determinants" {
+test "the C of determinants gives the formula's integers and the printed counts" {
   source = """
     input i[3,3], total[2,2] symmetric
     output k[3,3] symmetric, x
@@ -112,7 +112,7 @@ test "so does the C of determinants" {
   expect_c_to_agree(source, each(0..3))
 }
 
-test "so does C with long tables, large numbers and names that clash" {
+test "C with long tables, large numbers and names that clash gives the integers and the counts" {
   source = """
     input int, total, subtotal[12,12] symmetric, slot1[12,7], n1[7,1,11], entries2[11], spare[2]
     output for[12,12] symmetric, total_, f[12,1]

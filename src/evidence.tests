@@ -7,7 +7,7 @@ fn shows_symmetry(product: Str, pairings: [(Int, List<Int>)]) -> Bool {
   shows_alike(sum, sum, indices("ji"), [found], arrays)
 }
 
-test "a true match passes" {
+test "a true match between two products passes its check" {
   expect shows_symmetry("Aki Akj", [(1, [0, 1]), (0, [0, 1])])
   expect shows_symmetry("Sik Skj", [(1, [1, 0]), (0, [1, 0])])
 }

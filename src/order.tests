@@ -7,7 +7,7 @@ fn cheapest_for(product: [Operand]) -> i128 {
   cheapest(product, stored_size(product, arrays) else panic("it's small"), arrays).multiplications
 }
 
-test "costs are what was worked out by hand" {
+test "a product's cost is what was worked out by hand" {
   expect cheapest_for(operands("Aij Qjk uk")) == 9 + 9
   expect cheapest_for(operands("Aki Akj")) == 6 * 3
   expect cheapest_for(operands("Qia Aab Qjb")) == 27 + 27

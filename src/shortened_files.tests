@@ -104,7 +104,7 @@ test "a symmetry that's found below any cut is found in the whole file" {
   }
 }
 
-test "so is one that's found when the earlier symmetric results are inputs, with or without a cut" {
+test "a symmetry that's found with the earlier symmetric results as inputs is found in the whole file" {
   set_time_limit(120s)
   seed = each(0..30)
   var rng = random.new(seed)
