@@ -6,14 +6,11 @@ Everything is run as float and as double, and compared with no tolerance.
 import ctypes
 import itertools
 import math
-import os
 import random
 import re
-import shutil
-import subprocess
-from pathlib import Path
 
-C99 = ["gcc", "-std=c99", "-Wall", "-Wextra", "-Wshadow", "-pedantic", "-Werror"]
+from harness import C99, compiler_errors, emitted, output_of, results, skip_without
+
 SCALARS = ("float", "double")
 
 CLAMPS = """input q, sy, n, e, ef
@@ -47,7 +44,8 @@ INPUTS = "input a, b, c, u[3], v[3], A[3,3]\n"
 NUMBERS = ["3", "7", "425", "0.1", "0.85", "2.1e5", "1e-6"]
 
 # Runs each law beside the same law by hand, and names those that differ where they have a value.
-HARNESS = """
+PRELUDE = """#include <math.h>
+#include <stdio.h>
 static unsigned long long state = 1;
 static int has_value;
 static SCALAR over(SCALAR dividend, SCALAR divisor) {
@@ -161,28 +159,6 @@ class Law:
         return text, f"({c})"
 
 
-def emitted(source, name="model"):
-    return subprocess.check_output([os.environ["PROGRAM"], "--name", name], input=source, text=True)
-
-
-def printed(code, scalar):
-    Path("harness.c").write_text(f"#include <math.h>\n#include <stdio.h>\n{code}")
-    subprocess.run([*C99, f"-DSCALAR={scalar}", "harness.c", "-o", "harness", "-lm"], check=True)
-    return subprocess.check_output(["./harness"], text=True)
-
-
-def results(source, scalar, arguments, count):
-    """The outputs go in the array `out`."""
-    text = printed(f"""{emitted(source)}#define IN (const SCALAR[])
-int main(void) {{
-  SCALAR out[{count}];
-  model({arguments});
-  for (int n = 0; n < {count}; n++) printf("%.17g ", (double)out[n]);
-}}
-""", scalar)
-    return [float(word) for word in text.split()]
-
-
 def check_clamps():
     for scalar in SCALARS:
         got = results(CLAMPS, scalar, "0, 425, 1.5, 1, 0.21, out, out + 1, out + 2, out + 3, out + 4", 5)
@@ -199,10 +175,10 @@ def check_guards():
 def is_refused_as_float(source):
     """If it is, the line that fails has to say why."""
     code = emitted(source)
-    gcc = subprocess.run([*C99, "-DSCALAR=float", "-fsyntax-only", "-xc", "-"], input=code, text=True, capture_output=True)
-    for line in re.findall(r"<stdin>:(\d+):\d+: error", gcc.stderr)[:1]:
-        assert "outside a float's normal range" in code.splitlines()[int(line) - 1], gcc.stderr
-    return gcc.returncode != 0
+    errors = compiler_errors([*C99, "-DSCALAR=float"], code)
+    for line in re.findall(r"<stdin>:(\d+):\d+: error", errors or "")[:1]:
+        assert "outside a float's normal range" in code.splitlines()[int(line) - 1], errors
+    return errors is not None
 
 
 def check_numbers_that_need_doubles():
@@ -228,17 +204,14 @@ def check_random_laws():
     functions = "".join(emitted(law.source, name) for name, law in laws.items())
     checks = "".join(f"CHECK({name}, {law.by_hand})\n" for name, law in laws.items())
     for scalar in SCALARS:
-        verdicts = printed(f"{functions}{HARNESS}int main(void) {{\n{checks}}}\n", scalar).split()
+        verdicts = output_of([*C99, f"-DSCALAR={scalar}"], functions + PRELUDE, checks).split()
         wrong = [laws[name].source for name in set(verdicts) - {"same"}]
         assert not wrong, f"as {scalar}, {len(wrong)} laws differ from C, such as\n{min(wrong, key=len)}"
         assert len(verdicts) > 1000 * len(laws)
 
 
 def main():
-    if not shutil.which("gcc"):
-        Path(os.environ["SKIP_FILE"]).write_text("needs gcc")
-        return
-
+    skip_without("gcc")
     check_random_laws()
     check_clamps()
     check_guards()

@@ -7,25 +7,20 @@ operations and prints each divisor and argument.
 """
 import ast
 import math
-import os
 import random
 import re
-import shutil
 import subprocess
-import sys
 from fractions import Fraction
-from pathlib import Path
 
-sys.dont_write_bytecode = True
-from emitted_c import SYMMETRIC_KINDS, USUAL_SIZES, Indexed, points, random_tensor
+from harness import C99, C_PRELUDE, EXAMPLES, Call, compiles, emitted, results, run_calls, skip_without
+from indexed import SYMMETRIC_KINDS, USUAL_SIZES, Indexed, points, random_tensor
 
-EXAMPLES = Path(__file__).parent.parent / "examples" / "laws"
-C99 = ["gcc", "-std=c99", "-Wall", "-Wextra", "-Wshadow", "-pedantic", "-Werror"]
+LAWS = EXAMPLES / "laws"
 LARGEST_FLOAT = 3.4e38
 FUNCTIONS = {"sqrt": math.sqrt, "exp": math.exp, "log": math.log, "abs": abs, "pow": math.pow,
              "min": min, "max": max, "divide": lambda divisor: 1 / Fraction(divisor)}
 
-# As in emitted_c.py, the indices x, y and z have size 2, and the others have size 3.
+# The indices x, y and z have size 2, and the others have size 3.
 FLOW = """input B, n, C, exp, eps, rate0, D[2,2] symmetric, v[3]
 output sy, damage
 rate = sqrt(2/3 * D[x,y] * D[x,y])
@@ -54,12 +49,12 @@ ATOMS = ["a", "log", "NAN", "2", "7", "0.5", "2.5e-1", "det(A)", "det(S)", "det(
 FORMS = ["(? + ?)", "(? - ?)", "(-? * ?)", "(? / ?)", "(? / ? * ?)", "(? / 3)", "abs(?)", "sqrt(abs(?))",
          "log(max(?, 1e-3))", "exp(min(?, 2))", "pow(?, 1/3 * 6)", "pow(max(1, ?), -2/3)", "max(?, ?)"]
 
-HARNESS = """#include <math.h>
+COUNTING_PRELUDE = """#include <math.h>
 #include <stdio.h>
 static long multiplications, additions, divisions, calls;
 struct Counted {
   double value;
-  Counted(double value = NAN) : value(value) {}
+  constexpr Counted(double value = NAN) : value(value) {}
   void operator+=(Counted other) { additions++; value += other.value; }
   void operator-=(Counted other) { additions++; value -= other.value; }
 };
@@ -71,11 +66,10 @@ Counted operator/(Counted a, Counted b) { divisions++; printf("divide %.17g\\n",
   calls++; printf(name " %.17g %.17g\\n", a.value, b.value); return f(a.value, b.value); }
 ONE(sqrt, "sqrt") ONE(exp, "exp") ONE(log, "log") ONE(fabs, "abs") TWO(pow, "pow") TWO(fmin, "min") TWO(fmax, "max")
 #define SCALAR Counted
-#define VALUE(x) (x).value
+#define SHOW(x) printf("value %.17g\\n", (x).value)
 #define END printf("did %ld %ld %ld %ld\\nend\\n", multiplications, additions, divisions, calls); \\
   multiplications = additions = divisions = calls = 0
 """
-C_HARNESS = '#include <stdio.h>\n#define VALUE(x) (double)(x)\n#define END puts("end")\n'
 
 
 def determinant(rows):
@@ -175,75 +169,29 @@ def radial_return(source, strain, stress, plastic_strain):
     return run
 
 
-def call_for(name, code, run):
-    """Returns code that calls the function, and the outputs that it should print."""
-    heading = re.sub(r"\n// +\(", " (", code.partition("\n#")[0])
-    lines, arguments, prints, expected = [], [], [], []
-    for role, tensor, rest in re.findall(r"// (input|output) +(\w+)(.*)", heading):
-        entries = run.tensors[tensor]
-        listed = [int(factor or 1) * entries[tuple(map(int, entry.split(",")))]
-                  for factor, entry in re.findall(r"(?:(\d+)\*)?\((.*?)\)", rest)]
-        values = [float(value) for value in listed or map(entries.get, sorted(entries))]
-        start = values if role == "input" else [1e9] * len(values)
-        lines.append(f"SCALAR v_{tensor}[] = {{{', '.join(map(repr, start))}}};")
-        arguments.append(f"{'*' if role == 'input' and not rest else ''}v_{tensor}")
-        if role == "output":
-            prints += [f'printf("value %.17g\\n", VALUE(v_{tensor}[{at}]));' for at in range(len(values))]
-            expected += values
-    return "{" + "\n".join([*lines, f"{name}({', '.join(arguments)});", *prints]) + "\nEND;}\n", expected
-
-
 def are_close(got, wanted, tolerance):
     margin = tolerance * max(1e-3, *map(abs, wanted))
     return len(got) == len(wanted) and all(abs(float(a) - b) <= margin for a, b in zip(got, wanted))
 
 
-def run_all(compiler, file, harness, functions, cases, tolerance):
-    calls = [call_for(name, code, run) for name, code, run in cases]
-    Path(file).write_text(f"{harness}{functions}int main(void) {{\n{''.join(call for call, _ in calls)}}}\n")
-    subprocess.run([*compiler, file, "-o", "harness", "-lm"], check=True)
-    printed = subprocess.check_output(["./harness"], text=True).split("end\n")[:-1]
-    assert len(printed) == len(cases)
-    for (name, code, run), (_, expected), text in zip(cases, calls, printed):
-        lines = [line.split() for line in text.splitlines()]
+def check_cases(compiler, definitions, cases, tolerance):
+    calls = [Call(name, code, run.tensors, float) for name, code, run in cases]
+    for (name, _, run), call, lines in zip(cases, calls, run_calls(compiler, definitions, calls)):
         values = [rest[0] for word, *rest in lines if word == "value"]
-        assert are_close(values, expected, tolerance), f"{name}: expected {expected}, but got {values}"
+        assert are_close(values, call.expected, tolerance), f"{name}: expected {call.expected}, but got {values}"
         for word, *rest in lines:
             if word == "did":
-                labels = ("Multiplications", "Additions", "Divisions", "Function calls")
-                counts = [(re.findall(rf"{label}: +(\d+)", code) or ["0"])[0] for label in labels]
-                assert rest == counts, f"{name} did {rest}, but its heading has {counts}"
+                assert rest == call.counts, f"{name} did {rest}, but its heading has {call.counts}"
             elif word != "value":
                 assert any(word == own and are_close(rest, arguments, tolerance) for own, *arguments in run.calls), \
                     f"{name} did {word} {rest}, which its formulas don't"
-
-
-def emitted(source, name="model"):
-    return subprocess.check_output([os.environ["PROGRAM"], "--name", name], input=source, text=True)
-
-
-def compiles(compiler, code):
-    return subprocess.run([*compiler, "-fsyntax-only", "-xc", "-"], input=code, text=True, capture_output=True).returncode == 0
 
 
 def check_unstressed():
     for scalar, source, given in UNSTRESSED:
         code = emitted(source)
         run = zero_but_for({name: {(): Fraction(value)} for name, value in given.items()}, source)
-        run_all([*C99, f"-DSCALAR={scalar}"], "harness.c", C_HARNESS, code, [("model", code, run)], 0)
-
-
-def results(source, scalar, arguments, count):
-    """Calls the function without reading its heading. The outputs go in the array `out`."""
-    Path("harness.c").write_text(f"""{C_HARNESS}{emitted(source)}#define IN (const SCALAR[])
-int main(void) {{
-  SCALAR out[{count}];
-  model({arguments});
-  for (int n = 0; n < {count}; n++) printf("%.17g ", VALUE(out[n]));
-}}
-""")
-    subprocess.run([*C99, f"-DSCALAR={scalar}", "harness.c", "-o", "harness"], check=True)
-    return [float(word) for word in subprocess.check_output(["./harness"]).split()]
+        check_cases([*C99, f"-DSCALAR={scalar}"], C_PRELUDE + code, [("model", code, run)], 0)
 
 
 def check_solver_order():
@@ -253,7 +201,7 @@ def check_solver_order():
     for scalar in ("double", "long"):
         assert results(rotation, scalar, given, 6) == [19, 6, 24, -42, 55, -53]
 
-    elastic = (EXAMPLES / "elastic.tensor").read_text()
+    elastic = (LAWS / "elastic.tensor").read_text()
     assert results(elastic, "double", "4, 3, IN{1, 2, 3, 4, 6, 8}, out, out + 6", 7) == [18, 24, 30, 12, 18, 24, 252]
 
     rate = "input L[3,3]\noutput rate[3,3] voigt(engineering)\nrate[i,j] = (L[i,j] + L[j,i])"
@@ -289,13 +237,10 @@ def check_names():
 
 
 def main():
-    if not (shutil.which("gcc") and shutil.which("g++")):
-        Path(os.environ["SKIP_FILE"]).write_text("needs gcc and g++")
-        return
-
+    skip_without("gcc", "g++")
     rng = random.Random(1)
-    radial = (EXAMPLES / "radial.tensor").read_text()
-    sources = [radial, (EXAMPLES / "rubber.tensor").read_text(), FLOW] * 4 + [random_law(rng) for _ in range(100)]
+    radial = (LAWS / "radial.tensor").read_text()
+    sources = [radial, (LAWS / "rubber.tensor").read_text(), FLOW] * 4 + [random_law(rng) for _ in range(100)]
     sources += [with_mixed_kinds(source, random.Random(seed)) for seed, source in enumerate(sources[:40])]
     functions, cases = "", []
     for number, source in enumerate(sources):
@@ -308,10 +253,10 @@ def main():
         cases += [(name, code, run) for run in runs]
 
     assert len(cases) > 3 * len(sources) and {"model0", "model1", "model2"} <= {name for name, _, _ in cases}
-    run_all(C99, "harness.c", C_HARNESS, functions, cases, 1e-11)
+    check_cases(C99, C_PRELUDE + functions, cases, 1e-11)
     in_range = [case for case in cases if case[2].largest() < LARGEST_FLOAT]
-    run_all([*C99, "-DSCALAR=float"], "harness.c", C_HARNESS, functions, in_range, 1e-3)
-    run_all(["g++"], "harness.cpp", HARNESS, functions, cases, 1e-11)
+    check_cases([*C99, "-DSCALAR=float"], C_PRELUDE + functions, in_range, 1e-3)
+    check_cases(["g++"], COUNTING_PRELUDE + functions, cases, 1e-11)
     check_unstressed()
     check_solver_order()
     check_scalar_types()

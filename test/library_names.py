@@ -5,9 +5,10 @@ The names come from this machine's headers, and not from the compiler's own list
 """
 import os
 import re
-import shutil
 import subprocess
 from pathlib import Path
+
+from harness import skip_without
 
 HEADERS = """assert complex ctype errno fenv float inttypes iso646 limits locale math setjmp signal
 stdarg stdbool stddef stdint stdio stdlib string tgmath time wchar wctype""".split()
@@ -32,10 +33,7 @@ def outcome(name):
 
 
 def main():
-    if not shutil.which("gcc"):
-        Path(os.environ["SKIP_FILE"]).write_text("needs gcc")
-        return
-
+    skip_without("gcc")
     standard = functions("c99")
     assert {"exp", "cpowl", "qsort", "wcstok", "isnan"} <= standard
     near_misses = {spelling for name in standard for spelling in (name + "f", name + "l", name.title())}
