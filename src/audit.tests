@@ -1,10 +1,10 @@
 import ./check
 import ./fraction { Fraction }
-import ./plan
+import ./helpers { planned }
 
 // Its arrays are u, x and t, and its steps fill t and then x.
 fn sample() -> Program {
-  plan.plan(check.check("input u[2]\noutput x[2]\nt = u[k] * u[k]\nx[i] = t * u[i]"))
+  planned(check.check("input u[2]\noutput x[2]\nt = u[k] * u[k]\nx[i] = t * u[i]"))
 }
 
 test "a step that's missing, repeated or too early is caught" {
@@ -22,7 +22,7 @@ fn passes_as_last_step(statement: Statement) -> Bool {
 }
 
 test "a call can't read a value before it's filled, or write to another step's array" {
-  var program = plan.plan(check.check("input a\noutput x\nx = sqrt(a)"))
+  var program = planned(check.check("input a\noutput x\nx = sqrt(a)"))
   expect passes(program)
 
   // Its arrays are a, x and the root.

@@ -1,25 +1,11 @@
 // A run-time division is done where it's written, so it puts brackets into its product: a b / g c
-// is ((a b) 1/g) c. The factors in a bracket are all multiplied before they meet any other. Numbers
-// and deltas are in no bracket, and can go anywhere.
+// is ((a b) 1/g) c. The factors in a bracket are all multiplied before they meet any other. The
+// numbers and deltas of a product are in no bracket. A scalar's quotient, along with any number
+// that's part of it, is a single factor by now (quotients.stet).
 import ./algebra { Expression, Operand, Product }
 import ./group { Group }
-import ./model { Index, Permutation }
+import ./model { Index }
 import ./symmetry
-
-// Products that only differ in where they divide are the same `by_value`, and so are scalar sums
-// that only differ in their order. That's all that symmetry depends on. The loops need them
-// `as_written`, since just one of the two may overflow, or round a guard away.
-pub type Reading = as_written | by_value
-
-// Whether each term of this sum keeps its own place. A sum of nothing but numbers is one number.
-pub fn Reading.keeps_terms(self, free: [Index], products: [Product]) -> Bool {
-  self == :as_written
-    and free.is_empty()
-    and products.any(product => not product.operands.is_empty())
-}
-
-// A sum rounds the same whichever of its first two terms it starts with.
-pub const first_pair = 2
 
 // The positions of some factors among a product's operands.
 pub type Bracket = List<Int>
@@ -116,7 +102,7 @@ fn inner_brackets(product: Product) -> List<Bracket> {
 
 // Returns both sums packed, and their arrays' symmetries, or none if any order will do for
 // `wanted`.
-fn packed(
+pub fn packed(
   known: Expression,
   wanted: Expression,
   arrays: [Group],
@@ -125,33 +111,6 @@ fn packed(
   var packer = Packer {}
   (first, second) = (packer.pack(known, arrays), packer.pack(wanted, arrays))
   (first, second, packer.symmetries)
-}
-
-// Given two scalar sums with the same terms, whether they add them up in the same order.
-fn adds_like(known: [Product], wanted: [Product], arrays: [Group]) -> Bool {
-  every at in first_pair..wanted.size {
-    known[at].coefficient == wanted[at].coefficient
-      and symmetry.are_like_terms(known[at], wanted[at], [], arrays)
-      and divides_like(known[at], wanted[at], [], arrays)
-  }
-}
-
-// Like `symmetry.search_renaming`, but as written `known` also has to add and divide where `wanted`
-// does.
-pub fn Reading.search_renaming(
-  self,
-  known: Expression,
-  wanted: Expression,
-  arrays: [Group],
-) -> Permutation? {
-  order = try symmetry.search_renaming(known, wanted, arrays)
-  if self == :by_value { return order }
-  if wanted.free.is_empty() and not adds_like(known.products, wanted.products, arrays) {
-    return none
-  }
-
-  (first, second, symmetries) = packed(known, wanted, arrays) else return order
-  symmetry.search_renaming(first, second, symmetries)
 }
 
 // Given two equal products, whether `known` divides wherever `wanted` does.

@@ -1,9 +1,8 @@
 import ./check
-import ./plan
-import ./helpers { compiled }
+import ./helpers { compiled, planned }
 import ./short_laws { code_for, insists_on_floating_point, scalar_steps }
 
-fn printed(source: Str) -> Text { function(plan.plan(check.check(source)), "f") }
+fn printed(source: Str) -> Text { function(planned(check.check(source)), "f") }
 
 test "a symmetric product is printed in full" {
   expect printed("input F[2,2]\noutput C[2,2] symmetric\nC[i,j] = F[k,i] * F[k,j]") == """

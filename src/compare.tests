@@ -1,15 +1,13 @@
 import ./check
-import ./helpers { attempt }
+import ./helpers { attempt, planned }
 import ./loops { Step }
-import ./numbers
-import ./plan
 import ./random_models
 import ./shears
 
 test "the loops of a random model give the direct formula's integers" {
   seed = each(0..1000)
   model = check.check(random_models.source(seed))
-  _ = compare(model, plan.plan(model), 1, seed)
+  _ = compare(model, planned(model), 1, seed)
 }
 
 test "an output's declared symmetry is refused, or else it holds" {
@@ -22,31 +20,31 @@ test "an output's declared symmetry is refused, or else it holds" {
 fn model_with(lines: Str) -> Model { check.check("input A[2,2]{lines}") }
 
 test "loops for another formula are caught" {
-  program = plan.plan(model_with("\noutput x[2,2]\nx[i,j] = A[j,i]"))
+  program = planned(model_with("\noutput x[2,2]\nx[i,j] = A[j,i]"))
   expect compare(model_with("\noutput x[2,2]\nx[i,j] = A[i,j]"), program, 1, 1) fails :values("x")
 }
 
 test "a symmetry that doesn't hold is caught, even if the stored entries are right" {
   formula = "\nx[i,j] = A[i,j]"
-  program = plan.plan(model_with(" symmetric\noutput x[2,2] symmetric{formula}"))
+  program = planned(model_with(" symmetric\noutput x[2,2] symmetric{formula}"))
   expect compare(model_with("\noutput x[2,2]{formula}"), program, 1, 1) fails :values(_)
 }
 
 test "an output that's never written is caught" {
   model = model_with("\noutput x\nx = 0")
-  program = Program { ..plan.plan(model), steps: List<Step>() }
+  program = Program { ..planned(model), steps: List<Step>() }
   expect compare(model, program, 1, 1) fails :values("x")
 }
 
 test "an output that the loops leave out of their parameters is caught" {
   model = model_with("\noutput x, y\nx = 1\ny = 2")
-  var program = plan.plan(model)
+  var program = planned(model)
   _ = program.parameters.pop()
   expect compare(model, program, 1, 1) fails :values("y")
 }
 
 test "an output of another shape is caught, even if its entries are right" {
-  program = plan.plan(model_with("\noutput x[3,3]\nx[i,j] = 0 * delta[i,j]"))
+  program = planned(model_with("\noutput x[3,3]\nx[i,j] = 0 * delta[i,j]"))
   model = model_with("\noutput x[2,2]\nx[i,j] = 0 * delta[i,j]")
   expect compare(model, program, 1, 1) fails :values("x")
 }
@@ -55,7 +53,7 @@ test "any one wrong entry of any output is caught" {
   model = model_with("\noutput x[2,2], y[2,2]\nx[i,j] = A[i,j]\ny[i,j] = A[j,i]")
   formula = model.formulas[each(0, 1)]
   free = formula.value.free
-  var program = plan.plan(model)
+  var program = planned(model)
   program.steps[1].body.push(
     :list(
       free,
@@ -69,7 +67,7 @@ test "any one wrong entry of any output is caught" {
 
 test "a division or a call that the formulas don't do is caught, even if every output is right" {
   model = model_with(", a, b\noutput x\nx = b / max(a, b)")
-  var program = plan.plan(model)
+  var program = planned(model)
   _ = compare(model, program, 1, 1)
 
   // The first step now starts with a call on a, and then puts the right value in its place.
@@ -79,7 +77,7 @@ test "a division or a call that the formulas don't do is caught, even if every o
 }
 
 test "loops with another function, other arguments or another fraction are caught" {
-  program = plan.plan(model_with(", a, b\noutput x\nx = 0.1 * pow(a, b)"))
+  program = planned(model_with(", a, b\noutput x\nx = 0.1 * pow(a, b)"))
   other = each("0.1 * max(a, b)", "0.1 * pow(b, a)", "0.10000000000000000001 * pow(a, b)")
   expect compare(model_with(", a, b\noutput x\nx = {other}"), program, 1, 1) fails :values("x")
 }
@@ -87,7 +85,7 @@ test "loops with another function, other arguments or another fraction are caugh
 test "loops that don't halve an input's shears, or don't double an output's, are caught" {
   model =
     model_with(", e[3,3] voigt(engineering)\noutput x[3,3] voigt(engineering)\nx[i,j] = e[i,j]")
-  var program = plan.plan(model)
+  var program = planned(model)
   _ = compare(model, program, 1, 1)
 
   edit step = program.steps[each(1, 3)]
@@ -101,9 +99,7 @@ fn long_model(lines: Str) -> Model {
   model_with(", b0\n{squares}{lines}")
 }
 
-fn compared(model: Model, planned: Model) -> Arithmetic {
-  compare(model, plan.plan(numbers.combine(planned)), 2, 1)
-}
+fn compared(model: Model, other: Model) -> Arithmetic { compare(model, planned(other), 2, 1) }
 
 test "remainders are only compared where exact values grow too long" {
   short = model_with("\noutput x\nx = A[i,j] * A[i,j] / 3")
@@ -136,5 +132,5 @@ test "a random law's loops also agree in remainders" {
   var rng = random.new(seed)
   inputs = direct.test_inputs(model, edit rng)
   remainders = Arithmetic.exact.next()
-  expect compare_with(model, plan.plan(numbers.combine(model)), inputs, remainders) == remainders
+  expect compare_with(model, planned(model), inputs, remainders) == remainders
 }

@@ -3,11 +3,11 @@ import ./c_code
 import ./check
 import ./compare
 import ./effort
-import ./functions { Function }
 import ./loops { Program }
 import ./numbers
 import ./plan
 import ./problem { Problem }
+import ./readings
 import ./report
 
 pub type Form = code | report
@@ -23,7 +23,7 @@ spec fn is_vouched_for(program: Program, source: Str, request: Request) -> Bool 
     text == source
       and (any numbers.combine(written) returned combined {
         written == model
-          and any plan.plan(planned) returned loops { planned == combined and loops == program }
+          and any plan.plan(planned, _) returned loops { planned == combined and loops == program }
       })
       and compare.compare(model, program, request.trials, request.seed) returned _
   }
@@ -43,7 +43,7 @@ pub fn compile(source: Str, request: Request) -> Text {
 
   model = check.check(source)
   combined = numbers.combine(model)
-  program = plan.plan(combined)
+  program = plan.plan(combined, readings.for_loops(model))
   for formula in model.formulas {
     if request.trials > 0 and effort.is_too_large_to_compare(formula.value) {
       message = "this formula is too large to evaluate directly. --trials 0 skips the comparison"
@@ -58,7 +58,7 @@ pub fn compile(source: Str, request: Request) -> Text {
   arithmetic = compare.compare(model, program, request.trials, request.seed)
 
   // Once the numbers are combined, dividing by one is no longer a call.
-  has_stand_ins = combined.formulas.any(formula => formula.value.has_call(Function.all))
+  has_stand_ins = combined.divides_or_calls()
   summary = report.summary(model, program, request.trials, request.seed, has_stand_ins, arithmetic)
   if request.form == :report { return "{summary}\n{report.step_table(program)}" }
 

@@ -4,10 +4,9 @@ import random
 import ./check
 import ./compare
 import ./functions { Function }
+import ./helpers { planned }
 import ./loops { Program, Statement, Value }
 import ./model { Model, Sum, Term }
-import ./numbers
-import ./plan
 
 // The factors of a product, sorted, such as ["[a b] 1/(g)", "c"].
 type Outline = List<Text>
@@ -172,7 +171,7 @@ fn law(form: Str, seed: Int) -> Text {
 test "the loops divide where the formulas do, no sooner and no later" {
   set_time_limit(120s)
   source = check.check(law(each(forms), each(0..100)))
-  program = plan.plan(numbers.combine(source))
+  program = planned(source)
   (written, computed) = (written_outlines(source), computed_outlines(program))
   for parameter in program.parameters {
     expect computed[parameter.array] == written[parameter.tensor]

@@ -1,9 +1,19 @@
 // What the tests share: ways to compile a file and read what's printed, and to write a formula.
 import ./compiler { Form, Request }
+import ./loops { Program }
+import ./model { Model }
+import ./numbers
+import ./plan
 import ./problem { Problem }
+import ./readings
 
 pub fn compiled(source: Str, form: Form = :report, trials: Int = 3, seed: Int = 1) -> Text {
   compiler.compile(source, Request { form, function_name: "f", trials, seed })
+}
+
+// The loops for a checked model, with no comparison.
+pub fn planned(checked: Model) -> Program {
+  plan.plan(numbers.combine(checked), readings.for_loops(checked))
 }
 
 pub type Attempt = printed(Text) | unshown_symmetry(message: Text)

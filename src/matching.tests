@@ -1,11 +1,9 @@
 import random
 import ./check
-import ./plan
+import ./helpers { planned }
 import ./samples
 
-fn multiplications(source: Str) -> Int {
-  plan.plan(check.check(source)).operations().multiplications
-}
+fn multiplications(source: Str) -> Int { planned(check.check(source)).operations().multiplications }
 
 test "two results that took twelve steps each are told apart in time" {
   var source = """

@@ -51,12 +51,7 @@ pub data Sum { free: List<Index>, terms: List<Term> }
 pub data Formula { target: Int, value: Sum, at: Size }
 
 // A tensor's id is its position in `tensors`. A formula only reads inputs and earlier results.
-pub data Model {
-  tensors: List<Tensor> = [],
-  formulas: List<Formula> = [],
-  // Whether the file divides or calls, even if combining its numbers has left no trace of that.
-  may_have_guards: Bool = false,
-}
+pub data Model { tensors: List<Tensor> = [], formulas: List<Formula> = [] }
 
 pub fn Factor.indices(self) -> List<Index> {
   match self {
@@ -81,6 +76,11 @@ pub fn Sum.has_call(self, among: [Function]) -> Bool {
     (factor is :call(function, _) and among.has(function))
       or factor.sums().any(inner => inner.has_call(among))
   }))
+}
+
+// `det` doesn't count as a call.
+pub fn Model.divides_or_calls(self) -> Bool {
+  @formulas.any(formula => formula.value.has_call(Function.all))
 }
 
 pub fn sizes_of(indices: [Index]) -> List<Int> { indices.map(index => index.size) }

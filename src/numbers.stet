@@ -2,7 +2,6 @@
 // a whole coefficient, or with one fraction, which the planner treats like a scalar input.
 // Each division of a scalar is then marked out.
 import ./fraction { Fraction }
-import ./functions { Function }
 import ./model { Factor, Formula, Model, Sum, Term }
 import ./problem { Problem }
 import ./quotients
@@ -154,6 +153,5 @@ pub fn combine(source: Model) -> Model fails Problem {
     Formula { ..formula, value: quotients.marked(value) }
   })
 
-  may_have_guards = source.formulas.any(formula => formula.value.has_call(Function.all))
-  Model { tensors: source.tensors, formulas, may_have_guards }
+  Model { tensors: source.tensors, formulas }
 }

@@ -1,12 +1,13 @@
 // Chooses the order in which a product's operands are multiplied, two at a time, among those that
 // keep its brackets.
 import ./algebra { Operand, TooLarge, open_indices }
-import ./brackets { Reading, Scope }
+import ./brackets { Scope }
 import ./folding
 import ./group { Group }
 import ./layout
 import ./matching
 import ./model { Index, sizes_of }
+import ./readings { Reading }
 import ./symmetry
 
 // Every order is weighed for a product of up to this many operands, which takes 3^n steps.

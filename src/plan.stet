@@ -5,7 +5,7 @@ import ./algebra {
   Expression, Operand, Product, Source, TooLarge, added, multiplied, pair_up, product_of,
 }
 import ./audit
-import ./brackets { Reading }
+import ./brackets
 import ./evidence
 import ./exactness { Run, factor_meaning, factors_meaning, term_meaning, terms_meaning }
 import ./execution { are_left_by, fit_slots }
@@ -23,6 +23,7 @@ import ./orbits
 import ./order { Tree }
 import ./permutation { Entry, moved }
 import ./problem { Problem }
+import ./readings { Reading, TermOrder }
 import ./scalars { Scalar }
 import ./shape
 import ./shears { are_scaled }
@@ -36,8 +37,7 @@ type Analysis { value: Expression, by_value: Expression, symmetry: Group }
 
 type Planner {
   tensors: [Tensor],
-  // Without guards, the two readings are the same, so each sum is only read by value.
-  may_have_guards: Bool,
+  loops_reading: Reading,
   history: History,
   // The array that each input and each result so far is read from, by the tensor's id.
   homes: Map<Int, Int> = Map(),
@@ -161,9 +161,8 @@ fn Planner.recall(self, wanted: Expression, reading: Reading) -> Operand? {
   none
 }
 
-// Whether the sum has to be added from left to right, with each term worked out whole first.
-fn Planner.adds_in_order(self, sum: Expression) -> Bool {
-  @may_have_guards and sum.free.is_empty() and sum.products.size > 1
+fn Planner.term_order(self, sum: Expression) -> TermOrder {
+  @loops_reading.term_order(sum.free, sum.products)
 }
 
 // Every step for a sum is added here. So an array is only ever filled with a value that has all the
@@ -174,7 +173,7 @@ fn Planner.add_step(edit self, array: Int, sum: Expression, parts: [Part]) {
   proved require @may_store(array, sum) and @gets_from_all(parts, sum.meaning())
   claim @has_stored(array, sum)
 
-  @steps.push(steps.build(array, sum.free, parts, @adds_in_order(sum), @arrays))
+  @steps.push(steps.build(array, sum.free, parts, @term_order(sum), @arrays))
   prove every values: Values {
     if are_left_by(values, @arrays, @steps) { holds(values, array, sum.meaning(), sum.free) }
   } by {
@@ -269,9 +268,13 @@ fn Planner.shortened(self, operands: [Operand]) -> List<Operand> {
   operands
 }
 
-// Plans a product for a sum that stores `target_size` values. With `is_whole`, it's added to that
-// sum all at once.
-fn Planner.multiply(edit self, operands: [Operand], target_size: Int, is_whole: Bool) -> Part {
+// Plans a product for a sum that stores `target_size` values.
+fn Planner.multiply(
+  edit self,
+  operands: [Operand],
+  target_size: Int,
+  term_order: TermOrder,
+) -> Part {
   claim if succeeds { is_bare(result) and @gets_from(result, product_of(operands)) }
 
   // A term with fewer values than its sum is cheaper to work out first, and then read.
@@ -279,7 +282,7 @@ fn Planner.multiply(edit self, operands: [Operand], target_size: Int, is_whole: 
   tree = order.choose(operands, min(own_size, target_size), @symmetries)
   if not algebra.are_paired_up(tree.operands()) { panic("no index appears more than twice") }
   proof algebra.any_order_has_the_same_value(tree.leaves(), operands)
-  is_stored = own_size < target_size or (is_whole and tree.ends_with_sum())
+  is_stored = own_size < target_size or (term_order == :left_to_right and tree.ends_with_sum())
   if is_stored { part_of(@evaluate(tree)) } else { @last_part(tree) }
 }
 
@@ -288,12 +291,12 @@ fn Planner.part_for(
   product: Product,
   free: [Index],
   target_size: Int,
-  is_whole: Bool,
+  term_order: TermOrder,
 ) -> Part {
   claim if succeeds { @gets_from(result, product.meaning(free)) }
 
   (deltas, operands) = product.split(free)
-  bare = @multiply(@shortened(operands), target_size, is_whole)
+  bare = @multiply(@shortened(operands), target_size, term_order)
   spec before = bare
   part = Part { ..bare, deltas, is_negative: product.coefficient < 0 }
   proof a_part_takes_its_deltas(before, part, product_of(operands))
@@ -330,7 +333,7 @@ fn Planner.fill(edit self, array: Int, sum: Analysis) {
   for at, product in products {
     invariant @gets_from_all(parts, added(products[..at], free))
 
-    parts.push(@part_for(product, free, size, is_whole: @adds_in_order(sum.value)))
+    parts.push(@part_for(product, free, size, @term_order(sum.value)))
   }
 
   @add_step(array, sum.value, parts)
@@ -722,7 +725,12 @@ fn Planner.define(edit self, formula: Formula, output: Int?) {
   }
 
   by_value = @expression_for(formula.value, :by_value)
-  right = if @may_have_guards { @expression_for(formula.value, :as_written) } else { copy by_value }
+  right = if @loops_reading == :as_written {
+    @expression_for(formula.value, :as_written)
+  } else {
+    copy by_value
+  }
+
   sum = @analyze(right, by_value, proof_only(formula.value))
   home = if output is some(array) {
     @demand_symmetry(formula, array, sum)
@@ -811,7 +819,7 @@ fn too_large(what: TooLarge, formula: Formula) -> Problem {
   Problem { at: formula.at, message }
 }
 
-fn plan_every_formula(source: Model) -> Program fails Problem {
+fn plan_every_formula(source: Model, loops_reading: Reading) -> Program fails Problem {
   claim if succeeds {
     are_as_declared(result.parameters, source.tensors, result.arrays)
   }
@@ -821,7 +829,7 @@ fn plan_every_formula(source: Model) -> Program fails Problem {
 
   var planner = Planner {
     tensors: source.tensors,
-    may_have_guards: source.may_have_guards,
+    loops_reading,
     history: History(source.formulas),
   }
 
@@ -867,7 +875,7 @@ fn plan_every_formula(source: Model) -> Program fails Problem {
   Program { arrays: planner.arrays, parameters, steps: planner.steps }
 }
 
-pub fn plan(source: Model) -> Program fails Problem {
+pub fn plan(source: Model, loops_reading: Reading) -> Program fails Problem {
   claim if succeeds {
     are_as_declared(result.parameters, source.tensors, result.arrays)
   }
@@ -888,7 +896,7 @@ pub fn plan(source: Model) -> Program fails Problem {
     }
   }
 
-  var program = plan_every_formula(source)
+  var program = plan_every_formula(source, loops_reading)
   if not audit.passes(program) { panic("the loops failed their audit") }
   program.steps = needed_steps(program)
   if not audit.passes(program) { panic("a step that's needed was left out") }

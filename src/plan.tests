@@ -1,11 +1,12 @@
 import ./check
+import ./helpers { planned }
 import ./shape
 
 const declarations = "input a, b, u[3], A[3,3], Q[3,3], S[3,3] symmetric, T[3,3] symmetric\n"
 
 // Each step, with how many values it stores.
 fn steps_for(lines: Str) -> List<Text> {
-  program = plan(check.check(declarations + lines))
+  program = planned(check.check(declarations + lines))
   program.steps.map(step => "{step.formula} ({program.arrays[step.target].layout.slot_count()})")
 }
 
@@ -58,7 +59,7 @@ test "what C can't hold is refused" {
 test "Hooke's law takes a 6 by 6 product and a doubling for each row" {
   hooke = "input C[3,3,3,3] symmetric(ijkl = jikl = klij)\noutput x[3,3] symmetric\n"
     + "x[i,j] = C[i,j,k,l] * S[k,l]"
-  expect plan(check.check(declarations + hooke)).operations().multiplications == 36 + 6
+  expect planned(check.check(declarations + hooke)).operations().multiplications == 36 + 6
 }
 
 test "what was worked out once is read again" {
@@ -94,7 +95,7 @@ test "a model that's too large to multiply out keeps the symmetry of each formul
 
 // The slot of each entry, for an input with this declaration.
 fn slots_for(declaration: Str) -> List<Int> {
-  storage = plan(check.check("input T{declaration}\noutput x\nx = 1")).arrays[0].layout
+  storage = planned(check.check("input T{declaration}\noutput x\nx = 1")).arrays[0].layout
   List.filled_by(shape.entry_count(storage.sizes), offset => storage.slot_at(offset))
 }
 

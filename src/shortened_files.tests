@@ -3,9 +3,9 @@
 import random
 import ./check
 import ./group { Group }
+import ./helpers { planned }
 import ./layout { Layout }
 import ./model { Model, Permutation }
-import ./plan
 import ./shape
 
 // Each of these is a few formulas that build on earlier results. A and B stand for any matrices, S
@@ -71,7 +71,7 @@ type Symmetries = Map<Int, List<Permutation>>
 
 fn found_in(source: Model) -> Symmetries {
   var found = Map<Int, List<Permutation>>()
-  for array in plan.plan(source).arrays {
+  for array in planned(source).arrays {
     id = source.tensors.find_where(tensor => tensor.name == array.name) else continue
     if array.role == :intermediate { found[id] = symmetries_of(array.layout) }
   }

@@ -2,7 +2,6 @@
 part proofs/steps
 
 import ./algebra { Operand, multiplied }
-import ./brackets
 import ./execution { State, after_all, after_one, after_turns, is_result_of }
 import ./folding { Batch, Summation }
 import ./layout { Layout }
@@ -10,6 +9,7 @@ import ./loops { Array, Operator, Place, Register, Statement, Step, Value }
 import ./meaning { Point, Quantity, Values, sizes_in, summed_over, value }
 import ./model { Index }
 import ./permutation { Entry }
+import ./readings { TermOrder }
 import ./shape { is_entry }
 
 // The product of one or two operands, added up over `summed`. It only counts toward the entries
@@ -195,7 +195,7 @@ fn entry_statements(
   target: Int,
   free: [Index],
   parts: [Part],
-  is_in_order: Bool,
+  term_order: TermOrder,
 ) -> List<Statement> {
   claim every values: Values {
     every point: Point {
@@ -205,7 +205,7 @@ fn entry_statements(
 
   var others = copy parts
   first = if parts.find_where(part => part.can_start()) is some(at)
-      and (at < brackets.first_pair or not is_in_order) {
+      and term_order.may_start_at(at) {
     others.remove(at)
   } else {
     Part { operands: [Operand { source: :number(0) }] }
@@ -242,13 +242,12 @@ fn formula_text(target: Operand, parts: [Part], arrays: [Array]) -> Text {
   if parts.is_empty() { text + " 0" } else { text }
 }
 
-// Unless `is_in_order`, any of the parts may be added first.
 // allow(slow-guard): the proof relies on this check, which only reads a few short lists.
 pub fn build(
   target: Int,
   free: [Index],
   parts: [Part],
-  is_in_order: Bool,
+  term_order: TermOrder,
   arrays: [Array],
 ) -> Step {
   require arrays.get(target)?.layout.sizes == model.sizes_of(free)
@@ -259,7 +258,7 @@ pub fn build(
     is_result_of(values, result) == has_totals(values, target, arrays[target].layout, free, parts)
   }
 
-  each_entry = entry_statements(target, free, parts, is_in_order)
+  each_entry = entry_statements(target, free, parts, term_order)
   spec inner = each_entry
   body: List<Statement> = match arrays[target].layout.packing {
     some(packing) => [:list(free, packing.slots.map(slot => slot.first), each_entry)]

@@ -3,7 +3,7 @@
 part proofs/symmetry
 
 import ./algebra { Coefficient, Expression, Product, added, contraction }
-import ./brackets { Reading }
+import ./brackets
 import ./evidence { Match, have_symmetries }
 import ./group { Group }
 import ./matching { Label, Labels, Network }
@@ -13,6 +13,7 @@ import ./meaning {
 import ./model { Index, Permutation }
 import ./orbits
 import ./permutation { Entry, moved }
+import ./readings { Reading }
 import ./shape
 
 type Term { position: Int, coefficient: Coefficient, network: Network }
@@ -152,7 +153,10 @@ pub fn collect(
   }
 
   labels = exact_labels(free.size)
-  keeps_terms = reading.keeps_terms(free, products)
+
+  // A sum of nothing but numbers is one number, whatever its order.
+  keeps_terms = reading.term_order(free, products) == :left_to_right
+    and products.any(product => not product.operands.is_empty())
   var kept = List<Product>(), networks = List<Network>()
   for done, written in products {
     invariant every values: Values {
