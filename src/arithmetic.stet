@@ -33,6 +33,8 @@ fn remainder(number: Integer, prime: Int) -> Int {
   number.div_rem_floor(Integer.from_int(prime))?.remainder.to_int() else panic("a prime isn't zero")
 }
 
+pub data PrimeDividesDenominator {}
+
 // A fraction has no remainder if the prime divides its denominator.
 pub fn Arithmetic.can_hold(self, number: Fraction) -> Bool {
   :remainders(prime) = self else return true

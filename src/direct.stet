@@ -1,13 +1,12 @@
-// Evaluates formulas just as they're written, in exact fractions and with every tensor stored in
-// full. This is the reference for the loops, so it must use nothing of the planner's. A call, or a
-// division that's left to run time, gets its stand-in. If the values grow too long, it starts again
-// with their remainders.
-import big { Nat }
+// Evaluates formulas just as they're written, in exact fractions or their remainders, and with
+// every tensor stored in full. This is the reference for the loops, so it must use nothing of the
+// planner's. A call, or a division that's left to run time, gets its stand-in.
 import random
-import ./arithmetic { Arithmetic }
+import ./arithmetic { Arithmetic, PrimeDividesDenominator }
+import ./effort { Budget, ValuesTooLong }
 import ./fraction { Fraction }
 import ./functions { Call, Function }
-import ./model { Index, Model, Sum, Tensor, Term, sizes_of }
+import ./model { Factor, Index, Model, Sum, Tensor, Term, sizes_of }
 import ./shape
 
 // Every entry of a tensor, by its offset.
@@ -41,8 +40,11 @@ pub fn test_inputs(model: Model, edit rng: random.Rng) -> List<Dense> {
   model.tensors.map(tensor => if tensor.role == :input { test_array(tensor, edit rng) } else { [] })
 }
 
-// A factor's entries, and where its indices are among the term's.
-type Operand { values: Dense, positions: List<Int>, sizes: List<Int> }
+// The entries of a factor or a sum, and whether it's written with nothing but numbers.
+type Value { entries: Dense, is_just_numbers: Bool = false }
+
+// A factor's value, and where its indices are among the term's.
+type Operand { value: Value, positions: List<Int>, sizes: List<Int> }
 
 fn identity_matrix(size: Int) -> Dense {
   List.filled_by(
@@ -75,42 +77,7 @@ type Evaluator {
   tensors: List<Dense>,
   arithmetic: Arithmetic,
   calls: Set<Call> = Set(),
-  // The factors so far that weren't just numbers.
-  lookups: Int = 0,
-  // The work so far on long values, in multiplications of one word by another.
-  long_work: F64 = 0.0,
-}
-
-// The values are too long to keep exact, or else a divisor is a multiple of the prime.
-type NeedsOtherArithmetic {}
-
-// Values are long from this many words of 64 bits, and too long once they've taken this much work,
-// which is up to about a second.
-const long_value = 32.0
-const most_long_work = 2e9
-
-// Keeping a fraction in its lowest terms is about this much slower than multiplying.
-const cost_of_cancelling = 10.0
-
-fn words_in(number: Nat) -> F64 { F64(number.bit_length()) / 64.0 }
-
-// Counts the work for a term, before it's done.
-fn Evaluator.spend(edit self, operands: [Operand], sizes: [Int]) {
-  if @arithmetic != :exact { return }
-  var length = 0.0, denominators = 0.0, work = 0.0
-  for operand in operands {
-    own = operand.values.map(value => words_in(value.numerator.magnitude)).max() else 0.0
-    below = operand.values.map(value => words_in(value.denominator().magnitude)).max() else 0.0
-    work += length * (own + below)
-    length += own + below
-    denominators += below
-  }
-
-  if length < long_value { return }
-  work += cost_of_cancelling * length * denominators
-  for size in sizes { work *= F64(size) }
-  @long_work += work
-  if @long_work > most_long_work { fail NeedsOtherArithmetic {} }
+  budget: Budget = Budget(),
 }
 
 fn Evaluator.reduced(self, take values: Dense) -> Dense {
@@ -118,56 +85,66 @@ fn Evaluator.reduced(self, take values: Dense) -> Dense {
   values
 }
 
-fn Evaluator.looked_up(edit self, take values: Dense) -> Dense {
-  @lookups += 1
-  values
+fn Evaluator.stand_in(edit self, function: Function, take arguments: Dense) -> Value {
+  call = Call { function, arguments: @reduced(arguments) }
+  @calls.add(call)
+  Value { entries: [call.stand_in()] }
 }
 
-fn Evaluator.call(edit self, function: Function, arguments: [Sum]) -> Dense {
-  lookups = @lookups
-  given = arguments.map(argument => copy @sum(argument)[0])
-  divides_by_number = function == :reciprocal and @lookups == lookups
-  if divides_by_number and given[0].reciprocal() is some(exact) {
-    if not @arithmetic.can_hold(exact) { fail NeedsOtherArithmetic {} }
-    return [exact]
+// Dividing by nothing but numbers is exact, unless they come to 0. Any other division is left to
+// run time, so it gets a stand-in, as it does in the loops.
+fn Evaluator.reciprocal(edit self, sum: Sum) -> Value {
+  divisor = @sum(sum)
+  if divisor.is_just_numbers and divisor.entries[0].reciprocal() is some(exact) {
+    if not @arithmetic.can_hold(exact) { fail PrimeDividesDenominator {} }
+    return Value { entries: [exact], is_just_numbers: true }
   }
 
-  call = Call { function, arguments: @reduced(given) }
-  @calls.add(call)
-  @looked_up([call.stand_in()])
+  @stand_in(:reciprocal, divisor.entries)
+}
+
+fn Evaluator.factor(edit self, factor: Factor) -> Value {
+  match factor {
+    :number(number) => Value { entries: [Fraction.from_int(number)], is_just_numbers: true }
+    :fraction(number) => Value { entries: [number], is_just_numbers: true }
+    :tensor(id, _) => Value { entries: @tensors[id] }
+    :delta(index, _) => Value { entries: identity_matrix(index.size) }
+    :group(sum) => @sum(sum)
+    :call(:reciprocal, [divisor]) => @reciprocal(divisor)
+    :call(function, arguments) => {
+      given = arguments.map(argument => copy @sum(argument).entries[0])
+      @stand_in(function, given)
+    }
+    :determinant(id, size) => Value { entries: [determinant(@tensors[id], size)] }
+  }
 }
 
 fn Evaluator.operands_of(edit self, term: Term, indices: [Index]) -> List<Operand> {
   term.factors.map(factor => {
-    values: Dense = match factor {
-      :number(number) => [Fraction.from_int(number)]
-      :fraction(number) => [number]
-      :tensor(id, _) => @looked_up(copy @tensors[id])
-      :delta(index, _) => @looked_up(identity_matrix(index.size))
-      :group(sum) => @sum(sum)
-      :call(function, arguments) => @call(function, arguments)
-      :determinant(id, size) => @looked_up([determinant(@tensors[id], size)])
-    }
-
     positions = factor.indices().map(index => indices.find(index) else panic("a stray index"))
-    Operand { values, positions, sizes: sizes_of(factor.indices()) }
+    Operand { value: @factor(factor), positions, sizes: sizes_of(factor.indices()) }
   })
 }
 
-fn Evaluator.sum(edit self, sum: Sum) -> Dense {
+fn Evaluator.sum(edit self, sum: Sum) -> Value {
   free_sizes = sizes_of(sum.free)
   var totals = List.filled(shape.entry_count(free_sizes), Fraction.from_int(0))
+  var is_just_numbers = true
   for term in sum.terms {
     indices = copy sum.free + term.summed
     sizes = sizes_of(indices)
     operands = @operands_of(term, indices)
-    @spend(operands, sizes)
+    if not operands.all(operand => operand.value.is_just_numbers) { is_just_numbers = false }
+    if @arithmetic == :exact {
+      @budget.spend(operands.map(each => each.value.entries[..]), sizes)
+    }
+
     var point = List.filled(indices.size, 0)
     loop {
       var product = Fraction.from_int(if term.is_negative { -1 } else { 1 })
       for operand in operands {
         entry = operand.positions.map(position => point[position])
-        product = product.mul(operand.values[shape.offset_of(entry, operand.sizes)])
+        product = product.mul(operand.value.entries[shape.offset_of(entry, operand.sizes)])
       }
 
       edit total = totals[shape.offset_of(point[..sum.free.size], free_sizes)]
@@ -176,7 +153,7 @@ fn Evaluator.sum(edit self, sum: Sum) -> Dense {
     }
   }
 
-  totals
+  Value { entries: totals, is_just_numbers }
 }
 
 fn evaluate_in(arithmetic: Arithmetic, model: Model, inputs: [Dense]) -> Evaluation {
@@ -184,21 +161,25 @@ fn evaluate_in(arithmetic: Arithmetic, model: Model, inputs: [Dense]) -> Evaluat
 
   var evaluator = Evaluator { tensors: inputs, arithmetic }
   for formula in model.formulas {
-    values = evaluator.sum(formula.value)
+    values = evaluator.sum(formula.value).entries
     evaluator.tensors[formula.target] = evaluator.reduced(values)
   }
 
   Evaluation { tensors: evaluator.tensors, calls: evaluator.calls, arithmetic }
 }
 
-// Takes what `test_inputs` returns, and fills in the other tensors. It tries `first` first.
+// Takes what `test_inputs` returns, and fills in the other tensors. It starts in the arithmetic
+// `first`, and starts again in the next one if that can't be used.
 pub fn evaluate(model: Model, inputs: [Dense], first: Arithmetic = :exact) -> Evaluation {
   claim if result.arithmetic == :exact { first == :exact }
 
   var arithmetic = first
   loop {
-    return evaluate_in(arithmetic, model, inputs) catch NeedsOtherArithmetic(_) {
-      arithmetic = arithmetic.next()
+    return evaluate_in(arithmetic, model, inputs) catch e {
+      match e {
+        ValuesTooLong(_) | PrimeDividesDenominator(_) => arithmetic = arithmetic.next()
+      }
+
       continue
     }
   }

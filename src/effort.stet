@@ -1,5 +1,6 @@
 // How much work it is to evaluate a model directly.
-import big { Integer }
+import big { Integer, Nat }
+import ./fraction { Fraction }
 import ./model { Model, Sum }
 
 // What it takes to work out every entry with each term multiplied from left to right.
@@ -43,4 +44,40 @@ pub fn is_too_large_to_compare(sum: Sum) -> Bool {
     model.checked_entry_count(model.sizes_of(factor.indices())) is none
       or factor.sums().any(is_too_large_to_compare)
   }))
+}
+
+// What one trial has spent on long exact values, in multiplications of one word by another. It's
+// counted and not timed, so that the same file and seed always print the same.
+pub type Budget { spent: F64 }
+
+pub data ValuesTooLong {}
+
+pub fn Budget.new() -> Budget { Budget { spent: 0.0 } }
+
+// Values are long from this many words of 64 bits, and too long once they've taken this much work,
+// which is up to about a second.
+const long_value = 32.0
+const most_long_work = 2e9
+
+// Keeping a fraction in its lowest terms is about this much slower than multiplying.
+const cost_of_cancelling = 10.0
+
+fn words_in(number: Nat) -> F64 { F64(number.bit_length()) / 64.0 }
+
+// Counts the work for a term before it's done, from each factor's entries and each index's size.
+pub fn Budget.spend(edit self, factors: [[Fraction]], sizes: [Int]) {
+  var length = 0.0, denominators = 0.0, work = 0.0
+  for entries in factors {
+    own = entries.map(value => words_in(value.numerator.magnitude)).max() else 0.0
+    below = entries.map(value => words_in(value.denominator().magnitude)).max() else 0.0
+    work += length * (own + below)
+    length += own + below
+    denominators += below
+  }
+
+  if length < long_value { return }
+  work += cost_of_cancelling * length * denominators
+  for size in sizes { work *= F64(size) }
+  @spent += work
+  if @spent > most_long_work { fail ValuesTooLong {} }
 }
