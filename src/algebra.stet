@@ -8,19 +8,16 @@ import ./model { Index }
 
 pub type Source = array(Int) | delta(size: Int) | number(Int)
 
-pub data Operand {
-  source: Source,
-  indices: List<Index> = [],
-  // The formula has a sum in parentheses here, which the array holds.
-  is_spelled_out: Bool = false,
-  // The array holds a term's numbers.
-  is_fraction: Bool = false,
-  // The array holds a scalar that was really divided.
-  is_quotient: Bool = false,
-  // For a reciprocal, how many of the operands just before it are its dividend, not counting
-  // numbers and deltas.
-  divides: Int = 0,
-}
+// What the formula has in an operand's place.
+pub type Origin =
+  | other
+  | parentheses  // a sum in parentheses
+  | fraction     // a term's numbers
+  | quotient     // a scalar that's really divided
+  // It divides this many of the operands just before it, not counting numbers and deltas.
+  | reciprocal(dividend_size: Int)
+
+pub data Operand { source: Source, indices: List<Index> = [], origin: Origin = :other }
 
 // A coefficient can always be negated, and written as a C long long.
 pub type Coefficient = Int where it != Int.min_value()

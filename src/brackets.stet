@@ -11,7 +11,11 @@ import ./symmetry
 pub type Bracket = List<Int>
 
 pub fn keeps_its_place(operand: Operand) -> Bool {
-  operand.source is :array(_) and not operand.is_fraction
+  operand.source is :array(_) and operand.origin != :fraction
+}
+
+fn dividend_size(operand: Operand) -> Int {
+  if operand.origin is :reciprocal(size) { size } else { 0 }
 }
 
 // Each bracket of two or more factors, after those that are inside it.
@@ -19,7 +23,7 @@ pub fn of(operands: [Operand]) -> List<Bracket> {
   factors = group.identity(operands.size).filter(at => keeps_its_place(operands[at]))
   var found = List<Bracket>()
   for end in 1..factors.size {
-    start = end - operands[factors[end]].divides
+    start = end - dividend_size(operands[factors[end]])
     for bracket in [factors[start..end], factors[start..end + 1]] {
       if bracket.size > 1 { found.push_unique(bracket) }
     }
@@ -30,7 +34,7 @@ pub fn of(operands: [Operand]) -> List<Bracket> {
 
 // Whether this is a reciprocal that has yet to meet its dividend, with at most some numbers.
 pub fn awaits_dividend(operands: [Operand]) -> Bool {
-  operands.any(operand => operand.divides > 0) and operands.count(keeps_its_place) == 1
+  operands.any(operand => dividend_size(operand) > 0) and operands.count(keeps_its_place) == 1
 }
 
 // What a part of a product has to be multiplied by next. `inside` has the smallest bracket that it

@@ -17,7 +17,7 @@ pub data Use { array: Int, is_spelled_out: Bool }
 
 pub fn use_of(operand: Operand) -> Use? {
   :array(array) = operand.source else return none
-  Use { array, is_spelled_out: operand.is_spelled_out }
+  Use { array, is_spelled_out: operand.origin == :parentheses }
 }
 
 // The products of `definition`, read at these indices. `tag` keeps their summed indices apart from

@@ -409,7 +409,7 @@ fn Planner.in_parentheses(
       proof algebra.one_product(inner.products, held)
       only
     }
-    else => alone(Operand { ..@evaluate_sum(inner, written, reading), is_spelled_out: true }, held)
+    else => alone(Operand { ..@evaluate_sum(inner, written, reading), origin: :parentheses }, held)
   }
 }
 
@@ -461,7 +461,10 @@ fn Planner.argument(edit self, written: model.Sum, reading: Reading) -> Source {
   if not operand.indices.is_empty() { panic("an argument has no free index") }
   prove @equates(operand.meaning(), sum.meaning())
   prove @gives(operand.source, written)
-  if operand.is_quotient and operand.source is :array(quotient) { return @first_to_hold(quotient) }
+  if operand.origin == :quotient and operand.source is :array(quotient) {
+    return @first_to_hold(quotient)
+  }
+
   operand.source
 }
 
@@ -527,7 +530,7 @@ fn Planner.divide(edit self, term: Term, free: [Index]) -> Product? {
 
   quotient = @work_out(:quotient(dividend, divisor), proof_only(term.factors))
   prove @translates(term_meaning(term), quotient.meaning())
-  alone(Operand { ..quotient, is_quotient: true }, free)
+  alone(Operand { ..quotient, origin: :quotient }, free)
 }
 
 // Returns none if the factor is a sum that's zero. `held` has all the indices of its term, and
@@ -547,7 +550,7 @@ fn Planner.product_for_factor(
       Product { coefficient: algebra.coefficient_of(number), operands: [] }
     }
     :fraction(number) => alone(
-      Operand { ..@work_out(:constant(number), proof_only([factor])), is_fraction: true },
+      Operand { ..@work_out(:constant(number), proof_only([factor])), origin: :fraction },
       held,
     )
     :tensor(id, indices) => {
@@ -557,10 +560,14 @@ fn Planner.product_for_factor(
     :delta(first, second) =>
       alone(Operand { source: :delta(first.size), indices: [first, second] }, held)
     :group(sum) => @in_parentheses(sum, held, reading)
-    :call(function, arguments) => {
-      divides = if function == :reciprocal { before.count(brackets.keeps_its_place) } else { 0 }
-      alone(Operand { ..@call(function, arguments, reading), divides }, held)
+    :call(:reciprocal, divisor) => {
+      dividend_size = before.count(brackets.keeps_its_place)
+      alone(
+        Operand { ..@call(:reciprocal, divisor, reading), origin: :reciprocal(dividend_size) },
+        held,
+      )
     }
+    :call(function, arguments) => alone(@call(function, arguments, reading), held)
     :determinant(id, size) => {
       home = @home_of(id)
       alone(@work_out(:determinant(home, size), proof_only([factor])), held)
