@@ -42,10 +42,8 @@ fn Audit.passes(self, body: [Statement], scope: [Index]) -> Bool {
       operator == :set and @may_write(array, indices, scope) and @may_read(factors, scope)
     :constant(array, _) => @may_write(array, [], scope)
     :call(array, _, arguments) => @may_write(array, [], scope) and @may_read(arguments, scope)
-    :divide(array, dividend, :value(divisor)) =>
-      @may_write(array, [], scope) and @may_read([dividend, divisor], scope)
-    :divide(array, dividend, :number(_)) =>
-      @may_write(array, [], scope) and @may_read([dividend], scope)
+    :divide(array, division) => @may_write(array, [], scope)
+      and division.operands().all(operand => @may_read([operand], scope))
   })
 }
 

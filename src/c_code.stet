@@ -1,8 +1,9 @@
 // Prints the loops as a C99 function, one statement for each of theirs.
 import ./c_library
+import ./division { Division, Divisor }
 import ./fraction { Fraction }
 import ./functions { Function }
-import ./loops { Array, Divisor, Place, Program, Statement, Step, Value }
+import ./loops { Array, Place, Program, Statement, Step, Value }
 import ./model { Index }
 import ./syntax
 
@@ -132,17 +133,21 @@ fn Printer.argument(edit self, value: Value) -> Text {
 fn Printer.divisor(edit self, divisor: Divisor<Value>) -> Text {
   match divisor {
     :value(value) => @argument(value)
-    :number(reciprocal) => {
-      number = reciprocal.divisor()
+    :number(number) => {
       if number.to_whole() is some(whole) { return @argument(:number(whole)) }
       "(SCALAR){@floating_constant(number)}"
     }
   }
 }
 
+fn Printer.division(edit self, division: Division<Value>) -> Text {
+  dividend = if division.dividend is some(value) { @argument(value) } else { "1" }
+  "{dividend} / {@divisor(division.divisor)}"
+}
+
 fn Printer.call(edit self, function: Function, arguments: [Value]) -> Text {
   given = arguments.map(argument => @argument(argument))
-  if function.in_c is some(name) { "{name}({given.join(", ")})" } else { "1 / {given[0]}" }
+  "{function.in_c}({given.join(", ")})"
 }
 
 fn Printer.open_list(edit self, indices: [Index], rows: [List<Int>], depth: Int) {
@@ -183,8 +188,8 @@ fn Printer.statements(edit self, body: [Statement], depth: Int) {
         @line(depth, "{@place(:entry(array, []))} = {@call(function, arguments)};")
         continue
       }
-      :divide(array, dividend, divisor) => {
-        @line(depth, "{@place(:entry(array, []))} = {@argument(dividend)} / {@divisor(divisor)};")
+      :divide(array, division) => {
+        @line(depth, "{@place(:entry(array, []))} = {@division(division)};")
         continue
       }
     }
@@ -228,7 +233,7 @@ fn range_check(constant: Str) -> Text {
 fn needs_floating_point(program: Program) -> Bool {
   program.steps.any(
     step => step.body.any(
-      statement => statement is :constant(_, _) | :call(_, _, _) | :divide(_, _, _)
+      statement => statement is :constant(_, _) | :call(_, _, _) | :divide(_, _)
     )
   )
 }
@@ -237,7 +242,7 @@ fn needs_floating_point(program: Program) -> Bool {
 fn library_calls(program: Program) -> List<Text> {
   program.steps.flat_map(step => step.body).filter_map(statement => {
     :call(_, called, _) = statement else return none
-    some(Text(try called.in_c))
+    some(Text(called.in_c))
   })
 }
 

@@ -1,6 +1,7 @@
 // Resolves a file's names, applies the index rules, and builds its Model.
 part proofs/check
 
+import ./division { Division }
 import ./functions { Function }
 import ./indices { Extent, Extents, Link, keeps_sizes, links_agree, once_in, times_used }
 import ./model { Factor, Formula, Index, Model, Permutation, Sum, Tensor, Term }
@@ -269,6 +270,7 @@ fn Checker.check_factor(edit self, factor: syntax.Factor) -> Usage {
     :number(_) | :fraction(_) | :determinant(_) => Usage { free: [] }
     :group(terms) => @check_sum(terms)
     :call(function, arguments) => @check_arguments(function, arguments)
+    :divisor(terms) => @check_scalar(terms, "a divisor")
     :reference(reference) => {
       @check_reference(reference)
       Usage { free: reference.indices }
@@ -276,25 +278,33 @@ fn Checker.check_factor(edit self, factor: syntax.Factor) -> Usage {
   }
 }
 
+// `role` says what the sum is, for a message.
+fn Checker.check_scalar(edit self, terms: [syntax.Term], role: Str) -> Usage {
+  claim if succeeds { @narrows(old self) and result.free.is_empty() }
+  claim every sizes: Extents {
+    if succeeds and @allows(sizes) { scalar_fits(terms, sizes, @ids, @model.tensors) }
+  }
+
+  usage = @check_sum(terms)
+  if usage.free.first() is some(index) {
+    fail refusal(index, "index {index.text} is free in {role}, which has to be a scalar")
+  }
+
+  usage
+}
+
 // Like the terms of a sum, the arguments of a call may sum over the same indices.
 fn Checker.check_arguments(edit self, function: Function, arguments: [List<syntax.Term>]) -> Usage {
   claim if succeeds { @narrows(old self) and result.free.is_empty() }
   claim every sizes: Extents {
     if succeeds and @allows(sizes) {
-      every terms in arguments {
-        sum_fits(terms, sizes, @ids, @model.tensors) and free_in(terms).is_empty()
-      }
+      every terms in arguments { scalar_fits(terms, sizes, @ids, @model.tensors) }
     }
   }
 
   var usage = Usage { free: [] }
   for terms in arguments {
-    own = @check_sum(terms)
-    if own.free.first() is some(index) {
-      place = if function == :reciprocal { "a divisor" } else { "an argument of {function.name}" }
-      fail refusal(index, "index {index.text} is free in {place}, which has to be a scalar")
-    }
-
+    own = @check_scalar(terms, "an argument of {function.name}")
     usage.add_summed(own.summed)
   }
 
@@ -383,6 +393,7 @@ fn Checker.build_factor(self, factor: syntax.Factor) -> Factor {
     :determinant(matrix) => @build_determinant(matrix)
     :group(terms) => :group(@build_sum(terms))
     :call(function, arguments) => :call(function, arguments.map(terms => @build_sum(terms)))
+    :divisor(terms) => :division(Division { divisor: :value(@build_sum(terms)) })
     :reference(reference) => {
       used = reference.indices.map(name => @index(name))
       if reference.name.text == delta { return :delta(used[0], used[1]) }

@@ -1,6 +1,7 @@
 import ./check
+import ./division { Division }
 import ./helpers { attempt, planned }
-import ./loops { Step }
+import ./loops { Statement, Step, Value }
 import ./random_models
 import ./shears
 
@@ -72,7 +73,12 @@ test "a division or a call that the formulas don't do is caught, even if every o
 
   // The first step now starts with a call on a, and then puts the right value in its place.
   edit step = program.steps[0]
-  step.body.insert(0, :call(step.target, each(:reciprocal, :sqrt), [:stored(:entry(1, []))]))
+  a: Value = :stored(:entry(1, []))
+  stray = each(
+    Statement.divide(step.target, Division { divisor: :value(a) }),
+    Statement.call(step.target, :sqrt, [a]),
+  )
+  step.body.insert(0, stray)
   expect compare(model, program, 1, 1) fails :stray_call
 }
 

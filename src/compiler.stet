@@ -56,8 +56,6 @@ pub fn compile(source: Str, request: Request) -> Text {
   }
 
   arithmetic = compare.compare(model, program, request.trials, request.seed)
-
-  // Once the numbers are combined, dividing by one is no longer a call.
   has_stand_ins = combined.divides_or_calls()
   summary = report.summary(model, program, request.trials, request.seed, has_stand_ins, arithmetic)
   if request.form == :report { return "{summary}\n{report.step_table(program)}" }

@@ -3,9 +3,10 @@
 // planner's. A call, or a division that's left to run time, gets its stand-in.
 import random
 import ./arithmetic { Arithmetic, PrimeDividesDenominator }
+import ./division { Division }
 import ./effort { Budget, ValuesTooLong }
 import ./fraction { Fraction }
-import ./functions { Call, Function }
+import ./functions { Call, Callee }
 import ./model { Factor, Index, Model, Sum, Tensor, Term, sizes_of }
 import ./shape
 
@@ -85,8 +86,8 @@ fn Evaluator.reduced(self, take values: Dense) -> Dense {
   values
 }
 
-fn Evaluator.stand_in(edit self, function: Function, take arguments: Dense) -> Value {
-  call = Call { function, arguments: @reduced(arguments) }
+fn Evaluator.stand_in(edit self, callee: Callee, take arguments: Dense) -> Value {
+  call = Call { callee, arguments: @reduced(arguments) }
   @calls.add(call)
   Value { entries: [call.stand_in()] }
 }
@@ -110,11 +111,12 @@ fn Evaluator.factor(edit self, factor: Factor) -> Value {
     :tensor(id, _) => Value { entries: @tensors[id] }
     :delta(index, _) => Value { entries: identity_matrix(index.size) }
     :group(sum) => @sum(sum)
-    :call(:reciprocal, [divisor]) => @reciprocal(divisor)
     :call(function, arguments) => {
       given = arguments.map(argument => copy @sum(argument).entries[0])
-      @stand_in(function, given)
+      @stand_in(:function(function), given)
     }
+    :division(Division { dividend: none, divisor: :value(divisor) }) => @reciprocal(divisor)
+    :division(_) => panic("direct evaluation takes the model as it was checked")
     :determinant(id, size) => Value { entries: [determinant(@tensors[id], size)] }
   }
 }

@@ -3,7 +3,7 @@
 import random
 import ./check
 import ./compare
-import ./functions { Function }
+import ./division { Division }
 import ./helpers { planned }
 import ./loops { Program, Statement, Value }
 import ./model { Model, Sum, Term }
@@ -17,10 +17,10 @@ fn outline_of_sum(terms: [Outline]) -> Outline {
   ["({different.map(term => term.join(" ")).join(" + ")})"]
 }
 
-fn outline_of_call(function: Function, arguments: [Outline]) -> Outline {
+fn outline_of_call(name: Str, arguments: [Outline]) -> Outline {
   inside = arguments.map(argument => argument.join(" ")).join(", ")
   if inside.is_empty() { return [] }
-  ["{if function == :reciprocal { "1/" } else { function.name }}({inside})"]
+  ["{name}({inside})"]
 }
 
 // These laws only write f as (1 / f), which divides no other factor.
@@ -40,7 +40,11 @@ fn written_term(term: Term, tensors: [Outline]) -> Outline {
       :number(_) | :fraction(_) | :delta(_, _) => []
       :tensor(id, _) => tensors[id]
       :group(sum) => written_sum(sum, tensors)
-      :call(function, sums) => outline_of_call(function, sums.map(sum => written_sum(sum, tensors)))
+      :call(function, sums) =>
+        outline_of_call(function.name, sums.map(sum => written_sum(sum, tensors)))
+      :division(Division { dividend: none, divisor: :value(sum) }) =>
+        outline_of_call("1/", [written_sum(sum, tensors)])
+      :division(_) => panic("a checked formula only has reciprocals")
       :determinant(_, _) => panic("these laws have no determinant")
     })
   }
@@ -73,11 +77,13 @@ fn computed_terms(body: [Statement], arrays: [Outline]) -> List<Outline> {
         terms += computed_terms(inner, arrays)
       :constant(_, _) => {}
       :call(_, function, values) =>
-        terms.push(outline_of_call(function, outlines_of(values, arrays)))
-      :divide(_, dividend, :number(_)) => terms += outlines_of([dividend], arrays)
-      :divide(_, dividend, :value(divisor)) => {
-        reciprocal = outline_of_call(:reciprocal, outlines_of([divisor], arrays))
-        terms.push(times(outlines_of([dividend], arrays)[0], reciprocal))
+        terms.push(outline_of_call(function.name, outlines_of(values, arrays)))
+      :divide(_, Division { dividend, divisor }) => {
+        above = outlines_of([dividend else :number(1)], arrays)[0]
+        terms.push(match divisor {
+          :number(_) => above
+          :value(value) => times(above, outline_of_call("1/", outlines_of([value], arrays)))
+        })
       }
       :assign(_, _, values) => {
         var product: Outline = []

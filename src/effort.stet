@@ -1,5 +1,6 @@
 // How much work it is to evaluate a model directly.
 import big { Integer, Nat }
+import ./division { Division }
 import ./fraction { Fraction }
 import ./model { Model, Sum }
 
@@ -16,6 +17,7 @@ fn multiplications(sum: Sum) -> Integer {
         total = total.add_int(if size == 2 { 2 } else { 12 })
       }
 
+      if factor is :division(Division { dividend: some(_), .. }) { total = total.add_int(1) }
       for inner in factor.sums() { total = total.add(multiplications(inner)) }
     }
   }

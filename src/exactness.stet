@@ -1,4 +1,5 @@
 // What it means for loops to give a model's integers. This is only for claims, and isn't compiled.
+import ./division { Division, Divisor }
 import ./execution { are_left_by }
 import ./loops { Parameter, Program }
 import ./meaning { Quantity, Values, entry_of, summed_over }
@@ -82,7 +83,17 @@ pub spec fn factor_meaning(factor: Factor) -> Quantity {
     :delta(first, second) => :lookup(:delta(first.size), [first, second])
     :group(sum) => terms_meaning(sum.terms)
     :determinant(id, size) => :determinant(id, size)
-    :call(function, arguments) => :call(function, arguments_meaning(arguments))
+    :call(function, arguments) => :call(:function(function), arguments_meaning(arguments))
+    :division(Division { dividend: none, divisor }) => reciprocal_meaning(divisor)
+    :division(Division { dividend: some(dividend), divisor }) =>
+      :times(terms_meaning(dividend.terms), reciprocal_meaning(divisor))
+  }
+}
+
+pub spec fn reciprocal_meaning(divisor: Divisor<Sum>) -> Quantity {
+  match divisor {
+    :value(sum) => :call(:reciprocal, [terms_meaning(sum.terms)])
+    :number(number) => meaning.reciprocal_of_number(number)
   }
 }
 

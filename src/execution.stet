@@ -2,6 +2,7 @@
 //
 // Each slot is written once, before it's read, so a run can be described by what the arrays hold at
 // its end: every read sees those values, and every store writes them.
+import ./division { Division }
 import ./layout { Layout, slot_number }
 import ./loops { Array, Operator, Place, Statement, Step, Value }
 import ./meaning { Point, Values }
@@ -60,15 +61,16 @@ pub spec fn after_one(statement: Statement, point: Point, values: Values, state:
     :constant(array, number) => after_store(array, values.laws.constant(number), values, state)
     :call(array, function, arguments) => {
       given = arguments.map(argument => product([argument], point, values, state))
-      after_store(array, values.laws.result(function, given), values, state)
+      after_store(array, values.laws.result(:function(function), given), values, state)
     }
-    :divide(array, dividend, divisor) => {
+    :divide(array, Division { dividend, divisor }) => {
       reciprocal = match divisor {
         :value(own) => values.laws.result(:reciprocal, [product([own], point, values, state)])
-        :number(number) => values.laws.number(number)
+        :number(number) => meaning.value(meaning.reciprocal_of_number(number), :origin, values)
       }
 
-      after_store(array, product([dividend], point, values, state) * reciprocal, values, state)
+      above = if dividend is some(own) { product([own], point, values, state) } else { 1 }
+      after_store(array, above * reciprocal, values, state)
     }
   }
 }

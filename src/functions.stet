@@ -2,9 +2,7 @@
 import random
 import ./fraction { Fraction }
 
-// Dividing by a value is multiplying by its `reciprocal`, which has no name in a formula or in C.
-pub table Function | arity: Int | in_c: Str? {
-  reciprocal       | 1          | none
+pub table Function | arity: Int | in_c: Str {
   sqrt             | 1          | "sqrt"
   exp              | 1          | "exp"
   log              | 1          | "log"
@@ -14,24 +12,16 @@ pub table Function | arity: Int | in_c: Str? {
   max              | 2          | "fmax"
 }
 
-pub fn Function.called(name: Str) -> Function? {
-  function = try Function.from_name(name)
-  if function == :reciprocal { none } else { function }
-}
-
-// How a call is written in the report.
-pub fn Function.spelled(self, arguments: [Text]) -> Text {
-  if self == :reciprocal { "1 / {arguments[0]}" } else { "{@name}({arguments.join(", ")})" }
-}
-
-pub data Call { function: Function, arguments: List<Fraction> }
+// What the comparison gives a stand-in: a division that's left to run time, or a function.
+pub type Callee = reciprocal | function(Function)
+pub data Call { callee: Callee, arguments: List<Fraction> }
 
 const largest_stand_in = 1_000_000_000
 
-// A whole number that depends on the function and on each argument in order, and has no pattern. So
+// A whole number that depends on the callee and on each argument in order, and has no pattern. So
 // it's exact, it has a value everywhere, and a call on a wrong value almost surely changes it.
 pub fn Call.stand_in(self) -> Fraction {
-  var seed = Int(@function)
+  var seed = if @callee is :function(function) { Int(function) + 1 } else { 0 }
   for part in @arguments.flat_map(argument => [argument.numerator, argument.denominator()]) {
     seed = mixed(seed, part.sign())
     for limb in part.magnitude.limbs { seed = mixed(seed, Int.wrap(limb)) }

@@ -1,4 +1,5 @@
 // The compiler's result: scalar loops, which can be counted, run or printed as C line for line.
+import ./division { Division }
 import ./fraction { Fraction }
 import ./functions { Function }
 import ./layout { Layout }
@@ -11,20 +12,6 @@ pub type Register = total | subtotal
 
 pub type Place = register(Register) | entry(array: Int, indices: List<Index>)
 pub type Value = number(Int) | stored(Place)
-
-// A divisor that's a number is kept as its reciprocal, since that's what the term's numbers come
-// to.
-pub type Reciprocal = whole(Int) | fraction(Fraction)
-pub type Divisor<T> = value(T) | number(Reciprocal)
-
-pub fn Reciprocal.divisor(self) -> Fraction {
-  number = match self {
-    :whole(whole) => Fraction.from_int(whole)
-    :fraction(fraction) => copy fraction
-  }
-
-  number.reciprocal() else panic("a reciprocal isn't zero")
-}
 
 pub table Operator | symbol: Str | additions: Int {
   set              | "="         | 0
@@ -39,7 +26,7 @@ pub type Statement =
   | assign(Place, Operator, factors: List<Value>)
   | constant(array: Int, Fraction)
   | call(array: Int, Function, arguments: List<Value>)
-  | divide(array: Int, dividend: Value, Divisor<Value>)
+  | divide(array: Int, Division<Value>)
 
 // Fills every slot of one array, from the arrays in `reads`. `formula` says how, in index notation.
 pub data Step { target: Int, reads: List<Int>, formula: Text, body: List<Statement> }
@@ -69,7 +56,7 @@ fn has_condition(body: [Statement]) -> Bool {
   body.any(statement => match statement {
     :count(_, inner) | :list(_, _, inner) => has_condition(inner)
     :if_equal(_, _, _) => true
-    :assign(_, _, _) | :constant(_, _) | :call(_, _, _) | :divide(_, _, _) => false
+    :assign(_, _, _) | :constant(_, _) | :call(_, _, _) | :divide(_, _) => false
   })
 }
 
@@ -97,7 +84,7 @@ fn count_operations(body: [Statement], edit counters: Counters) -> Count {
         count.add(Count { multiplications: factors.size - 1, additions: operator.additions })
       }
       :constant(_, _) => {}
-      :call(_, :reciprocal, _) | :divide(_, _, _) => count.divisions += 1
+      :divide(_, _) => count.divisions += 1
       :call(_, _, _) => count.calls += 1
     }
   }

@@ -1,9 +1,10 @@
 // Runs the loops in exact fractions or their remainders, and counts what they do. A call, or a
 // division that's left to run time, gets its stand-in.
 import ./arithmetic { Arithmetic }
+import ./division { Division }
 import ./fraction { Fraction }
-import ./functions { Call, Function }
-import ./loops { Count, Counters, Divisor, Place, Program, Statement, Value, value_of }
+import ./functions { Call, Callee }
+import ./loops { Count, Counters, Place, Program, Statement, Value, value_of }
 import ./model { Index, sizes_of }
 import ./shape
 
@@ -61,24 +62,20 @@ fn Machine.assign(edit self, place: Place, operator: loops.Operator, factors: [V
   }
 }
 
-fn Machine.call(edit self, function: Function, arguments: [Value]) -> Fraction {
+fn Machine.stand_in(edit self, callee: Callee, arguments: [Value]) -> Fraction {
   given = arguments.map(argument => @arithmetic.reduced(@load(argument)))
-  call = Call { function, arguments: given }
-  if function == :reciprocal { @performed.divisions += 1 } else { @performed.calls += 1 }
+  call = Call { callee, arguments: given }
   @calls.push(call)
   call.stand_in()
 }
 
-fn Machine.divide(edit self, dividend: Value, divisor: Divisor<Value>) -> Fraction {
-  reciprocal = match divisor {
-    :value(value) => @call(:reciprocal, [value])
-    :number(number) => {
-      @performed.divisions += 1
-      number.divisor().reciprocal() else panic("a divisor that's zero is left to run time")
-    }
+fn Machine.quotient(edit self, parts: Division<Value>) -> Fraction {
+  reciprocal = match parts.divisor {
+    :value(value) => @stand_in(:reciprocal, [value])
+    :number(number) => division.reciprocal_of(number)
   }
 
-  @arithmetic.reduced(@load(dividend).mul(reciprocal))
+  @arithmetic.reduced(@load(parts.dividend else :number(1)).mul(reciprocal))
 }
 
 fn Machine.execute(edit self, body: [Statement]) {
@@ -97,8 +94,14 @@ fn Machine.execute(edit self, body: [Statement]) {
       }
       :assign(place, operator, factors) => @assign(place, operator, factors)
       :constant(array, number) => @slots[array][0] = number
-      :call(array, function, arguments) => @slots[array][0] = @call(function, arguments)
-      :divide(array, dividend, divisor) => @slots[array][0] = @divide(dividend, divisor)
+      :call(array, function, arguments) => {
+        @slots[array][0] = @stand_in(:function(function), arguments)
+        @performed.calls += 1
+      }
+      :divide(array, parts) => {
+        @slots[array][0] = @quotient(parts)
+        @performed.divisions += 1
+      }
     }
   }
 }

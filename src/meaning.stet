@@ -4,8 +4,7 @@ part proofs/meaning
 
 import ./algebra { Source }
 import ./fraction { Fraction }
-import ./functions { Function }
-import ./loops { Reciprocal }
+import ./functions { Callee }
 import ./model { Index, Permutation }
 import ./orbits
 import ./permutation { Entry, moved }
@@ -32,32 +31,25 @@ pub spec fn Values.determinant(self, array: Int, size: Int) -> Int {
   }
 }
 
-// An integer to stand for each fraction, and for each function's result on each list of arguments.
-// A claim about all values covers every choice of these, so nothing that's proved rests on a
-// fraction's value or a function's laws.
+// An integer to stand for each fraction, and for each function or reciprocal on each list of
+// arguments. A claim about all values covers every choice of these, so nothing that's proved rests
+// on a fraction's value or a function's laws.
 pub spec data Laws { constants: List<Constant>, results: List<Result> }
 pub spec data Constant { number: Fraction, value: Int }
-pub spec data Result { function: Function, arguments: List<Int>, value: Int }
+pub spec data Result { callee: Callee, arguments: List<Int>, value: Int }
 
 pub spec fn Laws.constant(self, number: Fraction) -> Int {
   opaque
   @constants.sum(each => if each.number == number { each.value } else { 0 })
 }
 
-pub spec fn Laws.result(self, function: Function, arguments: [Int]) -> Int {
+pub spec fn Laws.result(self, callee: Callee, arguments: [Int]) -> Int {
   opaque
-  @results.sum(each => if each.function == function and each.arguments == arguments {
+  @results.sum(each => if each.callee == callee and each.arguments == arguments {
     each.value
   } else {
     0
   })
-}
-
-pub spec fn Laws.number(self, reciprocal: Reciprocal) -> Int {
-  match reciprocal {
-    :whole(number) => number
-    :fraction(number) => @constant(number)
-  }
 }
 
 // A value for every index, which is always within the index's size.
@@ -88,7 +80,7 @@ pub spec fn Point.set_all(self, indices: [Index], entry: [Int]) -> Point {
 pub spec type Quantity =
   | number(Int)
   | constant(Fraction)
-  | call(Function, List<Quantity>)
+  | call(Callee, List<Quantity>)
   | determinant(array: Int, size: Int)
   | lookup(Source, List<Index>)
   | plus(Quantity, Quantity)
@@ -99,7 +91,7 @@ pub spec fn value(quantity: Quantity, point: Point, values: Values) -> Int {
   match quantity {
     :number(number) => number
     :constant(number) => values.laws.constant(number)
-    :call(function, arguments) => values.laws.result(function, argument_values(arguments, values))
+    :call(callee, arguments) => values.laws.result(callee, argument_values(arguments, values))
     :determinant(array, size) => values.determinant(array, size)
     :lookup(source, indices) => looked_up(source, point.entry(indices), values)
     :plus(left, right) => value(left, point, values) + value(right, point, values)
@@ -107,6 +99,12 @@ pub spec fn value(quantity: Quantity, point: Point, values: Values) -> Int {
     :sum(index, body) =>
       range_list(0, index.size).sum(number => value(body, point.set(index, number), values))
   }
+}
+
+// What dividing by a number multiplies by. Like any other number, that's whole or else a fraction.
+pub spec fn reciprocal_of_number(divisor: Fraction) -> Quantity {
+  reciprocal = divisor.reciprocal() else return :number(0)
+  if reciprocal.to_whole() is some(whole) { :number(whole) } else { :constant(reciprocal) }
 }
 
 // An argument has no free index, so any point will do.

@@ -1,4 +1,5 @@
 // A formula file that has passed its checks.
+import ./division { Division }
 import ./fraction { Fraction }
 import ./functions { Function }
 
@@ -35,16 +36,10 @@ pub type Factor =
   | delta(Index, Index)
   | group(Sum)
   | call(Function, arguments: List<Sum>)
+  | division(Division<Sum>)
   | determinant(id: Int, size: Int)
 
-pub data Term {
-  is_negative: Bool,
-  factors: List<Factor>,
-  summed: List<Index>,
-  // It's just a scalar in parentheses times a reciprocal, and the loops should really divide.
-  is_quotient: Bool = false,
-}
-
+pub data Term { is_negative: Bool, factors: List<Factor>, summed: List<Index> }
 pub data Sum { free: List<Index>, terms: List<Term> }
 
 // `value.free` is in the order of the left side. `at` is where the formula starts in the file.
@@ -55,7 +50,7 @@ pub data Model { tensors: List<Tensor> = [], formulas: List<Formula> = [] }
 
 pub fn Factor.indices(self) -> List<Index> {
   match self {
-    :number(_) | :fraction(_) | :call(_, _) | :determinant(_, _) => []
+    :number(_) | :fraction(_) | :call(_, _) | :division(_) | :determinant(_, _) => []
     :tensor(_, indices) => indices
     :delta(first, second) => [first, second]
     :group(sum) => sum.free
@@ -63,24 +58,31 @@ pub fn Factor.indices(self) -> List<Index> {
 }
 
 // The sums directly inside a factor.
-pub fn Factor.sums(self) -> List<Sum> {
+pub fn Factor.sums(self) -> List<read Sum> {
   match self {
     :number(_) | :fraction(_) | :tensor(_, _) | :delta(_, _) | :determinant(_, _) => []
     :group(sum) => [sum]
-    :call(_, arguments) => arguments
+    :call(_, arguments) => List.filled_by(arguments.size, at => arguments[at])
+    :division(division) => division.operands()
   }
 }
 
-pub fn Sum.has_call(self, among: [Function]) -> Bool {
+pub fn Factor.divides_at_run_time(self) -> Bool {
+  self is :division(Division { divisor: :value(_), .. })
+}
+
+// Looks at every depth.
+pub fn Sum.has_factor(self, is_wanted: fn(Factor) -> Bool) -> Bool {
   @terms.any(term => term.factors.any(factor => {
-    (factor is :call(function, _) and among.has(function))
-      or factor.sums().any(inner => inner.has_call(among))
+    is_wanted(factor) or factor.sums().any(inner => inner.has_factor(is_wanted))
   }))
 }
 
-// `det` doesn't count as a call.
+// `det` doesn't count as a call. Once the numbers are combined, nor does dividing by one count.
 pub fn Model.divides_or_calls(self) -> Bool {
-  @formulas.any(formula => formula.value.has_call(Function.all))
+  @formulas.any(formula => {
+    formula.value.has_factor(factor => factor is :call(_, _) or factor.divides_at_run_time())
+  })
 }
 
 pub fn sizes_of(indices: [Index]) -> List<Int> { indices.map(index => index.size) }

@@ -1,6 +1,7 @@
 // Combines the numbers in each term exactly, before the loops are planned. That leaves a term with
 // a whole coefficient, or with one fraction, which the planner treats like a scalar input.
 // Each division of a scalar is then marked out.
+import ./division { Division }
 import ./fraction { Fraction }
 import ./model { Factor, Formula, Model, Sum, Term }
 import ./problem { Problem }
@@ -38,14 +39,13 @@ fn total_of(terms: [Split]) -> Fraction? {
   total
 }
 
-fn with_number(take term: Term, take number: Factor, path: [Int], divides: Bool) -> Term {
+fn with_number(take term: Term, take number: Factor, path: [Int]) -> Term {
   at = path[0]
   if path.size == 1 {
     term.factors.insert(at, number)
-    if divides and quotients.with_quotient(term, at) is some(divided) { return divided }
   } else {
     :group(inner) = edit term.factors[at] else panic("a path only leads into parentheses")
-    inner.terms = [with_number(inner.terms.remove(0), number, path[1..], divides)]
+    inner.terms = [with_number(inner.terms.remove(0), number, path[1..])]
   }
 
   term
@@ -56,7 +56,12 @@ fn Split.joined(self) -> Term {
   Numbers { value, count, place } = @numbers
   first = place else Place { path: [0] }
   term = Term { ..@rest, is_negative: value.numerator.negative }
-  with_number(term, as_factor(value.abs()), first.path, divides: first.is_divisor and count == 1)
+  var number = as_factor(value.abs())
+  if first.is_divisor and count == 1 {
+    number = :division(Division { divisor: :number(division.reciprocal_of(value.abs())) })
+  }
+
+  with_number(term, number, first.path)
 }
 
 fn joined(sum: Sum, terms: [Split]) -> Sum {
@@ -85,14 +90,15 @@ fn split_factor(factor: Factor) -> (Numbers, Factor?) {
       [only] = terms else return (Numbers {}, :group(joined(sum, terms)))
       (only.numbers, :group(Sum { free: sum.free, terms: [only.rest] }))
     }
-    :call(:reciprocal, [divisor]) => {
+    :division(Division { dividend: none, divisor: :value(divisor) }) => {
       terms = divisor.terms.map(split_term)
       if total_of(terms)?.reciprocal() is some(number) {
         return (one_number(number, is_divisor: true), none)
       }
 
-      (Numbers {}, :call(:reciprocal, [joined(divisor, terms)]))
+      (Numbers {}, :division(Division { divisor: :value(joined(divisor, terms)) }))
     }
+    :division(_) => panic("numbers are only combined once")
     :call(function, arguments) => (Numbers {}, :call(function, arguments.map(combined)))
   }
 }
@@ -100,7 +106,8 @@ fn split_factor(factor: Factor) -> (Numbers, Factor?) {
 // A number is never moved to before a division, where it could overflow with a guard's reciprocal.
 fn stands_until(place: Place?, factors: [Factor]) -> Bool {
   place is some(earlier) and not factors[earlier.path[0]..].any(factor => {
-    factor is :call(:reciprocal, _) or (factor is :group(sum) and sum.has_call([:reciprocal]))
+    factor.divides_at_run_time()
+      or (factor is :group(sum) and sum.has_factor(inner => inner.divides_at_run_time()))
   })
 }
 
@@ -127,7 +134,7 @@ fn combined(sum: Sum) -> Sum { joined(sum, sum.terms.map(split_term)) }
 fn is_plain(sum: Sum) -> Bool {
   sum.terms.all(term => term.factors.all(factor => match factor {
     :number(_) | :tensor(_, _) | :delta(_, _) | :determinant(_, _) => true
-    :fraction(_) | :call(_, _) => false
+    :fraction(_) | :call(_, _) | :division(_) => false
     :group(inner) => is_plain(inner)
   }))
 }

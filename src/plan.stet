@@ -6,15 +6,19 @@ import ./algebra {
 }
 import ./audit
 import ./brackets
+import ./division { Division, Divisor }
 import ./evidence
-import ./exactness { Run, factor_meaning, factors_meaning, term_meaning, terms_meaning }
+import ./exactness {
+  Run, factor_meaning, factors_meaning, reciprocal_meaning, term_meaning, terms_meaning,
+}
 import ./execution { are_left_by, fit_slots }
 import ./folding { Summation }
+import ./fraction { Fraction }
 import ./functions { Function }
 import ./group { Group }
 import ./history { History }
 import ./layout { Layout }
-import ./loops { Array, Divisor, Parameter, Program, Step }
+import ./loops { Array, Parameter, Program, Step }
 import ./meaning { Point, Quantity, Values, agree, are_equal, holds, is_symmetric, value }
 import ./model {
   Factor, Formula, Index, Model, Notation, Role, Tensor, Term, Permutation, sizes_of,
@@ -415,7 +419,7 @@ fn Planner.in_parentheses(
 
 // Returns an operand that holds the scalar. It has no definition in the history, so symmetry is
 // sought just as if it were an input.
-fn Planner.work_out(edit self, scalar: Scalar, written: ProofOnly<List<Factor>>) -> Operand {
+fn Planner.work_out(edit self, scalar: Scalar, written: ProofOnly<Factor>) -> Operand {
   // Every division and call is added here, so the loops do none that the formulas don't.
   proved require @calls_as_written(scalar, written)
   claim result.indices.is_empty() and every values: Values {
@@ -491,46 +495,84 @@ fn Planner.call(edit self, function: Function, written: [model.Sum], reading: Re
     arguments_agree(written, arguments, run)
   }
 
-  @work_out(:call(function, arguments), proof_only([:call(function, written)]))
+  @work_out(:call(function, arguments), proof_only(:call(function, written)))
 }
 
-fn Planner.divisor(edit self, reciprocal: Factor) -> Divisor<Source> {
-  claim if succeeds { @divides_by(result, reciprocal) }
+fn whole_number(number: Int, held: [Index]) -> Product {
+  claim every values: Values {
+    if succeeds { are_equal(:number(number), result.meaning(held), values) }
+  }
 
-  match reciprocal {
-    :number(number) => :number(:whole(number))
-    :fraction(number) => :number(:fraction(number))
-    :call(:reciprocal, [written]) => :value(@argument(written, :as_written))
-    else => panic("a quotient ends with a reciprocal")
+  proof algebra.nothing_to_sum([], held)
+  Product { coefficient: algebra.coefficient_of(number), operands: [] }
+}
+
+fn Planner.fraction(edit self, number: Fraction, held: [Index]) -> Product {
+  claim @translates(:constant(number), result.meaning(held))
+
+  operand = @work_out(:constant(number), proof_only(:fraction(number)))
+  alone(Operand { ..operand, origin: :fraction }, held)
+}
+
+fn Planner.divisor(edit self, written: Divisor<model.Sum>, reading: Reading) -> Divisor<Source> {
+  claim if succeeds {
+    @divides_by(result, written) and @gives_reciprocal(result, written)
+  }
+
+  match written {
+    :number(number) => :number(number)
+    :value(sum) => :value(@argument(sum, reading))
   }
 }
 
-// Returns none if the dividend is zero.
-fn Planner.divide(edit self, term: Term, free: [Index]) -> Product? {
-  claim if succeeds { @translates(term_meaning(term), or_zero(result, free)) }
-
-  Term { is_negative: false, factors: [:group(written), reciprocal], summed: [], .. } =
-    term else panic("a quotient is a dividend and a reciprocal")
-  proof a_quotient_multiplies(term, written, reciprocal)
-  dividend = @argument(written, :as_written)
-  if dividend == :number(0) { return none }
-  divisor = @divisor(reciprocal)
-  prove every run: Run {
-    if @allows(run.arrays) and are_at_home(run, @homes) {
-      every point: Point {
-        value(factor_meaning(reciprocal), point, run.tensors)
-          == scalars.reciprocal_of(divisor, run.arrays)
-      }
-    }
-  } by {
-    if reciprocal is :call(_, sums) and divisor is :value(source) {
-      arguments_agree(sums, [source], run)
-    }
+// `before` has the operands that the reciprocal divides.
+fn Planner.reciprocal(
+  edit self,
+  written: Divisor<model.Sum>,
+  before: [Operand],
+  held: [Index],
+  reading: Reading,
+) -> Product {
+  claim if succeeds {
+    @translates(reciprocal_meaning(written), result.meaning(held))
   }
 
-  quotient = @work_out(:quotient(dividend, divisor), proof_only(term.factors))
-  prove @translates(term_meaning(term), quotient.meaning())
-  alone(Operand { ..quotient, origin: :quotient }, free)
+  if written is :number(divisor) {
+    number = division.reciprocal_of(divisor)
+    if number.to_whole() is some(whole) { return whole_number(whole, held) }
+    return @fraction(number, held)
+  }
+
+  operand = @work_out(
+    :division(Division { divisor: @divisor(written, reading) }),
+    proof_only(:division(Division { divisor: written })),
+  )
+  alone(Operand { ..operand, origin: :reciprocal(before.count(brackets.keeps_its_place)) }, held)
+}
+
+// As written, a scalar is really divided. By value it's multiplied by a reciprocal, as a tensor is,
+// so that the two can match. Returns none if the dividend is zero.
+fn Planner.quotient(
+  edit self,
+  dividend: model.Sum,
+  divisor: Divisor<model.Sum>,
+  held: [Index],
+  reading: Reading,
+) -> Product? {
+  spec written = Factor.division(Division { dividend, divisor })
+  claim if succeeds { @translates(factor_meaning(written), or_zero(result, held)) }
+
+  if reading == :by_value {
+    var product = try @in_parentheses(dividend, held, reading)
+    product.multiply_by(@reciprocal(divisor, product.operands, held, reading), held)
+    return product
+  }
+
+  above = @argument(dividend, reading)
+  if above == :number(0) { return none }
+  below = @divisor(divisor, reading)
+  operand = @work_out(:division(Division { dividend: above, divisor: below }), proof_only(written))
+  alone(Operand { ..operand, origin: :quotient }, held)
 }
 
 // Returns none if the factor is a sum that's zero. `held` has all the indices of its term, and
@@ -545,14 +587,8 @@ fn Planner.product_for_factor(
   claim if succeeds { @translates(factor_meaning(factor), or_zero(result, held)) }
 
   match factor {
-    :number(number) => {
-      proof algebra.nothing_to_sum([], held)
-      Product { coefficient: algebra.coefficient_of(number), operands: [] }
-    }
-    :fraction(number) => alone(
-      Operand { ..@work_out(:constant(number), proof_only([factor])), origin: :fraction },
-      held,
-    )
+    :number(number) => whole_number(number, held)
+    :fraction(number) => @fraction(number, held)
     :tensor(id, indices) => {
       home = @home_of(id)
       alone(Operand { source: :array(home), indices }, held)
@@ -560,17 +596,13 @@ fn Planner.product_for_factor(
     :delta(first, second) =>
       alone(Operand { source: :delta(first.size), indices: [first, second] }, held)
     :group(sum) => @in_parentheses(sum, held, reading)
-    :call(:reciprocal, divisor) => {
-      dividend_size = before.count(brackets.keeps_its_place)
-      alone(
-        Operand { ..@call(:reciprocal, divisor, reading), origin: :reciprocal(dividend_size) },
-        held,
-      )
-    }
+    :division(Division { dividend: none, divisor }) => @reciprocal(divisor, before, held, reading)
+    :division(Division { dividend: some(dividend), divisor }) =>
+      @quotient(dividend, divisor, held, reading)
     :call(function, arguments) => alone(@call(function, arguments, reading), held)
     :determinant(id, size) => {
       home = @home_of(id)
-      alone(@work_out(:determinant(home, size), proof_only([factor])), held)
+      alone(@work_out(:determinant(home, size), proof_only(factor)), held)
     }
   }
 }
@@ -579,7 +611,6 @@ fn Planner.product_for_factor(
 fn Planner.product_for(edit self, term: Term, free: [Index], reading: Reading) -> Product? {
   claim if succeeds { @translates(term_meaning(term), or_zero(result, free)) }
 
-  if term.is_quotient and reading == :as_written { return @divide(term, free) }
   held = free + term.summed
   var product = Product { coefficient: if term.is_negative { -1 } else { 1 }, operands: [] }
   for at, factor in term.factors {
@@ -670,7 +701,7 @@ fn Planner.read_input(edit self, input: Parameter) -> Int {
   }
 
   if @tensors[input.tensor].notation != :engineering { return input.array }
-  half = @work_out(:constant(shears.half), proof_only([:fraction(shears.half)]))
+  half = @work_out(:constant(shears.half), proof_only(:fraction(shears.half)))
   plain = @add_array(@temporary_name(), :intermediate, [3, 3], @symmetries[input.array])
   @scale_shears(plain, input.array, half.source)
   plain

@@ -31,11 +31,8 @@ pub type Probe {
 }
 
 fn delta_sizes_in(sum: Sum) -> List<Int> {
-  sum.terms.flat_map(term => term.factors.flat_map(factor => match factor {
-    :number(_) | :fraction(_) | :tensor(_, _) | :determinant(_, _) => List<Int>()
-    :delta(index, _) => [index.size]
-    :group(inner) => delta_sizes_in(inner)
-    :call(_, arguments) => arguments.flat_map(delta_sizes_in)
+  sum.terms.flat_map(term => term.factors.flat_map(factor => {
+    if factor is :delta(index, _) { [index.size] } else { factor.sums().flat_map(delta_sizes_in) }
   }))
 }
 

@@ -1,8 +1,7 @@
-// Marks out the divisions whose dividend is a scalar, which the loops really do. Any other dividend
-// is multiplied by a reciprocal that its entries share.
+// Gives a division its dividend if that's a scalar, so that the loops really divide it. Any other
+// dividend is multiplied by a reciprocal that its entries share.
+import ./division { Division }
 import ./model { Factor, Index, Sum, Term }
-
-fn in_parentheses(take term: Term) -> Factor { :group(Sum { free: [], terms: [term] }) }
 
 fn uses_in(factors: [Factor]) -> List<Index> { factors.flat_map(factor => factor.indices()) }
 
@@ -18,48 +17,65 @@ fn dividend_and_deltas(factors: [Factor]) -> (List<Factor>, List<Factor>) {
   }
 }
 
-// The factor at `divisor` is a reciprocal. Puts a quotient in place of it and its dividend, or
+// `before` is the part of a term that comes before a division. Takes the dividend out of it, or
 // returns none unless that's a scalar other than the number 1.
-pub fn with_quotient(term: Term, divisor: Int) -> Term? {
-  (factors, deltas) = dividend_and_deltas(term.factors[..divisor])
+fn take_dividend(edit before: Term) -> Term? {
+  (factors, deltas) = dividend_and_deltas(before.factors)
   uses = uses_in(factors)
   if factors.is_empty() or uses.any(use => uses.count(other => other == use) == 1) { return none }
 
-  summed = term.summed.filter(index => uses.has(index))
-  dividend = in_parentheses(Term { is_negative: false, factors, summed })
-  quotient = in_parentheses(Term {
-    is_negative: false,
-    factors: [dividend, term.factors[divisor]],
-    summed: [],
-    is_quotient: true,
-  })
-
-  Term {
-    is_negative: term.is_negative,
-    factors: deltas + [quotient] + term.factors[divisor + 1..],
-    summed: term.summed.filter(index => not uses.has(index)),
-  }
+  summed = before.summed.filter(index => uses.has(index))
+  before.factors = deltas
+  before.summed.retain(index => not uses.has(index))
+  Term { is_negative: false, factors, summed }
 }
 
-fn marked_factor(factor: Factor) -> Factor {
-  match factor {
-    :number(_) | :fraction(_) | :tensor(_, _) | :delta(_, _) | :determinant(_, _) => factor
-    :group(sum) => :group(marked(sum))
-    :call(function, arguments) => :call(function, arguments.map(marked))
-  }
-}
+fn as_sum(take scalar: Term) -> Sum { Sum { free: [], terms: [scalar] } }
 
-fn marked_term(written: Term) -> Term {
-  var term = Term { ..written, factors: written.factors.map(marked_factor) }
-  for left in reverse 1..=written.factors.size {
-    at = term.factors.size - left
-    if term.factors[at] is :call(:reciprocal, _) and with_quotient(term, at) is some(divided) {
-      term = divided
+// This goes from left to right, so a quotient can be part of the next dividend.
+fn with_run_time_quotients(take written: Term) -> Term {
+  var term = Term { is_negative: written.is_negative, factors: [], summed: written.summed }
+  for factor in take written.factors {
+    if factor is :division(Division { divisor: :value(divisor), .. })
+        and take_dividend(edit term) is some(dividend) {
+      term.factors.push(:division(Division {
+        dividend: as_sum(dividend),
+        divisor: :value(divisor),
+      }))
+    } else {
+      term.factors.push(factor)
     }
   }
 
   term
 }
 
-// Marks out the quotients whose divisors are left to run time.
+fn marked_factor(factor: Factor) -> Factor {
+  match factor {
+    :group(sum) => :group(marked(sum))
+    :call(function, arguments) => :call(function, arguments.map(marked))
+    :division(Division { dividend: none, divisor: :value(sum) }) =>
+      :division(Division { divisor: :value(marked(sum)) })
+    :number(_) | :fraction(_) | :tensor(_, _) | :delta(_, _) | :determinant(_, _) | :division(_) =>
+      factor
+  }
+}
+
+// At most one number divides a term. It takes its dividend first, with any other divisions in it.
+fn marked_term(written: Term) -> Term {
+  var term = Term { ..written, factors: written.factors.map(marked_factor) }
+  if term.factors.find_where(factor => factor is :division(Division { divisor: :number(_), .. }))
+      is some(at) {
+    var after = term.factors.split_off(at)
+    if take_dividend(edit term) is some(dividend) and edit after[0] is :division(by_number) {
+      by_number.dividend = as_sum(with_run_time_quotients(dividend))
+    }
+
+    term.factors += after
+  }
+
+  with_run_time_quotients(term)
+}
+
+// Takes a sum whose numbers have been combined.
 pub fn marked(sum: Sum) -> Sum { Sum { free: sum.free, terms: sum.terms.map(marked_term) } }

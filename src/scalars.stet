@@ -3,10 +3,11 @@
 part proofs/scalars
 
 import ./algebra { Operand, Source }
+import ./division { Division, Divisor }
 import ./execution { State, after_all, after_one, is_result_of }
 import ./fraction { Fraction }
 import ./functions { Function }
-import ./loops { Array, Divisor, Operator, Place, Statement, Step, Value }
+import ./loops { Array, Operator, Place, Statement, Step, Value }
 import ./meaning { Point, Values, looked_up }
 import ./model { Index }
 import ./steps
@@ -14,22 +15,25 @@ import ./steps
 pub type Scalar =
   | constant(Fraction)
   | call(Function, arguments: List<Source>)
-  | quotient(dividend: Source, Divisor<Source>)
+  | division(Division<Source>)
   | determinant(array: Int, size: Int)
 
 pub spec fn reciprocal_of(divisor: Divisor<Source>, values: Values) -> Int {
   match divisor {
     :value(source) => values.laws.result(:reciprocal, [looked_up(source, [], values)])
-    :number(number) => values.laws.number(number)
+    :number(number) => meaning.value(meaning.reciprocal_of_number(number), :origin, values)
   }
 }
 
 pub spec fn Scalar.value(self, values: Values) -> Int {
   match self {
     :constant(number) => values.laws.constant(number)
-    :call(function, arguments) =>
-      values.laws.result(function, arguments.map(source => looked_up(source, [], values)))
-    :quotient(dividend, divisor) => looked_up(dividend, [], values) * reciprocal_of(divisor, values)
+    :call(function, arguments) => values.laws.result(
+      :function(function),
+      arguments.map(source => looked_up(source, [], values)),
+    )
+    :division(Division { dividend, divisor }) =>
+      looked_up(dividend else :number(1), [], values) * reciprocal_of(divisor, values)
     :determinant(array, size) => values.determinant(array, size)
   }
 }
@@ -108,9 +112,13 @@ fn Scalar.statement(self, target: Int) -> Statement {
   match self {
     :constant(number) => :constant(target, number)
     :call(function, arguments) => :call(target, function, arguments.map(as_value))
-    :quotient(dividend, :value(divisor)) =>
-      :divide(target, as_value(dividend), :value(as_value(divisor)))
-    :quotient(dividend, :number(number)) => :divide(target, as_value(dividend), :number(number))
+    :division(Division { dividend, divisor }) => :divide(target, Division {
+      dividend: dividend.map(as_value),
+      divisor: match divisor {
+        :value(source) => :value(as_value(source))
+        :number(number) => :number(number)
+      },
+    })
     :determinant(matrix, 2) => determinant_of_two(target, matrix)
     :determinant(matrix, _) => determinant_of_three(target, matrix)
   }
@@ -124,24 +132,30 @@ fn Scalar.reads(self) -> List<Int> {
   match self {
     :constant(_) => []
     :call(_, arguments) => arrays_among(arguments)
-    :quotient(dividend, :value(divisor)) => arrays_among([dividend, divisor])
-    :quotient(dividend, :number(_)) => arrays_among([dividend])
+    :division(division) => division.operands().flat_map(source => arrays_among([source]))
     :determinant(matrix, _) => [matrix]
   }
 }
 
 fn name_of(source: Source, arrays: [Array]) -> Text { steps.spelled(Operand { source }, arrays) }
 
+fn spelled_divisor(divisor: Divisor<Source>, arrays: [Array]) -> Text {
+  match divisor {
+    :value(source) => name_of(source, arrays)
+    :number(number) => {
+      digits = number.spelled()
+      if digits.has('/') { "({digits})" } else { digits }
+    }
+  }
+}
+
 fn Scalar.spelled(self, arrays: [Array]) -> Text {
   match self {
     :constant(number) => number.spelled()
-    :call(function, arguments) => function.spelled(arguments.map(source => name_of(source, arrays)))
-    :quotient(dividend, :value(divisor)) =>
-      "{name_of(dividend, arrays)} / {name_of(divisor, arrays)}"
-    :quotient(dividend, :number(number)) => {
-      divisor = number.divisor().spelled()
-      "{name_of(dividend, arrays)} / {if divisor.has('/') { "({divisor})" } else { divisor }}"
-    }
+    :call(function, arguments) =>
+      "{function.name}({arguments.map(source => name_of(source, arrays)).join(", ")})"
+    :division(Division { dividend, divisor }) =>
+      "{name_of(dividend else :number(1), arrays)} / {spelled_divisor(divisor, arrays)}"
     :determinant(matrix, _) => "det({arrays[matrix].name})"
   }
 }

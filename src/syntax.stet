@@ -8,14 +8,14 @@ import ./problem { Problem }
 pub data Name { text: Text, at: Size }
 pub data Reference { name: Name, indices: List<Name> }
 
-// A `fraction` is any number that's written with a point or an exponent. A divisor is the argument
-// of a call to `reciprocal`.
+// A `fraction` is any number that's written with a point or an exponent.
 pub type Factor =
   | number(Size)
   | fraction(Fraction)
   | reference(Reference)
   | group(List<Term>)
   | call(Function, arguments: List<List<Term>>)
+  | divisor(List<Term>)
   | determinant(Name)
 
 pub data Term { at: Size, is_negative: Bool, factors: List<Factor> }
@@ -146,7 +146,7 @@ fn parse_determinant(edit input: Scanner) -> Factor {
 // Reads what follows a name and its `(`.
 fn parse_call(edit input: Scanner, name: Name) -> Factor {
   if name.text == "det" { return parse_determinant(edit input) }
-  function = Function.called(name.text) else {
+  function = Function.from_name(name.text) else {
     message =
       "{name.text} isn't a function: the calls are sqrt, exp, log, abs, pow, min, max and det"
     fail Problem { at: name.at, message }
@@ -176,7 +176,7 @@ fn parse_divisor(edit input: Scanner) -> Factor {
     factor => [Term { at, is_negative: false, factors: [factor] }]
   }
 
-  :call(:reciprocal, [terms])
+  :divisor(terms)
 }
 
 fn parse_term(edit input: Scanner, is_negative: Bool) -> Term {

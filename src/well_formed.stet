@@ -2,6 +2,7 @@
 // compiled.
 part proofs/well_formed
 
+import ./division { Division }
 import ./model { Factor, Formula, Index, Model, Sum, Tensor, Term }
 
 pub spec fn model_obeys_rules(source: Model) -> Bool {
@@ -29,6 +30,8 @@ pub spec fn factor_obeys_rules(factor: Factor, tensors: [Tensor]) -> Bool {
     :delta(first, second) => first.size == second.size
     :group(sum) => every term in sum.terms { term_obeys_rules(term, sum.free, tensors) }
     :call(_, arguments) => every argument in arguments { is_scalar(argument, tensors) }
+    :division(Division { dividend: none, divisor: :value(sum) }) => is_scalar(sum, tensors)
+    :division(_) => false
     :determinant(id, size) => 2 <= size <= 3 and tensors.get(id)?.sizes == [size, size]
   }
 }
@@ -62,7 +65,7 @@ pub spec fn uses_in(term: Term) -> [Index] { term.factors.flat_map(factor => ind
 
 pub spec fn indices_of(factor: Factor) -> [Index] {
   match factor {
-    :number(_) | :fraction(_) | :call(_, _) | :determinant(_, _) => []
+    :number(_) | :fraction(_) | :call(_, _) | :division(_) | :determinant(_, _) => []
     :tensor(_, indices) => indices
     :delta(first, second) => [first, second]
     :group(sum) => sum.free

@@ -4,7 +4,7 @@ part of check
 // The uses of indices that the rest of a term can see.
 spec fn shown_by(factor: syntax.Factor) -> [Name] {
   match factor {
-    :number(_) | :fraction(_) | :call(_, _) | :determinant(_) => []
+    :number(_) | :fraction(_) | :call(_, _) | :divisor(_) | :determinant(_) => []
     :reference(reference) => reference.indices
     :group(terms) => if terms.is_empty() { [] } else { once_in(shown_in(terms[0])) }
   }
@@ -63,10 +63,18 @@ spec fn factor_fits(
     :number(_) | :fraction(_) | :determinant(_) => true
     :reference(reference) => reference_fits(reference, sizes, ids, tensors)
     :group(terms) => sum_fits(terms, sizes, ids, tensors)
-    :call(_, arguments) => every terms in arguments {
-      sum_fits(terms, sizes, ids, tensors) and free_in(terms).is_empty()
-    }
+    :call(_, arguments) => every terms in arguments { scalar_fits(terms, sizes, ids, tensors) }
+    :divisor(terms) => scalar_fits(terms, sizes, ids, tensors)
   }
+}
+
+spec fn scalar_fits(
+  terms: [syntax.Term],
+  sizes: Extents,
+  ids: Map<Text, Int>,
+  tensors: [Tensor],
+) -> Bool {
+  sum_fits(terms, sizes, ids, tensors) and free_in(terms).is_empty()
 }
 
 spec fn term_fits(

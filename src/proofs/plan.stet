@@ -290,24 +290,41 @@ spec fn Planner.gives(self, source: Source, written: model.Sum) -> Bool {
 }
 
 // If the scalar is a division or a call, it's the one that's written here, on the same values.
-spec fn Planner.calls_as_written(self, scalar: Scalar, written: [Factor]) -> Bool {
+spec fn Planner.calls_as_written(self, scalar: Scalar, written: Factor) -> Bool {
   match scalar {
-    :call(function, sources) => written is [:call(own, sums)]
+    :call(function, sources) => written is :call(own, sums)
       and own == function
       and sums.size == sources.size
       and every at, source in sources { @gives(source, sums[at]) }
-    :quotient(dividend, divisor) => written is [:group(sum), reciprocal]
-      and @gives(dividend, sum)
-      and @divides_by(divisor, reciprocal)
+    :division(planned) => written is :division(own)
+      and @divides_by(planned.divisor, own.divisor)
+      and match planned.dividend {
+        some(source) => own.dividend is some(sum) and @gives(source, sum)
+        none => own.dividend is none
+      }
     :constant(_) | :determinant(_, _) => true
   }
 }
 
-spec fn Planner.divides_by(self, divisor: Divisor<Source>, reciprocal: Factor) -> Bool {
+spec fn Planner.divides_by(self, divisor: Divisor<Source>, written: Divisor<model.Sum>) -> Bool {
   match divisor {
-    :value(source) => reciprocal is :call(:reciprocal, [sum]) and @gives(source, sum)
-    :number(:whole(number)) => reciprocal is :number(own) and own == number
-    :number(:fraction(number)) => reciprocal is :fraction(own) and own == number
+    :value(source) => written is :value(sum) and @gives(source, sum)
+    :number(number) => written is :number(own) and own == number
+  }
+}
+
+spec fn Planner.gives_reciprocal(
+  self,
+  divisor: Divisor<Source>,
+  written: Divisor<model.Sum>,
+) -> Bool {
+  every run: Run {
+    if @allows(run.arrays) and are_at_home(run, @homes) {
+      every point: Point {
+        value(reciprocal_meaning(written), point, run.tensors)
+          == scalars.reciprocal_of(divisor, run.arrays)
+      }
+    }
   }
 }
 
@@ -359,18 +376,6 @@ proof fn a_term_vanishes(term: Term, at: Int) {
 
     meaning.sums_agree(term.summed, body, run.tensors, :number(0), run.arrays)
     meaning.zeros_add_up_to_zero(term.summed, run.arrays)
-  }
-}
-
-proof fn a_quotient_multiplies(term: Term, dividend: model.Sum, reciprocal: Factor) {
-  require not term.is_negative, term.summed.is_empty()
-  require term.factors is [:group(first), second] and first == dividend and second == reciprocal
-  claim every values: Values {
-    are_equal(
-      term_meaning(term),
-      :times(terms_meaning(dividend.terms), factor_meaning(reciprocal)),
-      values,
-    )
   }
 }
 
