@@ -1,9 +1,18 @@
-// Combines the numbers in each term exactly, before the loops are planned. That leaves a term with
-// a whole coefficient, or with one fraction, which the planner treats like a scalar input.
-// Each division of a scalar is then marked out.
+// Combines the numbers in each term exactly, before the loops are planned. That has two halves.
+//
+// First a term is split into the product of its numbers and the rest. Its numbers include those in
+// parentheses around a single term, and any sum or divisor that's nothing but numbers.
+//
+// Then that product is put back as one factor: a whole coefficient, or a fraction, which the
+// planner treats like a scalar input. A divisor that was the term's only number stays a divisor.
+//
+// Where it's put back matters, because whatever is before a division is part of the dividend. It
+// takes the place of the first number, unless a later one is past a run-time division. So 2*a*3/g
+// becomes 6*a/g, but 2*a/g*3 becomes a/g*6. A number that's moved to before a division could
+// overflow with the reciprocal of a tiny guard.
 import ./division { Division }
 import ./fraction { Fraction }
-import ./model { Factor, Formula, Model, Sum, Term }
+import ./model { Factor, Formula, Index, Model, Sum, Term }
 import ./problem { Problem }
 import ./quotients
 
@@ -11,22 +20,15 @@ type OutOfRange {}
 
 const one = Fraction.from_int(1)
 
-// Where a number was written. `path` has a position in the term, then one in the parentheses there,
-// and so on.
+// Where a number was written. `path` has a position among the term's other factors, then one in the
+// parentheses there, and so on.
 data Place { path: List<Int>, is_divisor: Bool = false }
 
-// The product of `count` numbers and a sign, and where it goes: in place of the first number
-// that isn't 1, unless a later one is past a division.
+// The product of `count` numbers and a sign, and where to put it back. A 1 has no say in that.
 data Numbers { value: Fraction = one, count: Int = 0, place: Place? = none }
 
 // A term as its numbers times the rest.
 type Split { numbers: Numbers, rest: Term }
-
-fn as_factor(number: Fraction) -> Factor {
-  if number.to_whole() is some(whole) { return :number(whole) }
-  if number.to_float() is none { fail OutOfRange {} }
-  :fraction(number)
-}
 
 // Returns none unless the terms are all just numbers.
 fn total_of(terms: [Split]) -> Fraction? {
@@ -37,40 +39,6 @@ fn total_of(terms: [Split]) -> Fraction? {
   }
 
   total
-}
-
-fn with_number(take term: Term, take number: Factor, path: [Int]) -> Term {
-  at = path[0]
-  if path.size == 1 {
-    term.factors.insert(at, number)
-  } else {
-    :group(inner) = edit term.factors[at] else panic("a path only leads into parentheses")
-    inner.terms = [with_number(inner.terms.remove(0), number, path[1..])]
-  }
-
-  term
-}
-
-// Only a number that's alone is still a divisor.
-fn Split.joined(self) -> Term {
-  Numbers { value, count, place } = @numbers
-  first = place else Place { path: [0] }
-  term = Term { ..@rest, is_negative: value.numerator.negative }
-  var number = as_factor(value.abs())
-  if first.is_divisor and count == 1 {
-    number = :division(Division { divisor: :number(division.reciprocal_of(value.abs())) })
-  }
-
-  with_number(term, number, first.path)
-}
-
-fn joined(sum: Sum, terms: [Split]) -> Sum {
-  total = total_of(terms)
-    else return Sum { free: sum.free, terms: terms.map(term => term.joined()) }
-  Sum {
-    free: sum.free,
-    terms: [Term { is_negative: false, factors: [as_factor(total)], summed: [] }],
-  }
 }
 
 fn one_number(take value: Fraction, is_divisor: Bool = false) -> Numbers {
@@ -87,7 +55,7 @@ fn split_factor(factor: Factor) -> (Numbers, Factor?) {
     :group(sum) => {
       terms = sum.terms.map(split_term)
       if total_of(terms) is some(total) { return (one_number(total), none) }
-      [only] = terms else return (Numbers {}, :group(joined(sum, terms)))
+      [only] = terms else return (Numbers {}, :group(restored_sum(sum.free, terms)))
       (only.numbers, :group(Sum { free: sum.free, terms: [only.rest] }))
     }
     :division(Division { dividend: none, divisor: :value(divisor) }) => {
@@ -96,16 +64,15 @@ fn split_factor(factor: Factor) -> (Numbers, Factor?) {
         return (one_number(number, is_divisor: true), none)
       }
 
-      (Numbers {}, :division(Division { divisor: :value(joined(divisor, terms)) }))
+      (Numbers {}, :division(Division { divisor: :value(restored_sum(divisor.free, terms)) }))
     }
     :division(_) => panic("numbers are only combined once")
     :call(function, arguments) => (Numbers {}, :call(function, arguments.map(combined)))
   }
 }
 
-// A number is never moved to before a division, where it could overflow with a guard's reciprocal.
-fn stands_until(place: Place?, factors: [Factor]) -> Bool {
-  place is some(earlier) and not factors[earlier.path[0]..].any(factor => {
+fn has_run_time_division(factors: [Factor]) -> Bool {
+  factors.any(factor => {
     factor.divides_at_run_time()
       or (factor is :group(sum) and sum.has_factor(inner => inner.divides_at_run_time()))
   })
@@ -116,8 +83,12 @@ fn split_term(term: Term) -> Split {
   var factors = List<Factor>()
   for factor in term.factors {
     (own, rest) = split_factor(factor)
-    if own.place is some(place) and not stands_until(numbers.place, factors) {
-      numbers.place = Place { ..place, path: [factors.size] + place.path }
+    if own.place is some(place) {
+      keeps_place =
+        numbers.place is some(earlier) and not has_run_time_division(factors[earlier.path[0]..])
+      if not keeps_place {
+        numbers.place = Place { ..place, path: [factors.size] + place.path }
+      }
     }
 
     numbers.value = numbers.value.mul(own.value)
@@ -128,7 +99,44 @@ fn split_term(term: Term) -> Split {
   Split { numbers, rest: Term { is_negative: false, factors, summed: term.summed } }
 }
 
-fn combined(sum: Sum) -> Sum { joined(sum, sum.terms.map(split_term)) }
+fn as_factor(number: Fraction) -> Factor {
+  if number.to_whole() is some(whole) { return :number(whole) }
+  if number.to_float() is none { fail OutOfRange {} }
+  :fraction(number)
+}
+
+fn with_number(take term: Term, take number: Factor, path: [Int]) -> Term {
+  at = path[0]
+  if path.size == 1 {
+    term.factors.insert(at, number)
+  } else {
+    :group(inner) = edit term.factors[at] else panic("a path only leads into parentheses")
+    inner.terms = [with_number(inner.terms.remove(0), number, path[1..])]
+  }
+
+  term
+}
+
+fn restored_term(split: Split) -> Term {
+  Numbers { value, count, .. } = split.numbers
+  place = split.numbers.place else Place { path: [0] }
+
+  // This also checks the range of a divisor's reciprocal, which is what a tensor is multiplied by.
+  var number = as_factor(value.abs())
+  if place.is_divisor and count == 1 {
+    number = :division(Division { divisor: :number(division.reciprocal_of(value.abs())) })
+  }
+
+  with_number(Term { ..split.rest, is_negative: value.numerator.negative }, number, place.path)
+}
+
+// A sum of nothing but numbers becomes one number.
+fn restored_sum(free: [Index], terms: [Split]) -> Sum {
+  total = total_of(terms) else return Sum { free, terms: terms.map(restored_term) }
+  Sum { free, terms: [Term { is_negative: false, factors: [as_factor(total)], summed: [] }] }
+}
+
+fn combined(sum: Sum) -> Sum { restored_sum(sum.free, sum.terms.map(split_term)) }
 
 // Whether it has just whole numbers, and no division or call. The planner combines those itself.
 fn is_plain(sum: Sum) -> Bool {
@@ -139,6 +147,7 @@ fn is_plain(sum: Sum) -> Bool {
   }))
 }
 
+// Also marks out the scalars' quotients, which depend on where the numbers end up.
 pub fn combine(source: Model) -> Model fails Problem {
   // A formula with no fraction, division or call reaches the planner just as it was checked.
   claim if succeeds {
