@@ -7,7 +7,7 @@ import ./algebra {
 import ./audit
 import ./brackets
 import ./division { Division, Divisor }
-import ./evidence
+import ./draft { Draft, comes_to }
 import ./exactness {
   Run, factor_meaning, factors_meaning, reciprocal_meaning, term_meaning, terms_meaning,
 }
@@ -42,97 +42,26 @@ type Analysis { value: Expression, by_value: Expression, symmetry: Group }
 type Planner {
   tensors: [Tensor],
   loops_reading: Reading,
+  draft: Draft,
   history: History,
   // The array that each input and each result so far is read from, by the tensor's id.
   homes: Map<Int, Int> = Map(),
-  arrays: List<Array> = [],
-  symmetries: List<Group> = [],
-  steps: List<Step> = [],
   // What has been worked out so far, by its reading and the arrays that it reads. Only results and
   // what was read by value are listed by value, so no symmetry depends on how the loops do a sum.
   known: Map<(Reading, List<Int>), List<Known>> = Map(),
   // The array that holds each of these, so that it's only worked out once.
   worked_out: Map<Scalar, Int> = Map(),
-  temporaries: Int = 0,
 }
-  claim @arrays.size == @symmetries.size
-  claim every id, array in @arrays { layout.is_made_for(array.layout, @symmetries[id].generators) }
   // All that the planner believes about its arrays is true.
   claim every values: Values {
-    if are_left_by(values, @arrays, @steps) {
-      evidence.have_symmetries(values, @symmetries)
-        and all_known(values, @known)
+    if @draft.allows(values) {
+      all_known(values, @known)
         and all_worked_out(values, @worked_out)
         and @history.is_true_of(values)
     }
   }
-  claim every method { @extends(old self) }
+  claim every method { @draft.extends(old @draft) }
   claim every method except [define] { identical(@homes, old @homes) }
-
-// Whether the steps so far could leave these values in the arrays, for some inputs.
-spec fn Planner.allows(self, values: Values) -> Bool { are_left_by(values, @arrays, @steps) }
-
-spec fn Planner.extends(self, before: Planner) -> Bool {
-  before.arrays.is_prefix_of(@arrays)
-    and before.symmetries.is_prefix_of(@symmetries)
-    and every values: Values {
-      if @allows(values) { before.allows(values) }
-    }
-}
-
-// The steps so far make these two equal, whatever the inputs are.
-spec fn Planner.equates(self, first: Quantity, second: Quantity) -> Bool {
-  every values: Values {
-    if @allows(values) { are_equal(first, second, values) }
-  }
-}
-
-spec fn Planner.shows_symmetry(self, sum: Expression, symmetric_under: Group) -> Bool {
-  every values: Values {
-    if @allows(values) {
-      is_symmetric(sum.meaning(), sum.free, symmetric_under.generators, values)
-    }
-  }
-}
-
-spec fn Planner.may_store(self, array: Int, sum: Expression) -> Bool {
-  @symmetries.get(array) is some(symmetric_under) and @shows_symmetry(sum, symmetric_under)
-}
-
-spec fn Planner.has_stored(self, array: Int, sum: Expression) -> Bool {
-  every values: Values {
-    if @allows(values) { holds(values, array, sum.meaning(), sum.free) }
-  }
-}
-
-fn Planner.add_array(
-  edit self,
-  name: Str,
-  role: Role,
-  sizes: [Int],
-  take symmetric_under: Group,
-  notation: Notation = :by_rows,
-) -> Int {
-  claim @symmetries.get(result) == symmetric_under
-  claim @arrays.get(result) is some(array)
-    and array.layout.sizes == sizes
-    and layout.stores_once(array.layout, symmetric_under.generators)
-    and layout.is_in(array.layout, notation)
-
-  storage = Layout(sizes, symmetric_under, notation)
-  proof slots_give_symmetry(@arrays.size, storage, symmetric_under)
-  @arrays.push(Array { name, role, layout: storage })
-  @symmetries.push(symmetric_under)
-  @arrays.size - 1
-}
-
-fn Planner.temporary_name(edit self) -> Text {
-  loop {
-    @temporaries += 1
-    name = "t{@temporaries}"
-    if not @tensors.any(tensor => tensor.name == name) { return name }
-  }
-}
 
 fn Planner.home_of(self, tensor: Int) -> Int {
   @homes.get(tensor) else panic("a formula only reads inputs and earlier results")
@@ -140,12 +69,12 @@ fn Planner.home_of(self, tensor: Int) -> Int {
 
 // Returns an operand that already holds this value, if an earlier step worked it out.
 fn Planner.recall(self, wanted: Expression, reading: Reading) -> Operand? {
-  claim if result is some(operand) { @equates(operand.meaning(), wanted.meaning()) }
+  claim if result is some(operand) { @draft.equates(operand.meaning(), wanted.meaning()) }
 
   for known in try @known.get((reading, wanted.arrays_read())) {
-    indices = symmetry.find_renaming(known.value, wanted, reading, @symmetries) else continue
+    indices = symmetry.find_renaming(known.value, wanted, reading, @draft.symmetries) else continue
     prove every values: Values {
-      if @allows(values) {
+      if @draft.allows(values) {
         are_equal(:lookup(:array(known.array), indices), wanted.meaning(), values)
       }
     } by {
@@ -165,51 +94,16 @@ fn Planner.recall(self, wanted: Expression, reading: Reading) -> Operand? {
   none
 }
 
-fn Planner.term_order(self, sum: Expression) -> TermOrder {
-  @loops_reading.term_order(sum.free, sum.products)
-}
-
-// Every step for a sum is added here. So an array is only ever filled with a value that has all the
-// array's symmetry, whatever the inputs are.
-// allow(slow-guard): the proof relies on this check, which only reads a few short lists.
-fn Planner.add_step(edit self, array: Int, sum: Expression, parts: [Part]) {
-  require algebra.has_no_repeats(sum.free)
-  proved require @may_store(array, sum) and @gets_from_all(parts, sum.meaning())
-  claim @has_stored(array, sum)
-
-  @steps.push(steps.build(array, sum.free, parts, @term_order(sum), @arrays))
-  prove every values: Values {
-    if are_left_by(values, @arrays, @steps) { holds(values, array, sum.meaning(), sum.free) }
-  } by {
-    stored_entries_give_the_rest(
-      values,
-      array,
-      @arrays[array].layout,
-      @symmetries[array].generators,
-      sum.meaning(),
-      sum.free,
-      parts,
-    )
-  }
-}
-
 fn Planner.remember(edit self, array: Int, sum: Expression, reading: Reading) {
-  proved require @has_stored(array, sum)
+  proved require @draft.has_stored(array, sum)
 
   @known.get_or_insert((reading, sum.arrays_read()), []).push(Known { array, value: sum })
-}
-
-fn Planner.read_back(self, array: Int, sum: Expression) -> Operand {
-  proved require @has_stored(array, sum)
-  claim @equates(result.meaning(), sum.meaning()) by { an_array_reads_back(array, sum) }
-
-  Operand { source: :array(array), indices: sum.free }
 }
 
 // Returns an operand that holds the tree's value.
 fn Planner.evaluate(edit self, tree: Tree) -> Operand {
   proved require pair_up(tree.leaves())
-  claim @equates(result.meaning(), product_of(tree.leaves()))
+  claim @draft.equates(result.meaning(), product_of(tree.leaves()))
 
   product = algebra.expression_of(tree.operands())
   if tree is :operand(operand) and operand.indices == product.free {
@@ -220,11 +114,11 @@ fn Planner.evaluate(edit self, tree: Tree) -> Operand {
   if @recall(product, :as_written) is some(known) { return known }
 
   part = @last_part(tree)
-  found = symmetry.infer(product, @symmetries)
-  array = @add_array(@temporary_name(), :intermediate, sizes_of(product.free), found)
-  @add_step(array, product, [part])
+  found = symmetry.infer(product, @draft.symmetries)
+  array = @draft.add_array(@draft.temporary_name(), :intermediate, sizes_of(product.free), found)
+  @draft.add_sum(array, product, [part], :any_order)
   @remember(array, product, :as_written)
-  @read_back(array, product)
+  @draft.read_back(array, product)
 }
 
 fn trace_of(operand: Operand) -> Part {
@@ -243,14 +137,14 @@ fn part_of(operand: Operand) -> Part {
 // Works out the tree's branches, and returns the part that joins them.
 fn Planner.last_part(edit self, tree: Tree) -> Part {
   proved require pair_up(tree.leaves())
-  claim is_bare(result) and @gets_from(result, product_of(tree.leaves()))
+  claim is_bare(result) and @draft.gets_from(result, product_of(tree.leaves()))
 
   match tree {
     :operand(operand) => trace_of(operand)
     :pair(left, right) => {
       part = Part {
         operands: [@evaluate(left), @evaluate(right)],
-        summed: folding.summation(left.operands(), right.operands(), @symmetries),
+        summed: folding.summation(left.operands(), right.operands(), @draft.symmetries),
       }
 
       proof a_pair_is_joined(part, left.leaves(), right.leaves())
@@ -261,7 +155,7 @@ fn Planner.last_part(edit self, tree: Tree) -> Part {
 
 // Returns one operand in place of several, if an earlier step worked out their product.
 fn Planner.shortened(self, operands: [Operand]) -> List<Operand> {
-  claim @equates(product_of(result), product_of(operands))
+  claim @draft.equates(product_of(result), product_of(operands))
 
   if operands.size > 1 and @recall(algebra.expression_of(operands), :as_written) is some(known) {
     if not algebra.has_no_repeats(known.indices) { panic("a product's free indices all differ") }
@@ -279,11 +173,13 @@ fn Planner.multiply(
   target_size: Int,
   term_order: TermOrder,
 ) -> Part {
-  claim if succeeds { is_bare(result) and @gets_from(result, product_of(operands)) }
+  claim if succeeds {
+    is_bare(result) and @draft.gets_from(result, product_of(operands))
+  }
 
   // A term with fewer values than its sum is cheaper to work out first, and then read.
-  own_size = order.stored_size(operands, @symmetries) else fail TooLarge.intermediate
-  tree = order.choose(operands, min(own_size, target_size), @symmetries)
+  own_size = order.stored_size(operands, @draft.symmetries) else fail TooLarge.intermediate
+  tree = order.choose(operands, min(own_size, target_size), @draft.symmetries)
   if not algebra.are_paired_up(tree.operands()) { panic("no index appears more than twice") }
   proof algebra.any_order_has_the_same_value(tree.leaves(), operands)
   is_stored = own_size < target_size or (term_order == :left_to_right and tree.ends_with_sum())
@@ -297,7 +193,7 @@ fn Planner.part_for(
   target_size: Int,
   term_order: TermOrder,
 ) -> Part {
-  claim if succeeds { @gets_from(result, product.meaning(free)) }
+  claim if succeeds { @draft.gets_from(result, product.meaning(free)) }
 
   (deltas, operands) = product.split(free)
   bare = @multiply(@shortened(operands), target_size, term_order)
@@ -317,7 +213,7 @@ fn Planner.analyze(
   claim result.value == sum and @bears_out(result)
 
   proof readings_are_equal(self, terms_meaning(written.terms), by_value.meaning(), sum.meaning())
-  found = @history.symmetry_of(by_value, @symmetries)
+  found = @history.symmetry_of(by_value, @draft.symmetries)
   proof meaning.equals_have_the_same_symmetry(
     by_value.meaning(),
     sum.meaning(),
@@ -328,38 +224,39 @@ fn Planner.analyze(
 }
 
 fn Planner.fill(edit self, array: Int, sum: Analysis) {
-  proved require @bears_out(sum) and @may_store(array, sum.value)
-  claim if succeeds { @has_stored(array, sum.value) }
+  proved require @bears_out(sum) and @draft.may_store(array, sum.value)
+  claim if succeeds { @draft.has_stored(array, sum.value) }
 
-  size = @arrays[array].layout.slot_count()
+  size = @draft.arrays[array].layout.slot_count()
   Expression { free, products } = sum.value
+  term_order = @loops_reading.term_order(free, products)
   var parts = List<Part>()
   for at, product in products {
-    invariant @gets_from_all(parts, added(products[..at], free))
+    invariant @draft.gets_from_all(parts, added(products[..at], free))
 
-    parts.push(@part_for(product, free, size, @term_order(sum.value)))
+    parts.push(@part_for(product, free, size, term_order))
   }
 
-  @add_step(array, sum.value, parts)
+  @draft.add_sum(array, sum.value, parts, term_order)
   @remember(array, sum.value, :as_written)
 }
 
 // Lets the search for later symmetries see what the array holds.
 fn Planner.list_by_value(edit self, array: Int, sum: Analysis) {
-  proved require @bears_out(sum) and @has_stored(array, sum.value)
+  proved require @bears_out(sum) and @draft.has_stored(array, sum.value)
 
   @remember(array, sum.by_value, :by_value)
-  @history.add(array, sum.by_value, @symmetries)
+  @history.add(array, sum.by_value, @draft.symmetries)
 }
 
 // Works a sum out into a new array, and returns its id.
 fn Planner.store(edit self, name: Str, sum: Analysis) -> Int {
   proved require @bears_out(sum)
-  claim if succeeds { @has_stored(result, sum.value) }
+  claim if succeeds { @draft.has_stored(result, sum.value) }
 
   sizes = sizes_of(sum.value.free)
   if model.checked_entry_count(sizes) is none { fail TooLarge.intermediate }
-  array = @add_array(name, :intermediate, sizes, sum.symmetry)
+  array = @draft.add_array(name, :intermediate, sizes, sum.symmetry)
   @fill(array, sum)
   array
 }
@@ -371,10 +268,10 @@ fn Planner.evaluate_sum(
   reading: Reading,
 ) -> Operand {
   proved require @expresses(sum, written)
-  claim if succeeds { @equates(result.meaning(), sum.meaning()) }
+  claim if succeeds { @draft.equates(result.meaning(), sum.meaning()) }
 
   if @recall(sum, reading) is some(known) { return known }
-  name = @temporary_name()
+  name = @draft.temporary_name()
 
   // A scalar has no symmetry to look for.
   is_enough = reading == :by_value or sum.free.is_empty()
@@ -382,7 +279,7 @@ fn Planner.evaluate_sum(
   analysis = @analyze(sum, by_value, proof_only(written))
   array = @store(name, analysis)
   if reading == :by_value { @list_by_value(array, analysis) }
-  @read_back(array, sum)
+  @draft.read_back(array, sum)
 }
 
 // allow(slow-guard): the proof relies on this check, which only reads a few short lists.
@@ -423,14 +320,13 @@ fn Planner.work_out(edit self, scalar: Scalar, written: ProofOnly<Factor>) -> Op
   // Every division and call is added here, so the loops do none that the formulas don't.
   proved require @calls_as_written(scalar, written)
   claim result.indices.is_empty() and every values: Values {
-    if @allows(values) {
+    if @draft.allows(values) {
       meaning.looked_up(result.source, [], values) == scalar.value(values)
     }
   }
 
   if @worked_out.get(scalar) is some(known) { return Operand { source: :array(known) } }
-  array = @add_array(@temporary_name(), :intermediate, [], Group(0, []))
-  @steps.push(scalars.build(array, scalar, @arrays))
+  array = @draft.add_scalar(scalar)
   @worked_out[scalar] = array
   Operand { source: :array(array) }
 }
@@ -439,11 +335,11 @@ fn Planner.work_out(edit self, scalar: Scalar, written: ProofOnly<Factor>) -> Op
 // both, so that a call on them is only worked out once.
 // allow(slow-guard): the proof relies on this check, which only reads a few short lists.
 fn Planner.first_to_hold(edit self, quotient: Int) -> Source {
-  require @arrays.get(quotient) is some(array) and array.layout.sizes.is_empty()
-  claim @equates(:lookup(result, []), :lookup(:array(quotient), []))
+  require @draft.arrays.get(quotient) is some(array) and array.layout.sizes.is_empty()
+  claim @draft.equates(:lookup(result, []), :lookup(:array(quotient), []))
 
   sum = Expression { free: [], products: [alone(Operand { source: :array(quotient) }, [])] }
-  proof a_scalar_holds_itself(quotient, @arrays[quotient].layout, sum)
+  proof a_scalar_holds_itself(quotient, @draft.arrays[quotient].layout, sum)
   if @recall(sum, :as_written) is some(known) and known.indices.is_empty() { return known.source }
   @remember(quotient, sum, :as_written)
   :array(quotient)
@@ -463,7 +359,7 @@ fn Planner.argument(edit self, written: model.Sum, reading: Reading) -> Source {
   }
 
   if not operand.indices.is_empty() { panic("an argument has no free index") }
-  prove @equates(operand.meaning(), sum.meaning())
+  prove @draft.equates(operand.meaning(), sum.meaning())
   prove @gives(operand.source, written)
   if operand.origin == :quotient and operand.source is :array(quotient) {
     return @first_to_hold(quotient)
@@ -487,7 +383,7 @@ fn Planner.call(edit self, function: Function, written: [model.Sum], reading: Re
   }
 
   prove every run: Run {
-    if @allows(run.arrays) and are_at_home(run, @homes) {
+    if @draft.allows(run.arrays) and are_at_home(run, @homes) {
       meaning.argument_values(exactness.arguments_meaning(written), run.tensors)
         == arguments.map(source => meaning.looked_up(source, [], run.arrays))
     }
@@ -644,7 +540,7 @@ fn Planner.expression_for(edit self, sum: model.Sum, reading: Reading) -> Expres
     if @product_for(term, sum.free, reading) is some(product) { products.push(product) }
   }
 
-  symmetry.collect(sum.free, products, @symmetries, reading)
+  symmetry.collect(sum.free, products, @draft.symmetries, reading)
 }
 
 fn unshown_symmetry(name: Str, formula: Formula, order: [Int]) -> Problem {
@@ -656,40 +552,22 @@ fn unshown_symmetry(name: Str, formula: Formula, order: [Int]) -> Problem {
 
 // Works a sum out into an output, and returns the array that later formulas should read it from.
 fn Planner.fill_output(edit self, output: Int, sum: Analysis) -> Int {
-  proved require @bears_out(sum) and @may_store(output, sum.value)
+  proved require @bears_out(sum) and @draft.may_store(output, sum.value)
   claim if succeeds {
-    @has_stored(output, sum.value) and @has_stored(result, sum.value)
+    @draft.has_stored(output, sum.value) and @draft.has_stored(result, sum.value)
   }
 
-  if sum.symmetry.generators.all(generator => @symmetries[output].has(generator)) {
+  if sum.symmetry.generators.all(generator => @draft.symmetries[output].has(generator)) {
     @fill(output, sum)
     return output
   }
 
   // The caller expects the declared layout, so an output with more symmetry is copied into that.
-  name = @temporary_name()
+  name = @draft.temporary_name()
   packed = @store(name, sum)
-  operand = @read_back(packed, sum.value)
-  @add_step(output, sum.value, [part_of(operand)])
+  operand = @draft.read_back(packed, sum.value)
+  @draft.add_sum(output, sum.value, [part_of(operand)], :any_order)
   packed
-}
-
-fn Planner.is_symmetric_matrix(self, array: Int) -> Bool {
-  @arrays[array].layout.sizes is [3, 3] and @symmetries[array].generators is [[1, 0]]
-}
-
-// allow(slow-guard): the proof relies on this check, which only reads a few short lists.
-fn Planner.scale_shears(edit self, target: Int, source: Int, factor: Source) {
-  require @is_symmetric_matrix(target) and @is_symmetric_matrix(source)
-  claim every values: Values {
-    if @allows(values) {
-      are_scaled(values, target, values, source, meaning.looked_up(factor, [], values))
-    }
-  }
-
-  proof slots_give_a_symmetric_matrix(target, @arrays[target].layout, @symmetries[target])
-  proof slots_give_a_symmetric_matrix(source, @arrays[source].layout, @symmetries[source])
-  @steps.push(shears.build(target, source, factor, @arrays))
 }
 
 // Returns the array that formulas should read an input from, with its shears halved if they're
@@ -697,38 +575,41 @@ fn Planner.scale_shears(edit self, target: Int, source: Int, factor: Source) {
 fn Planner.read_input(edit self, input: Parameter) -> Int {
   proved require @tensors.get(input.tensor)?.role == Role.input
   claim every run: Run {
-    if @allows(run.arrays) and run.passes(input, @tensors) { run.agrees_on(input.tensor, result) }
+    if @draft.allows(run.arrays) and run.passes(input, @tensors) {
+      run.agrees_on(input.tensor, result)
+    }
   }
 
   if @tensors[input.tensor].notation != :engineering { return input.array }
   half = @work_out(:constant(shears.half), proof_only(:fraction(shears.half)))
-  plain = @add_array(@temporary_name(), :intermediate, [3, 3], @symmetries[input.array])
-  @scale_shears(plain, input.array, half.source)
+  plain =
+    @draft.add_array(@draft.temporary_name(), :intermediate, [3, 3], @draft.symmetries[input.array])
+  @draft.scale_shears(plain, input.array, half.source)
   plain
 }
 
 // Like `fill_output`, for a `voigt(engineering)` one.
 fn Planner.fill_doubled_output(edit self, output: Int, sum: Analysis) -> Int {
   proved require @bears_out(sum)
-  claim if succeeds { @has_stored(result, sum.value) }
+  claim if succeeds { @draft.has_stored(result, sum.value) }
   claim every values: Values {
-    if succeeds and @allows(values) { are_scaled(values, output, values, result, 2) }
+    if succeeds and @draft.allows(values) { are_scaled(values, output, values, result, 2) }
   }
 
-  name = @temporary_name()
+  name = @draft.temporary_name()
   plain = @store(name, sum)
-  @scale_shears(output, plain, :number(2))
+  @draft.scale_shears(output, plain, :number(2))
   plain
 }
 
 // Refuses an output whose declared symmetry isn't among those that its formula was found to have.
 fn Planner.demand_symmetry(self, formula: Formula, output: Int, sum: Analysis) {
   proved require @bears_out(sum)
-  claim if succeeds { @may_store(output, sum.value) }
+  claim if succeeds { @draft.may_store(output, sum.value) }
 
-  declared = @symmetries[output].generators
+  declared = @draft.symmetries[output].generators
   if declared.first_where(order => not sum.symmetry.has(order)) is some(unshown) {
-    fail unshown_symmetry(@arrays[output].name, formula, unshown)
+    fail unshown_symmetry(@draft.arrays[output].name, formula, unshown)
   }
 
   proof meaning.what_follows_changes_nothing(
@@ -750,7 +631,7 @@ fn Planner.define(edit self, formula: Formula, output: Int?) {
 
   claim every run: Run {
     if succeeds
-        and @allows(run.arrays)
+        and @draft.allows(run.arrays)
         and are_at_home(run, old @homes)
         and exactness.obey_formula(run.tensors, formula) {
       are_at_home(run, @homes)
@@ -809,15 +690,15 @@ spec fn is_stored_as_declared(parameter: Parameter, tensors: [Tensor], arrays: [
 }
 
 fn Planner.add_parameter(edit self, tensor: Tensor) -> Int {
-  claim @arrays.get(result) is some(array)
+  claim @draft.arrays.get(result) is some(array)
     and array.layout.sizes == tensor.sizes
     and layout.stores_once(array.layout, tensor.symmetries)
     and layout.is_in(array.layout, tensor.notation)
 
   declared = Group(tensor.sizes.size, tensor.symmetries)
   spec kept = declared.generators
-  array = @add_array(tensor.name, tensor.role, tensor.sizes, declared, tensor.notation)
-  proof layout.spare_symmetries_change_nothing(@arrays[array].layout, kept, tensor.symmetries)
+  array = @draft.add_array(tensor.name, tensor.role, tensor.sizes, declared, tensor.notation)
+  proof layout.spare_symmetries_change_nothing(@draft.arrays[array].layout, kept, tensor.symmetries)
   array
 }
 
@@ -829,7 +710,7 @@ spec fn are_as_declared(parameters: [Parameter], tensors: [Tensor], arrays: [Arr
 }
 
 fn Planner.add_parameters(edit self, tensors: [Tensor]) -> List<Parameter> {
-  claim are_as_declared(result, tensors, @arrays)
+  claim are_as_declared(result, tensors, @draft.arrays)
     and result.all_distinct(parameter => parameter.tensor)
 
   var parameters = List<Parameter>()
@@ -837,7 +718,7 @@ fn Planner.add_parameters(edit self, tensors: [Tensor]) -> List<Parameter> {
     invariant parameters.map(parameter => parameter.tensor)
       == range_list(0, id).filter(each => tensors[each].role != :intermediate)
     invariant every parameter in parameters {
-      parameter.tensor < id and is_stored_as_declared(parameter, tensors, @arrays)
+      parameter.tensor < id and is_stored_as_declared(parameter, tensors, @draft.arrays)
     }
 
     if tensor.role == :intermediate { continue }
@@ -868,6 +749,7 @@ fn plan_every_formula(source: Model, loops_reading: Reading) -> Program fails Pr
   var planner = Planner {
     tensors: source.tensors,
     loops_reading,
+    draft: Draft(source.tensors),
     history: History(source.formulas),
   }
 
@@ -878,7 +760,7 @@ fn plan_every_formula(source: Model, loops_reading: Reading) -> Program fails Pr
     invariant every done in parameters[..at] { array_of.get(done.tensor) == done.array }
     invariant every id, _ in homes { source.tensors.get(id)?.role == Role.input }
     invariant every run: Run {
-      if planner.allows(run.arrays) and run.has_same_inputs(parameters, source) {
+      if planner.draft.allows(run.arrays) and run.has_same_inputs(parameters, source) {
         are_at_home(run, homes)
       }
     }
@@ -892,7 +774,7 @@ fn plan_every_formula(source: Model, loops_reading: Reading) -> Program fails Pr
   planner.homes = homes
   for formula in source.formulas {
     invariant every run: Run {
-      if planner.allows(run.arrays)
+      if planner.draft.allows(run.arrays)
           and exactness.obey(run.tensors, source.formulas)
           and run.has_same_inputs(parameters, source) {
         are_at_home(run, planner.homes) and every each in parameters {
@@ -910,7 +792,7 @@ fn plan_every_formula(source: Model, loops_reading: Reading) -> Program fails Pr
     panic("each output has a formula")
   }
 
-  Program { arrays: planner.arrays, parameters, steps: planner.steps }
+  Program { arrays: planner.draft.arrays, parameters, steps: planner.draft.steps }
 }
 
 pub fn plan(source: Model, loops_reading: Reading) -> Program fails Problem {
@@ -918,9 +800,9 @@ pub fn plan(source: Model, loops_reading: Reading) -> Program fails Problem {
     are_as_declared(result.parameters, source.tensors, result.arrays)
   }
 
-  claim never uses steps.build except [Planner.add_step]
+  claim never uses steps.build except [Draft.add_sum]
   claim never uses scalars.build except [Planner.work_out]
-  claim never uses shears.build except [Planner.scale_shears]
+  claim never uses shears.build except [Draft.scale_shears]
 
   // This is an exact program, less some steps whose results the others never read.
   claim if succeeds {
