@@ -20,6 +20,7 @@ import ./history { History }
 import ./layout { Layout }
 import ./loops { Array, Parameter, Program, Step }
 import ./meaning { Point, Quantity, Values, agree, are_equal, holds, is_symmetric, value }
+import ./memory { Memory }
 import ./model {
   Factor, Formula, Index, Model, Notation, Role, Tensor, Term, Permutation, sizes_of,
 }
@@ -34,8 +35,6 @@ import ./shears { are_scaled }
 import ./steps { Part }
 import ./symmetry
 
-type Known { array: Int, value: Expression }
-
 // A sum to work out, the same sum by value, and all the symmetry that it was found to have.
 type Analysis { value: Expression, by_value: Expression, symmetry: Group }
 
@@ -43,22 +42,14 @@ type Planner {
   tensors: [Tensor],
   loops_reading: Reading,
   draft: Draft,
+  memory: Memory = Memory(),
   history: History,
   // The array that each input and each result so far is read from, by the tensor's id.
   homes: Map<Int, Int> = Map(),
-  // What has been worked out so far, by its reading and the arrays that it reads. Only results and
-  // what was read by value are listed by value, so no symmetry depends on how the loops do a sum.
-  known: Map<(Reading, List<Int>), List<Known>> = Map(),
-  // The array that holds each of these, so that it's only worked out once.
-  worked_out: Map<Scalar, Int> = Map(),
 }
   // All that the planner believes about its arrays is true.
   claim every values: Values {
-    if @draft.allows(values) {
-      all_known(values, @known)
-        and all_worked_out(values, @worked_out)
-        and @history.is_true_of(values)
-    }
+    if @draft.allows(values) { @memory.is_true_of(values) and @history.is_true_of(values) }
   }
   claim every method { @draft.extends(old @draft) }
   claim every method except [define] { identical(@homes, old @homes) }
@@ -67,37 +58,10 @@ fn Planner.home_of(self, tensor: Int) -> Int {
   @homes.get(tensor) else panic("a formula only reads inputs and earlier results")
 }
 
-// Returns an operand that already holds this value, if an earlier step worked it out.
 fn Planner.recall(self, wanted: Expression, reading: Reading) -> Operand? {
   claim if result is some(operand) { @draft.equates(operand.meaning(), wanted.meaning()) }
 
-  for known in try @known.get((reading, wanted.arrays_read())) {
-    indices = symmetry.find_renaming(known.value, wanted, reading, @draft.symmetries) else continue
-    prove every values: Values {
-      if @draft.allows(values) {
-        are_equal(:lookup(:array(known.array), indices), wanted.meaning(), values)
-      }
-    } by {
-      meaning.an_array_stands_in(
-        known.array,
-        known.value.meaning(),
-        known.value.free,
-        wanted.meaning(),
-        indices,
-        values,
-      )
-    }
-
-    return Operand { source: :array(known.array), indices }
-  }
-
-  none
-}
-
-fn Planner.remember(edit self, array: Int, sum: Expression, reading: Reading) {
-  proved require @draft.has_stored(array, sum)
-
-  @known.get_or_insert((reading, sum.arrays_read()), []).push(Known { array, value: sum })
+  @memory.recall(wanted, reading, @draft.symmetries)
 }
 
 // Returns an operand that holds the tree's value.
@@ -117,7 +81,7 @@ fn Planner.evaluate(edit self, tree: Tree) -> Operand {
   found = symmetry.infer(product, @draft.symmetries)
   array = @draft.add_array(@draft.temporary_name(), :intermediate, sizes_of(product.free), found)
   @draft.add_sum(array, product, [part], :any_order)
-  @remember(array, product, :as_written)
+  @memory.remember(array, product, :as_written)
   @draft.read_back(array, product)
 }
 
@@ -238,14 +202,15 @@ fn Planner.fill(edit self, array: Int, sum: Analysis) {
   }
 
   @draft.add_sum(array, sum.value, parts, term_order)
-  @remember(array, sum.value, :as_written)
+  @memory.remember(array, sum.value, :as_written)
 }
 
-// Lets the search for later symmetries see what the array holds.
+// Lets the search for later symmetries see what the array holds. Only results and what was read by
+// value are listed here, so no symmetry depends on how the loops do a sum.
 fn Planner.list_by_value(edit self, array: Int, sum: Analysis) {
   proved require @bears_out(sum) and @draft.has_stored(array, sum.value)
 
-  @remember(array, sum.by_value, :by_value)
+  @memory.remember(array, sum.by_value, :by_value)
   @history.add(array, sum.by_value, @draft.symmetries)
 }
 
@@ -325,9 +290,9 @@ fn Planner.work_out(edit self, scalar: Scalar, written: ProofOnly<Factor>) -> Op
     }
   }
 
-  if @worked_out.get(scalar) is some(known) { return Operand { source: :array(known) } }
+  if @memory.recall_scalar(scalar) is some(known) { return Operand { source: :array(known) } }
   array = @draft.add_scalar(scalar)
-  @worked_out[scalar] = array
+  @memory.remember_scalar(array, scalar)
   Operand { source: :array(array) }
 }
 
@@ -341,7 +306,7 @@ fn Planner.first_to_hold(edit self, quotient: Int) -> Source {
   sum = Expression { free: [], products: [alone(Operand { source: :array(quotient) }, [])] }
   proof a_scalar_holds_itself(quotient, @draft.arrays[quotient].layout, sum)
   if @recall(sum, :as_written) is some(known) and known.indices.is_empty() { return known.source }
-  @remember(quotient, sum, :as_written)
+  @memory.remember(quotient, sum, :as_written)
   :array(quotient)
 }
 

@@ -10,18 +10,6 @@ spec fn Planner.bears_out(self, sum: Analysis) -> Bool {
     and @draft.equates(sum.by_value.meaning(), sum.value.meaning())
 }
 
-spec fn all_known(values: Values, known: Map<(Reading, List<Int>), List<Known>>) -> Bool {
-  every _, list in known {
-    every each in list {
-      holds(values, each.array, each.value.meaning(), each.value.free)
-    }
-  }
-}
-
-spec fn all_worked_out(values: Values, scalars: Map<Scalar, Int>) -> Bool {
-  every scalar, array in scalars { values.at(array, []) == scalar.value(values) }
-}
-
 proof fn a_scalar_holds_itself(array: Int, storage: Layout, sum: Expression) {
   spec itself = Quantity.lookup(:array(array), [])
 
