@@ -35,9 +35,6 @@ import ./shears { are_scaled }
 import ./steps { Part }
 import ./symmetry
 
-// A sum to work out, the same sum by value, and all the symmetry that it was found to have.
-type Analysis { value: Expression, by_value: Expression, symmetry: Group }
-
 type Planner {
   tensors: [Tensor],
   loops_reading: Reading,
@@ -167,65 +164,67 @@ fn Planner.part_for(
   part
 }
 
-fn Planner.analyze(
-  edit self,
-  sum: Expression,
-  by_value: Expression,
-  written: ProofOnly<model.Sum>,
-) -> Analysis {
-  proved require @expresses(sum, written) and @expresses(by_value, written)
-  claim result.value == sum and @bears_out(result)
-
-  proof readings_are_equal(self, terms_meaning(written.terms), by_value.meaning(), sum.meaning())
-  found = @history.symmetry_of(by_value, @draft.symmetries)
-  proof meaning.equals_have_the_same_symmetry(
-    by_value.meaning(),
-    sum.meaning(),
-    sum.free,
-    found.generators,
-  )
-  Analysis { value: sum, by_value, symmetry: found }
-}
-
-fn Planner.fill(edit self, array: Int, sum: Analysis) {
-  proved require @bears_out(sum) and @draft.may_store(array, sum.value)
-  claim if succeeds { @draft.has_stored(array, sum.value) }
+fn Planner.fill(edit self, array: Int, sum: Expression) {
+  proved require @draft.may_store(array, sum)
+  claim if succeeds { @draft.has_stored(array, sum) }
 
   size = @draft.arrays[array].layout.slot_count()
-  Expression { free, products } = sum.value
-  term_order = @loops_reading.term_order(free, products)
+  term_order = @loops_reading.term_order(sum.free, sum.products)
   var parts = List<Part>()
-  for at, product in products {
-    invariant @draft.gets_from_all(parts, added(products[..at], free))
+  for at, product in sum.products {
+    invariant @draft.gets_from_all(parts, added(sum.products[..at], sum.free))
 
-    parts.push(@part_for(product, free, size, term_order))
+    parts.push(@part_for(product, sum.free, size, term_order))
   }
 
-  @draft.add_sum(array, sum.value, parts, term_order)
-  @memory.remember(array, sum.value, :as_written)
-}
-
-// Lets the search for later symmetries see what the array holds. Only results and what was read by
-// value are listed here, so no symmetry depends on how the loops do a sum.
-fn Planner.list_by_value(edit self, array: Int, sum: Analysis) {
-  proved require @bears_out(sum) and @draft.has_stored(array, sum.value)
-
-  @memory.remember(array, sum.by_value, :by_value)
-  @history.add(array, sum.by_value, @draft.symmetries)
+  @draft.add_sum(array, sum, parts, term_order)
+  @memory.remember(array, sum, :as_written)
 }
 
 // Works a sum out into a new array, and returns its id.
-fn Planner.store(edit self, name: Str, sum: Analysis) -> Int {
-  proved require @bears_out(sum)
-  claim if succeeds { @draft.has_stored(result, sum.value) }
+fn Planner.store(edit self, name: Str, sum: Expression, symmetric_under: Group) -> Int {
+  proved require @bears_out(sum, symmetric_under)
+  claim if succeeds { @draft.has_stored(result, sum) }
 
-  sizes = sizes_of(sum.value.free)
+  sizes = sizes_of(sum.free)
   if model.checked_entry_count(sizes) is none { fail TooLarge.intermediate }
-  array = @draft.add_array(name, :intermediate, sizes, sum.symmetry)
+  array = @draft.add_array(name, :intermediate, sizes, symmetric_under)
   @fill(array, sum)
   array
 }
 
+// Lets the search for later symmetries see what the array holds. Only results and what was read by
+// value are listed here, so no symmetry depends on how the loops do a sum.
+fn Planner.list_by_value(edit self, array: Int, by_value: Expression) {
+  proved require @draft.has_stored(array, by_value)
+
+  @memory.remember(array, by_value, :by_value)
+  @history.add(array, by_value, @draft.symmetries)
+}
+
+fn Planner.store_by_value(edit self, name: Str, by_value: Expression) -> Int {
+  claim if succeeds { @draft.has_stored(result, by_value) }
+
+  found = @history.symmetry_of(by_value, @draft.symmetries)
+  array = @store(name, by_value, found)
+  @list_by_value(array, by_value)
+  array
+}
+
+fn Planner.store_as_written(edit self, name: Str, sum: Expression, written: model.Sum) -> Int {
+  proved require @expresses(sum, written)
+  claim if succeeds { @draft.has_stored(result, sum) }
+
+  // A scalar has no symmetry to look for.
+  if sum.free.is_empty() { return @store(name, sum, Group(0, [])) }
+
+  by_value = @expression_for(written, :by_value)
+  found = @history.symmetry_of(by_value, @draft.symmetries)
+  proof readings_share_symmetry(self, written, by_value, sum, found)
+  @store(name, sum, found)
+}
+
+// Returns an operand that holds a sum in parentheses, a divisor or an argument.
 fn Planner.evaluate_sum(
   edit self,
   sum: Expression,
@@ -237,13 +236,11 @@ fn Planner.evaluate_sum(
 
   if @recall(sum, reading) is some(known) { return known }
   name = @draft.temporary_name()
+  array = match reading {
+    :by_value => @store_by_value(name, sum)
+    :as_written => @store_as_written(name, sum, written)
+  }
 
-  // A scalar has no symmetry to look for.
-  is_enough = reading == :by_value or sum.free.is_empty()
-  by_value = if is_enough { sum } else { @expression_for(written, :by_value) }
-  analysis = @analyze(sum, by_value, proof_only(written))
-  array = @store(name, analysis)
-  if reading == :by_value { @list_by_value(array, analysis) }
   @draft.read_back(array, sum)
 }
 
@@ -516,22 +513,22 @@ fn unshown_symmetry(name: Str, formula: Formula, order: [Int]) -> Problem {
 }
 
 // Works a sum out into an output, and returns the array that later formulas should read it from.
-fn Planner.fill_output(edit self, output: Int, sum: Analysis) -> Int {
-  proved require @bears_out(sum) and @draft.may_store(output, sum.value)
+fn Planner.fill_output(edit self, output: Int, sum: Expression, found: Group) -> Int {
+  proved require @bears_out(sum, found) and @draft.may_store(output, sum)
   claim if succeeds {
-    @draft.has_stored(output, sum.value) and @draft.has_stored(result, sum.value)
+    @draft.has_stored(output, sum) and @draft.has_stored(result, sum)
   }
 
-  if sum.symmetry.generators.all(generator => @draft.symmetries[output].has(generator)) {
+  if found.generators.all(generator => @draft.symmetries[output].has(generator)) {
     @fill(output, sum)
     return output
   }
 
   // The caller expects the declared layout, so an output with more symmetry is copied into that.
   name = @draft.temporary_name()
-  packed = @store(name, sum)
-  operand = @draft.read_back(packed, sum.value)
-  @draft.add_sum(output, sum.value, [part_of(operand)], :any_order)
+  packed = @store(name, sum, found)
+  operand = @draft.read_back(packed, sum)
+  @draft.add_sum(output, sum, [part_of(operand)], :any_order)
   packed
 }
 
@@ -554,35 +551,30 @@ fn Planner.read_input(edit self, input: Parameter) -> Int {
 }
 
 // Like `fill_output`, for a `voigt(engineering)` one.
-fn Planner.fill_doubled_output(edit self, output: Int, sum: Analysis) -> Int {
-  proved require @bears_out(sum)
-  claim if succeeds { @draft.has_stored(result, sum.value) }
+fn Planner.fill_doubled_output(edit self, output: Int, sum: Expression, found: Group) -> Int {
+  proved require @bears_out(sum, found)
+  claim if succeeds { @draft.has_stored(result, sum) }
   claim every values: Values {
     if succeeds and @draft.allows(values) { are_scaled(values, output, values, result, 2) }
   }
 
   name = @draft.temporary_name()
-  plain = @store(name, sum)
+  plain = @store(name, sum, found)
   @draft.scale_shears(output, plain, :number(2))
   plain
 }
 
 // Refuses an output whose declared symmetry isn't among those that its formula was found to have.
-fn Planner.demand_symmetry(self, formula: Formula, output: Int, sum: Analysis) {
-  proved require @bears_out(sum)
-  claim if succeeds { @draft.may_store(output, sum.value) }
+fn Planner.demand_symmetry(self, formula: Formula, output: Int, sum: Expression, found: Group) {
+  proved require @bears_out(sum, found)
+  claim if succeeds { @draft.may_store(output, sum) }
 
   declared = @draft.symmetries[output].generators
-  if declared.first_where(order => not sum.symmetry.has(order)) is some(unshown) {
+  if declared.first_where(order => not found.has(order)) is some(unshown) {
     fail unshown_symmetry(@draft.arrays[output].name, formula, unshown)
   }
 
-  proof meaning.what_follows_changes_nothing(
-    sum.value.meaning(),
-    sum.value.free,
-    sum.symmetry.generators,
-    declared,
-  )
+  proof meaning.what_follows_changes_nothing(sum.meaning(), sum.free, found.generators, declared)
 }
 
 // `output` is the array that the caller passes for the result, unless that's an intermediate.
@@ -609,24 +601,28 @@ fn Planner.define(edit self, formula: Formula, output: Int?) {
   }
 
   by_value = @expression_for(formula.value, :by_value)
-  right = if @loops_reading == :as_written {
-    @expression_for(formula.value, :as_written)
-  } else {
-    copy by_value
+  sum = match @loops_reading {
+    :by_value => copy by_value
+    :as_written => @expression_for(formula.value, :as_written)
   }
 
-  sum = @analyze(right, by_value, proof_only(formula.value))
+  found = @history.symmetry_of(by_value, @draft.symmetries)
+  proof readings_share_symmetry(self, formula.value, by_value, sum, found)
   home = if output is some(array) {
-    @demand_symmetry(formula, array, sum)
+    @demand_symmetry(formula, array, sum, found)
     is_doubled = @tensors[formula.target].notation == :engineering
-    if is_doubled { @fill_doubled_output(array, sum) } else { @fill_output(array, sum) }
+    if is_doubled {
+      @fill_doubled_output(array, sum, found)
+    } else {
+      @fill_output(array, sum, found)
+    }
   } else {
-    @store(@tensors[formula.target].name, sum)
+    @store(@tensors[formula.target].name, sum, found)
   }
 
-  @list_by_value(home, sum)
-  proof a_result_agrees(formula, right.meaning(), home)
-  proof a_result_agrees(formula, right.meaning(), output else home)
+  @list_by_value(home, by_value)
+  proof a_result_agrees(formula, sum.meaning(), home)
+  proof a_result_agrees(formula, sum.meaning(), output else home)
   @homes[formula.target] = home
 }
 

@@ -3,11 +3,8 @@ part of plan
 
 spec fn is_bare(part: Part) -> Bool { part.deltas.is_empty() and not part.is_negative }
 
-spec fn Planner.bears_out(self, sum: Analysis) -> Bool {
-  sum.symmetry.levels.size == sum.value.free.size
-    and @draft.shows_symmetry(sum.value, sum.symmetry)
-    and sum.by_value.free == sum.value.free
-    and @draft.equates(sum.by_value.meaning(), sum.value.meaning())
+spec fn Planner.bears_out(self, sum: Expression, found: Group) -> Bool {
+  found.levels.size == sum.free.size and @draft.shows_symmetry(sum, found)
 }
 
 proof fn a_scalar_holds_itself(array: Int, storage: Layout, sum: Expression) {
@@ -116,6 +113,27 @@ proof fn readings_are_equal(
       }
     }
   }
+}
+
+proof fn readings_share_symmetry(
+  planner: Planner,
+  written: model.Sum,
+  by_value: Expression,
+  sum: Expression,
+  found: Group,
+) {
+  require planner.expresses(by_value, written), planner.expresses(sum, written)
+  require planner.bears_out(by_value, found)
+  claim planner.draft.equates(by_value.meaning(), sum.meaning())
+  claim planner.bears_out(sum, found)
+
+  readings_are_equal(planner, terms_meaning(written.terms), by_value.meaning(), sum.meaning())
+  meaning.equals_have_the_same_symmetry(
+    by_value.meaning(),
+    sum.meaning(),
+    sum.free,
+    found.generators,
+  )
 }
 
 // The loops find the value of this divisor or argument in `source`.
