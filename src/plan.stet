@@ -31,6 +31,7 @@ import ./problem { Problem }
 import ./readings { Reading, TermOrder }
 import ./scalars { Scalar }
 import ./shape
+import ./signature { are_as_declared }
 import ./shears { are_scaled }
 import ./steps { Part }
 import ./symmetry
@@ -640,56 +641,6 @@ fn needed_steps(whole: Program) -> List<Step> {
   whole.steps.filter(step => is_needed[step.target])
 }
 
-// Two entries share a slot exactly when the tensor's declaration makes them equal, and the slots
-// are in its notation.
-spec fn is_stored_as_declared(parameter: Parameter, tensors: [Tensor], arrays: [Array]) -> Bool {
-  tensors.get(parameter.tensor) is some(tensor)
-    and arrays.get(parameter.array) is some(array)
-    and array.layout.sizes == tensor.sizes
-    and layout.stores_once(array.layout, tensor.symmetries)
-    and layout.is_in(array.layout, tensor.notation)
-}
-
-fn Planner.add_parameter(edit self, tensor: Tensor) -> Int {
-  claim @draft.arrays.get(result) is some(array)
-    and array.layout.sizes == tensor.sizes
-    and layout.stores_once(array.layout, tensor.symmetries)
-    and layout.is_in(array.layout, tensor.notation)
-
-  declared = Group(tensor.sizes.size, tensor.symmetries)
-  spec kept = declared.generators
-  array = @draft.add_array(tensor.name, tensor.role, tensor.sizes, declared, tensor.notation)
-  proof layout.spare_symmetries_change_nothing(@draft.arrays[array].layout, kept, tensor.symmetries)
-  array
-}
-
-// Each input and output is a parameter, in order, and is stored as it's declared.
-spec fn are_as_declared(parameters: [Parameter], tensors: [Tensor], arrays: [Array]) -> Bool {
-  parameters.map(parameter => parameter.tensor)
-      == range_list(0, tensors.size).filter(id => tensors[id].role != :intermediate)
-    and every parameter in parameters { is_stored_as_declared(parameter, tensors, arrays) }
-}
-
-fn Planner.add_parameters(edit self, tensors: [Tensor]) -> List<Parameter> {
-  claim are_as_declared(result, tensors, @draft.arrays)
-    and result.all_distinct(parameter => parameter.tensor)
-
-  var parameters = List<Parameter>()
-  for id, tensor in tensors {
-    invariant parameters.map(parameter => parameter.tensor)
-      == range_list(0, id).filter(each => tensors[each].role != :intermediate)
-    invariant every parameter in parameters {
-      parameter.tensor < id and is_stored_as_declared(parameter, tensors, @draft.arrays)
-    }
-
-    if tensor.role == :intermediate { continue }
-    array = @add_parameter(tensor)
-    parameters.push(Parameter { tensor: id, array })
-  }
-
-  parameters
-}
-
 fn too_large(what: TooLarge, formula: Formula) -> Problem {
   message = match what {
     :coefficient => "a coefficient in this formula doesn't fit in 64 bits"
@@ -707,16 +658,17 @@ fn plan_every_formula(source: Model, loops_reading: Reading) -> Program fails Pr
   // The loops give the formulas' integers, for all inputs that have their declared symmetries.
   claim if succeeds { exactness.is_exact(result, source) }
 
+  var draft = Draft(source.tensors)
+  parameters = signature.add_parameters(edit draft, source.tensors)
   var planner = Planner {
     tensors: source.tensors,
     loops_reading,
-    draft: Draft(source.tensors),
+    draft,
     history: History(source.formulas),
   }
 
   var array_of = Map<Int, Int>()
   var homes = Map<Int, Int>()
-  parameters = planner.add_parameters(source.tensors)
   for at, parameter in parameters {
     invariant every done in parameters[..at] { array_of.get(done.tensor) == done.array }
     invariant every id, _ in homes { source.tensors.get(id)?.role == Role.input }
