@@ -1,7 +1,7 @@
 // Chooses the order in which a product's operands are multiplied, two at a time, among those that
 // keep its brackets.
 import ./algebra { Operand, TooLarge, open_indices }
-import ./brackets { Scope }
+import ./brackets
 import ./folding
 import ./group { Group }
 import ./layout
