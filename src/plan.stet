@@ -105,6 +105,8 @@ fn plan_every_formula(source: Model, loops_reading: Reading) -> Program fails Pr
   var homes = Map<Int, Int>()
   for at, parameter in parameters {
     invariant every done in parameters[..at] { array_of.get(done.tensor) == done.array }
+
+    // So far just the inputs have homes, and each home has its input's entries.
     invariant every id, _ in homes { source.tensors.get(id)?.role == Role.input }
     invariant every run: Run {
       if planner.draft.allows(run.arrays) and run.has_same_inputs(parameters, source) {

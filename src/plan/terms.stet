@@ -19,7 +19,6 @@ fn whole_number(number: Int, held: [Index]) -> Product {
     if succeeds { are_equal(:number(number), result.meaning(held), values) }
   }
 
-  proof algebra.nothing_to_sum([], held)
   Product { coefficient: algebra.coefficient_of(number), operands: [] }
 }
 
