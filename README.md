@@ -159,7 +159,7 @@ They say what's true if the compiler gives an answer, and not that it always giv
   more indices to match than it should is only tested.
 - Two entries share a place exactly when their tensor's symmetries turn one into the other, and a Voigt
   tensor is stored in the solver's order.
-- Nothing is printed until it has passed as many trials of the comparison as you asked for. A trial
+- No loops are printed until they've passed as many trials of the comparison as you asked for. A trial
   passes exactly when the loops give every output entry that direct evaluation does, do no division or
   call that it doesn't, and do the operations that were counted.
 
